@@ -1,0 +1,3 @@
+# biaslock
+
+Biased object locks, as SPEC.md describes them.
