@@ -1,0 +1,51 @@
+// Classes of objects, and the revocation counts that decide how each class is locked.
+
+// How a class's objects are locked. A class only ever moves down this list.
+// - `biased`: an object favors its first user.
+// - `rebiased`: the earlier biases were all given up, and an object favors its next user.
+// - `ordinary`: every entry takes a lock.
+pub type Policy = biased | rebiased | ordinary
+
+// The numbers of revocations at which a class changes policy. If `rebias_at` isn't the smaller, the
+// class is never rebiased, and with an `ordinary_at` of 0 it has ordinary locks from the start.
+pub data Thresholds { rebias_at: Size = 20, ordinary_at: Size = 40 }
+
+// What all threads agree on about one class.
+internal type ClassRecord {
+  pub readonly name: Text,
+  pub readonly thresholds: Thresholds,
+  pub readonly revocations: Int,
+  pub readonly policy: Policy,
+}
+  claim (@policy == :ordinary) == (@revocations >= @thresholds.ordinary_at)
+  claim (@policy == :rebiased) == (@thresholds.rebias_at <= @revocations < @thresholds.ordinary_at)
+
+internal fn ClassRecord.new(name: Str, thresholds: Thresholds) -> ClassRecord {
+  claim result.revocations == 0 and result.thresholds == thresholds
+
+  ClassRecord { name, thresholds, revocations: 0, policy: policy_after(0, thresholds) }
+}
+
+// Counts the revocation of a bias that was granted under `granted_under`, and returns the class's
+// new policy if that changed it. A bias from an earlier policy isn't counted, since the change of
+// policy had already ended it, and its owner just hadn't heard yet.
+internal fn ClassRecord.count_revocation(edit self, granted_under: Policy) -> Policy? {
+  claim @revocations == old @revocations + Int(granted_under == old @policy)
+  claim @thresholds == old @thresholds
+  claim result == if @policy == old @policy { none } else { some(@policy) }
+
+  // A change comes exactly at a threshold, and is never undone.
+  claim if result == :rebiased { @revocations == @thresholds.rebias_at }
+  claim if result == :ordinary { @revocations == @thresholds.ordinary_at }
+  claim Int(@policy) >= Int(old @policy)
+
+  if granted_under != @policy { return none }
+  @revocations += 1
+  @policy = policy_after(@revocations, @thresholds)
+  if @policy == granted_under { none } else { @policy }
+}
+
+fn policy_after(revocations: Int, thresholds: Thresholds) -> Policy {
+  if revocations >= thresholds.ordinary_at { return :ordinary }
+  if revocations >= thresholds.rebias_at { :rebiased } else { :biased }
+}
