@@ -1,0 +1,73 @@
+// A thread's private bookkeeping: the objects whose values it has, and how deep it is inside each.
+// Nothing here takes a lock.
+
+import ./ids { Object, page_size }
+
+internal type Held<T: Copy + Owned> {
+  pub readonly object: Object,
+
+  // The entries that haven't been left yet.
+  pub readonly depth: Int,
+
+  // Whether the thread keeps the object once it has left.
+  pub readonly is_biased: Bool,
+  pub value: T,
+}
+
+type Page<T: Copy + Owned> = [Held<T>?; page_size]
+
+// Indexed by the object's number, so that a lookup is two loads and no hashing. A page is only made
+// when the thread first has one of its objects.
+internal type Holdings<T: Copy + Owned> { pages: List<Box<Page<T>>?> = [] }
+
+internal type Entry = outermost | nested | not_held
+
+internal type Exit<T: Copy + Owned> = kept | give_back(T) | not_inside
+
+internal fn Holdings.new() -> Holdings<T> { Holdings {} }
+
+internal fn Holdings.get(self, object: Object) -> edit Held<T>? {
+  edit page = try try @pages.get(object.page())
+  edit held = try page[object.offset()]
+  if held.object == object { held } else { none }
+}
+
+// Adds an object that the thread has just been granted, and so has entered once.
+internal fn Holdings.add(edit self, object: Object, is_biased: Bool, take value: T) {
+  while @pages.size <= object.page() { @pages.push(none) }
+  if @pages[object.page()] is none { @pages[object.page()] = Box.of([none; page_size]) }
+  @page(object)[object.offset()] = Held { object, depth: 1, is_biased, value }
+}
+
+internal inline fn Holdings.enter(edit self, object: Object) -> Entry {
+  edit held = @get(object) else return :not_held
+  held.depth += 1
+  if held.depth == 1 { :outermost } else { :nested }
+}
+
+internal inline fn Holdings.leave(edit self, object: Object) -> Exit<T> {
+  edit held = @get(object) else return :not_inside
+  if held.depth == 0 { return :not_inside }
+  held.depth -= 1
+  if held.is_biased or held.depth > 0 { :kept } else { :give_back(@remove(object)) }
+}
+
+// Gives back every object, even those that the thread is inside.
+internal fn Holdings.drain(edit self, give_back: fn(Object, take T)) {
+  for edit entry in @pages {
+    edit page = entry else continue
+    for edit slot in page {
+      held = slot.take() else continue
+      give_back(held.object, take held.value)
+    }
+  }
+}
+
+fn Holdings.remove(edit self, object: Object) -> T {
+  held = @page(object)[object.offset()].take() else panic("only a held object is removed")
+  take held.value
+}
+
+fn Holdings.page(self, object: Object) -> edit Page<T> {
+  @pages[object.page()] else panic("a held object has a page")
+}

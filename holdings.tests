@@ -1,0 +1,32 @@
+import ./ids { Class }
+
+fn numbered(index: Size) -> Object { Object { index, class: Class { index: 0 } } }
+
+test "an ordinary lock is given back at the last exit, and no sooner" {
+  var holdings = Holdings<Text>.new()
+  object = numbered(each(0, 63, 64, 100_000))
+  expect holdings.enter(object) == :not_held
+
+  holdings.add(object, is_biased: false, value: "tea")
+  expect holdings.enter(object) == :nested
+  expect holdings.leave(object) == :kept
+  expect holdings.leave(object) == :give_back("tea")
+  expect holdings.leave(object) == :not_inside
+}
+
+test "a biased object stays after its last exit, and can't be left once too often" {
+  var holdings = Holdings<Int>.new()
+  holdings.add(numbered(3), is_biased: true, value: 7)
+  expect holdings.leave(numbered(3)) == :kept
+  expect holdings.leave(numbered(3)) == :not_inside
+  expect holdings.enter(numbered(3)) == :outermost
+  expect holdings.enter(numbered(4)) == :not_held
+}
+
+test "draining gives back everything once" {
+  var holdings = Holdings<Int>.new(), values = List<Int>()
+  for index in [500, 2, 64] { holdings.add(numbered(index), is_biased: true, value: index) }
+  _ = holdings.leave(numbered(2))
+  for _ in 0..2 { holdings.drain((_, take value) => values.push(value)) }
+  expect values == [2, 64, 500]
+}
