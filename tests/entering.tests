@@ -1,0 +1,65 @@
+import biaslock { Locks, NotInside, Object, Thread }
+import cores
+import tasks
+
+with Locks = biaslock.new<Int>()
+
+fn new_object() -> Object {
+  Thread<Int>.attach((edit thread) => thread.create(biaslock.define_class("Counter"), 0))
+}
+
+fn read_value(object: Object) -> Int {
+  Thread<Int>.attach((edit thread) => {
+    thread.enter(object)
+    thread.value(object)
+  })
+}
+
+test "a thread is inside until it has left as often as it entered" {
+  object = new_object()
+  Thread<Int>.attach((edit thread) => {
+    for depth in 1..=3000 {
+      thread.enter(object)
+      expect thread.depth(object) == depth
+    }
+
+    for depth in reverse 0..3000 {
+      thread.value(object) += 1
+      thread.leave(object)
+      expect thread.depth(object) == depth
+    }
+
+    expect thread.leave(object) fails NotInside {}
+    expect thread.value(object) fails NotInside {}
+  })
+
+  expect read_value(object) == 3000
+}
+
+data Oops {}
+
+test "a thread that fails inside an object gives it back" {
+  object = new_object()
+  expect Thread<Int>.attach((edit thread) => {
+    thread.enter(object)
+    thread.value(object) = 5
+    if thread.depth(object) == 1 { fail Oops {} }
+  }) fails Oops {}
+
+  expect read_value(object) == 5
+}
+
+test "no update is lost when threads meet at one object" {
+  object = new_object()
+  simulate(only: [], () => cores.each(3, _ => Thread<Int>.attach((edit thread) => {
+    for _ in 0..2 {
+      thread.enter(object)
+      seen = thread.value(object)
+      _ = tasks.sleep(1ms)
+      thread.value(object) = seen + 1
+      thread.leave(object)
+    }
+  })))
+
+  expect read_value(object) == 6
+}
