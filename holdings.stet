@@ -52,6 +52,14 @@ internal inline fn Holdings.leave(edit self, object: Object) -> Exit<T> {
   if held.is_biased or held.depth > 0 { :kept } else { :give_back(@remove(object)) }
 }
 
+// Ends an object's bias. Returns its value if the thread isn't inside, and otherwise the last
+// `leave` gives it back. It does nothing for an object that has already gone.
+internal fn Holdings.revoke(edit self, object: Object) -> T? {
+  edit held = try @get(object)
+  held.is_biased = false
+  if held.depth == 0 { @remove(object) } else { none }
+}
+
 // Gives back every object, even those that the thread is inside.
 internal fn Holdings.drain(edit self, give_back: fn(Object, take T)) {
   for edit entry in @pages {

@@ -30,3 +30,13 @@ test "draining gives back everything once" {
   for _ in 0..2 { holdings.drain((_, take value) => values.push(value)) }
   expect values == [2, 64, 500]
 }
+
+test "a revocation waits for the last of the nested exits" {
+  var holdings = Holdings<Int>.new()
+  holdings.add(numbered(3), is_biased: true, value: 7)
+  _ = holdings.enter(numbered(3))
+  expect holdings.revoke(numbered(3)) is none
+  expect holdings.leave(numbered(3)) == :kept
+  expect holdings.leave(numbered(3)) == :give_back(7)
+  expect holdings.revoke(numbered(3)) is none
+}

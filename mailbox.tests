@@ -1,0 +1,32 @@
+import ./ids { Class }
+
+const idle = Object { index: 1, class: Class { index: 0 } }
+const entered = Object { index: 2, class: Class { index: 0 } }
+
+fn two_biases() -> Holdings<Text> {
+  var holdings = Holdings<Text>.new()
+  holdings.add(idle, is_biased: true, value: "idle")
+  _ = holdings.leave(idle)
+  holdings.add(entered, is_biased: true, value: "entered")
+  holdings
+}
+
+test "an owner can't park while a request is unanswered" {
+  var mailbox = Mailbox<Text>.new()
+  expect mailbox.ask(idle) is none
+  expect mailbox.park(two_biases()) is not none
+  expect mailbox.take_mail() == [:request(idle)]
+  expect mailbox.park(two_biases()) is none
+}
+
+test "a parked owner loses what it has left at once, and what it's inside when it leaves" {
+  var mailbox = Mailbox<Text>.new()
+  _ = mailbox.park(two_biases())
+  expect mailbox.ask(idle) == "idle"
+  expect mailbox.ask(idle) is none
+  expect mailbox.ask(entered) is none
+
+  var holdings = mailbox.unpark()
+  expect holdings.enter(idle) == :not_held
+  expect holdings.leave(entered) == :give_back("entered")
+}
