@@ -2,17 +2,22 @@
 
 pub module
 
+import hint
 import tasks
 import ./classes
 import ./directory { Directory, Records }
+import ./headers { Grant, Owner }
 import ./holdings { Holdings }
 import ./ids { Waiter, page_size }
-import ./stripes { Headers }
+import ./stripes { Headers, Mailboxes }
 
 pub type Class = ids.Class
 pub type Object = ids.Object
 pub type Policy = classes.Policy
 pub type Thresholds = classes.Thresholds
+
+// The number of entries from one automatic checkpoint to the next.
+pub type Interval = Int where it >= 1
 
 // Why a thread couldn't enter an object. It isn't inside, and has nothing to undo.
 // - `interrupted`: its task was canceled, or passed its deadline, while it waited.
@@ -29,6 +34,7 @@ pub type Heap<T: Copy + Owned> {}
 pub Heap<T> is Locks<T> {
   with Directory = Records.new()
   with Headers = stripes.new_headers<T>()
+  with Mailboxes = stripes.new_mailboxes<T>()
 }
 
 // Returns a heap with no classes, whose objects each hold a T.
@@ -43,13 +49,20 @@ pub unique type Thread<T: Copy + Owned> {
   me: Waiter,
   holdings: Holdings<T> = Holdings.new(),
   created: Int = 0,
+  checkpoint_every: Interval,
+  entries_left: Int,
 }
 
 // Runs `work` as a thread of the heap. When it returns or fails, the thread gives back all of its
-// objects, including any that it was still inside.
-pub fn Thread.attach<T: Copy + Owned, R, E>(work: fn(edit Thread<T>) -> R fails E) -> R fails E
-    uses Directory, Headers, tasks {
-  var thread = Thread<T> { me: Waiter { thread: Directory.attach(), wake: tasks.Notify.new() } }
+// objects, including any that it was still inside. A smaller `checkpoint_every` answers other
+// threads sooner, and costs this one more.
+pub fn Thread.attach<T: Copy + Owned, R, E>(
+  checkpoint_every: Interval = 1024,
+  work: fn(edit Thread<T>) -> R fails E,
+) -> R fails E uses Directory, Headers, Mailboxes, tasks {
+  me = Waiter { thread: Directory.attach(), wake: tasks.Notify.new() }
+  Mailboxes<T>.open(me.thread)
+  var thread = Thread<T> { me, checkpoint_every, entries_left: checkpoint_every }
   result = work(edit thread) catch failure {
     thread.detach()
     fail failure
@@ -61,6 +74,7 @@ pub fn Thread.attach<T: Copy + Owned, R, E>(work: fn(edit Thread<T>) -> R fails 
 
 fn Thread.detach(edit self) {
   @holdings.drain((object, take value) => release(object, value))
+  Mailboxes<T>.close(@me.thread)
 }
 
 // Makes an object that favors nobody yet.
@@ -74,7 +88,8 @@ pub fn Thread.create(edit self, class: Class, take value: T) -> Object uses Head
 
 // Enters an object, and waits if another thread has it. A thread may enter an object that it's
 // already inside, and then has to leave it as many times.
-pub fn Thread.enter(edit self, object: Object) fails CantEnter uses Headers, tasks {
+pub fn Thread.enter(edit self, object: Object) fails CantEnter uses Headers, Mailboxes, tasks {
+  @count_down()
   if @holdings.enter(object) is :not_held { @acquire(object) }
 }
 
@@ -97,19 +112,78 @@ pub fn Thread.value(self, object: Object) -> edit T fails NotInside {
 // Returns how many more times the thread has entered an object than it has left it.
 pub fn Thread.depth(self, object: Object) -> Int { @holdings.get(object)?.depth else 0 }
 
-fn Thread.acquire(edit self, object: Object) {
-  value = match take Headers<T>.acquire(object.page(), object, @me) {
-    :granted(value) => value
-    :queued => @wait_in_line(object)
+// Answers the thread's mail. `enter` does this at regular intervals, so call it yourself only in a
+// long computation that enters nothing, as at the back edge of an interpreter's loop.
+pub fn Thread.checkpoint(edit self) uses Headers, Mailboxes {
+  @entries_left = @checkpoint_every
+  for mail in Mailboxes<T>.take_mail(@me.thread) {
+    match mail {
+      :request(object) => if take @holdings.revoke(object) is some(value) { release(object, value) }
+    }
   }
-
-  @holdings.add(object, is_biased: false, value: value)
 }
 
-fn Thread.wait_in_line(edit self, object: Object) -> T {
+// Surrenders the thread's objects while `wait` runs, so that others can take those that it isn't
+// inside. Put every sleep, read or other wait in one of these. It takes the same time however many
+// objects there are, and those that nobody asked for are still biased afterward.
+pub fn Thread.blocking<T: Copy + Owned, R, E>(edit self, wait: fn() -> R fails E) -> R fails E
+    uses Headers, Mailboxes {
+  @park()
+  result = wait() catch failure {
+    @unpark()
+    fail failure
+  }
+
+  @unpark()
+  result
+}
+
+fn Thread.park(edit self) {
+  loop {
+    @holdings = Mailboxes<T>.park(@me.thread, replace(edit @holdings, Holdings.new())) else return
+    @checkpoint()
+  }
+}
+
+fn Thread.unpark(edit self) { @holdings = Mailboxes<T>.unpark(@me.thread) }
+
+inline fn Thread.count_down(edit self) {
+  if @entries_left == 0 { @checkpoint() }
+  @entries_left -= 1
+}
+
+// The slow way in, for an object whose value is somewhere else.
+fn Thread.acquire(edit self, object: Object) {
+  hint.no_inline()
+
+  grant = match Headers<T>.acquire(object.page(), object, @me, :biased) {
+    :granted(grant) => grant
+    :queued(owner) => {
+      if owner is some(known) { ask<T>(known, object) }
+      @wait_in_line(object)
+    }
+  }
+
+  // No checkpoint may come between the grant and this line, or it would drop a request for the
+  // object as one that had already been answered.
+  @holdings.add(object, grant.is_biased, take grant.value)
+}
+
+fn Thread.wait_in_line(edit self, object: Object) -> Grant<T> {
+  me = @me
+
+  // A waiter blocks like any other owner, so two that want each other's idle objects both get them.
   // However the wait ends, it's `leave_line` that says whether the turn came.
-  _ = @me.wake.wait_until(() => Headers<T>.is_ready(object.page(), object, @me.thread))
-  Headers<T>.leave_line(object.page(), object, @me.thread) else fail CantEnter.interrupted
+  _ = @blocking(
+    () => me.wake.wait_until(() => Headers<T>.is_ready(object.page(), object, me.thread))
+  )
+  Headers<T>.leave_line(object.page(), object, me.thread, :biased) else fail CantEnter.interrupted
+}
+
+// If the owner is blocked, the requester gives the object back on its behalf.
+fn ask<T: Copy + Owned>(owner: Owner, object: Object) {
+  value = Mailboxes<T>.ask(owner.thread, object) else return
+  release(object, value)
 }
 
 fn release<T: Copy + Owned>(object: Object, take value: T) {

@@ -4,12 +4,20 @@
 // it into its private table. A thread can only be inside an object whose value it has, and that's
 // what keeps two threads apart.
 
+import ./classes { Policy }
 import ./ids { Class, Object, ThreadId, Waiter, page_size }
 
 // Pages are dealt out in turn to this many stripes, each with its own lock.
 internal const stripe_count = 64
 
-type Header<T: Copy + Owned> = resting(T) | locked(ThreadId)
+// - `locked`: the thread will give the value back when it leaves, without being asked.
+// - `biased`: the thread keeps it until asked. The policy is the one that it was granted under.
+// - `revoked`: it was biased, and someone has asked.
+type Header<T: Copy + Owned> =
+  | resting(T)
+  | locked(ThreadId)
+  | biased(ThreadId, Policy)
+  | revoked(ThreadId)
 
 internal type Stripe<T: Copy + Owned> {
   number: Size,
@@ -19,7 +27,13 @@ internal type Stripe<T: Copy + Owned> {
   lines: Map<Size, List<Waiter>> = Map(),
 }
 
-internal type Acquired<T: Copy + Owned> = granted(T) | queued
+internal data Grant<T: Copy + Owned> { value: T, is_biased: Bool }
+
+// An owner whom a new waiter has to ask. The first to ask for a bias is the one that revokes it,
+// and is told the policy that it was granted under.
+internal data Owner { thread: ThreadId, revoked: Policy? }
+
+internal type Acquired<T: Copy + Owned> = granted(Grant<T>) | queued(Owner?)
 
 internal fn Stripe.new(number: Size) -> Stripe<T> { Stripe { number } }
 
@@ -31,13 +45,27 @@ internal fn Stripe.add(edit self, class: Class, take value: T) -> Object {
 }
 
 // Hands over the object if nobody has it or waits for it, and otherwise puts the thread in line.
-internal fn Stripe.acquire(edit self, object: Object, waiter: Waiter) -> Acquired<T> {
+internal fn Stripe.acquire(
+  edit self,
+  object: Object,
+  waiter: Waiter,
+  policy: Policy,
+) -> Acquired<T> {
   if @header(object) is :resting(_) and not @lines.has(object.index) {
-    return :granted(@grant(object, waiter.thread))
+    return :granted(@grant(object, waiter.thread, policy))
   }
 
   @lines.get_or_insert(object.index, []).push(waiter)
-  :queued
+  match @header(object) {
+    :resting(_) | :locked(_) => :queued(none)
+    :biased(thread, granted_under) => {
+      @header(object) = :revoked(thread)
+      :queued(Owner { thread, revoked: granted_under })
+    }
+
+    // The first waiter may have been stopped before it could ask, so each one asks for itself.
+    :revoked(thread) => :queued(Owner { thread, revoked: none })
+  }
 }
 
 // Says whether a thread that's in line can stop waiting.
@@ -47,12 +75,17 @@ internal fn Stripe.is_ready(self, object: Object, thread: ThreadId) -> Bool {
 
 // Takes a thread out of the line, and hands over the object if its turn has come. The two are one
 // step, so a thread that gives up just as it's woken can't use up the next one's turn.
-internal fn Stripe.leave_line(edit self, object: Object, thread: ThreadId) -> T? {
+internal fn Stripe.leave_line(
+  edit self,
+  object: Object,
+  thread: ThreadId,
+  policy: Policy,
+) -> Grant<T>? {
   has_turn = @is_ready(object, thread)
   edit line = @lines.get(object.index) else panic("a thread leaves only a line that it's in")
   line.retain(waiter => waiter.thread != thread)
   if line.is_empty() { _ = @lines.swap_remove(object.index) }
-  if has_turn { @grant(object, thread) } else { none }
+  if has_turn { @grant(object, thread, policy) } else { none }
 }
 
 // Takes back an object's value.
@@ -65,11 +98,12 @@ internal fn Stripe.next_up(self, object: Object) -> Waiter? {
   if @header(object) is :resting(_) { (try @lines.get(object.index))[0] } else { none }
 }
 
-fn Stripe.grant(edit self, object: Object, thread: ThreadId) -> T {
-  :resting(value) =
-    replace(edit @header(object), :locked(thread)) else panic("only a resting object is granted")
-
-  value
+fn Stripe.grant(edit self, object: Object, thread: ThreadId, policy: Policy) -> Grant<T> {
+  // Those who are still in line won't ask again, so a bias would strand them.
+  is_biased = policy != :ordinary and not @lines.has(object.index)
+  holder: Header<T> = if is_biased { :biased(thread, policy) } else { :locked(thread) }
+  :resting(value) = replace(edit @header(object), holder) else panic("a granted object is resting")
+  Grant { value, is_biased }
 }
 
 fn Stripe.header(self, object: Object) -> edit Header<T> {

@@ -9,31 +9,52 @@ test "a stripe numbers its objects within its own pages, and finds each again" {
   objects = List.filled_by(3 * page_size, n => stripe.add(point, n))
   for n, object in objects {
     expect object.page() % stripe_count == 5
-    expect stripe.acquire(object, waiter(0)) == :granted(n)
+    expect stripe.acquire(object, waiter(0), :ordinary)
+      == :granted(Grant { value: n, is_biased: false })
   }
 }
 
 test "waiters are served in order, and a newcomer can't jump the line" {
   var stripe = Stripe<Text>.new(0)
   object = stripe.add(point, "first")
-  expect stripe.acquire(object, waiter(0)) == :granted("first")
-  expect stripe.acquire(object, waiter(1)) == :queued
+  expect stripe.acquire(object, waiter(0), :ordinary)
+    == :granted(Grant { value: "first", is_biased: false })
+  expect stripe.acquire(object, waiter(1), :ordinary) == :queued(none)
   expect not stripe.is_ready(object, 1)
 
   stripe.release(object, "second")
-  expect stripe.acquire(object, waiter(2)) == :queued
+  expect stripe.acquire(object, waiter(2), :ordinary) == :queued(none)
   expect stripe.is_ready(object, 1) and not stripe.is_ready(object, 2)
-  expect stripe.leave_line(object, 1) == "second"
+  expect stripe.leave_line(object, 1, :ordinary)?.value == "second"
   expect not stripe.is_ready(object, 2)
 }
 
 test "a waiter that gives up doesn't hold up those behind it" {
   var stripe = Stripe<Int>.new(0)
   object = stripe.add(point, 7)
-  for thread in 0..3 { _ = stripe.acquire(object, waiter(thread)) }
-  expect stripe.leave_line(object, 1) is none
+  for thread in 0..3 { _ = stripe.acquire(object, waiter(thread), :ordinary) }
+  expect stripe.leave_line(object, 1, :ordinary) is none
 
   stripe.release(object, 8)
-  expect stripe.leave_line(object, 2) == 8
+  expect stripe.leave_line(object, 2, :ordinary)?.value == 8
   expect stripe.lines.is_empty()
+}
+
+test "every waiter asks the owner, but only the first revokes the bias" {
+  var stripe = Stripe<Int>.new(0)
+  object = stripe.add(point, 7)
+  expect stripe.acquire(object, waiter(0), :biased) == :granted(Grant { value: 7, is_biased: true })
+  expect stripe.acquire(object, waiter(1), :biased)
+    == :queued(Owner { thread: 0, revoked: :biased })
+  expect stripe.acquire(object, waiter(2), :biased) == :queued(Owner { thread: 0, revoked: none })
+}
+
+test "only the last thread in a line gets a bias" {
+  var stripe = Stripe<Int>.new(0)
+  object = stripe.add(point, 7)
+  for thread in 0..3 { _ = stripe.acquire(object, waiter(thread), :biased) }
+  stripe.release(object, 8)
+  expect stripe.leave_line(object, 1, :biased) == Grant { value: 8, is_biased: false }
+  stripe.release(object, 9)
+  expect stripe.leave_line(object, 2, :biased) == Grant { value: 9, is_biased: true }
 }

@@ -1,8 +1,11 @@
 // Puts the shared state behind its locks. Each port here is provided by a list of stripes, and an
 // operation's first argument picks the stripe. No step holds two locks.
 
-import ./headers { Acquired, Stripe, stripe_count }
+import ./classes { Policy }
+import ./headers { Acquired, Grant, Stripe, stripe_count }
+import ./holdings { Holdings }
 import ./ids { Class, Object, ThreadId, Waiter }
+import ./mailbox { Mail, Mailbox }
 
 // Keeps neighboring stripes out of each other's cache lines. Without it, four threads that each use
 // their own stripe were seven times slower.
@@ -10,9 +13,9 @@ type Padding = [u8; 128]
 
 internal port Headers<T: Copy + Owned> {
   add(stripe: Int, class: Class, take value: T) -> Object
-  acquire(page: Int, object: Object, waiter: Waiter) -> Acquired<T>
+  acquire(page: Int, object: Object, waiter: Waiter, policy: Policy) -> Acquired<T>
   is_ready(page: Int, object: Object, thread: ThreadId) readonly -> Bool
-  leave_line(page: Int, object: Object, thread: ThreadId) -> T?
+  leave_line(page: Int, object: Object, thread: ThreadId, policy: Policy) -> Grant<T>?
   release(page: Int, object: Object, take value: T)
 }
 
@@ -30,20 +33,64 @@ pub LockedStripe<T> is Headers<T> {
     @stripe.add(class, value)
   }
 
-  fn acquire(edit self, _page: Int, object: Object, waiter: Waiter) -> Acquired<T> {
-    @stripe.acquire(object, waiter)
+  fn acquire(edit self, _page: Int, object: Object, waiter: Waiter, policy: Policy) -> Acquired<T> {
+    @stripe.acquire(object, waiter, policy)
   }
 
   fn is_ready(self, _page: Int, object: Object, thread: ThreadId) -> Bool {
     @stripe.is_ready(object, thread)
   }
 
-  fn leave_line(edit self, _page: Int, object: Object, thread: ThreadId) -> T? {
-    @stripe.leave_line(object, thread)
+  fn leave_line(
+    edit self,
+    _page: Int,
+    object: Object,
+    thread: ThreadId,
+    policy: Policy,
+  ) -> Grant<T>? {
+    @stripe.leave_line(object, thread, policy)
   }
 
   fn release(edit self, _page: Int, object: Object, take value: T) {
     @stripe.release(object, value)
     if @stripe.next_up(object) is some(waiter) { waiter.wake.wake_all() }
   }
+}
+
+internal port Mailboxes<T: Copy + Owned> {
+  open(thread: ThreadId)
+  close(thread: ThreadId)
+  ask(owner: ThreadId, object: Object) -> T?
+  take_mail(thread: ThreadId) -> List<Mail>
+  park(thread: ThreadId, take holdings: Holdings<T>) -> Holdings<T>?
+  unpark(thread: ThreadId) -> Holdings<T>
+}
+
+internal locked type LockedMailboxes<T: Copy + Owned> {
+  mailboxes: Map<ThreadId, Mailbox<T>> = Map(),
+  padding: Padding = [0; 128],
+}
+
+internal fn new_mailboxes<T: Copy + Owned>() -> List<LockedMailboxes<T>> {
+  List.filled_by(stripe_count, _ => LockedMailboxes<T> {})
+}
+
+pub LockedMailboxes<T> is Mailboxes<T> {
+  fn open(edit self, thread: ThreadId) { @mailboxes[thread] = Mailbox.new() }
+
+  fn close(edit self, thread: ThreadId) { _ = @mailboxes.swap_remove(thread) }
+
+  // An owner that has closed its mailbox has already given everything back.
+  fn ask(edit self, owner: ThreadId, object: Object) -> T? {
+    edit mailbox = try @mailboxes.get(owner)
+    mailbox.ask(object)
+  }
+
+  fn take_mail(edit self, thread: ThreadId) -> List<Mail> { @mailboxes[thread].take_mail() }
+
+  fn park(edit self, thread: ThreadId, take holdings: Holdings<T>) -> Holdings<T>? {
+    @mailboxes[thread].park(holdings)
+  }
+
+  fn unpark(edit self, thread: ThreadId) -> Holdings<T> { @mailboxes[thread].unpark() }
 }

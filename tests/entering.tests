@@ -55,7 +55,7 @@ test "no update is lost when threads meet at one object" {
     for _ in 0..2 {
       thread.enter(object)
       seen = thread.value(object)
-      _ = tasks.sleep(1ms)
+      _ = thread.blocking(() => tasks.sleep(1ms))
       thread.value(object) = seen + 1
       thread.leave(object)
     }
