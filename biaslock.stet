@@ -44,10 +44,16 @@ pub fn define_class(name: Str, thresholds: Thresholds = Thresholds {}) -> Class 
   Directory.define_class(name, thresholds)
 }
 
+// Returns a class's policy. After a change, each thread follows it from its next checkpoint.
+pub fn policy(class: Class) -> Policy uses Directory { Directory.policy(class) }
+
 // One thread's way into the heap. Everything in it is private to that thread.
 pub unique type Thread<T: Copy + Owned> {
   me: Waiter,
   holdings: Holdings<T> = Holdings.new(),
+
+  // What the thread last heard of each class's policy, by the class's index.
+  policies: List<Policy?> = [],
   created: Int = 0,
   checkpoint_every: Interval,
   entries_left: Int,
@@ -75,6 +81,7 @@ pub fn Thread.attach<T: Copy + Owned, R, E>(
 fn Thread.detach(edit self) {
   @holdings.drain((object, take value) => release(object, value))
   Mailboxes<T>.close(@me.thread)
+  Directory.detach(@me.thread)
 }
 
 // Makes an object that favors nobody yet.
@@ -88,7 +95,8 @@ pub fn Thread.create(edit self, class: Class, take value: T) -> Object uses Head
 
 // Enters an object, and waits if another thread has it. A thread may enter an object that it's
 // already inside, and then has to leave it as many times.
-pub fn Thread.enter(edit self, object: Object) fails CantEnter uses Headers, Mailboxes, tasks {
+pub fn Thread.enter(edit self, object: Object) fails CantEnter
+    uses Directory, Headers, Mailboxes, tasks {
   @count_down()
   if @holdings.enter(object) is :not_held { @acquire(object) }
 }
@@ -109,6 +117,9 @@ pub fn Thread.value(self, object: Object) -> edit T fails NotInside {
   held.value
 }
 
+// Says whether the thread can enter an object without a lock, because it has its bias.
+pub fn Thread.has_bias(self, object: Object) -> Bool { @holdings.get(object)?.is_biased else false }
+
 // Returns how many more times the thread has entered an object than it has left it.
 pub fn Thread.depth(self, object: Object) -> Int { @holdings.get(object)?.depth else 0 }
 
@@ -119,8 +130,27 @@ pub fn Thread.checkpoint(edit self) uses Headers, Mailboxes {
   for mail in Mailboxes<T>.take_mail(@me.thread) {
     match mail {
       :request(object) => if take @holdings.revoke(object) is some(value) { release(object, value) }
+      :new_policy(class, policy) => @adopt(class, policy)
     }
   }
+}
+
+// Gives up the thread's biases in a class whose policy has changed.
+fn Thread.adopt(edit self, class: Class, policy: Policy) {
+  // A thread that hasn't used the class will look its policy up. Two changes may be announced by
+  // different threads, and so arrive out of order.
+  known = (@policies.get(class.index) else none) else return
+  if Int(policy) <= Int(known) { return }
+
+  @policies[class.index] = policy
+  @holdings.revoke_class(class, (object, take value) => release(object, value))
+}
+
+fn Thread.known_policy(edit self, class: Class) -> Policy {
+  while @policies.size <= class.index { @policies.push(none) }
+  policy = @policies[class.index] else Directory.policy(class)
+  @policies[class.index] = policy
+  policy
 }
 
 // Surrenders the thread's objects while `wait` runs, so that others can take those that it isn't
@@ -145,7 +175,10 @@ fn Thread.park(edit self) {
   }
 }
 
-fn Thread.unpark(edit self) { @holdings = Mailboxes<T>.unpark(@me.thread) }
+fn Thread.unpark(edit self) {
+  @holdings = Mailboxes<T>.unpark(@me.thread)
+  @checkpoint()
+}
 
 inline fn Thread.count_down(edit self) {
   if @entries_left == 0 { @checkpoint() }
@@ -156,7 +189,7 @@ inline fn Thread.count_down(edit self) {
 fn Thread.acquire(edit self, object: Object) {
   hint.no_inline()
 
-  grant = match Headers<T>.acquire(object.page(), object, @me, :biased) {
+  grant = match Headers<T>.acquire(object.page(), object, @me, @known_policy(object.class)) {
     :granted(grant) => grant
     :queued(owner) => {
       if owner is some(known) { ask<T>(known, object) }
@@ -177,11 +210,17 @@ fn Thread.wait_in_line(edit self, object: Object) -> Grant<T> {
   _ = @blocking(
     () => me.wake.wait_until(() => Headers<T>.is_ready(object.page(), object, me.thread))
   )
-  Headers<T>.leave_line(object.page(), object, me.thread, :biased) else fail CantEnter.interrupted
+  policy = @known_policy(object.class)
+  Headers<T>.leave_line(object.page(), object, me.thread, policy) else fail CantEnter.interrupted
 }
 
-// If the owner is blocked, the requester gives the object back on its behalf.
 fn ask<T: Copy + Owned>(owner: Owner, object: Object) {
+  if owner.revoked is some(granted_under)
+      and Directory.count_revocation(object.class, granted_under) is some(change) {
+    for thread in change.threads { Mailboxes<T>.announce(thread, object.class, change.policy) }
+  }
+
+  // If the owner is blocked, the requester gives the object back on its behalf.
   value = Mailboxes<T>.ask(owner.thread, object) else return
   release(object, value)
 }

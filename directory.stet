@@ -1,11 +1,18 @@
 // The list of classes and threads. It has one lock, so nothing here is on a busy path.
 
-import ./classes { ClassRecord, Thresholds }
+import ./classes { ClassRecord, Policy, Thresholds }
 import ./ids { Class, ThreadId }
 
-internal locked port Directory = Records { define_class, attach }
+internal locked port Directory = Records { define_class, policy, count_revocation, attach, detach }
 
-internal type Records { classes: List<ClassRecord> = [], next_thread: ThreadId = 0 }
+internal type Records {
+  classes: List<ClassRecord> = [],
+  threads: Set<ThreadId> = Set(),
+  next_thread: ThreadId = 0,
+}
+
+// A class's new policy, and the threads that have to be told. One that attaches later looks it up.
+internal data Change { policy: Policy, threads: List<ThreadId> }
 
 internal fn Records.new() -> Records { Records {} }
 
@@ -15,7 +22,22 @@ internal fn Records.define_class(edit self, name: Str, thresholds: Thresholds) -
   class
 }
 
+internal fn Records.policy(self, class: Class) -> Policy { @record(class).policy }
+
+internal fn Records.count_revocation(edit self, class: Class, granted_under: Policy) -> Change? {
+  policy = try @record(class).count_revocation(granted_under)
+  Change { policy, threads: @threads.keys() }
+}
+
 internal fn Records.attach(edit self) -> ThreadId {
+  thread = @next_thread
   @next_thread += 1
-  @next_thread - 1
+  @threads.add(thread)
+  thread
+}
+
+internal fn Records.detach(edit self, thread: ThreadId) { _ = @threads.swap_remove(thread) }
+
+fn Records.record(self, class: Class) -> edit ClassRecord {
+  @classes.get(class.index) else panic("a Class is used only with the heap that defined it")
 }

@@ -1,7 +1,7 @@
 // A thread's private bookkeeping: the objects whose values it has, and how deep it is inside each.
 // Nothing here takes a lock.
 
-import ./ids { Object, page_size }
+import ./ids { Class, Object, page_size }
 
 internal type Held<T: Copy + Owned> {
   pub readonly object: Object,
@@ -55,9 +55,21 @@ internal inline fn Holdings.leave(edit self, object: Object) -> Exit<T> {
 // Ends an object's bias. Returns its value if the thread isn't inside, and otherwise the last
 // `leave` gives it back. It does nothing for an object that has already gone.
 internal fn Holdings.revoke(edit self, object: Object) -> T? {
-  edit held = try @get(object)
-  held.is_biased = false
-  if held.depth == 0 { @remove(object) } else { none }
+  if @get(object) is none { return none }
+  end_bias(edit @page(object)[object.offset()])
+}
+
+// Revokes every bias in a class. This reads the whole table, but a class changes at most twice.
+internal fn Holdings.revoke_class(edit self, class: Class, give_back: fn(Object, take T)) {
+  for edit entry in @pages {
+    edit page = entry else continue
+    for edit slot in page {
+      if slot is some(held) and held.object.class == class {
+        object = held.object
+        if take end_bias(edit slot) is some(value) { give_back(object, value) }
+      }
+    }
+  }
 }
 
 // Gives back every object, even those that the thread is inside.
@@ -69,6 +81,14 @@ internal fn Holdings.drain(edit self, give_back: fn(Object, take T)) {
       give_back(held.object, take held.value)
     }
   }
+}
+
+fn end_bias<T: Copy + Owned>(edit slot: Held<T>?) -> T? {
+  edit held = try slot
+  held.is_biased = false
+  if held.depth > 0 { return none }
+  idle = try slot.take()
+  take idle.value
 }
 
 fn Holdings.remove(edit self, object: Object) -> T {

@@ -40,3 +40,17 @@ test "a revocation waits for the last of the nested exits" {
   expect holdings.leave(numbered(3)) == :give_back(7)
   expect holdings.revoke(numbered(3)) is none
 }
+
+test "a bulk revocation takes a class's idle objects, and leaves the other classes alone" {
+  var holdings = Holdings<Text>.new(), given = List<Text>()
+  other = Object { index: 2, class: Class { index: 1 } }
+  holdings.add(numbered(0), is_biased: true, value: "entered")
+  holdings.add(numbered(900), is_biased: true, value: "idle")
+  holdings.add(other, is_biased: true, value: "other")
+  for object in [numbered(900), other] { _ = holdings.leave(object) }
+
+  holdings.revoke_class(numbered(0).class, (_, take value) => given.push(value))
+  expect given == ["idle"]
+  expect holdings.leave(numbered(0)) == :give_back("entered")
+  expect holdings.enter(other) == :outermost
+}

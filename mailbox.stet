@@ -3,10 +3,11 @@
 //
 // A mailbox never has both a request and parked holdings, so no request waits on a sleeper.
 
+import ./classes { Policy }
 import ./holdings { Holdings }
-import ./ids { Object }
+import ./ids { Class, Object }
 
-internal type Mail = request(Object)
+internal type Mail = request(Object) | new_policy(Class, Policy)
 
 internal type Mailbox<T: Copy + Owned> { mail: List<Mail> = [], parked: Holdings<T>? = none }
 
@@ -17,6 +18,11 @@ internal fn Mailbox.ask(edit self, object: Object) -> T? {
   if edit @parked is some(holdings) { return holdings.revoke(object) }
   @mail.push(:request(object))
   none
+}
+
+// A parked owner hears of the change later, since nobody has to wait for it to act.
+internal fn Mailbox.announce(edit self, class: Class, policy: Policy) {
+  @mail.push(:new_policy(class, policy))
 }
 
 internal fn Mailbox.take_mail(edit self) -> List<Mail> { replace(edit @mail, []) }

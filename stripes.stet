@@ -61,6 +61,7 @@ internal port Mailboxes<T: Copy + Owned> {
   open(thread: ThreadId)
   close(thread: ThreadId)
   ask(owner: ThreadId, object: Object) -> T?
+  announce(thread: ThreadId, class: Class, policy: Policy)
   take_mail(thread: ThreadId) -> List<Mail>
   park(thread: ThreadId, take holdings: Holdings<T>) -> Holdings<T>?
   unpark(thread: ThreadId) -> Holdings<T>
@@ -84,6 +85,10 @@ pub LockedMailboxes<T> is Mailboxes<T> {
   fn ask(edit self, owner: ThreadId, object: Object) -> T? {
     edit mailbox = try @mailboxes.get(owner)
     mailbox.ask(object)
+  }
+
+  fn announce(edit self, thread: ThreadId, class: Class, policy: Policy) {
+    if edit @mailboxes.get(thread) is some(mailbox) { mailbox.announce(class, policy) }
   }
 
   fn take_mail(edit self, thread: ThreadId) -> List<Mail> { @mailboxes[thread].take_mail() }
