@@ -13,5 +13,5 @@
 3. An owner that sleeps or exits never keeps me waiting for an object that it has left.
 4. A class changes policy only at its stated revocation threshold.
 5. If I entered an object n times, I'm inside until I've left it exactly n times.
-6. An owner enters its own object without taking a lock.
+6. An owner enters its own object without taking a lock, apart from its checkpoints.
 7. The report counts each entry once, and never calls a locked entry avoided.

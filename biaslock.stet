@@ -9,11 +9,15 @@ import ./directory { Directory, Records }
 import ./headers { Grant, Owner }
 import ./holdings { Holdings }
 import ./ids { Waiter, page_size }
+import ./reports
 import ./stripes { Headers, Mailboxes }
 
 pub type Class = ids.Class
+pub type ClassReport = reports.ClassReport
+pub type Entries = reports.Entries
 pub type Object = ids.Object
 pub type Policy = classes.Policy
+pub type Report = reports.Report
 pub type Thresholds = classes.Thresholds
 
 // The number of entries from one automatic checkpoint to the next.
@@ -47,6 +51,10 @@ pub fn define_class(name: Str, thresholds: Thresholds = Thresholds {}) -> Class 
 // Returns a class's policy. After a change, each thread follows it from its next checkpoint.
 pub fn policy(class: Class) -> Policy uses Directory { Directory.policy(class) }
 
+// Policies and revocations are current. Entries and checkpoints are those of the threads that have
+// ended, and those that running threads have published.
+pub fn report() -> Report uses Directory { Directory.report() }
+
 // One thread's way into the heap. Everything in it is private to that thread.
 pub unique type Thread<T: Copy + Owned> {
   me: Waiter,
@@ -54,6 +62,10 @@ pub unique type Thread<T: Copy + Owned> {
 
   // What the thread last heard of each class's policy, by the class's index.
   policies: List<Policy?> = [],
+
+  // The counts that haven't been published. `entries` is indexed as `policies` is.
+  entries: List<Entries> = [],
+  checkpoints: Int = 0,
   created: Int = 0,
   checkpoint_every: Interval,
   entries_left: Int,
@@ -81,6 +93,7 @@ pub fn Thread.attach<T: Copy + Owned, R, E>(
 fn Thread.detach(edit self) {
   @holdings.drain((object, take value) => release(object, value))
   Mailboxes<T>.close(@me.thread)
+  @publish_counts()
   Directory.detach(@me.thread)
 }
 
@@ -98,7 +111,11 @@ pub fn Thread.create(edit self, class: Class, take value: T) -> Object uses Head
 pub fn Thread.enter(edit self, object: Object) fails CantEnter
     uses Directory, Headers, Mailboxes, tasks {
   @count_down()
-  if @holdings.enter(object) is :not_held { @acquire(object) }
+  match @holdings.enter(object) {
+    :outermost => @entries[object.class.index].biased += 1
+    :nested => @entries[object.class.index].nested += 1
+    :not_held => @acquire(object)
+  }
 }
 
 // Undoes one `enter`.
@@ -123,10 +140,17 @@ pub fn Thread.has_bias(self, object: Object) -> Bool { @holdings.get(object)?.is
 // Returns how many more times the thread has entered an object than it has left it.
 pub fn Thread.depth(self, object: Object) -> Int { @holdings.get(object)?.depth else 0 }
 
+// Adds the thread's counts to the report. That happens by itself when the thread ends.
+pub fn Thread.publish_counts(edit self) uses Directory {
+  Directory.add_counts(@entries, replace(edit @checkpoints, 0))
+  @entries.fill(Entries {})
+}
+
 // Answers the thread's mail. `enter` does this at regular intervals, so call it yourself only in a
 // long computation that enters nothing, as at the back edge of an interpreter's loop.
 pub fn Thread.checkpoint(edit self) uses Headers, Mailboxes {
   @entries_left = @checkpoint_every
+  @checkpoints += 1
   for mail in Mailboxes<T>.take_mail(@me.thread) {
     match mail {
       :request(object) => if take @holdings.revoke(object) is some(value) { release(object, value) }
@@ -147,7 +171,11 @@ fn Thread.adopt(edit self, class: Class, policy: Policy) {
 }
 
 fn Thread.known_policy(edit self, class: Class) -> Policy {
-  while @policies.size <= class.index { @policies.push(none) }
+  while @policies.size <= class.index {
+    @policies.push(none)
+    @entries.push(Entries {})
+  }
+
   policy = @policies[class.index] else Directory.policy(class)
   @policies[class.index] = policy
   policy
@@ -200,6 +228,7 @@ fn Thread.acquire(edit self, object: Object) {
   // No checkpoint may come between the grant and this line, or it would drop a request for the
   // object as one that had already been answered.
   @holdings.add(object, grant.is_biased, take grant.value)
+  @entries[object.class.index].locked += 1
 }
 
 fn Thread.wait_in_line(edit self, object: Object) -> Grant<T> {

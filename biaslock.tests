@@ -10,3 +10,23 @@ test "news of a rebias that arrives after the switch to ordinary locks is ignore
     expect thread.known_policy(class) == :ordinary
   })
 }
+
+test "an owner's entries touch nothing shared, apart from its mailbox at each checkpoint" {
+  class = define_class("Point")
+  Thread<Int>.attach(checkpoint_every: 100, (edit thread) => {
+    object = thread.create(class, 0)
+    thread.enter(object)
+    thread.leave(object)
+
+    // Any call of these providers would panic, since they know of no object or class.
+    with Headers = stripes.new_headers<Int>(), Directory = Records.new() {
+      for _ in 0..1000 {
+        thread.enter(object)
+        thread.value(object) += 1
+        thread.leave(object)
+      }
+    }
+
+    expect thread.checkpoints == 10
+  })
+}

@@ -2,11 +2,24 @@
 
 import ./classes { ClassRecord, Policy, Thresholds }
 import ./ids { Class, ThreadId }
+import ./reports { ClassReport, Entries, Report }
 
-internal locked port Directory = Records { define_class, policy, count_revocation, attach, detach }
+internal locked port Directory = Records {
+  define_class,
+  policy,
+  count_revocation,
+  attach,
+  detach,
+  add_counts,
+  report,
+}
 
 internal type Records {
   classes: List<ClassRecord> = [],
+
+  // What the threads have published so far. `entries` is in the same order as `classes`.
+  entries: List<Entries> = [],
+  checkpoints: Int = 0,
   threads: Set<ThreadId> = Set(),
   next_thread: ThreadId = 0,
 }
@@ -19,6 +32,7 @@ internal fn Records.new() -> Records { Records {} }
 internal fn Records.define_class(edit self, name: Str, thresholds: Thresholds) -> Class {
   class = Class { index: u32(@classes.size) }
   @classes.push(ClassRecord.new(name, thresholds))
+  @entries.push(Entries {})
   class
 }
 
@@ -37,6 +51,25 @@ internal fn Records.attach(edit self) -> ThreadId {
 }
 
 internal fn Records.detach(edit self, thread: ThreadId) { _ = @threads.swap_remove(thread) }
+
+internal fn Records.add_counts(edit self, by_class: [Entries], checkpoints: Int) {
+  for index, entries in by_class { @entries[index].add(entries) }
+  @checkpoints += checkpoints
+}
+
+internal fn Records.report(self) -> Report {
+  classes = List.filled_by(@classes.size, index => {
+    class = @classes[index]
+    ClassReport {
+      name: class.name,
+      policy: class.policy,
+      revocations: class.revocations,
+      entries: @entries[index],
+    }
+  })
+
+  Report { classes, checkpoints: @checkpoints }
+}
 
 fn Records.record(self, class: Class) -> edit ClassRecord {
   @classes.get(class.index) else panic("a Class is used only with the heap that defined it")
