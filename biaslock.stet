@@ -120,11 +120,17 @@ pub fn Thread.enter(edit self, object: Object) fails CantEnter
 
 // Undoes one `enter`.
 pub fn Thread.leave(edit self, object: Object) fails NotInside uses Headers {
+  if not @try_leave(object) { fail NotInside {} }
+}
+
+inline fn Thread.try_leave(edit self, object: Object) -> Bool {
   match @holdings.leave(object) {
     :kept => {}
     :give_back(value) => release(object, value)
-    :not_inside => fail NotInside {}
+    :not_inside => return false
   }
+
+  true
 }
 
 // Returns the value of an object that the thread is inside, to read or to change in place.
@@ -132,6 +138,33 @@ pub fn Thread.value(self, object: Object) -> edit T fails NotInside {
   edit held = @holdings.get(object) else fail NotInside {}
   if held.depth == 0 { fail NotInside {} }
   held.value
+}
+
+// Enters an object, calls `work` with its value, and leaves, even if `work` fails. For an owner
+// this is the fastest way, since it finds the object once.
+pub inline fn Thread.visit<T: Copy + Owned, R: Owned, E>(
+  edit self,
+  object: Object,
+  work: nonblocking fn(edit T) -> R fails E,
+) -> R fails CantEnter | E uses Directory, Headers, Mailboxes, tasks {
+  @count_down()
+
+  // `work` can't reach the thread, so no checkpoint can come, and the depth can stay as it is.
+  if edit @holdings.get(object) is some(held) {
+    edit entries = @entries[object.class.index]
+    if held.depth == 0 { entries.biased += 1 } else { entries.nested += 1 }
+    return work(edit held.value)
+  }
+
+  @acquire(object)
+  edit held = @holdings.get(object) else panic("an object that was just acquired is held")
+  result = work(edit held.value) catch failure {
+    _ = @try_leave(object)
+    fail failure
+  }
+
+  _ = @try_leave(object)
+  result
 }
 
 // Says whether the thread can enter an object without a lock, because it has its bias.

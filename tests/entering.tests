@@ -1,4 +1,4 @@
-import biaslock { Locks, NotInside, Object, Thread }
+import biaslock { Entries, Locks, NotInside, Object, Thread, Thresholds }
 import cores
 import tasks
 
@@ -62,4 +62,32 @@ test "no update is lost when threads meet at one object" {
   })))
 
   expect read_value(object) == 6
+}
+
+test "a visit leaves the depth as it was, even if it fails" {
+  is_ordinary = each(true, false)
+  depth = each(0, 2)
+  class =
+    biaslock.define_class("Counter", Thresholds { ordinary_at: if is_ordinary { 0 } else { 9 } })
+  Thread<Int>.attach((edit thread) => {
+    object = thread.create(class, 0)
+    for _ in 0..depth { thread.enter(object) }
+    expect thread.visit(object, (edit count) => {
+      count += 1
+      if count == 1 { fail Oops {} }
+    }) fails Oops {}
+
+    expect thread.depth(object) == depth
+    expect thread.visit(object, (edit count) => count) == 1
+    expect thread.depth(object) == depth
+  })
+
+  expect biaslock.report().total()
+    == if depth == 2 {
+      Entries { locked: 1, nested: 3 }
+    } else if is_ordinary {
+      Entries { locked: 2 }
+    } else {
+      Entries { locked: 1, biased: 1 }
+    }
 }
