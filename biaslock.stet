@@ -156,6 +156,17 @@ pub inline fn Thread.visit<T: Copy + Owned, R: Owned, E>(
     return work(edit held.value)
   }
 
+  hint.cold_path()
+  @visit_with_lock(object, work)
+}
+
+fn Thread.visit_with_lock<T: Copy + Owned, R: Owned, E>(
+  edit self,
+  object: Object,
+  work: nonblocking fn(edit T) -> R fails E,
+) -> R fails CantEnter | E {
+  hint.no_inline()
+
   @acquire(object)
   edit held = @holdings.get(object) else panic("an object that was just acquired is held")
   result = work(edit held.value) catch failure {
@@ -242,7 +253,11 @@ fn Thread.unpark(edit self) {
 }
 
 inline fn Thread.count_down(edit self) {
-  if @entries_left == 0 { @checkpoint() }
+  if @entries_left == 0 {
+    hint.cold_path()
+    @checkpoint()
+  }
+
   @entries_left -= 1
 }
 
