@@ -12,6 +12,7 @@ import ./ids { Waiter, page_size }
 import ./reports
 import ./stripes { Headers, Mailboxes }
 
+pub type CantEnter = headers.CantEnter
 pub type Class = ids.Class
 pub type ClassReport = reports.ClassReport
 pub type Entries = reports.Entries
@@ -23,11 +24,7 @@ pub type Thresholds = classes.Thresholds
 // The number of entries from one automatic checkpoint to the next.
 pub type Interval = Int where it >= 1
 
-// Why a thread couldn't enter an object. It isn't inside, and has nothing to undo.
-// - `interrupted`: its task was canceled, or passed its deadline, while it waited.
-pub type CantEnter = interrupted
-
-// The thread tried to leave an object, or to reach its value, without being inside it.
+// The thread tried to leave an object, remove it or reach its value without being inside it.
 pub data NotInside {}
 
 // Provide this with `new`, around the call that starts the threads.
@@ -104,6 +101,14 @@ pub fn Thread.create(edit self, class: Class, take value: T) -> Object uses Head
   stripe = @me.thread +% @created / page_size *% (2 * @me.thread + 1)
   @created += 1
   Headers<T>.add(stripe, class, value)
+}
+
+// Ends an object that the thread is inside, along with its entries, and returns its value. Its
+// memory is used again, and whoever waits for it or enters it later fails with `:removed`.
+pub fn Thread.remove(edit self, object: Object) -> T fails NotInside uses Headers {
+  if @depth(object) == 0 { fail NotInside {} }
+  Headers<T>.remove(object.page(), object)
+  @holdings.remove(object)
 }
 
 // Enters an object, and waits if another thread has it. A thread may enter an object that it's
@@ -288,7 +293,7 @@ fn Thread.wait_in_line(edit self, object: Object) -> Grant<T> {
     () => me.wake.wait_until(() => Headers<T>.is_ready(object.page(), object, me.thread))
   )
   policy = @known_policy(object.class)
-  Headers<T>.leave_line(object.page(), object, me.thread, policy) else fail CantEnter.interrupted
+  Headers<T>.leave_line(object.page(), object, me.thread, policy)
 }
 
 fn ask<T: Copy + Owned>(owner: Owner, object: Object) {

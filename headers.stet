@@ -10,18 +10,33 @@ import ./ids { Class, Object, ThreadId, Waiter, page_size }
 // Pages are dealt out in turn to this many stripes, each with its own lock.
 internal const stripe_count = 64
 
+// An index that reaches this generation is never used again, since starting over at 0 would revive
+// its old objects.
+const last_generation: u32 = 0xffff_ffff
+
+// Why a thread couldn't enter an object. It isn't inside, and has nothing to undo.
+// - `interrupted`: its task was canceled, or passed its deadline, while it waited.
+// - `removed`: the object has been removed.
+pub type CantEnter = interrupted | removed
+
+type Header<T: Copy + Owned> { generation: u32, state: State<T> }
+
 // - `locked`: the thread will give the value back when it leaves, without being asked.
 // - `biased`: the thread keeps it until asked. The policy is the one that it was granted under.
 // - `revoked`: it was biased, and someone has asked.
-type Header<T: Copy + Owned> =
+type State<T: Copy + Owned> =
   | resting(T)
   | locked(ThreadId)
   | biased(ThreadId, Policy)
   | revoked(ThreadId)
+  | vacant
 
 internal type Stripe<T: Copy + Owned> {
   number: Size,
   headers: List<Header<T>> = [],
+
+  // The positions in `headers` that can be used again.
+  vacant: List<Size> = [],
 
   // The threads that wait for each object, in the order that they came. No line is empty.
   lines: Map<Size, List<Waiter>> = Map(),
@@ -38,30 +53,31 @@ internal type Acquired<T: Copy + Owned> = granted(Grant<T>) | queued(Owner?)
 internal fn Stripe.new(number: Size) -> Stripe<T> { Stripe { number } }
 
 internal fn Stripe.add(edit self, class: Class, take value: T) -> Object {
-  position = @headers.size
-  @headers.push(:resting(value))
+  position = @vacant.pop() else @headers.size
+  if position == @headers.size { @headers.push(Header { generation: 0, state: :vacant }) }
+  edit header = @headers[position]
+  header.state = :resting(value)
   page = position / page_size * stripe_count + @number
-  Object { index: page * page_size + position % page_size, class }
+  Object { index: page * page_size + position % page_size, generation: header.generation, class }
 }
 
 // Hands over the object if nobody has it or waits for it, and otherwise puts the thread in line.
-internal fn Stripe.acquire(
-  edit self,
-  object: Object,
-  waiter: Waiter,
-  policy: Policy,
-) -> Acquired<T> {
-  if @header(object) is :resting(_) and not @lines.has(object.index) {
+internal fn Stripe.acquire(edit self, object: Object, waiter: Waiter, policy: Policy) -> Acquired<T>
+    fails CantEnter {
+  if @refusal(object) is some(reason) { fail reason }
+  if @header(object).state is :resting(_) and not @lines.has(object.index) {
     return :granted(@grant(object, waiter.thread, policy))
   }
 
   @lines.get_or_insert(object.index, []).push(waiter)
-  match @header(object) {
+  match @header(object).state {
     :resting(_) | :locked(_) => :queued(none)
     :biased(thread, granted_under) => {
-      @header(object) = :revoked(thread)
+      @header(object).state = :revoked(thread)
       :queued(Owner { thread, revoked: granted_under })
     }
+
+    :vacant => panic("a removed object is refused")
 
     // The first waiter may have been stopped before it could ask, so each one asks for itself.
     :revoked(thread) => :queued(Owner { thread, revoked: none })
@@ -70,7 +86,7 @@ internal fn Stripe.acquire(
 
 // Says whether a thread that's in line can stop waiting.
 internal fn Stripe.is_ready(self, object: Object, thread: ThreadId) -> Bool {
-  @next_up(object)?.thread == thread
+  @refusal(object) is not none or @next_up(object)?.thread == thread
 }
 
 // Takes a thread out of the line, and hands over the object if its turn has come. The two are one
@@ -80,33 +96,51 @@ internal fn Stripe.leave_line(
   object: Object,
   thread: ThreadId,
   policy: Policy,
-) -> Grant<T>? {
+) -> Grant<T> fails CantEnter {
+  if @refusal(object) is some(reason) { fail reason }
   has_turn = @is_ready(object, thread)
   edit line = @lines.get(object.index) else panic("a thread leaves only a line that it's in")
   line.retain(waiter => waiter.thread != thread)
   if line.is_empty() { _ = @lines.swap_remove(object.index) }
-  if has_turn { @grant(object, thread, policy) } else { none }
+  if not has_turn { fail :interrupted }
+  @grant(object, thread, policy)
 }
 
 // Takes back an object's value.
 internal fn Stripe.release(edit self, object: Object, take value: T) {
-  @header(object) = :resting(value)
+  @header(object).state = :resting(value)
+}
+
+// Ends an object whose value the caller has. Returns its waiters, who have to be woken.
+internal fn Stripe.remove(edit self, object: Object) -> List<Waiter> {
+  generation = object.generation + 1
+  @header(object) = Header { generation, state: :vacant }
+  if generation < last_generation { @vacant.push(position_of(object)) }
+  @lines.swap_remove(object.index) else []
 }
 
 // Returns the waiter whose turn it is, if the object is there to be had.
 internal fn Stripe.next_up(self, object: Object) -> Waiter? {
-  if @header(object) is :resting(_) { (try @lines.get(object.index))[0] } else { none }
+  if @header(object).state is :resting(_) { (try @lines.get(object.index))[0] } else { none }
+}
+
+fn Stripe.refusal(self, object: Object) -> CantEnter? {
+  if @header(object).generation != object.generation { :removed } else { none }
 }
 
 fn Stripe.grant(edit self, object: Object, thread: ThreadId, policy: Policy) -> Grant<T> {
   // Those who are still in line won't ask again, so a bias would strand them.
   is_biased = policy != :ordinary and not @lines.has(object.index)
-  holder: Header<T> = if is_biased { :biased(thread, policy) } else { :locked(thread) }
-  :resting(value) = replace(edit @header(object), holder) else panic("a granted object is resting")
+  holder: State<T> = if is_biased { :biased(thread, policy) } else { :locked(thread) }
+  :resting(value) =
+    replace(edit @header(object).state, holder) else panic("a granted object is resting")
   Grant { value, is_biased }
 }
 
 fn Stripe.header(self, object: Object) -> edit Header<T> {
-  @headers.get(object.page() / stripe_count * page_size + object.offset())
-    else panic("an Object is used only with the heap that made it")
+  @headers.get(position_of(object)) else panic("an Object is used only with the heap that made it")
+}
+
+fn position_of(object: Object) -> Size {
+  object.page() / stripe_count * page_size + object.offset()
 }

@@ -25,7 +25,7 @@ test "waiters are served in order, and a newcomer can't jump the line" {
   stripe.release(object, "second")
   expect stripe.acquire(object, waiter(2), :ordinary) == :queued(none)
   expect stripe.is_ready(object, 1) and not stripe.is_ready(object, 2)
-  expect stripe.leave_line(object, 1, :ordinary)?.value == "second"
+  expect stripe.leave_line(object, 1, :ordinary).value == "second"
   expect not stripe.is_ready(object, 2)
 }
 
@@ -33,10 +33,10 @@ test "a waiter that gives up doesn't hold up those behind it" {
   var stripe = Stripe<Int>.new(0)
   object = stripe.add(point, 7)
   for thread in 0..3 { _ = stripe.acquire(object, waiter(thread), :ordinary) }
-  expect stripe.leave_line(object, 1, :ordinary) is none
+  expect stripe.leave_line(object, 1, :ordinary) fails :interrupted
 
   stripe.release(object, 8)
-  expect stripe.leave_line(object, 2, :ordinary)?.value == 8
+  expect stripe.leave_line(object, 2, :ordinary).value == 8
   expect stripe.lines.is_empty()
 }
 
@@ -57,4 +57,28 @@ test "only the last thread in a line gets a bias" {
   expect stripe.leave_line(object, 1, :biased) == Grant { value: 8, is_biased: false }
   stripe.release(object, 9)
   expect stripe.leave_line(object, 2, :biased) == Grant { value: 9, is_biased: true }
+}
+
+test "a steady turnover of objects needs no more memory" {
+  var stripe = Stripe<Int>.new(0)
+  for n in 0..1000 {
+    object = stripe.add(point, n)
+    _ = stripe.acquire(object, waiter(0), :biased)
+    _ = stripe.remove(object)
+  }
+
+  expect stripe.headers.size == 1
+}
+
+test "an index is retired before its generation can wrap around" {
+  var stripe = Stripe<Int> {
+    number: 0,
+    headers: [Header { generation: last_generation - 1, state: :vacant }],
+    vacant: [0],
+  }
+
+  object = stripe.add(point, 1)
+  _ = stripe.acquire(object, waiter(0), :biased)
+  _ = stripe.remove(object)
+  expect stripe.add(point, 2).index == 1
 }

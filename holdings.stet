@@ -4,7 +4,9 @@
 import ./ids { Class, Object, page_size }
 
 internal type Held<T: Copy + Owned> {
-  pub readonly object: Object,
+  // The rest of the object's name, whose index is the place in the table.
+  generation: u32,
+  class: Class,
 
   // The entries that haven't been left yet.
   pub readonly depth: Int,
@@ -29,14 +31,20 @@ internal fn Holdings.new() -> Holdings<T> { Holdings {} }
 internal fn Holdings.get(self, object: Object) -> edit Held<T>? {
   edit page = try try @pages.get(object.page())
   edit held = try page[object.offset()]
-  if held.object == object { held } else { none }
+  if held.generation == object.generation { held } else { none }
 }
 
 // Adds an object that the thread has just been granted, and so has entered once.
 internal fn Holdings.add(edit self, object: Object, is_biased: Bool, take value: T) {
   while @pages.size <= object.page() { @pages.push(none) }
   if @pages[object.page()] is none { @pages[object.page()] = Box.of([none; page_size]) }
-  @page(object)[object.offset()] = Held { object, depth: 1, is_biased, value }
+  @page(object)[object.offset()] = Held {
+    generation: object.generation,
+    class: object.class,
+    depth: 1,
+    is_biased,
+    value,
+  }
 }
 
 internal inline fn Holdings.enter(edit self, object: Object) -> Entry {
@@ -61,11 +69,11 @@ internal fn Holdings.revoke(edit self, object: Object) -> T? {
 
 // Revokes every bias in a class. This reads the whole table, but a class changes at most twice.
 internal fn Holdings.revoke_class(edit self, class: Class, give_back: fn(Object, take T)) {
-  for edit entry in @pages {
+  for number, edit entry in @pages {
     edit page = entry else continue
-    for edit slot in page {
-      if slot is some(held) and held.object.class == class {
-        object = held.object
+    for offset, edit slot in page {
+      if slot is some(held) and held.class == class {
+        object = held.object(number, offset)
         if take end_bias(edit slot) is some(value) { give_back(object, value) }
       }
     }
@@ -74,13 +82,17 @@ internal fn Holdings.revoke_class(edit self, class: Class, give_back: fn(Object,
 
 // Gives back every object, even those that the thread is inside.
 internal fn Holdings.drain(edit self, give_back: fn(Object, take T)) {
-  for edit entry in @pages {
+  for number, edit entry in @pages {
     edit page = entry else continue
-    for edit slot in page {
+    for offset, edit slot in page {
       held = slot.take() else continue
-      give_back(held.object, take held.value)
+      give_back(held.object(number, offset), take held.value)
     }
   }
+}
+
+fn Held.object(self, page: Int, offset: Int) -> Object {
+  Object { index: page * page_size + offset, generation: @generation, class: @class }
 }
 
 fn end_bias<T: Copy + Owned>(edit slot: Held<T>?) -> T? {
@@ -91,7 +103,7 @@ fn end_bias<T: Copy + Owned>(edit slot: Held<T>?) -> T? {
   take idle.value
 }
 
-fn Holdings.remove(edit self, object: Object) -> T {
+internal fn Holdings.remove(edit self, object: Object) -> T {
   held = @page(object)[object.offset()].take() else panic("only a held object is removed")
   take held.value
 }

@@ -1,6 +1,6 @@
 import ./ids { Class }
 
-fn numbered(index: Size) -> Object { Object { index, class: Class { index: 0 } } }
+fn numbered(index: Size) -> Object { Object { index, generation: 0, class: Class { index: 0 } } }
 
 test "an ordinary lock is given back at the last exit, and no sooner" {
   var holdings = Holdings<Text>.new()
@@ -43,7 +43,7 @@ test "a revocation waits for the last of the nested exits" {
 
 test "a bulk revocation takes a class's idle objects, and leaves the other classes alone" {
   var holdings = Holdings<Text>.new(), given = List<Text>()
-  other = Object { index: 2, class: Class { index: 1 } }
+  other = Object { index: 2, generation: 0, class: Class { index: 1 } }
   holdings.add(numbered(0), is_biased: true, value: "entered")
   holdings.add(numbered(900), is_biased: true, value: "idle")
   holdings.add(other, is_biased: true, value: "other")

@@ -10,7 +10,8 @@ internal const page_size = 64
 pub type Class { internal index: u32 }
 
 // Names one object. It's a plain value, which any thread may copy or store inside another object.
-pub type Object { internal index: Size, internal class: Class }
+// The generation counts the objects that have been removed from this index.
+pub type Object { internal index: Size, internal generation: u32, internal class: Class }
 
 Class is Equal
 Object is Equal

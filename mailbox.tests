@@ -1,7 +1,7 @@
 import ./ids { Class }
 
-const idle = Object { index: 1, class: Class { index: 0 } }
-const entered = Object { index: 2, class: Class { index: 0 } }
+const idle = Object { index: 1, generation: 0, class: Class { index: 0 } }
+const entered = Object { index: 2, generation: 0, class: Class { index: 0 } }
 
 fn two_biases() -> Holdings<Text> {
   var holdings = Holdings<Text>.new()

@@ -2,7 +2,7 @@
 // operation's first argument picks the stripe. No step holds two locks.
 
 import ./classes { Policy }
-import ./headers { Acquired, Grant, Stripe, stripe_count }
+import ./headers { Acquired, CantEnter, Grant, Stripe, stripe_count }
 import ./holdings { Holdings }
 import ./ids { Class, Object, ThreadId, Waiter }
 import ./mailbox { Mail, Mailbox }
@@ -13,10 +13,14 @@ type Padding = [u8; 128]
 
 internal port Headers<T: Copy + Owned> {
   add(stripe: Int, class: Class, take value: T) -> Object
-  acquire(page: Int, object: Object, waiter: Waiter, policy: Policy) -> Acquired<T>
+  acquire(page: Int, object: Object, waiter: Waiter, policy: Policy) -> Acquired<T> fails CantEnter
   is_ready(page: Int, object: Object, thread: ThreadId) readonly -> Bool
-  leave_line(page: Int, object: Object, thread: ThreadId, policy: Policy) -> Grant<T>?
+
+  leave_line(page: Int, object: Object, thread: ThreadId, policy: Policy) -> Grant<T>
+    fails CantEnter
+
   release(page: Int, object: Object, take value: T)
+  remove(page: Int, object: Object)
 }
 
 internal locked type LockedStripe<T: Copy + Owned> {
@@ -33,7 +37,8 @@ pub LockedStripe<T> is Headers<T> {
     @stripe.add(class, value)
   }
 
-  fn acquire(edit self, _page: Int, object: Object, waiter: Waiter, policy: Policy) -> Acquired<T> {
+  fn acquire(edit self, _page: Int, object: Object, waiter: Waiter, policy: Policy) -> Acquired<T>
+      fails CantEnter {
     @stripe.acquire(object, waiter, policy)
   }
 
@@ -41,19 +46,18 @@ pub LockedStripe<T> is Headers<T> {
     @stripe.is_ready(object, thread)
   }
 
-  fn leave_line(
-    edit self,
-    _page: Int,
-    object: Object,
-    thread: ThreadId,
-    policy: Policy,
-  ) -> Grant<T>? {
+  fn leave_line(edit self, _page: Int, object: Object, thread: ThreadId, policy: Policy) -> Grant<T>
+      fails CantEnter {
     @stripe.leave_line(object, thread, policy)
   }
 
   fn release(edit self, _page: Int, object: Object, take value: T) {
     @stripe.release(object, value)
     if @stripe.next_up(object) is some(waiter) { waiter.wake.wake_all() }
+  }
+
+  fn remove(edit self, _page: Int, object: Object) {
+    for waiter in @stripe.remove(object) { waiter.wake.wake_all() }
   }
 }
 
