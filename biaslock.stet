@@ -10,7 +10,8 @@ import ./headers { Grant, Owner }
 import ./holdings { Holdings }
 import ./ids { Waiter, page_size }
 import ./reports
-import ./stripes { Headers, Mailboxes }
+import ./stops { Attachment, Errand }
+import ./stripes { HeaderCleanup, Headers, MailboxCleanup, Mailboxes }
 
 pub type CantEnter = headers.CantEnter
 pub type Class = ids.Class
@@ -34,8 +35,8 @@ pub type Heap<T: Copy + Owned> {}
 
 pub Heap<T> is Locks<T> {
   with Directory = Records.new()
-  with Headers = stripes.new_headers<T>()
-  with Mailboxes = stripes.new_mailboxes<T>()
+  with Headers, HeaderCleanup = stripes.new_headers<T>()
+  with Mailboxes, MailboxCleanup = stripes.new_mailboxes<T>()
 }
 
 // Returns a heap with no classes, whose objects each hold a T.
@@ -74,24 +75,26 @@ pub unique type Thread<T: Copy + Owned> {
 pub fn Thread.attach<T: Copy + Owned, R, E>(
   checkpoint_every: Interval = 1024,
   work: fn(edit Thread<T>) -> R fails E,
-) -> R fails E uses Directory, Headers, Mailboxes, tasks {
+) -> R fails E uses Directory, Headers, HeaderCleanup, Mailboxes, MailboxCleanup, tasks {
   me = Waiter { thread: Directory.attach(), wake: tasks.Notify.new() }
+  attachment = Attachment.new(me.thread)
   Mailboxes<T>.open(me.thread)
   var thread = Thread<T> { me, checkpoint_every, entries_left: checkpoint_every }
   result = work(edit thread) catch failure {
-    thread.detach()
+    thread.detach(attachment)
     fail failure
   }
 
-  thread.detach()
+  thread.detach(attachment)
   result
 }
 
-fn Thread.detach(edit self) {
+fn Thread.detach(edit self, take attachment: Attachment) {
   @holdings.drain((object, take value) => release(object, value))
-  Mailboxes<T>.close(@me.thread)
+  MailboxCleanup.close(@me.thread)
   @publish_counts()
   Directory.detach(@me.thread)
+  attachment.finish()
 }
 
 // Makes an object that favors nobody yet.
@@ -114,7 +117,7 @@ pub fn Thread.remove(edit self, object: Object) -> T fails NotInside uses Header
 // Enters an object, and waits if another thread has it. A thread may enter an object that it's
 // already inside, and then has to leave it as many times.
 pub fn Thread.enter(edit self, object: Object) fails CantEnter
-    uses Directory, Headers, Mailboxes, tasks {
+    uses Directory, Headers, HeaderCleanup, Mailboxes, tasks {
   @count_down()
   match @holdings.enter(object) {
     :outermost => @entries[object.class.index].biased += 1
@@ -151,7 +154,7 @@ pub inline fn Thread.visit<T: Copy + Owned, R: Owned, E>(
   edit self,
   object: Object,
   work: nonblocking fn(edit T) -> R fails E,
-) -> R fails CantEnter | E uses Directory, Headers, Mailboxes, tasks {
+) -> R fails CantEnter | E uses Directory, Headers, HeaderCleanup, Mailboxes, tasks {
   @count_down()
 
   // `work` can't reach the thread, so no checkpoint can come, and the depth can stay as it is.
@@ -304,7 +307,9 @@ fn ask<T: Copy + Owned>(owner: Owner, object: Object) {
 
   // If the owner is blocked, the requester gives the object back on its behalf.
   value = Mailboxes<T>.ask(owner.thread, object) else return
+  errand = Errand.new(object)
   release(object, value)
+  errand.finish()
 }
 
 fn release<T: Copy + Owned>(object: Object, take value: T) {

@@ -30,3 +30,20 @@ test "an owner's entries touch nothing shared, apart from its mailbox at each ch
     expect thread.checkpoints == 10
   })
 }
+
+test "a value that's dropped on its way from a parked owner is reported lost" {
+  class = define_class("Point")
+  Thread<Int>.attach((edit owner) => {
+    object = owner.create(class, 0)
+    owner.visit(object, (edit _) => {})
+    id = owner.me.thread
+
+    // These are a requester's steps, up to where a limit could stop it.
+    owner.blocking(() => {
+      expect Mailboxes<Int>.ask(id, object) == 0
+      _ = Errand.new(object)
+    })
+
+    expect owner.enter(object) fails :lost
+  })
+}

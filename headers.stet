@@ -17,7 +17,8 @@ const last_generation: u32 = 0xffff_ffff
 // Why a thread couldn't enter an object. It isn't inside, and has nothing to undo.
 // - `interrupted`: its task was canceled, or passed its deadline, while it waited.
 // - `removed`: the object has been removed.
-pub type CantEnter = interrupted | removed
+// - `lost`: a panic or a limit stopped the thread that had it, and the value went with that thread.
+pub type CantEnter = interrupted | removed | lost
 
 type Header<T: Copy + Owned> { generation: u32, state: State<T> }
 
@@ -30,6 +31,7 @@ type State<T: Copy + Owned> =
   | biased(ThreadId, Policy)
   | revoked(ThreadId)
   | vacant
+  | lost
 
 internal type Stripe<T: Copy + Owned> {
   number: Size,
@@ -57,8 +59,7 @@ internal fn Stripe.add(edit self, class: Class, take value: T) -> Object {
   if position == @headers.size { @headers.push(Header { generation: 0, state: :vacant }) }
   edit header = @headers[position]
   header.state = :resting(value)
-  page = position / page_size * stripe_count + @number
-  Object { index: page * page_size + position % page_size, generation: header.generation, class }
+  Object { index: index_at(@number, position), generation: header.generation, class }
 }
 
 // Hands over the object if nobody has it or waits for it, and otherwise puts the thread in line.
@@ -77,7 +78,7 @@ internal fn Stripe.acquire(edit self, object: Object, waiter: Waiter, policy: Po
       :queued(Owner { thread, revoked: granted_under })
     }
 
-    :vacant => panic("a removed object is refused")
+    :vacant | :lost => panic("a removed or lost object is refused")
 
     // The first waiter may have been stopped before it could ask, so each one asks for itself.
     :revoked(thread) => :queued(Owner { thread, revoked: none })
@@ -119,13 +120,47 @@ internal fn Stripe.remove(edit self, object: Object) -> List<Waiter> {
   @lines.swap_remove(object.index) else []
 }
 
+// Records that an object's value is gone for good. Returns its waiters, who have to be woken.
+internal fn Stripe.lose(edit self, object: Object) -> List<Waiter> {
+  @header(object).state = :lost
+  @lines.swap_remove(object.index) else []
+}
+
+// Loses every object that a stopped thread had. Returns their waiters, who have to be woken.
+internal fn Stripe.lose_all(edit self, stopped: ThreadId) -> List<Waiter> {
+  var waiters = List<Waiter>()
+  for position, edit header in @headers {
+    (:locked(holder) | :biased(holder, _) | :revoked(holder)) = header.state else continue
+    if holder != stopped { continue }
+    header.state = :lost
+    waiters.append(@lines.swap_remove(index_at(@number, position)) else [])
+  }
+
+  waiters
+}
+
+// Takes a stopped thread out of the line that it was in, if any. Returns those who were with it,
+// since its turn may have passed to one of them.
+internal fn Stripe.forget_waiter(edit self, stopped: ThreadId) -> List<Waiter> {
+  var others = List<Waiter>()
+  for _, edit line in @lines {
+    at = line.find_where(waiter => waiter.thread == stopped) else continue
+    _ = line.remove(at)
+    others.extend(line)
+  }
+
+  @lines.retain((_, line) => not line.is_empty())
+  others
+}
+
 // Returns the waiter whose turn it is, if the object is there to be had.
 internal fn Stripe.next_up(self, object: Object) -> Waiter? {
   if @header(object).state is :resting(_) { (try @lines.get(object.index))[0] } else { none }
 }
 
 fn Stripe.refusal(self, object: Object) -> CantEnter? {
-  if @header(object).generation != object.generation { :removed } else { none }
+  if @header(object).generation != object.generation { return :removed }
+  if @header(object).state is :lost { :lost } else { none }
 }
 
 fn Stripe.grant(edit self, object: Object, thread: ThreadId, policy: Policy) -> Grant<T> {
@@ -143,4 +178,8 @@ fn Stripe.header(self, object: Object) -> edit Header<T> {
 
 fn position_of(object: Object) -> Size {
   object.page() / stripe_count * page_size + object.offset()
+}
+
+fn index_at(stripe: Size, position: Int) -> Size {
+  (position / page_size * stripe_count + stripe) * page_size + position % page_size
 }

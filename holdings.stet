@@ -80,6 +80,19 @@ internal fn Holdings.revoke_class(edit self, class: Class, give_back: fn(Object,
   }
 }
 
+// Lists the objects that the thread is inside.
+internal fn Holdings.entered(self) -> List<Object> {
+  var objects = List<Object>()
+  for number, entry in @pages {
+    page = entry else continue
+    for offset, slot in page {
+      if slot is some(held) and held.depth > 0 { objects.push(held.object(number, offset)) }
+    }
+  }
+
+  objects
+}
+
 // Gives back every object, even those that the thread is inside.
 internal fn Holdings.drain(edit self, give_back: fn(Object, take T)) {
   for number, edit entry in @pages {

@@ -38,3 +38,6 @@ internal fn Mailbox.park(edit self, take holdings: Holdings<T>) -> Holdings<T>? 
 internal fn Mailbox.unpark(edit self) -> Holdings<T> {
   @parked.take() else panic("a thread unparks only after it has parked")
 }
+
+// Lists the objects that a parked owner is inside, or returns none if it isn't parked.
+internal fn Mailbox.entered_if_parked(self) -> List<Object>? { (try @parked).entered() }

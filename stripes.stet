@@ -56,14 +56,33 @@ pub LockedStripe<T> is Headers<T> {
     if @stripe.next_up(object) is some(waiter) { waiter.wake.wake_all() }
   }
 
-  fn remove(edit self, _page: Int, object: Object) {
-    for waiter in @stripe.remove(object) { waiter.wake.wake_all() }
+  fn remove(edit self, _page: Int, object: Object) { wake(@stripe.remove(object)) }
+}
+
+// A cleanup can't name a type parameter, so the operations that cleanups call have ports without
+// one.
+internal port HeaderCleanup {
+  lose(page: Int, object: Object)
+  lose_all(stripe: Int, stopped: ThreadId)
+  forget_waiter(stripe: Int, stopped: ThreadId)
+}
+
+pub LockedStripe<T> is HeaderCleanup {
+  fn lose(edit self, _page: Int, object: Object) { wake(@stripe.lose(object)) }
+
+  fn lose_all(edit self, _stripe: Int, stopped: ThreadId) { wake(@stripe.lose_all(stopped)) }
+
+  fn forget_waiter(edit self, _stripe: Int, stopped: ThreadId) {
+    wake(@stripe.forget_waiter(stopped))
   }
+}
+
+fn wake(waiters: [Waiter]) {
+  for waiter in waiters { waiter.wake.wake_all() }
 }
 
 internal port Mailboxes<T: Copy + Owned> {
   open(thread: ThreadId)
-  close(thread: ThreadId)
   ask(owner: ThreadId, object: Object) -> T?
   announce(thread: ThreadId, class: Class, policy: Policy)
   take_mail(thread: ThreadId) -> List<Mail>
@@ -83,8 +102,6 @@ internal fn new_mailboxes<T: Copy + Owned>() -> List<LockedMailboxes<T>> {
 pub LockedMailboxes<T> is Mailboxes<T> {
   fn open(edit self, thread: ThreadId) { @mailboxes[thread] = Mailbox.new() }
 
-  fn close(edit self, thread: ThreadId) { _ = @mailboxes.swap_remove(thread) }
-
   // An owner that has closed its mailbox has already given everything back.
   fn ask(edit self, owner: ThreadId, object: Object) -> T? {
     edit mailbox = try @mailboxes.get(owner)
@@ -102,4 +119,17 @@ pub LockedMailboxes<T> is Mailboxes<T> {
   }
 
   fn unpark(edit self, thread: ThreadId) -> Holdings<T> { @mailboxes[thread].unpark() }
+}
+
+internal port MailboxCleanup {
+  entered_if_parked(thread: ThreadId) readonly -> List<Object>?
+  close(thread: ThreadId)
+}
+
+pub LockedMailboxes<T> is MailboxCleanup {
+  fn entered_if_parked(self, thread: ThreadId) -> List<Object>? {
+    (try @mailboxes.get(thread)).entered_if_parked()
+  }
+
+  fn close(edit self, thread: ThreadId) { _ = @mailboxes.swap_remove(thread) }
 }

@@ -1,0 +1,39 @@
+// What happens when a panic or a limit stops a thread but not the process, as in `tasks.isolated`
+// or a server's request. Only cleanups run then, and the thread's private memory is gone. So the
+// values that were in it are lost, and whoever wants one is told so, and isn't left waiting.
+
+import ./directory { Directory }
+import ./headers { stripe_count }
+import ./ids { Object, ThreadId }
+import ./stripes { HeaderCleanup, MailboxCleanup }
+
+// Stands for a thread until it has detached in the usual way.
+internal unique type Attachment { thread: ThreadId } cleanup abandon(thread)
+
+internal fn Attachment.new(thread: ThreadId) -> Attachment { Attachment { thread } }
+
+internal fn Attachment.finish(take self) { @cancel_cleanup() }
+
+// Stands for a value that a requester is carrying from a parked owner to the object's header. The
+// header names the owner, so the requester's Attachment doesn't cover it.
+internal unique type Errand { object: Object } cleanup lose(object)
+
+internal fn Errand.new(object: Object) -> Errand { Errand { object } }
+
+internal fn Errand.finish(take self) { @cancel_cleanup() }
+
+fn abandon(thread: ThreadId) {
+  for stripe in 0..stripe_count { HeaderCleanup.forget_waiter(stripe, thread) }
+  if MailboxCleanup.entered_if_parked(thread) is some(entered) {
+    // What it had left is safe in its mailbox, which stays open for requesters. What it was inside
+    // may be half changed.
+    for object in entered { lose(object) }
+  } else {
+    for stripe in 0..stripe_count { HeaderCleanup.lose_all(stripe, thread) }
+    MailboxCleanup.close(thread)
+  }
+
+  Directory.detach(thread)
+}
+
+fn lose(object: Object) { HeaderCleanup.lose(object.page(), object) }

@@ -1,0 +1,78 @@
+import biaslock { Locks, Object, Thread }
+import sim
+import tasks
+
+with Locks = biaslock.new<Int>()
+
+fn new_objects(count: Size) -> List<Object> {
+  class = biaslock.define_class("Counter")
+  Thread<Int>.attach((edit thread) => List.filled_by(count, n => thread.create(class, n)))
+}
+
+// Runs a thread that panics, in a unit of work of its own.
+fn doomed<E: Copy>(work: concurrent fn(edit Thread<Int>) fails E) {
+  sim.allow_panics(1)
+  tasks.isolated(() => Thread<Int>.attach(work)) catch tasks.StopReport(_) { return }
+  panic("the thread wasn't stopped")
+}
+
+fn read_value(object: Object) -> Int {
+  Thread<Int>.attach((edit thread) => thread.visit(object, (edit value) => value))
+}
+
+fn crash() { panic("a bug in the user's code") }
+
+test "a requester is told when its object is lost to a panic, and other objects are unharmed" {
+  objects = new_objects(2)
+  _ = tasks.all(
+    () => doomed((edit thread) => {
+      thread.visit(objects[0], (edit _) => {})
+      _ = tasks.sleep(5s)
+      crash()
+    }),
+    () => {
+      _ = tasks.sleep(1s)
+      expect read_value(objects[0]) fails :lost
+    },
+  )
+
+  expect read_value(objects[0]) fails :lost
+  expect read_value(objects[1]) == 1
+}
+
+test "an owner that's stopped while it blocks loses only what it was inside" {
+  objects = new_objects(2)
+  doomed((edit thread) => {
+    thread.visit(objects[0], (edit value) => { value = 7 })
+    thread.enter(objects[1])
+    thread.blocking(crash)
+  })
+
+  expect read_value(objects[0]) == 7
+  expect read_value(objects[1]) fails :lost
+}
+
+test "a waiter that's stopped doesn't hold up those behind it" {
+  object = new_objects(1)[0]
+  Thread<Int>.attach((edit owner) => {
+    owner.enter(object)
+    _ = tasks.all(
+      () => {
+        _ = owner.blocking(() => tasks.sleep(10s))
+        owner.leave(object)
+      },
+      () => {
+        _ = tasks.sleep(2s)
+        expect read_value(object) == 0
+      },
+      () => doomed_waiter(object),
+    )
+  })
+}
+
+// Gets in line, and is stopped there after 5 s, when another task of its unit panics.
+fn doomed_waiter(object: Object) {
+  doomed((edit thread) => {
+    _ = tasks.all(() => thread.enter(object), () => if tasks.sleep(5s) is :woke { crash() })
+  })
+}
