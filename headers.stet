@@ -109,6 +109,9 @@ internal fn Stripe.leave_line(
 
 // Takes back an object's value.
 internal fn Stripe.release(edit self, object: Object, take value: T) {
+  // An owner can be stopped while a requester is bringing its value here. The line has then been
+  // sent away, and those in it expect to find the object lost.
+  if @header(object).state is :lost { return }
   @header(object).state = :resting(value)
 }
 

@@ -82,3 +82,15 @@ test "an index is retired before its generation can wrap around" {
   _ = stripe.remove(object)
   expect stripe.add(point, 2).index == 1
 }
+
+// A requester took the value from a parked owner, which then woke and was stopped.
+test "an object stays lost once its waiters have been told, even if its value turns up" {
+  var stripe = Stripe<Int>.new(0)
+  object = stripe.add(point, 7)
+  for thread in 0..2 { _ = stripe.acquire(object, waiter(thread), :biased) }
+  expect stripe.lose_all(0).size == 1
+
+  stripe.release(object, 7)
+  expect stripe.is_ready(object, 1)
+  expect stripe.leave_line(object, 1, :biased) fails :lost
+}
