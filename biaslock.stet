@@ -190,7 +190,7 @@ fn Thread.visit_with_lock<T: Copy + Owned, R: Owned, E>(
 pub fn Thread.has_bias(self, object: Object) -> Bool { @holdings.get(object)?.is_biased else false }
 
 // Returns how many more times the thread has entered an object than it has left it.
-pub fn Thread.depth(self, object: Object) -> Int { @holdings.get(object)?.depth else 0 }
+pub fn Thread.depth(self, object: Object) -> Int { @holdings.depth(object) }
 
 // Adds the thread's counts to the report. That happens by itself when the thread ends.
 pub fn Thread.publish_counts(edit self) uses Directory {

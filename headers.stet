@@ -65,6 +65,11 @@ internal fn Stripe.add(edit self, class: Class, take value: T) -> Object {
 // Hands over the object if nobody has it or waits for it, and otherwise puts the thread in line.
 internal fn Stripe.acquire(edit self, object: Object, waiter: Waiter, policy: Policy) -> Acquired<T>
     fails CantEnter {
+  // A value is only handed to a thread if it was here, and it then isn't here for another.
+  claim (succeeds and result is :granted(_))
+    == ((old self).has_value(object) and not (old @lines).has(object.index))
+  claim if succeeds and result is :granted(grant) { was_handed_over(old self, self, object, grant) }
+
   if @refusal(object) is some(reason) { fail reason }
   if @header(object).state is :resting(_) and not @lines.has(object.index) {
     return :granted(@grant(object, waiter.thread, policy))
@@ -98,6 +103,9 @@ internal fn Stripe.leave_line(
   thread: ThreadId,
   policy: Policy,
 ) -> Grant<T> fails CantEnter {
+  claim succeeds == ((old self).has_value(object) and (old self).next_up(object)?.thread == thread)
+  claim if succeeds { was_handed_over(old self, self, object, result) }
+
   if @refusal(object) is some(reason) { fail reason }
   has_turn = @is_ready(object, thread)
   edit line = @lines.get(object.index) else panic("a thread leaves only a line that it's in")
@@ -185,4 +193,25 @@ fn position_of(object: Object) -> Size {
 
 fn index_at(stripe: Size, position: Int) -> Size {
   (position / page_size * stripe_count + stripe) * page_size + position % page_size
+}
+
+spec fn Stripe.state_of(self, object: Object) -> State<T>? {
+  header = try @headers.get(position_of(object))
+  if header.generation == object.generation { header.state } else { none }
+}
+
+spec fn Stripe.has_value(self, object: Object) -> Bool { @state_of(object) is some(:resting(_)) }
+
+// The grant has the value that rested in the header, which no longer has one. Nobody is left in
+// line behind a bias, since its owner wouldn't know of them.
+spec fn was_handed_over<T: Copy + Owned>(
+  before: Stripe<T>,
+  after: Stripe<T>,
+  object: Object,
+  grant: Grant<T>,
+) -> Bool {
+  before.state_of(object) is some(:resting(value))
+    and identical(value, grant.value)
+    and not after.has_value(object)
+    and not (grant.is_biased and after.lines.has(object.index))
 }

@@ -9,7 +9,7 @@ internal type Held<T: Copy + Owned> {
   class: Class,
 
   // The entries that haven't been left yet.
-  pub readonly depth: Int,
+  pub readonly depth: Size,
 
   // Whether the thread keeps the object once it has left.
   pub readonly is_biased: Bool,
@@ -34,8 +34,13 @@ internal fn Holdings.get(self, object: Object) -> edit Held<T>? {
   if held.generation == object.generation { held } else { none }
 }
 
+internal fn Holdings.depth(self, object: Object) -> Int { @get(object)?.depth else 0 }
+
 // Adds an object that the thread has just been granted, and so has entered once.
 internal fn Holdings.add(edit self, object: Object, is_biased: Bool, take value: T) {
+  claim @depth(object) == 1
+  claim only_changed(old self, self, object)
+
   while @pages.size <= object.page() { @pages.push(none) }
   if @pages[object.page()] is none { @pages[object.page()] = Box.of([none; page_size]) }
   @page(object)[object.offset()] = Held {
@@ -48,12 +53,27 @@ internal fn Holdings.add(edit self, object: Object, is_biased: Bool, take value:
 }
 
 internal inline fn Holdings.enter(edit self, object: Object) -> Entry {
+  spec is_held = old @get(object) is not none
+
+  claim (result != :not_held) == is_held
+  claim @depth(object) == old @depth(object) + Int(is_held)
+  claim only_changed(old self, self, object)
+
   edit held = @get(object) else return :not_held
   held.depth += 1
   if held.depth == 1 { :outermost } else { :nested }
 }
 
 internal inline fn Holdings.leave(edit self, object: Object) -> Exit<T> {
+  claim (result is :not_inside) == (old @depth(object) == 0)
+  claim @depth(object) == old @depth(object) - Int(result is not :not_inside)
+  claim only_changed(old self, self, object)
+
+  // The value goes only at the last exit, and always goes then unless the object is biased.
+  claim (result is :give_back(_))
+    == ((old self).get(object) is some(before) and before.depth == 1 and not before.is_biased)
+  claim if result is :give_back(_) { @get(object) is none }
+
   edit held = @get(object) else return :not_inside
   if held.depth == 0 { return :not_inside }
   held.depth -= 1
@@ -63,6 +83,12 @@ internal inline fn Holdings.leave(edit self, object: Object) -> Exit<T> {
 // Ends an object's bias. Returns its value if the thread isn't inside, and otherwise the last
 // `leave` gives it back. It does nothing for an object that has already gone.
 internal fn Holdings.revoke(edit self, object: Object) -> T? {
+  // An object is never taken from a thread that's inside it, and one that it has left always is.
+  claim (result is not none) == ((old self).get(object) is some(before) and before.depth == 0)
+  claim if @get(object) is some(after) { result is none and not after.is_biased }
+  claim @depth(object) == old @depth(object)
+  claim only_changed(old self, self, object)
+
   if @get(object) is none { return none }
   end_bias(edit @page(object)[object.offset()])
 }
@@ -123,4 +149,15 @@ internal fn Holdings.remove(edit self, object: Object) -> T {
 
 fn Holdings.page(self, object: Object) -> edit Page<T> {
   @pages[object.page()] else panic("a held object has a page")
+}
+
+// Objects with one index are never alive together, so this covers every other living object.
+spec fn only_changed<T: Copy + Owned>(
+  before: Holdings<T>,
+  after: Holdings<T>,
+  object: Object,
+) -> Bool {
+  every other: Object {
+    other.index == object.index or identical(after.get(other), before.get(other))
+  }
 }

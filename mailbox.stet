@@ -10,6 +10,7 @@ import ./ids { Class, Object }
 internal type Mail = request(Object) | new_policy(Class, Policy)
 
 internal type Mailbox<T: Copy + Owned> { mail: List<Mail> = [], parked: Holdings<T>? = none }
+  claim @parked is none or not @mail.any(mail => mail is :request(_))
 
 internal fn Mailbox.new() -> Mailbox<T> { Mailbox {} }
 
