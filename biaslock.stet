@@ -2,7 +2,6 @@
 
 pub module
 
-import hint
 import tasks
 import ./classes
 import ./directory { Directory, Records }
@@ -164,7 +163,6 @@ pub inline fn Thread.visit<T: Copy + Owned, R: Owned, E>(
     return work(edit held.value)
   }
 
-  hint.cold_path()
   @visit_with_lock(object, work)
 }
 
@@ -173,8 +171,6 @@ fn Thread.visit_with_lock<T: Copy + Owned, R: Owned, E>(
   object: Object,
   work: nonblocking fn(edit T) -> R fails E,
 ) -> R fails CantEnter | E {
-  hint.no_inline()
-
   @acquire(object)
   edit held = @holdings.get(object) else panic("an object that was just acquired is held")
   result = work(edit held.value) catch failure {
@@ -261,18 +257,12 @@ fn Thread.unpark(edit self) {
 }
 
 inline fn Thread.count_down(edit self) {
-  if @entries_left == 0 {
-    hint.cold_path()
-    @checkpoint()
-  }
-
+  if @entries_left == 0 { @checkpoint() }
   @entries_left -= 1
 }
 
 // The slow way in, for an object whose value is somewhere else.
 fn Thread.acquire(edit self, object: Object) {
-  hint.no_inline()
-
   grant = match Headers<T>.acquire(object.page(), object, @me, @known_policy(object.class)) {
     :granted(grant) => grant
     :queued(owner) => {
