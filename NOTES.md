@@ -15,3 +15,18 @@
 5. If I entered an object n times, I'm inside until I've left it exactly n times.
 6. An owner enters its own object without taking a lock, apart from its checkpoints.
 7. The report counts each entry once, and never calls a locked entry avoided.
+
+## Other rules that a user would notice
+- A revocation is counted when a thread first asks for another's bias, even if the owner is blocked,
+  and even if the requester then gives up. The bias ends either way.
+- Taking an object whose owner has exited isn't a revocation. Nor is taking one whose bias dates from
+  before its class's last change of policy.
+- A rebias ends every bias in the class, and each object then favors its next user.
+- A thread follows a change of policy from its next checkpoint. It stays inside whatever it has
+  entered, and gives that back at the last exit.
+- Threads that wait for an object get it in the order that they came. One that has others behind it
+  gets no bias.
+- A requester whose turn comes just as it's canceled enters the object.
+- A thread that ends inside an object gives it back as it stands.
+- An entry that fails isn't counted in the report. Nested entries are counted, but not as avoided
+  locks, since they'd take no lock under any policy.

@@ -1,4 +1,10 @@
-// Biased object locks.
+// Biased object locks. An object favors its first user, which then enters it without a lock.
+//
+// A bias is the object's value itself, kept in its owner's private table (holdings.stet). Another
+// thread gets in line at the object's header (headers.stet), and asks through the owner's mailbox
+// (mailbox.stet). The owner gives the value back at a checkpoint, or the requester takes it if the
+// owner is blocked. Each such revocation counts against the object's class (classes.stet). An
+// ordinary lock is the same move of the value, made at every outermost entry and exit.
 
 pub module
 
@@ -41,6 +47,7 @@ pub Heap<T> is Locks<T> {
 // Returns a heap with no classes, whose objects each hold a T.
 pub fn new<T: Copy + Owned>() -> Heap<T> { Heap {} }
 
+// Makes a class with a policy of its own. The name is only for the report.
 pub fn define_class(name: Str, thresholds: Thresholds = Thresholds {}) -> Class uses Directory {
   Directory.define_class(name, thresholds)
 }
