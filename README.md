@@ -34,7 +34,8 @@ fn main() {
 }
 ```
 
-demo/main.stet goes on to a sleeping owner and a bulk rebias. Run it with `stet run demo/main.stet`.
+demo/main.stet goes on to a sleeping owner and a bulk rebias. Build it with
+`stet build demo/main.stet -o tmp/demo`.
 
 | Call | What it does |
 |-|-|

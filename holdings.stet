@@ -57,6 +57,7 @@ internal inline fn Holdings.enter(edit self, object: Object) -> Entry {
 
   claim (result != :not_held) == is_held
   claim @depth(object) == old @depth(object) + Int(is_held)
+  claim @get(object)?.is_biased == old @get(object)?.is_biased
   claim only_changed(old self, self, object)
 
   edit held = @get(object) else return :not_held
@@ -72,7 +73,11 @@ internal inline fn Holdings.leave(edit self, object: Object) -> Exit<T> {
   // The value goes only at the last exit, and always goes then unless the object is biased.
   claim (result is :give_back(_))
     == ((old self).get(object) is some(before) and before.depth == 1 and not before.is_biased)
-  claim if result is :give_back(_) { @get(object) is none }
+  claim if result is :give_back(_) {
+    @get(object) is none
+  } else {
+    @get(object)?.is_biased == old @get(object)?.is_biased
+  }
 
   edit held = @get(object) else return :not_inside
   if held.depth == 0 { return :not_inside }
