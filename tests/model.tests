@@ -1,17 +1,18 @@
 // Compares the package with a plain model of SPEC.md. Three threads take turns, and each is blocked
 // when it isn't its turn, so every result and count is known exactly. races.tests has them overlap.
 
-import biaslock { CantEnter, Entries, Locks, NotInside, Object, Policy, Thread, Thresholds }
+import biaslock { CantEnter, Class, Entries, Locks, NotInside, Object, Policy, Thread, Thresholds }
 import random
 import tasks
 
 with Locks = biaslock.new<Int>()
 
 type Who = Int where 0 <= it < 3
-type Which = Int where 0 <= it < 4
 type Count = Int where 0 <= it <= 4
-type Action = enter | leave | visit | remove
-data Step { who: Who, action: Action, which: Which }
+type Action = enter | leave | visit | remove | create
+
+// `which` picks among the objects that have been made so far, or for `create` among the classes.
+data Step { who: Who, action: Action, which: u16 }
 type Outcome = done | saw(Int) | refused(CantEnter) | not_inside
 
 data ModelObject {
@@ -42,8 +43,14 @@ fn Model.new(rebias_at: Int, ordinary_at: Int) -> Model {
     :biased
   }
 
-  objects = [0, 0, 0, 1].map(class => ModelObject { class })
-  Model { rebias_at, ordinary_at, objects, classes: List.filled(2, ModelClass { policy }) }
+  Model { rebias_at, ordinary_at, objects: [], classes: List.filled(2, ModelClass { policy }) }
+}
+
+fn Model.end_threads(edit self) {
+  for edit object in @objects {
+    object.favors = none
+    object.inside.clear()
+  }
 }
 
 fn Model.revoke(edit self, which: Int) {
@@ -80,12 +87,19 @@ fn Model.enter(edit self, who: Int, which: Int) -> Outcome {
 }
 
 fn Model.perform(edit self, step: Step) -> Outcome {
+  if step.action == :create {
+    // Each starts with a value of its own, so that two can't be mixed up unnoticed.
+    @objects.push(ModelObject { class: step.which % 2, value: 1000 * @objects.size })
+    return :done
+  }
+
+  which = Int(step.which) % @objects.size
   if step.action is :enter | :visit {
-    outcome = @enter(step.who, step.which)
+    outcome = @enter(step.who, which)
     if step.action == :enter or outcome != :done { return outcome }
   }
 
-  edit object = @objects[step.which]
+  edit object = @objects[which]
   if not object.inside.has(step.who) { return :not_inside }
   if step.action == :visit { object.value += 1 }
   _ = object.inside.pop()
@@ -97,13 +111,19 @@ fn Model.perform(edit self, step: Step) -> Outcome {
   if step.action == :leave { :done } else { :saw(value) }
 }
 
-fn perform(edit thread: Thread<Int>, action: Action, object: Object) -> Outcome {
+// The package's side of the comparison.
+data Real { classes: List<Class>, objects: List<Object> = [] }
+
+fn Real.object(self, step: Step) -> Object { @objects[Int(step.which) % @objects.size] }
+
+fn Real.perform(edit self, edit thread: Thread<Int>, step: Step) -> Outcome {
   tasks.limit_waits(1s, () => {
-    match action {
-      :enter => thread.enter(object)
-      :leave => thread.leave(object)
-      :remove => return Outcome.saw(thread.remove(object))
-      :visit => return thread.visit(object, (edit value) => {
+    match step.action {
+      :create => @objects.push(thread.create(@classes[step.which % 2], 1000 * @objects.size))
+      :enter => thread.enter(@object(step))
+      :leave => thread.leave(@object(step))
+      :remove => return Outcome.saw(thread.remove(@object(step)))
+      :visit => return thread.visit(@object(step), (edit value) => {
         value += 1
         Outcome.saw(value)
       })
@@ -123,27 +143,29 @@ fn expect_same_view(edit thread: Thread<Int>, who: Int, objects: [Object], model
   for which, object in objects {
     expect thread.depth(object) == model.objects[which].inside.count(other => other == who)
     expect thread.has_bias(object) == (model.objects[which].favors == who)
+    if model.objects[which].inside.has(who) {
+      expect thread.value(object) == model.objects[which].value
+    } else {
+      expect thread.value(object) fails NotInside {}
+    }
   }
 }
 
-fn compare(rebias_at: Count, ordinary_at: Count, steps: [Step]) {
-  var model = Model.new(rebias_at, ordinary_at)
-  classes =
-    ["A", "B"].map(name => biaslock.define_class(name, Thresholds { rebias_at, ordinary_at }))
+// Three new threads take the steps, and exit. Every object is compared once in `check_every` steps.
+fn run_threads(edit real: Real, edit model: Model, steps: [Step], check_every: Int) {
   Thread<Int>.attach((edit a) => Thread<Int>.attach((edit b) => Thread<Int>.attach((edit c) => {
-    objects = model.objects.map(object => a.create(classes[object.class], 0))
-    for step in steps {
-      object = objects[step.which]
+    for n, step in steps {
       outcome = match step.who {
-        0 => b.blocking(() => c.blocking(() => perform(edit a, step.action, object)))
-        1 => a.blocking(() => c.blocking(() => perform(edit b, step.action, object)))
-        else => a.blocking(() => b.blocking(() => perform(edit c, step.action, object)))
+        0 => b.blocking(() => c.blocking(() => real.perform(edit a, step)))
+        1 => a.blocking(() => c.blocking(() => real.perform(edit b, step)))
+        else => a.blocking(() => b.blocking(() => real.perform(edit c, step)))
       }
 
       expect outcome == model.perform(step)
-      expect_same_view(edit a, 0, objects, model)
-      expect_same_view(edit b, 1, objects, model)
-      expect_same_view(edit c, 2, objects, model)
+      if n % check_every != 0 { continue }
+      expect_same_view(edit a, 0, real.objects, model)
+      expect_same_view(edit b, 1, real.objects, model)
+      expect_same_view(edit c, 2, real.objects, model)
       expect model.classes == biaslock.report().classes.map(class => ModelClass {
         policy: class.policy,
         revocations: class.revocations,
@@ -151,6 +173,20 @@ fn compare(rebias_at: Count, ordinary_at: Count, steps: [Step]) {
       })
     }
   })))
+
+  model.end_threads()
+}
+
+// Runs the steps on four objects and any that they make, and then has new threads visit them all.
+fn compare(rebias_at: Size, ordinary_at: Size, steps: [Step], check_every: Int = 1) {
+  thresholds = Thresholds { rebias_at, ordinary_at }
+  var model = Model.new(rebias_at, ordinary_at)
+  var real = Real { classes: ["A", "B"].map(name => biaslock.define_class(name, thresholds)) }
+  first = [u16(0), 0, 0, 1].map(which => Step { who: 0, action: :create, which })
+  run_threads(edit real, edit model, first + steps, check_every)
+
+  last = List.filled_by(real.objects.size, n => Step { who: n % 3, action: :visit, which: u16(n) })
+  run_threads(edit real, edit model, last, check_every)
 }
 
 test "any steps agree with the model" (rebias_at: Count, ordinary_at: Count, steps: List<Step>) {
@@ -162,9 +198,57 @@ test "long runs agree with the model" {
   var rng = random.new(each(0..20))
   steps = List.filled_by(150, n => {
     actions: [Action] = if n < 130 { [:enter, :leave, :leave, :visit, :visit] } else { Action.all }
-    Step { who: rng.below(3), action: actions[rng.below(actions.size)], which: rng.below(4) }
+    Step { who: rng.below(3), action: actions[rng.below(actions.size)], which: u16(rng.below(4)) }
   })
 
   compare(2, 4, steps)
   expect biaslock.report().classes[0].policy == :ordinary
+}
+
+// Returns steps that come in bursts, in which a thread does one thing to many objects. So pages
+// fill, are shared out, empty and are used again, and a thread gets inside many objects at once.
+fn bursts(seed: Int, count: Int) -> List<Step> {
+  var rng = random.new(seed), steps = List<Step>(), made = 4
+  plans: [List<Action>] = [
+    [:visit],
+    [:visit],
+    [:enter],
+    [:enter, :enter, :leave],
+    [:leave],
+    [:enter, :remove],
+  ]
+  for _ in 0..count {
+    who: Who = rng.below(3)
+    size = rng.between(1, 150)
+    if rng.chance(0.3) {
+      is_short_lived = rng.chance(0.5)
+      class = u16(rng.below(2))
+      for _ in 0..size {
+        steps.push(Step { who, action: :create, which: class })
+        if is_short_lived {
+          for action in [Action.enter, :remove] {
+            steps.push(Step { who, action, which: u16(made) })
+          }
+        }
+
+        made += 1
+      }
+    } else {
+      plan = plans[rng.below(plans.size)]
+      (start, stride) = (rng.below(made), [1, 1, 4, 37, made - 1][rng.below(5)])
+      for n in 0..size {
+        for action in plan {
+          steps.push(Step { who, action, which: u16((start + n * stride) % made) })
+        }
+      }
+    }
+  }
+
+  steps
+}
+
+test "hundreds of objects that come and go agree with the model" {
+  set_time_limit(120s)
+  (rebias_at, ordinary_at) = each((20, 40), (150, 400), (100_000, 100_000))
+  compare(rebias_at, ordinary_at, bursts(each(0..6), 40), check_every: 97)
 }
