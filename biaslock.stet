@@ -115,14 +115,14 @@ pub fn Thread.create(edit self, class: Class, take value: T) -> Object uses Head
 // Ends an object that the thread is inside, along with its entries, and returns its value. Its
 // memory is used again, and whoever waits for it or enters it later fails with `:removed`.
 pub fn Thread.remove(edit self, object: Object) -> T fails NotInside uses Headers {
-  if @depth(object) == 0 { fail NotInside {} }
+  if not @holdings.is_inside(object) { fail NotInside {} }
   Headers<T>.remove(object.page(), object)
   @holdings.remove(object)
 }
 
 // Enters an object, and waits if another thread has it. A thread may enter an object that it's
 // already inside, and then has to leave it as many times.
-pub fn Thread.enter(edit self, object: Object) fails CantEnter
+pub inline fn Thread.enter(edit self, object: Object) fails CantEnter
     uses Directory, Headers, HeaderCleanup, Mailboxes, tasks {
   @count_down()
   match @holdings.enter(object) {
@@ -133,7 +133,7 @@ pub fn Thread.enter(edit self, object: Object) fails CantEnter
 }
 
 // Undoes one `enter`.
-pub fn Thread.leave(edit self, object: Object) fails NotInside uses Headers {
+pub inline fn Thread.leave(edit self, object: Object) fails NotInside uses Headers {
   if not @try_leave(object) { fail NotInside {} }
 }
 
@@ -149,9 +149,8 @@ inline fn Thread.try_leave(edit self, object: Object) -> Bool {
 
 // Returns the value of an object that the thread is inside, to read or to change in place.
 pub fn Thread.value(self, object: Object) -> edit T fails NotInside {
-  edit held = @holdings.get(object) else fail NotInside {}
-  if held.depth == 0 { fail NotInside {} }
-  held.value
+  if not @holdings.is_inside(object) { fail NotInside {} }
+  @holdings.get(object) else panic("a thread has the value of an object that it's inside")
 }
 
 // Enters an object, calls `work` with its value, and leaves, even if `work` fails. For an owner
@@ -164,10 +163,11 @@ pub inline fn Thread.visit<T: Copy + Owned, R: Owned, E>(
   @count_down()
 
   // `work` can't reach the thread, so no checkpoint can come, and the depth can stay as it is.
-  if edit @holdings.get(object) is some(held) {
+  is_inside = @holdings.is_inside(object)
+  if edit @holdings.get(object) is some(value) {
     edit entries = @entries[object.class.index]
-    if held.depth == 0 { entries.biased += 1 } else { entries.nested += 1 }
-    return work(edit held.value)
+    if is_inside { entries.nested += 1 } else { entries.biased += 1 }
+    return work(edit value)
   }
 
   @visit_with_lock(object, work)
@@ -179,8 +179,8 @@ fn Thread.visit_with_lock<T: Copy + Owned, R: Owned, E>(
   work: nonblocking fn(edit T) -> R fails E,
 ) -> R fails CantEnter | E {
   @acquire(object)
-  edit held = @holdings.get(object) else panic("an object that was just acquired is held")
-  result = work(edit held.value) catch failure {
+  edit value = @holdings.get(object) else panic("an object that was just acquired is held")
+  result = work(edit value) catch failure {
     _ = @try_leave(object)
     fail failure
   }
@@ -190,7 +190,7 @@ fn Thread.visit_with_lock<T: Copy + Owned, R: Owned, E>(
 }
 
 // Says whether the thread can enter an object without a lock, because it has its bias.
-pub fn Thread.has_bias(self, object: Object) -> Bool { @holdings.get(object)?.is_biased else false }
+pub fn Thread.has_bias(self, object: Object) -> Bool { @holdings.has_bias(object) }
 
 // Returns how many more times the thread has entered an object than it has left it.
 pub fn Thread.depth(self, object: Object) -> Int { @holdings.depth(object) }

@@ -13,6 +13,9 @@ pub type Class { internal index: u32 }
 // The generation counts the objects that have been removed from this index.
 pub type Object { internal index: Size, internal generation: u32, internal class: Class }
 
+// Fills a place that's not in use.
+internal const no_object = Object { index: 0, generation: 0, class: Class { index: 0 } }
+
 Class is Equal
 Object is Equal
 
