@@ -70,7 +70,10 @@ pub unique type Thread<T: Copy + Owned> {
   // The counts that haven't been published. `entries` is indexed as `policies` is.
   entries: List<Entries> = [],
   checkpoints: Int = 0,
-  created: Int = 0,
+
+  // The stripe where the thread makes objects, and how many more it may make before it moves on.
+  stripe: Int = 0,
+  creations_left: Size = 0,
   checkpoint_every: Interval,
   entries_left: Int,
 }
@@ -104,12 +107,16 @@ fn Thread.detach(edit self, take attachment: Attachment) {
 }
 
 // Makes an object that favors nobody yet.
-pub fn Thread.create(edit self, class: Class, take value: T) -> Object uses Headers {
-  // A thread fills a page before it moves on, so that its own objects are near each other. Each
-  // thread takes the stripes in a different order, so that two don't travel together.
-  stripe = @me.thread +% @created / page_size *% (2 * @me.thread + 1)
-  @created += 1
-  Headers<T>.add(stripe, class, value)
+pub fn Thread.create(edit self, class: Class, take value: T) -> Object uses Directory, Headers {
+  if @creations_left == 0 {
+    (@stripe, @creations_left) = (Directory.next_stripe(), page_size)
+  }
+
+  object = Headers<T>.add(@stripe, class, value)
+
+  // A thread moves on at the end of a page, so that a page's objects are made one after another.
+  @creations_left = if object.offset() == page_size - 1 { 0 } else { @creations_left - 1 }
+  object
 }
 
 // Ends an object that the thread is inside, along with its entries, and returns its value. Its
@@ -126,8 +133,8 @@ pub inline fn Thread.enter(edit self, object: Object) fails CantEnter
     uses Directory, Headers, HeaderCleanup, Mailboxes, tasks {
   @count_down()
   match @holdings.enter(object) {
-    :outermost => @entries[object.class.index].biased += 1
-    :nested => @entries[object.class.index].nested += 1
+    :outermost(class) => @entries[class.index].biased += 1
+    :nested(class) => @entries[class.index].nested += 1
     :not_held => @acquire(object)
   }
 }
@@ -150,7 +157,9 @@ inline fn Thread.try_leave(edit self, object: Object) -> Bool {
 // Returns the value of an object that the thread is inside, to read or to change in place.
 pub fn Thread.value(self, object: Object) -> edit T fails NotInside {
   if not @holdings.is_inside(object) { fail NotInside {} }
-  @holdings.get(object) else panic("a thread has the value of an object that it's inside")
+  edit held =
+    @holdings.get(object) else panic("a thread has the value of an object that it's inside")
+  held.value
 }
 
 // Enters an object, calls `work` with its value, and leaves, even if `work` fails. For an owner
@@ -164,10 +173,10 @@ pub inline fn Thread.visit<T: Copy + Owned, R: Owned, E>(
 
   // `work` can't reach the thread, so no checkpoint can come, and the depth can stay as it is.
   is_inside = @holdings.is_inside(object)
-  if edit @holdings.get(object) is some(value) {
-    edit entries = @entries[object.class.index]
+  if edit @holdings.get(object) is some(held) {
+    edit entries = @entries[held.class.index]
     if is_inside { entries.nested += 1 } else { entries.biased += 1 }
-    return work(edit value)
+    return work(edit held.value)
   }
 
   @visit_with_lock(object, work)
@@ -179,8 +188,8 @@ fn Thread.visit_with_lock<T: Copy + Owned, R: Owned, E>(
   work: nonblocking fn(edit T) -> R fails E,
 ) -> R fails CantEnter | E {
   @acquire(object)
-  edit value = @holdings.get(object) else panic("an object that was just acquired is held")
-  result = work(edit value) catch failure {
+  edit held = @holdings.get(object) else panic("an object that was just acquired is held")
+  result = work(edit held.value) catch failure {
     _ = @try_leave(object)
     fail failure
   }
@@ -270,21 +279,28 @@ inline fn Thread.count_down(edit self) {
 
 // The slow way in, for an object whose value is somewhere else.
 fn Thread.acquire(edit self, object: Object) {
-  grant = match Headers<T>.acquire(object.page(), object, @me, @known_policy(object.class)) {
-    :granted(grant) => grant
-    :queued(owner) => {
-      if owner is some(known) { ask<T>(known, object) }
-      @wait_in_line(object)
-    }
-  }
+  grant = @obtain(object)
 
   // No checkpoint may come between the grant and this line, or it would drop a request for the
   // object as one that had already been answered.
-  @holdings.add(object, grant.is_biased, take grant.value)
-  @entries[object.class.index].locked += 1
+  @holdings.add(object, grant.class, grant.is_biased, take grant.value)
+  @entries[grant.class.index].locked += 1
 }
 
-fn Thread.wait_in_line(edit self, object: Object) -> Grant<T> {
+fn Thread.obtain(edit self, object: Object) -> Grant<T> {
+  loop {
+    match Headers<T>.acquire(object.page(), object, @me, @policies) {
+      :granted(grant) => return grant
+      :unknown_class(class) => _ = @known_policy(class)
+      :queued(class, owner) => {
+        if owner is some(known) { ask<T>(known, object, class) }
+        return @wait_in_line(object, class)
+      }
+    }
+  }
+}
+
+fn Thread.wait_in_line(edit self, object: Object, class: Class) -> Grant<T> {
   me = @me
 
   // A waiter blocks like any other owner, so two that want each other's idle objects both get them.
@@ -292,14 +308,14 @@ fn Thread.wait_in_line(edit self, object: Object) -> Grant<T> {
   _ = @blocking(
     () => me.wake.wait_until(() => Headers<T>.is_ready(object.page(), object, me.thread))
   )
-  policy = @known_policy(object.class)
+  policy = @known_policy(class)
   Headers<T>.leave_line(object.page(), object, me.thread, policy)
 }
 
-fn ask<T: Copy + Owned>(owner: Owner, object: Object) {
+fn ask<T: Copy + Owned>(owner: Owner, object: Object, class: Class) {
   if owner.revoked is some(granted_under)
-      and Directory.count_revocation(object.class, granted_under) is some(change) {
-    for thread in change.threads { Mailboxes<T>.announce(thread, object.class, change.policy) }
+      and Directory.count_revocation(class, granted_under) is some(change) {
+    for thread in change.threads { Mailboxes<T>.announce(thread, class, change.policy) }
   }
 
   // If the owner is blocked, the requester gives the object back on its behalf.

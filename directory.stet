@@ -1,6 +1,7 @@
 // The list of classes and threads. It has one lock, so nothing here is on a busy path.
 
 import ./classes { ClassRecord, Policy, Thresholds }
+import ./headers { stripe_count }
 import ./ids { Class, ThreadId }
 import ./reports { ClassReport, Entries, Report }
 
@@ -8,6 +9,7 @@ internal locked port Directory = Records {
   define_class,
   policy,
   count_revocation,
+  next_stripe,
   attach,
   detach,
   add_counts,
@@ -22,6 +24,7 @@ internal type Records {
   checkpoints: Int = 0,
   threads: Set<ThreadId> = Set(),
   next_thread: ThreadId = 0,
+  stripe: Int = 0,
 }
 
 // A class's new policy, and the threads that have to be told. One that attaches later looks it up.
@@ -41,6 +44,11 @@ internal fn Records.policy(self, class: Class) -> Policy { @record(class).policy
 internal fn Records.count_revocation(edit self, class: Class, granted_under: Policy) -> Change? {
   policy = try @record(class).count_revocation(granted_under)
   Change { policy, threads: @threads.keys() }
+}
+
+// Deals out the stripes in turn, so that they fill evenly, and busy threads are in different ones.
+internal fn Records.next_stripe(edit self) -> Int {
+  replace(edit @stripe, (@stripe + 1) % stripe_count)
 }
 
 internal fn Records.attach(edit self) -> ThreadId {

@@ -5,14 +5,10 @@
 // what keeps two threads apart.
 
 import ./classes { Policy }
-import ./ids { Class, Object, ThreadId, Waiter, page_size }
+import ./ids { Class, Generation, Object, ThreadId, Waiter, last_generation, page_size }
 
 // Pages are dealt out in turn to this many stripes, each with its own lock.
 internal const stripe_count = 64
-
-// An index that reaches this generation is never used again, since starting over at 0 would revive
-// its old objects.
-const last_generation: u32 = 0xffff_ffff
 
 // Why a thread couldn't enter an object. It isn't inside, and has nothing to undo.
 // - `interrupted`: its task was canceled, or passed its deadline, while it waited.
@@ -20,7 +16,7 @@ const last_generation: u32 = 0xffff_ffff
 // - `lost`: a panic or a limit stopped the thread that had it, and the value went with that thread.
 pub type CantEnter = interrupted | removed | lost
 
-type Header<T: Copy + Owned> { generation: u32, state: State<T> }
+type Header<T: Copy + Owned> { generation: Generation, class: Class, state: State<T> }
 
 // - `locked`: the thread will give the value back when it leaves, without being asked.
 // - `biased`: the thread keeps it until asked. The policy is the one that it was granted under.
@@ -41,52 +37,75 @@ internal type Stripe<T: Copy + Owned> {
   vacant: List<Size> = [],
 
   // The threads that wait for each object, in the order that they came. No line is empty.
-  lines: Map<Size, List<Waiter>> = Map(),
+  lines: Map<Object, List<Waiter>> = Map(),
 }
 
-internal data Grant<T: Copy + Owned> { value: T, is_biased: Bool }
+internal data Grant<T: Copy + Owned> { value: T, class: Class, is_biased: Bool }
 
 // An owner whom a new waiter has to ask. The first to ask for a bias is the one that revokes it,
 // and is told the policy that it was granted under.
 internal data Owner { thread: ThreadId, revoked: Policy? }
 
-internal type Acquired<T: Copy + Owned> = granted(Grant<T>) | queued(Owner?)
+// After `unknown_class`, nothing has changed, and the thread has to look up that class's policy.
+internal type Acquired<T: Copy + Owned> =
+  | granted(Grant<T>)
+  | queued(Class, Owner?)
+  | unknown_class(Class)
 
 internal fn Stripe.new(number: Size) -> Stripe<T> { Stripe { number } }
 
 internal fn Stripe.add(edit self, class: Class, take value: T) -> Object {
   position = @vacant.pop() else @headers.size
-  if position == @headers.size { @headers.push(Header { generation: 0, state: :vacant }) }
+  if position == @headers.size {
+    @headers.push(Header { generation: 0, class, state: :vacant })
+  }
+
   edit header = @headers[position]
   header.state = :resting(value)
-  Object { index: index_at(@number, position), generation: header.generation, class }
+  header.class = class
+  object_at(@number, position, header.generation)
 }
 
 // Hands over the object if nobody has it or waits for it, and otherwise puts the thread in line.
-internal fn Stripe.acquire(edit self, object: Object, waiter: Waiter, policy: Policy) -> Acquired<T>
-    fails CantEnter {
+// `policies` is what the thread knows of each class's policy.
+internal fn Stripe.acquire(
+  edit self,
+  object: Object,
+  waiter: Waiter,
+  policies: [Policy?],
+) -> Acquired<T> fails CantEnter {
   // A value is only handed to a thread if it was here, and it then isn't here for another.
-  claim (succeeds and result is :granted(_))
-    == ((old self).has_value(object) and not (old @lines).has(object.index))
-  claim if succeeds and result is :granted(grant) { was_handed_over(old self, self, object, grant) }
+  tested claim (succeeds and result is :granted(_))
+    == ((old self).has_value(object)
+      and not (old @lines).has(object)
+      and policies.get((old self).header(object).class.index) is some(some(_)))
+  tested claim if succeeds and result is :granted(grant) {
+    was_handed_over(old self, self, object, grant)
+  }
 
   if @refusal(object) is some(reason) { fail reason }
-  if @header(object).state is :resting(_) and not @lines.has(object.index) {
+  class = @header(object).class
+  policy = (policies.get(class.index) else none) else return :unknown_class(class)
+  if @header(object).state is :resting(_) and not @has_line(object) {
     return :granted(@grant(object, waiter.thread, policy))
   }
 
-  @lines.get_or_insert(object.index, []).push(waiter)
+  :queued(class, @join_line(object, waiter))
+}
+
+fn Stripe.join_line(edit self, object: Object, waiter: Waiter) -> Owner? {
+  @lines.get_or_insert(object, []).push(waiter)
   match @header(object).state {
-    :resting(_) | :locked(_) => :queued(none)
+    :resting(_) | :locked(_) => none
     :biased(thread, granted_under) => {
       @header(object).state = :revoked(thread)
-      :queued(Owner { thread, revoked: granted_under })
+      Owner { thread, revoked: granted_under }
     }
 
     :vacant | :lost => panic("a removed or lost object is refused")
 
     // The first waiter may have been stopped before it could ask, so each one asks for itself.
-    :revoked(thread) => :queued(Owner { thread, revoked: none })
+    :revoked(thread) => Owner { thread, revoked: none }
   }
 }
 
@@ -103,14 +122,15 @@ internal fn Stripe.leave_line(
   thread: ThreadId,
   policy: Policy,
 ) -> Grant<T> fails CantEnter {
-  claim succeeds == ((old self).has_value(object) and (old self).next_up(object)?.thread == thread)
-  claim if succeeds { was_handed_over(old self, self, object, result) }
+  tested claim succeeds
+    == ((old self).has_value(object) and (old self).next_up(object)?.thread == thread)
+  tested claim if succeeds { was_handed_over(old self, self, object, result) }
 
   if @refusal(object) is some(reason) { fail reason }
   has_turn = @is_ready(object, thread)
-  edit line = @lines.get(object.index) else panic("a thread leaves only a line that it's in")
+  edit line = @lines.get(object) else panic("a thread leaves only a line that it's in")
   line.retain(waiter => waiter.thread != thread)
-  if line.is_empty() { _ = @lines.swap_remove(object.index) }
+  if line.is_empty() { _ = @lines.swap_remove(object) }
   if not has_turn { fail :interrupted }
   @grant(object, thread, policy)
 }
@@ -125,16 +145,17 @@ internal fn Stripe.release(edit self, object: Object, take value: T) {
 
 // Ends an object whose value the caller has. Returns its waiters, who have to be woken.
 internal fn Stripe.remove(edit self, object: Object) -> List<Waiter> {
-  generation = object.generation + 1
-  @header(object) = Header { generation, state: :vacant }
-  if generation < last_generation { @vacant.push(position_of(object)) }
-  @lines.swap_remove(object.index) else []
+  edit header = @header(object)
+  header.generation += 1
+  header.state = :vacant
+  if header.generation < last_generation { @vacant.push(position_of(object)) }
+  @end_line(object)
 }
 
 // Records that an object's value is gone for good. Returns its waiters, who have to be woken.
 internal fn Stripe.lose(edit self, object: Object) -> List<Waiter> {
   @header(object).state = :lost
-  @lines.swap_remove(object.index) else []
+  @end_line(object)
 }
 
 // Loses every object that a stopped thread had. Returns their waiters, who have to be woken.
@@ -144,7 +165,7 @@ internal fn Stripe.lose_all(edit self, stopped: ThreadId) -> List<Waiter> {
     (:locked(holder) | :biased(holder, _) | :revoked(holder)) = header.state else continue
     if holder != stopped { continue }
     header.state = :lost
-    waiters.append(@lines.swap_remove(index_at(@number, position)) else [])
+    waiters.append(@lines.swap_remove(object_at(@number, position, header.generation)) else [])
   }
 
   waiters
@@ -166,21 +187,28 @@ internal fn Stripe.forget_waiter(edit self, stopped: ThreadId) -> List<Waiter> {
 
 // Returns the waiter whose turn it is, if the object is there to be had.
 internal fn Stripe.next_up(self, object: Object) -> Waiter? {
-  if @header(object).state is :resting(_) { (try @lines.get(object.index))[0] } else { none }
+  if @has_line(object) and @header(object).state is :resting(_) { @lines[object][0] } else { none }
+}
+
+// There's seldom any line, so these two seldom have to hash.
+fn Stripe.has_line(self, object: Object) -> Bool { not @lines.is_empty() and @lines.has(object) }
+
+fn Stripe.end_line(edit self, object: Object) -> List<Waiter> {
+  if @lines.is_empty() { [] } else { @lines.swap_remove(object) else [] }
 }
 
 fn Stripe.refusal(self, object: Object) -> CantEnter? {
-  if @header(object).generation != object.generation { return :removed }
+  if @header(object).generation != object.generation() { return :removed }
   if @header(object).state is :lost { :lost } else { none }
 }
 
 fn Stripe.grant(edit self, object: Object, thread: ThreadId, policy: Policy) -> Grant<T> {
   // Those who are still in line won't ask again, so a bias would strand them.
-  is_biased = policy != :ordinary and not @lines.has(object.index)
+  is_biased = policy != :ordinary and not @has_line(object)
   holder: State<T> = if is_biased { :biased(thread, policy) } else { :locked(thread) }
   :resting(value) =
     replace(edit @header(object).state, holder) else panic("a granted object is resting")
-  Grant { value, is_biased }
+  Grant { value, class: @header(object).class, is_biased }
 }
 
 fn Stripe.header(self, object: Object) -> edit Header<T> {
@@ -188,16 +216,16 @@ fn Stripe.header(self, object: Object) -> edit Header<T> {
 }
 
 fn position_of(object: Object) -> Size {
-  object.page() / stripe_count * page_size + object.offset()
+  Int(object.page()) / stripe_count * page_size + object.offset()
 }
 
-fn index_at(stripe: Size, position: Int) -> Size {
-  (position / page_size * stripe_count + stripe) * page_size + position % page_size
+fn object_at(stripe: Size, position: Size, generation: Generation) -> Object {
+  Object.at(u32(position / page_size * stripe_count + stripe), position % page_size, generation)
 }
 
 spec fn Stripe.state_of(self, object: Object) -> State<T>? {
   header = try @headers.get(position_of(object))
-  if header.generation == object.generation { header.state } else { none }
+  if header.generation == object.generation() { header.state } else { none }
 }
 
 spec fn Stripe.has_value(self, object: Object) -> Bool { @state_of(object) is some(:resting(_)) }
@@ -213,5 +241,5 @@ spec fn was_handed_over<T: Copy + Owned>(
   before.state_of(object) is some(:resting(value))
     and identical(value, grant.value)
     and not after.has_value(object)
-    and not (grant.is_biased and after.lines.has(object.index))
+    and not (grant.is_biased and after.lines.has(object))
 }

@@ -9,21 +9,21 @@ test "a stripe numbers its objects within its own pages, and finds each again" {
   objects = List.filled_by(3 * page_size, n => stripe.add(point, n))
   for n, object in objects {
     expect object.page() % stripe_count == 5
-    expect stripe.acquire(object, waiter(0), :ordinary)
-      == :granted(Grant { value: n, is_biased: false })
+    expect stripe.acquire(object, waiter(0), [:ordinary])
+      == :granted(Grant { value: n, class: point, is_biased: false })
   }
 }
 
 test "waiters are served in order, and a newcomer can't jump the line" {
   var stripe = Stripe<Text>.new(0)
   object = stripe.add(point, "first")
-  expect stripe.acquire(object, waiter(0), :ordinary)
-    == :granted(Grant { value: "first", is_biased: false })
-  expect stripe.acquire(object, waiter(1), :ordinary) == :queued(none)
+  expect stripe.acquire(object, waiter(0), [:ordinary])
+    == :granted(Grant { value: "first", class: point, is_biased: false })
+  expect stripe.acquire(object, waiter(1), [:ordinary]) == :queued(point, none)
   expect not stripe.is_ready(object, 1)
 
   stripe.release(object, "second")
-  expect stripe.acquire(object, waiter(2), :ordinary) == :queued(none)
+  expect stripe.acquire(object, waiter(2), [:ordinary]) == :queued(point, none)
   expect stripe.is_ready(object, 1) and not stripe.is_ready(object, 2)
   expect stripe.leave_line(object, 1, :ordinary).value == "second"
   expect not stripe.is_ready(object, 2)
@@ -32,7 +32,7 @@ test "waiters are served in order, and a newcomer can't jump the line" {
 test "a waiter that gives up doesn't hold up those behind it" {
   var stripe = Stripe<Int>.new(0)
   object = stripe.add(point, 7)
-  for thread in 0..3 { _ = stripe.acquire(object, waiter(thread), :ordinary) }
+  for thread in 0..3 { _ = stripe.acquire(object, waiter(thread), [:ordinary]) }
   expect stripe.leave_line(object, 1, :ordinary) fails :interrupted
 
   stripe.release(object, 8)
@@ -43,27 +43,29 @@ test "a waiter that gives up doesn't hold up those behind it" {
 test "every waiter asks the owner, but only the first revokes the bias" {
   var stripe = Stripe<Int>.new(0)
   object = stripe.add(point, 7)
-  expect stripe.acquire(object, waiter(0), :biased) == :granted(Grant { value: 7, is_biased: true })
-  expect stripe.acquire(object, waiter(1), :biased)
-    == :queued(Owner { thread: 0, revoked: :biased })
-  expect stripe.acquire(object, waiter(2), :biased) == :queued(Owner { thread: 0, revoked: none })
+  expect stripe.acquire(object, waiter(0), [:biased])
+    == :granted(Grant { value: 7, class: point, is_biased: true })
+  expect stripe.acquire(object, waiter(1), [:biased])
+    == :queued(point, Owner { thread: 0, revoked: :biased })
+  expect stripe.acquire(object, waiter(2), [:biased])
+    == :queued(point, Owner { thread: 0, revoked: none })
 }
 
 test "only the last thread in a line gets a bias" {
   var stripe = Stripe<Int>.new(0)
   object = stripe.add(point, 7)
-  for thread in 0..3 { _ = stripe.acquire(object, waiter(thread), :biased) }
+  for thread in 0..3 { _ = stripe.acquire(object, waiter(thread), [:biased]) }
   stripe.release(object, 8)
-  expect stripe.leave_line(object, 1, :biased) == Grant { value: 8, is_biased: false }
+  expect stripe.leave_line(object, 1, :biased) == Grant { value: 8, class: point, is_biased: false }
   stripe.release(object, 9)
-  expect stripe.leave_line(object, 2, :biased) == Grant { value: 9, is_biased: true }
+  expect stripe.leave_line(object, 2, :biased) == Grant { value: 9, class: point, is_biased: true }
 }
 
 test "a steady turnover of objects needs no more memory" {
   var stripe = Stripe<Int>.new(0)
   for n in 0..1000 {
     object = stripe.add(point, n)
-    _ = stripe.acquire(object, waiter(0), :biased)
+    _ = stripe.acquire(object, waiter(0), [:biased])
     _ = stripe.remove(object)
   }
 
@@ -73,21 +75,33 @@ test "a steady turnover of objects needs no more memory" {
 test "an index is retired before its generation can wrap around" {
   var stripe = Stripe<Int> {
     number: 0,
-    headers: [Header { generation: last_generation - 1, state: :vacant }],
+    headers: [Header { generation: last_generation - 1, class: point, state: :vacant }],
     vacant: [0],
   }
 
   object = stripe.add(point, 1)
-  _ = stripe.acquire(object, waiter(0), :biased)
+  _ = stripe.acquire(object, waiter(0), [:biased])
   _ = stripe.remove(object)
-  expect stripe.add(point, 2).index == 1
+  expect stripe.add(point, 2).offset() == 1
+}
+
+test "a place that's used again takes its new object's class" {
+  var stripe = Stripe<Int>.new(0)
+  (removed, line) = (stripe.add(point, 1), Class { index: 1 })
+  _ = stripe.acquire(removed, waiter(0), [:biased])
+  _ = stripe.remove(removed)
+
+  heir = stripe.add(line, 2)
+  expect stripe.acquire(heir, waiter(0), [:biased]) == :unknown_class(line)
+  expect stripe.acquire(heir, waiter(0), [:biased, :ordinary])
+    == :granted(Grant { value: 2, class: line, is_biased: false })
 }
 
 // A requester took the value from a parked owner, which then woke and was stopped.
 test "an object stays lost once its waiters have been told, even if its value turns up" {
   var stripe = Stripe<Int>.new(0)
   object = stripe.add(point, 7)
-  for thread in 0..2 { _ = stripe.acquire(object, waiter(thread), :biased) }
+  for thread in 0..2 { _ = stripe.acquire(object, waiter(thread), [:biased]) }
   expect stripe.lose_all(0).size == 1
 
   stripe.release(object, 7)

@@ -4,12 +4,7 @@
 import ./ids { Class, Object, page_size }
 import ./stays { Stays }
 
-type Held<T: Copy + Owned> {
-  // The rest of the object's name, whose index is the place in the table.
-  generation: u32,
-  class: Class,
-  value: T,
-}
+internal type Held<T: Copy + Owned> { stamp: u32, pub readonly class: Class, pub value: T }
 
 type Page<T: Copy + Owned> = [Held<T>?; page_size]
 
@@ -22,16 +17,16 @@ internal type Holdings<T: Copy + Owned> {
   stays: Stays = Stays.new(),
 }
 
-internal type Entry = outermost | nested | not_held
+internal type Entry = outermost(Class) | nested(Class) | not_held
 
 internal type Exit<T: Copy + Owned> = kept | give_back(T) | not_inside
 
 internal fn Holdings.new() -> Holdings<T> { Holdings {} }
 
-internal fn Holdings.get(self, object: Object) -> edit T? {
+internal fn Holdings.get(self, object: Object) -> edit Held<T>? {
   edit page = try try @pages.get(object.page())
   edit held = try page[object.offset()]
-  if held.generation == object.generation { held.value } else { none }
+  if held.stamp == object.stamp() { held } else { none }
 }
 
 internal fn Holdings.depth(self, object: Object) -> Int { @stays.get(object)?.depth else 0 }
@@ -43,17 +38,13 @@ internal fn Holdings.has_bias(self, object: Object) -> Bool {
 }
 
 // Adds an object that the thread has just been granted, and so has entered once.
-internal fn Holdings.add(edit self, object: Object, is_biased: Bool, take value: T) {
+internal fn Holdings.add(edit self, object: Object, class: Class, is_biased: Bool, take value: T) {
   tested claim if old @depth(object) == 0 { @depth(object) == 1 and @has_bias(object) == is_biased }
   tested claim only_changed(old self, self, object)
 
   while @pages.size <= object.page() { @pages.push(none) }
   if @pages[object.page()] is none { @pages[object.page()] = Box.of([none; page_size]) }
-  page_of(edit @pages, object)[object.offset()] = Held {
-    generation: object.generation,
-    class: object.class,
-    value,
-  }
+  page_of(edit @pages, object)[object.offset()] = Held { stamp: object.stamp(), class, value }
 
   _ = @stays.enter(object, is_biased)
 }
@@ -66,8 +57,8 @@ internal inline fn Holdings.enter(edit self, object: Object) -> Entry {
   tested claim @has_bias(object) == old @has_bias(object)
   tested claim only_changed(old self, self, object)
 
-  if @get(object) is none { return :not_held }
-  if @stays.enter(object, is_biased: true) { :outermost } else { :nested }
+  class = @get(object)?.class else return :not_held
+  if @stays.enter(object, is_biased: true) { :outermost(class) } else { :nested(class) }
 }
 
 internal inline fn Holdings.leave(edit self, object: Object) -> Exit<T> {
@@ -104,9 +95,9 @@ internal fn Holdings.revoke(edit self, object: Object) -> T? {
 internal fn Holdings.revoke_class(edit self, class: Class, give_back: fn(Object, take T)) {
   for number, edit entry in @pages {
     edit page = entry else continue
-    for offset, edit slot in page {
+    for edit slot in page {
       if slot is some(held) and held.class == class {
-        object = held.object(number, offset)
+        object = Object.with_stamp(u32(number), held.stamp)
         if take end_bias(edit @stays, object, edit slot) is some(value) { give_back(object, value) }
       }
     }
@@ -121,15 +112,11 @@ internal fn Holdings.drain(edit self, give_back: fn(Object, take T)) {
   @stays = Stays.new()
   for number, edit entry in @pages {
     edit page = entry else continue
-    for offset, edit slot in page {
+    for edit slot in page {
       held = slot.take() else continue
-      give_back(held.object(number, offset), take held.value)
+      give_back(Object.with_stamp(u32(number), held.stamp), take held.value)
     }
   }
-}
-
-fn Held.object(self, page: Int, offset: Int) -> Object {
-  Object { index: page * page_size + offset, generation: @generation, class: @class }
 }
 
 fn end_bias<T: Copy + Owned>(edit stays: Stays, object: Object, edit slot: Held<T>?) -> T? {
@@ -158,14 +145,15 @@ fn page_of<T: Copy + Owned>(pages: [Box<Page<T>>?], object: Object) -> edit Page
   pages[object.page()] else panic("a held object has a page")
 }
 
-// Objects with one index are never alive together, so this covers every other living object.
+// Objects with one page and offset are never alive together, so this covers every other living
+// object.
 spec fn only_changed<T: Copy + Owned>(
   before: Holdings<T>,
   after: Holdings<T>,
   object: Object,
 ) -> Bool {
   every other: Object {
-    other.index == object.index
+    (other.page() == object.page() and other.offset() == object.offset())
       or (identical(after.get(other), before.get(other))
         and after.stays.get(other) == before.stays.get(other))
   }

@@ -1,14 +1,16 @@
 import ./ids { Class }
 
-fn numbered(index: Size) -> Object { Object { index, generation: 0, class: Class { index: 0 } } }
+const point = Class { index: 0 }
+
+fn numbered(index: Size) -> Object { Object.at(u32(index / page_size), index % page_size) }
 
 test "an ordinary lock is given back at the last exit, and no sooner" {
   var holdings = Holdings<Text>.new()
-  object = numbered(each(0, 63, 64, 100_000))
+  object = numbered(each(0, page_size - 1, page_size, 100_000))
   expect holdings.enter(object) == :not_held
 
-  holdings.add(object, is_biased: false, value: "tea")
-  expect holdings.enter(object) == :nested
+  holdings.add(object, point, is_biased: false, value: "tea")
+  expect holdings.enter(object) == :nested(point)
   expect holdings.leave(object) == :kept
   expect holdings.leave(object) == :give_back("tea")
   expect holdings.leave(object) == :not_inside
@@ -16,16 +18,19 @@ test "an ordinary lock is given back at the last exit, and no sooner" {
 
 test "a biased object stays after its last exit, and can't be left once too often" {
   var holdings = Holdings<Int>.new()
-  holdings.add(numbered(3), is_biased: true, value: 7)
+  holdings.add(numbered(3), point, is_biased: true, value: 7)
   expect holdings.leave(numbered(3)) == :kept
   expect holdings.leave(numbered(3)) == :not_inside
-  expect holdings.enter(numbered(3)) == :outermost
+  expect holdings.enter(numbered(3)) == :outermost(point)
   expect holdings.enter(numbered(4)) == :not_held
 }
 
 test "draining gives back everything once" {
   var holdings = Holdings<Int>.new(), values = List<Int>()
-  for index in [500, 2, 64] { holdings.add(numbered(index), is_biased: true, value: index) }
+  for index in [500, 2, 64] {
+    holdings.add(numbered(index), point, is_biased: true, value: index)
+  }
+
   _ = holdings.leave(numbered(2))
   for _ in 0..2 { holdings.drain((_, take value) => values.push(value)) }
   expect values == [2, 64, 500]
@@ -33,7 +38,7 @@ test "draining gives back everything once" {
 
 test "a revocation waits for the last of the nested exits" {
   var holdings = Holdings<Int>.new()
-  holdings.add(numbered(3), is_biased: true, value: 7)
+  holdings.add(numbered(3), point, is_biased: true, value: 7)
   _ = holdings.enter(numbered(3))
   expect holdings.revoke(numbered(3)) is none
   expect holdings.leave(numbered(3)) == :kept
@@ -43,14 +48,14 @@ test "a revocation waits for the last of the nested exits" {
 
 test "a bulk revocation takes a class's idle objects, and leaves the other classes alone" {
   var holdings = Holdings<Text>.new(), given = List<Text>()
-  other = Object { index: 2, generation: 0, class: Class { index: 1 } }
-  holdings.add(numbered(0), is_biased: true, value: "entered")
-  holdings.add(numbered(900), is_biased: true, value: "idle")
-  holdings.add(other, is_biased: true, value: "other")
+  other = numbered(2)
+  holdings.add(numbered(0), point, is_biased: true, value: "entered")
+  holdings.add(numbered(900), point, is_biased: true, value: "idle")
+  holdings.add(other, Class { index: 1 }, is_biased: true, value: "other")
   for object in [numbered(900), other] { _ = holdings.leave(object) }
 
-  holdings.revoke_class(numbered(0).class, (_, take value) => given.push(value))
+  holdings.revoke_class(point, (_, take value) => given.push(value))
   expect given == ["idle"]
   expect holdings.leave(numbered(0)) == :give_back("entered")
-  expect holdings.enter(other) == :outermost
+  expect holdings.enter(other) == :outermost(Class { index: 1 })
 }

@@ -2,26 +2,50 @@
 
 import tasks
 
-// Objects are numbered in pages. A page's headers share one lock, and a thread's private table
-// grows a page at a time.
-internal const page_size = 64
+// Objects are numbered in pages. A page's headers share one lock, and a thread's private table has
+// an entry for each page.
+internal const page_size = 1024
+
+// A place whose generation reaches this is never used again, since starting over at 0 would revive
+// its old objects.
+internal const last_generation = (1 << 22) - 1
+
+// These can number 2^42 objects at once, whose headers alone would take over 64 TB.
+internal type PageNumber = u32
+internal type Offset = Int where 0 <= it < page_size
+
+// Counts the objects that have been removed from a place.
+internal type Generation = u32 where it <= last_generation
 
 // A kind of object. Its members share one count of revocations, and one policy.
 pub type Class { internal index: u32 }
 
 // Names one object. It's a plain value, which any thread may copy or store inside another object.
-// The generation counts the objects that have been removed from this index.
-pub type Object { internal index: Size, internal generation: u32, internal class: Class }
-
-// Fills a place that's not in use.
-internal const no_object = Object { index: 0, generation: 0, class: Class { index: 0 } }
+// From the top, its bits are its page's number, its generation, and its offset in the page.
+pub type Object { bits: u64 }
 
 Class is Equal
 Object is Equal
 
-internal fn Object.page(self) -> Size { @index / page_size }
+// Fills a place that's not in use. No object has its generation.
+internal const no_object = Object { bits: u64.max_value() }
 
-internal fn Object.offset(self) -> Size { @index % page_size }
+internal fn Object.at(page: PageNumber, offset: Offset, generation: Generation = 0) -> Object {
+  Object.with_stamp(page, generation * page_size + u32(offset))
+}
+
+internal fn Object.with_stamp(page: PageNumber, stamp: u32) -> Object {
+  Object { bits: (u64(page) << 32) | u64(stamp) }
+}
+
+internal fn Object.page(self) -> PageNumber { u32(@bits >> 32) }
+
+// Tells an object from all others that its page has ever had.
+internal fn Object.stamp(self) -> u32 { u32.wrap(@bits) }
+
+internal fn Object.generation(self) -> Generation { @stamp() / page_size }
+
+internal fn Object.offset(self) -> Offset { @stamp() % page_size }
 
 // A number is never given to a second thread, so late mail can't reach the wrong one.
 internal type ThreadId = Int

@@ -1,13 +1,14 @@
 import ./ids { Class }
 
-const idle = Object { index: 1, generation: 0, class: Class { index: 0 } }
-const entered = Object { index: 2, generation: 0, class: Class { index: 0 } }
+const point = Class { index: 0 }
+const idle = Object.at(0, 1)
+const entered = Object.at(0, 2)
 
 fn two_biases() -> Holdings<Text> {
   var holdings = Holdings<Text>.new()
-  holdings.add(idle, is_biased: true, value: "idle")
+  holdings.add(idle, point, is_biased: true, value: "idle")
   _ = holdings.leave(idle)
-  holdings.add(entered, is_biased: true, value: "entered")
+  holdings.add(entered, point, is_biased: true, value: "entered")
   holdings
 }
 

@@ -2,8 +2,7 @@ import random
 
 test "entries and exits in any order agree with a plain map" {
   var rng = random.new(each(0..10)), stays = Stays.new(), plain = Map<Object, Stay>()
-  objects =
-    List.filled_by(each(2, near_size + 1, 3 * near_size), index => Object { ..no_object, index })
+  objects = List.filled_by(each(2, near_size + 1, 3 * near_size), n => Object.at(0, n))
   for _ in 0..300 {
     object = objects[rng.below(objects.size)]
     before = plain.get(object)

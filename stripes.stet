@@ -13,7 +13,10 @@ type Padding = [u8; 128]
 
 internal port Headers<T: Copy + Owned> {
   add(stripe: Int, class: Class, take value: T) -> Object
-  acquire(page: Int, object: Object, waiter: Waiter, policy: Policy) -> Acquired<T> fails CantEnter
+
+  acquire(page: Int, object: Object, waiter: Waiter, policies: [Policy?]) -> Acquired<T>
+    fails CantEnter
+
   is_ready(page: Int, object: Object, thread: ThreadId) readonly -> Bool
 
   leave_line(page: Int, object: Object, thread: ThreadId, policy: Policy) -> Grant<T>
@@ -37,9 +40,14 @@ pub LockedStripe<T> is Headers<T> {
     @stripe.add(class, value)
   }
 
-  fn acquire(edit self, _page: Int, object: Object, waiter: Waiter, policy: Policy) -> Acquired<T>
-      fails CantEnter {
-    @stripe.acquire(object, waiter, policy)
+  fn acquire(
+    edit self,
+    _page: Int,
+    object: Object,
+    waiter: Waiter,
+    policies: [Policy?],
+  ) -> Acquired<T> fails CantEnter {
+    @stripe.acquire(object, waiter, policies)
   }
 
   fn is_ready(self, _page: Int, object: Object, thread: ThreadId) -> Bool {
