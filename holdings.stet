@@ -1,19 +1,15 @@
 // A thread's private bookkeeping: the objects whose values it has, and how deep it is inside each.
 // Nothing here takes a lock.
 
-import ./ids { Class, Object, page_size }
+import ./ids { Class, Object }
+import ./shelves { Held, Shelf }
 import ./stays { Stays }
 
-internal type Held<T: Copy + Owned> { stamp: u32, pub readonly class: Class, pub value: T }
-
-type Page<T: Copy + Owned> = [Held<T>?; page_size]
-
-// Indexed by the object's number, so that a lookup is two loads and no hashing. A page is only made
-// when the thread first has one of its objects.
 internal type Holdings<T: Copy + Owned> {
-  pages: List<Box<Page<T>>?> = [],
+  // These are indexed by the page's number.
+  shelves: List<Shelf<T>> = [],
 
-  // A value in `pages` is biased, unless its object is listed here as not being so.
+  // A value on a shelf is biased, unless its object is listed here as not being so.
   stays: Stays = Stays.new(),
 }
 
@@ -24,9 +20,7 @@ internal type Exit<T: Copy + Owned> = kept | give_back(T) | not_inside
 internal fn Holdings.new() -> Holdings<T> { Holdings {} }
 
 internal fn Holdings.get(self, object: Object) -> edit Held<T>? {
-  edit page = try try @pages.get(object.page())
-  edit held = try page[object.offset()]
-  if held.stamp == object.stamp() { held } else { none }
+  (try @shelves.get(object.page())).get(object)
 }
 
 internal fn Holdings.depth(self, object: Object) -> Int { @stays.get(object)?.depth else 0 }
@@ -42,10 +36,8 @@ internal fn Holdings.add(edit self, object: Object, class: Class, is_biased: Boo
   tested claim if old @depth(object) == 0 { @depth(object) == 1 and @has_bias(object) == is_biased }
   tested claim only_changed(old self, self, object)
 
-  while @pages.size <= object.page() { @pages.push(none) }
-  if @pages[object.page()] is none { @pages[object.page()] = Box.of([none; page_size]) }
-  page_of(edit @pages, object)[object.offset()] = Held { stamp: object.stamp(), class, value }
-
+  if @shelves.size <= object.page() { @shelves.grow_to(Int(object.page()) + 1, Shelf.new()) }
+  @shelves[object.page()].add(object, class, value)
   _ = @stays.enter(object, is_biased)
 }
 
@@ -88,18 +80,19 @@ internal fn Holdings.revoke(edit self, object: Object) -> T? {
   tested claim only_changed(old self, self, object)
 
   if @get(object) is none { return none }
-  end_bias(edit @stays, object, edit page_of(edit @pages, object)[object.offset()])
+  if edit @stays.get(object) is some(stay) {
+    stay.is_biased = false
+    return none
+  }
+
+  @take_out(object)
 }
 
 // Revokes every bias in a class. This reads the whole table, but a class changes at most twice.
 internal fn Holdings.revoke_class(edit self, class: Class, give_back: fn(Object, take T)) {
-  for number, edit entry in @pages {
-    edit page = entry else continue
-    for edit slot in page {
-      if slot is some(held) and held.class == class {
-        object = Object.with_stamp(u32(number), held.stamp)
-        if take end_bias(edit @stays, object, edit slot) is some(value) { give_back(object, value) }
-      }
+  for page in 0..@shelves.size {
+    for object in @shelves[page].objects(u32(page), class) {
+      if take @revoke(object) is some(value) { give_back(object, value) }
     }
   }
 }
@@ -110,23 +103,7 @@ internal fn Holdings.entered(self) -> List<Object> { @stays.objects() }
 // Gives back every object, even those that the thread is inside.
 internal fn Holdings.drain(edit self, give_back: fn(Object, take T)) {
   @stays = Stays.new()
-  for number, edit entry in @pages {
-    edit page = entry else continue
-    for edit slot in page {
-      held = slot.take() else continue
-      give_back(Object.with_stamp(u32(number), held.stamp), take held.value)
-    }
-  }
-}
-
-fn end_bias<T: Copy + Owned>(edit stays: Stays, object: Object, edit slot: Held<T>?) -> T? {
-  if edit stays.get(object) is some(stay) {
-    stay.is_biased = false
-    return none
-  }
-
-  idle = try slot.take()
-  take idle.value
+  for page, shelf in take @shelves.take() { shelf.drain(u32(page), give_back) }
 }
 
 // Takes out an object that the thread is inside, along with its entries.
@@ -135,15 +112,7 @@ internal fn Holdings.remove(edit self, object: Object) -> T {
   @take_out(object)
 }
 
-fn Holdings.take_out(edit self, object: Object) -> T {
-  held =
-    page_of(edit @pages, object)[object.offset()].take() else panic("only a held object is removed")
-  take held.value
-}
-
-fn page_of<T: Copy + Owned>(pages: [Box<Page<T>>?], object: Object) -> edit Page<T> {
-  pages[object.page()] else panic("a held object has a page")
-}
+fn Holdings.take_out(edit self, object: Object) -> T { @shelves[object.page()].remove(object) }
 
 // Objects with one page and offset are never alive together, so this covers every other living
 // object.

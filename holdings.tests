@@ -1,4 +1,4 @@
-import ./ids { Class }
+import ./ids { Class, page_size }
 
 const point = Class { index: 0 }
 
@@ -33,7 +33,7 @@ test "draining gives back everything once" {
 
   _ = holdings.leave(numbered(2))
   for _ in 0..2 { holdings.drain((_, take value) => values.push(value)) }
-  expect values == [2, 64, 500]
+  expect values.sorted() == [2, 64, 500]
 }
 
 test "a revocation waits for the last of the nested exits" {
