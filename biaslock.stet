@@ -17,6 +17,7 @@ import ./ids { Waiter, page_size }
 import ./reports
 import ./stops { Attachment, Errand }
 import ./stripes { HeaderCleanup, Headers, MailboxCleanup, Mailboxes }
+import ./tallies { Tally }
 
 pub type CantEnter = headers.CantEnter
 pub type Class = ids.Class
@@ -67,15 +68,14 @@ pub unique type Thread<T: Copy + Owned> {
   // What the thread last heard of each class's policy, by the class's index.
   policies: List<Policy?> = [],
 
-  // The counts that haven't been published. `entries` is indexed as `policies` is.
-  entries: List<Entries> = [],
-  checkpoints: Int = 0,
-
   // The stripe where the thread makes objects, and how many more it may make before it moves on.
   stripe: Int = 0,
   creations_left: Size = 0,
   checkpoint_every: Interval,
-  entries_left: Int,
+
+  // The counts that haven't been published.
+  checkpoints: Int = 0,
+  tally: Tally,
 }
 
 // Runs `work` as a thread of the heap. When it returns or fails, the thread gives back all of its
@@ -88,7 +88,7 @@ pub fn Thread.attach<T: Copy + Owned, R, E>(
   me = Waiter { thread: Directory.attach(), wake: tasks.Notify.new() }
   attachment = Attachment.new(me.thread)
   Mailboxes<T>.open(me.thread)
-  var thread = Thread<T> { me, checkpoint_every, entries_left: checkpoint_every }
+  var thread = Thread<T> { me, checkpoint_every, tally: Tally.new(checkpoint_every) }
   result = work(edit thread) catch failure {
     thread.detach(attachment)
     fail failure
@@ -131,10 +131,10 @@ pub fn Thread.remove(edit self, object: Object) -> T fails NotInside uses Header
 // already inside, and then has to leave it as many times.
 pub inline fn Thread.enter(edit self, object: Object) fails CantEnter
     uses Directory, Headers, HeaderCleanup, Mailboxes, tasks {
-  @count_down()
+  @prepare_entry()
   match @holdings.enter(object) {
-    :outermost(class) => @entries[class.index].biased += 1
-    :nested(class) => @entries[class.index].nested += 1
+    :outermost(class) => @tally.count_biased(class)
+    :nested(class) => @tally.count_nested(class)
     :not_held => @acquire(object)
   }
 }
@@ -169,13 +169,12 @@ pub inline fn Thread.visit<T: Copy + Owned, R: Owned, E>(
   object: Object,
   work: nonblocking fn(edit T) -> R fails E,
 ) -> R fails CantEnter | E uses Directory, Headers, HeaderCleanup, Mailboxes, tasks {
-  @count_down()
+  @prepare_entry()
 
   // `work` can't reach the thread, so no checkpoint can come, and the depth can stay as it is.
   is_inside = @holdings.is_inside(object)
   if edit @holdings.get(object) is some(held) {
-    edit entries = @entries[held.class.index]
-    if is_inside { entries.nested += 1 } else { entries.biased += 1 }
+    if is_inside { @tally.count_nested(held.class) } else { @tally.count_biased(held.class) }
     return work(edit held.value)
   }
 
@@ -206,14 +205,13 @@ pub fn Thread.depth(self, object: Object) -> Int { @holdings.depth(object) }
 
 // Adds the thread's counts to the report. That happens by itself when the thread ends.
 pub fn Thread.publish_counts(edit self) uses Directory {
-  Directory.add_counts(@entries, replace(edit @checkpoints, 0))
-  @entries.fill(Entries {})
+  Directory.add_counts(@tally.take_counts(), replace(edit @checkpoints, 0))
 }
 
 // Answers the thread's mail. `enter` does this at regular intervals, so call it yourself only in a
 // long computation that enters nothing, as at the back edge of an interpreter's loop.
 pub fn Thread.checkpoint(edit self) uses Headers, Mailboxes {
-  @entries_left = @checkpoint_every
+  @tally.restart(@checkpoint_every)
   @checkpoints += 1
   for mail in Mailboxes<T>.take_mail(@me.thread) {
     match mail {
@@ -235,11 +233,8 @@ fn Thread.adopt(edit self, class: Class, policy: Policy) {
 }
 
 fn Thread.known_policy(edit self, class: Class) -> Policy {
-  while @policies.size <= class.index {
-    @policies.push(none)
-    @entries.push(Entries {})
-  }
-
+  @policies.grow_to(Int(class.index) + 1, none)
+  @tally.add_class(class)
   policy = @policies[class.index] else Directory.policy(class)
   @policies[class.index] = policy
   policy
@@ -272,19 +267,24 @@ fn Thread.unpark(edit self) {
   @checkpoint()
 }
 
-inline fn Thread.count_down(edit self) {
-  if @entries_left == 0 { @checkpoint() }
-  @entries_left -= 1
+inline fn Thread.prepare_entry(edit self) {
+  if not @tally.has_room() { @make_room() }
+}
+
+fn Thread.make_room(edit self) {
+  @tally.make_room()
+  if not @tally.has_room() { @checkpoint() }
 }
 
 // The slow way in, for an object whose value is somewhere else.
 fn Thread.acquire(edit self, object: Object) {
+  @tally.count_attempt()
   grant = @obtain(object)
 
   // No checkpoint may come between the grant and this line, or it would drop a request for the
   // object as one that had already been answered.
   @holdings.add(object, grant.class, grant.is_biased, take grant.value)
-  @entries[grant.class.index].locked += 1
+  @tally.count_locked(grant.class)
 }
 
 fn Thread.obtain(edit self, object: Object) -> Grant<T> {

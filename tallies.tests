@@ -1,0 +1,43 @@
+import random
+
+test "a tally's counts and countdown agree with plain ones" {
+  interval = each(1, 2, log_size - 1, log_size, log_size + 1, 2500)
+  var rng = random.new(interval), tally = Tally.new(interval)
+  var plain = List.filled(3, Entries {}), left = interval
+  tally.add_class(Class { index: 2 })
+  for _ in 0..6000 {
+    if not tally.has_room() { tally.make_room() }
+    expect tally.has_room() == (left > 0)
+    if left == 0 {
+      tally.restart(interval)
+      left = interval
+    }
+
+    left -= 1
+    class = Class { index: u32(rng.below(3)) }
+    edit entries = plain[class.index]
+    match rng.below(20) {
+      0 => tally.count_attempt()
+      1 => {
+        tally.count_attempt()
+        tally.count_locked(class)
+        entries.locked += 1
+      }
+      2 => {
+        tally.count_nested(class)
+        entries.nested += 1
+      }
+      else => {
+        tally.count_biased(class)
+        entries.biased += 1
+      }
+    }
+
+    if rng.chance(0.0005) {
+      expect tally.take_counts() == plain
+      plain.fill(Entries {})
+    }
+  }
+
+  expect tally.take_counts() == plain
+}
