@@ -4,7 +4,8 @@ import tasks
 
 // Objects are numbered in pages. A page's headers share one lock, and a thread's private table has
 // an entry for each page.
-internal const page_size = 1024
+internal const page_size = 1 << offset_bits
+internal const offset_bits = 10
 
 // A place whose generation reaches this is never used again, since starting over at 0 would revive
 // its old objects.

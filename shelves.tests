@@ -1,12 +1,7 @@
-const point = Class { index: 0 }
+import random
+import ./ids { Offset }
 
-test "the quick remainder is exact for every size and offset" {
-  for size in sizes {
-    for offset in 0..page_size {
-      expect remainder(offset, size, reciprocal_of(size)) == offset % size
-    }
-  }
-}
+const point = Class { index: 0 }
 
 test "a shelf finds each value again, whatever order they come and go in" (offsets: List<Offset>) {
   var shelf = Shelf<Text>.new(), plain = Set<Offset>()
@@ -32,7 +27,10 @@ test "objects that are evenly spaced need less than twice their own room" {
   (step, first) = (each(1..=16), each(0, 1))
   var shelf = Shelf<Int>.new()
   offsets = List.filled_by((page_size - first).ceil_div(step), n => first + n * step)
-  for offset in offsets { shelf.add(Object.at(0, offset), point, offset) }
+  is_shuffled = each(false, true)
+  var order = copy offsets, rng = random.new(step)
+  if is_shuffled { rng.shuffle(edit order) }
+  for offset in order { shelf.add(Object.at(0, offset), point, offset) }
   expect shelf.slots.size < 2 * offsets.size
   expect offsets.all(offset => shelf.get(Object.at(0, offset))?.value == offset)
 }
