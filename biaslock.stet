@@ -99,7 +99,7 @@ pub fn Thread.attach<T: Copy + Owned, R, E>(
 }
 
 fn Thread.detach(edit self, take attachment: Attachment) {
-  @holdings.drain((object, take value) => release(object, value))
+  @holdings.drain((page, take shelf) => Headers<T>.release_all(page, shelf))
   MailboxCleanup.close(@me.thread)
   @publish_counts()
   Directory.detach(@me.thread)

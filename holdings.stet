@@ -1,7 +1,7 @@
 // A thread's private bookkeeping: the objects whose values it has, and how deep it is inside each.
 // Nothing here takes a lock.
 
-import ./ids { Class, Object }
+import ./ids { Class, Object, PageNumber }
 import ./shelves { Held, Shelf }
 import ./stays { Stays }
 
@@ -100,10 +100,12 @@ internal fn Holdings.revoke_class(edit self, class: Class, give_back: fn(Object,
 // Lists the objects that the thread is inside.
 internal fn Holdings.entered(self) -> List<Object> { @stays.objects() }
 
-// Gives back every object, even those that the thread is inside.
-internal fn Holdings.drain(edit self, give_back: fn(Object, take T)) {
+// Gives back every object, a page at a time, even those that the thread is inside.
+internal fn Holdings.drain(edit self, give_back: fn(PageNumber, take Shelf<T>)) {
   @stays = Stays.new()
-  for page, shelf in take @shelves.take() { shelf.drain(u32(page), give_back) }
+  for page, shelf in take @shelves.take() {
+    if shelf.has_slots() { give_back(u32(page), shelf) }
+  }
 }
 
 // Takes out an object that the thread is inside, along with its entries.

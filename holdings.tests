@@ -32,7 +32,10 @@ test "draining gives back everything once" {
   }
 
   _ = holdings.leave(numbered(2))
-  for _ in 0..2 { holdings.drain((_, take value) => values.push(value)) }
+  for _ in 0..2 {
+    holdings.drain((page, take shelf) => shelf.drain(page, (_, take value) => values.push(value)))
+  }
+
   expect values.sorted() == [2, 64, 500]
 }
 

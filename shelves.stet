@@ -29,6 +29,8 @@ internal type Shelf<T: Copy + Owned> { slots: List<Held<T>?> = [], layout: Layou
 
 internal fn Shelf.new() -> Shelf<T> { Shelf {} }
 
+internal fn Shelf.has_slots(self) -> Bool { not @slots.is_empty() }
+
 // Each method takes objects of the shelf's own page.
 internal fn Shelf.get(self, object: Object) -> edit Held<T>? {
   edit held = try try @slots.get(@layout.position(object.stamp()))

@@ -6,6 +6,7 @@ import ./headers { Acquired, CantEnter, Grant, Stripe, stripe_count }
 import ./holdings { Holdings }
 import ./ids { Class, Object, ThreadId, Waiter }
 import ./mailbox { Mail, Mailbox }
+import ./shelves { Shelf }
 
 // Keeps neighboring stripes out of each other's cache lines. Without it, four threads that each use
 // their own stripe were seven times slower.
@@ -23,6 +24,7 @@ internal port Headers<T: Copy + Owned> {
     fails CantEnter
 
   release(page: Int, object: Object, take value: T)
+  release_all(page: Int, take shelf: Shelf<T>)
   remove(page: Int, object: Object)
 }
 
@@ -60,11 +62,19 @@ pub LockedStripe<T> is Headers<T> {
   }
 
   fn release(edit self, _page: Int, object: Object, take value: T) {
-    @stripe.release(object, value)
-    if @stripe.next_up(object) is some(waiter) { waiter.wake.wake_all() }
+    release_and_wake(edit @stripe, object, value)
+  }
+
+  fn release_all(edit self, page: Int, take shelf: Shelf<T>) {
+    shelf.drain(u32(page), (object, take value) => release_and_wake(edit @stripe, object, value))
   }
 
   fn remove(edit self, _page: Int, object: Object) { wake(@stripe.remove(object)) }
+}
+
+fn release_and_wake<T: Copy + Owned>(edit stripe: Stripe<T>, object: Object, take value: T) {
+  stripe.release(object, value)
+  if stripe.next_up(object) is some(waiter) { waiter.wake.wake_all() }
 }
 
 // A cleanup can't name a type parameter, so the operations that cleanups call have ports without

@@ -126,11 +126,27 @@ fn time_transfers(label: Str, thresholds: Thresholds) {
   })
 }
 
+fn time_exits() {
+  class = biaslock.define_class("Inherited")
+  objects = Thread<Int>.attach((edit thread) => create_all(edit thread, class))
+  timed(true, "first use, and giving back at an exit", objects.size, () => {
+    Thread<Int>.attach((edit thread) => visit_all(edit thread, objects, 1))
+  })
+
+  timed(true, "a thread that enters ten objects", 1000, () => {
+    for n in 0..1000 {
+      spread = List.filled_by(10, k => objects[k * 100_000 + n])
+      Thread<Int>.attach((edit thread) => visit_all(edit thread, spread, 1))
+    }
+  })
+}
+
 fn main() {
   time_plain_locks()
   with Locks = biaslock.new<Int>() {
     time_owners()
     time_ordinary_locks()
+    time_exits()
     time_transfers("Revoked", no_changes)
     time_transfers("Rebiased", Thresholds {})
     Console.print("\n{biaslock.report()}")
