@@ -157,9 +157,7 @@ inline fn Thread.try_leave(edit self, object: Object) -> Bool {
 // Returns the value of an object that the thread is inside, to read or to change in place.
 pub fn Thread.value(self, object: Object) -> edit T fails NotInside {
   if not @holdings.is_inside(object) { fail NotInside {} }
-  edit held =
-    @holdings.get(object) else panic("a thread has the value of an object that it's inside")
-  held.value
+  @holdings.value(object)
 }
 
 // Enters an object, calls `work` with its value, and leaves, even if `work` fails. For an owner
@@ -187,8 +185,7 @@ fn Thread.visit_with_lock<T: Copy + Owned, R: Owned, E>(
   work: nonblocking fn(edit T) -> R fails E,
 ) -> R fails CantEnter | E {
   @acquire(object)
-  edit held = @holdings.get(object) else panic("an object that was just acquired is held")
-  result = work(edit held.value) catch failure {
+  result = work(edit @holdings.value(object)) catch failure {
     _ = @try_leave(object)
     fail failure
   }

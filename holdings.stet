@@ -23,6 +23,9 @@ internal fn Holdings.get(self, object: Object) -> edit Held<T>? {
   (try @shelves.get(object.page())).get(object)
 }
 
+// Returns the value of an object that the thread is inside.
+internal fn Holdings.value(self, object: Object) -> edit T { @shelves[object.page()].value(object) }
+
 internal fn Holdings.depth(self, object: Object) -> Int { @stays.get(object)?.depth else 0 }
 
 internal inline fn Holdings.is_inside(self, object: Object) -> Bool { @stays.has(object) }

@@ -37,6 +37,12 @@ internal fn Shelf.get(self, object: Object) -> edit Held<T>? {
   if held.stamp == object.stamp() { held } else { none }
 }
 
+// Returns the value of an object that's here.
+internal fn Shelf.value(self, object: Object) -> edit T {
+  edit held = @slots[@layout.position(object.stamp())] else panic("a held object has a slot")
+  held.value
+}
+
 // Adds an object that isn't here.
 internal fn Shelf.add(edit self, object: Object, class: Class, take value: T) {
   if @slots.get(@layout.position(object.stamp())) is not some(none) { @grow(object.stamp()) }

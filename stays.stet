@@ -41,7 +41,12 @@ internal inline fn Stays.has(self, object: Object) -> Bool {
 
 // Counts an entry, and returns true if it's the outermost. `is_biased` only matters then.
 internal inline fn Stays.enter(edit self, object: Object, is_biased: Bool) -> Bool {
-  if @near_count > 0 { return @enter_another(object, is_biased) }
+  if @near_count > 0 {
+    if @near_objects[0] != object { return @enter_another(object, is_biased) }
+    @near[0].depth += 1
+    return false
+  }
+
   @near_objects[0] = object
   @near[0] = Stay { depth: 1, is_biased }
   @near_count = 1
@@ -49,8 +54,10 @@ internal inline fn Stays.enter(edit self, object: Object, is_biased: Bool) -> Bo
 }
 
 internal inline fn Stays.leave(edit self, object: Object) -> Left {
-  if @near_count != 1 or @near_objects[0] != object or @near[0].depth > 1 {
-    return @leave_one_of_several(object)
+  if @near_count != 1 or @near_objects[0] != object { return @leave_one_of_several(object) }
+  if @near[0].depth > 1 {
+    @near[0].depth -= 1
+    return :kept
   }
 
   @near_count = 0
