@@ -5,7 +5,8 @@
 // what keeps two threads apart.
 
 import ./classes { Policy }
-import ./ids { Class, Generation, Object, ThreadId, Waiter, last_generation, page_size }
+import ./ids { Class, Object, ThreadId, Waiter, last_generation, page_size }
+import ./pages { Label, Page }
 
 // Pages are dealt out in turn to this many stripes, each with its own lock.
 internal const stripe_count = 64
@@ -15,8 +16,6 @@ internal const stripe_count = 64
 // - `removed`: the object has been removed.
 // - `lost`: a panic or a limit stopped the thread that had it, and the value went with that thread.
 pub type CantEnter = interrupted | removed | lost
-
-type Header<T: Copy + Owned> { generation: Generation, class: Class, state: State<T> }
 
 // - `locked`: the thread will give the value back when it leaves, without being asked.
 // - `biased`: the thread keeps it until asked. The policy is the one that it was granted under.
@@ -31,10 +30,10 @@ type State<T: Copy + Owned> =
 
 internal type Stripe<T: Copy + Owned> {
   number: Size,
-  headers: List<Header<T>> = [],
+  pages: List<Page<State<T>>> = [],
 
-  // The positions in `headers` that can be used again.
-  vacant: List<Size> = [],
+  // The next object of each place that can be used again.
+  vacant: List<Object> = [],
 
   // The threads that wait for each object, in the order that they came. No line is empty.
   lines: Map<Object, List<Waiter>> = Map(),
@@ -55,15 +54,17 @@ internal type Acquired<T: Copy + Owned> =
 internal fn Stripe.new(number: Size) -> Stripe<T> { Stripe { number } }
 
 internal fn Stripe.add(edit self, class: Class, take value: T) -> Object {
-  position = @vacant.pop() else @headers.size
-  if position == @headers.size {
-    @headers.push(Header { generation: 0, class, state: :vacant })
+  if @vacant.pop() is some(object) {
+    edit page = @page(object)
+    page.state(object.offset()) = :resting(value)
+    page.set_label(object.offset(), Label { generation: object.generation(), class })
+    return object
   }
 
-  edit header = @headers[position]
-  header.state = :resting(value)
-  header.class = class
-  object_at(@number, position, header.generation)
+  if (@pages.last()?.size() else page_size) == page_size { @pages.push(Page.new()) }
+  position = @pages.size - 1
+  @pages[position].push(class, :resting(value))
+  Object.at(u32(position * stripe_count + @number), @pages[position].size() - 1)
 }
 
 // Hands over the object if nobody has it or waits for it, and otherwise puts the thread in line.
@@ -78,15 +79,15 @@ internal fn Stripe.acquire(
   tested claim (succeeds and result is :granted(_))
     == ((old self).has_value(object)
       and not (old @lines).has(object)
-      and policies.get((old self).header(object).class.index) is some(some(_)))
+      and policies.get((old self).label(object).class.index) is some(some(_)))
   tested claim if succeeds and result is :granted(grant) {
     was_handed_over(old self, self, object, grant)
   }
 
   if @refusal(object) is some(reason) { fail reason }
-  class = @header(object).class
+  class = @label(object).class
   policy = (policies.get(class.index) else none) else return :unknown_class(class)
-  if @header(object).state is :resting(_) and not @has_line(object) {
+  if @state(object) is :resting(_) and not @has_line(object) {
     return :granted(@grant(object, waiter.thread, policy))
   }
 
@@ -95,10 +96,10 @@ internal fn Stripe.acquire(
 
 fn Stripe.join_line(edit self, object: Object, waiter: Waiter) -> Owner? {
   @lines.get_or_insert(object, []).push(waiter)
-  match @header(object).state {
+  match @state(object) {
     :resting(_) | :locked(_) => none
     :biased(thread, granted_under) => {
-      @header(object).state = :revoked(thread)
+      @state(object) = :revoked(thread)
       Owner { thread, revoked: granted_under }
     }
 
@@ -139,33 +140,41 @@ internal fn Stripe.leave_line(
 internal fn Stripe.release(edit self, object: Object, take value: T) {
   // An owner can be stopped while a requester is bringing its value here. The line has then been
   // sent away, and those in it expect to find the object lost.
-  if @header(object).state is :lost { return }
-  @header(object).state = :resting(value)
+  if @state(object) is :lost { return }
+  @state(object) = :resting(value)
 }
 
 // Ends an object whose value the caller has. Returns its waiters, who have to be woken.
 internal fn Stripe.remove(edit self, object: Object) -> List<Waiter> {
-  edit header = @header(object)
-  header.generation += 1
-  header.state = :vacant
-  if header.generation < last_generation { @vacant.push(position_of(object)) }
+  generation = object.generation() + 1
+  edit page = @page(object)
+  page.state(object.offset()) = :vacant
+  page.set_label(object.offset(), Label { generation, class: Class { index: 0 } })
+  if generation < last_generation {
+    @vacant.push(Object.at(object.page(), object.offset(), generation))
+  }
+
   @end_line(object)
 }
 
 // Records that an object's value is gone for good. Returns its waiters, who have to be woken.
 internal fn Stripe.lose(edit self, object: Object) -> List<Waiter> {
-  @header(object).state = :lost
+  @state(object) = :lost
   @end_line(object)
 }
 
 // Loses every object that a stopped thread had. Returns their waiters, who have to be woken.
 internal fn Stripe.lose_all(edit self, stopped: ThreadId) -> List<Waiter> {
+  for edit page in @pages {
+    for offset in 0..page.size() {
+      (:locked(holder) | :biased(holder, _) | :revoked(holder)) = page.state(offset) else continue
+      if holder == stopped { page.state(offset) = :lost }
+    }
+  }
+
   var waiters = List<Waiter>()
-  for position, edit header in @headers {
-    (:locked(holder) | :biased(holder, _) | :revoked(holder)) = header.state else continue
-    if holder != stopped { continue }
-    header.state = :lost
-    waiters.append(@lines.swap_remove(object_at(@number, position, header.generation)) else [])
+  for object in @lines.keys() {
+    if @state(object) is :lost { waiters.append(@end_line(object)) }
   }
 
   waiters
@@ -187,7 +196,7 @@ internal fn Stripe.forget_waiter(edit self, stopped: ThreadId) -> List<Waiter> {
 
 // Returns the waiter whose turn it is, if the object is there to be had.
 internal fn Stripe.next_up(self, object: Object) -> Waiter? {
-  if @has_line(object) and @header(object).state is :resting(_) { @lines[object][0] } else { none }
+  if @has_line(object) and @state(object) is :resting(_) { @lines[object][0] } else { none }
 }
 
 // There's seldom any line, so these two seldom have to hash.
@@ -198,34 +207,35 @@ fn Stripe.end_line(edit self, object: Object) -> List<Waiter> {
 }
 
 fn Stripe.refusal(self, object: Object) -> CantEnter? {
-  if @header(object).generation != object.generation() { return :removed }
-  if @header(object).state is :lost { :lost } else { none }
+  if @label(object).generation != object.generation() { return :removed }
+  if @state(object) is :lost { :lost } else { none }
 }
 
 fn Stripe.grant(edit self, object: Object, thread: ThreadId, policy: Policy) -> Grant<T> {
   // Those who are still in line won't ask again, so a bias would strand them.
   is_biased = policy != :ordinary and not @has_line(object)
   holder: State<T> = if is_biased { :biased(thread, policy) } else { :locked(thread) }
-  :resting(value) =
-    replace(edit @header(object).state, holder) else panic("a granted object is resting")
-  Grant { value, class: @header(object).class, is_biased }
+  :resting(value) = replace(edit @state(object), holder) else panic("a granted object is resting")
+  Grant { value, class: @label(object).class, is_biased }
 }
 
-fn Stripe.header(self, object: Object) -> edit Header<T> {
-  @headers.get(position_of(object)) else panic("an Object is used only with the heap that made it")
+fn Stripe.page(self, object: Object) -> edit Page<State<T>> {
+  @pages.get(object.page() / stripe_count)
+    else panic("an Object is used only with the heap that made it")
 }
 
-fn position_of(object: Object) -> Size {
-  Int(object.page()) / stripe_count * page_size + object.offset()
-}
+fn Stripe.state(self, object: Object) -> edit State<T> { @page(object).state(object.offset()) }
 
-fn object_at(stripe: Size, position: Size, generation: Generation) -> Object {
-  Object.at(u32(position / page_size * stripe_count + stripe), position % page_size, generation)
-}
+inline fn Stripe.label(self, object: Object) -> Label { @page(object).label(object.offset()) }
 
 spec fn Stripe.state_of(self, object: Object) -> State<T>? {
-  header = try @headers.get(position_of(object))
-  if header.generation == object.generation() { header.state } else { none }
+  page = try @pages.get(object.page() / stripe_count)
+  if object.offset() >= page.size() { return none }
+  if page.label(object.offset()).generation == object.generation() {
+    page.state(object.offset())
+  } else {
+    none
+  }
 }
 
 spec fn Stripe.has_value(self, object: Object) -> Bool { @state_of(object) is some(:resting(_)) }

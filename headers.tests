@@ -69,15 +69,13 @@ test "a steady turnover of objects needs no more memory" {
     _ = stripe.remove(object)
   }
 
-  expect stripe.headers.size == 1
+  expect stripe.pages.map(page => page.size()) == [1]
 }
 
 test "an index is retired before its generation can wrap around" {
-  var stripe = Stripe<Int> {
-    number: 0,
-    headers: [Header { generation: last_generation - 1, class: point, state: :vacant }],
-    vacant: [0],
-  }
+  var stripe = Stripe<Int>.new(0)
+  _ = stripe.remove(stripe.add(point, 0))
+  stripe.vacant = [Object.at(0, 0, generation: last_generation - 1)]
 
   object = stripe.add(point, 1)
   _ = stripe.acquire(object, waiter(0), [:biased])

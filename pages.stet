@@ -1,0 +1,53 @@
+// A page of headers. Each has a state, and a label that says which object it's for.
+//
+// Most pages hold objects that have never been removed, from a program's first few hundred classes.
+// Their labels fit in a byte each, and a page only makes room for whole ones once it needs to.
+
+import ./ids { Class, Generation, Offset }
+
+internal data Label { generation: Generation, class: Class }
+
+type Header<State> { short_label: u8, state: State }
+
+internal type Page<State: Copy + Owned> {
+  headers: List<Header<State>> = [],
+
+  // If there are any of these, there's one for each header, and the short labels aren't used.
+  labels: List<Label> = [],
+}
+  tested claim @labels.is_empty() or @labels.size == @headers.size
+
+internal fn Page.new() -> Page<State> { Page {} }
+
+internal fn Page.size(self) -> Size { @headers.size }
+
+// Adds a header of generation 0.
+internal fn Page.push(edit self, class: Class, take state: State) {
+  label = Label { generation: 0, class }
+  @headers.push(Header { short_label: 0, state })
+  if not @labels.is_empty() { @labels.push(label) }
+  @set_label(@headers.size - 1, label)
+}
+
+internal fn Page.state(self, offset: Offset) -> edit State { @headers[offset].state }
+
+internal inline fn Page.label(self, offset: Offset) -> Label {
+  if @labels.is_empty() { whole_label(@headers[offset].short_label) } else { @labels[offset] }
+}
+
+internal inline fn Page.set_label(edit self, offset: Offset, label: Label) {
+  if @labels.is_empty() {
+    if label.generation == 0 and u8.of(label.class.index) is some(short_label) {
+      @headers[offset].short_label = short_label
+      return
+    }
+
+    @labels = @headers.map(header => whole_label(header.short_label))
+  }
+
+  @labels[offset] = label
+}
+
+fn whole_label(short_label: u8) -> Label {
+  Label { generation: 0, class: Class { index: short_label } }
+}
