@@ -132,6 +132,10 @@ pub fn Thread.remove(edit self, object: Object) -> T fails NotInside uses Header
 pub inline fn Thread.enter(edit self, object: Object) fails CantEnter
     uses Directory, Headers, HeaderCleanup, Mailboxes, tasks {
   @prepare_entry()
+  @enter_now(object)
+}
+
+inline fn Thread.enter_now(edit self, object: Object) {
   match @holdings.enter(object) {
     :outermost(class) => @tally.count_biased(class)
     :nested(class) => @tally.count_nested(class)
@@ -171,20 +175,21 @@ pub inline fn Thread.visit<T: Copy + Owned, R: Owned, E>(
 
   // `work` can't reach the thread, so no checkpoint can come, and the depth can stay as it is.
   is_inside = @holdings.is_inside(object)
-  if edit @holdings.get(object) is some(held) {
-    if is_inside { @tally.count_nested(held.class) } else { @tally.count_biased(held.class) }
-    return work(edit held.value)
+  if edit @holdings.get_with_class(object) is some(slot) {
+    class = Class { index: slot.short_class }
+    if is_inside { @tally.count_nested(class) } else { @tally.count_biased(class) }
+    return work(edit slot.value())
   }
 
-  @visit_with_lock(object, work)
+  @visit_slowly(object, work)
 }
 
-fn Thread.visit_with_lock<T: Copy + Owned, R: Owned, E>(
+fn Thread.visit_slowly<T: Copy + Owned, R: Owned, E>(
   edit self,
   object: Object,
   work: nonblocking fn(edit T) -> R fails E,
 ) -> R fails CantEnter | E {
-  @acquire(object)
+  @enter_now(object)
   result = work(edit @holdings.value(object)) catch failure {
     _ = @try_leave(object)
     fail failure

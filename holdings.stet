@@ -2,12 +2,18 @@
 // Nothing here takes a lock.
 
 import ./ids { Class, Object, PageNumber }
-import ./shelves { Held, Shelf }
+import ./shelves { Shelf, Slot }
 import ./stays { Stays }
+
+// A slot has room for the index of a class below this. Any other class's slots have this instead.
+const long_class: u16 = 0xffff
 
 internal type Holdings<T: Copy + Owned> {
   // These are indexed by the page's number.
   shelves: List<Shelf<T>> = [],
+
+  // The class of each object whose slot has no room for it.
+  long_classes: Map<Object, Class> = Map(),
 
   // A value on a shelf is biased, unless its object is listed here as not being so.
   stays: Stays = Stays.new(),
@@ -19,9 +25,24 @@ internal type Exit<T: Copy + Owned> = kept | give_back(T) | not_inside
 
 internal fn Holdings.new() -> Holdings<T> { Holdings {} }
 
-internal fn Holdings.get(self, object: Object) -> edit Held<T>? {
+fn Holdings.get(self, object: Object) -> edit Slot<T>? {
   (try @shelves.get(object.page())).get(object)
 }
+
+// Finds an object's slot, if the thread has the object and the slot says its class.
+internal fn Holdings.get_with_class(self, object: Object) -> edit Slot<T>? {
+  edit slot = try @get(object)
+  if slot.short_class == long_class { none } else { slot }
+}
+
+inline fn Holdings.class_of(self, object: Object) -> Class? {
+  index = try @get(object)?.short_class
+  if index == long_class { @long_class_of(object) } else { Class { index } }
+}
+
+fn Holdings.long_class_of(self, object: Object) -> Class { @long_classes[object] }
+
+fn short_class(class: Class) -> u16 { u16.of(class.index) else long_class }
 
 // Returns the value of an object that the thread is inside.
 internal fn Holdings.value(self, object: Object) -> edit T { @shelves[object.page()].value(object) }
@@ -40,7 +61,8 @@ internal fn Holdings.add(edit self, object: Object, class: Class, is_biased: Boo
   tested claim only_changed(old self, self, object)
 
   if @shelves.size <= object.page() { @shelves.grow_to(Int(object.page()) + 1, Shelf.new()) }
-  @shelves[object.page()].add(object, class, value)
+  @shelves[object.page()].add(object, short_class(class), value)
+  if short_class(class) == long_class { @long_classes[object] = class }
   _ = @stays.enter(object, is_biased)
 }
 
@@ -52,7 +74,7 @@ internal inline fn Holdings.enter(edit self, object: Object) -> Entry {
   tested claim @has_bias(object) == old @has_bias(object)
   tested claim only_changed(old self, self, object)
 
-  class = @get(object)?.class else return :not_held
+  class = @class_of(object) else return :not_held
   if @stays.enter(object, is_biased: true) { :outermost(class) } else { :nested(class) }
 }
 
@@ -94,7 +116,8 @@ internal fn Holdings.revoke(edit self, object: Object) -> T? {
 // Revokes every bias in a class. This reads the whole table, but a class changes at most twice.
 internal fn Holdings.revoke_class(edit self, class: Class, give_back: fn(Object, take T)) {
   for page in 0..@shelves.size {
-    for object in @shelves[page].objects(u32(page), class) {
+    for object in @shelves[page].objects(u32(page), short_class(class)) {
+      if @class_of(object) != class { continue }
       if take @revoke(object) is some(value) { give_back(object, value) }
     }
   }
@@ -106,6 +129,7 @@ internal fn Holdings.entered(self) -> List<Object> { @stays.objects() }
 // Gives back every object, a page at a time, even those that the thread is inside.
 internal fn Holdings.drain(edit self, give_back: fn(PageNumber, take Shelf<T>)) {
   @stays = Stays.new()
+  @long_classes.clear()
   for page, shelf in take @shelves.take() {
     if shelf.has_slots() { give_back(u32(page), shelf) }
   }
@@ -117,7 +141,10 @@ internal fn Holdings.remove(edit self, object: Object) -> T {
   @take_out(object)
 }
 
-fn Holdings.take_out(edit self, object: Object) -> T { @shelves[object.page()].remove(object) }
+fn Holdings.take_out(edit self, object: Object) -> T {
+  if not @long_classes.is_empty() { _ = @long_classes.swap_remove(object) }
+  @shelves[object.page()].remove(object)
+}
 
 // Objects with one page and offset are never alive together, so this covers every other living
 // object.

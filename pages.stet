@@ -1,13 +1,13 @@
 // A page of headers. Each has a state, and a label that says which object it's for.
 //
-// Most pages hold objects that have never been removed, from a program's first few hundred classes.
-// Their labels fit in a byte each, and a page only makes room for whole ones once it needs to.
+// Most pages hold objects that have never been removed, from a program's first 65,536 classes.
+// Their labels fit in two bytes each, and a page only makes room for whole ones once it needs to.
 
 import ./ids { Class, Generation, Offset }
 
 internal data Label { generation: Generation, class: Class }
 
-type Header<State> { short_label: u8, state: State }
+type Header<State> { state: State, short_label: u16 }
 
 internal type Page<State: Copy + Owned> {
   headers: List<Header<State>> = [],
@@ -37,7 +37,7 @@ internal inline fn Page.label(self, offset: Offset) -> Label {
 
 internal inline fn Page.set_label(edit self, offset: Offset, label: Label) {
   if @labels.is_empty() {
-    if label.generation == 0 and u8.of(label.class.index) is some(short_label) {
+    if label.generation == 0 and u16.of(label.class.index) is some(short_label) {
       @headers[offset].short_label = short_label
       return
     }
@@ -48,6 +48,6 @@ internal inline fn Page.set_label(edit self, offset: Offset, label: Label) {
   @labels[offset] = label
 }
 
-fn whole_label(short_label: u8) -> Label {
+fn whole_label(short_label: u16) -> Label {
   Label { generation: 0, class: Class { index: short_label } }
 }

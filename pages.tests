@@ -1,8 +1,8 @@
-test "a page keeps every label when one needs more than a byte" {
+test "a page keeps every label when one needs more than two bytes" {
   var page = Page<Int>.new(), plain = List<Label>()
   odd = each(
-    Label { generation: 0, class: Class { index: 255 } },
-    Label { generation: 0, class: Class { index: 256 } },
+    Label { generation: 0, class: Class { index: 65_535 } },
+    Label { generation: 0, class: Class { index: 65_536 } },
     Label { generation: 1, class: Class { index: 3 } },
   )
   for n in 0..10 {

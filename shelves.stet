@@ -5,13 +5,18 @@
 // objects share. So objects that are evenly spaced, as when a page is dealt out among threads, fill
 // every slot before that happens. At the largest size, each offset has a slot of its own.
 
-import ./ids { Class, Object, PageNumber, offset_bits, page_size }
+import ./ids { Object, PageNumber, no_object, offset_bits, page_size }
 
-internal type Held<T: Copy + Owned> {
-  pub readonly stamp: u32,
-  pub readonly class: Class,
-  pub value: T,
+// Beside a value that's a whole number of words, the rest of this fits in one more. That keeps most
+// slots within one cache line.
+internal type Slot<T: Copy + Owned> {
+  content: T? = none,
+  stamp: u32 = no_object.stamp(),
+  pub readonly short_class: u16 = 0,
 }
+  tested claim (@content is none) == (@stamp == no_object.stamp())
+
+internal fn Slot.value(self) -> edit T { @content else panic("a held object has a value") }
 
 // Picks the bits of an offset that number the slots.
 data Layout { shift: u8 where it <= offset_bits = 0, mask: u32 = 0 }
@@ -20,11 +25,11 @@ inline fn Layout.position(self, stamp: u32) -> Int { (stamp >> @shift) & @mask }
 
 fn Layout.size(self) -> Int { Int(@mask) + 1 }
 
-internal type Shelf<T: Copy + Owned> { slots: List<Held<T>?> = [], layout: Layout = Layout {} }
+internal type Shelf<T: Copy + Owned> { slots: List<Slot<T>> = [], layout: Layout = Layout {} }
   tested claim @slots.is_empty() or @slots.size == @layout.size()
   tested claim @layout.size() << @layout.shift <= page_size
   tested claim every at in 0..@slots.size {
-    if @slots[at] is some(held) { @layout.position(held.stamp) == at }
+    @slots[at].content is none or @layout.position(@slots[at].stamp) == at
   }
 
 internal fn Shelf.new() -> Shelf<T> { Shelf {} }
@@ -32,36 +37,38 @@ internal fn Shelf.new() -> Shelf<T> { Shelf {} }
 internal fn Shelf.has_slots(self) -> Bool { not @slots.is_empty() }
 
 // Each method takes objects of the shelf's own page.
-internal fn Shelf.get(self, object: Object) -> edit Held<T>? {
-  edit held = try try @slots.get(@layout.position(object.stamp()))
-  if held.stamp == object.stamp() { held } else { none }
+internal fn Shelf.get(self, object: Object) -> edit Slot<T>? {
+  edit slot = try @slots.get(@layout.position(object.stamp()))
+  if slot.stamp == object.stamp() { slot } else { none }
 }
 
 // Returns the value of an object that's here.
 internal fn Shelf.value(self, object: Object) -> edit T {
-  edit held = @slots[@layout.position(object.stamp())] else panic("a held object has a slot")
-  held.value
+  @slots[@layout.position(object.stamp())].value()
 }
 
 // Adds an object that isn't here.
-internal fn Shelf.add(edit self, object: Object, class: Class, take value: T) {
-  if @slots.get(@layout.position(object.stamp())) is not some(none) { @grow(object.stamp()) }
-  @slots[@layout.position(object.stamp())] = Held { stamp: object.stamp(), class, value }
+internal fn Shelf.add(edit self, object: Object, short_class: u16, take value: T) {
+  require object.stamp() != no_object.stamp()
+
+  stamp = object.stamp()
+  if @slots.get(@layout.position(stamp))?.stamp != no_object.stamp() { @grow(stamp) }
+  @slots[@layout.position(stamp)] = Slot { content: value, stamp, short_class }
 }
 
 // Takes out an object that's here.
 internal fn Shelf.remove(edit self, object: Object) -> T {
-  held = @slots[@layout.position(object.stamp())].take() else panic("only a held object is removed")
-  if held.stamp != object.stamp() { panic("only a held object is removed") }
-  take held.value
+  edit slot = @get(object) else panic("only a held object is removed")
+  slot.stamp = no_object.stamp()
+  slot.content.take() else panic("a held object has a value")
 }
 
-// Lists the objects of one class that are here.
-internal fn Shelf.objects(self, page: PageNumber, class: Class) -> List<Object> {
+// Lists the objects here that have one short class.
+internal fn Shelf.objects(self, page: PageNumber, short_class: u16) -> List<Object> {
   var objects = List<Object>()
   for slot in @slots {
-    if slot is some(held) and held.class == class {
-      objects.push(Object.with_stamp(page, held.stamp))
+    if slot.content is not none and slot.short_class == short_class {
+      objects.push(Object.with_stamp(page, slot.stamp))
     }
   }
 
@@ -71,43 +78,52 @@ internal fn Shelf.objects(self, page: PageNumber, class: Class) -> List<Object> 
 // Gives back every object.
 internal fn Shelf.drain(take self, page: PageNumber, give_back: fn(Object, take T)) {
   for slot in take @slots {
-    held = take slot else continue
-    give_back(Object.with_stamp(page, held.stamp), take held.value)
+    value = take slot.content else continue
+    give_back(Object.with_stamp(page, slot.stamp), value)
   }
 }
 
-// Moves to the next size that has a slot for each object that's here, and for one with this stamp.
+// Moves to a larger size that has a slot for each object that's here, and for one with this stamp.
 fn Shelf.grow(edit self, stamp: u32) {
-  layout = @larger_layout(stamp)
-  smaller = replace(edit @slots, List.filled_by(layout.size(), _ => none))
+  var stamps: List<u32> = [stamp]
+  for slot in @slots {
+    if slot.content is not none { stamps.push(slot.stamp) }
+  }
+
+  layout = larger_layout(@slots.size, stamps)
+  smaller = replace(edit @slots, List.filled_by(layout.size(), _ => Slot<T> {}))
   @layout = layout
   for slot in take smaller {
-    held = take slot else continue
-    @slots[layout.position(held.stamp)] = held
+    if slot.content is not none { @slots[layout.position(slot.stamp)] = slot }
   }
 }
 
-fn Shelf.larger_layout(self, stamp: u32) -> Layout {
-  var differences: u32 = 0
-  for slot in @slots {
-    if slot is some(held) { differences |= held.stamp ^ stamp }
+fn larger_layout(old_size: Size, stamps: [u32]) -> Layout {
+  // All of the offsets are a multiple of this apart.
+  var spacing = 0
+  for stamp in stamps {
+    spacing = spacing.gcd(Int(stamp % page_size) - Int(stamps[0] % page_size))
   }
 
-  for bits in @slots.size.bit_width()..=offset_bits {
-    shift = min(differences.trailing_zeros(), offset_bits - bits)
-    layout = Layout { shift: u8(shift), mask: u32((1 << bits) - 1) }
-    if @would_fit(stamp, layout) { return layout }
+  for bits in old_size.bit_width()..=offset_bits {
+    layout = Layout {
+      shift: u8(min(spacing.trailing_zeros(), offset_bits - bits)),
+      mask: u32((1 << bits) - 1),
+    }
+
+    // Objects that come in no order would soon outgrow each size that they leave mostly empty, and
+    // the lists that were given up would add to the program's memory.
+    is_passing = layout.size() > max(32, 4 * stamps.size) and layout.size() * spacing < page_size
+    if not is_passing and layout.separates(stamps) { return layout }
   }
 
   panic("two objects with one offset are never alive together")
 }
 
-fn Shelf.would_fit(self, stamp: u32, layout: Layout) -> Bool {
+fn Layout.separates(self, stamps: [u32]) -> Bool {
   var is_taken = [false; page_size]
-  is_taken[layout.position(stamp)] = true
-  for slot in @slots {
-    held = slot else continue
-    if replace(edit is_taken[layout.position(held.stamp)], true) { return false }
+  for stamp in stamps {
+    if replace(edit is_taken[@position(stamp)], true) { return false }
   }
 
   true

@@ -1,7 +1,7 @@
 import random
 import ./ids { Offset }
 
-const point = Class { index: 0 }
+const point: u16 = 0
 
 test "a shelf finds each value again, whatever order they come and go in" (offsets: List<Offset>) {
   var shelf = Shelf<Text>.new(), plain = Set<Offset>()
@@ -17,7 +17,7 @@ test "a shelf finds each value again, whatever order they come and go in" (offse
 
   expect shelf.objects(9, point).size == plain.size
   for offset in 0..page_size {
-    expect shelf.get(Object.at(9, offset, generation: 5))?.value
+    expect shelf.get(Object.at(9, offset, generation: 5))?.content
       == if plain.has(offset) { some("{offset}") } else { none }
     expect shelf.get(Object.at(9, offset, generation: 4)) is none
   }
@@ -32,5 +32,5 @@ test "objects that are evenly spaced need less than twice their own room" {
   if is_shuffled { rng.shuffle(edit order) }
   for offset in order { shelf.add(Object.at(0, offset), point, offset) }
   expect shelf.slots.size < 2 * offsets.size
-  expect offsets.all(offset => shelf.get(Object.at(0, offset))?.value == offset)
+  expect offsets.all(offset => shelf.get(Object.at(0, offset))?.content == offset)
 }

@@ -1,0 +1,37 @@
+import biaslock { Entries, Locks, Thread, Thresholds }
+
+with Locks = biaslock.new<Int>()
+
+// Slots and headers keep a class's index in 16 bits if they can, and elsewhere if they can't.
+test "classes on both sides of the 65,536th are counted and rebiased apart" {
+  set_time_limit(120s)
+  thresholds = Thresholds { rebias_at: 1, ordinary_at: 9 }
+  classes = List.filled_by(65_538, _ => biaslock.define_class("", thresholds))
+  indexes = [0, 1, 65_534, 65_535, 65_536, 65_537]
+  Thread<Int>.attach((edit ann) => Thread<Int>.attach((edit bo) => {
+    pairs = indexes.map(index => List.filled_by(2, _ => ann.create(classes[index], index)))
+    for n, pair in pairs {
+      for object in pair {
+        for _ in 0..2 {
+          expect ann.visit(object, (edit value) => value) == indexes[n]
+        }
+
+        ann.enter(object)
+        ann.visit(object, (edit value) => { value += 1 })
+        expect ann.value(object) == indexes[n] + 1
+        ann.leave(object)
+      }
+    }
+
+    for n, pair in pairs {
+      expect ann.blocking(() => bo.visit(pair[0], (edit value) => value)) == indexes[n] + 1
+      for m, other in pairs { expect ann.has_bias(other[1]) == (m > n) }
+    }
+  }))
+
+  report = biaslock.report()
+  for index in indexes {
+    expect report.classes[index].entries == Entries { biased: 4, locked: 3, nested: 2 }
+    expect report.classes[index].policy == :rebiased
+  }
+}
