@@ -122,7 +122,7 @@ pub fn Thread.create(edit self, class: Class, take value: T) -> Object uses Dire
 // Ends an object that the thread is inside, along with its entries, and returns its value. Its
 // memory is used again, and whoever waits for it or enters it later fails with `:removed`.
 pub fn Thread.remove(edit self, object: Object) -> T fails NotInside uses Headers {
-  if not @holdings.is_inside(object) { fail NotInside {} }
+  if @depth(object) == 0 { fail NotInside {} }
   Headers<T>.remove(object.page(), object)
   @holdings.remove(object)
 }
@@ -160,8 +160,7 @@ inline fn Thread.try_leave(edit self, object: Object) -> Bool {
 
 // Returns the value of an object that the thread is inside, to read or to change in place.
 pub fn Thread.value(self, object: Object) -> edit T fails NotInside {
-  if not @holdings.is_inside(object) { fail NotInside {} }
-  @holdings.value(object)
+  @holdings.entered_value(object) else fail NotInside {}
 }
 
 // Enters an object, calls `work` with its value, and leaves, even if `work` fails. For an owner
@@ -174,14 +173,14 @@ pub inline fn Thread.visit<T: Copy + Owned, R: Owned, E>(
   @prepare_entry()
 
   // `work` can't reach the thread, so no checkpoint can come, and the depth can stay as it is.
-  is_inside = @holdings.is_inside(object)
-  if edit @holdings.get_with_class(object) is some(slot) {
-    class = Class { index: slot.short_class }
-    if is_inside { @tally.count_nested(class) } else { @tally.count_biased(class) }
-    return work(edit slot.value())
+  edit slot = @holdings.get(object) else return @visit_slowly(object, work)
+  match holdings.entry_for(slot) {
+    :outermost(class) => @tally.count_biased(class)
+    :nested(class) => @tally.count_nested(class)
+    :not_held => return @visit_slowly(object, work)
   }
 
-  @visit_slowly(object, work)
+  work(edit slot.value())
 }
 
 fn Thread.visit_slowly<T: Copy + Owned, R: Owned, E>(
@@ -190,7 +189,8 @@ fn Thread.visit_slowly<T: Copy + Owned, R: Owned, E>(
   work: nonblocking fn(edit T) -> R fails E,
 ) -> R fails CantEnter | E {
   @enter_now(object)
-  result = work(edit @holdings.value(object)) catch failure {
+  edit slot = @holdings.get(object) else panic("an object that was just entered is held")
+  result = work(edit slot.value()) catch failure {
     _ = @try_leave(object)
     fail failure
   }

@@ -3,20 +3,23 @@
 
 import ./ids { Class, Object, PageNumber }
 import ./shelves { Shelf, Slot }
-import ./stays { Stays }
 
-// A slot has room for the index of a class below this. Any other class's slots have this instead.
-const long_class: u16 = 0xffff
+// How a thread has an object. `depth` counts the entries that haven't been left yet, and
+// `is_biased` says whether the thread keeps the object once it has left.
+data Standing { class: Class, depth: Size, is_biased: Bool }
+
+// A standing is kept in its object's slot if it fits. The slot's marks are then the depth, plus
+// `unbiased` if the object is so. That makes them 0 for an owner's idle object, the usual case.
+const max_marked_depth: u8 = 126
+const unbiased: u8 = 128
+
+// The marks of a slot whose standing doesn't fit, as its depth or its class's index is too large.
+const spilled: u8 = 255
 
 internal type Holdings<T: Copy + Owned> {
   // These are indexed by the page's number.
   shelves: List<Shelf<T>> = [],
-
-  // The class of each object whose slot has no room for it.
-  long_classes: Map<Object, Class> = Map(),
-
-  // A value on a shelf is biased, unless its object is listed here as not being so.
-  stays: Stays = Stays.new(),
+  spilled: Map<Object, Standing> = Map(),
 }
 
 internal type Entry = outermost(Class) | nested(Class) | not_held
@@ -25,45 +28,43 @@ internal type Exit<T: Copy + Owned> = kept | give_back(T) | not_inside
 
 internal fn Holdings.new() -> Holdings<T> { Holdings {} }
 
-fn Holdings.get(self, object: Object) -> edit Slot<T>? {
+internal fn Holdings.get(self, object: Object) -> edit Slot<T>? {
   (try @shelves.get(object.page())).get(object)
 }
 
-// Finds an object's slot, if the thread has the object and the slot says its class.
-internal fn Holdings.get_with_class(self, object: Object) -> edit Slot<T>? {
-  edit slot = try @get(object)
-  if slot.short_class == long_class { none } else { slot }
+// Returns the entry that a visit to this slot's object would be, if the slot says.
+internal inline fn entry_for<T: Copy + Owned>(slot: Slot<T>) -> Entry {
+  class = Class { index: slot.short_class }
+  if slot.marks == 0 {
+    :outermost(class)
+  } else if slot.marks != spilled {
+    :nested(class)
+  } else {
+    :not_held
+  }
 }
 
-inline fn Holdings.class_of(self, object: Object) -> Class? {
-  index = try @get(object)?.short_class
-  if index == long_class { @long_class_of(object) } else { Class { index } }
+// Finds the value of an object that the thread is inside.
+internal fn Holdings.entered_value(self, object: Object) -> edit T? {
+  marks = try @get(object)?.marks
+  if marks == 0 or (marks == spilled and @depth(object) == 0) { return none }
+  (try @get(object)).value()
 }
 
-fn Holdings.long_class_of(self, object: Object) -> Class { @long_classes[object] }
-
-fn short_class(class: Class) -> u16 { u16.of(class.index) else long_class }
-
-// Returns the value of an object that the thread is inside.
-internal fn Holdings.value(self, object: Object) -> edit T { @shelves[object.page()].value(object) }
-
-internal fn Holdings.depth(self, object: Object) -> Int { @stays.get(object)?.depth else 0 }
-
-internal inline fn Holdings.is_inside(self, object: Object) -> Bool { @stays.has(object) }
+internal fn Holdings.depth(self, object: Object) -> Int { @standing(object)?.depth else 0 }
 
 internal fn Holdings.has_bias(self, object: Object) -> Bool {
-  @stays.get(object)?.is_biased else (@get(object) is not none)
+  @standing(object)?.is_biased else false
 }
 
 // Adds an object that the thread has just been granted, and so has entered once.
 internal fn Holdings.add(edit self, object: Object, class: Class, is_biased: Bool, take value: T) {
-  tested claim if old @depth(object) == 0 { @depth(object) == 1 and @has_bias(object) == is_biased }
+  tested claim @depth(object) == 1 and @has_bias(object) == is_biased
   tested claim only_changed(old self, self, object)
 
   if @shelves.size <= object.page() { @shelves.grow_to(Int(object.page()) + 1, Shelf.new()) }
-  @shelves[object.page()].add(object, short_class(class), value)
-  if short_class(class) == long_class { @long_classes[object] = class }
-  _ = @stays.enter(object, is_biased)
+  @shelves[object.page()].add(object, value)
+  @set_standing(object, Standing { class, depth: 1, is_biased })
 }
 
 internal inline fn Holdings.enter(edit self, object: Object) -> Entry {
@@ -74,8 +75,22 @@ internal inline fn Holdings.enter(edit self, object: Object) -> Entry {
   tested claim @has_bias(object) == old @has_bias(object)
   tested claim only_changed(old self, self, object)
 
-  class = @class_of(object) else return :not_held
-  if @stays.enter(object, is_biased: true) { :outermost(class) } else { :nested(class) }
+  edit slot = @get(object) else return :not_held
+  (marks, class) = (slot.marks, Class { index: slot.short_class })
+  if marks == 0 {
+    slot.marks = 1
+    return :outermost(class)
+  }
+
+  if marks >= max_marked_depth { return @enter_slowly(object) }
+  slot.marks = marks + 1
+  :nested(class)
+}
+
+fn Holdings.enter_slowly(edit self, object: Object) -> Entry {
+  before = @standing(object) else return :not_held
+  @set_standing(object, Standing { ..before, depth: before.depth + 1 })
+  if before.depth == 0 { :outermost(before.class) } else { :nested(before.class) }
 }
 
 internal inline fn Holdings.leave(edit self, object: Object) -> Exit<T> {
@@ -86,13 +101,22 @@ internal inline fn Holdings.leave(edit self, object: Object) -> Exit<T> {
   // The value goes only at the last exit, and always goes then unless the object is biased.
   tested claim (result is :give_back(_)) == (old @depth(object) == 1 and not old @has_bias(object))
   tested claim (@get(object) is none) == (result is :give_back(_) or old @get(object) is none)
-  tested claim if old @get(object) is not none { @has_bias(object) == old @has_bias(object) }
+  tested claim @has_bias(object) == old @has_bias(object)
 
-  match @stays.leave(object) {
-    :not_inside => :not_inside
-    :kept => :kept
-    :unbiased => :give_back(@take_out(object))
+  if edit @get(object) is some(slot) and 1 <= slot.marks <= max_marked_depth {
+    slot.marks -= 1
+    return :kept
   }
+
+  @leave_slowly(object)
+}
+
+fn Holdings.leave_slowly(edit self, object: Object) -> Exit<T> {
+  before = @standing(object) else return :not_inside
+  if before.depth == 0 { return :not_inside }
+  if before.depth == 1 and not before.is_biased { return :give_back(@remove(object)) }
+  @set_standing(object, Standing { ..before, depth: before.depth - 1 })
+  :kept
 }
 
 // Ends an object's bias. Returns its value if the thread isn't inside, and otherwise the last
@@ -104,46 +128,72 @@ internal fn Holdings.revoke(edit self, object: Object) -> T? {
   tested claim @depth(object) == old @depth(object)
   tested claim only_changed(old self, self, object)
 
-  if @get(object) is none { return none }
-  if edit @stays.get(object) is some(stay) {
-    stay.is_biased = false
-    return none
-  }
-
-  @take_out(object)
+  before = try @standing(object)
+  if before.depth == 0 { return @remove(object) }
+  @set_standing(object, Standing { ..before, is_biased: false })
+  none
 }
 
 // Revokes every bias in a class. This reads the whole table, but a class changes at most twice.
 internal fn Holdings.revoke_class(edit self, class: Class, give_back: fn(Object, take T)) {
   for page in 0..@shelves.size {
-    for object in @shelves[page].objects(u32(page), short_class(class)) {
-      if @class_of(object) != class { continue }
+    candidates = @shelves[page].objects(
+      u32(page),
+      slot => slot.short_class == class.index or slot.marks == spilled,
+    )
+    for object in candidates {
+      if @standing(object)?.class != class { continue }
       if take @revoke(object) is some(value) { give_back(object, value) }
     }
   }
 }
 
 // Lists the objects that the thread is inside.
-internal fn Holdings.entered(self) -> List<Object> { @stays.objects() }
+internal fn Holdings.entered(self) -> List<Object> {
+  var objects = List<Object>()
+  for page, shelf in @shelves {
+    objects.append(shelf.objects(u32(page), slot => slot.marks != 0))
+  }
+
+  objects.retain(object => @depth(object) > 0)
+  objects
+}
 
 // Gives back every object, a page at a time, even those that the thread is inside.
 internal fn Holdings.drain(edit self, give_back: fn(PageNumber, take Shelf<T>)) {
-  @stays = Stays.new()
-  @long_classes.clear()
+  @spilled.clear()
   for page, shelf in take @shelves.take() {
     if shelf.has_slots() { give_back(u32(page), shelf) }
   }
 }
 
-// Takes out an object that the thread is inside, along with its entries.
-internal fn Holdings.remove(edit self, object: Object) -> T {
-  @stays.end(object)
-  @take_out(object)
+// Takes out an object that the thread has, along with its entries.
+internal inline fn Holdings.remove(edit self, object: Object) -> T {
+  if @get(object)?.marks == spilled { _ = @spilled.swap_remove(object) }
+  @shelves[object.page()].remove(object)
 }
 
-fn Holdings.take_out(edit self, object: Object) -> T {
-  if not @long_classes.is_empty() { _ = @long_classes.swap_remove(object) }
-  @shelves[object.page()].remove(object)
+inline fn Holdings.standing(self, object: Object) -> Standing? {
+  slot = try @get(object)
+  if slot.marks == spilled { return @spilled[object] }
+  Standing {
+    class: Class { index: slot.short_class },
+    depth: slot.marks % unbiased,
+    is_biased: slot.marks < unbiased,
+  }
+}
+
+inline fn Holdings.set_standing(edit self, object: Object, standing: Standing) {
+  edit slot = @get(object) else panic("only a held object has a standing")
+  was_spilled = slot.marks == spilled
+  if standing.depth <= max_marked_depth and u16.of(standing.class.index) is some(short_class) {
+    slot.short_class = short_class
+    slot.marks = u8(standing.depth) + if standing.is_biased { 0 } else { unbiased }
+    if was_spilled { _ = @spilled.swap_remove(object) }
+  } else {
+    slot.marks = spilled
+    @spilled[object] = standing
+  }
 }
 
 // Objects with one page and offset are never alive together, so this covers every other living
@@ -156,6 +206,6 @@ spec fn only_changed<T: Copy + Owned>(
   every other: Object {
     (other.page() == object.page() and other.offset() == object.offset())
       or (identical(after.get(other), before.get(other))
-        and after.stays.get(other) == before.stays.get(other))
+        and after.spilled.get(other) == before.spilled.get(other))
   }
 }

@@ -62,3 +62,31 @@ test "a bulk revocation takes a class's idle objects, and leaves the other class
   expect holdings.leave(numbered(0)) == :give_back("entered")
   expect holdings.enter(other) == :outermost(Class { index: 1 })
 }
+
+test "a depth or a class that's too large for its slot is kept exactly" {
+  class = Class { index: each(0, 65_535, 65_536) }
+  revoked_at = each(1, 126, 127, 128, 300, 301)
+  var holdings = Holdings<Int>.new()
+  holdings.add(numbered(3), class, is_biased: true, value: 7)
+  for depth in 1..=300 {
+    if depth > 1 { expect holdings.enter(numbered(3)) == :nested(class) }
+    if depth == revoked_at { expect holdings.revoke(numbered(3)) is none }
+    expect holdings.depth(numbered(3)) == depth and holdings.entered() == [numbered(3)]
+    expect holdings.has_bias(numbered(3)) == (depth < revoked_at)
+  }
+
+  for depth in reverse 1..300 {
+    expect holdings.leave(numbered(3)) == :kept
+    expect holdings.depth(numbered(3)) == depth and holdings.entered_value(numbered(3)) == 7
+  }
+
+  if revoked_at <= 300 {
+    expect holdings.leave(numbered(3)) == :give_back(7)
+  } else {
+    expect holdings.leave(numbered(3)) == :kept
+    expect holdings.entered().is_empty() and holdings.entered_value(numbered(3)) is none
+    expect holdings.revoke(numbered(3)) == 7
+  }
+
+  expect holdings.spilled.is_empty()
+}

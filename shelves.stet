@@ -12,7 +12,10 @@ import ./ids { Object, PageNumber, no_object, offset_bits, page_size }
 internal type Slot<T: Copy + Owned> {
   content: T? = none,
   stamp: u32 = no_object.stamp(),
-  pub readonly short_class: u16 = 0,
+
+  // These are for holdings.stet.
+  pub short_class: u16 = 0,
+  pub marks: u8 = 0,
 }
   tested claim (@content is none) == (@stamp == no_object.stamp())
 
@@ -42,18 +45,13 @@ internal fn Shelf.get(self, object: Object) -> edit Slot<T>? {
   if slot.stamp == object.stamp() { slot } else { none }
 }
 
-// Returns the value of an object that's here.
-internal fn Shelf.value(self, object: Object) -> edit T {
-  @slots[@layout.position(object.stamp())].value()
-}
-
 // Adds an object that isn't here.
-internal fn Shelf.add(edit self, object: Object, short_class: u16, take value: T) {
+internal fn Shelf.add(edit self, object: Object, take value: T) {
   require object.stamp() != no_object.stamp()
 
   stamp = object.stamp()
   if @slots.get(@layout.position(stamp))?.stamp != no_object.stamp() { @grow(stamp) }
-  @slots[@layout.position(stamp)] = Slot { content: value, stamp, short_class }
+  @slots[@layout.position(stamp)] = Slot { content: value, stamp }
 }
 
 // Takes out an object that's here.
@@ -63,13 +61,11 @@ internal fn Shelf.remove(edit self, object: Object) -> T {
   slot.content.take() else panic("a held object has a value")
 }
 
-// Lists the objects here that have one short class.
-internal fn Shelf.objects(self, page: PageNumber, short_class: u16) -> List<Object> {
+// Lists the objects whose slots pass a test.
+internal fn Shelf.objects(self, page: PageNumber, test: fn(Slot<T>) -> Bool) -> List<Object> {
   var objects = List<Object>()
   for slot in @slots {
-    if slot.content is not none and slot.short_class == short_class {
-      objects.push(Object.with_stamp(page, slot.stamp))
-    }
+    if slot.content is not none and test(slot) { objects.push(Object.with_stamp(page, slot.stamp)) }
   }
 
   objects
