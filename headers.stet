@@ -6,7 +6,7 @@
 
 import ./classes { Policy }
 import ./ids { Class, Object, ThreadId, Waiter, last_generation, page_size }
-import ./pages { Label, Page }
+import ./pages { Label, Page, least_room }
 
 // Pages are dealt out in turn to this many stripes, each with its own lock.
 internal const stripe_count = 64
@@ -61,7 +61,11 @@ internal fn Stripe.add(edit self, class: Class, take value: T) -> Object {
     return object
   }
 
-  if (@pages.last()?.size() else page_size) == page_size { @pages.push(Page.new()) }
+  if (@pages.last()?.size() else page_size) == page_size {
+    @pages.push(Page.new())
+    @vacant.reserve(least_room)
+  }
+
   position = @pages.size - 1
   @pages[position].push(class, :resting(value))
   Object.at(u32(position * stripe_count + @number), @pages[position].size() - 1)

@@ -17,7 +17,16 @@ internal type Page<State: Copy + Owned> {
 }
   tested claim @labels.is_empty() or @labels.size == @headers.size
 
-internal fn Page.new() -> Page<State> { Page {} }
+// A thread that keeps making and removing an object writes the first items of a few short lists.
+// With room for this many, two threads' lists can't begin in one cache line, which was twice as
+// slow.
+internal const least_room = 32
+
+internal fn Page.new() -> Page<State> {
+  var page = Page<State> {}
+  page.headers.reserve(least_room)
+  page
+}
 
 internal fn Page.size(self) -> Size { @headers.size }
 
@@ -42,7 +51,8 @@ internal inline fn Page.set_label(edit self, offset: Offset, label: Label) {
       return
     }
 
-    @labels = @headers.map(header => whole_label(header.short_label))
+    @labels.reserve(max(least_room, @headers.size))
+    for header in @headers { @labels.push(whole_label(header.short_label)) }
   }
 
   @labels[offset] = label

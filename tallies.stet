@@ -7,7 +7,7 @@
 import ./ids { Class }
 import ./reports { Entries }
 
-const log_size = 1024
+const log_size = 512
 
 type LogCount = Int where 0 <= it <= log_size
 
@@ -53,6 +53,12 @@ fn Tally.allow(edit self, allowed: Int) {
 }
 
 fn add_up(log: [Class], edit counts: [Entries]) {
+  // Adding one at a time to a single count would make each addition wait for the last.
+  if log.first() is some(first) and log.all(class => class == first) {
+    counts[first.index].biased += log.size
+    return
+  }
+
   for class in log { counts[class.index].biased += 1 }
 }
 

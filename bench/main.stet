@@ -46,6 +46,15 @@ fn create_all(edit thread: Thread<Int>, class: Class) -> List<Object> {
   List.filled_by(objects_per_thread, _ => thread.create(class, 0))
 }
 
+fn turn_over(edit thread: Thread<Int>, class: Class, count: Int) {
+  for _ in 0..count {
+    object = thread.create(class, 0)
+    visit_all(edit thread, [object], 2)
+    thread.enter(object)
+    _ = thread.remove(object)
+  }
+}
+
 fn time_plain_locks() {
   with Plain =
       List.filled_by(threads, _ => Counters { counts: List.filled(objects_per_thread, 0) }) {
@@ -81,6 +90,12 @@ fn time_owners() {
       "biased enter, value and leave",
       50 * n,
       () => enter_all(edit thread, objects, 50),
+    )
+    timed(
+      id == 0,
+      "create, three entries and remove",
+      5 * n,
+      () => turn_over(edit thread, class, 5 * n),
     )
     timed(id == 0, "checkpoint", n, () => {
       for _ in 0..n { thread.checkpoint() }
