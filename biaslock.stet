@@ -173,8 +173,9 @@ pub inline fn Thread.visit<T: Copy + Owned, R: Owned, E>(
   @prepare_entry()
 
   // `work` can't reach the thread, so no checkpoint can come, and the depth can stay as it is.
+  is_noted = @holdings.is_noted(object)
   edit slot = @holdings.get(object) else return @visit_slowly(object, work)
-  match holdings.entry_for(slot) {
+  match holdings.entry_for(slot, is_noted) {
     :outermost(class) => @tally.count_biased(class)
     :nested(class) => @tally.count_nested(class)
     :not_held => return @visit_slowly(object, work)

@@ -1,7 +1,7 @@
 // A thread's private bookkeeping: the objects whose values it has, and how deep it is inside each.
 // Nothing here takes a lock.
 
-import ./ids { Class, Object, PageNumber }
+import ./ids { Class, Object, PageNumber, no_stamp }
 import ./shelves { Shelf, Slot }
 
 // How a thread has an object. `depth` counts the entries that haven't been left yet, and
@@ -16,11 +16,20 @@ const unbiased: u8 = 128
 // The marks of a slot whose standing doesn't fit, as its depth or its class's index is too large.
 const spilled: u8 = 255
 
+const nothing_noted: u64 = no_stamp
+
 internal type Holdings<T: Copy + Owned> {
   // These are indexed by the page's number.
   shelves: List<Shelf<T>> = [],
   spilled: Map<Object, Standing> = Map(),
+
+  // One entry of a biased object may be noted here, by the object's bits, and not in its slot's
+  // marks. A thread that's in one object at a time then leaves each without looking for it.
+  noted: u64 = nothing_noted,
 }
+  tested claim @noted == nothing_noted or @notes_a_plain_object()
+  tested claim @spilled.all((object, _) => @get(object)?.marks == spilled)
+  tested claim every page in 0..@shelves.size { @has_sound_marks(page) }
 
 internal type Entry = outermost(Class) | nested(Class) | not_held
 
@@ -32,23 +41,24 @@ internal fn Holdings.get(self, object: Object) -> edit Slot<T>? {
   (try @shelves.get(object.page())).get(object)
 }
 
-// Returns the entry that a visit to this slot's object would be, if the slot says.
-internal inline fn entry_for<T: Copy + Owned>(slot: Slot<T>) -> Entry {
+internal inline fn Holdings.is_noted(self, object: Object) -> Bool { @noted == object.bits }
+
+// Returns the entry that a visit to a slot's object would be. A spilled slot doesn't say, so it
+// gets `not_held`, which sends the caller the slow way.
+internal inline fn entry_for<T: Copy + Owned>(slot: Slot<T>, is_noted: Bool) -> Entry {
   class = Class { index: slot.short_class }
-  if slot.marks == 0 {
-    :outermost(class)
-  } else if slot.marks != spilled {
-    :nested(class)
-  } else {
-    :not_held
-  }
+  if slot.marks == 0 and not is_noted { return :outermost(class) }
+  if slot.marks != spilled { :nested(class) } else { :not_held }
 }
 
 // Finds the value of an object that the thread is inside.
 internal fn Holdings.entered_value(self, object: Object) -> edit T? {
-  marks = try @get(object)?.marks
-  if marks == 0 or (marks == spilled and @depth(object) == 0) { return none }
-  (try @get(object)).value()
+  if not @is_noted(object) {
+    marks = try @get(object)?.marks
+    if marks == 0 or (marks == spilled and @depth(object) == 0) { return none }
+  }
+
+  @shelves[object.page()].value(object)
 }
 
 internal fn Holdings.depth(self, object: Object) -> Int { @standing(object)?.depth else 0 }
@@ -75,16 +85,17 @@ internal inline fn Holdings.enter(edit self, object: Object) -> Entry {
   tested claim @has_bias(object) == old @has_bias(object)
   tested claim only_changed(old self, self, object)
 
+  noted = @noted
   edit slot = @get(object) else return :not_held
   (marks, class) = (slot.marks, Class { index: slot.short_class })
-  if marks == 0 {
-    slot.marks = 1
+  if marks == 0 and noted == nothing_noted {
+    @noted = object.bits
     return :outermost(class)
   }
 
   if marks >= max_marked_depth { return @enter_slowly(object) }
   slot.marks = marks + 1
-  :nested(class)
+  if marks == 0 and noted != object.bits { :outermost(class) } else { :nested(class) }
 }
 
 fn Holdings.enter_slowly(edit self, object: Object) -> Entry {
@@ -102,6 +113,11 @@ internal inline fn Holdings.leave(edit self, object: Object) -> Exit<T> {
   tested claim (result is :give_back(_)) == (old @depth(object) == 1 and not old @has_bias(object))
   tested claim (@get(object) is none) == (result is :give_back(_) or old @get(object) is none)
   tested claim @has_bias(object) == old @has_bias(object)
+
+  if @is_noted(object) {
+    @noted = nothing_noted
+    return :kept
+  }
 
   if edit @get(object) is some(slot) and 1 <= slot.marks <= max_marked_depth {
     slot.marks -= 1
@@ -156,12 +172,14 @@ internal fn Holdings.entered(self) -> List<Object> {
   }
 
   objects.retain(object => @depth(object) > 0)
+  if @noted != nothing_noted { objects.push_unique(Object.from_bits(@noted)) }
   objects
 }
 
 // Gives back every object, a page at a time, even those that the thread is inside.
 internal fn Holdings.drain(edit self, give_back: fn(PageNumber, take Shelf<T>)) {
   @spilled.clear()
+  @noted = nothing_noted
   for page, shelf in take @shelves.take() {
     if shelf.has_slots() { give_back(u32(page), shelf) }
   }
@@ -169,6 +187,7 @@ internal fn Holdings.drain(edit self, give_back: fn(PageNumber, take Shelf<T>)) 
 
 // Takes out an object that the thread has, along with its entries.
 internal inline fn Holdings.remove(edit self, object: Object) -> T {
+  if @is_noted(object) { @noted = nothing_noted }
   if @get(object)?.marks == spilled { _ = @spilled.swap_remove(object) }
   @shelves[object.page()].remove(object)
 }
@@ -178,12 +197,13 @@ inline fn Holdings.standing(self, object: Object) -> Standing? {
   if slot.marks == spilled { return @spilled[object] }
   Standing {
     class: Class { index: slot.short_class },
-    depth: slot.marks % unbiased,
+    depth: Int(slot.marks % unbiased) + Int(@is_noted(object)),
     is_biased: slot.marks < unbiased,
   }
 }
 
 inline fn Holdings.set_standing(edit self, object: Object, standing: Standing) {
+  if @is_noted(object) { @noted = nothing_noted }
   edit slot = @get(object) else panic("only a held object has a standing")
   was_spilled = slot.marks == spilled
   if standing.depth <= max_marked_depth and u16.of(standing.class.index) is some(short_class) {
@@ -196,6 +216,23 @@ inline fn Holdings.set_standing(edit self, object: Object, standing: Standing) {
   }
 }
 
+spec fn Holdings.notes_a_plain_object(self) -> Bool {
+  @noted % (1 << 32) != no_stamp
+    and @get(Object.from_bits(@noted)) is some(slot)
+    and slot.marks <= max_marked_depth
+}
+
+// Each slot's marks stand for a standing, and only a biased object is kept while it's not entered.
+spec fn Holdings.has_sound_marks(self, page: Int) -> Bool {
+  @shelves[page]
+    .objects(u32(page), slot => slot.marks > max_marked_depth)
+    .all(
+      object => (@get(object)?.marks != spilled or @spilled.has(object))
+        and @get(object)?.marks != max_marked_depth + 1
+        and (@has_bias(object) or @depth(object) > 0)
+    )
+}
+
 // Objects with one page and offset are never alive together, so this covers every other living
 // object.
 spec fn only_changed<T: Copy + Owned>(
@@ -206,6 +243,7 @@ spec fn only_changed<T: Copy + Owned>(
   every other: Object {
     (other.page() == object.page() and other.offset() == object.offset())
       or (identical(after.get(other), before.get(other))
-        and after.spilled.get(other) == before.spilled.get(other))
+        and after.spilled.get(other) == before.spilled.get(other)
+        and after.is_noted(other) == before.is_noted(other))
   }
 }

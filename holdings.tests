@@ -90,3 +90,23 @@ test "a depth or a class that's too large for its slot is kept exactly" {
 
   expect holdings.spilled.is_empty()
 }
+
+test "the entry that's noted apart counts like any other" {
+  var holdings = Holdings<Int>.new()
+  (first, second) = (numbered(1), numbered(2))
+  for object in [first, second] {
+    holdings.add(object, point, is_biased: true, value: 7)
+    _ = holdings.leave(object)
+  }
+
+  for object in [first, second] { expect holdings.enter(object) == :outermost(point) }
+  expect holdings.is_noted(first) and holdings.entered().size == 2
+
+  depth = each(1, 2, 127, 128)
+  for _ in 1..depth { expect holdings.enter(first) == :nested(point) }
+  expect holdings.depth(first) == depth and holdings.entered().size == 2
+  expect holdings.revoke(first) is none
+  for _ in 1..depth { expect holdings.leave(first) == :kept }
+  expect holdings.leave(first) == :give_back(7)
+  expect holdings.entered() == [second]
+}

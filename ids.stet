@@ -23,13 +23,13 @@ pub type Class { internal index: u32 }
 
 // Names one object. It's a plain value, which any thread may copy or store inside another object.
 // From the top, its bits are its page's number, its generation, and its offset in the page.
-pub type Object { bits: u64 }
+pub type Object { internal readonly bits: u64 } where bits % (1 << 32) != no_stamp
 
 Class is Equal
 Object is Equal
 
-// Fills a place that's not in use. No object has its generation.
-internal const no_object = Object { bits: u64.max_value() }
+// No object has this stamp, since it's of the last generation.
+internal const no_stamp = 0xffff_ffff
 
 internal fn Object.at(page: PageNumber, offset: Offset, generation: Generation = 0) -> Object {
   Object.with_stamp(page, generation * page_size + u32(offset))
@@ -38,6 +38,8 @@ internal fn Object.at(page: PageNumber, offset: Offset, generation: Generation =
 internal fn Object.with_stamp(page: PageNumber, stamp: u32) -> Object {
   Object { bits: (u64(page) << 32) | u64(stamp) }
 }
+
+internal fn Object.from_bits(bits: u64) -> Object { Object { bits } }
 
 internal fn Object.page(self) -> PageNumber { u32(@bits >> 32) }
 

@@ -5,19 +5,19 @@
 // objects share. So objects that are evenly spaced, as when a page is dealt out among threads, fill
 // every slot before that happens. At the largest size, each offset has a slot of its own.
 
-import ./ids { Object, PageNumber, no_object, offset_bits, page_size }
+import ./ids { Object, PageNumber, no_stamp, offset_bits, page_size }
 
 // Beside a value that's a whole number of words, the rest of this fits in one more. That keeps most
 // slots within one cache line.
 internal type Slot<T: Copy + Owned> {
   content: T? = none,
-  stamp: u32 = no_object.stamp(),
+  stamp: u32 = no_stamp,
 
   // These are for holdings.stet.
   pub short_class: u16 = 0,
   pub marks: u8 = 0,
 }
-  tested claim (@content is none) == (@stamp == no_object.stamp())
+  tested claim (@content is none) == (@stamp == no_stamp)
 
 internal fn Slot.value(self) -> edit T { @content else panic("a held object has a value") }
 
@@ -45,19 +45,24 @@ internal fn Shelf.get(self, object: Object) -> edit Slot<T>? {
   if slot.stamp == object.stamp() { slot } else { none }
 }
 
+// Returns the value of an object that's here.
+internal fn Shelf.value(self, object: Object) -> edit T {
+  @slots[@layout.position(object.stamp())].value()
+}
+
 // Adds an object that isn't here.
 internal fn Shelf.add(edit self, object: Object, take value: T) {
-  require object.stamp() != no_object.stamp()
+  require object.stamp() != no_stamp
 
   stamp = object.stamp()
-  if @slots.get(@layout.position(stamp))?.stamp != no_object.stamp() { @grow(stamp) }
+  if @slots.get(@layout.position(stamp))?.stamp != no_stamp { @grow(stamp) }
   @slots[@layout.position(stamp)] = Slot { content: value, stamp }
 }
 
 // Takes out an object that's here.
 internal fn Shelf.remove(edit self, object: Object) -> T {
   edit slot = @get(object) else panic("only a held object is removed")
-  slot.stamp = no_object.stamp()
+  slot.stamp = no_stamp
   slot.content.take() else panic("a held object has a value")
 }
 
