@@ -80,13 +80,11 @@ internal fn Stripe.acquire(
   policies: [Policy?],
 ) -> Acquired<T> fails CantEnter {
   // A value is only handed to a thread if it was here, and it then isn't here for another.
-  tested claim (succeeds and result is :granted(_))
+  claim (succeeds and result is :granted(_))
     == ((old self).has_value(object)
       and not (old @lines).has(object)
       and policies.get((old self).label(object).class.index) is some(some(_)))
-  tested claim if succeeds and result is :granted(grant) {
-    was_handed_over(old self, self, object, grant)
-  }
+  claim if succeeds and result is :granted(grant) { was_handed_over(old self, self, object, grant) }
 
   if @refusal(object) is some(reason) { fail reason }
   class = @label(object).class
@@ -127,9 +125,8 @@ internal fn Stripe.leave_line(
   thread: ThreadId,
   policy: Policy,
 ) -> Grant<T> fails CantEnter {
-  tested claim succeeds
-    == ((old self).has_value(object) and (old self).next_up(object)?.thread == thread)
-  tested claim if succeeds { was_handed_over(old self, self, object, result) }
+  claim succeeds == ((old self).has_value(object) and (old self).next_up(object)?.thread == thread)
+  claim if succeeds { was_handed_over(old self, self, object, result) }
 
   if @refusal(object) is some(reason) { fail reason }
   has_turn = @is_ready(object, thread)

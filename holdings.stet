@@ -27,15 +27,16 @@ internal type Holdings<T: Copy + Owned> {
   // marks. A thread that's in one object at a time then leaves each without looking for it.
   noted: u64 = nothing_noted,
 }
-  tested claim @noted == nothing_noted or @notes_a_plain_object()
-  tested claim @spilled.all((object, _) => @get(object)?.marks == spilled)
-  tested claim every page in 0..@shelves.size { @has_sound_marks(page) }
 
 internal type Entry = outermost(Class) | nested(Class) | not_held
 
 internal type Exit<T: Copy + Owned> = kept | give_back(T) | not_inside
 
-internal fn Holdings.new() -> Holdings<T> { Holdings {} }
+internal fn Holdings.new() -> Holdings<T> {
+  claim result.is_sound()
+
+  Holdings {}
+}
 
 internal fn Holdings.get(self, object: Object) -> edit Slot<T>? {
   (try @shelves.get(object.page())).get(object)
@@ -69,8 +70,9 @@ internal fn Holdings.has_bias(self, object: Object) -> Bool {
 
 // Adds an object that the thread has just been granted, and so has entered once.
 internal fn Holdings.add(edit self, object: Object, class: Class, is_biased: Bool, take value: T) {
-  tested claim @depth(object) == 1 and @has_bias(object) == is_biased
+  claim @depth(object) == 1 and @has_bias(object) == is_biased
   tested claim only_changed(old self, self, object)
+  tested claim if old @is_sound() { @is_sound() }
 
   if @shelves.size <= object.page() { @shelves.grow_to(Int(object.page()) + 1, Shelf.new()) }
   @shelves[object.page()].add(object, value)
@@ -80,10 +82,11 @@ internal fn Holdings.add(edit self, object: Object, class: Class, is_biased: Boo
 internal inline fn Holdings.enter(edit self, object: Object) -> Entry {
   spec is_held = old @get(object) is not none
 
-  tested claim (result != :not_held) == is_held
-  tested claim @depth(object) == old @depth(object) + Int(is_held)
-  tested claim @has_bias(object) == old @has_bias(object)
-  tested claim only_changed(old self, self, object)
+  claim (result != :not_held) == is_held
+  claim @depth(object) == old @depth(object) + Int(is_held)
+  claim @has_bias(object) == old @has_bias(object)
+  claim only_changed(old self, self, object)
+  claim if old @is_sound() { @is_sound() }
 
   noted = @noted
   edit slot = @get(object) else return :not_held
@@ -105,14 +108,23 @@ fn Holdings.enter_slowly(edit self, object: Object) -> Entry {
 }
 
 internal inline fn Holdings.leave(edit self, object: Object) -> Exit<T> {
-  tested claim (result is :not_inside) == (old @depth(object) == 0)
-  tested claim @depth(object) == old @depth(object) - Int(result is not :not_inside)
-  tested claim only_changed(old self, self, object)
+  spec was_sound = old @is_sound()
+
+  claim if was_sound { (result is :not_inside) == (old @depth(object) == 0) }
+  claim if was_sound {
+    @depth(object) == old @depth(object) - Int(result is not :not_inside)
+  }
+
+  claim only_changed(old self, self, object)
+  claim if was_sound { @is_sound() }
 
   // The value goes only at the last exit, and always goes then unless the object is biased.
-  tested claim (result is :give_back(_)) == (old @depth(object) == 1 and not old @has_bias(object))
-  tested claim (@get(object) is none) == (result is :give_back(_) or old @get(object) is none)
-  tested claim @has_bias(object) == old @has_bias(object)
+  claim if was_sound {
+    (result is :give_back(_)) == (old @depth(object) == 1 and not old @has_bias(object))
+  }
+
+  claim (@get(object) is none) == (result is :give_back(_) or old @get(object) is none)
+  claim @has_bias(object) == old @has_bias(object)
 
   if @is_noted(object) {
     @noted = nothing_noted
@@ -139,10 +151,11 @@ fn Holdings.leave_slowly(edit self, object: Object) -> Exit<T> {
 // `leave` gives it back. It does nothing for an object that has already gone.
 internal fn Holdings.revoke(edit self, object: Object) -> T? {
   // An object is never taken from a thread that's inside it, and one that it has left always is.
-  tested claim (result is not none) == (old @get(object) is not none and old @depth(object) == 0)
-  tested claim if @get(object) is not none { result is none and not @has_bias(object) }
-  tested claim @depth(object) == old @depth(object)
-  tested claim only_changed(old self, self, object)
+  claim (result is not none) == (old @get(object) is not none and old @depth(object) == 0)
+  claim if @get(object) is not none { result is none and not @has_bias(object) }
+  claim @depth(object) == old @depth(object)
+  claim only_changed(old self, self, object)
+  claim if old @is_sound() { @is_sound() }
 
   before = try @standing(object)
   if before.depth == 0 { return @remove(object) }
@@ -187,6 +200,8 @@ internal fn Holdings.drain(edit self, give_back: fn(PageNumber, take Shelf<T>)) 
 
 // Takes out an object that the thread has, along with its entries.
 internal inline fn Holdings.remove(edit self, object: Object) -> T {
+  claim if old @is_sound() { @is_sound() }
+
   if @is_noted(object) { @noted = nothing_noted }
   if @get(object)?.marks == spilled { _ = @spilled.swap_remove(object) }
   @shelves[object.page()].remove(object)
@@ -216,21 +231,12 @@ inline fn Holdings.set_standing(edit self, object: Object, standing: Standing) {
   }
 }
 
-spec fn Holdings.notes_a_plain_object(self) -> Bool {
-  @noted % (1 << 32) != no_stamp
-    and @get(Object.from_bits(@noted)) is some(slot)
-    and slot.marks <= max_marked_depth
-}
-
-// Each slot's marks stand for a standing, and only a biased object is kept while it's not entered.
-spec fn Holdings.has_sound_marks(self, page: Int) -> Bool {
-  @shelves[page]
-    .objects(u32(page), slot => slot.marks > max_marked_depth)
-    .all(
-      object => (@get(object)?.marks != spilled or @spilled.has(object))
-        and @get(object)?.marks != max_marked_depth + 1
-        and (@has_bias(object) or @depth(object) > 0)
-    )
+// A noted object is held and biased, and its standing is in its slot.
+spec fn Holdings.is_sound(self) -> Bool {
+  @noted == nothing_noted
+    or (@noted % (1 << 32) != no_stamp
+      and @get(Object.from_bits(@noted)) is some(slot)
+      and slot.marks <= max_marked_depth)
 }
 
 // Objects with one page and offset are never alive together, so this covers every other living

@@ -15,7 +15,7 @@ internal type Page<State: Copy + Owned> {
   // If there are any of these, there's one for each header, and the short labels aren't used.
   labels: List<Label> = [],
 }
-  tested claim @labels.is_empty() or @labels.size == @headers.size
+  claim @labels.is_empty() or @labels.size == @headers.size
 
 // A thread that keeps making and removing an object writes the first items of a few short lists.
 // With room for this many, two threads' lists can't begin in one cache line, which was twice as

@@ -17,7 +17,7 @@ internal type Slot<T: Copy + Owned> {
   pub short_class: u16 = 0,
   pub marks: u8 = 0,
 }
-  tested claim (@content is none) == (@stamp == no_stamp)
+  claim (@content is none) == (@stamp == no_stamp)
 
 internal fn Slot.value(self) -> edit T { @content else panic("a held object has a value") }
 
@@ -29,9 +29,9 @@ inline fn Layout.position(self, stamp: u32) -> Int { (stamp >> @shift) & @mask }
 fn Layout.size(self) -> Int { Int(@mask) + 1 }
 
 internal type Shelf<T: Copy + Owned> { slots: List<Slot<T>> = [], layout: Layout = Layout {} }
-  tested claim @slots.is_empty() or @slots.size == @layout.size()
-  tested claim @layout.size() << @layout.shift <= page_size
-  tested claim every at in 0..@slots.size {
+  claim @slots.is_empty() or @slots.size == @layout.size()
+  claim @layout.size() << @layout.shift <= page_size
+  claim every at in 0..@slots.size {
     @slots[at].content is none or @layout.position(@slots[at].stamp) == at
   }
 

@@ -8,6 +8,7 @@ import tasks
 const threads = 4
 const private_per_thread = 500_000
 const payments_per_thread = 40_000
+const turnovers_per_payment = 5
 const opening_balance = 100
 
 // A thread's private objects, and what its payments should have done to each account.
@@ -35,6 +36,13 @@ fn pay(edit thread: Thread<Int>, accounts: [Object], from: Int, to: Int) {
   thread.leave(accounts[to])
 }
 
+// Makes an object and removes it, so that threads keep using each other's places again.
+fn turn_over(edit thread: Thread<Int>, class: Class, value: Int) {
+  object = thread.create(class, value)
+  thread.enter(object)
+  check(thread.remove(object) == value, "a new object has its own value")
+}
+
 fn work(edit thread: Thread<Int>, seed: Int, private: Class, accounts: [Object]) -> Outcome {
   var rng = random.new(seed), changes = List.filled(accounts.size, 0)
   own = List.filled_by(private_per_thread, _ => thread.create(private, 0))
@@ -47,6 +55,7 @@ fn work(edit thread: Thread<Int>, seed: Int, private: Class, accounts: [Object])
   for n in 0..payments_per_thread {
     (from, to) = (rng.below(accounts.size), rng.below(accounts.size))
     pay(edit thread, accounts, from, to)
+    for _ in 0..turnovers_per_payment { turn_over(edit thread, private, n * threads + seed) }
     changes[from] -= 1
     changes[to] += 1
     if n % 1000 == 0 { _ = thread.blocking(() => tasks.sleep(1ms)) }
@@ -86,7 +95,7 @@ fn main() {
     total = report.total()
     check(
       total.biased + total.locked + total.nested
-        == 3 * threads * (private_per_thread + payments_per_thread),
+        == threads * (3 * private_per_thread + (3 + turnovers_per_payment) * payments_per_thread),
       "each entry is counted once",
     )
 
