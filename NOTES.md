@@ -30,3 +30,5 @@
 - A thread that ends inside an object gives it back as it stands.
 - An entry that fails isn't counted in the report. Nested entries are counted, but not as avoided
   locks, since they'd take no lock under any policy.
+- A removed object's place is used again about four million times, and then set aside for good. That
+  keeps an old `Object` from ever naming a new one, and costs a few dozen bytes each time.

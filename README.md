@@ -51,7 +51,8 @@ demo/main.stet goes on to a sleeping owner and a bulk rebias. Build it with
 | `report()` | Counts each class's revocations, and its biased, locked and nested entries. A running thread adds its own with `publish_counts()`. |
 
 Entering fails with `:interrupted` if the task is canceled or passes its deadline as it waits, and
-with `:removed` or `:lost` if the object is gone. The other calls on an object fail with `NotInside`.
+with `:removed` or `:lost` if the object is gone. The other calls on an object fail with
+`NotInside`.
 
 **Owners have to cooperate.** Put each sleep, read or other wait inside `blocking`, and call
 `checkpoint` in a long computation that enters nothing. Otherwise requesters wait until you next do.
@@ -63,27 +64,45 @@ A wait inside `enter` or `visit` surrenders by itself.
   inside `tasks.isolated` or a server's request, its objects are `:lost`, and their waiters are told.
   If it was blocked at the time, it loses only those that it was inside.
 - In such a unit of work Stet copies whatever crosses a lock, so each `blocking` copies the thread's
-  table, at about 9 ms for a million objects. Attach long-lived threads directly under `cores.each`
+  table, at about 2 ms for a million objects. Attach long-lived threads directly under `cores.each`
   or `cores.with_threads`, where nothing is copied.
 
 ## Speed
-From bench/main.stet, on four cores of a Xeon, with four threads and a million objects each. Build
-it with `stet build bench/main.stet -o tmp/bench`.
+These are from four cores of a shared EPYC, and vary by a tenth from one minute to the next.
+
+bench/runtime.stet is the load in TICKET.md: four threads make 900 million entries, mostly among
+four million objects of 16 bytes. It takes 6.8 s and 232 MB, of which 48 MB is its own lists of
+objects. More than half of the time is spent waiting for memory, in the one entry in ten that's at
+random.
+
+An `Object` is 8 bytes. Each object has a header, which is its value's size and about 3 bytes, and
+its owner has a slot for it, of that size and 8 bytes. Slots are packed where a thread's objects
+were made together, or are evenly spaced among those that were. A thread with a random share of the
+heap can have a slot for every object in it.
+
+The steps below are from bench/main.stet, with four threads and a million objects each. Build either
+program as in `stet build bench/main.stet -o tmp/bench`.
 
 | Step | ns |
 |-|-:|
-| A plain Stet lock that nobody else wants, for comparison | 24 |
-| A biased `visit`, over a thousand objects | 2 to 3 |
-| A biased `visit`, over a million | 7 |
-| A biased `enter`, `value` and `leave`, over a million | 9 |
-| A checkpoint | 22 |
-| `blocking`, however many objects the thread has | 63 |
-| A first use, or a `visit` under an ordinary lock | 50 to 90 |
-| Taking an object from a blocked owner | 100 |
-| Four threads at one ordinary lock | 600 |
+| A plain Stet lock that nobody else wants, for comparison | 20 |
+| A biased `visit`, over a thousand objects or a million, in order | 3 |
+| A biased `enter`, `value` and `leave`, over a million | 4 |
+| A checkpoint | 25 |
+| `create` | 27 |
+| A first use, or a `visit` under an ordinary lock | 50 to 60 |
+| `blocking`, however many objects the thread has | 75 |
+| Making an object, entering it three times and removing it | 85 |
+| Taking an object from a blocked owner | 130 |
+| Four threads at one ordinary lock | 750 to 1,000 |
+| A thread that attaches, enters ten objects of a heap of nine million, and exits | 41,000 |
+
+package.counts tells the compiler which branches are usual. After a change to the busy code, take it
+again with `stet build bench/runtime.stet -o tmp/runtime --profile --for-package -- tmp/runtime 5`.
 
 ## What's proved, and what's tested
-These are proved of single steps. The last four are checked for objects that hold an Int.
+These are proved of single steps. The last four are checked for objects that hold an Int, and
+what they say of an exit assumes that the table is sound (see below).
 - A class's policy changes exactly when its count of revocations reaches a threshold, and never goes
   back.
 - In a thread's table, an entry adds one to the object's depth and an exit takes one off. An exit at
@@ -93,9 +112,14 @@ These are proved of single steps. The last four are checked for objects that hol
 - A header hands a value to a thread only if it has it, and then no longer has it.
 - A mailbox never holds an unanswered request while its owner is parked.
 
+A table is sound if the one entry that it notes apart from its slots is of an object that's there,
+and biased. Entering, leaving, revoking and removing are proved to keep it so. That adding an object
+does, and that it leaves the other objects as they were, is only tested. So is the way that `visit`
+and `value` read the table.
+
 How those steps fit together across threads is only tested. So are the promises that rest on that:
 two threads are never inside one object, no requester is stranded, and each revocation is counted
 once. Bulk changes, removal, stopped threads and the report are only tested too. The tests compare
-the package with a plain model (tests/model.tests), race three threads under simulation
-(tests/races.tests), and run two million objects on real threads (test/stress.stet). Indexes and
-counters that aren't proved to be in range are checked at run time.
+the package with a plain model on up to hundreds of objects (tests/model.tests), race three threads
+under simulation (tests/races.tests), and run two million objects on real threads
+(test/stress.stet). Indexes and counters that aren't proved to be in range are checked at run time.

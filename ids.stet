@@ -11,7 +11,7 @@ internal const offset_bits = 10
 // its old objects.
 internal const last_generation = (1 << 22) - 1
 
-// These can number 2^42 objects at once, whose headers alone would take over 64 TB.
+// These can number 2^42 objects at once, whose headers alone would take 48 TB.
 internal type PageNumber = u32
 internal type Offset = Int where 0 <= it < page_size
 
