@@ -71,12 +71,16 @@ internal fn Holdings.has_bias(self, object: Object) -> Bool {
 // Adds an object that the thread has just been granted, and so has entered once.
 internal fn Holdings.add(edit self, object: Object, class: Class, is_biased: Bool, take value: T) {
   claim @depth(object) == 1 and @has_bias(object) == is_biased
-  tested claim only_changed(old self, self, object)
-  tested claim if old @is_sound() { @is_sound() }
+  claim only_changed(old self, self, object)
+  claim if old @is_sound() { @is_sound() }
 
   if @shelves.size <= object.page() { @shelves.grow_to(Int(object.page()) + 1, Shelf.new()) }
   @shelves[object.page()].add(object, value)
+  prove only_changed(old self, self, object)
   @set_standing(object, Standing { class, depth: 1, is_biased })
+  prove if old @is_sound() and @noted != nothing_noted {
+    identical(@get(Object.from_bits(@noted)), (old self).get(Object.from_bits(@noted)))
+  }
 }
 
 internal inline fn Holdings.enter(edit self, object: Object) -> Entry {
@@ -239,15 +243,14 @@ spec fn Holdings.is_sound(self) -> Bool {
       and slot.marks <= max_marked_depth)
 }
 
-// Objects with one page and offset are never alive together, so this covers every other living
-// object.
+// Every other object has the slot, the value and the standing that it had.
 spec fn only_changed<T: Copy + Owned>(
   before: Holdings<T>,
   after: Holdings<T>,
   object: Object,
 ) -> Bool {
   every other: Object {
-    (other.page() == object.page() and other.offset() == object.offset())
+    other == object
       or (identical(after.get(other), before.get(other))
         and after.spilled.get(other) == before.spilled.get(other)
         and after.is_noted(other) == before.is_noted(other))

@@ -35,7 +35,11 @@ internal type Shelf<T: Copy + Owned> { slots: List<Slot<T>> = [], layout: Layout
     @slots[at].content is none or @layout.position(@slots[at].stamp) == at
   }
 
-internal fn Shelf.new() -> Shelf<T> { Shelf {} }
+internal fn Shelf.new() -> Shelf<T> {
+  claim every object: Object { result.get(object) is none }
+
+  Shelf {}
+}
 
 internal fn Shelf.has_slots(self) -> Bool { not @slots.is_empty() }
 
@@ -53,6 +57,9 @@ internal fn Shelf.value(self, object: Object) -> edit T {
 // Adds an object that isn't here.
 internal fn Shelf.add(edit self, object: Object, take value: T) {
   require object.stamp() != no_stamp
+  claim (old self).get(object) is none
+  claim @get(object) is some(slot) and identical(slot.value(), old value) and slot.marks == 0
+  claim only_changed(old self, self, object)
 
   stamp = object.stamp()
   if @slots.get(@layout.position(stamp))?.stamp != no_stamp { @grow(stamp) }
@@ -61,6 +68,10 @@ internal fn Shelf.add(edit self, object: Object, take value: T) {
 
 // Takes out an object that's here.
 internal fn Shelf.remove(edit self, object: Object) -> T {
+  claim (old self).get(object) is some(slot) and identical(result, slot.value())
+  claim @get(object) is none
+  claim only_changed(old self, self, object)
+
   edit slot = @get(object) else panic("only a held object is removed")
   slot.stamp = no_stamp
   slot.content.take() else panic("a held object has a value")
@@ -86,20 +97,56 @@ internal fn Shelf.drain(take self, page: PageNumber, give_back: fn(Object, take 
 
 // Moves to a larger size that has a slot for each object that's here, and for one with this stamp.
 fn Shelf.grow(edit self, stamp: u32) {
+  claim every object: Object { identical(@get(object), (old self).get(object)) }
+  claim @slots.get(@layout.position(stamp))?.stamp == no_stamp
+
   var stamps: List<u32> = [stamp]
-  for slot in @slots {
+  for at, slot in @slots {
+    invariant stamps.size > 0 and stamps[0] == stamp
+    invariant every i in 0..at {
+      @slots[i].content is none or any k in 1..stamps.size { stamps[k] == @slots[i].stamp }
+    }
+
     if slot.content is not none { stamps.push(slot.stamp) }
   }
 
   layout = larger_layout(@slots.size, stamps)
+  spec before = self
+  prove every slot in before.slots {
+    slot.content is none or layout.position(slot.stamp) != layout.position(stamp)
+  }
+
+  prove every i, a in before.slots {
+    every j, b in before.slots {
+      if i != j and a.content is not none and b.content is not none {
+        layout.position(a.stamp) != layout.position(b.stamp)
+      }
+    }
+  }
+
   smaller = replace(edit @slots, List.filled_by(layout.size(), _ => Slot<T> {}))
   @layout = layout
-  for slot in take smaller {
+  for at, slot in take smaller {
+    invariant @layout == layout and @slots.size == layout.size()
+    invariant every i in 0..at {
+      before.slots[i].content is none
+        or identical(@slots[layout.position(before.slots[i].stamp)], before.slots[i])
+    }
+
+    invariant every j, moved in @slots {
+      moved.content is none
+        or (layout.position(moved.stamp) == j
+          and identical(before.slots.get(before.layout.position(moved.stamp)), some(moved)))
+    }
+
     if slot.content is not none { @slots[layout.position(slot.stamp)] = slot }
   }
 }
 
 fn larger_layout(old_size: Size, stamps: [u32]) -> Layout {
+  claim result.keeps_apart(stamps)
+  claim result.size() << result.shift <= page_size
+
   // All of the offsets are a multiple of this apart.
   var spacing = 0
   for stamp in stamps {
@@ -122,10 +169,28 @@ fn larger_layout(old_size: Size, stamps: [u32]) -> Layout {
 }
 
 fn Layout.separates(self, stamps: [u32]) -> Bool {
+  claim if result { @keeps_apart(stamps) }
+
   var is_taken = [false; page_size]
-  for stamp in stamps {
+  for at, stamp in stamps {
+    invariant every i in 0..at { is_taken.get(@position(stamps[i])) == true }
+    invariant @keeps_apart(stamps[..at])
+
     if replace(edit is_taken[@position(stamp)], true) { return false }
   }
 
   true
+}
+
+spec fn Layout.keeps_apart(self, stamps: [u32]) -> Bool {
+  every j in 0..stamps.size {
+    every i in 0..j { @position(stamps[i]) != @position(stamps[j]) }
+  }
+}
+
+// Every other object of the page has the slot that it had, with the same value and marks.
+spec fn only_changed<T: Copy + Owned>(before: Shelf<T>, after: Shelf<T>, object: Object) -> Bool {
+  every other: Object {
+    other.stamp() == object.stamp() or identical(after.get(other), before.get(other))
+  }
 }
