@@ -122,6 +122,10 @@ pub fn Thread.create(edit self, class: Class, take value: T) -> Object uses Dire
 // Ends an object that the thread is inside, along with its entries, and returns its value. Its
 // memory is used again, and whoever waits for it or enters it later fails with `:removed`.
 pub fn Thread.remove(edit self, object: Object) -> T fails NotInside uses Headers {
+  claim fails == (old @depth(object) == 0)
+  claim @depth(object) == 0
+  claim other_depths_kept(old self, self, object)
+
   if @depth(object) == 0 { fail NotInside {} }
   Headers<T>.remove(object.page(), object)
   @holdings.remove(object)
@@ -131,11 +135,17 @@ pub fn Thread.remove(edit self, object: Object) -> T fails NotInside uses Header
 // already inside, and then has to leave it as many times.
 pub inline fn Thread.enter(edit self, object: Object) fails CantEnter
     uses Directory, Headers, HeaderCleanup, Mailboxes, tasks {
+  claim if succeeds { @depth(object) == old @depth(object) + 1 }
+  claim if old @depth(object) > 0 { succeeds and other_depths_kept(old self, self, object) }
+
   @prepare_entry()
   @enter_now(object)
 }
 
 inline fn Thread.enter_now(edit self, object: Object) {
+  claim if succeeds { @depth(object) == old @depth(object) + 1 }
+  claim if old @depth(object) > 0 { succeeds and other_depths_kept(old self, self, object) }
+
   match @holdings.enter(object) {
     :outermost(class) => @tally.count_biased(class)
     :nested(class) => @tally.count_nested(class)
@@ -145,10 +155,18 @@ inline fn Thread.enter_now(edit self, object: Object) {
 
 // Undoes one `enter`.
 pub inline fn Thread.leave(edit self, object: Object) fails NotInside uses Headers {
+  claim fails == (old @depth(object) == 0)
+  claim @depth(object) == old @depth(object) - Int(succeeds)
+  claim other_depths_kept(old self, self, object)
+
   if not @try_leave(object) { fail NotInside {} }
 }
 
 inline fn Thread.try_leave(edit self, object: Object) -> Bool {
+  claim result == (old @depth(object) > 0)
+  claim @depth(object) == old @depth(object) - Int(result)
+  claim other_depths_kept(old self, self, object)
+
   match @holdings.leave(object) {
     :kept => {}
     :give_back(value) => release(object, value)
@@ -170,6 +188,8 @@ pub inline fn Thread.visit<T: Copy + Owned, R: Owned, E>(
   object: Object,
   work: nonblocking fn(edit T) -> R fails E,
 ) -> R fails CantEnter | E uses Directory, Headers, HeaderCleanup, Mailboxes, tasks {
+  claim if succeeds { @depth(object) == old @depth(object) }
+
   @prepare_entry()
 
   // `work` can't reach the thread, so no checkpoint can come, and the depth can stay as it is.
@@ -189,6 +209,8 @@ fn Thread.visit_slowly<T: Copy + Owned, R: Owned, E>(
   object: Object,
   work: nonblocking fn(edit T) -> R fails E,
 ) -> R fails CantEnter | E {
+  claim if succeeds { @depth(object) == old @depth(object) }
+
   @enter_now(object)
   edit slot = @holdings.get(object) else panic("an object that was just entered is held")
   result = work(edit slot.value()) catch failure {
@@ -214,9 +236,13 @@ pub fn Thread.publish_counts(edit self) uses Directory {
 // Answers the thread's mail. `enter` does this at regular intervals, so call it yourself only in a
 // long computation that enters nothing, as at the back edge of an interpreter's loop.
 pub fn Thread.checkpoint(edit self) uses Headers, Mailboxes {
+  claim depths_kept(old self, self)
+
   @tally.restart(@checkpoint_every)
   @checkpoints += 1
   for mail in Mailboxes<T>.take_mail(@me.thread) {
+    invariant depths_kept(old self, self)
+
     match mail {
       :request(object) => if take @holdings.revoke(object) is some(value) { release(object, value) }
       :new_policy(class, policy) => @adopt(class, policy)
@@ -226,6 +252,8 @@ pub fn Thread.checkpoint(edit self) uses Headers, Mailboxes {
 
 // Gives up the thread's biases in a class whose policy has changed.
 fn Thread.adopt(edit self, class: Class, policy: Policy) {
+  claim depths_kept(old self, self)
+
   // A thread that hasn't used the class will look its policy up. Two changes may be announced by
   // different threads, and so arrive out of order.
   known = (@policies.get(class.index) else none) else return
@@ -275,12 +303,16 @@ inline fn Thread.prepare_entry(edit self) {
 }
 
 fn Thread.make_room(edit self) {
+  claim depths_kept(old self, self)
+
   @tally.make_room()
   if not @tally.has_room() { @checkpoint() }
 }
 
 // The slow way in, for an object whose value is somewhere else.
 fn Thread.acquire(edit self, object: Object) {
+  claim if succeeds { @depth(object) == 1 }
+
   @tally.count_attempt()
   grant = @obtain(object)
 
@@ -330,4 +362,16 @@ fn ask<T: Copy + Owned>(owner: Owner, object: Object, class: Class) {
 
 fn release<T: Copy + Owned>(object: Object, take value: T) {
   Headers<T>.release(object.page(), object, value)
+}
+
+spec fn depths_kept<T: Copy + Owned>(before: Thread<T>, after: Thread<T>) -> Bool {
+  every object: Object { after.depth(object) == before.depth(object) }
+}
+
+spec fn other_depths_kept<T: Copy + Owned>(
+  before: Thread<T>,
+  after: Thread<T>,
+  object: Object,
+) -> Bool {
+  every other: Object { other == object or after.depth(other) == before.depth(other) }
 }

@@ -27,13 +27,30 @@ internal type Holdings<T: Copy + Owned> {
   // marks. A thread that's in one object at a time then leaves each without looking for it.
   noted: u64 = nothing_noted,
 }
+  // A noted object is held and biased, and its standing is in its slot.
+  claim every object: Object {
+    if @noted == object.bits {
+      slot_in(@shelves, object) is some(slot) and slot.marks <= max_marked_depth
+    }
+  }
+
+  // Each object has a standing, and one that isn't biased is only held while the thread is inside.
+  claim every object: Object {
+    if slot_in(@shelves, object) is some(slot) {
+      if slot.marks == spilled {
+        @spilled.get(object) is some(standing) and (standing.is_biased or standing.depth > 0)
+      } else {
+        slot.marks <= max_marked_depth or slot.marks > unbiased
+      }
+    }
+  }
 
 internal type Entry = outermost(Class) | nested(Class) | not_held
 
 internal type Exit<T: Copy + Owned> = kept | give_back(T) | not_inside
 
 internal fn Holdings.new() -> Holdings<T> {
-  claim result.is_sound()
+  claim result.is_empty()
 
   Holdings {}
 }
@@ -72,15 +89,14 @@ internal fn Holdings.has_bias(self, object: Object) -> Bool {
 internal fn Holdings.add(edit self, object: Object, class: Class, is_biased: Bool, take value: T) {
   claim @depth(object) == 1 and @has_bias(object) == is_biased
   claim only_changed(old self, self, object)
-  claim if old @is_sound() { @is_sound() }
 
   if @shelves.size <= object.page() { @shelves.grow_to(Int(object.page()) + 1, Shelf.new()) }
   @shelves[object.page()].add(object, value)
-  prove only_changed(old self, self, object)
-  @set_standing(object, Standing { class, depth: 1, is_biased })
-  prove if old @is_sound() and @noted != nothing_noted {
-    identical(@get(Object.from_bits(@noted)), (old self).get(Object.from_bits(@noted)))
+  prove every other: Object {
+    other == object or identical(slot_in(@shelves, other), slot_in(old @shelves, other))
   }
+
+  @set_standing(object, Standing { class, depth: 1, is_biased })
 }
 
 internal inline fn Holdings.enter(edit self, object: Object) -> Entry {
@@ -90,7 +106,6 @@ internal inline fn Holdings.enter(edit self, object: Object) -> Entry {
   claim @depth(object) == old @depth(object) + Int(is_held)
   claim @has_bias(object) == old @has_bias(object)
   claim only_changed(old self, self, object)
-  claim if old @is_sound() { @is_sound() }
 
   noted = @noted
   edit slot = @get(object) else return :not_held
@@ -112,21 +127,12 @@ fn Holdings.enter_slowly(edit self, object: Object) -> Entry {
 }
 
 internal inline fn Holdings.leave(edit self, object: Object) -> Exit<T> {
-  spec was_sound = old @is_sound()
-
-  claim if was_sound { (result is :not_inside) == (old @depth(object) == 0) }
-  claim if was_sound {
-    @depth(object) == old @depth(object) - Int(result is not :not_inside)
-  }
-
+  claim (result is :not_inside) == (old @depth(object) == 0)
+  claim @depth(object) == old @depth(object) - Int(result is not :not_inside)
   claim only_changed(old self, self, object)
-  claim if was_sound { @is_sound() }
 
   // The value goes only at the last exit, and always goes then unless the object is biased.
-  claim if was_sound {
-    (result is :give_back(_)) == (old @depth(object) == 1 and not old @has_bias(object))
-  }
-
+  claim (result is :give_back(_)) == (old @depth(object) == 1 and not old @has_bias(object))
   claim (@get(object) is none) == (result is :give_back(_) or old @get(object) is none)
   claim @has_bias(object) == old @has_bias(object)
 
@@ -159,7 +165,6 @@ internal fn Holdings.revoke(edit self, object: Object) -> T? {
   claim if @get(object) is not none { result is none and not @has_bias(object) }
   claim @depth(object) == old @depth(object)
   claim only_changed(old self, self, object)
-  claim if old @is_sound() { @is_sound() }
 
   before = try @standing(object)
   if before.depth == 0 { return @remove(object) }
@@ -169,12 +174,18 @@ internal fn Holdings.revoke(edit self, object: Object) -> T? {
 
 // Revokes every bias in a class. This reads the whole table, but a class changes at most twice.
 internal fn Holdings.revoke_class(edit self, class: Class, give_back: fn(Object, take T)) {
+  claim every object: Object { @depth(object) == old @depth(object) }
+
   for page in 0..@shelves.size {
+    invariant every object: Object { @depth(object) == old @depth(object) }
+
     candidates = @shelves[page].objects(
       u32(page),
       slot => slot.short_class == class.index or slot.marks == spilled,
     )
     for object in candidates {
+      invariant every other: Object { @depth(other) == old @depth(other) }
+
       if @standing(object)?.class != class { continue }
       if take @revoke(object) is some(value) { give_back(object, value) }
     }
@@ -195,6 +206,8 @@ internal fn Holdings.entered(self) -> List<Object> {
 
 // Gives back every object, a page at a time, even those that the thread is inside.
 internal fn Holdings.drain(edit self, give_back: fn(PageNumber, take Shelf<T>)) {
+  claim @is_empty()
+
   @spilled.clear()
   @noted = nothing_noted
   for page, shelf in take @shelves.take() {
@@ -204,7 +217,8 @@ internal fn Holdings.drain(edit self, give_back: fn(PageNumber, take Shelf<T>)) 
 
 // Takes out an object that the thread has, along with its entries.
 internal inline fn Holdings.remove(edit self, object: Object) -> T {
-  claim if old @is_sound() { @is_sound() }
+  claim @get(object) is none
+  claim only_changed(old self, self, object)
 
   if @is_noted(object) { @noted = nothing_noted }
   if @get(object)?.marks == spilled { _ = @spilled.swap_remove(object) }
@@ -222,6 +236,8 @@ inline fn Holdings.standing(self, object: Object) -> Standing? {
 }
 
 inline fn Holdings.set_standing(edit self, object: Object, standing: Standing) {
+  proved require standing.is_biased or standing.depth > 0
+
   if @is_noted(object) { @noted = nothing_noted }
   edit slot = @get(object) else panic("only a held object has a standing")
   was_spilled = slot.marks == spilled
@@ -235,12 +251,12 @@ inline fn Holdings.set_standing(edit self, object: Object, standing: Standing) {
   }
 }
 
-// A noted object is held and biased, and its standing is in its slot.
-spec fn Holdings.is_sound(self) -> Bool {
-  @noted == nothing_noted
-    or (@noted % (1 << 32) != no_stamp
-      and @get(Object.from_bits(@noted)) is some(slot)
-      and slot.marks <= max_marked_depth)
+internal spec fn Holdings.is_empty(self) -> Bool {
+  every object: Object { @get(object) is none }
+}
+
+spec fn slot_in<T: Copy + Owned>(shelves: [Shelf<T>], object: Object) -> Slot<T>? {
+  (try shelves.get(object.page())).get(object)
 }
 
 // Every other object has the slot, the value and the standing that it had.
