@@ -124,6 +124,7 @@ pub fn Thread.create(edit self, class: Class, take value: T) -> Object uses Dire
 pub fn Thread.remove(edit self, object: Object) -> T fails NotInside uses Headers {
   claim fails == (old @depth(object) == 0)
   claim @depth(object) == 0
+  claim if succeeds { identical(some(result), (old @holdings).value_of(object)) }
   claim other_depths_kept(old self, self, object)
 
   if @depth(object) == 0 { fail NotInside {} }
@@ -158,6 +159,14 @@ pub inline fn Thread.leave(edit self, object: Object) fails NotInside uses Heade
   claim fails == (old @depth(object) == 0)
   claim @depth(object) == old @depth(object) - Int(succeeds)
   claim other_depths_kept(old self, self, object)
+
+  // The last exit from an object that isn't biased sends its value home, and no other exit does.
+  claim Headers<T>.release.calls.size == Int(old @depth(object) == 1 and not old @has_bias(object))
+  claim before Headers<T>.release(page, given, value) {
+    given == object
+      and page == object.page()
+      and identical(some(value), (old @holdings).value_of(object))
+  }
 
   if not @try_leave(object) { fail NotInside {} }
 }

@@ -87,7 +87,9 @@ internal fn Holdings.has_bias(self, object: Object) -> Bool {
 
 // Adds an object that the thread has just been granted, and so has entered once.
 internal fn Holdings.add(edit self, object: Object, class: Class, is_biased: Bool, take value: T) {
+  claim not (old self).has(object)
   claim @depth(object) == 1 and @has_bias(object) == is_biased
+  claim identical(@value_of(object), some(old value)) and @class_of(object) == class
   claim only_changed(old self, self, object)
 
   if @shelves.size <= object.page() { @shelves.grow_to(Int(object.page()) + 1, Shelf.new()) }
@@ -103,6 +105,8 @@ internal inline fn Holdings.enter(edit self, object: Object) -> Entry {
   spec is_held = old @get(object) is not none
 
   claim (result != :not_held) == is_held
+  claim result == (old self).next_entry(object)
+  claim keeps_value(old self, self, object)
   claim @depth(object) == old @depth(object) + Int(is_held)
   claim @has_bias(object) == old @has_bias(object)
   claim only_changed(old self, self, object)
@@ -135,6 +139,11 @@ internal inline fn Holdings.leave(edit self, object: Object) -> Exit<T> {
   claim (result is :give_back(_)) == (old @depth(object) == 1 and not old @has_bias(object))
   claim (@get(object) is none) == (result is :give_back(_) or old @get(object) is none)
   claim @has_bias(object) == old @has_bias(object)
+  claim if result is :give_back(value) {
+    identical(some(value), (old self).value_of(object))
+  } else {
+    keeps_value(old self, self, object)
+  }
 
   if @is_noted(object) {
     @noted = nothing_noted
@@ -165,6 +174,11 @@ internal fn Holdings.revoke(edit self, object: Object) -> T? {
   claim if @get(object) is not none { result is none and not @has_bias(object) }
   claim @depth(object) == old @depth(object)
   claim only_changed(old self, self, object)
+  claim if result is none {
+    keeps_value(old self, self, object)
+  } else {
+    identical(result, (old self).value_of(object)) and not @has(object)
+  }
 
   before = try @standing(object)
   if before.depth == 0 { return @remove(object) }
@@ -217,7 +231,7 @@ internal fn Holdings.drain(edit self, give_back: fn(PageNumber, take Shelf<T>)) 
 
 // Takes out an object that the thread has, along with its entries.
 internal inline fn Holdings.remove(edit self, object: Object) -> T {
-  claim @get(object) is none
+  claim identical(some(result), (old self).value_of(object)) and not @has(object)
   claim only_changed(old self, self, object)
 
   if @is_noted(object) { @noted = nothing_noted }
@@ -251,8 +265,48 @@ inline fn Holdings.set_standing(edit self, object: Object, standing: Standing) {
   }
 }
 
+internal spec fn Holdings.has(self, object: Object) -> Bool { @get(object) is not none }
+
 internal spec fn Holdings.is_empty(self) -> Bool {
-  every object: Object { @get(object) is none }
+  every object: Object { not @has(object) }
+}
+
+internal spec fn Holdings.value_of(self, object: Object) -> T? { (try @get(object)).value() }
+
+internal spec fn Holdings.class_of(self, object: Object) -> Class? { @standing(object)?.class }
+
+// The kind of entry that the thread would make now.
+internal spec fn Holdings.next_entry(self, object: Object) -> Entry {
+  class = @class_of(object) else return :not_held
+  if @depth(object) == 0 { :outermost(class) } else { :nested(class) }
+}
+
+// The object is held if it was, with the same value and class.
+internal spec fn keeps_value<T: Copy + Owned>(
+  before: Holdings<T>,
+  after: Holdings<T>,
+  object: Object,
+) -> Bool {
+  identical(after.value_of(object), before.value_of(object))
+    and after.class_of(object) == before.class_of(object)
+}
+
+// `visit` reads the table by a path of its own. It finds the entry that `enter` would make, or else
+// takes the slow way. An outermost entry is of a biased object, so there's nothing to give back.
+pub proof fn visit_agrees_with_enter(table: Holdings<Int>, object: Object) {
+  claim if table.get(object) is some(slot) {
+    entry = entry_for(slot, table.is_noted(object))
+    if slot.marks == spilled { entry == :not_held } else { entry == table.next_entry(object) }
+  }
+
+  claim if table.next_entry(object) is :outermost(_) { table.has_bias(object) }
+}
+
+// So does `value`. It finds the object's own value, and finds it exactly if the thread is inside.
+pub proof fn value_needs_an_entry(table: Holdings<Int>, object: Object) {
+  claim table.entered_value(object)
+    == if table.depth(object) > 0 { table.value_of(object) } else { none }
+  claim if table.depth(object) > 0 { table.has(object) }
 }
 
 spec fn slot_in<T: Copy + Owned>(shelves: [Shelf<T>], object: Object) -> Slot<T>? {
