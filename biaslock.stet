@@ -12,9 +12,11 @@ import tasks
 import ./classes
 import ./directory { Directory, Records }
 import ./headers { Grant, Owner }
-import ./holdings { Holdings }
+import ./holdings { Holdings, only_revoked }
 import ./ids { Waiter, page_size }
+import ./mailbox { Mail }
 import ./reports
+import ./shelves
 import ./stops { Attachment, Errand }
 import ./stripes { HeaderCleanup, Headers, MailboxCleanup, Mailboxes }
 import ./tallies { Tally }
@@ -85,6 +87,8 @@ pub fn Thread.attach<T: Copy + Owned, R, E>(
   checkpoint_every: Interval = 1024,
   work: fn(edit Thread<T>) -> R fails E,
 ) -> R fails E uses Directory, Headers, HeaderCleanup, Mailboxes, MailboxCleanup, tasks {
+  claim Thread.detach called
+
   me = Waiter { thread: Directory.attach(), wake: tasks.Notify.new() }
   attachment = Attachment.new(me.thread)
   Mailboxes<T>.open(me.thread)
@@ -99,6 +103,11 @@ pub fn Thread.attach<T: Copy + Owned, R, E>(
 }
 
 fn Thread.detach(edit self, take attachment: Attachment) {
+  // Requests are dropped with the mailbox, so every value has to go back unasked.
+  claim @holdings.is_empty()
+  claim Holdings.drain called
+  claim Headers<T>.release_all.calls.size == holdings.hand_over_shelf.calls.size
+
   @holdings.drain((page, take shelf) => Headers<T>.release_all(page, shelf))
   MailboxCleanup.close(@me.thread)
   @publish_counts()
@@ -245,12 +254,18 @@ pub fn Thread.publish_counts(edit self) uses Directory {
 // Answers the thread's mail. `enter` does this at regular intervals, so call it yourself only in a
 // long computation that enters nothing, as at the back edge of an interpreter's loop.
 pub fn Thread.checkpoint(edit self) uses Headers, Mailboxes {
-  claim depths_kept(old self, self)
+  claim only_revoked(old @holdings, @holdings)
+
+  // It reads its own mail, and ends each bias that was asked for.
+  claim any Mailboxes<T>.take_mail(thread) returned letters {
+    thread == @me.thread and has_answered(@holdings, letters)
+  }
 
   @tally.restart(@checkpoint_every)
   @checkpoints += 1
-  for mail in Mailboxes<T>.take_mail(@me.thread) {
-    invariant depths_kept(old self, self)
+  letters = Mailboxes<T>.take_mail(@me.thread)
+  for at, mail in letters {
+    invariant only_revoked(old @holdings, @holdings) and has_answered(@holdings, letters[..at])
 
     match mail {
       :request(object) => if take @holdings.revoke(object) is some(value) { release(object, value) }
@@ -261,7 +276,17 @@ pub fn Thread.checkpoint(edit self) uses Headers, Mailboxes {
 
 // Gives up the thread's biases in a class whose policy has changed.
 fn Thread.adopt(edit self, class: Class, policy: Policy) {
-  claim depths_kept(old self, self)
+  spec is_news = old @policies.get(class.index) is some(some(heard)) and Int(policy) > Int(heard)
+
+  claim only_revoked(old @holdings, @holdings)
+  claim if is_news {
+    @policies[class.index] == policy
+      and every object: Object { @holdings.class_of(object) != class or not @has_bias(object) }
+  } else {
+    identical(self, old self)
+  }
+
+  claim Headers<T>.release.calls.size == shelves.hand_over.calls.size
 
   // A thread that hasn't used the class will look its policy up. Two changes may be announced by
   // different threads, and so arrive out of order.
@@ -312,7 +337,7 @@ inline fn Thread.prepare_entry(edit self) {
 }
 
 fn Thread.make_room(edit self) {
-  claim depths_kept(old self, self)
+  claim only_revoked(old @holdings, @holdings)
 
   @tally.make_room()
   if not @tally.has_room() { @checkpoint() }
@@ -373,14 +398,16 @@ fn release<T: Copy + Owned>(object: Object, take value: T) {
   Headers<T>.release(object.page(), object, value)
 }
 
-spec fn depths_kept<T: Copy + Owned>(before: Thread<T>, after: Thread<T>) -> Bool {
-  every object: Object { after.depth(object) == before.depth(object) }
-}
-
 spec fn other_depths_kept<T: Copy + Owned>(
   before: Thread<T>,
   after: Thread<T>,
   object: Object,
 ) -> Bool {
   every other: Object { other == object or after.depth(other) == before.depth(other) }
+}
+
+spec fn has_answered<T: Copy + Owned>(table: Holdings<T>, letters: [Mail]) -> Bool {
+  every mail in letters {
+    if mail is :request(object) { not table.has_bias(object) }
+  }
 }

@@ -2,7 +2,7 @@
 // Nothing here takes a lock.
 
 import ./ids { Class, Object, PageNumber, no_stamp }
-import ./shelves { Shelf, Slot }
+import ./shelves { Shelf, Slot, hand_over }
 
 // How a thread has an object. `depth` counts the entries that haven't been left yet, and
 // `is_biased` says whether the thread keeps the object once it has left.
@@ -188,20 +188,57 @@ internal fn Holdings.revoke(edit self, object: Object) -> T? {
 
 // Revokes every bias in a class. This reads the whole table, but a class changes at most twice.
 internal fn Holdings.revoke_class(edit self, class: Class, give_back: fn(Object, take T)) {
-  claim every object: Object { @depth(object) == old @depth(object) }
+  claim only_revoked(old self, self)
+  claim every object: Object {
+    if (old self).class_of(object) == class {
+      not @has_bias(object)
+    } else {
+      is_same(old self, self, object)
+    }
+  }
+
+  // Each value that leaves the table is given back, once, and no other is.
+  claim every object: Object {
+    (old self).has(object) == @has(object) or hand_over(object) called
+  }
+
+  claim before hand_over<T>(object, value) {
+    (old self).class_of(object) == class
+      and (old self).depth(object) == 0
+      and identical(some(value), (old self).value_of(object))
+      and not hand_over(object) called
+  }
 
   for page in 0..@shelves.size {
-    invariant every object: Object { @depth(object) == old @depth(object) }
+    invariant @shelves.size == old @shelves.size
+    invariant is_partly_revoked(old self, self, class)
+    invariant every object: Object {
+      ((old self).has(object) != @has(object)) == hand_over(object) called
+    }
+
+    invariant every object: Object {
+      if object.page() < page and @class_of(object) == class { not @has_bias(object) }
+    }
 
     candidates = @shelves[page].objects(
       u32(page),
       slot => slot.short_class == class.index or slot.marks == spilled,
     )
-    for object in candidates {
-      invariant every other: Object { @depth(other) == old @depth(other) }
+    for at, object in candidates {
+      invariant @shelves.size == old @shelves.size
+      invariant is_partly_revoked(old self, self, class)
+      invariant every other: Object {
+        ((old self).has(other) != @has(other)) == hand_over(other) called
+      }
+
+      invariant every other: Object {
+        if other.page() <= page and @class_of(other) == class and @has_bias(other) {
+          candidates[at..].has(other)
+        }
+      }
 
       if @standing(object)?.class != class { continue }
-      if take @revoke(object) is some(value) { give_back(object, value) }
+      if take @revoke(object) is some(value) { hand_over(object, value, give_back) }
     }
   }
 }
@@ -221,12 +258,36 @@ internal fn Holdings.entered(self) -> List<Object> {
 // Gives back every object, a page at a time, even those that the thread is inside.
 internal fn Holdings.drain(edit self, give_back: fn(PageNumber, take Shelf<T>)) {
   claim @is_empty()
+  claim every object: Object {
+    not (old self).has(object) or hand_over_shelf(page: object.page()) called
+  }
+
+  claim before hand_over_shelf<T>(page, shelf) {
+    identical((old @shelves).get(page), some(shelf)) and not hand_over_shelf(page) called
+  }
 
   @spilled.clear()
   @noted = nothing_noted
   for page, shelf in take @shelves.take() {
-    if shelf.has_slots() { give_back(u32(page), shelf) }
+    invariant every object: Object {
+      object.page() >= page
+        or not (old self).has(object)
+        or hand_over_shelf(page: object.page()) called
+    }
+
+    invariant every later: PageNumber { later < page or not hand_over_shelf(later) called }
+
+    if shelf.has_slots() { hand_over_shelf(u32(page), shelf, give_back) }
   }
+}
+
+// As with `hand_over`, this lets a claim name the calls.
+fn hand_over_shelf<T: Copy + Owned>(
+  page: PageNumber,
+  take shelf: Shelf<T>,
+  give_back: fn(PageNumber, take Shelf<T>),
+) {
+  give_back(page, shelf)
 }
 
 // Takes out an object that the thread has, along with its entries.
@@ -319,10 +380,34 @@ spec fn only_changed<T: Copy + Owned>(
   after: Holdings<T>,
   object: Object,
 ) -> Bool {
-  every other: Object {
-    other == object
-      or (identical(after.get(other), before.get(other))
-        and after.spilled.get(other) == before.spilled.get(other)
-        and after.is_noted(other) == before.is_noted(other))
+  every other: Object { other == object or is_same(before, after, other) }
+}
+
+internal spec fn is_same<T: Copy + Owned>(
+  before: Holdings<T>,
+  after: Holdings<T>,
+  object: Object,
+) -> Bool {
+  identical(after.get(object), before.get(object))
+    and after.spilled.get(object) == before.spilled.get(object)
+    and after.is_noted(object) == before.is_noted(object)
+}
+
+// Biases may have ended, and idle objects gone. The rest have their depths, values and classes.
+internal spec fn only_revoked<T: Copy + Owned>(before: Holdings<T>, after: Holdings<T>) -> Bool {
+  every object: Object {
+    after.depth(object) == before.depth(object)
+      and (not after.has(object) or keeps_value(before, after, object))
+      and (not after.has_bias(object) or before.has_bias(object))
+  }
+}
+
+spec fn is_partly_revoked<T: Copy + Owned>(
+  before: Holdings<T>,
+  after: Holdings<T>,
+  class: Class,
+) -> Bool {
+  only_revoked(before, after) and every object: Object {
+    before.class_of(object) == class or is_same(before, after, object)
   }
 }

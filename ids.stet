@@ -32,10 +32,14 @@ Object is Equal
 internal const no_stamp = 0xffff_ffff
 
 internal fn Object.at(page: PageNumber, offset: Offset, generation: Generation = 0) -> Object {
+  claim result.page() == page and result.offset() == offset and result.generation() == generation
+
   Object.with_stamp(page, generation * page_size + u32(offset))
 }
 
 internal fn Object.with_stamp(page: PageNumber, stamp: u32) -> Object {
+  claim result.page() == page and result.stamp() == stamp
+
   Object { bits: (u64(page) << 32) | u64(stamp) }
 }
 

@@ -79,8 +79,20 @@ internal fn Shelf.remove(edit self, object: Object) -> T {
 
 // Lists the objects whose slots pass a test.
 internal fn Shelf.objects(self, page: PageNumber, test: fn(Slot<T>) -> Bool) -> List<Object> {
+  claim every object: Object {
+    result.has(object) == (object.page() == page and @get(object) is some(slot) and test(slot))
+  }
+
   var objects = List<Object>()
-  for slot in @slots {
+  for at, slot in @slots {
+    invariant every object: Object {
+      objects.has(object)
+        == (object.page() == page
+          and @layout.position(object.stamp()) < at
+          and @get(object) is some(found)
+          and test(found))
+    }
+
     if slot.content is not none and test(slot) { objects.push(Object.with_stamp(page, slot.stamp)) }
   }
 
@@ -89,10 +101,37 @@ internal fn Shelf.objects(self, page: PageNumber, test: fn(Slot<T>) -> Bool) -> 
 
 // Gives back every object.
 internal fn Shelf.drain(take self, page: PageNumber, give_back: fn(Object, take T)) {
-  for slot in take @slots {
-    value = take slot.content else continue
-    give_back(Object.with_stamp(page, slot.stamp), value)
+  claim every object: Object {
+    object.page() != page or (old self).get(object) is none or hand_over(object) called
   }
+
+  claim before hand_over<T>(object, value) {
+    object.page() == page
+      and (old self).get(object) is some(slot)
+      and identical(value, slot.value())
+      and not hand_over(object) called
+  }
+
+  for at, slot in take @slots {
+    invariant every object: Object {
+      hand_over(object) called
+        == (object.page() == page
+          and (old self).get(object) is not none
+          and (old @layout).position(object.stamp()) < at)
+    }
+
+    value = take slot.content else continue
+    hand_over(Object.with_stamp(page, slot.stamp), value, give_back)
+  }
+}
+
+// A claim can't name a callback's calls, so they all go through here.
+internal inline fn hand_over<T: Copy + Owned>(
+  object: Object,
+  take value: T,
+  give_back: fn(Object, take T),
+) {
+  give_back(object, value)
 }
 
 // Moves to a larger size that has a slot for each object that's here, and for one with this stamp.
