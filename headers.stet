@@ -20,7 +20,7 @@ pub type CantEnter = interrupted | removed | lost
 // - `locked`: the thread will give the value back when it leaves, without being asked.
 // - `biased`: the thread keeps it until asked. The policy is the one that it was granted under.
 // - `revoked`: it was biased, and someone has asked.
-type State<T: Copy + Owned> =
+internal type State<T: Copy + Owned> =
   | resting(T)
   | locked(ThreadId)
   | biased(ThreadId, Policy)
@@ -38,6 +38,7 @@ internal type Stripe<T: Copy + Owned> {
   // The threads that wait for each object, in the order that they came. No line is empty.
   lines: Map<Object, List<Waiter>> = Map(),
 }
+  claim every _, line in @lines { not line.is_empty() }
 
 internal data Grant<T: Copy + Owned> { value: T, class: Class, is_biased: Bool }
 
@@ -84,7 +85,18 @@ internal fn Stripe.acquire(
     == ((old self).has_value(object)
       and not (old @lines).has(object)
       and policies.get((old self).label(object).class.index) is some(some(_)))
-  claim if succeeds and result is :granted(grant) { was_handed_over(old self, self, object, grant) }
+  claim only_changed(old self, self, object)
+  claim if fails { identical(self, old self) }
+  claim if succeeds {
+    match result {
+      :granted(grant) => policies.get(grant.class.index) is some(some(policy))
+        and was_handed_over(old self, self, object, waiter.thread, policy, grant)
+        and @line_of(object).is_empty()
+      :queued(class, owner) =>
+        @class_of(object) == class and was_queued(old self, self, object, waiter, owner)
+      :unknown_class(class) => @label_of(object)?.class == class and identical(self, old self)
+    }
+  }
 
   if @refusal(object) is some(reason) { fail reason }
   class = @label(object).class
@@ -114,6 +126,9 @@ fn Stripe.join_line(edit self, object: Object, waiter: Waiter) -> Owner? {
 
 // Says whether a thread that's in line can stop waiting.
 internal fn Stripe.is_ready(self, object: Object, thread: ThreadId) -> Bool {
+  claim if @has_value(object) { result == (@line_of(object).first()?.thread == thread) }
+  claim if @state_of(object) is some(:lost) { result }
+
   @refusal(object) is not none or @next_up(object)?.thread == thread
 }
 
@@ -126,7 +141,19 @@ internal fn Stripe.leave_line(
   policy: Policy,
 ) -> Grant<T> fails CantEnter {
   claim succeeds == ((old self).has_value(object) and (old self).next_up(object)?.thread == thread)
-  claim if succeeds { was_handed_over(old self, self, object, result) }
+  claim if succeeds {
+    was_handed_over(old self, self, object, thread, policy, result)
+  } else {
+    identical(@state_of(object), (old self).state_of(object))
+  }
+
+  claim if succeeds or fails :interrupted {
+    @line_of(object) == (old self).line_of(object).filter(waiter => waiter.thread != thread)
+  } else {
+    identical(self, old self)
+  }
+
+  claim only_changed(old self, self, object)
 
   if @refusal(object) is some(reason) { fail reason }
   has_turn = @is_ready(object, thread)
@@ -139,6 +166,20 @@ internal fn Stripe.leave_line(
 
 // Takes back an object's value.
 internal fn Stripe.release(edit self, object: Object, take value: T) {
+  claim if (old self).state_of(object) is some(:lost) {
+    identical(self, old self)
+  } else {
+    (old self).holder_of(object) is not none
+      and identical(@state_of(object), some(:resting(old value)))
+  }
+
+  claim identical(@lines, old @lines) and @class_of(object) == (old self).class_of(object)
+  claim only_changed(old self, self, object)
+
+  if @refusal(object) is some(:removed) or @state(object) is :resting(_) | :vacant {
+    panic("only a value that a thread has is given back")
+  }
+
   // An owner can be stopped while a requester is bringing its value here. The line has then been
   // sent away, and those in it expect to find the object lost.
   if @state(object) is :lost { return }
@@ -221,6 +262,7 @@ fn Stripe.grant(edit self, object: Object, thread: ThreadId, policy: Policy) -> 
 }
 
 fn Stripe.page(self, object: Object) -> edit Page<State<T>> {
+  if object.page() % stripe_count != @number { panic("an object is taken only to its own stripe") }
   @pages.get(object.page() / stripe_count)
     else panic("an Object is used only with the heap that made it")
 }
@@ -229,28 +271,81 @@ fn Stripe.state(self, object: Object) -> edit State<T> { @page(object).state(obj
 
 inline fn Stripe.label(self, object: Object) -> Label { @page(object).label(object.offset()) }
 
-spec fn Stripe.state_of(self, object: Object) -> State<T>? {
-  page = try @pages.get(object.page() / stripe_count)
-  if object.offset() >= page.size() { return none }
-  if page.label(object.offset()).generation == object.generation() {
-    page.state(object.offset())
-  } else {
-    none
+// The label of an object's place, which may by now be for a later object.
+spec fn Stripe.label_of(self, object: Object) -> Label? {
+  if object.page() % stripe_count != @number { return none }
+  (try @pages.get(object.page() / stripe_count)).label_at(object.offset())
+}
+
+internal spec fn Stripe.state_of(self, object: Object) -> State<T>? {
+  if @label_of(object)?.generation != object.generation() { return none }
+  state = @pages[object.page() / stripe_count].state(object.offset())
+  if state is :vacant { none } else { state }
+}
+
+internal spec fn Stripe.class_of(self, object: Object) -> Class? {
+  if @state_of(object) is none { none } else { @label_of(object)?.class }
+}
+
+internal spec fn Stripe.has_value(self, object: Object) -> Bool {
+  @state_of(object) is some(:resting(_))
+}
+
+// The thread that the header names.
+internal spec fn Stripe.holder_of(self, object: Object) -> ThreadId? {
+  match try @state_of(object) {
+    :locked(thread) | :biased(thread, _) | :revoked(thread) => thread
+    :resting(_) | :vacant | :lost => none
   }
 }
 
-spec fn Stripe.has_value(self, object: Object) -> Bool { @state_of(object) is some(:resting(_)) }
+internal spec fn Stripe.line_of(self, object: Object) -> [Waiter] { @lines.get(object) else [] }
 
-// The grant has the value that rested in the header, which no longer has one. Nobody is left in
+// The grant has the value that rested in the header, which now names the thread. Nobody is left in
 // line behind a bias, since its owner wouldn't know of them.
 spec fn was_handed_over<T: Copy + Owned>(
   before: Stripe<T>,
   after: Stripe<T>,
   object: Object,
+  thread: ThreadId,
+  policy: Policy,
   grant: Grant<T>,
 ) -> Bool {
-  before.state_of(object) is some(:resting(value))
-    and identical(value, grant.value)
-    and not after.has_value(object)
-    and not (grant.is_biased and after.lines.has(object))
+  holder: State<T> = if grant.is_biased { :biased(thread, policy) } else { :locked(thread) }
+  identical(before.state_of(object), some(:resting(grant.value)))
+    and identical(after.state_of(object), some(holder))
+    and grant.is_biased == (policy != :ordinary and after.line_of(object).is_empty())
+    and before.class_of(object) == grant.class
+    and after.class_of(object) == grant.class
+}
+
+// The waiter is last in line, and is told of any owner that has to be asked. Only the first to ask
+// for a bias revokes it.
+spec fn was_queued<T: Copy + Owned>(
+  before: Stripe<T>,
+  after: Stripe<T>,
+  object: Object,
+  waiter: Waiter,
+  owner: Owner?,
+) -> Bool {
+  state = before.state_of(object) else return false
+  after.line_of(object) == before.line_of(object) + [waiter] and match state {
+    :biased(thread, policy) => owner == Owner { thread, revoked: policy }
+      and identical(after.state_of(object), some(:revoked(thread)))
+    :revoked(thread) =>
+      owner == Owner { thread, revoked: none } and identical(after.state_of(object), some(state))
+    :resting(_) | :locked(_) => owner is none and identical(after.state_of(object), some(state))
+    :vacant | :lost => false
+  }
+}
+
+// Every other object has the state, the class and the line that it had.
+spec fn only_changed<T: Copy + Owned>(before: Stripe<T>, after: Stripe<T>, object: Object) -> Bool {
+  every other: Object { other == object or is_same(before, after, other) }
+}
+
+spec fn is_same<T: Copy + Owned>(before: Stripe<T>, after: Stripe<T>, object: Object) -> Bool {
+  identical(after.state_of(object), before.state_of(object))
+    and after.class_of(object) == before.class_of(object)
+    and after.line_of(object) == before.line_of(object)
 }

@@ -32,6 +32,12 @@ internal fn Page.size(self) -> Size { @headers.size }
 
 // Adds a header of generation 0.
 internal fn Page.push(edit self, class: Class, take state: State) {
+  spec last = old @size()
+
+  claim @size() == last + 1 and identical(@headers[last].state, old state)
+  claim @label_at(last) == Label { generation: 0, class }
+  claim every at in 0..last { is_same(old self, self, at) }
+
   label = Label { generation: 0, class }
   @headers.push(Header { short_label: 0, state })
   if not @labels.is_empty() { @labels.push(label) }
@@ -41,10 +47,16 @@ internal fn Page.push(edit self, class: Class, take state: State) {
 internal fn Page.state(self, offset: Offset) -> edit State { @headers[offset].state }
 
 internal inline fn Page.label(self, offset: Offset) -> Label {
+  claim result == @label_at(offset)
+
   if @labels.is_empty() { whole_label(@headers[offset].short_label) } else { @labels[offset] }
 }
 
 internal inline fn Page.set_label(edit self, offset: Offset, label: Label) {
+  claim @size() == old @size() and @label_at(offset) == label
+  claim identical(@headers[offset].state, (old @headers)[offset].state)
+  claim every at in 0..@size() { at == offset or is_same(old self, self, at) }
+
   if @labels.is_empty() {
     if label.generation == 0 and u16.of(label.class.index) is some(short_label) {
       @headers[offset].short_label = short_label
@@ -60,4 +72,15 @@ internal inline fn Page.set_label(edit self, offset: Offset, label: Label) {
 
 fn whole_label(short_label: u16) -> Label {
   Label { generation: 0, class: Class { index: short_label } }
+}
+
+// A header's label, in whichever form the page keeps it.
+internal spec fn Page.label_at(self, at: Int) -> Label? {
+  header = try @headers.get(at)
+  @labels.get(at) else Label { generation: 0, class: Class { index: header.short_label } }
+}
+
+spec fn is_same<State: Copy + Owned>(before: Page<State>, after: Page<State>, at: Int) -> Bool {
+  after.label_at(at) == before.label_at(at)
+    and identical(after.headers.get(at)?.state, before.headers.get(at)?.state)
 }
