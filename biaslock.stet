@@ -133,7 +133,13 @@ pub fn Thread.create(edit self, class: Class, take value: T) -> Object uses Dire
 pub fn Thread.remove(edit self, object: Object) -> T fails NotInside uses Headers {
   claim fails == (old @depth(object) == 0)
   claim @depth(object) == 0
-  claim if succeeds { identical(some(result), (old @holdings).value_of(object)) }
+  claim if succeeds {
+    identical(some(result), (old @holdings).value_of(object))
+      and not @holdings.has(object)
+      and Headers<T>.remove(object.page(), object) called
+  }
+
+  claim before Headers<T>.remove(_, ended) { ended == object and old @depth(object) > 0 }
   claim other_depths_kept(old self, self, object)
 
   if @depth(object) == 0 { fail NotInside {} }

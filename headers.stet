@@ -11,6 +11,8 @@ import ./pages { Label, Page, least_room }
 // Pages are dealt out in turn to this many stripes, each with its own lock.
 internal const stripe_count = 64
 
+type StripeNumber = Int where 0 <= it < stripe_count
+
 // Why a thread couldn't enter an object. It isn't inside, and has nothing to undo.
 // - `interrupted`: its task was canceled, or passed its deadline, while it waited.
 // - `removed`: the object has been removed.
@@ -29,7 +31,7 @@ internal type State<T: Copy + Owned> =
   | lost
 
 internal type Stripe<T: Copy + Owned> {
-  number: Size,
+  number: StripeNumber,
   pages: List<Page<State<T>>> = [],
 
   // The next object of each place that can be used again.
@@ -39,6 +41,17 @@ internal type Stripe<T: Copy + Owned> {
   lines: Map<Object, List<Waiter>> = Map(),
 }
   claim every _, line in @lines { not line.is_empty() }
+
+  // No vacant place is listed twice, or has a living object.
+  claim every object in @vacant { is_next_name(@pages, @number, object) }
+  claim every j in 0..@vacant.size {
+    every i in 0..j { @vacant[i] != @vacant[j] }
+  }
+
+  // Once an object has been removed, it stays so.
+  claim every method except [page, state] {
+    every object: Object { not (old self).is_removed(object) or @is_removed(object) }
+  }
 
 internal data Grant<T: Copy + Owned> { value: T, class: Class, is_biased: Bool }
 
@@ -52,9 +65,14 @@ internal type Acquired<T: Copy + Owned> =
   | queued(Class, Owner?)
   | unknown_class(Class)
 
-internal fn Stripe.new(number: Size) -> Stripe<T> { Stripe { number } }
+internal fn Stripe.new(number: StripeNumber) -> Stripe<T> { Stripe { number } }
 
 internal fn Stripe.add(edit self, class: Class, take value: T) -> Object {
+  // The name is a new one, even if its place isn't.
+  claim (old self).state_of(result) is none and not (old self).is_removed(result)
+  claim identical(@state_of(result), some(:resting(old value))) and @class_of(result) == class
+  claim only_changed(old self, self, result) and identical(@lines, old @lines)
+
   if @vacant.pop() is some(object) {
     edit page = @page(object)
     page.state(object.offset()) = :resting(value)
@@ -87,6 +105,11 @@ internal fn Stripe.acquire(
       and policies.get((old self).label(object).class.index) is some(some(_)))
   claim only_changed(old self, self, object)
   claim if fails { identical(self, old self) }
+  claim if (old self).is_removed(object) { fails :removed }
+  claim if (old self).state_of(object) is some(state) {
+    if state is :lost { fails :lost } else { succeeds }
+  }
+
   claim if succeeds {
     match result {
       :granted(grant) => policies.get(grant.class.index) is some(some(policy))
@@ -128,6 +151,7 @@ fn Stripe.join_line(edit self, object: Object, waiter: Waiter) -> Owner? {
 internal fn Stripe.is_ready(self, object: Object, thread: ThreadId) -> Bool {
   claim if @has_value(object) { result == (@line_of(object).first()?.thread == thread) }
   claim if @state_of(object) is some(:lost) { result }
+  claim if @is_removed(object) { result }
 
   @refusal(object) is not none or @next_up(object)?.thread == thread
 }
@@ -147,6 +171,7 @@ internal fn Stripe.leave_line(
     identical(@state_of(object), (old self).state_of(object))
   }
 
+  claim if (old self).is_removed(object) { fails :removed }
   claim if succeeds or fails :interrupted {
     @line_of(object) == (old self).line_of(object).filter(waiter => waiter.thread != thread)
   } else {
@@ -176,9 +201,8 @@ internal fn Stripe.release(edit self, object: Object, take value: T) {
   claim identical(@lines, old @lines) and @class_of(object) == (old self).class_of(object)
   claim only_changed(old self, self, object)
 
-  if @refusal(object) is some(:removed) or @state(object) is :resting(_) | :vacant {
-    panic("only a value that a thread has is given back")
-  }
+  @check_living(object)
+  if @state(object) is :resting(_) { panic("only a value that a thread has is given back") }
 
   // An owner can be stopped while a requester is bringing its value here. The line has then been
   // sent away, and those in it expect to find the object lost.
@@ -188,6 +212,11 @@ internal fn Stripe.release(edit self, object: Object, take value: T) {
 
 // Ends an object whose value the caller has. Returns its waiters, who have to be woken.
 internal fn Stripe.remove(edit self, object: Object) -> List<Waiter> {
+  claim (old self).state_of(object) is not none and @is_removed(object)
+  claim result == (old self).line_of(object) and @line_of(object).is_empty()
+  claim only_changed(old self, self, object)
+
+  @check_living(object)
   generation = object.generation() + 1
   edit page = @page(object)
   page.state(object.offset()) = :vacant
@@ -201,6 +230,11 @@ internal fn Stripe.remove(edit self, object: Object) -> List<Waiter> {
 
 // Records that an object's value is gone for good. Returns its waiters, who have to be woken.
 internal fn Stripe.lose(edit self, object: Object) -> List<Waiter> {
+  claim (old self).state_of(object) is not none and @state_of(object) is some(:lost)
+  claim result == (old self).line_of(object) and @line_of(object).is_empty()
+  claim only_changed(old self, self, object)
+
+  @check_living(object)
   @state(object) = :lost
   @end_line(object)
 }
@@ -253,6 +287,13 @@ fn Stripe.refusal(self, object: Object) -> CantEnter? {
   if @state(object) is :lost { :lost } else { none }
 }
 
+// A write under a removed object's name would reach whichever object has taken its place.
+inline fn Stripe.check_living(self, object: Object) {
+  if @label(object).generation != object.generation() or @state(object) is :vacant {
+    panic("only a living object's header is changed")
+  }
+}
+
 fn Stripe.grant(edit self, object: Object, thread: ThreadId, policy: Policy) -> Grant<T> {
   // Those who are still in line won't ask again, so a bias would strand them.
   is_biased = policy != :ordinary and not @has_line(object)
@@ -275,6 +316,22 @@ inline fn Stripe.label(self, object: Object) -> Label { @page(object).label(obje
 spec fn Stripe.label_of(self, object: Object) -> Label? {
   if object.page() % stripe_count != @number { return none }
   (try @pages.get(object.page() / stripe_count)).label_at(object.offset())
+}
+
+internal spec fn Stripe.is_removed(self, object: Object) -> Bool {
+  @label_of(object) is some(label) and label.generation > object.generation()
+}
+
+// The object's place is vacant, and this is the name that it will have next.
+spec fn is_next_name<T: Copy + Owned>(
+  pages: [Page<State<T>>],
+  number: Int,
+  object: Object,
+) -> Bool {
+  object.page() % stripe_count == number
+    and pages.get(object.page() / stripe_count) is some(page)
+    and page.label_at(object.offset())?.generation == object.generation()
+    and page.state(object.offset()) is :vacant
 }
 
 internal spec fn Stripe.state_of(self, object: Object) -> State<T>? {

@@ -75,6 +75,7 @@ test "a steady turnover of objects needs no more memory" {
 test "an index is retired before its generation can wrap around" {
   var stripe = Stripe<Int>.new(0)
   _ = stripe.remove(stripe.add(point, 0))
+  stripe.pages[0].set_label(0, Label { generation: last_generation - 1, class: point })
   stripe.vacant = [Object.at(0, 0, generation: last_generation - 1)]
 
   object = stripe.add(point, 1)
