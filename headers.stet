@@ -241,26 +241,90 @@ internal fn Stripe.lose(edit self, object: Object) -> List<Waiter> {
 
 // Loses every object that a stopped thread had. Returns their waiters, who have to be woken.
 internal fn Stripe.lose_all(edit self, stopped: ThreadId) -> List<Waiter> {
-  for edit page in @pages {
-    for offset in 0..page.size() {
-      (:locked(holder) | :biased(holder, _) | :revoked(holder)) = page.state(offset) else continue
-      if holder == stopped { page.state(offset) = :lost }
+  claim every object: Object { was_lost_with(old self, self, object, stopped) }
+  claim every object: Object {
+    if @state_of(object) is some(:lost) {
+      @line_of(object).is_empty()
+        and every waiter in (old self).line_of(object) { result.has(waiter) }
+    } else if @state_of(object) is not none {
+      @line_of(object) == (old self).line_of(object)
     }
   }
 
+  for at, edit page in @pages {
+    invariant @pages.size == old @pages.size
+    invariant every i in 0..@pages.size {
+      if i < at {
+        is_swept(old @pages[i], @pages[i], stopped)
+      } else {
+        identical(@pages[i], old @pages[i])
+      }
+    }
+
+    lose_in(edit page, stopped)
+  }
+
+  prove every object: Object { was_lost_with(old self, self, object, stopped) }
+  spec swept = self
   var waiters = List<Waiter>()
-  for object in @lines.keys() {
+  wanted = @lines.keys()
+  for at, object in wanted {
+    invariant identical(self, Stripe { ..swept, lines: @lines })
+    invariant every other: Object {
+      if swept.state_of(other) is some(:lost) and wanted[..at].has(other) {
+        @line_of(other).is_empty() and every waiter in swept.line_of(other) { waiters.has(waiter) }
+      } else if swept.state_of(other) is not none {
+        @line_of(other) == swept.line_of(other)
+      }
+    }
+
     if @state(object) is :lost { waiters.append(@end_line(object)) }
   }
 
   waiters
 }
 
+fn lose_in<T: Copy + Owned>(edit page: Page<State<T>>, stopped: ThreadId) {
+  claim is_swept(old page, page, stopped)
+
+  for offset in 0..page.size() {
+    invariant page.size() == old page.size()
+    invariant every at in 0..page.size() {
+      page.label_at(at) == (old page).label_at(at)
+        and identical(
+          page.state_at(at),
+          if at < offset {
+            after_stop((old page).state_at(at), stopped)
+          } else {
+            (old page).state_at(at)
+          },
+        )
+    }
+
+    (:locked(holder) | :biased(holder, _) | :revoked(holder)) = page.state(offset) else continue
+    if holder == stopped { page.state(offset) = :lost }
+  }
+}
+
 // Takes a stopped thread out of the line that it was in, if any. Returns those who were with it,
 // since its turn may have passed to one of them.
 internal fn Stripe.forget_waiter(edit self, stopped: ThreadId) -> List<Waiter> {
+  claim identical(self, Stripe { ..old self, lines: @lines })
+  claim every object: Object {
+    was_forgotten((old self).line_of(object), @line_of(object), stopped, result)
+  }
+
   var others = List<Waiter>()
   for _, edit line in @lines {
+    invariant every object, before in old @lines {
+      @lines.get(object) is some(after)
+        and if _rest.has(object) {
+          after == before
+        } else {
+          was_forgotten(before, after, stopped, others)
+        }
+    }
+
     at = line.find_where(waiter => waiter.thread == stopped) else continue
     _ = line.remove(at)
     others.extend(line)
@@ -394,6 +458,51 @@ spec fn was_queued<T: Copy + Owned>(
     :resting(_) | :locked(_) => owner is none and identical(after.state_of(object), some(state))
     :vacant | :lost => false
   }
+}
+
+// What a header's state becomes when a thread is stopped.
+spec fn after_stop<T: Copy + Owned>(state: State<T>?, stopped: ThreadId) -> State<T>? {
+  if state is some(:locked(holder) | :biased(holder, _) | :revoked(holder)) and holder == stopped {
+    :lost
+  } else {
+    state
+  }
+}
+
+spec fn is_swept<T: Copy + Owned>(
+  before: Page<State<T>>,
+  after: Page<State<T>>,
+  stopped: ThreadId,
+) -> Bool {
+  after.size() == before.size() and every at in 0..before.size() {
+    after.label_at(at) == before.label_at(at)
+      and identical(after.state_at(at), after_stop(before.state_at(at), stopped))
+  }
+}
+
+spec fn was_lost_with<T: Copy + Owned>(
+  before: Stripe<T>,
+  after: Stripe<T>,
+  object: Object,
+  stopped: ThreadId,
+) -> Bool {
+  identical(after.state_of(object), after_stop(before.state_of(object), stopped))
+    and after.label_of(object) == before.label_of(object)
+}
+
+spec fn was_forgotten(
+  before: [Waiter],
+  after: [Waiter],
+  stopped: ThreadId,
+  woken: [Waiter],
+) -> Bool {
+  if every waiter in before { waiter.thread != stopped } { return after == before }
+  (any at, waiter in before {
+    waiter.thread == stopped and after == before[..at] + before[at + 1..]
+  })
+    and every waiter in after {
+      any other in woken { other == waiter }
+    }
 }
 
 // Every other object has the state, the class and the line that it had.

@@ -245,8 +245,15 @@ internal fn Holdings.revoke_class(edit self, class: Class, give_back: fn(Object,
 
 // Lists the objects that the thread is inside.
 internal fn Holdings.entered(self) -> List<Object> {
+  claim every object: Object { result.has(object) == (@depth(object) > 0) }
+
   var objects = List<Object>()
   for page, shelf in @shelves {
+    invariant every object: Object {
+      objects.has(object)
+        == (object.page() < page and @get(object) is some(slot) and slot.marks != 0)
+    }
+
     objects.append(shelf.objects(u32(page), slot => slot.marks != 0))
   }
 

@@ -80,7 +80,8 @@ internal spec fn Page.label_at(self, at: Int) -> Label? {
   @labels.get(at) else Label { generation: 0, class: Class { index: header.short_label } }
 }
 
+internal spec fn Page.state_at(self, at: Int) -> State? { @headers.get(at)?.state }
+
 spec fn is_same<State: Copy + Owned>(before: Page<State>, after: Page<State>, at: Int) -> Bool {
-  after.label_at(at) == before.label_at(at)
-    and identical(after.headers.get(at)?.state, before.headers.get(at)?.state)
+  after.label_at(at) == before.label_at(at) and identical(after.state_at(at), before.state_at(at))
 }
