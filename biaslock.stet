@@ -316,6 +316,8 @@ fn Thread.known_policy(edit self, class: Class) -> Policy {
 // objects there are, and those that nobody asked for are still biased afterward.
 pub fn Thread.blocking<T: Copy + Owned, R, E>(edit self, wait: fn() -> R fails E) -> R fails E
     uses Headers, Mailboxes {
+  claim Thread.park called and Thread.unpark called
+
   @park()
   result = wait() catch failure {
     @unpark()
@@ -327,13 +329,23 @@ pub fn Thread.blocking<T: Copy + Owned, R, E>(edit self, wait: fn() -> R fails E
 }
 
 fn Thread.park(edit self) {
+  // It only returns once its own mailbox has taken the table.
+  claim last Mailboxes<T>.park(thread, _) returned none and thread == @me.thread
+  claim before Mailboxes<T>.park(_, table) { only_revoked(old @holdings, table) }
+
   loop {
+    invariant only_revoked(old @holdings, @holdings)
+
     @holdings = Mailboxes<T>.park(@me.thread, replace(edit @holdings, Holdings.new())) else return
     @checkpoint()
   }
 }
 
 fn Thread.unpark(edit self) {
+  claim any Mailboxes<T>.unpark(thread) returned table {
+    thread == @me.thread and only_revoked(table, @holdings)
+  }
+
   @holdings = Mailboxes<T>.unpark(@me.thread)
   @checkpoint()
 }
@@ -363,6 +375,13 @@ fn Thread.acquire(edit self, object: Object) {
 }
 
 fn Thread.obtain(edit self, object: Object) -> Grant<T> {
+  // A thread never waits before it has asked any owner that the header named.
+  claim before Thread.wait_in_line(_, wanted, _) {
+    wanted == object
+      and last Headers<T>.acquire returned :queued(_, named)
+      and (if named is some(owner) { Mailboxes<T>.ask(owner.thread, object) called })
+  }
+
   loop {
     match Headers<T>.acquire(object.page(), object, @me, @policies) {
       :granted(grant) => return grant
@@ -388,6 +407,10 @@ fn Thread.wait_in_line(edit self, object: Object, class: Class) -> Grant<T> {
 }
 
 fn ask<T: Copy + Owned>(owner: Owner, object: Object, class: Class) {
+  claim Mailboxes<T>.ask(owner.thread, object) called
+  claim after Mailboxes<T>.ask returned some(_) { Headers<T>.release(object.page(), object) called }
+  claim Directory.count_revocation.calls.size == Int(owner.revoked is not none)
+
   if owner.revoked is some(granted_under)
       and Directory.count_revocation(class, granted_under) is some(change) {
     for thread in change.threads { Mailboxes<T>.announce(thread, class, change.policy) }

@@ -382,7 +382,7 @@ spec fn slot_in<T: Copy + Owned>(shelves: [Shelf<T>], object: Object) -> Slot<T>
 }
 
 // Every other object has the slot, the value and the standing that it had.
-spec fn only_changed<T: Copy + Owned>(
+internal spec fn only_changed<T: Copy + Owned>(
   before: Holdings<T>,
   after: Holdings<T>,
   object: Object,

@@ -59,3 +59,5 @@ internal type ThreadId = Int
 
 // A thread in line for an object, and the key that wakes it.
 internal data Waiter { thread: ThreadId, wake: tasks.Notify }
+
+internal fn Waiter.wake_up(self) { @wake.wake_all() }

@@ -69,12 +69,21 @@ pub LockedStripe<T> is Headers<T> {
     shelf.drain(u32(page), (object, take value) => release_and_wake(edit @stripe, object, value))
   }
 
-  fn remove(edit self, _page: Int, object: Object) { wake(@stripe.remove(object)) }
+  fn remove(edit self, _page: Int, object: Object) {
+    claim every waiter in (old @stripe).line_of(object) { Waiter.wake_up(waiter) called }
+
+    wake(@stripe.remove(object))
+  }
 }
 
 fn release_and_wake<T: Copy + Owned>(edit stripe: Stripe<T>, object: Object, take value: T) {
+  // Whoever is first in line is woken.
+  claim if stripe.has_value(object) and stripe.line_of(object).first() is some(first) {
+    Waiter.wake_up(first) called
+  }
+
   stripe.release(object, value)
-  if stripe.next_up(object) is some(waiter) { waiter.wake.wake_all() }
+  if stripe.next_up(object) is some(waiter) { waiter.wake_up() }
 }
 
 // A cleanup can't name a type parameter, so the operations that cleanups call have ports without
@@ -96,7 +105,9 @@ pub LockedStripe<T> is HeaderCleanup {
 }
 
 fn wake(waiters: [Waiter]) {
-  for waiter in waiters { waiter.wake.wake_all() }
+  claim every waiter in waiters { Waiter.wake_up(waiter) called }
+
+  for waiter in waiters { waiter.wake_up() }
 }
 
 internal port Mailboxes<T: Copy + Owned> {
@@ -104,7 +115,10 @@ internal port Mailboxes<T: Copy + Owned> {
   ask(owner: ThreadId, object: Object) -> T?
   announce(thread: ThreadId, class: Class, policy: Policy)
   take_mail(thread: ThreadId) -> List<Mail>
+
   park(thread: ThreadId, take holdings: Holdings<T>) -> Holdings<T>?
+    claim result is none or identical(result, some(old holdings))
+
   unpark(thread: ThreadId) -> Holdings<T>
 }
 
