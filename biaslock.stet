@@ -15,11 +15,11 @@ import ./headers { Grant, Owner }
 import ./holdings { Holdings, only_revoked }
 import ./ids { Waiter, page_size }
 import ./mailbox { Mail }
-import ./reports
+import ./reports { Kind }
 import ./shelves
 import ./stops { Attachment, Errand }
 import ./stripes { HeaderCleanup, Headers, MailboxCleanup, Mailboxes }
-import ./tallies { Tally }
+import ./tallies { Tally, counted_one, counts_kept }
 
 pub type CantEnter = headers.CantEnter
 pub type Class = ids.Class
@@ -79,6 +79,22 @@ pub unique type Thread<T: Copy + Owned> {
   checkpoints: Int = 0,
   tally: Tally,
 }
+  // Each entry counts this down, so no more than `checkpoint_every` come between two checkpoints.
+  claim 0 <= @tally.left() <= @checkpoint_every
+
+  // Only an entry is counted, and only a checkpoint starts the countdown again.
+  claim every method except [
+    enter,
+    enter_now,
+    acquire,
+    visit,
+    visit_slowly,
+    value,
+    publish_counts,
+    detach,
+  ] {
+    counts_kept(old @tally, @tally) and counted_down(old self, self, 0)
+  }
 
 // Runs `work` as a thread of the heap. When it returns or fails, the thread gives back all of its
 // objects, including any that it was still inside. A smaller `checkpoint_every` answers other
@@ -105,7 +121,7 @@ pub fn Thread.attach<T: Copy + Owned, R, E>(
 fn Thread.detach(edit self, take attachment: Attachment) {
   // Requests are dropped with the mailbox, so every value has to go back unasked.
   claim @holdings.is_empty()
-  claim Holdings.drain called
+  claim Holdings.drain called and Thread.publish_counts called
   claim Headers<T>.release_all.calls.size == holdings.hand_over_shelf.calls.size
 
   @holdings.drain((page, take shelf) => Headers<T>.release_all(page, shelf))
@@ -153,14 +169,21 @@ pub inline fn Thread.enter(edit self, object: Object) fails CantEnter
     uses Directory, Headers, HeaderCleanup, Mailboxes, tasks {
   claim if succeeds { @depth(object) == old @depth(object) + 1 }
   claim if old @depth(object) > 0 { succeeds and other_depths_kept(old self, self, object) }
+  claim if succeeds { was_counted(old self, self, object) } else { counts_kept(old @tally, @tally) }
+  claim counted_down(old self, self, 1)
+  claim if old @has_bias(object) and old @tally.left() > 0 { succeeds and took_no_lock<T>() }
 
   @prepare_entry()
   @enter_now(object)
 }
 
 inline fn Thread.enter_now(edit self, object: Object) {
+  proved require @tally.has_room()
+  claim if succeeds { was_counted(old self, self, object) } else { counts_kept(old @tally, @tally) }
+  claim counted_down(old self, self, 1)
   claim if succeeds { @depth(object) == old @depth(object) + 1 }
   claim if old @depth(object) > 0 { succeeds and other_depths_kept(old self, self, object) }
+  claim if (old @holdings).has(object) { succeeds and took_no_lock<T>() }
 
   match @holdings.enter(object) {
     :outermost(class) => @tally.count_biased(class)
@@ -213,6 +236,8 @@ pub inline fn Thread.visit<T: Copy + Owned, R: Owned, E>(
   work: nonblocking fn(edit T) -> R fails E,
 ) -> R fails CantEnter | E uses Directory, Headers, HeaderCleanup, Mailboxes, tasks {
   claim if succeeds { @depth(object) == old @depth(object) }
+  claim if succeeds { was_counted(old self, self, object) }
+  claim counted_down(old self, self, 1)
 
   @prepare_entry()
 
@@ -233,6 +258,9 @@ fn Thread.visit_slowly<T: Copy + Owned, R: Owned, E>(
   object: Object,
   work: nonblocking fn(edit T) -> R fails E,
 ) -> R fails CantEnter | E {
+  proved require @tally.has_room()
+  claim if succeeds { was_counted(old self, self, object) }
+  claim counted_down(old self, self, 1)
   claim if succeeds { @depth(object) == old @depth(object) }
 
   @enter_now(object)
@@ -254,6 +282,11 @@ pub fn Thread.depth(self, object: Object) -> Int { @holdings.depth(object) }
 
 // Adds the thread's counts to the report. That happens by itself when the thread ends.
 pub fn Thread.publish_counts(edit self) uses Directory {
+  claim Directory.add_counts.calls.size == 1
+    and @tally.is_zero()
+    and @tally.left() == old @tally.left()
+  claim before Directory.add_counts(counts, _) { (old @tally).equals(counts) }
+
   Directory.add_counts(@tally.take_counts(), replace(edit @checkpoints, 0))
 }
 
@@ -351,11 +384,16 @@ fn Thread.unpark(edit self) {
 }
 
 inline fn Thread.prepare_entry(edit self) {
+  claim @tally.has_room() and only_revoked(old @holdings, @holdings)
+  claim if old @tally.left() > 0 { identical(@holdings, old @holdings) and took_no_lock<T>() }
+  claim Headers<T>.acquire never called
+
   if not @tally.has_room() { @make_room() }
 }
 
 fn Thread.make_room(edit self) {
-  claim only_revoked(old @holdings, @holdings)
+  claim @tally.has_room() and only_revoked(old @holdings, @holdings)
+  claim if old @tally.left() > 0 { identical(@holdings, old @holdings) and took_no_lock<T>() }
 
   @tally.make_room()
   if not @tally.has_room() { @checkpoint() }
@@ -363,7 +401,15 @@ fn Thread.make_room(edit self) {
 
 // The slow way in, for an object whose value is somewhere else.
 fn Thread.acquire(edit self, object: Object) {
+  proved require @tally.has_room()
   claim if succeeds { @depth(object) == 1 }
+  claim if succeeds {
+    was_counted_as_locked(old self, self)
+  } else {
+    counts_kept(old @tally, @tally)
+  }
+
+  claim counted_down(old self, self, 1)
 
   @tally.count_attempt()
   grant = @obtain(object)
@@ -375,6 +421,8 @@ fn Thread.acquire(edit self, object: Object) {
 }
 
 fn Thread.obtain(edit self, object: Object) -> Grant<T> {
+  claim Headers<T>.acquire called
+
   // A thread never waits before it has asked any owner that the header named.
   claim before Thread.wait_in_line(_, wanted, _) {
     wanted == object
@@ -439,4 +487,32 @@ spec fn has_answered<T: Copy + Owned>(table: Holdings<T>, letters: [Mail]) -> Bo
   every mail in letters {
     if mail is :request(object) { not table.has_bias(object) }
   }
+}
+
+// The entry was counted once, in its object's class. It's called locked if it went to the header.
+spec fn was_counted<T: Copy + Owned>(before: Thread<T>, after: Thread<T>, object: Object) -> Bool {
+  kind: Kind = if before.depth(object) == 0 { :biased } else { :nested }
+  (before.depth(object) == 0 and was_counted_as_locked(before, after))
+    or (not Headers<T>.acquire called
+      and before.holdings.class_of(object) is some(class)
+      and counted_one(before.tally, after.tally, class, kind))
+}
+
+spec fn was_counted_as_locked<T: Copy + Owned>(before: Thread<T>, after: Thread<T>) -> Bool {
+  Headers<T>.acquire called
+    and any Thread<T>.obtain returned grant {
+      counted_one(before.tally, after.tally, grant.class, :locked)
+    }
+}
+
+// The thread has read its mail, or else it's this many entries closer to doing so.
+spec fn counted_down<T: Copy + Owned>(before: Thread<T>, after: Thread<T>, entries: Int) -> Bool {
+  after.checkpoint_every == before.checkpoint_every
+    and (Mailboxes<T>.take_mail called or after.tally.left() == before.tally.left() - entries)
+}
+
+spec fn took_no_lock<T: Copy + Owned>() -> Bool {
+  not Headers<T>.acquire called
+    and not Headers<T>.release called
+    and not Mailboxes<T>.take_mail called
 }

@@ -3,7 +3,7 @@
 import ./classes { ClassRecord, Policy, Thresholds }
 import ./headers { stripe_count }
 import ./ids { Class, ThreadId }
-import ./reports { ClassReport, Entries, Report }
+import ./reports { ClassReport, Entries, Kind, Report }
 
 internal locked port Directory = Records {
   define_class,
@@ -26,6 +26,11 @@ internal type Records {
   next_thread: ThreadId = 0,
   stripe: Int = 0,
 }
+  claim @entries.size == @classes.size
+  claim every thread in @threads { thread < @next_thread }
+
+  // Nothing but a revocation changes a class's record, and so its policy.
+  claim every method except [count_revocation, record] { (old @classes).is_prefix_of(@classes) }
 
 // A class's new policy, and the threads that have to be told. One that attaches later looks it up.
 internal data Change { policy: Policy, threads: List<ThreadId> }
@@ -42,6 +47,16 @@ internal fn Records.define_class(edit self, name: Str, thresholds: Thresholds) -
 internal fn Records.policy(self, class: Class) -> Policy { @record(class).policy }
 
 internal fn Records.count_revocation(edit self, class: Class, granted_under: Policy) -> Change? {
+  claim @classes.size == old @classes.size
+  claim every index, record in @classes { index == class.index or record == old @classes[index] }
+
+  // Every thread is to be told of a change.
+  claim if result is some(change) {
+    change.policy == @policy(class) and every thread in @threads { change.threads.has(thread) }
+  } else {
+    @policy(class) == old @policy(class)
+  }
+
   policy = try @record(class).count_revocation(granted_under)
   Change { policy, threads: @threads.keys() }
 }
@@ -52,6 +67,8 @@ internal fn Records.next_stripe(edit self) -> Int {
 }
 
 internal fn Records.attach(edit self) -> ThreadId {
+  claim not (old @threads).has(result) and @threads.has(result)
+
   thread = @next_thread
   @next_thread += 1
   @threads.add(thread)
@@ -61,11 +78,20 @@ internal fn Records.attach(edit self) -> ThreadId {
 internal fn Records.detach(edit self, thread: ThreadId) { _ = @threads.swap_remove(thread) }
 
 internal fn Records.add_counts(edit self, by_class: [Entries], checkpoints: Int) {
+  claim every index, entries in @entries {
+    every kind: Kind {
+      entries.of_kind(kind)
+        == (old @entries[index]).of_kind(kind) + (by_class.get(index) else Entries {}).of_kind(kind)
+    }
+  }
+
   for index, entries in by_class { @entries[index].add(entries) }
   @checkpoints += checkpoints
 }
 
 internal fn Records.report(self) -> Report {
+  claim result.classes.map(class => class.entries) == @entries
+
   classes = List.filled_by(@classes.size, index => {
     class = @classes[index]
     ClassReport {

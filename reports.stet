@@ -21,7 +21,20 @@ pub data ClassReport { name: Text, policy: Policy, revocations: Int, entries: En
 // thread's own mailbox, so they're part of what the biases cost.
 pub data Report { classes: List<ClassReport>, checkpoints: Int }
 
+// Lets a claim say the same of each of the counts in `Entries`.
+internal type Kind = biased | locked | nested
+
+internal spec fn Entries.of_kind(self, kind: Kind) -> Int {
+  match kind {
+    :biased => @biased
+    :locked => @locked
+    :nested => @nested
+  }
+}
+
 internal fn Entries.add(edit self, more: Entries) {
+  claim every kind: Kind { @of_kind(kind) == old @of_kind(kind) + more.of_kind(kind) }
+
   @biased += more.biased
   @locked += more.locked
   @nested += more.nested
@@ -29,6 +42,10 @@ internal fn Entries.add(edit self, more: Entries) {
 
 // Returns the entries of all classes together.
 pub fn Report.total(self) -> Entries {
+  claim result.biased == @classes.sum(class => class.entries.biased)
+  claim result.locked == @classes.sum(class => class.entries.locked)
+  claim result.nested == @classes.sum(class => class.entries.nested)
+
   var total = Entries {}
   for class in @classes { total.add(class.entries) }
   total

@@ -5,7 +5,7 @@
 // follow, since the processor couldn't tell whether they use the same count.
 
 import ./ids { Class }
-import ./reports { Entries }
+import ./reports { Entries, Kind }
 
 const log_size = 512
 
@@ -23,11 +23,18 @@ internal type Tally {
   counts: List<Entries> = [],
   log: [Class; log_size] = [Class { index: 0 }; log_size],
 }
+  claim @logged <= @log_limit
 
-internal fn Tally.new(allowed: Int) -> Tally { Tally { spare: allowed } }
+internal fn Tally.new(allowed: Int) -> Tally {
+  claim result.left() == allowed and result.is_zero()
+
+  Tally { spare: allowed }
+}
 
 // Makes room for the counts of a class. The others here only take one that has been added.
 internal fn Tally.add_class(edit self, class: Class) {
+  claim counts_kept(old self, self) and @left() == old @left()
+
   @counts.grow_to(Int(class.index) + 1, Entries {})
 }
 
@@ -36,12 +43,18 @@ internal inline fn Tally.has_room(self) -> Bool { @logged < @log_limit }
 
 // Adds up the log. If there's still no room after that, a checkpoint is due.
 internal fn Tally.make_room(edit self) {
+  claim counts_kept(old self, self) and @left() == old @left()
+  claim @has_room() == (@left() > 0) and @logged == 0
+
   add_up(@log[..@logged], edit @counts)
   @allow(@spare + (@log_limit - @logged))
 }
 
 // Starts the countdown again.
 internal fn Tally.restart(edit self, allowed: Int) {
+  claim counts_kept(old self, self) and @left() == allowed
+  claim @has_room() == (allowed > 0)
+
   add_up(@log[..@logged], edit @counts)
   @allow(allowed)
 }
@@ -53,34 +66,113 @@ fn Tally.allow(edit self, allowed: Int) {
 }
 
 fn add_up(log: [Class], edit counts: [Entries]) {
+  claim is_added_up(log, old counts, counts)
+
   // Adding one at a time to a single count would make each addition wait for the last.
   if log.first() is some(first) and log.all(class => class == first) {
     counts[first.index].biased += log.size
     return
   }
 
-  for class in log { counts[class.index].biased += 1 }
+  for at, class in log {
+    invariant is_added_up(log[..at], old counts, counts)
+
+    counts[class.index].biased += 1
+  }
 }
 
 internal inline fn Tally.count_biased(edit self, class: Class) {
+  proved require @has_room()
+  claim counted_one(old self, self, class, :biased) and @left() == old @left() - 1
+
   at = @logged
   @log[at] = class
   @logged = at + 1
 }
 
 internal inline fn Tally.count_nested(edit self, class: Class) {
+  proved require @has_room()
+  claim counted_one(old self, self, class, :nested) and @left() == old @left() - 1
+
   @count_attempt()
   @counts[class.index].nested += 1
 }
 
 // Counts down for an entry that isn't logged.
-internal inline fn Tally.count_attempt(edit self) { @log_limit -= 1 }
+internal inline fn Tally.count_attempt(edit self) {
+  proved require @has_room()
+  claim counts_kept(old self, self) and @left() == old @left() - 1
+
+  @log_limit -= 1
+}
 
 // Counts an attempt that has succeeded, by way of a lock.
-internal fn Tally.count_locked(edit self, class: Class) { @counts[class.index].locked += 1 }
+internal fn Tally.count_locked(edit self, class: Class) {
+  claim counted_one(old self, self, class, :locked) and @left() == old @left()
+
+  @counts[class.index].locked += 1
+}
 
 // Returns the counts so far, and starts them again at 0.
 internal fn Tally.take_counts(edit self) -> List<Entries> {
+  claim (old self).equals(result) and @is_zero() and @left() == old @left()
+
   @make_room()
   replace(edit @counts, List.filled(@counts.size, Entries {}))
+}
+
+// The entries that are allowed before the next checkpoint.
+internal spec fn Tally.left(self) -> Int { @spare + @log_limit - @logged }
+
+// The entries of one class and kind that haven't been published, in the log or out of it.
+spec fn Tally.count(self, class: Class, kind: Kind) -> Int {
+  in_log = if kind == :biased {
+    @log[..@logged].count(entry => entry.index == class.index)
+  } else {
+    0
+  }
+
+  count_in(@counts, class, kind) + in_log
+}
+
+spec fn count_in(counts: [Entries], class: Class, kind: Kind) -> Int {
+  if counts.get(class.index) is some(entries) { entries.of_kind(kind) } else { 0 }
+}
+
+internal spec fn Tally.equals(self, counts: [Entries]) -> Bool {
+  every class: Class {
+    every kind: Kind { @count(class, kind) == count_in(counts, class, kind) }
+  }
+}
+
+internal spec fn Tally.is_zero(self) -> Bool {
+  every class: Class {
+    every kind: Kind { @count(class, kind) == 0 }
+  }
+}
+
+internal spec fn counts_kept(before: Tally, after: Tally) -> Bool {
+  every class: Class {
+    every kind: Kind { after.count(class, kind) == before.count(class, kind) }
+  }
+}
+
+// One count has gone up by one, and no other has changed.
+internal spec fn counted_one(before: Tally, after: Tally, class: Class, kind: Kind) -> Bool {
+  every any_class: Class {
+    every any_kind: Kind {
+      after.count(any_class, any_kind)
+        == before.count(any_class, any_kind) + Int(any_class == class and any_kind == kind)
+    }
+  }
+}
+
+spec fn is_added_up(log: [Class], before: [Entries], after: [Entries]) -> Bool {
+  after.size == before.size
+    and (every entry in log { entry.index < after.size })
+    and every index, entries in after {
+      entries.biased == before[index].biased + log.count(entry => entry.index == index)
+        and entries.locked == before[index].locked
+        and entries.nested == before[index].nested
+    }
 }
