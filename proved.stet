@@ -1,0 +1,257 @@
+// Proves the rules that are about several threads. Nothing imports this file.
+//
+// A World follows one object, which stands for any. It has the real stripe, tables and mailboxes,
+// and each of its methods is one of the steps that biaslock.stet takes under a lock, along with the
+// private work beside it. The claims on World hold after every step, so they hold for any number of
+// threads, in any order. That biaslock.stet takes only these steps is tested, and not proved.
+
+import tasks
+import ./classes { Policy }
+import ./headers { Stripe }
+import ./holdings { Holdings }
+import ./ids { Class, Object, ThreadId, Waiter }
+import ./mailbox { Mail, Mailbox }
+
+const wake = tasks.Notify.new()
+
+// How far a thread has got with asking for the object.
+type Phase = idle | to_ask(ThreadId) | waiting
+
+type Actor {
+  table: Holdings<Int> = Holdings.new(),
+  mailbox: Mailbox<Int> = Mailbox.new(),
+
+  // The mail that a checkpoint has taken, and hasn't answered yet.
+  unread: List<Mail> = [],
+  phase: Phase = :idle,
+  has_ended: Bool = false,
+}
+  claim @unread.is_empty() or (@mailbox.parked is none and not @has_ended)
+
+// Where the steps last put the value. It's `carried` between a table and the header.
+type Place = header | table(ThreadId) | carried(Int) | gone
+
+internal type World {
+  stripe: Stripe<Int>,
+  object: Object,
+
+  // A thread's id is its position here.
+  actors: List<Actor> = [],
+  place: Place = :header,
+  last_written: Int,
+}
+  // Only one table has the object.
+  claim every who, actor in @actors { actor.holdings().has(@object) == (@place == :table(who)) }
+
+  // The value is the last one that was written, and the header says where it is.
+  claim match @place {
+    :header => @stripe.state_of(@object) == :resting(@last_written)
+    :table(who) => @stripe.holder_of(@object) == who
+      and @actors.get(who) is some(actor)
+      and actor.holdings().value_of(@object) == @last_written
+    :carried(value) => @stripe.holder_of(@object) is not none and value == @last_written
+    :gone => @stripe.is_removed(@object)
+  }
+
+// Two threads are never inside one object together.
+pub proof fn keeps_threads_apart(world: World, one: ThreadId, other: ThreadId) {
+  claim if world.is_inside(one) and world.is_inside(other) { one == other }
+}
+
+// Whoever is inside finds what was last written there, by any thread.
+pub proof fn keeps_the_value(world: World, who: ThreadId) {
+  claim if world.is_inside(who) {
+    world.actors[who].holdings().entered_value(world.object) == world.last_written
+  }
+}
+
+// Once the object is removed, no thread has it and the header refuses its name.
+pub proof fn keeps_a_removed_object_out(world: World) {
+  claim if world.place == :gone {
+    world.stripe.is_removed(world.object)
+      and every actor in world.actors { not actor.holdings().has(world.object) }
+  }
+}
+
+// The stripe may already have any other objects.
+internal fn World.new(take stripe: Stripe<Int>, class: Class, value: Int) -> World {
+  object = stripe.add(class, value)
+  World { stripe, object, last_written: value }
+}
+
+internal fn World.attach(edit self) { @actors.push(Actor {}) }
+
+internal fn World.enter(edit self, who: ThreadId, policies: [Policy?]) {
+  if not @actors[who].is_free() or @actors[who].phase != :idle { return }
+  if @actors[who].table.enter(@object) != :not_held { return }
+
+  match @stripe.acquire(@object, Waiter { thread: who, wake }, policies) catch _ { return } {
+    :granted(grant) => {
+      @actors[who].table.add(@object, grant.class, grant.is_biased, grant.value)
+      @place = :table(who)
+    }
+    :queued(_, some(owner)) => @actors[who].phase = :to_ask(owner.thread)
+    :queued(_, none) => @actors[who].phase = :waiting
+    :unknown_class(_) => {}
+  }
+}
+
+internal fn World.ask(edit self, who: ThreadId) {
+  :to_ask(owner) = @actors[who].phase else return
+  @actors[who].phase = :waiting
+  if @actors[owner].has_ended { return }
+  if @actors[owner].mailbox.ask(@object) is some(value) { @place = :carried(value) }
+}
+
+// A waiter may do this before its turn, as when it's canceled.
+internal fn World.leave_line(edit self, who: ThreadId, policy: Policy) {
+  if not @actors[who].is_free() or @actors[who].phase != :waiting { return }
+  @actors[who].phase = :idle
+  grant = @stripe.leave_line(@object, who, policy) catch _ { return }
+  @actors[who].table.add(@object, grant.class, grant.is_biased, grant.value)
+  @place = :table(who)
+}
+
+// Writes as `Thread.value` does.
+internal fn World.write(edit self, who: ThreadId, value: Int) {
+  if not @actors[who].is_free() { return }
+  edit held = @actors[who].table.entered_value(@object) else return
+  held = value
+  @last_written = value
+}
+
+// Writes as a visit does on its fast path, and returns what it found.
+internal fn World.visit(edit self, who: ThreadId, value: Int) -> Int? {
+  claim if result is some(found) {
+    found == old @last_written and every other: ThreadId { other == who or not @is_inside(other) }
+  }
+
+  if not @actors[who].is_free() { return none }
+  edit slot = try @actors[who].table.get(@object)
+  found = replace(edit slot.value(), value)
+  @last_written = value
+  found
+}
+
+internal fn World.leave(edit self, who: ThreadId) {
+  if not @actors[who].is_free() { return }
+  if @actors[who].table.leave(@object) is :give_back(value) { @place = :carried(value) }
+}
+
+// Others may take any number of steps while a value is on its way to the header.
+internal fn World.release(edit self) {
+  :carried(value) = @place else return
+  @stripe.release(@object, value)
+  @place = :header
+}
+
+internal fn World.remove(edit self, who: ThreadId) {
+  if not @actors[who].is_free() or @actors[who].table.depth(@object) == 0 { return }
+  _ = @stripe.remove(@object)
+  _ = @actors[who].table.remove(@object)
+  @place = :gone
+}
+
+internal fn World.take_mail(edit self, who: ThreadId) {
+  if @actors[who].is_free() { @actors[who].unread = @actors[who].mailbox.take_mail() }
+}
+
+// Answers one piece of mail. Any news of a policy is taken to be fresh.
+internal fn World.answer(edit self, who: ThreadId) {
+  edit actor = @actors[who]
+  if actor.unread.is_empty() { return }
+  before = actor.table.get(@object)?.value()
+  match actor.unread.remove(0) {
+    :request(object) => _ = actor.table.revoke(object)
+    :new_policy(class, _) => actor.table.revoke_class(class, (_, take _) => {})
+  }
+
+  // The table's own claims say that it hands back the value that it had.
+  if before is some(value) and actor.table.get(@object) is none { @place = :carried(value) }
+}
+
+internal fn World.park(edit self, who: ThreadId) {
+  edit actor = @actors[who]
+  if not actor.is_free() { return }
+  actor.table = actor.mailbox.park(replace(edit actor.table, Holdings.new())) else return
+}
+
+internal fn World.unpark(edit self, who: ThreadId) {
+  edit actor = @actors[who]
+  if actor.mailbox.parked is not none { actor.table = actor.mailbox.unpark() }
+}
+
+internal fn World.exit(edit self, who: ThreadId) {
+  edit actor = @actors[who]
+  if not actor.is_free() or actor.phase != :idle { return }
+  if actor.table.get(@object)?.value() is some(value) { @place = :carried(value) }
+  actor.table.drain((_, take _) => {})
+  actor.has_ended = true
+}
+
+// These are the steps that are about other objects. They may be any at all, even against the rules,
+// and may use the object's own place once it has been removed.
+internal type HeaderStep =
+  | acquire(ThreadId, List<Policy?>)
+  | leave_line(ThreadId, Policy)
+  | release(Int)
+  | remove
+  | lose
+
+internal type TableStep = add(Class, Bool, Int) | enter | write(Int) | leave | revoke | remove
+
+internal fn World.create_other(edit self, class: Class, value: Int) -> Object {
+  claim result != @object
+
+  @stripe.add(class, value)
+}
+
+internal fn World.change_other_header(edit self, other: Object, step: HeaderStep) {
+  if other == @object { return }
+  match step {
+    :acquire(who, policies) => _ = @stripe.acquire(
+      other,
+      Waiter { thread: who, wake },
+      policies,
+    ) catch _ {
+      return
+    }
+    :leave_line(who, policy) => _ = @stripe.leave_line(other, who, policy) catch _ { return }
+    :release(value) => @stripe.release(other, value)
+    :remove => _ = @stripe.remove(other)
+    :lose => _ = @stripe.lose(other)
+  }
+}
+
+internal fn World.change_other_slot(edit self, who: ThreadId, other: Object, step: TableStep) {
+  if other == @object or not @actors[who].is_free() { return }
+  edit table = @actors[who].table
+  match step {
+    :add(class, is_biased, value) => table.add(other, class, is_biased, value)
+    :enter => _ = table.enter(other)
+    :write(value) => if edit table.get(other) is some(slot) { slot.value() = value }
+    :leave => _ = table.leave(other)
+    :revoke => _ = table.revoke(other)
+    :remove => _ = table.remove(other)
+  }
+}
+
+internal fn World.ask_for_other(edit self, owner: ThreadId, other: Object) {
+  if other != @object { _ = @actors[owner].mailbox.ask(other) }
+}
+
+internal fn World.announce(edit self, who: ThreadId, class: Class, policy: Policy) {
+  @actors[who].mailbox.announce(class, policy)
+}
+
+// Says whether a thread is running, and isn't in the middle of a checkpoint.
+fn Actor.is_free(self) -> Bool {
+  not @has_ended and @mailbox.parked is none and @unread.is_empty()
+}
+
+// A thread's table, wherever it is.
+spec fn Actor.holdings(self) -> Holdings<Int> { @mailbox.parked else @table }
+
+spec fn World.is_inside(self, who: ThreadId) -> Bool {
+  @actors.get(who) is some(actor) and actor.holdings().depth(@object) > 0
+}

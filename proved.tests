@@ -1,0 +1,71 @@
+// A World whose steps all did nothing, or panicked, would keep its claims too. These rule that out.
+
+import random
+
+const point = Class { index: 0 }
+
+fn new_world(threads: Int) -> World {
+  var world = World.new(Stripe.new(0), point, 7)
+  for _ in 0..threads { world.attach() }
+  world
+}
+
+fn World.found_by(self, who: ThreadId) -> Int? { @actors[who].table.entered_value(@object) }
+
+test "an object passes from an owner that answers, blocks or exits" {
+  var world = new_world(2)
+  world.enter(0, [:biased])
+  world.write(0, 8)
+  world.leave(0)
+  world.enter(1, [:biased])
+  expect world.actors[1].phase == :to_ask(0)
+
+  match each("answers", "blocks", "exits") {
+    "answers" => {
+      world.ask(1)
+      world.take_mail(0)
+      world.answer(0)
+    }
+    "blocks" => {
+      world.park(0)
+      world.ask(1)
+    }
+    else => {
+      world.ask(1)
+      world.exit(0)
+    }
+  }
+
+  world.release()
+  world.leave_line(1, :biased)
+  expect world.found_by(1) == 8 and world.found_by(0) is none
+}
+
+test "no order of steps panics" (seed: Int) {
+  var world = new_world(3), rng = random.new(seed)
+  for n in 0..400 {
+    who = rng.below(world.actors.size)
+    policy = Policy.all[rng.below(3)]
+    match rng.below(if n < 300 { 12 } else { 14 }) {
+      0 => world.enter(who, [policy])
+      1 => world.ask(who)
+      2 => world.leave_line(who, policy)
+      3 => world.write(who, n)
+      4 => _ = world.visit(who, n)
+      5 => world.leave(who)
+      6 => world.release()
+      7 => world.take_mail(who)
+      8 => world.answer(who)
+      9 => world.park(who)
+      10 => world.unpark(who)
+      11 => if n % 8 == 0 { world.announce(who, point, policy) } else { world.leave(who) }
+      12 => world.remove(who)
+      else => {
+        world.exit(who)
+        world.attach()
+      }
+    }
+
+    if world.found_by(who) is some(found) { expect found == world.last_written }
+  }
+}
