@@ -40,10 +40,15 @@ internal type Stripe<T: Copy + Owned> {
   // The threads that wait for each object, in the order that they came. No line is empty.
   lines: Map<Object, List<Waiter>> = Map(),
 }
-  claim every _, line in @lines { not line.is_empty() }
+  // Only a living object has a line.
+  claim every object, line in @lines {
+    not line.is_empty()
+      and state_in(@pages, @number, object) is some(state)
+      and state is not :vacant
+  }
 
   // No vacant place is listed twice, or has a living object.
-  claim every object in @vacant { is_next_name(@pages, @number, object) }
+  claim every object in @vacant { state_in(@pages, @number, object) is some(:vacant) }
   claim every j in 0..@vacant.size {
     every i in 0..j { @vacant[i] != @vacant[j] }
   }
@@ -71,7 +76,7 @@ internal fn Stripe.add(edit self, class: Class, take value: T) -> Object {
   // The name is a new one, even if its place isn't.
   claim (old self).state_of(result) is none and not (old self).is_removed(result)
   claim identical(@state_of(result), some(:resting(old value))) and @class_of(result) == class
-  claim only_changed(old self, self, result) and identical(@lines, old @lines)
+  claim only_changed(old self, self, result) and @line_of(result).is_empty()
 
   if @vacant.pop() is some(object) {
     edit page = @page(object)
@@ -132,6 +137,8 @@ internal fn Stripe.acquire(
 }
 
 fn Stripe.join_line(edit self, object: Object, waiter: Waiter) -> Owner? {
+  proved require state_in(@pages, @number, object) is not none
+
   @lines.get_or_insert(object, []).push(waiter)
   match @state(object) {
     :resting(_) | :locked(_) => none
@@ -217,6 +224,7 @@ internal fn Stripe.remove(edit self, object: Object) -> List<Waiter> {
   claim only_changed(old self, self, object)
 
   @check_living(object)
+  waiters = @end_line(object)
   generation = object.generation() + 1
   edit page = @page(object)
   page.state(object.offset()) = :vacant
@@ -225,7 +233,7 @@ internal fn Stripe.remove(edit self, object: Object) -> List<Waiter> {
     @vacant.push(Object.at(object.page(), object.offset(), generation))
   }
 
-  @end_line(object)
+  waiters
 }
 
 // Records that an object's value is gone for good. Returns its waiters, who have to be woken.
@@ -386,21 +394,21 @@ internal spec fn Stripe.is_removed(self, object: Object) -> Bool {
   @label_of(object) is some(label) and label.generation > object.generation()
 }
 
-// The object's place is vacant, and this is the name that it will have next.
-spec fn is_next_name<T: Copy + Owned>(
+// The state of an object's place, if its label has that object's generation. For a vacant place,
+// that's the name that it will have next.
+spec fn state_in<T: Copy + Owned>(
   pages: [Page<State<T>>],
   number: Int,
   object: Object,
-) -> Bool {
-  object.page() % stripe_count == number
-    and pages.get(object.page() / stripe_count) is some(page)
-    and page.label_at(object.offset())?.generation == object.generation()
-    and page.state(object.offset()) is :vacant
+) -> State<T>? {
+  if object.page() % stripe_count != number { return none }
+  page = try pages.get(object.page() / stripe_count)
+  if page.label_at(object.offset())?.generation != object.generation() { return none }
+  page.state_at(object.offset())
 }
 
 internal spec fn Stripe.state_of(self, object: Object) -> State<T>? {
-  if @label_of(object)?.generation != object.generation() { return none }
-  state = @pages[object.page() / stripe_count].state(object.offset())
+  state = try state_in(@pages, @number, object)
   if state is :vacant { none } else { state }
 }
 

@@ -53,6 +53,31 @@ internal type World {
     :gone => @stripe.is_removed(@object)
   }
 
+  // The line has the threads that are asking, once each, and never stands behind an unrevoked bias.
+  claim @place == :gone or every who, actor in @actors {
+    @stripe.line_of(@object).count(waiter => waiter.thread == who) == Int(actor.phase != :idle)
+  }
+
+  claim every waiter in @stripe.line_of(@object) { 0 <= waiter.thread < @actors.size }
+  claim @stripe.state_of(@object) is not some(:biased(_, _)) or @stripe.line_of(@object).is_empty()
+
+  // An owner has been asked by each waiter, or is about to be.
+  claim if @place is :table(owner)
+      and @actors.get(owner) is some(holder)
+      and holder.holdings().has_bias(@object) {
+        @stripe.state_of(@object) is some(:biased(_, _) | :revoked(_)) and every actor in @actors {
+          match actor.phase {
+            :idle => true
+            :to_ask(asked) => asked == owner
+            :waiting => holder.has_request(@object)
+          }
+        }
+      }
+
+  claim every actor in @actors {
+    if actor.has_ended { actor.phase == :idle and not actor.holdings().has(@object) }
+  }
+
 // Two threads are never inside one object together.
 pub proof fn keeps_threads_apart(world: World, one: ThreadId, other: ThreadId) {
   claim if world.is_inside(one) and world.is_inside(other) { one == other }
@@ -62,6 +87,22 @@ pub proof fn keeps_threads_apart(world: World, one: ThreadId, other: ThreadId) {
 pub proof fn keeps_the_value(world: World, who: ThreadId) {
   claim if world.is_inside(who) {
     world.actors[who].holdings().entered_value(world.object) == world.last_written
+  }
+}
+
+// A thread that waits is never held up by one that has ended, or that sleeps outside the object.
+pub proof fn strands_nobody(world: World, who: ThreadId) {
+  claim if world.actors.get(who) is some(actor) and actor.phase == :waiting {
+    match world.place {
+      // The first in line may take it, and is still there to do so.
+      :header => world.stripe.line_of(world.object).first() is some(first)
+        and world.stripe.is_ready(world.object, first.thread)
+        and world.actors[first.thread].phase != :idle
+        and not world.actors[first.thread].has_ended
+      :table(owner) => world.actors[owner].will_give_back(world.object)
+      :carried(_) => true
+      :gone => world.stripe.is_ready(world.object, who)
+    }
   }
 }
 
@@ -251,6 +292,17 @@ fn Actor.is_free(self) -> Bool {
 
 // A thread's table, wherever it is.
 spec fn Actor.holdings(self) -> Holdings<Int> { @mailbox.parked else @table }
+
+spec fn Actor.has_request(self, object: Object) -> Bool {
+  (any mail in @mailbox.mail { mail == :request(object) })
+    or any mail in @unread { mail == :request(object) }
+}
+
+// Either it's inside and gives the object back at its last exit, or it's awake and has been asked.
+spec fn Actor.will_give_back(self, object: Object) -> Bool {
+  is_last_stay = @holdings().depth(object) > 0 and not @holdings().has_bias(object)
+  not @has_ended and (is_last_stay or (@mailbox.parked is none and @has_request(object)))
+}
 
 spec fn World.is_inside(self, who: ThreadId) -> Bool {
   @actors.get(who) is some(actor) and actor.holdings().depth(@object) > 0
