@@ -354,7 +354,7 @@ fn Stripe.end_line(edit self, object: Object) -> List<Waiter> {
   if @lines.is_empty() { [] } else { @lines.swap_remove(object) else [] }
 }
 
-fn Stripe.refusal(self, object: Object) -> CantEnter? {
+internal fn Stripe.refusal(self, object: Object) -> CantEnter? {
   if @label(object).generation != object.generation() { return :removed }
   if @state(object) is :lost { :lost } else { none }
 }

@@ -29,7 +29,7 @@ type Actor {
   claim @unread.is_empty() or (@mailbox.parked is none and not @has_ended)
 
 // Where the steps last put the value. It's `carried` between a table and the header.
-type Place = header | table(ThreadId) | carried(Int) | gone
+type Place = header | table(ThreadId) | carried(Int) | dropped | removed
 
 internal type World {
   stripe: Stripe<Int>,
@@ -46,15 +46,17 @@ internal type World {
   // The value is the last one that was written, and the header says where it is.
   claim match @place {
     :header => @stripe.state_of(@object) == :resting(@last_written)
-    :table(who) => @stripe.holder_of(@object) == who
-      and @actors.get(who) is some(actor)
+    :table(who) => @actors.get(who) is some(actor)
       and actor.holdings().value_of(@object) == @last_written
-    :carried(value) => @stripe.holder_of(@object) is not none and value == @last_written
-    :gone => @stripe.is_removed(@object)
+      and (@stripe.holder_of(@object) == who or (@is_lost() and actor.has_ended))
+    :carried(value) =>
+      value == @last_written and (@stripe.holder_of(@object) is not none or @is_lost())
+    :dropped => @is_lost()
+    :removed => @stripe.is_removed(@object)
   }
 
   // The line has the threads that are asking, once each, and never stands behind an unrevoked bias.
-  claim @place == :gone or every who, actor in @actors {
+  claim @place == :removed or @is_lost() or every who, actor in @actors {
     @stripe.line_of(@object).count(waiter => waiter.thread == who) == Int(actor.phase != :idle)
   }
 
@@ -62,7 +64,8 @@ internal type World {
   claim @stripe.state_of(@object) is not some(:biased(_, _)) or @stripe.line_of(@object).is_empty()
 
   // An owner has been asked by each waiter, or is about to be.
-  claim if @place is :table(owner)
+  claim if not @is_lost()
+      and @place is :table(owner)
       and @actors.get(owner) is some(holder)
       and holder.holdings().has_bias(@object) {
         @stripe.state_of(@object) is some(:biased(_, _) | :revoked(_)) and every actor in @actors {
@@ -74,9 +77,17 @@ internal type World {
         }
       }
 
+  // A thread that has ended keeps the object only if it was stopped while it slept.
   claim every actor in @actors {
-    if actor.has_ended { actor.phase == :idle and not actor.holdings().has(@object) }
+    if actor.has_ended {
+      actor.phase == :idle
+        and (actor.mailbox.parked is not none or not actor.table.has(@object))
+        and (actor.holdings().depth(@object) == 0 or @is_lost())
+    }
   }
+
+  // Only a stop loses the object.
+  claim every method except [stop, drop_errand] { (old self).is_lost() or not @is_lost() }
 
 // Two threads are never inside one object together.
 pub proof fn keeps_threads_apart(world: World, one: ThreadId, other: ThreadId) {
@@ -93,22 +104,26 @@ pub proof fn keeps_the_value(world: World, who: ThreadId) {
 // A thread that waits is never held up by one that has ended, or that sleeps outside the object.
 pub proof fn strands_nobody(world: World, who: ThreadId) {
   claim if world.actors.get(who) is some(actor) and actor.phase == :waiting {
-    match world.place {
-      // The first in line may take it, and is still there to do so.
-      :header => world.stripe.line_of(world.object).first() is some(first)
-        and world.stripe.is_ready(world.object, first.thread)
-        and world.actors[first.thread].phase != :idle
-        and not world.actors[first.thread].has_ended
-      :table(owner) => world.actors[owner].will_give_back(world.object)
-      :carried(_) => true
-      :gone => world.stripe.is_ready(world.object, who)
+    if world.is_lost() {
+      world.stripe.is_ready(world.object, who)
+    } else {
+      match world.place {
+        // The first in line may take it, and is still there to do so.
+        :header => world.stripe.line_of(world.object).first() is some(first)
+          and world.stripe.is_ready(world.object, first.thread)
+          and world.actors[first.thread].phase != :idle
+          and not world.actors[first.thread].has_ended
+        :table(owner) => world.actors[owner].will_give_back(world.object)
+        :carried(_) => true
+        :dropped | :removed => world.stripe.is_ready(world.object, who)
+      }
     }
   }
 }
 
 // Once the object is removed, no thread has it and the header refuses its name.
 pub proof fn keeps_a_removed_object_out(world: World) {
-  claim if world.place == :gone {
+  claim if world.place == :removed {
     world.stripe.is_removed(world.object)
       and every actor in world.actors { not actor.holdings().has(world.object) }
   }
@@ -140,7 +155,6 @@ internal fn World.enter(edit self, who: ThreadId, policies: [Policy?]) {
 internal fn World.ask(edit self, who: ThreadId) {
   :to_ask(owner) = @actors[who].phase else return
   @actors[who].phase = :waiting
-  if @actors[owner].has_ended { return }
   if @actors[owner].mailbox.ask(@object) is some(value) { @place = :carried(value) }
 }
 
@@ -183,14 +197,14 @@ internal fn World.leave(edit self, who: ThreadId) {
 internal fn World.release(edit self) {
   :carried(value) = @place else return
   @stripe.release(@object, value)
-  @place = :header
+  @place = if @stripe.refusal(@object) is not none { :dropped } else { :header }
 }
 
 internal fn World.remove(edit self, who: ThreadId) {
   if not @actors[who].is_free() or @actors[who].table.depth(@object) == 0 { return }
   _ = @stripe.remove(@object)
   _ = @actors[who].table.remove(@object)
-  @place = :gone
+  @place = :removed
 }
 
 internal fn World.take_mail(edit self, who: ThreadId) {
@@ -219,7 +233,9 @@ internal fn World.park(edit self, who: ThreadId) {
 
 internal fn World.unpark(edit self, who: ThreadId) {
   edit actor = @actors[who]
-  if actor.mailbox.parked is not none { actor.table = actor.mailbox.unpark() }
+  if not actor.has_ended and actor.mailbox.parked is not none {
+    actor.table = actor.mailbox.unpark()
+  }
 }
 
 internal fn World.exit(edit self, who: ThreadId) {
@@ -228,6 +244,34 @@ internal fn World.exit(edit self, who: ThreadId) {
   if actor.table.get(@object)?.value() is some(value) { @place = :carried(value) }
   actor.table.drain((_, take _) => {})
   actor.has_ended = true
+}
+
+// A panic or a limit stops a thread, and `stops.abandon` cleans up after it.
+internal fn World.stop(edit self, who: ThreadId) {
+  // It loses only an object whose header names it, and if it sleeps, only one that it's inside.
+  claim if @is_lost() and not (old self).is_lost() {
+    (old @stripe).holder_of(@object) == who
+      and ((old @actors)[who].mailbox.parked is none or (old self).is_inside(who))
+  }
+
+  edit actor = @actors[who]
+  if actor.has_ended { return }
+  (actor.has_ended, actor.phase, actor.unread) = (true, :idle, [])
+  _ = @stripe.forget_waiter(who)
+  if actor.mailbox.entered_if_parked() is some(entered) {
+    if entered.has(@object) { _ = @stripe.lose(@object) }
+  } else {
+    _ = @stripe.lose_all(who)
+    actor.table = Holdings.new()
+    if @place == :table(who) { @place = :dropped }
+  }
+}
+
+// A requester is stopped while it carries the value.
+internal fn World.drop_errand(edit self) {
+  if @place is not :carried(_) { return }
+  _ = @stripe.lose(@object)
+  @place = :dropped
 }
 
 // These are the steps that are about other objects. They may be any at all, even against the rules,
@@ -303,6 +347,8 @@ spec fn Actor.will_give_back(self, object: Object) -> Bool {
   is_last_stay = @holdings().depth(object) > 0 and not @holdings().has_bias(object)
   not @has_ended and (is_last_stay or (@mailbox.parked is none and @has_request(object)))
 }
+
+spec fn World.is_lost(self) -> Bool { @stripe.state_of(@object) is some(:lost) }
 
 spec fn World.is_inside(self, who: ThreadId) -> Bool {
   @actors.get(who) is some(actor) and actor.holdings().depth(@object) > 0

@@ -41,12 +41,27 @@ test "an object passes from an owner that answers, blocks or exits" {
   expect world.found_by(1) == 8 and world.found_by(0) is none
 }
 
+test "a stopped owner's waiter is turned away, unless the owner slept outside the object" {
+  (sleeps, has_left) = (each(true, false), each(true, false))
+  var world = new_world(2)
+  world.enter(0, [:biased])
+  if has_left { world.leave(0) }
+  if sleeps { world.park(0) }
+  world.enter(1, [:biased])
+  world.stop(0)
+  world.ask(1)
+  world.release()
+  world.leave_line(1, :biased)
+  expect world.actors[1].phase == :idle
+  expect world.found_by(1) == if sleeps and has_left { some(7) } else { none }
+}
+
 test "no order of steps panics" (seed: Int) {
   var world = new_world(3), rng = random.new(seed)
   for n in 0..400 {
     who = rng.below(world.actors.size)
     policy = Policy.all[rng.below(3)]
-    match rng.below(if n < 300 { 12 } else { 14 }) {
+    match rng.below(if n < 300 { 12 } else { 16 }) {
       0 => world.enter(who, [policy])
       1 => world.ask(who)
       2 => world.leave_line(who, policy)
@@ -60,8 +75,9 @@ test "no order of steps panics" (seed: Int) {
       10 => world.unpark(who)
       11 => if n % 8 == 0 { world.announce(who, point, policy) } else { world.leave(who) }
       12 => world.remove(who)
+      13 => world.drop_errand()
       else => {
-        world.exit(who)
+        if rng.chance(0.5) { world.exit(who) } else { world.stop(who) }
         world.attach()
       }
     }
