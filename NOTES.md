@@ -22,8 +22,9 @@
 - Taking an object whose owner has exited isn't a revocation. Nor is taking one whose bias dates from
   before its class's last change of policy.
 - A rebias ends every bias in the class, and each object then favors its next user.
-- A thread follows a change of policy from its next checkpoint. It stays inside whatever it has
-  entered, and gives that back at the last exit.
+- A thread follows a change of policy from its next checkpoint, even if the thread that caused the
+  change was then stopped. It stays inside whatever it has entered, and gives that back at the last
+  exit.
 - Threads that wait for an object get it in the order that they came. One that has others behind it
   gets no bias.
 - A requester whose turn comes just as it's canceled enters the object.

@@ -17,7 +17,7 @@ import ./ids { Waiter, page_size }
 import ./mailbox { Mail }
 import ./reports { Kind }
 import ./shelves
-import ./stops { Attachment, Errand }
+import ./stops { Announcement, Attachment, Errand, announce }
 import ./stripes { HeaderCleanup, Headers, MailboxCleanup, Mailboxes }
 import ./tallies { Tally, counted_one, counts_kept }
 
@@ -166,7 +166,7 @@ pub fn Thread.remove(edit self, object: Object) -> T fails NotInside uses Header
 // Enters an object, and waits if another thread has it. A thread may enter an object that it's
 // already inside, and then has to leave it as many times.
 pub inline fn Thread.enter(edit self, object: Object) fails CantEnter
-    uses Directory, Headers, HeaderCleanup, Mailboxes, tasks {
+    uses Directory, Headers, HeaderCleanup, Mailboxes, MailboxCleanup, tasks {
   claim if succeeds { @depth(object) == old @depth(object) + 1 }
   claim if old @depth(object) > 0 { succeeds and other_depths_kept(old self, self, object) }
   claim if succeeds { was_counted(old self, self, object) } else { counts_kept(old @tally, @tally) }
@@ -234,7 +234,8 @@ pub inline fn Thread.visit<T: Copy + Owned, R: Owned, E>(
   edit self,
   object: Object,
   work: nonblocking fn(edit T) -> R fails E,
-) -> R fails CantEnter | E uses Directory, Headers, HeaderCleanup, Mailboxes, tasks {
+) -> R fails CantEnter | E
+    uses Directory, Headers, HeaderCleanup, Mailboxes, MailboxCleanup, tasks {
   claim if succeeds { @depth(object) == old @depth(object) }
   claim if succeeds { was_counted(old self, self, object) }
   claim counted_down(old self, self, 1)
@@ -457,11 +458,13 @@ fn Thread.wait_in_line(edit self, object: Object, class: Class) -> Grant<T> {
 fn ask<T: Copy + Owned>(owner: Owner, object: Object, class: Class) {
   claim Mailboxes<T>.ask(owner.thread, object) called
   claim after Mailboxes<T>.ask returned some(_) { Headers<T>.release(object.page(), object) called }
+  claim after Directory.count_revocation returned some(_) { announce(class) called }
   claim Directory.count_revocation.calls.size == Int(owner.revoked is not none)
 
-  if owner.revoked is some(granted_under)
-      and Directory.count_revocation(class, granted_under) is some(change) {
-    for thread in change.threads { Mailboxes<T>.announce(thread, class, change.policy) }
+  if owner.revoked is some(granted_under) {
+    announcement = Announcement.new(class)
+    if Directory.count_revocation(class, granted_under) is some(change) { announce(class, change) }
+    announcement.finish()
   }
 
   // If the owner is blocked, the requester gives the object back on its behalf.

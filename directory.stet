@@ -9,6 +9,7 @@ internal locked port Directory = Records {
   define_class,
   policy,
   count_revocation,
+  latest_change,
   next_stripe,
   attach,
   detach,
@@ -57,8 +58,12 @@ internal fn Records.count_revocation(edit self, class: Class, granted_under: Pol
     @policy(class) == old @policy(class)
   }
 
-  policy = try @record(class).count_revocation(granted_under)
-  Change { policy, threads: @threads.keys() }
+  _ = try @record(class).count_revocation(granted_under)
+  @latest_change(class)
+}
+
+internal fn Records.latest_change(self, class: Class) -> Change {
+  Change { policy: @policy(class), threads: @threads.keys() }
 }
 
 // Deals out the stripes in turn, so that they fill evenly, and busy threads are in different ones.

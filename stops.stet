@@ -2,9 +2,9 @@
 // or a server's request. Only cleanups run then, and the thread's private memory is gone. So the
 // values that were in it are lost, and whoever wants one is told so, and isn't left waiting.
 
-import ./directory { Directory }
+import ./directory { Change, Directory }
 import ./headers { stripe_count }
-import ./ids { Object, ThreadId }
+import ./ids { Class, Object, ThreadId }
 import ./stripes { HeaderCleanup, MailboxCleanup }
 
 // Stands for a thread until it has detached in the usual way.
@@ -21,6 +21,24 @@ internal unique type Errand { object: Object } cleanup lose(object)
 internal fn Errand.new(object: Object) -> Errand { Errand { object } }
 
 internal fn Errand.finish(take self) { @cancel_cleanup() }
+
+// Stands for a revocation that may change a class's policy, until every thread has been told. One
+// that never heard would go on granting itself biases. To hear twice does no harm.
+internal unique type Announcement { class: Class } cleanup announce_again(class)
+
+internal fn Announcement.new(class: Class) -> Announcement { Announcement { class } }
+
+internal fn Announcement.finish(take self) { @cancel_cleanup() }
+
+internal fn announce(class: Class, change: Change) {
+  claim every thread in change.threads {
+    MailboxCleanup.announce(thread, class, change.policy) called
+  }
+
+  for thread in change.threads { MailboxCleanup.announce(thread, class, change.policy) }
+}
+
+fn announce_again(class: Class) { announce(class, Directory.latest_change(class)) }
 
 fn abandon(thread: ThreadId) {
   for stripe in 0..stripe_count { HeaderCleanup.forget_waiter(stripe, thread) }

@@ -113,7 +113,6 @@ fn wake(waiters: [Waiter]) {
 internal port Mailboxes<T: Copy + Owned> {
   open(thread: ThreadId)
   ask(owner: ThreadId, object: Object) -> T?
-  announce(thread: ThreadId, class: Class, policy: Policy)
   take_mail(thread: ThreadId) -> List<Mail>
 
   park(thread: ThreadId, take holdings: Holdings<T>) -> Holdings<T>?
@@ -140,10 +139,6 @@ pub LockedMailboxes<T> is Mailboxes<T> {
     mailbox.ask(object)
   }
 
-  fn announce(edit self, thread: ThreadId, class: Class, policy: Policy) {
-    if edit @mailboxes.get(thread) is some(mailbox) { mailbox.announce(class, policy) }
-  }
-
   fn take_mail(edit self, thread: ThreadId) -> List<Mail> { @mailboxes[thread].take_mail() }
 
   fn park(edit self, thread: ThreadId, take holdings: Holdings<T>) -> Holdings<T>? {
@@ -155,12 +150,17 @@ pub LockedMailboxes<T> is Mailboxes<T> {
 
 internal port MailboxCleanup {
   entered_if_parked(thread: ThreadId) readonly -> List<Object>?
+  announce(thread: ThreadId, class: Class, policy: Policy)
   close(thread: ThreadId)
 }
 
 pub LockedMailboxes<T> is MailboxCleanup {
   fn entered_if_parked(self, thread: ThreadId) -> List<Object>? {
     (try @mailboxes.get(thread)).entered_if_parked()
+  }
+
+  fn announce(edit self, thread: ThreadId, class: Class, policy: Policy) {
+    if edit @mailboxes.get(thread) is some(mailbox) { mailbox.announce(class, policy) }
   }
 
   fn close(edit self, thread: ThreadId) { _ = @mailboxes.swap_remove(thread) }
