@@ -1,5 +1,6 @@
 // A limit can stop a thread just before any change to shared state. This stops one at each in turn.
 
+import cores
 import sim
 import tasks
 import ./biaslock { CantEnter, Locks, Thread, Thresholds }
@@ -11,7 +12,7 @@ import ./mailbox { Mail }
 import ./shelves { Shelf }
 import ./stripes { Headers, Mailboxes }
 
-// No thread here gets this far.
+// By this step, a thread that has no rivals has finished.
 const last_step = 30
 
 locked port Steps = Counter { next }
@@ -101,22 +102,18 @@ Tripwire is MailboxCleanup {
 
 with Locks = biaslock.new<Int>(), Steps = Counter {}
 
-// Takes two of a sleeping owner's objects, which switches their class to ordinary locks. It ends
-// inside one of them.
-fn doomed_work(edit thread: Thread<Int>, objects: [Object]) {
-  thread.enter(objects[0])
-  thread.visit(objects[1], (edit _) => {})
-  thread.enter(objects[1])
-  _ = thread.remove(objects[1])
-}
-
-// Returns false if the thread finished before it reached that step.
+// Runs a thread that's stopped at the given step. Returns false if it finished before that. Its
+// work has to be written in here, since a closure from outside wouldn't go through the tripwire.
 fn is_stopped_at(at: Int, objects: [Object]) -> Bool {
   sim.allow_panics(1)
   with Headers, Mailboxes, MailboxCleanup = Tripwire { at } {
-    tasks.isolated(
-      () => Thread<Int>.attach((edit thread) => doomed_work(edit thread, objects))
-    ) catch tasks.StopReport(_) {
+    tasks.isolated(() => Thread<Int>.attach((edit thread) => {
+      thread.enter(objects[0])
+      _ = thread.blocking(() => tasks.sleep(1ms))
+      thread.visit(objects[1], (edit _) => {})
+      thread.enter(objects[1])
+      _ = thread.remove(objects[1])
+    })) catch tasks.StopReport(_) {
       return true
     }
   }
@@ -124,6 +121,7 @@ fn is_stopped_at(at: Int, objects: [Object]) -> Bool {
   false
 }
 
+// The thread takes two of a sleeping owner's objects, which switches their class to ordinary locks.
 test "wherever a thread is stopped, the others get an answer and follow its change of policy" {
   at = each(0..=last_step)
   class = biaslock.define_class("Point", Thresholds { rebias_at: 1, ordinary_at: 1 })
@@ -148,4 +146,25 @@ test "wherever a thread is stopped, the others get an answer and follow its chan
       }
     }))
   })
+}
+
+test "wherever a thread is stopped, those who want its object at the same time get an answer" {
+  at = each(0..=last_step)
+  class = biaslock.define_class("Point")
+  objects = Thread<Int>.attach((edit thread) => List.filled_by(2, _ => thread.create(class, 0)))
+  _ = simulate(
+    only: [],
+    () => tasks.all(() => is_stopped_at(at, objects), () => use_twice(objects[0])),
+  )
+}
+
+// Has two threads each sleep inside an object, unless it's lost.
+fn use_twice(object: Object) {
+  cores.each(2, _ => Thread<Int>.attach((edit thread) => {
+    thread.enter(object) catch :lost { return }
+    expect replace(edit thread.value(object), 1) == 0
+    _ = thread.blocking(() => tasks.sleep(1ms))
+    thread.value(object) = 0
+    thread.leave(object)
+  }))
 }

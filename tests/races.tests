@@ -9,7 +9,7 @@ const threads = 3
 const finished = tasks.Notify.new()
 
 type Which = Int where 0 <= it < 2
-type Action = update(Which) | nest | give_up_soon(Which) | checkpoint | sleep
+type Action = update(Which) | visit(Which) | nest | give_up_soon(Which) | checkpoint | sleep
 type Script = List<Action> where it.size <= 5
 
 // Keeps its own account of who is inside, and of what each value should be.
@@ -62,6 +62,12 @@ fn perform(edit thread: Thread<Int>, who: Int, objects: [Object], action: Action
       enter(edit thread, who, objects, which)
       leave(edit thread, objects, which)
     }
+    :visit(which) => expect thread.visit(objects[which], (edit value) => {
+      was_alone = Witness.arrive(who, which, value)
+      value += 1
+      Witness.depart(which)
+      was_alone
+    })
 
     // Every thread takes the two in the same order, as it would any two locks.
     :nest => {
@@ -118,6 +124,17 @@ test "threads that fight over two objects are kept apart, through both changes o
       [:nest, :give_up_soon(0), :update(0), :sleep, :update(1)],
     ],
     thresholds,
+  )
+}
+
+test "visits are kept apart from entries and from each other" {
+  race(
+    [
+      [:visit(0), :visit(0), :visit(1), :nest, :visit(0)],
+      [:visit(1), :visit(1), :update(0), :visit(0), :visit(0)],
+      [:update(0), :visit(0), :sleep, :visit(1), :visit(0)],
+    ],
+    each(Thresholds { rebias_at: 1, ordinary_at: 2 }, Thresholds {}),
   )
 }
 

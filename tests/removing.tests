@@ -1,4 +1,5 @@
-import biaslock { Locks, NotInside, Thread }
+import biaslock { Locks, NotInside, Thread, Thresholds }
+import cores
 import tasks
 
 with Locks = biaslock.new<Text>()
@@ -39,4 +40,33 @@ test "those who wait for an object are told when it's removed" {
       ),
     )
   })
+}
+
+test "of the threads that race to remove an object, one does, and none reaches its heir" {
+  class = biaslock.define_class("Name", Thresholds { ordinary_at: each(0, 1, 40) })
+  object = Thread<Text>.attach((edit thread) => thread.create(class, ""))
+  removed = simulate(
+    only: [],
+    () => cores.map([0, 1, 2], who => Thread<Text>.attach((edit thread) => {
+      thread.visit(object, (edit text) => text.add("x")) catch :removed {}
+      text = {
+        thread.enter(object)
+        some(thread.remove(object))
+      } catch :removed {
+        none
+      }
+
+      // Each thread makes an object in every stripe, so one of them takes the removed one's place.
+      heirs =
+        List.filled_by(64, _ => Thread<Text>.attach((edit maker) => maker.create(class, "{who}")))
+      expect thread.enter(object) fails :removed
+      expect heirs.all(heir => thread.visit(heir, (edit name) => name == "{who}"))
+      text
+    })),
+  )
+
+  // Every visit that got in left its mark on the value that was removed.
+  [some(text)] = removed.filter(text => text is not none) else panic("one thread removes it")
+  entries = biaslock.report().total()
+  expect entries.biased + entries.locked == text.size + 1 + 3 * 64
 }
