@@ -8,6 +8,8 @@
 
 pub module
 
+part proofs/values
+
 import tasks
 import ./classes
 import ./directory { Directory, Records }
