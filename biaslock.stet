@@ -125,6 +125,9 @@ fn Thread.detach(edit self, take attachment: Attachment) {
   claim @holdings.is_empty()
   claim Holdings.drain called and Thread.publish_counts called
   claim Headers<T>.release_all.calls.size == holdings.hand_over_shelf.calls.size
+  claim if succeeds {
+    MailboxCleanup.close(@me.thread) called and Directory.detach(@me.thread) called
+  }
 
   @holdings.drain((page, take shelf) => Headers<T>.release_all(page, shelf))
   MailboxCleanup.close(@me.thread)
@@ -288,7 +291,10 @@ pub fn Thread.publish_counts(edit self) uses Directory {
   claim Directory.add_counts.calls.size == 1
     and @tally.is_zero()
     and @tally.left() == old @tally.left()
-  claim before Directory.add_counts(counts, _) { (old @tally).equals(counts) }
+    and @checkpoints == 0
+  claim before Directory.add_counts(counts, checkpoints) {
+    (old @tally).equals(counts) and checkpoints == old @checkpoints
+  }
 
   Directory.add_counts(@tally.take_counts(), replace(edit @checkpoints, 0))
 }

@@ -80,9 +80,16 @@ internal fn Records.attach(edit self) -> ThreadId {
   thread
 }
 
-internal fn Records.detach(edit self, thread: ThreadId) { _ = @threads.swap_remove(thread) }
+internal fn Records.detach(edit self, thread: ThreadId) {
+  claim every other: ThreadId {
+    @threads.has(other) == (other != thread and (old @threads).has(other))
+  }
+
+  _ = @threads.swap_remove(thread)
+}
 
 internal fn Records.add_counts(edit self, by_class: [Entries], checkpoints: Int) {
+  claim @checkpoints == old @checkpoints + checkpoints
   claim every index, entries in @entries {
     every kind: Kind {
       entries.of_kind(kind)

@@ -41,6 +41,18 @@ internal fn announce(class: Class, change: Change) {
 fn announce_again(class: Class) { announce(class, Directory.latest_change(class)) }
 
 fn abandon(thread: ThreadId) {
+  claim every stripe in 0..stripe_count { HeaderCleanup.forget_waiter(stripe, thread) called }
+  claim after MailboxCleanup.entered_if_parked returned some(entered) {
+    every object in entered { HeaderCleanup.lose(object.page(), object) called }
+  }
+
+  claim after MailboxCleanup.entered_if_parked returned none {
+    MailboxCleanup.close(thread) called
+      and every stripe in 0..stripe_count { HeaderCleanup.lose_all(stripe, thread) called }
+  }
+
+  claim MailboxCleanup.entered_if_parked(thread) called and Directory.detach(thread) called
+
   for stripe in 0..stripe_count { HeaderCleanup.forget_waiter(stripe, thread) }
   if MailboxCleanup.entered_if_parked(thread) is some(entered) {
     // What it had left is safe in its mailbox, which stays open for requesters. What it was inside

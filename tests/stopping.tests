@@ -52,8 +52,22 @@ test "an owner that's stopped while it blocks loses only what it was inside" {
   expect read_value(objects[1]) fails :lost
 }
 
+// Each new thread makes its objects in the next stripe of headers.
+fn one_in_each_stripe() -> List<Object> { List.filled_by(64, _ => new_objects(1)[0]) }
+
+test "a stopped thread loses all that it was inside, wherever the headers are" {
+  objects = one_in_each_stripe()
+  blocks = each(true, false)
+  doomed((edit thread) => {
+    for object in objects { thread.enter(object) }
+    if blocks { thread.blocking(crash) } else { crash() }
+  })
+
+  for object in objects { expect read_value(object) fails :lost }
+}
+
 test "a waiter that's stopped doesn't hold up those behind it" {
-  object = new_objects(1)[0]
+  object = one_in_each_stripe()[each(0, 1, 63)]
   Thread<Int>.attach((edit owner) => {
     owner.enter(object)
     _ = tasks.all(
