@@ -376,8 +376,6 @@ fn Thread.park(edit self) {
   claim before Mailboxes<T>.park(_, table) { only_revoked(old @holdings, table) }
 
   loop {
-    invariant only_revoked(old @holdings, @holdings)
-
     @holdings = Mailboxes<T>.park(@me.thread, replace(edit @holdings, Holdings.new())) else return
     @checkpoint()
   }

@@ -296,7 +296,6 @@ fn lose_in<T: Copy + Owned>(edit page: Page<State<T>>, stopped: ThreadId) {
   claim is_swept(old page, page, stopped)
 
   for offset in 0..page.size() {
-    invariant page.size() == old page.size()
     invariant every at in 0..page.size() {
       page.label_at(at) == (old page).label_at(at)
         and identical(

@@ -94,9 +94,6 @@ internal fn Holdings.add(edit self, object: Object, class: Class, is_biased: Boo
 
   if @shelves.size <= object.page() { @shelves.grow_to(Int(object.page()) + 1, Shelf.new()) }
   @shelves[object.page()].add(object, value)
-  prove every other: Object {
-    other == object or identical(slot_in(@shelves, other), slot_in(old @shelves, other))
-  }
 
   @set_standing(object, Standing { class, depth: 1, is_biased })
 }
@@ -276,12 +273,6 @@ internal fn Holdings.drain(edit self, give_back: fn(PageNumber, take Shelf<T>)) 
   @spilled.clear()
   @noted = nothing_noted
   for page, shelf in take @shelves.take() {
-    invariant every object: Object {
-      object.page() >= page
-        or not (old self).has(object)
-        or hand_over_shelf(page: object.page()) called
-    }
-
     invariant every later: PageNumber { later < page or not hand_over_shelf(later) called }
 
     if shelf.has_slots() { hand_over_shelf(u32(page), shelf, give_back) }

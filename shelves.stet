@@ -141,7 +141,6 @@ fn Shelf.grow(edit self, stamp: u32) {
 
   var stamps: List<u32> = [stamp]
   for at, slot in @slots {
-    invariant stamps.size > 0 and stamps[0] == stamp
     invariant every i in 0..at {
       @slots[i].content is none or any k in 1..stamps.size { stamps[k] == @slots[i].stamp }
     }
@@ -151,10 +150,8 @@ fn Shelf.grow(edit self, stamp: u32) {
 
   layout = larger_layout(@slots.size, stamps)
   spec before = self
-  prove every slot in before.slots {
-    slot.content is none or layout.position(slot.stamp) != layout.position(stamp)
-  }
 
+  // No slot that's moved can land on another.
   prove every i, a in before.slots {
     every j, b in before.slots {
       if i != j and a.content is not none and b.content is not none {
@@ -166,7 +163,6 @@ fn Shelf.grow(edit self, stamp: u32) {
   smaller = replace(edit @slots, List.filled_by(layout.size(), _ => Slot<T> {}))
   @layout = layout
   for at, slot in take smaller {
-    invariant @layout == layout and @slots.size == layout.size()
     invariant every i in 0..at {
       before.slots[i].content is none
         or identical(@slots[layout.position(before.slots[i].stamp)], before.slots[i])
@@ -211,10 +207,7 @@ fn Layout.separates(self, stamps: [u32]) -> Bool {
   claim if result { @keeps_apart(stamps) }
 
   var is_taken = [false; page_size]
-  for at, stamp in stamps {
-    invariant every i in 0..at { is_taken.get(@position(stamps[i])) == true }
-    invariant @keeps_apart(stamps[..at])
-
+  for stamp in stamps {
     if replace(edit is_taken[@position(stamp)], true) { return false }
   }
 

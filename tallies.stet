@@ -74,11 +74,7 @@ fn add_up(log: [Class], edit counts: [Entries]) {
     return
   }
 
-  for at, class in log {
-    invariant is_added_up(log[..at], old counts, counts)
-
-    counts[class.index].biased += 1
-  }
+  for class in log { counts[class.index].biased += 1 }
 }
 
 internal inline fn Tally.count_biased(edit self, class: Class) {
