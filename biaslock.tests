@@ -12,6 +12,7 @@ test "news of a rebias that arrives after the switch to ordinary locks is ignore
 }
 
 test "an owner's entries touch nothing shared, apart from its mailbox at each checkpoint" {
+  by_visit = each(false, true)
   class = define_class("Point")
   Thread<Int>.attach(checkpoint_every: 100, (edit thread) => {
     object = thread.create(class, 0)
@@ -21,6 +22,11 @@ test "an owner's entries touch nothing shared, apart from its mailbox at each ch
     // Any call of these providers would panic, since they know of no object or class.
     with Headers = stripes.new_headers<Int>(), Directory = Records.new() {
       for _ in 0..1000 {
+        if by_visit {
+          thread.visit(object, (edit count) => { count += 1 })
+          continue
+        }
+
         thread.enter(object)
         thread.value(object) += 1
         thread.leave(object)
