@@ -15,6 +15,8 @@
 5. If I entered an object n times, I'm inside until I've left it exactly n times.
 6. An owner enters its own object without taking a lock, apart from its checkpoints.
 7. The report counts each entry once, and never calls a locked entry avoided.
+8. Once an object is removed, its name never works again.
+9. A thread begins no more than `checkpoint_every` entries between two checkpoints.
 
 ## Other rules that a user would notice
 - A revocation is counted when a thread first asks for another's bias, even if the owner is blocked,
@@ -31,5 +33,7 @@
 - A thread that ends inside an object gives it back as it stands.
 - An entry that fails isn't counted in the report. Nested entries are counted, but not as avoided
   locks, since they'd take no lock under any policy.
+- If a panic or a limit stops a thread, the entries that it hadn't published are missing from the
+  report. So is a revocation that it had begun and not yet counted.
 - A removed object's place is used again about four million times, and then set aside for good. That
   keeps an old `Object` from ever naming a new one, and costs a few dozen bytes each time.

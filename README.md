@@ -70,10 +70,10 @@ A wait inside `enter` or `visit` surrenders by itself.
 ## Speed
 These are from four cores of a shared EPYC, and vary by a tenth from one minute to the next.
 
-bench/runtime.stet is the load in TICKET.md: four threads make 900 million entries, mostly among
-four million objects of 16 bytes. It takes 6.8 s and 232 MB, of which 48 MB is its own lists of
-objects. More than half of the time is spent waiting for memory, in the one entry in ten that's at
-random.
+bench/runtime.stet is the load that it's tuned for: four threads make 900 million entries, mostly
+among four million objects of 16 bytes. It takes 6.8 s and 232 MB, of which 48 MB is its own lists
+of objects. More than half of the time is spent waiting for memory, in the one entry in ten that's
+at random.
 
 An `Object` is 8 bytes. Each object has a header, which is its value's size and about 3 bytes, and
 its owner has a slot for it, of that size and 8 bytes. Slots are packed where a thread's objects
@@ -101,25 +101,59 @@ package.counts tells the compiler which branches are usual. After a change to th
 again with `stet build bench/runtime.stet -o tmp/runtime --profile --for-package -- tmp/runtime 5`.
 
 ## What's proved, and what's tested
-These are proved of single steps. The last four are checked for objects that hold an Int, and
-what they say of an exit assumes that the table is sound (see below).
-- A class's policy changes exactly when its count of revocations reaches a threshold, and never goes
-  back.
-- In a thread's table, an entry adds one to the object's depth and an exit takes one off. An exit at
-  depth 0 is refused, and neither touches another object.
-- A single revocation never takes an object from a thread that's inside it, and always takes one
-  that the thread has left. Once revoked, an object is given back at the last exit and no sooner.
-- A header hands a value to a thread only if it has it, and then no longer has it.
-- A mailbox never holds an unanswered request while its owner is parked.
+The proofs are for objects that hold an Int, and for the closures that this project passes. They're
+about calls that return or fail, and don't rule out a panic.
 
-A table is sound if the one entry that it notes apart from its slots is of an object that's there,
-and biased. Entering, leaving, revoking and removing are proved to keep it so. That adding an object
-does, and that it leaves the other objects as they were, is only tested. So is the way that `visit`
-and `value` read the table.
+### Proved for any number of threads, in any order
+proved.stet follows one object through the real headers, tables and mailboxes. Threads enter, ask,
+write, block, remove, exit and are stopped, while anything at all happens to other objects.
+- Two threads are never inside one object together, even during a transfer.
+- A thread that's inside finds the last value that any thread wrote.
+- A thread that waits isn't held up by an owner that has ended, or that sleeps outside the object.
+  Either the value is on its way, or the first in line can take it, or its holder gives it back at
+  the last exit, or is awake and has been asked. If it's removed or lost, the waiter can stop.
+- Once an object is removed, no thread has it. Only a stop loses one.
 
-How those steps fit together across threads is only tested. So are the promises that rest on that:
-two threads are never inside one object, no requester is stranded, and each revocation is counted
-once. Bulk changes, removal, stopped threads and the report are only tested too. The tests compare
-the package with a plain model on up to hundreds of objects (tests/model.tests), race three threads
-under simulation (tests/races.tests), and run two million objects on real threads
-(test/stress.stet). Indexes and counters that aren't proved to be in range are checked at run time.
+**Where that stops.** proved.stet strings the steps together itself, one for each time that
+biaslock.stet takes a lock. That biaslock.stet strings them together in the same way is only tested,
+apart from the pieces below. The proof has no wake-ups or clock, so that a waiter does get in, in the
+end, is only tested. It trusts Stet's locks.
+
+### Proved of the code itself
+- **Nested counts.** `enter` adds one to the depth, `leave` takes one off, and a `visit` that
+  succeeds leaves it as it was. `leave`, `remove` and `value` are refused exactly at depth 0. No
+  checkpoint, revocation or bulk change alters any depth. That `blocking` gets the same table back
+  from its own mailbox is only tested.
+- **Values.** A table or a header stores the value that it's given, and gives back the one that it
+  has. A step on one object leaves the others alone, even when a table grows. `value` and an owner's
+  `visit` reach the object's own value. After a grant, the header names the thread that has it.
+- **Requests.** A thread asks the owner before it waits, and can't block with a request in its
+  mailbox. A checkpoint ends each bias that was asked for. A revocation never takes an object from a
+  thread that's inside it, and `leave` then gives it back at the last exit and no sooner. Lines keep
+  their order. Returning a value to its header wakes the first in line. That a checkpoint or an exit
+  returns each value to the right header is only tested.
+- **Bulk changes and exits.** A bulk change ends all of a thread's biases in that class, and no
+  others. It hands back each idle value in the class once, as an exit does every value.
+- **Removal.** A removed object stays removed, its header refuses its name, and no new object gets
+  that name.
+- **Stops.** The cleanup reaches every stripe. It loses just the objects whose headers name the
+  thread, or if that was blocked, those that it was inside.
+- **Policies.** A class's policy changes exactly when its count of revocations reaches a threshold,
+  and never goes back. Which requests count, and that each thread then follows, is only tested.
+- **The report.** A successful `enter` or `visit` is counted once, in its class and kind, and is
+  never called biased if it went to the header. A failed `enter` isn't counted. Adding up the log and
+  publishing keep the counts. How a `visit` is counted when its `work` fails is only tested.
+- **Checkpoints.** No more than `checkpoint_every` entries begin between two checkpoints. An owner's
+  `enter` goes to no header or mailbox unless one is due. For `visit`, that last part is only tested.
+
+### Tested
+- tests/model.tests compares the package with a plain model, on up to hundreds of objects.
+- tests/races.tests and tests/removing.tests race three threads under simulation.
+- stops.tests stops a thread before each of its changes to a header or a mailbox in turn.
+- proved.tests checks that the steps in proved.stet do move an object, and don't panic.
+- test/stress.stet runs two million objects on real threads.
+
+### Checked at run time
+A header panics if it's changed under a removed name, given a value when it has one, or looked for
+in the wrong stripe. A table panics if it's given two objects with one place. Indexes and counters
+that aren't proved to be in range are checked too.

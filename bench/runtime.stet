@@ -1,4 +1,4 @@
-// The load in TICKET.md: a language runtime's heap, with four busy threads and many brief ones.
+// The tuning load: a language runtime's heap, with four busy threads and many brief ones.
 // An argument divides its size. What it prints doesn't depend on how the threads interleave.
 
 import biaslock { Class, Locks, Object, Thread }
