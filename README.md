@@ -116,10 +116,12 @@ write, block, remove, exit and are stopped, while anything at all happens to oth
 
 **Where that stops.** proved.stet strings the steps together itself, one for each time that
 biaslock.stet takes a lock. That biaslock.stet strings them together in the same way is only tested,
-apart from the pieces below. The proof has no wake-ups or clock, so that a waiter does get in, in the
-end, is only tested. It trusts Stet's locks.
+apart from the pieces below. The proof has no wake-ups or clock, so that a waiter does get in, in
+the end, is only tested. It trusts Stet's locks.
 
 ### Proved of the code itself
+Each of these stops at a lock. That stripes.stet passes a call on to the right header or mailbox is
+only tested.
 - **Nested counts.** `enter` adds one to the depth, `leave` takes one off, and a `visit` that
   succeeds leaves it as it was. `leave`, `remove` and `value` are refused exactly at depth 0. No
   checkpoint, revocation or bulk change alters any depth. That `blocking` gets the same table back
@@ -130,8 +132,8 @@ end, is only tested. It trusts Stet's locks.
 - **Requests.** A thread asks the owner before it waits, and can't block with a request in its
   mailbox. A checkpoint ends each bias that was asked for. A revocation never takes an object from a
   thread that's inside it, and `leave` then gives it back at the last exit and no sooner. Lines keep
-  their order. Returning a value to its header wakes the first in line. That a checkpoint or an exit
-  returns each value to the right header is only tested.
+  their order. That a checkpoint or an exit returns each value to the right header, and that its
+  waiters are then woken, is only tested.
 - **Bulk changes and exits.** A bulk change ends all of a thread's biases in that class, and no
   others. It hands back each idle value in the class once, as an exit does every value.
 - **Removal.** A removed object stays removed, its header refuses its name, and no new object gets
@@ -141,10 +143,11 @@ end, is only tested. It trusts Stet's locks.
 - **Policies.** A class's policy changes exactly when its count of revocations reaches a threshold,
   and never goes back. Which requests count, and that each thread then follows, is only tested.
 - **The report.** A successful `enter` or `visit` is counted once, in its class and kind, and is
-  never called biased if it went to the header. A failed `enter` isn't counted. Adding up the log and
-  publishing keep the counts. How a `visit` is counted when its `work` fails is only tested.
+  never called biased if it went to the header. A failed `enter` isn't counted. Adding up the log
+  and publishing keep the counts. How a `visit` is counted when its `work` fails is only tested.
 - **Checkpoints.** No more than `checkpoint_every` entries begin between two checkpoints. An owner's
-  `enter` goes to no header or mailbox unless one is due. For `visit`, that last part is only tested.
+  `enter` goes to no header or mailbox unless one is due. For `visit`, that last part is only
+  tested.
 
 ### Tested
 - tests/model.tests compares the package with a plain model, on up to hundreds of objects.
