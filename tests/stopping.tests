@@ -52,6 +52,17 @@ test "an owner that's stopped while it blocks loses only what it was inside" {
   expect read_value(objects[1]) fails :lost
 }
 
+test "taking an object that a stopped thread had left isn't a revocation" {
+  object = new_objects(1)[0]
+  doomed((edit thread) => {
+    thread.visit(object, (edit value) => { value = 7 })
+    thread.blocking(crash)
+  })
+
+  expect read_value(object) == 7
+  expect biaslock.report().classes[0].revocations == 0
+}
+
 // Each new thread makes its objects in the next stripe of headers.
 fn one_in_each_stripe() -> List<Object> { List.filled_by(64, _ => new_objects(1)[0]) }
 
