@@ -47,11 +47,13 @@ fn abandon(thread: ThreadId) {
   }
 
   claim after MailboxCleanup.entered_if_parked returned none {
-    MailboxCleanup.close(thread) called
-      and every stripe in 0..stripe_count { HeaderCleanup.lose_all(stripe, thread) called }
+    every stripe in 0..stripe_count { HeaderCleanup.lose_all(stripe, thread) called }
   }
 
-  claim MailboxCleanup.entered_if_parked(thread) called and Directory.detach(thread) called
+  claim MailboxCleanup.entered_if_parked(thread) called
+
+  // As after an exit, nothing is kept for the thread.
+  claim MailboxCleanup.close(thread) called and Directory.detach(thread) called
 
   for stripe in 0..stripe_count { HeaderCleanup.forget_waiter(stripe, thread) }
   if MailboxCleanup.entered_if_parked(thread) is some(entered) {

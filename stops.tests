@@ -5,6 +5,7 @@ import sim
 import tasks
 import ./biaslock { CantEnter, Locks, Thread, Thresholds }
 import ./classes { Policy }
+import ./directory { Directory }
 import ./headers { Acquired, Grant }
 import ./holdings { Holdings }
 import ./ids { Waiter }
@@ -167,4 +168,65 @@ fn use_twice(object: Object) {
     thread.value(object) = 0
     thread.leave(object)
   }))
+}
+
+type Ending = returns | gives_up | panics | panics_while_blocked | panics_in_line
+type Use = untouched | left | inside
+
+data GaveUp {}
+
+fn crash() { panic("stopped") }
+
+// `busy` is an object that another thread is inside.
+fn end_by(edit thread: Thread<Int>, ending: Ending, busy: Object) {
+  match ending {
+    :returns => {}
+    :gives_up => fail GaveUp {}
+    :panics => crash()
+    :panics_while_blocked => thread.blocking(crash)
+    :panics_in_line =>
+      _ = tasks.all(() => thread.enter(busy), () => if tasks.sleep(1s) is :woke { crash() })
+  }
+}
+
+test "however a thread ends, it's no longer an owner of anything" (plan: List<Use>) {
+  ending = each(Ending.all)
+  class = biaslock.define_class("Point")
+  Thread<Int>.attach((edit survivor) => {
+    busy = survivor.create(biaslock.define_class("Busy"), 0)
+    survivor.enter(busy)
+
+    // Each is in a stripe of its own.
+    objects = plan.map(_ => Thread<Int>.attach((edit maker) => maker.create(class, -1)))
+    sim.allow_panics(1)
+    tasks.isolated(
+      () => Thread<Int>.attach((edit thread) => {
+        for n, use in plan {
+          if use != :untouched {
+            thread.visit(objects[n], (edit value) => { value = n })
+          }
+
+          if use == :inside { thread.enter(objects[n]) }
+        }
+
+        end_by(edit thread, ending, busy)
+      }) catch GaveUp(_) {}
+    ) catch tasks.StopReport(_) {}
+
+    for n, use in plan {
+      is_lost = match ending {
+        :returns | :gives_up => false
+        :panics => use != :untouched
+        :panics_while_blocked | :panics_in_line => use == :inside
+      }
+
+      found = survivor.visit(objects[n], (edit value) => some(value)) catch :lost { none }
+      expect found == if is_lost { none } else if use == :untouched { some(-1) } else { some(n) }
+    }
+  })
+
+  expect biaslock.report().classes[0].revocations == 0
+
+  // No thread's table is still kept.
+  for thread in 0..Directory.attach() { expect MailboxCleanup.entered_if_parked(thread) is none }
 }
