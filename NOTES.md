@@ -21,8 +21,8 @@
 ## Other rules that a user would notice
 - A revocation is counted when a thread first asks for another's bias, even if the owner is blocked,
   and even if the requester then gives up. The bias ends either way.
-- Taking an object whose owner has exited isn't a revocation. Nor is taking one whose bias dates
-  from before its class's last change of policy.
+- Taking an object whose owner has exited or been stopped isn't a revocation. Nor is taking one
+  whose bias dates from before its class's last change of policy.
 - A rebias ends every bias in the class, and each object then favors its next user.
 - A thread follows a change of policy from its next checkpoint, even if the thread that caused the
   change was then stopped. It stays inside whatever it has entered, and gives that back at the last

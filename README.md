@@ -62,7 +62,7 @@ A wait inside `enter` or `visit` surrenders by itself.
 - Provide one heap at a time, and use a `Class` or an `Object` only with the heap that made it.
 - A biased object's value is in its owner's private memory. If a panic or a limit stops a thread
   inside `tasks.isolated` or a server's request, its objects are `:lost`, and their waiters are told.
-  If it was blocked at the time, it loses only those that it was inside.
+  If it was blocked at the time, it loses only those that it was inside, and gives back the rest.
 - In such a unit of work Stet copies whatever crosses a lock, so each `blocking` copies the thread's
   table, at about 2 ms for a million objects. Attach long-lived threads directly under `cores.each`
   or `cores.with_threads`, where nothing is copied.

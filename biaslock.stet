@@ -19,7 +19,7 @@ import ./ids { Waiter, page_size }
 import ./mailbox { Mail }
 import ./reports { Kind }
 import ./shelves
-import ./stops { Announcement, Attachment, Errand, announce }
+import ./stops { Announcement, Attachment, Salvage, Salvager, announce }
 import ./stripes { HeaderCleanup, Headers, MailboxCleanup, Mailboxes }
 import ./tallies { Tally, counted_one, counts_kept }
 
@@ -47,6 +47,7 @@ pub Heap<T> is Locks<T> {
   with Directory = Records.new()
   with Headers, HeaderCleanup = stripes.new_headers<T>()
   with Mailboxes, MailboxCleanup = stripes.new_mailboxes<T>()
+  with Salvage = Salvager<T>.new()
 }
 
 // Returns a heap with no classes, whose objects each hold a T.
@@ -104,7 +105,7 @@ pub unique type Thread<T: Copy + Owned> {
 pub fn Thread.attach<T: Copy + Owned, R, E>(
   checkpoint_every: Interval = 1024,
   work: fn(edit Thread<T>) -> R fails E,
-) -> R fails E uses Directory, Headers, HeaderCleanup, Mailboxes, MailboxCleanup, tasks {
+) -> R fails E uses Directory, Headers, HeaderCleanup, Mailboxes, MailboxCleanup, Salvage, tasks {
   claim Thread.detach called
 
   me = Waiter { thread: Directory.attach(), wake: tasks.Notify.new() }
@@ -473,11 +474,7 @@ fn ask<T: Copy + Owned>(owner: Owner, object: Object, class: Class) {
     announcement.finish()
   }
 
-  // If the owner is blocked, the requester gives the object back on its behalf.
-  value = Mailboxes<T>.ask(owner.thread, object) else return
-  errand = Errand.new(object)
-  release(object, value)
-  errand.finish()
+  stops.fetch<T>(owner.thread, object)
 }
 
 fn release<T: Copy + Owned>(object: Object, take value: T) {

@@ -1,3 +1,5 @@
+import ./stops { Errand }
+
 with Locks = new<Int>()
 
 test "news of a rebias that arrives after the switch to ordinary locks is ignored" {

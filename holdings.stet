@@ -240,6 +240,21 @@ internal fn Holdings.revoke_class(edit self, class: Class, give_back: fn(Object,
   }
 }
 
+internal fn Holdings.objects(self) -> List<Object> {
+  claim every object: Object { result.has(object) == @has(object) }
+
+  var objects = List<Object>()
+  for page, shelf in @shelves {
+    invariant every object: Object {
+      objects.has(object) == (object.page() < page and @has(object))
+    }
+
+    objects.append(shelf.objects(u32(page), _ => true))
+  }
+
+  objects
+}
+
 // Lists the objects that the thread is inside.
 internal fn Holdings.entered(self) -> List<Object> {
   claim every object: Object { result.has(object) == (@depth(object) > 0) }

@@ -267,6 +267,20 @@ internal fn World.stop(edit self, who: ThreadId) {
   }
 }
 
+// The cleanup goes on to empty a sleeper's mailbox, and close it. Others may act before it does.
+internal fn World.salvage(edit self, who: ThreadId) {
+  claim if @actors[who].has_ended { not @actors[who].holdings().has(@object) }
+
+  edit actor = @actors[who]
+  if not actor.has_ended or actor.mailbox.parked is none { return }
+  if actor.mailbox.parked_objects().has(@object) {
+    @place = if actor.mailbox.ask(@object) is some(value) { :carried(value) } else { :dropped }
+  }
+
+  actor.mailbox = Mailbox.new()
+  actor.table = Holdings.new()
+}
+
 // A requester is stopped while it carries the value.
 internal fn World.drop_errand(edit self) {
   if @place is not :carried(_) { return }

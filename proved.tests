@@ -49,6 +49,7 @@ test "a stopped owner's waiter is turned away, unless the owner slept outside th
   if sleeps { world.park(0) }
   world.enter(1, [:biased])
   world.stop(0)
+  if each(true, false) { world.salvage(0) }
   world.ask(1)
   world.release()
   world.leave_line(1, :biased)
@@ -61,7 +62,7 @@ test "no order of steps panics" (seed: Int) {
   for n in 0..400 {
     who = rng.below(world.actors.size)
     policy = Policy.all[rng.below(3)]
-    match rng.below(if n < 300 { 12 } else { 16 }) {
+    match rng.below(if n < 300 { 12 } else { 17 }) {
       0 => world.enter(who, [policy])
       1 => world.ask(who)
       2 => world.leave_line(who, policy)
@@ -76,6 +77,7 @@ test "no order of steps panics" (seed: Int) {
       11 => if n % 8 == 0 { world.announce(who, point, policy) } else { world.leave(who) }
       12 => world.remove(who)
       13 => world.drop_errand()
+      14 => world.salvage(who)
       else => {
         if rng.chance(0.5) { world.exit(who) } else { world.stop(who) }
         world.attach()

@@ -5,7 +5,7 @@
 import ./directory { Change, Directory }
 import ./headers { stripe_count }
 import ./ids { Class, Object, ThreadId }
-import ./stripes { HeaderCleanup, MailboxCleanup }
+import ./stripes { HeaderCleanup, Headers, MailboxCleanup, Mailboxes }
 
 // Stands for a thread until it has detached in the usual way.
 internal unique type Attachment { thread: ThreadId } cleanup abandon(thread)
@@ -14,8 +14,8 @@ internal fn Attachment.new(thread: ThreadId) -> Attachment { Attachment { thread
 
 internal fn Attachment.finish(take self) { @cancel_cleanup() }
 
-// Stands for a value that a requester is carrying from a parked owner to the object's header. The
-// header names the owner, so the requester's Attachment doesn't cover it.
+// Stands for a value that's being carried from a parked owner to the object's header. The header
+// names the owner, so the carrier's Attachment doesn't cover it.
 internal unique type Errand { object: Object } cleanup lose(object)
 
 internal fn Errand.new(object: Object) -> Errand { Errand { object } }
@@ -40,6 +40,30 @@ internal fn announce(class: Class, change: Change) {
 
 fn announce_again(class: Class) { announce(class, Directory.latest_change(class)) }
 
+// Asks an owner for an object. If the owner is parked, this gives it back on the owner's behalf.
+internal fn fetch<T: Copy + Owned>(owner: ThreadId, object: Object) {
+  claim Mailboxes<T>.ask(owner, object) called
+  claim after Mailboxes<T>.ask returned some(_) { Headers<T>.release(object.page(), object) called }
+
+  value = Mailboxes<T>.ask(owner, object) else return
+  errand = Errand.new(object)
+  Headers<T>.release(object.page(), object, value)
+  errand.finish()
+}
+
+// Lets a cleanup call `fetch`, though it can't name the type of the values.
+internal port Salvage {
+  fetch(owner: ThreadId, object: Object)
+}
+
+internal type Salvager<T: Copy + Owned> {}
+
+internal fn Salvager.new() -> Salvager<T> { Salvager {} }
+
+pub Salvager<T> is Salvage {
+  fn fetch(self, owner: ThreadId, object: Object) { fetch<T>(owner, object) }
+}
+
 fn abandon(thread: ThreadId) {
   claim every stripe in 0..stripe_count { HeaderCleanup.forget_waiter(stripe, thread) called }
   claim after MailboxCleanup.entered_if_parked returned some(entered) {
@@ -52,20 +76,33 @@ fn abandon(thread: ThreadId) {
 
   claim MailboxCleanup.entered_if_parked(thread) called
 
-  // As after an exit, nothing is kept for the thread.
+  // As after an exit, nothing is kept for the thread, and no value goes with its mailbox.
   claim MailboxCleanup.close(thread) called and Directory.detach(thread) called
-
-  for stripe in 0..stripe_count { HeaderCleanup.forget_waiter(stripe, thread) }
-  if MailboxCleanup.entered_if_parked(thread) is some(entered) {
-    // What it had left is safe in its mailbox, which stays open for requesters. What it was inside
-    // may be half changed.
-    for object in entered { lose(object) }
-  } else {
-    for stripe in 0..stripe_count { HeaderCleanup.lose_all(stripe, thread) }
-    MailboxCleanup.close(thread)
+  claim before MailboxCleanup.close(_) {
+    salvage(thread) called or last MailboxCleanup.entered_if_parked returned none
   }
 
   Directory.detach(thread)
+  for stripe in 0..stripe_count { HeaderCleanup.forget_waiter(stripe, thread) }
+  if MailboxCleanup.entered_if_parked(thread) is some(entered) {
+    // What it was inside may be half changed, but what it had left is safe in its mailbox.
+    for object in entered { lose(object) }
+    salvage(thread)
+  } else {
+    for stripe in 0..stripe_count { HeaderCleanup.lose_all(stripe, thread) }
+  }
+
+  MailboxCleanup.close(thread)
+}
+
+// The values go home one at a time, so if this is cut short, requesters can still take the rest.
+fn salvage(thread: ThreadId) {
+  claim MailboxCleanup.parked_objects(thread) called
+  claim after MailboxCleanup.parked_objects returned objects {
+    every object in objects { Salvage.fetch(thread, object) called }
+  }
+
+  for object in MailboxCleanup.parked_objects(thread) { Salvage.fetch(thread, object) }
 }
 
 fn lose(object: Object) { HeaderCleanup.lose(object.page(), object) }

@@ -88,7 +88,7 @@ Tripwire is Mailboxes<Int> {
 }
 
 Tripwire is MailboxCleanup {
-  forward entered_if_parked
+  forward entered_if_parked, parked_objects
 
   fn announce(self, thread: ThreadId, class: Class, policy: Policy) {
     @step()

@@ -150,6 +150,7 @@ pub LockedMailboxes<T> is Mailboxes<T> {
 
 internal port MailboxCleanup {
   entered_if_parked(thread: ThreadId) readonly -> List<Object>?
+  parked_objects(thread: ThreadId) readonly -> List<Object>
   announce(thread: ThreadId, class: Class, policy: Policy)
   close(thread: ThreadId)
 }
@@ -158,6 +159,8 @@ pub LockedMailboxes<T> is MailboxCleanup {
   fn entered_if_parked(self, thread: ThreadId) -> List<Object>? {
     (try @mailboxes.get(thread)).entered_if_parked()
   }
+
+  fn parked_objects(self, thread: ThreadId) -> List<Object> { @mailboxes[thread].parked_objects() }
 
   fn announce(edit self, thread: ThreadId, class: Class, policy: Policy) {
     if edit @mailboxes.get(thread) is some(mailbox) { mailbox.announce(class, policy) }
