@@ -63,6 +63,17 @@ test "taking an object that a stopped thread had left isn't a revocation" {
   expect biaslock.report().classes[0].revocations == 0
 }
 
+test "a thread that was swapped with another is still cleaned up when it's stopped" {
+  object = new_objects(1)[0]
+  doomed((edit outer) => {
+    Thread<Int>.attach((edit inner) => swap(edit outer, edit inner))
+    outer.enter(object)
+    crash()
+  })
+
+  expect tasks.limit_waits(1h, () => read_value(object)) fails :lost
+}
+
 // Each new thread makes its objects in the next stripe of headers.
 fn one_in_each_stripe() -> List<Object> { List.filled_by(64, _ => new_objects(1)[0]) }
 
