@@ -112,3 +112,31 @@ fn doomed_waiter(object: Object) {
     _ = tasks.all(() => thread.enter(object), () => if tasks.sleep(5s) is :woke { crash() })
   })
 }
+
+// Attaches a thread for each item of `swaps`, one inside another. Each enters an object, and may
+// trade places with the next. The panic comes once the innermost `crash_at` calls have returned.
+fn nest(edit outer: Thread<Int>, objects: [Object], swaps: [Bool], crash_at: Int) {
+  outer.enter(objects[swaps.size])
+  if swaps.last() is some(is_swapped) {
+    Thread<Int>.attach((edit inner) => {
+      if is_swapped { swap(edit outer, edit inner) }
+      nest(edit inner, objects, swaps[..swaps.size - 1], crash_at)
+    })
+  }
+
+  if swaps.size == crash_at {
+    outer.enter(objects[objects.size - 1])
+    crash()
+  }
+}
+
+test "wherever Threads are moved, a stop leaves no object with one of them" (swaps: [Bool; 4]) {
+  crash_at = each(0..=swaps.size)
+  objects = new_objects(swaps.size + 2)
+  doomed((edit thread) => nest(edit thread, objects, swaps, crash_at))
+  for n, object in objects {
+    expect (tasks.limit_waits(1h, () => read_value(object)) catch :lost { n }) == n
+  }
+
+  expect read_value(objects[objects.size - 1]) fails :lost
+}
