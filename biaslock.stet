@@ -81,6 +81,9 @@ pub unique type Thread<T: Copy + Owned> {
   // The counts that haven't been published.
   checkpoints: Int = 0,
   tally: Tally,
+
+  // This is here so that it goes wherever the thread does, since a caller may swap two Threads.
+  attachment: Attachment,
 }
   // Each entry counts this down, so no more than `checkpoint_every` come between two checkpoints.
   claim 0 <= @tally.left() <= @checkpoint_every
@@ -111,17 +114,22 @@ pub fn Thread.attach<T: Copy + Owned, R, E>(
   me = Waiter { thread: Directory.attach(), wake: tasks.Notify.new() }
   attachment = Attachment.new(me.thread)
   Mailboxes<T>.open(me.thread)
-  var thread = Thread<T> { me, checkpoint_every, tally: Tally.new(checkpoint_every) }
+  var thread = Thread<T> { me, checkpoint_every, tally: Tally.new(checkpoint_every), attachment }
   result = work(edit thread) catch failure {
-    thread.detach(attachment)
+    thread.finish()
     fail failure
   }
 
-  thread.detach(attachment)
+  thread.finish()
   result
 }
 
-fn Thread.detach(edit self, take attachment: Attachment) {
+fn Thread.finish(take self) {
+  @detach()
+  @attachment.finish()
+}
+
+fn Thread.detach(edit self) {
   // Requests are dropped with the mailbox, so every value has to go back unasked.
   claim @holdings.is_empty()
   claim Holdings.drain called and Thread.publish_counts called
@@ -134,7 +142,6 @@ fn Thread.detach(edit self, take attachment: Attachment) {
   MailboxCleanup.close(@me.thread)
   @publish_counts()
   Directory.detach(@me.thread)
-  attachment.finish()
 }
 
 // Makes an object that favors nobody yet.
