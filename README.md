@@ -63,9 +63,9 @@ A wait inside `enter` or `visit` surrenders by itself.
 - A biased object's value is in its owner's private memory. If a panic or a limit stops a thread
   inside `tasks.isolated` or a server's request, its objects are `:lost`, and their waiters are told.
   If it was blocked at the time, it loses only those that it was inside, and gives back the rest.
-- In such a unit of work Stet copies whatever crosses a lock, so each `blocking` copies the thread's
-  table, at about 2 ms for a million objects. Attach long-lived threads directly under `cores.each`
-  or `cores.with_threads`, where nothing is copied.
+- In such a unit of work Stet copies whatever crosses a lock. So each `blocking`, and each entry
+  that has to wait, copies the thread's table, at about 2 ms for a million objects. Attach
+  long-lived threads directly under `cores.each` or `cores.with_threads`, where nothing is copied.
 
 ## Speed
 These are from four cores of a shared EPYC, and vary by a tenth from one minute to the next.
@@ -93,7 +93,7 @@ program as in `stet build bench/main.stet -o tmp/bench`.
 | A first use, or a `visit` under an ordinary lock | 50 to 60 |
 | `blocking`, however many objects the thread has | 75 |
 | Making an object, entering it three times and removing it | 85 |
-| Taking an object from a blocked owner | 130 |
+| Taking an object from a blocked owner | 110 |
 | Four threads at one ordinary lock | 750 to 1,000 |
 | A thread that attaches, enters ten objects of a heap of nine million, and exits | 41,000 |
 

@@ -460,11 +460,18 @@ fn Thread.obtain(edit self, object: Object) -> Grant<T> {
 fn Thread.wait_in_line(edit self, object: Object, class: Class) -> Grant<T> {
   me = @me
 
-  // A waiter blocks like any other owner, so two that want each other's idle objects both get them.
+  if Headers<T>.is_ready(object.page(), object, me.thread) {
+    // In a unit of work, blocking would copy the whole table. The thread still reads its mail,
+    // since its own request may have changed the class's policy.
+    @checkpoint()
+  } else {
+    // A waiter blocks like any other owner, so two that want each other's idle objects get them.
+    _ = @blocking(
+      () => me.wake.wait_until(() => Headers<T>.is_ready(object.page(), object, me.thread))
+    )
+  }
+
   // However the wait ends, it's `leave_line` that says whether the turn came.
-  _ = @blocking(
-    () => me.wake.wait_until(() => Headers<T>.is_ready(object.page(), object, me.thread))
-  )
   policy = @known_policy(class)
   Headers<T>.leave_line(object.page(), object, me.thread, policy)
 }
