@@ -117,6 +117,22 @@ test "a requester that runs out of time isn't inside, and can try again" {
   })
 }
 
+test "a request for an earlier bias doesn't end a new one" {
+  object = new_objects(1)[0]
+  Thread<Int>.attach((edit owner) => Thread<Int>.attach((edit other) => {
+    owner.enter(object)
+    expect tasks.limit_waits(1s, () => other.enter(object)) fails :interrupted
+    owner.checkpoint()
+    expect tasks.limit_waits(1s, () => other.enter(object)) fails :interrupted
+    owner.leave(object)
+
+    bump(edit owner, object)
+    expect owner.has_bias(object)
+    owner.checkpoint()
+    expect owner.has_bias(object)
+  }))
+}
+
 test "two owners that want each other's idle objects both get them" {
   objects = new_objects(2)
   simulate(only: [], () => tasks.each_index(2, i => Thread<Int>.attach((edit thread) => {
