@@ -20,7 +20,7 @@
 
 ## Other rules that a user would notice
 - A revocation is counted when a thread first asks for another's bias, even if the owner is blocked,
-  and even if the requester then gives up. The bias ends either way.
+  and even if the requester then gives up. That bias ends either way, and no later one does.
 - Taking an object whose owner has exited or been stopped isn't a revocation. Nor is taking one
   whose bias dates from before its class's last change of policy.
 - A rebias ends every bias in the class, and each object then favors its next user.

@@ -324,10 +324,24 @@ pub fn Thread.checkpoint(edit self) uses Headers, Mailboxes {
     invariant only_revoked(old @holdings, @holdings) and has_answered(@holdings, letters[..at])
 
     match mail {
-      :request(object) => if take @holdings.revoke(object) is some(value) { release(object, value) }
+      :request(object) => @answer(object)
       :new_policy(class, policy) => @adopt(class, policy)
     }
   }
+}
+
+// Gives up a bias that was asked for. A request can outlast its bias, and the thread may by now
+// have a new one, so it's the header that decides.
+fn Thread.answer(edit self, object: Object) {
+  claim only_revoked(old @holdings, @holdings)
+  claim if Headers<T>.is_revoked(object.page(), object) returned false {
+    identical(self, old self)
+  } else {
+    not @has_bias(object) and holdings.only_changed(old @holdings, @holdings, object)
+  }
+
+  if not Headers<T>.is_revoked(object.page(), object) { return }
+  if take @holdings.revoke(object) is some(value) { release(object, value) }
 }
 
 // Gives up the thread's biases in a class whose policy has changed.
@@ -505,7 +519,9 @@ spec fn other_depths_kept<T: Copy + Owned>(
 
 spec fn has_answered<T: Copy + Owned>(table: Holdings<T>, letters: [Mail]) -> Bool {
   every mail in letters {
-    if mail is :request(object) { not table.has_bias(object) }
+    if mail is :request(object) {
+      not table.has_bias(object) or Headers<T>.is_revoked(object.page(), object) returned false
+    }
   }
 }
 

@@ -163,6 +163,13 @@ internal fn Stripe.is_ready(self, object: Object, thread: ThreadId) -> Bool {
   @refusal(object) is not none or @next_up(object)?.thread == thread
 }
 
+// Says whether the object's present bias has been asked for.
+internal fn Stripe.is_revoked(self, object: Object) -> Bool {
+  claim result == (@state_of(object) is some(:revoked(_)))
+
+  @refusal(object) is none and @state(object) is :revoked(_)
+}
+
 // Takes a thread out of the line, and hands over the object if its turn has come. The two are one
 // step, so a thread that gives up just as it's woken can't use up the next one's turn.
 internal fn Stripe.leave_line(

@@ -217,7 +217,9 @@ internal fn World.answer(edit self, who: ThreadId) {
   if actor.unread.is_empty() { return }
   before = actor.table.get(@object)?.value()
   match actor.unread.remove(0) {
-    :request(object) => _ = actor.table.revoke(object)
+    :request(object) => if object != @object or @stripe.is_revoked(object) {
+      _ = actor.table.revoke(object)
+    }
     :new_policy(class, _) => actor.table.revoke_class(class, (_, take _) => {})
   }
 

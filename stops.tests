@@ -30,7 +30,7 @@ fn Tripwire.step(self) {
 }
 
 Tripwire is Headers<Int> {
-  forward add, is_ready
+  forward add, is_ready, is_revoked
 
   fn acquire(self, page: Int, object: Object, waiter: Waiter, policies: [Policy?]) -> Acquired<Int>
       fails CantEnter {

@@ -19,6 +19,7 @@ internal port Headers<T: Copy + Owned> {
     fails CantEnter
 
   is_ready(page: Int, object: Object, thread: ThreadId) readonly -> Bool
+  is_revoked(page: Int, object: Object) readonly -> Bool
 
   leave_line(page: Int, object: Object, thread: ThreadId, policy: Policy) -> Grant<T>
     fails CantEnter
@@ -55,6 +56,8 @@ pub LockedStripe<T> is Headers<T> {
   fn is_ready(self, _page: Int, object: Object, thread: ThreadId) -> Bool {
     @stripe.is_ready(object, thread)
   }
+
+  fn is_revoked(self, _page: Int, object: Object) -> Bool { @stripe.is_revoked(object) }
 
   fn leave_line(edit self, _page: Int, object: Object, thread: ThreadId, policy: Policy) -> Grant<T>
       fails CantEnter {
