@@ -350,8 +350,13 @@ fn Thread.adopt(edit self, class: Class, policy: Policy) {
 
   claim only_revoked(old @holdings, @holdings)
   claim if is_news {
-    @policies[class.index] == policy
-      and every object: Object { @holdings.class_of(object) != class or not @has_bias(object) }
+    @policies[class.index] == policy and every object: Object {
+      if (old @holdings).class_of(object) == class {
+        not @has_bias(object)
+      } else {
+        holdings.is_same(old @holdings, @holdings, object)
+      }
+    }
   } else {
     identical(self, old self)
   }

@@ -39,6 +39,9 @@ internal data Change { policy: Policy, threads: List<ThreadId> }
 internal fn Records.new() -> Records { Records {} }
 
 internal fn Records.define_class(edit self, name: Str, thresholds: Thresholds) -> Class {
+  claim result.index == old @classes.size
+  claim @record(result).thresholds == thresholds and @record(result).revocations == 0
+
   class = Class { index: u32(@classes.size) }
   @classes.push(ClassRecord.new(name, thresholds))
   @entries.push(Entries {})
@@ -50,6 +53,9 @@ internal fn Records.policy(self, class: Class) -> Policy { @record(class).policy
 internal fn Records.count_revocation(edit self, class: Class, granted_under: Policy) -> Change? {
   claim @classes.size == old @classes.size
   claim every index, record in @classes { index == class.index or record == old @classes[index] }
+  claim @record(class).thresholds == old @record(class).thresholds
+  claim @record(class).revocations
+    == old @record(class).revocations + Int(granted_under == old @policy(class))
 
   // Every thread is to be told of a change.
   claim if result is some(change) {
@@ -103,6 +109,9 @@ internal fn Records.add_counts(edit self, by_class: [Entries], checkpoints: Int)
 
 internal fn Records.report(self) -> Report {
   claim result.classes.map(class => class.entries) == @entries
+  claim every index, class in result.classes {
+    class.policy == @classes[index].policy and class.revocations == @classes[index].revocations
+  }
 
   classes = List.filled_by(@classes.size, index => {
     class = @classes[index]

@@ -76,6 +76,11 @@ fn abandon(thread: ThreadId) {
 
   claim MailboxCleanup.entered_if_parked(thread) called
 
+  // It sweeps away only the stopped thread's objects, and never a sleeper's.
+  claim before HeaderCleanup.lose_all(_, stopped) {
+    stopped == thread and last MailboxCleanup.entered_if_parked returned none
+  }
+
   // As after an exit, nothing is kept for the thread, and no value goes with its mailbox.
   claim MailboxCleanup.close(thread) called and Directory.detach(thread) called
   claim before MailboxCleanup.close(_) {
