@@ -1,4 +1,5 @@
 import biaslock { Locks, Object, Thread }
+import cores
 import sim
 import tasks
 
@@ -61,6 +62,29 @@ test "taking an object that a stopped thread had left isn't a revocation" {
 
   expect read_value(object) == 7
   expect biaslock.report().classes[0].revocations == 0
+}
+
+test "requesters and a stopped thread's cleanup give each of its objects back just once" {
+  objects = new_objects(2)
+  simulate(only: [], () => cores.each(3, who => {
+    if who == 0 {
+      doomed((edit thread) => {
+        add_ten(edit thread, objects)
+        thread.blocking(() => if tasks.sleep(1s) is :woke { crash() })
+      })
+    } else {
+      _ = tasks.sleep(1s)
+      Thread<Int>.attach((edit thread) => add_ten(edit thread, objects))
+    }
+  }))
+
+  expect objects.map(read_value) == [30, 31]
+}
+
+fn add_ten(edit thread: Thread<Int>, objects: [Object]) {
+  for object in objects {
+    thread.visit(object, (edit value) => { value += 10 })
+  }
 }
 
 test "a thread that was swapped with another is still cleaned up when it's stopped" {
