@@ -3,14 +3,15 @@
 =Thread_attach#1841bf3c b8373ecc 1 ce38801b749d1b749d585b8b28ec9d1b749d93eb9d1b749dabc39dcad901000201000101a3b80100010100010100040190410170f60138800110dd01000101000001000001abc301000101000101000001abc39d00019d00010110dd9dc6419d00010100018010dd802a32802a3201
 =Thread_attach#80df4c55 c53deeb6 512 f67b801b7487a80187585b8028ec871b748793eb861b7486abc382cad96f00026f00016fa3b80100010100010100046f90416f70f60138800110dd6f585b6f000001000001abc301000101000101000001abc38700018700010110dd87bb348700010100018010dd802a32802a3201
 =Thread_blocking#8461211c f8ea1c00 1024 04ab80
-=Thread_checkpoint#924f75f3 4757298e 131072 d65a801b748000036aabc369585b69585b65bb346a000001000080
+=Thread_checkpoint#924f75f3 c064b3d0 131072 d65a801b7480000369585b68585b65bb3469000001000080
 =Thread_create#2f63f3c4 f97d9225 4194304 10dd80585b6d825180f08080000080
 =Thread_depth#2d75d4a2 4f99c18e 4194304 2a3280
-=Thread_detach#26269d8a 05b239f3 512 396880
-=Thread_known_policy#2cf6a262 fe462ba1 4096 ec0d80725d7d011480000175585b803f5280
+=Thread_detach#26269d8a cad7507a 512 a11280
+=Thread_finish#a886b0cb 62aef67a 512 30fd80
+=Thread_known_policy#2cf6a262 fe462ba1 4096 ec0d80725d7d011480000176585b803f5280
 =Thread_make_room#4da6c142 642dd006 262144 121680585b7e000080
-=Thread_obtain#b85ba0b9 021dc9d6 8388608 00018050c980000480000080585b6b10dd60585b5fabc360000060000001000001000001
-=Thread_park#d9309f8b 438fd066 1024 000180825180585b71000080
+=Thread_obtain#b85ba0b9 021dc9d6 8388608 00018050c980000480000080585b6b10dd61585b5eabc361000061000001000001000001
+=Thread_park#d9309f8b 438fd066 1024 000180825180585b6c000080
 =Thread_publish_counts#6dd4b6d5 62aef67a 512 30fd80
 =Thread_remove#27321e35 e8ca6c10 4194304 abc38000000150c980000180c549801b748093eb801b7480abc38000018000010110dd8010dd80585b01a44180
 =Thread_unpark#5c494a0e 62aef67a 1024 30fd80
@@ -44,16 +45,16 @@
 =Records_next_stripe#216db8b4 e2d1516c 8192 098680
 =Records_policy#95ad5f66 08bacf86 4096 909d801b7480000080000001
 @./headers
-=Stripe_acquire#d36677a0 6422b10c 8388608 abc380000001e37080000001d273801b7480abc380585b7900017f909d801b748000018000016810dd80e37080000001d273801b7480a64a803e80802a32802a326000000100006b000001
+=Stripe_acquire#d36677a0 6422b10c 8388608 abc380000001e37080000001d273801b7480abc380585b7900017f909d801b748000018000016810dd80e37080000001d273801b7480a64a803e80802a32802a326100000100006b000001
 =Stripe_add#adcd5929 c8dbfc81 8388608 1b7480f0808000017910dd80e37080000001d273801b7480865a8010dd01909d01cb100100010100010110dd01c93b0100010110dd0100010144e7011b7401c64101988c800000800000011b747977b47910dd79585b65505179254779000001
-=Stripe_end_line#6da921a0 b1f3aeea 4194304 10dd80000080abc35f00010100015f00005f
+=Stripe_end_line#6da921a0 b1f3aeea 4194304 10dd80000080abc35a00010100015a00005a
 =Stripe_grant#2fffaa9c f54e4231 8388608 a3b880bb017f00028000017f00017be37080000001d273801b7480a64a80e37080000001d273801b7480abc380585b79988c80000080000001000001000001
-=Stripe_has_line#377830d2 d3df087b 16777216 10dd800000801a7064
-=Stripe_is_ready#a60cadea 57852fdb 256 abc380abc38000017f00017c10dd80253e7f000180000080
-=Stripe_join_line#7974a383 e31de207 128 82ed80000001d273801b74809e1c8000007ee3707e000001d2737e1b747e2a327e000001000001000071000001000001
-=Stripe_leave_line#a0b752fc 7a9b64e7 128 abc3800000018251800001801b7480a3b880bb340110dd80000101bb34801b74804eae7100018010dd80585b800002802a3280000001000001
-=Stripe_next_up#0ab5e0b1 697fa103 2097152 3e8080e37068000001d273681b7468a64a68abc367000167cacd67000001000080
-=Stripe_refusal#5232d62c 944d6f51 8388608 e37080000001d273801b7480abc380a31179988c80cd4980000001e37080000001d273801b7480a64a80000001000080000001000001
+=Stripe_has_line#377830d2 d3df087b 16777216 10dd800000801a7065
+=Stripe_is_ready#a60cadea 57852fdb 512 abc380abc38000017f00017d10dd80253e7f000180000080
+=Stripe_join_line#7974a383 e31de207 128 82ed80000001d273801b74809e1c8000007ee3707e000001d2737e1b747e2a327e000001000001000001000001000001
+=Stripe_leave_line#a0b752fc 7a9b64e7 128 abc3800000018251800001801b7480a3b880bb340110dd80000101bb34801b74804eae7400018010dd80585b800002802a3280000001000001
+=Stripe_next_up#0ab5e0b1 697fa103 2097152 3e8080e37069000001d273691b7469a64a69abc368000168cacd68000001000080
+=Stripe_refusal#5232d62c 944d6f51 8388608 e37080000001d273801b7480abc380a31179988c80cd4980000053e37080000001d273801b7480a64a80000001000080000001000001
 =Stripe_release#a17ac25d cac3cb7d 2097152 e37080000001d273801b7480abc380a3117d988c7fcd4980e37080000001d273801b7480a64a80000001e37080000001d273801b7480abc380000001e37080000001d273801b7480abc380000001e37080000001d273801b74802a3280000001000001000001000001000001
 =Stripe_remove#c6e6568d f4831c50 4194304 e37080000001d273801b7480abc380a3115e988c80cd4980e37080000001d273801b7480a64a80000001972180000001d273801b74804bf18010dd5e909d01cb100100010100010110dd01c93b0100010110dd0100010144e75e1b7469c641690001801b7480ba8a80000080000001000001000001
 @./holdings
@@ -62,8 +63,8 @@
 =Holdings_drain#41410f65 1cc00c55 512 16ba801b748f22738f0001801b7491c06d91ebc587000191bb3491000080
 =Holdings_leave_slowly#9a705e31 1879f4bb 1048576 c549801b748093eb801b7480abc38010dd80abc301000101988c0196938000010110dd8010dd8000000110dd8000028010dd80000101c549801b748093eb801b7480abc38000018000010110dd8010dd80585b01a44180f57801000101c549011b740193eb011b7401abc301a5ed01909d01cb100100010100010110dd01c93b0100010110dd01d260016d9701585b01000101585b01000001000001000001
 =Holdings_new#4e969225 4f99c18e 2048 2a3280
-=Holdings_revoke#8caf9565 d0b08dd2 512 c549801b748093eb801b7480abc38010dd80abc301000101988c0196938000017310dd8010dd8010dd80000101c549801b748093eb801b7480abc38000018000010110dd8010dd80585b01a4418010dd01000101c549011b740193eb011b7401abc301a5ed01909d01cb100100010100010110dd01c93b0100010110dd01d260016d9701585b01000101585b01000001000001000073
-=Holdings_revoke_class#98c51191 095e37b8 16 0001801b7493ebc5931b7493c5498b1b748b93eb8b1b748babc38b10dd8babc301000101988c0196938b00010110dd8b00018b00010110dd8b585b8b00028babc38b585b8bbb348bbb3493000080
+=Holdings_revoke#8caf9565 d0b08dd2 512 c549801b748093eb801b7480abc38010dd80abc301000101988c0196938000010110dd8010dd8010dd80000101c549801b748093eb801b7480abc38000018000010110dd8010dd80585b01a4418010dd01000101c549011b740193eb011b7401abc301a5ed01909d01cb100100010100010110dd01c93b0100010110dd01d260016d9701585b01000101585b01000001000001000001
+=Holdings_revoke_class#98c51191 095e37b8 8 0001801b7493ebc5931b7493c5498b1b748b93eb8b1b748babc38b10dd8babc301000101988c0196938b00010110dd8b00018b00010110dd8b585b8b00028babc38b585b8bbb348bbb3493000080
 =hand_over_shelf#482f24ce 5d07e427 8192 baeb80
 @./ids
 =Object_at#fe3dd0e2 9ede1cf3 4194304 1be480
@@ -74,11 +75,11 @@
 =Object_with_stamp#48618c60 699194f9 4194304 be0980
 @./mailbox
 =Mailbox_new#4d221cd7 00000000 512 000080
-=Mailbox_park#e3dc8627 59304aae 1024 10dd80000080000071
+=Mailbox_park#e3dc8627 59304aae 1024 10dd8000008000006c
 =Mailbox_take_mail#7e6d3b30 00000000 131072 000080
 =Mailbox_unpark#2784228b 59304aae 1024 10dd80000080000001
 @./pages
-=Page_push#9e792954 0892036e 524288 10dd8000017370f68004768010dd80909d80cb108000018000010110dd80c93b8000010110dd8000018044e7011b7401c64101988c73000080000001
+=Page_push#9e792954 0892036e 524288 10dd8000017270f68004768010dd80909d80cb108000018000010110dd80c93b8000010110dd8000018044e7011b7401c64101988c72000080000001
 =Page_size#de5bff12 00000000 1048576 000080
 =whole_label#3bd36551 aa687522 2097152 3f5280
 @./reports
@@ -129,7 +130,7 @@
 =LockedStripe_release_all#b846c8f5 1b2db70f 8192 e81c80
 =LockedStripe_remove#87cb9eb4 2cf0ee33 4194304 a70480
 =LockedStripe_remove#fd063a6b 62aef67a 4194304 30fd80
-=release_and_wake#739f3abe 4d51b767 2097152 825180585b64000080
+=release_and_wake#739f3abe 4d51b767 2097152 825180585b65000080
 =wake#16650040 b4a98213 4194304 0001801b7480c64101000080
 @./tallies
 =Tally_add_class#77597561 2eae751b 4096 ec0d80725d7d000080
