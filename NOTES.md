@@ -6,6 +6,13 @@
   whole class to ordinary locks.
 - **Do revocation counts fade with time?** The spec names only thresholds, so they don't. A class is
   rebiased once, and one that has gone to ordinary locks stays there.
+- **Will thousands of classes change policy in one run?** Each change has every thread that used the
+  class read its whole table. With two threads of a million objects each, taking 1,000 classes to
+  ordinary locks costs 3.5 s in all, and 10,000 cost 35 s. An index by class would avoid that, for
+  more memory on every object and a slower first use.
+- **Does a program need two heaps at once?** The spec doesn't say, so there's one. An `Object` from
+  another heap can silently name the wrong object. Catching that would take some of its 64 bits, and
+  a test on the owner's path.
 
 ## Rules that must always hold
 1. Two threads are never inside one object together, even during a transfer.
@@ -17,6 +24,7 @@
 7. The report counts each entry once, and never calls a locked entry avoided.
 8. Once an object is removed, its name never works again.
 9. A thread begins no more than `checkpoint_every` entries between two checkpoints.
+10. A thread that has ended, in whatever way, owns nothing.
 
 ## Other rules that a user would notice
 - A revocation is counted when a thread first asks for another's bias, even if the owner is blocked,
@@ -33,6 +41,8 @@
 - A thread that ends inside an object gives it back as it stands.
 - An entry that fails isn't counted in the report. Nested entries are counted, but not as avoided
   locks, since they'd take no lock under any policy.
+- A requester that a limit stops as it takes an object from a blocked owner can lose that object,
+  as when the value is larger than its limit on memory.
 - If a panic or a limit stops a thread, the entries that it hadn't published are missing from the
   report. So is a revocation that it had begun and not yet counted.
 - A removed object's place is used again about four million times, and then set aside for good. That

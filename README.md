@@ -60,9 +60,13 @@ A wait inside `enter` or `visit` surrenders by itself.
 
 - As with any locks, two threads that are each inside an object that the other wants will deadlock.
 - Provide one heap at a time, and use a `Class` or an `Object` only with the heap that made it.
+  Nothing checks that. In another heap it may name a different object, or end the process.
+- A function that lists its ports has to name this package's internal ones, since `uses Locks`
+  doesn't cover them. `stet check --fix` adds them.
 - A biased object's value is in its owner's private memory. If a panic or a limit stops a thread
-  inside `tasks.isolated` or a server's request, its objects are `:lost`, and their waiters are told.
-  If it was blocked at the time, it loses only those that it was inside, and gives back the rest.
+  inside `tasks.isolated` or a server's request, its objects are `:lost`, and their waiters are
+  told. If it was blocked at the time, it loses only those that it was inside, and gives back the
+  rest.
 - In such a unit of work Stet copies whatever crosses a lock. So each `blocking`, and each entry
   that has to wait, copies the thread's table, at about 2 ms for a million objects. Attach
   long-lived threads directly under `cores.each` or `cores.with_threads`, where nothing is copied.
@@ -97,6 +101,10 @@ program as in `stet build bench/main.stet -o tmp/bench`.
 | Four threads at one ordinary lock | 750 to 1,000 |
 | A thread that attaches, enters ten objects of a heap of nine million, and exits | 41,000 |
 
+Two rare steps take time in proportion to the heap. At each change of policy, every thread that has
+used the class reads its whole table, at about 1 ms for a million objects. And the cleanup after a
+thread that's stopped while it runs reads every header, at about 2 ms for a million.
+
 package.counts tells the compiler which branches are usual. After a change to the busy code, take it
 again with `stet build bench/runtime.stet -o tmp/runtime --profile --for-package -- tmp/runtime 5`.
 
@@ -113,6 +121,7 @@ write, block, remove, exit and are stopped, while anything at all happens to oth
   Either the value is on its way, or the first in line can take it, or its holder gives it back at
   the last exit, or is awake and has been asked. If it's removed or lost, the waiter can stop.
 - Once an object is removed, no thread has it. Only a stop loses one.
+- Once a stopped thread has been cleaned up, it has no objects.
 
 **Where that stops.** proved.stet strings the steps together itself, one for each time that
 biaslock.stet takes a lock. That biaslock.stet strings them together in the same way is only tested,
@@ -124,22 +133,24 @@ Each of these stops at a lock. That stripes.stet passes a call on to the right h
 only tested.
 - **Nested counts.** `enter` adds one to the depth, `leave` takes one off, and a `visit` that
   succeeds leaves it as it was. `leave`, `remove` and `value` are refused exactly at depth 0. No
-  checkpoint, revocation or bulk change alters any depth. That `blocking` gets the same table back
-  from its own mailbox is only tested.
+  checkpoint, revocation or bulk change alters any depth. That `blocking`, or an entry that waits or
+  fails, leaves the thread's other depths as they were is only tested.
 - **Values.** A table or a header stores the value that it's given, and gives back the one that it
   has. A step on one object leaves the others alone, even when a table grows. `value` and an owner's
   `visit` reach the object's own value. After a grant, the header names the thread that has it.
 - **Requests.** A thread asks the owner before it waits, and can't block with a request in its
-  mailbox. A checkpoint ends each bias that was asked for. A revocation never takes an object from a
-  thread that's inside it, and `leave` then gives it back at the last exit and no sooner. Lines keep
-  their order. That a checkpoint or an exit returns each value to the right header, and that its
-  waiters are then woken, is only tested.
+  mailbox. A checkpoint ends each bias that was asked for, if the header confirms the request. A
+  revocation never takes an object from a thread that's inside it, and `leave` then gives it back at
+  the last exit and no sooner. Lines keep their order. That a checkpoint ends no other bias, that it
+  or an exit returns each value to the right header, and that its waiters are then woken, is only
+  tested.
 - **Bulk changes and exits.** A bulk change ends all of a thread's biases in that class, and no
   others. It hands back each idle value in the class once, as an exit does every value.
 - **Removal.** A removed object stays removed, its header refuses its name, and no new object gets
   that name.
-- **Stops.** The cleanup reaches every stripe. It loses just the objects whose headers name the
-  thread, or if that was blocked, those that it was inside.
+- **Stops.** The cleanup reaches every stripe. It loses the objects whose headers name the thread.
+  If that was blocked, it loses those that it was inside, and asks for all the rest before it closes
+  the mailbox. That it loses no others is only tested.
 - **Policies.** A class's policy changes exactly when its count of revocations reaches a threshold,
   and never goes back. Which requests count, and that each thread then follows, is only tested.
 - **The report.** A successful `enter` or `visit` is counted once, in its class and kind, and is
@@ -151,8 +162,11 @@ only tested.
 
 ### Tested
 - tests/model.tests compares the package with a plain model, on up to hundreds of objects.
+- tests/unread_mail.tests checks that a bias lasts until it's asked for, while requests pile up.
+- tests/copying.tests checks that a call which needn't wait doesn't copy the thread's table.
 - tests/races.tests and tests/removing.tests race three threads under simulation.
-- stops.tests stops a thread before each of its changes to a header or a mailbox in turn.
+- stops.tests stops a thread before each of its changes to a header or a mailbox in turn, and
+  checks that a thread leaves nothing behind, however it ends.
 - proved.tests checks that the steps in proved.stet do move an object, and don't panic.
 - test/stress.stet runs two million objects on real threads.
 
