@@ -1,18 +1,7 @@
 # Notes
 
 ## Open questions
-- **What does one revocation do to the object?** The spec speaks of a transfer, so the bias moves
-  to the thread that asked. One object that bounces between two threads can therefore take its
-  whole class to ordinary locks.
-- **Do revocation counts fade with time?** The spec names only thresholds, so they don't. A class is
-  rebiased once, and one that has gone to ordinary locks stays there.
-- **Will thousands of classes change policy in one run?** Each change has every thread that used the
-  class read its whole table. With two threads of a million objects each, taking 1,000 classes to
-  ordinary locks costs 3.5 s in all, and 10,000 cost 35 s. An index by class would avoid that, for
-  more memory on every object and a slower first use.
-- **Does a program need two heaps at once?** The spec doesn't say, so there's one. An `Object` from
-  another heap can silently name the wrong object. Catching that would take some of its 64 bits, and
-  a test on the owner's path.
+None.
 
 ## Rules that must always hold
 1. Two threads are never inside one object together, even during a transfer.
@@ -25,13 +14,23 @@
 8. Once an object is removed, its name never works again.
 9. A thread begins no more than `checkpoint_every` entries between two checkpoints.
 10. A thread that has ended, in whatever way, owns nothing.
+11. No object adds more than `object_ordinary_at` revocations to its class's count, however many
+    threads race for it.
+12. Once an object has an ordinary lock, nobody gets its bias again.
+13. A refused `attach` harms no object and no other thread.
 
 ## Other rules that a user would notice
 - A revocation is counted when a thread first asks for another's bias, even if the owner is blocked,
   and even if the requester then gives up. That bias ends either way, and no later one does.
 - Taking an object whose owner has exited or been stopped isn't a revocation. Nor is taking one
   whose bias dates from before its class's last change of policy.
-- A rebias ends every bias in the class, and each object then favors its next user.
+- Each revocation that counts for a class also counts for its object, and nothing else does. A new
+  object starts at 0, even in a removed one's place.
+- A revocation moves the bias to the thread that asked, unless it brings the object to
+  `object_ordinary_at`. That one still counts for the class, and may change its policy.
+- A rebias ends every bias in the class, and each object then favors its next user, unless it has an
+  ordinary lock of its own. It resets no object's count.
+- Counts don't fade, a class is rebiased once, and ordinary locks are permanent.
 - A thread follows a change of policy from its next checkpoint, even if the thread that caused the
   change was then stopped. It stays inside whatever it has entered, and gives that back at the last
   exit.
