@@ -59,8 +59,11 @@ with `:removed` or `:lost` if the object is gone. The other calls on an object f
 A wait inside `enter` or `visit` surrenders by itself.
 
 - As with any locks, two threads that are each inside an object that the other wants will deadlock.
-- Provide one heap at a time, and use a `Class` or an `Object` only with the heap that made it.
-  Nothing checks that. In another heap it may name a different object, or end the process.
+- Use one heap at a time. A heap may be provided inside another, but only the one provided last can
+  be attached to, even among those of one `with`. `attach` panics for any other, before its work
+  runs, and leaves both heaps as they were.
+- Use an `Object`, a `Class` or an attached `Thread` only under its own heap. Nothing checks that.
+  Under another it may reach the wrong object or class, or end the process.
 - A function that lists its ports has to name this package's internal ones, since `uses Locks`
   doesn't cover them. `stet check --fix` adds them.
 - A biased object's value is in its owner's private memory. If a panic or a limit stops a thread
@@ -163,6 +166,8 @@ only tested.
 ### Tested
 - tests/model.tests compares the package with a plain model, on up to hundreds of objects.
 - tests/unread_mail.tests checks that a bias lasts until it's asked for, while requests pile up.
+- tests/heaps.tests nests heaps of three types, and checks that only the latest is attached to, and
+  that a refusal harms nothing.
 - tests/copying.tests checks that a call which needn't wait doesn't copy the thread's table.
 - tests/races.tests and tests/removing.tests race three threads under simulation.
 - stops.tests stops a thread before each of its changes to a header or a mailbox in turn, and
@@ -171,6 +176,8 @@ only tested.
 - test/stress.stet runs two million objects on real threads.
 
 ### Checked at run time
+`attach` checks on every call that its heap is the one provided last.
+
 A header panics if it's changed under a removed name, given a value when it has one, or looked for
 in the wrong stripe. A table panics if it's given two objects with one place. Indexes and counters
 that aren't proved to be in range are checked too.

@@ -104,12 +104,17 @@ pub unique type Thread<T: Copy + Owned> {
 
 // Runs `work` as a thread of the heap. When it returns or fails, the thread gives back all of its
 // objects, including any that it was still inside. A smaller `checkpoint_every` answers other
-// threads sooner, and costs this one more.
+// threads sooner, and costs this one more. It panics, and changes nothing, unless the heap that was
+// provided last is one of T.
 pub fn Thread.attach<T: Copy + Owned, R, E>(
   checkpoint_every: Interval = 1024,
   work: fn(edit Thread<T>) -> R fails E,
 ) -> R fails E uses Directory, Headers, HeaderCleanup, Mailboxes, MailboxCleanup, Salvage, tasks {
   claim Thread.detach called
+
+  if not stripes.is_latest_heap<T>() {
+    panic("use one heap at a time: a thread can only attach to the heap that was provided last")
+  }
 
   me = Waiter { thread: Directory.attach(), wake: tasks.Notify.new() }
   attachment = Attachment.new(me.thread)

@@ -61,6 +61,8 @@ Tripwire is Headers<Int> {
 }
 
 Tripwire is Mailboxes<Int> {
+  forward key
+
   fn open(self, thread: ThreadId) {
     @step()
     Mailboxes<Int>.open(thread)
@@ -88,7 +90,7 @@ Tripwire is Mailboxes<Int> {
 }
 
 Tripwire is MailboxCleanup {
-  forward entered_if_parked, parked_objects
+  forward has_key, entered_if_parked, parked_objects
 
   fn announce(self, thread: ThreadId, class: Class, policy: Policy) {
     @step()

@@ -1,6 +1,7 @@
 // Puts the shared state behind its locks. Each port here is provided by a list of stripes, and an
 // operation's first argument picks the stripe. No step holds two locks.
 
+import tasks
 import ./classes { Policy }
 import ./headers { Acquired, CantEnter, Grant, Stripe, stripe_count }
 import ./holdings { Holdings }
@@ -114,6 +115,10 @@ fn wake(waiters: [Waiter]) {
 }
 
 internal port Mailboxes<T: Copy + Owned> {
+  // Returns the key that tells a stripe from any other heap's, which is the first that it's
+  // offered.
+  key(stripe: Int, offered: tasks.Notify) -> tasks.Notify
+
   open(thread: ThreadId)
   ask(owner: ThreadId, object: Object) -> T?
   take_mail(thread: ThreadId) -> List<Mail>
@@ -126,6 +131,7 @@ internal port Mailboxes<T: Copy + Owned> {
 
 internal locked type LockedMailboxes<T: Copy + Owned> {
   mailboxes: Map<ThreadId, Mailbox<T>> = Map(),
+  heap_key: tasks.Notify? = none,
   padding: Padding = [0; 128],
 }
 
@@ -134,6 +140,12 @@ internal fn new_mailboxes<T: Copy + Owned>() -> List<LockedMailboxes<T>> {
 }
 
 pub LockedMailboxes<T> is Mailboxes<T> {
+  fn key(edit self, _stripe: Int, offered: tasks.Notify) -> tasks.Notify {
+    key = @heap_key else offered
+    @heap_key = key
+    key
+  }
+
   fn open(edit self, thread: ThreadId) { @mailboxes[thread] = Mailbox.new() }
 
   // An owner that has closed its mailbox has already given everything back.
@@ -152,6 +164,7 @@ pub LockedMailboxes<T> is Mailboxes<T> {
 }
 
 internal port MailboxCleanup {
+  has_key(stripe: Int, key: tasks.Notify) readonly -> Bool
   entered_if_parked(thread: ThreadId) readonly -> List<Object>?
   parked_objects(thread: ThreadId) readonly -> List<Object>
   announce(thread: ThreadId, class: Class, policy: Policy)
@@ -159,6 +172,8 @@ internal port MailboxCleanup {
 }
 
 pub LockedMailboxes<T> is MailboxCleanup {
+  fn has_key(self, _stripe: Int, key: tasks.Notify) -> Bool { @heap_key == key }
+
   fn entered_if_parked(self, thread: ThreadId) -> List<Object>? {
     (try @mailboxes.get(thread)).entered_if_parked()
   }
@@ -170,4 +185,10 @@ pub LockedMailboxes<T> is MailboxCleanup {
   }
 
   fn close(edit self, thread: ThreadId) { _ = @mailboxes.swap_remove(thread) }
+}
+
+// Says whether the nearest heap of T is the nearest of any type. If it isn't, the ports that name T
+// reach one heap, and those that don't reach another.
+internal fn is_latest_heap<T: Copy + Owned>() -> Bool {
+  MailboxCleanup.has_key(0, Mailboxes<T>.key(0, tasks.Notify.new()))
 }
