@@ -506,9 +506,12 @@ fn ask<T: Copy + Owned>(owner: Owner, object: Object, class: Class) {
   claim after Directory.count_revocation returned some(_) { announce(class) called }
   claim Directory.count_revocation.calls.size == Int(owner.revoked is not none)
 
-  if owner.revoked is some(granted_under) {
+  if owner.revoked is some(bias) {
     announcement = Announcement.new(class)
-    if Directory.count_revocation(class, granted_under) is some(change) { announce(class, change) }
+    if Directory.count_revocation(class, bias.granted_under) is some(change) {
+      announce(class, change)
+    }
+
     announcement.finish()
   }
 

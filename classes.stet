@@ -10,6 +10,11 @@ pub type Policy = biased | rebiased | ordinary
 // class is never rebiased, and with an `ordinary_at` of 0 it has ordinary locks from the start.
 pub data Thresholds { rebias_at: Size = 20, ordinary_at: Size = 40 }
 
+// The revocations that have counted for one object, or `own_lock` once they've given it an ordinary
+// lock. So its header can tell that without knowing its class's thresholds.
+internal type ObjectCount = u8
+internal const own_lock: ObjectCount = 255
+
 // What all threads agree on about one class.
 internal type ClassRecord {
   pub readonly name: Text,

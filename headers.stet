@@ -4,7 +4,7 @@
 // it into its private table. A thread can only be inside an object whose value it has, and that's
 // what keeps two threads apart.
 
-import ./classes { Policy }
+import ./classes { ObjectCount, Policy, own_lock }
 import ./ids { Class, Object, ThreadId, Waiter, last_generation, page_size }
 import ./pages { Label, Page, least_room }
 
@@ -61,8 +61,11 @@ internal type Stripe<T: Copy + Owned> {
 internal data Grant<T: Copy + Owned> { value: T, class: Class, is_biased: Bool }
 
 // An owner whom a new waiter has to ask. The first to ask for a bias is the one that revokes it,
-// and is told the policy that it was granted under.
-internal data Owner { thread: ThreadId, revoked: Policy? }
+// and is told what it needs to count that.
+internal data Owner { thread: ThreadId, revoked: Bias? }
+
+// The policy that a bias was granted under, and its object's count before it was revoked.
+internal data Bias { granted_under: Policy, count: ObjectCount }
 
 // After `unknown_class`, nothing has changed, and the thread has to look up that class's policy.
 internal type Acquired<T: Copy + Owned> =
@@ -82,6 +85,7 @@ internal fn Stripe.add(edit self, class: Class, take value: T) -> Object {
     edit page = @page(object)
     page.state(object.offset()) = :resting(value)
     page.set_label(object.offset(), Label { generation: object.generation(), class })
+    page.set_count(object.offset(), 0)
     return object
   }
 
@@ -144,13 +148,20 @@ fn Stripe.join_line(edit self, object: Object, waiter: Waiter) -> Owner? {
     :resting(_) | :locked(_) => none
     :biased(thread, granted_under) => {
       @state(object) = :revoked(thread)
-      Owner { thread, revoked: granted_under }
+      Owner { thread, revoked: Bias { granted_under, count: @count(object) } }
     }
 
     :vacant | :lost => panic("a removed or lost object is refused")
 
     // The first waiter may have been stopped before it could ask, so each one asks for itself.
     :revoked(thread) => Owner { thread, revoked: none }
+  }
+}
+
+// Raises an object's count to `count`, unless the object has gone. It's safe to repeat.
+internal fn Stripe.raise_count(edit self, object: Object, count: ObjectCount) {
+  if @refusal(object) is none and count > @count(object) {
+    @page(object).set_count(object.offset(), count)
   }
 }
 
@@ -374,7 +385,7 @@ inline fn Stripe.check_living(self, object: Object) {
 
 fn Stripe.grant(edit self, object: Object, thread: ThreadId, policy: Policy) -> Grant<T> {
   // Those who are still in line won't ask again, so a bias would strand them.
-  is_biased = policy != :ordinary and not @has_line(object)
+  is_biased = policy != :ordinary and not @has_line(object) and @count(object) != own_lock
   holder: State<T> = if is_biased { :biased(thread, policy) } else { :locked(thread) }
   :resting(value) = replace(edit @state(object), holder) else panic("a granted object is resting")
   Grant { value, class: @label(object).class, is_biased }
@@ -389,6 +400,8 @@ fn Stripe.page(self, object: Object) -> edit Page<State<T>> {
 fn Stripe.state(self, object: Object) -> edit State<T> { @page(object).state(object.offset()) }
 
 inline fn Stripe.label(self, object: Object) -> Label { @page(object).label(object.offset()) }
+
+inline fn Stripe.count(self, object: Object) -> ObjectCount { @page(object).count(object.offset()) }
 
 // The label of an object's place, which may by now be for a later object.
 spec fn Stripe.label_of(self, object: Object) -> Label? {
@@ -422,6 +435,11 @@ internal spec fn Stripe.class_of(self, object: Object) -> Class? {
   if @state_of(object) is none { none } else { @label_of(object)?.class }
 }
 
+internal spec fn Stripe.count_of(self, object: Object) -> ObjectCount? {
+  if @state_of(object) is none { return none }
+  (try @pages.get(object.page() / stripe_count)).count_at(object.offset())
+}
+
 internal spec fn Stripe.has_value(self, object: Object) -> Bool {
   @state_of(object) is some(:resting(_))
 }
@@ -449,7 +467,10 @@ spec fn was_handed_over<T: Copy + Owned>(
   holder: State<T> = if grant.is_biased { :biased(thread, policy) } else { :locked(thread) }
   identical(before.state_of(object), some(:resting(grant.value)))
     and identical(after.state_of(object), some(holder))
-    and grant.is_biased == (policy != :ordinary and after.line_of(object).is_empty())
+    and grant.is_biased
+      == (policy != :ordinary
+        and after.line_of(object).is_empty()
+        and before.count_of(object) != own_lock)
     and before.class_of(object) == grant.class
     and after.class_of(object) == grant.class
 }
@@ -465,7 +486,8 @@ spec fn was_queued<T: Copy + Owned>(
 ) -> Bool {
   state = before.state_of(object) else return false
   after.line_of(object) == before.line_of(object) + [waiter] and match state {
-    :biased(thread, policy) => owner == Owner { thread, revoked: policy }
+    :biased(thread, granted_under) => before.count_of(object) is some(count)
+      and owner == Owner { thread, revoked: Bias { granted_under, count } }
       and identical(after.state_of(object), some(:revoked(thread)))
     :revoked(thread) =>
       owner == Owner { thread, revoked: none } and identical(after.state_of(object), some(state))

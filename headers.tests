@@ -46,7 +46,7 @@ test "every waiter asks the owner, but only the first revokes the bias" {
   expect stripe.acquire(object, waiter(0), [:biased])
     == :granted(Grant { value: 7, class: point, is_biased: true })
   expect stripe.acquire(object, waiter(1), [:biased])
-    == :queued(point, Owner { thread: 0, revoked: :biased })
+    == :queued(point, Owner { thread: 0, revoked: Bias { granted_under: :biased, count: 0 } })
   expect stripe.acquire(object, waiter(2), [:biased])
     == :queued(point, Owner { thread: 0, revoked: none })
 }
@@ -106,4 +106,35 @@ test "an object stays lost once its waiters have been told, even if its value tu
   stripe.release(object, 7)
   expect stripe.is_ready(object, 1)
   expect stripe.leave_line(object, 1, :biased) fails :lost
+}
+
+test "a count is told to the next revoker, and only an object's own lock keeps its bias back" {
+  var stripe = Stripe<Int>.new(0)
+  (neighbor, object) = (stripe.add(point, 6), stripe.add(point, 7))
+  for _ in 0..2 { stripe.raise_count(object, 99) }
+  _ = stripe.acquire(object, waiter(0), [:biased])
+  expect stripe.acquire(object, waiter(1), [:biased])
+    == :queued(point, Owner { thread: 0, revoked: Bias { granted_under: :biased, count: 99 } })
+
+  stripe.raise_count(object, own_lock)
+  stripe.raise_count(object, 1)
+  stripe.release(object, 8)
+  expect not stripe.leave_line(object, 1, :biased).is_biased
+  stripe.release(object, 9)
+  expect stripe.acquire(object, waiter(0), [:rebiased])
+    == :granted(Grant { value: 9, class: point, is_biased: false })
+  expect stripe.acquire(neighbor, waiter(0), [:biased])
+    == :granted(Grant { value: 6, class: point, is_biased: true })
+}
+
+test "a removed object's count doesn't reach its heir, even if it comes late" {
+  var stripe = Stripe<Int>.new(0)
+  removed = stripe.add(point, 1)
+  _ = stripe.acquire(removed, waiter(0), [:biased])
+  stripe.raise_count(removed, 1)
+  _ = stripe.remove(removed)
+
+  heir = stripe.add(point, 2)
+  stripe.raise_count(removed, own_lock)
+  expect heir.offset() == removed.offset() and stripe.count(heir) == 0
 }

@@ -2,8 +2,10 @@
 //
 // Most pages hold objects that have never been removed, from a program's first 65,536 classes.
 // Their labels fit in two bytes each, and a page only makes room for whole ones once it needs to.
+// It likewise has no room for counts of revocations until one of its objects is revoked.
 
-import ./ids { Class, Generation, Offset }
+import ./classes { ObjectCount }
+import ./ids { Class, Generation, Offset, page_size }
 
 internal data Label { generation: Generation, class: Class }
 
@@ -14,8 +16,12 @@ internal type Page<State: Copy + Owned> {
 
   // If there are any of these, there's one for each header, and the short labels aren't used.
   labels: List<Label> = [],
+
+  // The headers past the end of this have a count of 0.
+  counts: List<ObjectCount> = [],
 }
   claim @labels.is_empty() or @labels.size == @headers.size
+  claim @counts.size <= @headers.size
 
 // A thread that keeps making and removing an object writes the first items of a few short lists.
 // With room for this many, two threads' lists can't begin in one cache line, which was twice as
@@ -35,7 +41,7 @@ internal fn Page.push(edit self, class: Class, take state: State) {
   spec last = old @size()
 
   claim @size() == last + 1 and identical(@headers[last].state, old state)
-  claim @label_at(last) == Label { generation: 0, class }
+  claim @label_at(last) == Label { generation: 0, class } and @count_at(last) == 0
   claim every at in 0..last { is_same(old self, self, at) }
 
   label = Label { generation: 0, class }
@@ -55,6 +61,7 @@ internal inline fn Page.label(self, offset: Offset) -> Label {
 internal inline fn Page.set_label(edit self, offset: Offset, label: Label) {
   claim @size() == old @size() and @label_at(offset) == label
   claim identical(@headers[offset].state, (old @headers)[offset].state)
+  claim @count_at(offset) == (old self).count_at(offset)
   claim every at in 0..@size() { at == offset or is_same(old self, self, at) }
 
   if @labels.is_empty() {
@@ -70,6 +77,24 @@ internal inline fn Page.set_label(edit self, offset: Offset, label: Label) {
   @labels[offset] = label
 }
 
+internal inline fn Page.count(self, offset: Offset) -> ObjectCount { @counts.get(offset) else 0 }
+
+internal inline fn Page.set_count(edit self, offset: Offset, count: ObjectCount) {
+  require offset < @size()
+  claim identical(self, Page { ..old self, counts: @counts }) and @count_at(offset) == count
+  claim every at in 0..@size() { at == offset or is_same(old self, self, at) }
+
+  if offset >= @counts.size {
+    if count == 0 { return }
+
+    // Growing by steps could leave it with more than a byte for each header.
+    if @counts.is_empty() { @counts.reserve(page_size) }
+    @counts.grow_to(offset + 1, 0)
+  }
+
+  @counts[offset] = count
+}
+
 fn whole_label(short_label: u16) -> Label {
   Label { generation: 0, class: Class { index: short_label } }
 }
@@ -82,6 +107,10 @@ internal spec fn Page.label_at(self, at: Int) -> Label? {
 
 internal spec fn Page.state_at(self, at: Int) -> State? { @headers.get(at)?.state }
 
+internal spec fn Page.count_at(self, at: Int) -> ObjectCount { @counts.get(at) else 0 }
+
 spec fn is_same<State: Copy + Owned>(before: Page<State>, after: Page<State>, at: Int) -> Bool {
-  after.label_at(at) == before.label_at(at) and identical(after.state_at(at), before.state_at(at))
+  after.label_at(at) == before.label_at(at)
+    and after.count_at(at) == before.count_at(at)
+    and identical(after.state_at(at), before.state_at(at))
 }

@@ -1,3 +1,5 @@
+import sim
+
 test "a page keeps every label when one needs more than two bytes" {
   var page = Page<Int>.new(), plain = List<Label>()
   odd = each(
@@ -17,5 +19,18 @@ test "a page keeps every label when one needs more than two bytes" {
 
     expect List.filled_by(page.size(), offset => page.label(offset)) == plain
     expect page.state(n) == n
+  }
+}
+
+test "counts take no memory until one is set, and then a byte for each header" {
+  var page = Page<Int>.new()
+  for n in 0..page_size { page.push(Class { index: 0 }, n) }
+  expect sim.bytes_allocated(() => page.set_count(5, 0)) == 0
+  expect sim.bytes_allocated(() => {
+    for offset in 0..page_size by 3 { page.set_count(offset, 7) }
+  }) <= page_size
+
+  for offset in 0..page_size {
+    expect page.count(offset) == if offset % 3 == 0 { 7 } else { 0 }
   }
 }
