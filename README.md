@@ -1,8 +1,8 @@
 # biaslock
 Biased object locks, for runtimes whose objects mostly never leave one thread. An object favors its
 first user, which then enters it through a private table, with no lock. Another thread has to ask
-through the owner's mailbox. A class of objects that keeps moving is rebiased in bulk, and then
-switched to ordinary locks.
+through the owner's mailbox. An object that keeps moving gets an ordinary lock of its own. A class
+whose objects keep moving is rebiased in bulk, and then switched to ordinary locks.
 
 ## Using it
 Add the package with `stet add DIR acme/biaslock`, and write `may use tasks` below its entry in
@@ -39,7 +39,7 @@ demo/main.stet goes on to a sleeping owner and a bulk rebias. Build it with
 
 | Call | What it does |
 |-|-|
-| `define_class(name, thresholds)` | Makes a class. By default it's rebiased at 20 revocations, and gets ordinary locks at 40. |
+| `define_class(name, thresholds)` | Makes a class. By default it's rebiased at 20 revocations, and gets ordinary locks at 40. One object gets an ordinary lock for life at 2, or at `object_ordinary_at`, which is from 1 to 100, or `none` for never. |
 | `Thread<T>.attach(work)` | Runs `work` as a thread, and gives back all of its objects when that returns or fails. |
 | `thread.create(class, value)` | Makes an object. Any thread may copy the `Object` that names it. |
 | `thread.visit(object, work)` | Enters, lets `work` change the value, and leaves. It's the fastest way in. |

@@ -3,7 +3,7 @@
 // A bias is the object's value itself, kept in its owner's private table (holdings.stet). Another
 // thread gets in line at the object's header (headers.stet), and asks through the owner's mailbox
 // (mailbox.stet). The owner gives the value back at a checkpoint, or the requester takes it if the
-// owner is blocked. Each such revocation counts against the object's class (classes.stet). An
+// owner is blocked. Each such revocation counts against the object and its class (classes.stet). An
 // ordinary lock is the same move of the value, made at every outermost entry and exit.
 
 pub module
@@ -13,7 +13,7 @@ part proofs/values
 import tasks
 import ./classes
 import ./directory { Directory, Records }
-import ./headers { Grant, Owner }
+import ./headers { Bias, Grant, Owner }
 import ./holdings { Holdings, only_revoked }
 import ./ids { Waiter, page_size }
 import ./mailbox { Mail }
@@ -28,6 +28,7 @@ pub type Class = ids.Class
 pub type ClassReport = reports.ClassReport
 pub type Entries = reports.Entries
 pub type Object = ids.Object
+pub type ObjectThreshold = classes.ObjectThreshold
 pub type Policy = classes.Policy
 pub type Report = reports.Report
 pub type Thresholds = classes.Thresholds
@@ -503,19 +504,29 @@ fn Thread.wait_in_line(edit self, object: Object, class: Class) -> Grant<T> {
 fn ask<T: Copy + Owned>(owner: Owner, object: Object, class: Class) {
   claim Mailboxes<T>.ask(owner.thread, object) called
   claim after Mailboxes<T>.ask returned some(_) { Headers<T>.release(object.page(), object) called }
-  claim after Directory.count_revocation returned some(_) { announce(class) called }
   claim Directory.count_revocation.calls.size == Int(owner.revoked is not none)
 
-  if owner.revoked is some(bias) {
-    announcement = Announcement.new(class)
-    if Directory.count_revocation(class, bias.granted_under) is some(change) {
-      announce(class, change)
-    }
+  if owner.revoked is some(bias) { count_revocation(bias, object, class) }
+  stops.fetch<T>(owner.thread, object)
+}
 
-    announcement.finish()
+// Only the class can say whether a revocation counts, so the object hears second. The requester is
+// first in line meanwhile, so nobody can be granted the object on its old count.
+fn count_revocation(bias: Bias, object: Object, class: Class) {
+  claim after Directory.count_revocation returned some(counted) {
+    counted.change is none or announce(class) called
   }
 
-  stops.fetch<T>(owner.thread, object)
+  announcement = Announcement.new(class)
+  if Directory.count_revocation(class, bias.granted_under) is some(counted) {
+    if counted.object_ordinary_at is some(threshold) {
+      stops.count_for_object(object, classes.count_after(bias.count, threshold))
+    }
+
+    if counted.change is some(change) { announce(class, change) }
+  }
+
+  announcement.finish()
 }
 
 fn release<T: Copy + Owned>(object: Object, take value: T) {

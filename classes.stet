@@ -8,12 +8,26 @@ pub type Policy = biased | rebiased | ordinary
 
 // The numbers of revocations at which a class changes policy. If `rebias_at` isn't the smaller, the
 // class is never rebiased, and with an `ordinary_at` of 0 it has ordinary locks from the start.
-pub data Thresholds { rebias_at: Size = 20, ordinary_at: Size = 40 }
+//
+// An object that has had `object_ordinary_at` of those revocations gets an ordinary lock for life,
+// and so causes no more. With `none`, its bias goes on moving until the whole class has them.
+pub data Thresholds {
+  rebias_at: Size = 20,
+  ordinary_at: Size = 40,
+  object_ordinary_at: ObjectThreshold? = 2,
+}
+
+pub type ObjectThreshold = Int where 1 <= it <= 100
 
 // The revocations that have counted for one object, or `own_lock` once they've given it an ordinary
 // lock. So its header can tell that without knowing its class's thresholds.
 internal type ObjectCount = u8
 internal const own_lock: ObjectCount = 255
+
+// Returns an object's count after one more revocation.
+internal fn count_after(count: ObjectCount, threshold: ObjectThreshold) -> ObjectCount {
+  if Int(count) + 1 >= threshold { own_lock } else { count + 1 }
+}
 
 // What all threads agree on about one class.
 internal type ClassRecord {

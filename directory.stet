@@ -1,6 +1,6 @@
 // The list of classes and threads. It has one lock, so nothing here is on a busy path.
 
-import ./classes { ClassRecord, Policy, Thresholds }
+import ./classes { ClassRecord, ObjectThreshold, Policy, Thresholds }
 import ./headers { stripe_count }
 import ./ids { Class, ThreadId }
 import ./reports { ClassReport, Entries, Kind, Report }
@@ -36,6 +36,9 @@ internal type Records {
 // A class's new policy, and the threads that have to be told. One that attaches later looks it up.
 internal data Change { policy: Policy, threads: List<ThreadId> }
 
+// A revocation counted for its class, and has yet to be counted for its object.
+internal data Counted { object_ordinary_at: ObjectThreshold?, change: Change? }
+
 internal fn Records.new() -> Records { Records {} }
 
 internal fn Records.define_class(edit self, name: Str, thresholds: Thresholds) -> Class {
@@ -50,22 +53,33 @@ internal fn Records.define_class(edit self, name: Str, thresholds: Thresholds) -
 
 internal fn Records.policy(self, class: Class) -> Policy { @record(class).policy }
 
-internal fn Records.count_revocation(edit self, class: Class, granted_under: Policy) -> Change? {
+internal fn Records.count_revocation(edit self, class: Class, granted_under: Policy) -> Counted? {
   claim @classes.size == old @classes.size
   claim every index, record in @classes { index == class.index or record == old @classes[index] }
   claim @record(class).thresholds == old @record(class).thresholds
   claim @record(class).revocations
     == old @record(class).revocations + Int(granted_under == old @policy(class))
 
+  claim (result is not none) == (granted_under == old @policy(class))
+  claim if result is some(counted) {
+    counted.object_ordinary_at == @record(class).thresholds.object_ordinary_at
+  }
+
   // Every thread is to be told of a change.
-  claim if result is some(change) {
+  claim if result is some(counted) and counted.change is some(change) {
     change.policy == @policy(class) and every thread in @threads { change.threads.has(thread) }
   } else {
     @policy(class) == old @policy(class)
   }
 
-  _ = try @record(class).count_revocation(granted_under)
-  @latest_change(class)
+  edit record = @record(class)
+  before = record.revocations
+  new_policy = record.count_revocation(granted_under)
+  if record.revocations == before { return none }
+  Counted {
+    object_ordinary_at: record.thresholds.object_ordinary_at,
+    change: if new_policy is none { none } else { @latest_change(class) },
+  }
 }
 
 internal fn Records.latest_change(self, class: Class) -> Change {

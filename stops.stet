@@ -2,6 +2,7 @@
 // or a server's request. Only cleanups run then, and the thread's private memory is gone. So the
 // values that were in it are lost, and whoever wants one is told so, and isn't left waiting.
 
+import ./classes { ObjectCount }
 import ./directory { Change, Directory }
 import ./headers { stripe_count }
 import ./ids { Class, Object, ThreadId }
@@ -39,6 +40,21 @@ internal fn announce(class: Class, change: Change) {
 }
 
 fn announce_again(class: Class) { announce(class, Directory.latest_change(class)) }
+
+// Stands for a revocation that has counted for a class, until it has for its object too. It's newer
+// than the requester's Attachment, so it's cleaned up while the requester is still first in line.
+unique type Charge { object: Object, count: ObjectCount } cleanup raise_count(object, count)
+
+// This has to come straight after the class's count, so that no stop can fall between the two.
+internal fn count_for_object(object: Object, count: ObjectCount) {
+  charge = Charge { object, count }
+  raise_count(object, count)
+  charge.cancel_cleanup()
+}
+
+fn raise_count(object: Object, count: ObjectCount) {
+  HeaderCleanup.raise_count(object.page(), object, count)
+}
 
 // Asks an owner for an object. If the owner is parked, this gives it back on the owner's behalf.
 internal fn fetch<T: Copy + Owned>(owner: ThreadId, object: Object) {

@@ -153,7 +153,7 @@ test "wherever a thread is stopped, the others get an answer and follow its chan
 
 test "wherever a thread is stopped, those who want its object at the same time get an answer" {
   at = each(0..=last_step)
-  class = biaslock.define_class("Point")
+  class = biaslock.define_class("Point", Thresholds { object_ordinary_at: each(none, 2) })
   objects = Thread<Int>.attach((edit thread) => List.filled_by(2, _ => thread.create(class, 0)))
   _ = simulate(
     only: [],

@@ -2,7 +2,7 @@
 // operation's first argument picks the stripe. No step holds two locks.
 
 import tasks
-import ./classes { Policy }
+import ./classes { ObjectCount, Policy }
 import ./headers { Acquired, CantEnter, Grant, Stripe, stripe_count }
 import ./holdings { Holdings }
 import ./ids { Class, Object, ThreadId, Waiter }
@@ -93,12 +93,17 @@ fn release_and_wake<T: Copy + Owned>(edit stripe: Stripe<T>, object: Object, tak
 // A cleanup can't name a type parameter, so the operations that cleanups call have ports without
 // one.
 internal port HeaderCleanup {
+  raise_count(page: Int, object: Object, count: ObjectCount)
   lose(page: Int, object: Object)
   lose_all(stripe: Int, stopped: ThreadId)
   forget_waiter(stripe: Int, stopped: ThreadId)
 }
 
 pub LockedStripe<T> is HeaderCleanup {
+  fn raise_count(edit self, _page: Int, object: Object, count: ObjectCount) {
+    @stripe.raise_count(object, count)
+  }
+
   fn lose(edit self, _page: Int, object: Object) { wake(@stripe.lose(object)) }
 
   fn lose_all(edit self, _stripe: Int, stopped: ThreadId) { wake(@stripe.lose_all(stopped)) }

@@ -68,10 +68,15 @@ fn main() {
   with Locks = biaslock.new<Int>(), Outcomes = Collected {} {
     private = biaslock.define_class("Private")
     classes = [
-      biaslock.define_class("Switches", Thresholds { rebias_at: 100, ordinary_at: 200 }),
+      biaslock.define_class("Switches", Thresholds {
+        rebias_at: 100,
+        ordinary_at: 200,
+        object_ordinary_at: none,
+      }),
       biaslock.define_class("Stays", Thresholds {
         rebias_at: Size.largest(),
         ordinary_at: Size.largest(),
+        object_ordinary_at: none,
       }),
     ]
 

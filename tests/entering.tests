@@ -4,8 +4,10 @@ import tasks
 
 with Locks = biaslock.new<Int>()
 
-fn new_object() -> Object {
-  Thread<Int>.attach((edit thread) => thread.create(biaslock.define_class("Counter"), 0))
+fn new_object(thresholds: Thresholds = Thresholds {}) -> Object {
+  Thread<Int>.attach(
+    (edit thread) => thread.create(biaslock.define_class("Counter", thresholds), 0)
+  )
 }
 
 fn read_value(object: Object) -> Int {
@@ -50,7 +52,7 @@ test "a thread that fails inside an object gives it back" {
 }
 
 test "no update is lost when threads meet at one object" {
-  object = new_object()
+  object = new_object(Thresholds { object_ordinary_at: each(none, 2) })
   simulate(only: [], () => cores.each(3, _ => Thread<Int>.attach((edit thread) => {
     for _ in 0..2 {
       thread.enter(object)

@@ -19,6 +19,7 @@ data ModelObject {
   class: Int,
   value: Int = 0,
   favors: Int? = none,
+  revocations: Int = 0,
   is_removed: Bool = false,
 
   // A thread is listed once for each entry that it hasn't left.
@@ -30,11 +31,12 @@ data ModelClass { policy: Policy, revocations: Int = 0, entries: Entries = Entri
 data Model {
   rebias_at: Int,
   ordinary_at: Int,
+  object_ordinary_at: Int?,
   objects: List<ModelObject>,
   classes: List<ModelClass>,
 }
 
-fn Model.new(rebias_at: Int, ordinary_at: Int) -> Model {
+fn Model.new(rebias_at: Int, ordinary_at: Int, object_ordinary_at: Int?) -> Model {
   policy: Policy = if ordinary_at == 0 {
     :ordinary
   } else if rebias_at == 0 {
@@ -43,7 +45,13 @@ fn Model.new(rebias_at: Int, ordinary_at: Int) -> Model {
     :biased
   }
 
-  Model { rebias_at, ordinary_at, objects: [], classes: List.filled(2, ModelClass { policy }) }
+  Model {
+    rebias_at,
+    ordinary_at,
+    object_ordinary_at,
+    objects: [],
+    classes: List.filled(2, ModelClass { policy }),
+  }
 }
 
 fn Model.end_threads(edit self) {
@@ -55,6 +63,7 @@ fn Model.end_threads(edit self) {
 
 fn Model.revoke(edit self, which: Int) {
   @objects[which].favors = none
+  @objects[which].revocations += 1
   number = @objects[which].class
   edit class = @classes[number]
   class.revocations += 1
@@ -79,7 +88,9 @@ fn Model.enter(edit self, who: Int, which: Int) -> Outcome {
     class.entries.biased += 1
   } else {
     class.entries.locked += 1
-    if class.policy != :ordinary { object.favors = who }
+    if class.policy != :ordinary and object.revocations != @object_ordinary_at {
+      object.favors = who
+    }
   }
 
   object.inside.push(who)
@@ -178,9 +189,8 @@ fn run_threads(edit real: Real, edit model: Model, steps: [Step], check_every: I
 }
 
 // Runs the steps on four objects and any that they make, and then has new threads visit them all.
-fn compare(rebias_at: Size, ordinary_at: Size, steps: [Step], check_every: Int = 1) {
-  thresholds = Thresholds { rebias_at, ordinary_at }
-  var model = Model.new(rebias_at, ordinary_at)
+fn compare(thresholds: Thresholds, steps: [Step], check_every: Int = 1) {
+  var model = Model.new(thresholds.rebias_at, thresholds.ordinary_at, thresholds.object_ordinary_at)
   var real = Real { classes: ["A", "B"].map(name => biaslock.define_class(name, thresholds)) }
   first = [u16(0), 0, 0, 1].map(which => Step { who: 0, action: :create, which })
   run_threads(edit real, edit model, first + steps, check_every)
@@ -190,19 +200,29 @@ fn compare(rebias_at: Size, ordinary_at: Size, steps: [Step], check_every: Int =
 }
 
 test "any steps agree with the model" (rebias_at: Count, ordinary_at: Count, steps: List<Step>) {
-  compare(rebias_at, ordinary_at, steps)
+  compare(Thresholds { rebias_at, ordinary_at, object_ordinary_at: each(none, 1, 2) }, steps)
 }
 
-// Generated lists are short, and soon remove their objects, so few get through both thresholds.
-test "long runs agree with the model" {
-  var rng = random.new(each(0..20))
-  steps = List.filled_by(150, n => {
+// Generated lists are short, and soon remove their objects, so few get through every threshold.
+fn long_run(seed: Int) -> List<Step> {
+  var rng = random.new(seed)
+  List.filled_by(150, n => {
     actions: [Action] = if n < 130 { [:enter, :leave, :leave, :visit, :visit] } else { Action.all }
     Step { who: rng.below(3), action: actions[rng.below(actions.size)], which: u16(rng.below(4)) }
   })
+}
 
-  compare(2, 4, steps)
+test "long runs agree with the model" {
+  compare(
+    Thresholds { rebias_at: 2, ordinary_at: 4, object_ordinary_at: none },
+    long_run(each(0..20)),
+  )
   expect biaslock.report().classes[0].policy == :ordinary
+}
+
+test "long runs agree with the model when objects get locks of their own" {
+  thresholds = Thresholds { rebias_at: 2, ordinary_at: 7, object_ordinary_at: each(1, 2, 3) }
+  compare(thresholds, long_run(each(0..20)))
 }
 
 // Returns steps that come in bursts, in which a thread does one thing to many objects. So pages
@@ -250,5 +270,6 @@ fn bursts(seed: Int, count: Int) -> List<Step> {
 test "hundreds of objects that come and go agree with the model" {
   set_time_limit(120s)
   (rebias_at, ordinary_at) = each((20, 40), (150, 400), (100_000, 100_000))
-  compare(rebias_at, ordinary_at, bursts(each(0..6), 40), check_every: 97)
+  thresholds = Thresholds { rebias_at, ordinary_at, object_ordinary_at: each(none, 2) }
+  compare(thresholds, bursts(each(0..6), 40), check_every: 97)
 }

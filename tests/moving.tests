@@ -6,7 +6,12 @@ const megabyte = 1 << 20
 with Locks = biaslock.new<List<u8>>()
 
 test "a value moves between threads without being copied, under each policy" {
-  class = biaslock.define_class("Buffer", Thresholds { rebias_at: 2, ordinary_at: 4 })
+  class = biaslock.define_class("Buffer", Thresholds {
+    rebias_at: 2,
+    ordinary_at: 4,
+    object_ordinary_at: none,
+  })
+
   allocated = sim.bytes_allocated(() => {
     Thread<List<u8>>.attach((edit ann) => Thread<List<u8>>.attach((edit bo) => {
       object = ann.create(class, List.filled(megabyte, u8(0)))

@@ -55,8 +55,13 @@ test "a class is rebiased at its threshold, and the rest of it then moves withou
   })
 }
 
-test "an object that keeps moving takes its class to ordinary locks, even for later threads" {
-  class = biaslock.define_class("Queue", Thresholds { rebias_at: 2, ordinary_at: 4 })
+test "an object with no threshold takes its class to ordinary locks, even for later threads" {
+  class = biaslock.define_class("Queue", Thresholds {
+    rebias_at: 2,
+    ordinary_at: 4,
+    object_ordinary_at: none,
+  })
+
   two_threads((edit ann, edit bo) => {
     objects = biased_objects(edit ann, class, 2)
     ann.enter(objects[1])

@@ -116,7 +116,10 @@ fn race(scripts: [Script; threads], thresholds: Thresholds) {
 }
 
 test "threads that fight over two objects are kept apart, through both changes of policy" {
-  thresholds = each(Thresholds { rebias_at: 1, ordinary_at: 2 }, Thresholds {})
+  thresholds = each(
+    Thresholds { rebias_at: 1, ordinary_at: 2, object_ordinary_at: none },
+    Thresholds { object_ordinary_at: none },
+  )
   race(
     [
       [:update(0), :update(1), :sleep, :nest, :update(0)],
@@ -134,10 +137,13 @@ test "visits are kept apart from entries and from each other" {
       [:visit(1), :visit(1), :update(0), :visit(0), :visit(0)],
       [:update(0), :visit(0), :sleep, :visit(1), :visit(0)],
     ],
-    each(Thresholds { rebias_at: 1, ordinary_at: 2 }, Thresholds {}),
+    each(
+      Thresholds { rebias_at: 1, ordinary_at: 2, object_ordinary_at: none },
+      Thresholds { object_ordinary_at: none },
+    ),
   )
 }
 
 test "threads with any scripts are kept apart, and all finish" (a: Script, b: Script, c: Script) {
-  race([a, b, c], Thresholds { rebias_at: 1, ordinary_at: 3 })
+  race([a, b, c], Thresholds { rebias_at: 1, ordinary_at: 3, object_ordinary_at: none })
 }

@@ -43,7 +43,11 @@ test "those who wait for an object are told when it's removed" {
 }
 
 test "of the threads that race to remove an object, one does, and none reaches its heir" {
-  class = biaslock.define_class("Name", Thresholds { ordinary_at: each(0, 1, 40) })
+  class = biaslock.define_class("Name", Thresholds {
+    ordinary_at: each(0, 1, 40),
+    object_ordinary_at: each(none, 1),
+  })
+
   object = Thread<Text>.attach((edit thread) => thread.create(class, ""))
   removed = simulate(
     only: [],

@@ -1,12 +1,12 @@
-import biaslock { Locks, Object, Thread }
+import biaslock { Locks, Object, Thread, Thresholds }
 import cores
 import sim
 import tasks
 
 with Locks = biaslock.new<Int>()
 
-fn new_objects(count: Size) -> List<Object> {
-  class = biaslock.define_class("Counter")
+fn new_objects(count: Size, thresholds: Thresholds = Thresholds {}) -> List<Object> {
+  class = biaslock.define_class("Counter", thresholds)
   Thread<Int>.attach((edit thread) => List.filled_by(count, n => thread.create(class, n)))
 }
 
@@ -65,7 +65,7 @@ test "taking an object that a stopped thread had left isn't a revocation" {
 }
 
 test "requesters and a stopped thread's cleanup give each of its objects back just once" {
-  objects = new_objects(2)
+  objects = new_objects(2, Thresholds { object_ordinary_at: each(none, 2) })
   simulate(only: [], () => cores.each(3, who => {
     if who == 0 {
       doomed((edit thread) => {

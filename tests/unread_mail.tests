@@ -34,7 +34,12 @@ fn Watched.perform(edit self, edit thread: Thread<Int>, who: Int, action: Action
 
 test "a bias lasts until another thread asks for it, which counts as one revocation" {
   var rng = random.new(each(0..20))
-  class = biaslock.define_class("Point", Thresholds { rebias_at: 1000, ordinary_at: 1000 })
+  class = biaslock.define_class("Point", Thresholds {
+    rebias_at: 1000,
+    ordinary_at: 1000,
+    object_ordinary_at: none,
+  })
+
   Thread<Int>.attach((edit a) => Thread<Int>.attach((edit b) => Thread<Int>.attach((edit c) => {
     var objects = List.filled_by(2, _ => Watched { object: a.create(class, 0) })
     actions: [Action] = [:enter, :enter, :leave, :leave, :leave, :checkpoint, :block]
