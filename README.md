@@ -173,7 +173,9 @@ only tested.
 - stops.tests stops a thread before each of its changes to a header or a mailbox in turn, and
   checks that a thread leaves nothing behind, however it ends.
 - proved.tests checks that the steps in proved.stet do move an object, and don't panic.
-- test/stress.stet runs two million objects on real threads.
+- tests/own_locks.tests follows objects to their own ordinary locks.
+- test/stress.stet runs two million objects on real threads, and test/busy_object.stet checks there
+  that one shared object leaves the rest of its class biased.
 
 ### Checked at run time
 `attach` checks on every call that its heap is the one provided last.
