@@ -69,7 +69,8 @@ A wait inside `enter` or `visit` surrenders by itself.
 - A biased object's value is in its owner's private memory. If a panic or a limit stops a thread
   inside `tasks.isolated` or a server's request, its objects are `:lost`, and their waiters are
   told. If it was blocked at the time, it loses only those that it was inside, and gives back the
-  rest.
+  rest. A class with ordinary locks from the start loses only what the stopped thread was inside, or
+  was taking or giving back.
 - In such a unit of work Stet copies whatever crosses a lock. So each `blocking`, and each entry
   that has to wait, copies the thread's table, at about 2 ms for a million objects. Attach
   long-lived threads directly under `cores.each` or `cores.with_threads`, where nothing is copied.

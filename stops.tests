@@ -4,7 +4,7 @@ import cores
 import sim
 import tasks
 import ./biaslock { CantEnter, Locks, Thread, Thresholds }
-import ./classes { Policy }
+import ./classes { ObjectCount, Policy }
 import ./directory { Directory }
 import ./headers { Acquired, Grant }
 import ./holdings { Holdings }
@@ -60,6 +60,15 @@ Tripwire is Headers<Int> {
   }
 }
 
+Tripwire is HeaderCleanup {
+  forward lose, lose_all, forget_waiter
+
+  fn raise_count(self, page: Int, object: Object, count: ObjectCount) {
+    @step()
+    HeaderCleanup.raise_count(page, object, count)
+  }
+}
+
 Tripwire is Mailboxes<Int> {
   forward key
 
@@ -109,7 +118,8 @@ with Locks = biaslock.new<Int>(), Steps = Counter {}
 // work has to be written in here, since a closure from outside wouldn't go through the tripwire.
 fn is_stopped_at(at: Int, objects: [Object]) -> Bool {
   sim.allow_panics(1)
-  with Headers, Mailboxes, MailboxCleanup = Tripwire { at } {
+  with Headers, HeaderCleanup, Mailboxes, MailboxCleanup = Tripwire { at },
+      Salvage = Salvager<Int>.new() {
     tasks.isolated(() => Thread<Int>.attach((edit thread) => {
       thread.enter(objects[0])
       _ = thread.blocking(() => tasks.sleep(1ms))
@@ -170,6 +180,71 @@ fn use_twice(object: Object) {
     thread.value(object) = 0
     thread.leave(object)
   }))
+}
+
+// Passes an object between two threads until it has an ordinary lock. Returns false if it's lost.
+fn wear_out(object: Object) -> Bool {
+  Thread<Int>.attach((edit a) => Thread<Int>.attach((edit b) => {
+    for _ in 0..3 {
+      a.blocking(() => b.visit(object, (edit _) => {})) catch :lost { return false }
+      b.blocking(() => a.visit(object, (edit _) => {}))
+    }
+
+    expect not a.has_bias(object)
+    true
+  }))
+}
+
+// If the object's count were behind or ahead of its class's, the two would end up different.
+test "wherever a requester is stopped, its revocation counts for both class and object, or neither" {
+  (at, threshold, rivals) = (each(0..=last_step), each(1, 2), each(0, 1))
+  class = biaslock.define_class("Point", Thresholds { object_ordinary_at: threshold })
+  Thread<Int>.attach((edit owner) => {
+    objects = [owner.create(class, 0), owner.create(biaslock.define_class("Other"), 0)]
+    owner.visit(objects[0], (edit _) => {})
+    owner.blocking(() => {
+      _ = simulate(
+        only: [],
+        () => tasks.all(
+          () => is_stopped_at(at, objects),
+          () => for _ in 0..rivals { use_twice(objects[0]) },
+        ),
+      )
+
+      is_there = wear_out(objects[0])
+      revocations = biaslock.report().classes[0].revocations
+      expect if is_there { revocations == threshold } else { revocations <= threshold }
+    })
+  })
+}
+
+test "with ordinary locks, a stop loses no object that the thread had left" {
+  at = each(0..=last_step)
+  class = biaslock.define_class("Point", Thresholds { ordinary_at: 0 })
+  objects = Thread<Int>.attach((edit thread) => List.filled_by(3, n => thread.create(class, n)))
+  sim.allow_panics(1)
+  with Headers = Tripwire { at } {
+    tasks.isolated(() => Thread<Int>.attach((edit thread) => {
+      for object in objects {
+        thread.visit(object, (edit value) => { value += 10 })
+      }
+
+      crash()
+    })) catch tasks.StopReport(_) {}
+  }
+
+  // At most the one that it had reached is lost. It had changed those before, and none after.
+  found = Thread<Int>.attach(
+    (edit thread) => objects.map(
+      object => thread.visit(object, (edit value) => some(value)) catch :lost { none }
+    )
+  )
+  reached = found.find_where(value => (value else 0) < 10) else objects.size
+  for n, value in found {
+    expect value == (if n < reached { n + 10 } else { n }) or (n == reached and value is none)
+  }
+
+  if at == last_step { expect reached == objects.size }
 }
 
 type Ending = returns | gives_up | panics | panics_while_blocked | panics_in_line

@@ -9,6 +9,7 @@ const threads = 4
 const private_per_thread = 500_000
 const payments_per_thread = 40_000
 const turnovers_per_payment = 5
+const accounts_per_class = 8
 const opening_balance = 100
 
 // A thread's private objects, and what its payments should have done to each account.
@@ -78,10 +79,14 @@ fn main() {
         ordinary_at: Size.largest(),
         object_ordinary_at: none,
       }),
+      biaslock.define_class("Settles", Thresholds { ordinary_at: 1000, object_ordinary_at: 10 }),
     ]
 
     accounts = Thread<Int>.attach((edit thread) => {
-      List.filled_by(16, n => thread.create(classes[n % 2], opening_balance))
+      List.filled_by(
+        classes.size * accounts_per_class,
+        n => thread.create(classes[n % classes.size], opening_balance),
+      )
     })
 
     cores.each(threads, seed => {
@@ -97,6 +102,10 @@ fn main() {
       "a class switches at its threshold",
     )
     check(report.classes[2].policy == :biased, "a class switches only at its threshold")
+    check(
+      report.classes[3].revocations == 10 * accounts_per_class,
+      "an object stops at its threshold",
+    )
     total = report.total()
     check(
       total.biased + total.locked + total.nested

@@ -113,6 +113,25 @@ fn race(scripts: [Script; threads], thresholds: Thresholds) {
       expect thread.visit(objects[which], (edit value) => value) == Witness.updates(which)
     }
   })
+
+  if thresholds.object_ordinary_at is some(threshold) { expect_exact_counts(objects, threshold) }
+}
+
+// Passes each object back and forth until it has an ordinary lock. Whatever the race did, each has
+// then added exactly its threshold to the class's count.
+fn expect_exact_counts(objects: [Object], threshold: Int) {
+  Thread<Int>.attach((edit a) => Thread<Int>.attach((edit b) => {
+    for object in objects {
+      for _ in 0..=threshold {
+        a.blocking(() => b.visit(object, (edit _) => {}))
+        b.blocking(() => a.visit(object, (edit _) => {}))
+      }
+
+      expect not a.has_bias(object)
+    }
+  }))
+
+  expect biaslock.report().classes[0].revocations == objects.size * threshold
 }
 
 test "threads that fight over two objects are kept apart, through both changes of policy" {
@@ -146,4 +165,20 @@ test "visits are kept apart from entries and from each other" {
 
 test "threads with any scripts are kept apart, and all finish" (a: Script, b: Script, c: Script) {
   race([a, b, c], Thresholds { rebias_at: 1, ordinary_at: 3, object_ordinary_at: none })
+}
+
+// The rebias makes some of the requests too late to count.
+test "however threads race for an object, it adds just its threshold to its class's count" {
+  race(
+    [
+      [:visit(0), :update(1), :sleep, :nest, :visit(0)],
+      [:update(1), :give_up_soon(0), :visit(0), :checkpoint, :visit(1)],
+      [:give_up_soon(1), :update(0), :nest, :sleep, :update(1)],
+    ],
+    Thresholds { rebias_at: each(1, 20), object_ordinary_at: each(1, 2, 3) },
+  )
+}
+
+test "threads with any scripts keep to an object's threshold" (a: Script, b: Script, c: Script) {
+  race([a, b, c], Thresholds { rebias_at: 1 })
 }
