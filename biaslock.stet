@@ -517,6 +517,18 @@ fn count_revocation(bias: Bias, object: Object, class: Class) {
     counted.change is none or announce(class) called
   }
 
+  // The object's count goes up by one if the class's did, and not otherwise.
+  claim Directory.count_revocation(class, bias.granted_under) called
+  claim after Directory.count_revocation returned some(counted) {
+    counted.object_ordinary_at is none or stops.count_for_object(object) called
+  }
+
+  claim before stops.count_for_object(_, count) {
+    last Directory.count_revocation returned some(counted)
+      and counted.object_ordinary_at is some(threshold)
+      and count == classes.count_after(bias.count, threshold)
+  }
+
   announcement = Announcement.new(class)
   if Directory.count_revocation(class, bias.granted_under) is some(counted) {
     if counted.object_ordinary_at is some(threshold) {

@@ -58,6 +58,15 @@ internal type Stripe<T: Copy + Owned> {
     every object: Object { not (old self).is_removed(object) or @is_removed(object) }
   }
 
+  // Nothing else changes a living object's count, and so nothing ends its ordinary lock.
+  claim every method except [page, state, raise_count] {
+    every object: Object {
+      if (old self).count_of(object) is some(count) and @state_of(object) is not none {
+        @count_of(object) == count
+      }
+    }
+  }
+
 internal data Grant<T: Copy + Owned> { value: T, class: Class, is_biased: Bool }
 
 // An owner whom a new waiter has to ask. The first to ask for a bias is the one that revokes it,
@@ -80,6 +89,7 @@ internal fn Stripe.add(edit self, class: Class, take value: T) -> Object {
   claim (old self).state_of(result) is none and not (old self).is_removed(result)
   claim identical(@state_of(result), some(:resting(old value))) and @class_of(result) == class
   claim only_changed(old self, self, result) and @line_of(result).is_empty()
+  claim @count_of(result) == 0
 
   if @vacant.pop() is some(object) {
     edit page = @page(object)
@@ -160,6 +170,16 @@ fn Stripe.join_line(edit self, object: Object, waiter: Waiter) -> Owner? {
 
 // Raises an object's count to `count`, unless the object has gone. It's safe to repeat.
 internal fn Stripe.raise_count(edit self, object: Object, count: ObjectCount) {
+  claim if (old self).count_of(object) is some(before) and @state_of(object) is not some(:lost) {
+    @count_of(object) == max(before, count)
+  }
+
+  claim every other: Object {
+    is_same(old self, self, other)
+      and @label_of(other) == (old self).label_of(other)
+      and (other == object or @count_of(other) == (old self).count_of(other))
+  }
+
   if @refusal(object) is none and count > @count(object) {
     @page(object).set_count(object.offset(), count)
   }
@@ -316,6 +336,7 @@ fn lose_in<T: Copy + Owned>(edit page: Page<State<T>>, stopped: ThreadId) {
   for offset in 0..page.size() {
     invariant every at in 0..page.size() {
       page.label_at(at) == (old page).label_at(at)
+        and page.count_at(at) == (old page).count_at(at)
         and identical(
           page.state_at(at),
           if at < offset {
@@ -512,6 +533,7 @@ spec fn is_swept<T: Copy + Owned>(
 ) -> Bool {
   after.size() == before.size() and every at in 0..before.size() {
     after.label_at(at) == before.label_at(at)
+      and after.count_at(at) == before.count_at(at)
       and identical(after.state_at(at), after_stop(before.state_at(at), stopped))
   }
 }
@@ -524,6 +546,7 @@ spec fn was_lost_with<T: Copy + Owned>(
 ) -> Bool {
   identical(after.state_of(object), after_stop(before.state_of(object), stopped))
     and after.label_of(object) == before.label_of(object)
+    and after.count_of(object) == before.count_of(object)
 }
 
 spec fn was_forgotten(

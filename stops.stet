@@ -47,6 +47,8 @@ unique type Charge { object: Object, count: ObjectCount } cleanup raise_count(ob
 
 // This has to come straight after the class's count, so that no stop can fall between the two.
 internal fn count_for_object(object: Object, count: ObjectCount) {
+  claim HeaderCleanup.raise_count(object.page(), object, count) called
+
   charge = Charge { object, count }
   raise_count(object, count)
   charge.cancel_cleanup()
