@@ -43,6 +43,8 @@ None.
 - A requester that a limit stops as it takes an object from a blocked owner can lose that object,
   as when the value is larger than its limit on memory.
 - If a panic or a limit stops a thread, the entries that it hadn't published are missing from the
-  report. So is a revocation that it had begun and not yet counted.
+  report. So is a revocation that it had begun and not yet counted, which doesn't count for the
+  object either. If it had counted one and not yet asked, the owner keeps that bias until the next
+  request.
 - A removed object's place is used again about four million times, and then set aside for good. That
   keeps an old `Object` from ever naming a new one, and costs a few dozen bytes each time.

@@ -118,7 +118,7 @@ about calls that return or fail, and don't rule out a panic.
 
 ### Proved for any number of threads, in any order
 proved.stet follows one object through the real headers, tables and mailboxes. Threads enter, ask,
-write, block, remove, exit and are stopped, while anything at all happens to other objects.
+count, write, block, remove, exit and are stopped, while anything at all happens to other objects.
 - Two threads are never inside one object together, even during a transfer.
 - A thread that's inside finds the last value that any thread wrote.
 - A thread that waits isn't held up by an owner that has ended, or that sleeps outside the object.
@@ -126,11 +126,14 @@ write, block, remove, exit and are stopped, while anything at all happens to oth
   the last exit, or is awake and has been asked. If it's removed or lost, the waiter can stop.
 - Once an object is removed, no thread has it. Only a stop loses one.
 - Once a stopped thread has been cleaned up, it has no objects.
+- No object adds more than `object_ordinary_at` revocations to its class's count. Once it has added
+  that many, nobody gets its bias again. It has no ordinary lock of its own before that.
 
 **Where that stops.** proved.stet strings the steps together itself, one for each time that
 biaslock.stet takes a lock. That biaslock.stet strings them together in the same way is only tested,
 apart from the pieces below. The proof has no wake-ups or clock, so that a waiter does get in, in
-the end, is only tested. It trusts Stet's locks.
+the end, is only tested. So is that a stopped requester's cleanup finishes counting before it leaves
+the line. It trusts Stet's locks.
 
 ### Proved of the code itself
 Each of these stops at a lock. That stripes.stet passes a call on to the right header or mailbox is
@@ -157,6 +160,9 @@ only tested.
   the mailbox. That it loses no others is only tested.
 - **Policies.** A class's policy changes exactly when its count of revocations reaches a threshold,
   and never goes back. Which requests count, and that each thread then follows, is only tested.
+- **An object's count.** A new object starts at 0, even in a removed one's place. A requester raises
+  the count only after its revocation has counted for the class, and nothing else changes it. That
+  an object with an ordinary lock has its entries reported as locked is only tested.
 - **The report.** A successful `enter` or `visit` is counted once, in its class and kind, and is
   never called biased if it went to the header. A failed `enter` isn't counted. Adding up the log
   and publishing keep the counts. How a `visit` is counted when its `work` fails is only tested.

@@ -6,8 +6,8 @@
 // threads, in any order. That biaslock.stet takes only these steps is tested, and not proved.
 
 import tasks
-import ./classes { Policy }
-import ./headers { Stripe }
+import ./classes { ClassRecord, ObjectCount, Policy, Thresholds, own_lock }
+import ./headers { Bias, Stripe }
 import ./holdings { Holdings }
 import ./ids { Class, Object, ThreadId, Waiter }
 import ./mailbox { Mail, Mailbox }
@@ -31,6 +31,9 @@ type Actor {
 // Where the steps last put the value. It's `carried` between a table and the header.
 type Place = header | table(ThreadId) | carried(Int) | dropped | removed
 
+// A requester that has revoked a bias, and has yet to count that for the class, or for the object.
+data Revoker { who: ThreadId, bias: Bias, has_told_class: Bool = false }
+
 internal type World {
   stripe: Stripe<Int>,
   object: Object,
@@ -39,6 +42,11 @@ internal type World {
   actors: List<Actor> = [],
   place: Place = :header,
   last_written: Int,
+
+  // The object's class, and how many of its revocations were of this object.
+  class: ClassRecord,
+  added: Int = 0,
+  revoker: Revoker? = none,
 }
   // Only one table has the object.
   claim every who, actor in @actors { actor.holdings().has(@object) == (@place == :table(who)) }
@@ -86,6 +94,40 @@ internal type World {
     }
   }
 
+  // A revoker is first in line, so nobody is granted the object until the count is settled.
+  claim if @revoker is some(revoker) {
+    @actors.get(revoker.who) is some(actor)
+      and actor.phase is :to_ask(_)
+      and (@is_gone() or @stripe.line_of(@object).first()?.thread == revoker.who)
+  }
+
+  // The header has the count that the class has, apart from a revocation that's between the two.
+  claim if @threshold() is some(threshold) {
+    if @revoker is some(revoker) {
+      revoker.bias.count < threshold
+        and @added == revoker.bias.count + Int(revoker.has_told_class)
+        and (@is_gone() or @stripe.count_of(@object) == revoker.bias.count)
+    } else {
+      0 <= @added <= threshold
+        and (@is_gone()
+          or (@stripe.count_of(@object) is some(count)
+            and Int(count) == if @added == threshold { Int(own_lock) } else { @added }))
+    }
+  } else {
+    @is_gone() or @stripe.count_of(@object) == 0
+  }
+
+  claim @stripe.state_of(@object) is not some(:biased(_, _)) or @added != @threshold()
+
+  // Once the object has had its last revocation, it has no more, and nobody gets its bias.
+  claim every method {
+    @threshold() == (old self).threshold()
+      and if old @added == @threshold() {
+        @added == old @added
+          and every who: ThreadId { not @has_bias(who) or (old self).has_bias(who) }
+      }
+  }
+
   // Only a stop loses the object.
   claim every method except [stop, drop_errand] { (old self).is_lost() or not @is_lost() }
 
@@ -129,15 +171,32 @@ pub proof fn keeps_a_removed_object_out(world: World) {
   }
 }
 
+// No object adds more than its threshold to its class's count, and none has a lock of its own
+// sooner.
+pub proof fn keeps_to_the_threshold(world: World) {
+  claim if world.threshold() is some(threshold) { world.added <= threshold }
+  claim if world.stripe.count_of(world.object) == own_lock and not world.is_gone() {
+    world.added == world.threshold()
+  }
+}
+
 // The stripe may already have any other objects.
-internal fn World.new(take stripe: Stripe<Int>, class: Class, value: Int) -> World {
+internal fn World.new(
+  take stripe: Stripe<Int>,
+  class: Class,
+  thresholds: Thresholds,
+  value: Int,
+) -> World {
   object = stripe.add(class, value)
-  World { stripe, object, last_written: value }
+  World { stripe, object, last_written: value, class: ClassRecord.new("", thresholds) }
 }
 
 internal fn World.attach(edit self) { @actors.push(Actor {}) }
 
 internal fn World.enter(edit self, who: ThreadId, policies: [Policy?]) {
+  // There's never a second revoker to follow.
+  claim old @revoker is none or @revoker == old @revoker
+
   if not @actors[who].is_free() or @actors[who].phase != :idle { return }
   if @actors[who].table.enter(@object) != :not_held { return }
 
@@ -146,13 +205,40 @@ internal fn World.enter(edit self, who: ThreadId, policies: [Policy?]) {
       @actors[who].table.add(@object, grant.class, grant.is_biased, grant.value)
       @place = :table(who)
     }
-    :queued(_, some(owner)) => @actors[who].phase = :to_ask(owner.thread)
+    :queued(_, some(owner)) => {
+      @actors[who].phase = :to_ask(owner.thread)
+      if owner.revoked is some(bias) { @revoker = Revoker { who, bias } }
+    }
     :queued(_, none) => @actors[who].phase = :waiting
     :unknown_class(_) => {}
   }
 }
 
+internal fn World.count_for_class(edit self) {
+  revoker = @revoker else return
+  if revoker.has_told_class { return }
+  before = @class.revocations
+  _ = @class.count_revocation(revoker.bias.granted_under)
+  @added += @class.revocations - before
+  @revoker = if @class.revocations == before {
+    none
+  } else {
+    Revoker { ..revoker, has_told_class: true }
+  }
+}
+
+internal fn World.count_for_object(edit self) {
+  revoker = @revoker else return
+  if not revoker.has_told_class { return }
+  if @class.thresholds.object_ordinary_at is some(threshold) {
+    @stripe.raise_count(@object, classes.count_after(revoker.bias.count, threshold))
+  }
+
+  @revoker = none
+}
+
 internal fn World.ask(edit self, who: ThreadId) {
+  if @revoker?.who == who { return }
   :to_ask(owner) = @actors[who].phase else return
   @actors[who].phase = :waiting
   if @actors[owner].mailbox.ask(@object) is some(value) { @place = :carried(value) }
@@ -256,6 +342,12 @@ internal fn World.stop(edit self, who: ThreadId) {
       and ((old @actors)[who].mailbox.parked is none or (old self).is_inside(who))
   }
 
+  if @revoker is some(revoker) and revoker.who == who {
+    // The cleanup of its Charge comes first, and is the step `count_for_object`.
+    if revoker.has_told_class { return }
+    @revoker = none
+  }
+
   edit actor = @actors[who]
   if actor.has_ended { return }
   (actor.has_ended, actor.phase, actor.unread) = (true, :idle, [])
@@ -295,6 +387,7 @@ internal fn World.drop_errand(edit self) {
 internal type HeaderStep =
   | acquire(ThreadId, List<Policy?>)
   | leave_line(ThreadId, Policy)
+  | raise_count(ObjectCount)
   | release(Int)
   | remove
   | lose
@@ -318,6 +411,7 @@ internal fn World.change_other_header(edit self, other: Object, step: HeaderStep
       return
     }
     :leave_line(who, policy) => _ = @stripe.leave_line(other, who, policy) catch _ { return }
+    :raise_count(count) => @stripe.raise_count(other, count)
     :release(value) => @stripe.release(other, value)
     :remove => _ = @stripe.remove(other)
     :lose => _ = @stripe.lose(other)
@@ -339,6 +433,10 @@ internal fn World.change_other_slot(edit self, who: ThreadId, other: Object, ste
 
 internal fn World.ask_for_other(edit self, owner: ThreadId, other: Object) {
   if other != @object { _ = @actors[owner].mailbox.ask(other) }
+}
+
+internal fn World.count_other(edit self, granted_under: Policy) {
+  _ = @class.count_revocation(granted_under)
 }
 
 internal fn World.announce(edit self, who: ThreadId, class: Class, policy: Policy) {
@@ -365,6 +463,14 @@ spec fn Actor.will_give_back(self, object: Object) -> Bool {
 }
 
 spec fn World.is_lost(self) -> Bool { @stripe.state_of(@object) is some(:lost) }
+
+spec fn World.is_gone(self) -> Bool { @is_lost() or @place == :removed }
+
+spec fn World.threshold(self) -> Int? { @class.thresholds.object_ordinary_at }
+
+spec fn World.has_bias(self, who: ThreadId) -> Bool {
+  @actors.get(who) is some(actor) and actor.holdings().has_bias(@object)
+}
 
 spec fn World.is_inside(self, who: ThreadId) -> Bool {
   @actors.get(who) is some(actor) and actor.holdings().depth(@object) > 0

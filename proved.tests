@@ -4,10 +4,16 @@ import random
 
 const point = Class { index: 0 }
 
-fn new_world(threads: Int) -> World {
-  var world = World.new(Stripe.new(0), point, 7)
+fn new_world(threads: Int, thresholds: Thresholds = Thresholds {}) -> World {
+  var world = World.new(Stripe.new(0), point, thresholds, 7)
   for _ in 0..threads { world.attach() }
   world
+}
+
+fn World.count_and_ask(edit self, who: ThreadId) {
+  @count_for_class()
+  @count_for_object()
+  @ask(who)
 }
 
 fn World.found_by(self, who: ThreadId) -> Int? { @actors[who].table.entered_value(@object) }
@@ -22,16 +28,16 @@ test "an object passes from an owner that answers, blocks or exits" {
 
   match each("answers", "blocks", "exits") {
     "answers" => {
-      world.ask(1)
+      world.count_and_ask(1)
       world.take_mail(0)
       world.answer(0)
     }
     "blocks" => {
       world.park(0)
-      world.ask(1)
+      world.count_and_ask(1)
     }
     else => {
-      world.ask(1)
+      world.count_and_ask(1)
       world.exit(0)
     }
   }
@@ -50,18 +56,36 @@ test "a stopped owner's waiter is turned away, unless the owner slept outside th
   world.enter(1, [:biased])
   world.stop(0)
   if each(true, false) { world.salvage(0) }
-  world.ask(1)
+  world.count_and_ask(1)
   world.release()
   world.leave_line(1, :biased)
   expect world.actors[1].phase == :idle
   expect world.found_by(1) == if sleeps and has_left { some(7) } else { none }
 }
 
+test "an object that keeps moving gets a lock of its own" {
+  var world = new_world(2)
+  for n in 0..6 {
+    who = n % 2
+    world.unpark(who)
+    world.enter(who, [:biased])
+    world.count_and_ask(who)
+    world.release()
+    world.leave_line(who, :biased)
+    expect world.found_by(who) == 7 and world.added == min(n, 2)
+    expect world.actors[who].table.has_bias(world.object) == (n < 2)
+    world.leave(who)
+    world.release()
+    world.park(who)
+  }
+}
+
 test "no order of steps panics" (seed: Int) {
-  var world = new_world(3), rng = random.new(seed)
+  var world = new_world(3, Thresholds { object_ordinary_at: each(none, 2) }), rng = random.new(seed)
   for n in 0..400 {
     who = rng.below(world.actors.size)
     policy = Policy.all[rng.below(3)]
+    if rng.chance(0.5) { world.count_for_object() } else { world.count_for_class() }
     match rng.below(if n < 300 { 12 } else { 17 }) {
       0 => world.enter(who, [policy])
       1 => world.ask(who)
