@@ -86,7 +86,8 @@ at random.
 An `Object` is 8 bytes. Each object has a header, which is its value's size and about 3 bytes, and
 its owner has a slot for it, of that size and 8 bytes. Slots are packed where a thread's objects
 were made together, or are evenly spaced among those that were. A thread with a random share of the
-heap can have a slot for every object in it.
+heap can have a slot for every object in it. Once a revocation has counted for an object, each of the
+1,024 headers in its page takes one more byte.
 
 The steps below are from bench/main.stet, with four threads and a million objects each. Build either
 program as in `stet build bench/main.stet -o tmp/bench`.
@@ -101,7 +102,7 @@ program as in `stet build bench/main.stet -o tmp/bench`.
 | A first use, or a `visit` under an ordinary lock | 50 to 60 |
 | `blocking`, however many objects the thread has | 75 |
 | Making an object, entering it three times and removing it | 85 |
-| Taking an object from a blocked owner | 110 |
+| Taking an object from a blocked owner, which is more if the revocation counts | 110 to 125 |
 | Four threads at one ordinary lock | 750 to 1,000 |
 | A thread that attaches, enters ten objects of a heap of nine million, and exits | 41,000 |
 
