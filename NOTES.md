@@ -27,7 +27,8 @@ None.
 - Each revocation that counts for a class also counts for its object, and nothing else does. A new
   object starts at 0, even in a removed one's place.
 - A revocation moves the bias to the thread that asked, unless it brings the object to
-  `object_ordinary_at`. That one still counts for the class, and may change its policy.
+  `object_ordinary_at`. That one still counts for the class, and may change its policy. A running
+  owner's entries are still biased until it has answered, as with any revocation.
 - A rebias ends every bias in the class, and each object then favors its next user, unless it has an
   ordinary lock of its own. It resets no object's count.
 - Counts don't fade, a class is rebiased once, and ordinary locks are permanent.

@@ -162,8 +162,9 @@ only tested.
 - **Policies.** A class's policy changes exactly when its count of revocations reaches a threshold,
   and never goes back. Which requests count, and that each thread then follows, is only tested.
 - **An object's count.** A new object starts at 0, even in a removed one's place. A requester raises
-  the count only after its revocation has counted for the class, and nothing else changes it. That
-  an object with an ordinary lock has its entries reported as locked is only tested.
+  the count only after its revocation has counted for the class, and no other step on a header
+  changes it. That an object with an ordinary lock has its entries reported as locked is only
+  tested.
 - **The report.** A successful `enter` or `visit` is counted once, in its class and kind, and is
   never called biased if it went to the header. A failed `enter` isn't counted. Adding up the log
   and publishing keep the counts. How a `visit` is counted when its `work` fails is only tested.
@@ -177,7 +178,8 @@ only tested.
 - tests/heaps.tests nests heaps of three types, and checks that only the latest is attached to, and
   that a refusal harms nothing.
 - tests/copying.tests checks that a call which needn't wait doesn't copy the thread's table.
-- tests/races.tests and tests/removing.tests race three threads under simulation.
+- tests/races.tests and tests/removing.tests race three threads under simulation. The first also
+  checks that each object's count stays in step with its class's, as stops.tests does after a stop.
 - stops.tests stops a thread before each of its changes to a header or a mailbox in turn, and
   checks that a thread leaves nothing behind, however it ends.
 - proved.tests checks that the steps in proved.stet do move an object, and don't panic.
