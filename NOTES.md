@@ -1,14 +1,17 @@
 # Notes
 
 ## Open questions
-None.
+- Is it enough that a sleeper's time runs out when its own task next runs? While other work keeps
+  its core busy, it can still be picked after its timeout, and then gets `:notified`. To stop that,
+  `notify` would have to read the clock, and every program would have to grant the package `Clock`.
 
 ## Rules that must always hold
 1. Two threads are never inside one object together, even during a transfer.
 2. What I wrote in an object is what the next thread finds there.
 3. An owner that sleeps or exits never keeps me waiting for an object that it has left.
 4. A class changes policy only at its stated revocation threshold.
-5. If I entered an object n times, I'm inside until I've left it exactly n times.
+5. If I entered an object n times, I'm inside until I've left it exactly n times. The one exception
+   is a `wait`, which leaves it wholly.
 6. An owner enters its own object without taking a lock, apart from its checkpoints.
 7. The report counts each entry once, and never calls a locked entry avoided.
 8. Once an object is removed, its name never works again.
@@ -18,6 +21,11 @@ None.
     threads race for it.
 12. Once an object has an ordinary lock, nobody gets its bias again.
 13. A refused `attach` harms no object and no other thread.
+14. No notification is lost or invented. A thread that waited before I entered can be picked unless
+    it's no longer asleep, and `wait` returns `:notified` only to a thread that was picked.
+15. When `wait` returns, I'm alone in the object at my former depth, and find what was last written
+    there.
+16. Nobody is left asleep on an object that's been removed or lost.
 
 ## Other rules that a user would notice
 - A revocation is counted when a thread first asks for another's bias, even if the owner is blocked,
@@ -37,7 +45,22 @@ None.
   exit.
 - Threads that wait for an object get it in the order that they came. One that has others behind it
   gets no bias.
-- A requester whose turn comes just as it's canceled enters the object.
+- A requester whose turn comes just as it's canceled enters the object. So does a thread that's in
+  line to come back from a `wait`, and it keeps its pick. One that's canceled in its sleep fails,
+  even if the object is free.
+- An object's first `wait` gives it an ordinary lock for life, and isn't a revocation. A request that
+  came before the `wait` still counts.
+- `notify` picks the longest sleeper, and `notify_all` picks all in order. They join the back of the
+  line at once, as does a sleeper whose time runs out. With no sleepers, nothing is remembered.
+- If `notify` picked a thread that's then interrupted or stopped in line, the longest sleeper at that
+  time is picked in its place. That one joins the back of the line, and its pick can pass on too. A
+  pick by `notify_all` doesn't pass on.
+- A `wait` with a timeout of zero or less is never picked. If nobody is in line it returns at once,
+  even in a canceled task, and lets no other task run.
+- A `wait` that fails leaves the thread at depth 0 in that object. A stop during a `wait` loses the
+  object only if it comes before the thread has given the value back, or as it takes it again.
+- Coming back from a `wait` is one locked entry, and counts toward the next checkpoint. Notifying is
+  no entry, and an owner's takes no lock.
 - A thread that ends inside an object gives it back as it stands.
 - An entry that fails isn't counted in the report. Nested entries are counted, but not as avoided
   locks, since they'd take no lock under any policy.
