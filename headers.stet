@@ -1,12 +1,13 @@
-// The shared part of each object: who has it, and who is in line for it.
+// The shared part of each object: who has it, who is in line for it, and who is asleep on it.
 //
 // An object's value is in one place at a time. It rests in its header, or else a thread has moved
 // it into its private table. A thread can only be inside an object whose value it has, and that's
 // what keeps two threads apart.
 
 import ./classes { ObjectCount, Policy, own_lock }
-import ./ids { Class, Object, ThreadId, Waiter, last_generation, page_size }
+import ./ids { Class, Object, Pick, ThreadId, Waiter, last_generation, page_size }
 import ./pages { Label, Page, least_room }
+import ./sleepers { Sleepers }
 
 // Pages are dealt out in turn to this many stripes, each with its own lock.
 internal const stripe_count = 64
@@ -39,12 +40,18 @@ internal type Stripe<T: Copy + Owned> {
 
   // The threads that wait for each object, in the order that they came. No line is empty.
   lines: Map<Object, List<Waiter>> = Map(),
+  sleepers: Sleepers = Sleepers.new(),
 }
-  // Only a living object has a line.
+  // Only a living object has a line, or sleepers.
   claim every object, line in @lines {
     not line.is_empty()
       and state_in(@pages, @number, object) is some(state)
       and state is not :vacant
+  }
+
+  claim every object: Object {
+    @sleepers.on(object).is_empty()
+      or (state_in(@pages, @number, object) is some(state) and state is not :vacant)
   }
 
   // No vacant place is listed twice, or has a living object.
@@ -59,7 +66,7 @@ internal type Stripe<T: Copy + Owned> {
   }
 
   // Nothing else changes a living object's count, and so nothing ends its ordinary lock.
-  claim every method except [page, state, raise_count] {
+  claim every method except [page, state, raise_count, begin_wait] {
     every object: Object {
       if (old self).count_of(object) is some(count) and @state_of(object) is not none {
         @count_of(object) == count
@@ -88,7 +95,7 @@ internal fn Stripe.add(edit self, class: Class, take value: T) -> Object {
   // The name is a new one, even if its place isn't.
   claim (old self).state_of(result) is none and not (old self).is_removed(result)
   claim identical(@state_of(result), some(:resting(old value))) and @class_of(result) == class
-  claim only_changed(old self, self, result) and @line_of(result).is_empty()
+  claim only_changed(old self, self, result) and @waiters_of(result).is_empty()
   claim @count_of(result) == 0
 
   if @vacant.pop() is some(object) {
@@ -122,7 +129,7 @@ internal fn Stripe.acquire(
     == ((old self).has_value(object)
       and not (old @lines).has(object)
       and policies.get((old self).label(object).class.index) is some(some(_)))
-  claim only_changed(old self, self, object)
+  claim only_changed(old self, self, object) and identical(@sleepers, old @sleepers)
   claim if fails { identical(self, old self) }
   claim if (old self).is_removed(object) { fails :removed }
   claim if (old self).state_of(object) is some(state) {
@@ -185,7 +192,53 @@ internal fn Stripe.raise_count(edit self, object: Object, count: ObjectCount) {
   }
 }
 
-// Says whether a thread that's in line can stop waiting.
+// Takes back an object's value from a thread, and makes that thread one of its sleepers. The two
+// are one step, so whoever has the object next can pick it.
+internal fn Stripe.begin_wait(edit self, object: Object, sleeper: Waiter, take value: T) {
+  claim (old self).holder_of(object) is not none
+  claim identical(@state_of(object), some(:resting(old value))) and @count_of(object) == own_lock
+  claim @sleepers_of(object) == (old self).sleepers_of(object) + [sleeper]
+  claim identical(@lines, old @lines) and @class_of(object) == (old self).class_of(object)
+  claim only_changed(old self, self, object)
+  claim every other: Object {
+    other == object or @count_of(other) == (old self).count_of(other)
+  }
+
+  if @refusal(object) is not none { panic("a thread waits only on an object that it has") }
+  @release(object, value)
+
+  // A biased object then never has sleepers, so its owner needn't come here to notify it.
+  @raise_count(object, own_lock)
+  @sleepers.add(object, sleeper)
+}
+
+// Moves the sleeper that has waited longest to the back of the line. Returns false if there's none.
+internal fn Stripe.notify(edit self, object: Object) -> Bool {
+  spec asleep = (old self).sleepers_of(object)
+
+  claim result == not asleep.is_empty() and only_moved(old self, self, object)
+  claim @sleepers_of(object) == asleep[Int(result)..]
+  claim @line_of(object) == (old self).line_of(object) + all_picked(asleep[..Int(result)], :alone)
+
+  sleeper = @sleepers.take_first(object) else return false
+  @lines.get_or_insert(object, []).push(Waiter { ..sleeper, pick: :alone })
+  true
+}
+
+// Moves all of an object's sleepers to the back of its line, and returns how many there were.
+internal fn Stripe.notify_all(edit self, object: Object) -> Int {
+  spec asleep = (old self).sleepers_of(object)
+
+  claim result == asleep.size and only_moved(old self, self, object)
+  claim @sleepers_of(object).is_empty()
+  claim @line_of(object) == (old self).line_of(object) + all_picked(asleep, :with_all)
+
+  picked = @sleepers.take_all(object).map(sleeper => Waiter { ..sleeper, pick: :with_all })
+  if not picked.is_empty() { @lines.get_or_insert(object, []).extend(picked) }
+  picked.size
+}
+
+// Says whether a thread that's in line or asleep can stop waiting.
 internal fn Stripe.is_ready(self, object: Object, thread: ThreadId) -> Bool {
   claim if @has_value(object) { result == (@line_of(object).first()?.thread == thread) }
   claim if @state_of(object) is some(:lost) { result }
@@ -201,15 +254,21 @@ internal fn Stripe.is_revoked(self, object: Object) -> Bool {
   @refusal(object) is none and @state(object) is :revoked(_)
 }
 
-// Takes a thread out of the line, and hands over the object if its turn has come. The two are one
-// step, so a thread that gives up just as it's woken can't use up the next one's turn.
+// Takes a thread out of the line or the sleepers, and hands over the object if its turn has come.
+// The two are one step, so a thread that gives up just as it's woken can't use up the next one's
+// turn.
 internal fn Stripe.leave_line(
   edit self,
   object: Object,
   thread: ThreadId,
   policy: Policy,
 ) -> Grant<T> fails CantEnter {
-  claim succeeds == ((old self).has_value(object) and (old self).next_up(object)?.thread == thread)
+  spec was_asleep = (old self).is_asleep(object, thread)
+
+  claim succeeds
+    == ((old self).has_value(object)
+      and (old self).next_up(object)?.thread == thread
+      and not was_asleep)
   claim if succeeds {
     was_handed_over(old self, self, object, thread, policy, result)
   } else {
@@ -218,7 +277,13 @@ internal fn Stripe.leave_line(
 
   claim if (old self).is_removed(object) { fails :removed }
   claim if succeeds or fails :interrupted {
-    @line_of(object) == (old self).line_of(object).filter(waiter => waiter.thread != thread)
+    @line_of(object)
+        == if was_asleep {
+          (old self).line_of(object)
+        } else {
+          without((old self).line_of(object), thread)
+        }
+      and @sleepers_of(object) == without((old self).sleepers_of(object), thread)
   } else {
     identical(self, old self)
   }
@@ -226,6 +291,7 @@ internal fn Stripe.leave_line(
   claim only_changed(old self, self, object)
 
   if @refusal(object) is some(reason) { fail reason }
+  if @sleepers.take_thread(object, thread) is not none { fail :interrupted }
   has_turn = @is_ready(object, thread)
   edit line = @lines.get(object) else panic("a thread leaves only a line that it's in")
   line.retain(waiter => waiter.thread != thread)
@@ -244,7 +310,7 @@ internal fn Stripe.release(edit self, object: Object, take value: T) {
   }
 
   claim identical(@lines, old @lines) and @class_of(object) == (old self).class_of(object)
-  claim only_changed(old self, self, object)
+  claim only_changed(old self, self, object) and identical(@sleepers, old @sleepers)
 
   @check_living(object)
   if @state(object) is :resting(_) { panic("only a value that a thread has is given back") }
@@ -258,11 +324,11 @@ internal fn Stripe.release(edit self, object: Object, take value: T) {
 // Ends an object whose value the caller has. Returns its waiters, who have to be woken.
 internal fn Stripe.remove(edit self, object: Object) -> List<Waiter> {
   claim (old self).state_of(object) is not none and @is_removed(object)
-  claim result == (old self).line_of(object) and @line_of(object).is_empty()
+  claim result == (old self).waiters_of(object) and @waiters_of(object).is_empty()
   claim only_changed(old self, self, object)
 
   @check_living(object)
-  waiters = @end_line(object)
+  waiters = @end_waits(object)
   generation = object.generation() + 1
   edit page = @page(object)
   page.state(object.offset()) = :vacant
@@ -277,12 +343,12 @@ internal fn Stripe.remove(edit self, object: Object) -> List<Waiter> {
 // Records that an object's value is gone for good. Returns its waiters, who have to be woken.
 internal fn Stripe.lose(edit self, object: Object) -> List<Waiter> {
   claim (old self).state_of(object) is not none and @state_of(object) is some(:lost)
-  claim result == (old self).line_of(object) and @line_of(object).is_empty()
+  claim result == (old self).waiters_of(object) and @waiters_of(object).is_empty()
   claim only_changed(old self, self, object)
 
   @check_living(object)
   @state(object) = :lost
-  @end_line(object)
+  @end_waits(object)
 }
 
 // Loses every object that a stopped thread had. Returns their waiters, who have to be woken.
@@ -290,10 +356,10 @@ internal fn Stripe.lose_all(edit self, stopped: ThreadId) -> List<Waiter> {
   claim every object: Object { was_lost_with(old self, self, object, stopped) }
   claim every object: Object {
     if @state_of(object) is some(:lost) {
-      @line_of(object).is_empty()
-        and every waiter in (old self).line_of(object) { result.has(waiter) }
+      @waiters_of(object).is_empty()
+        and every waiter in (old self).waiters_of(object) { result.has(waiter) }
     } else if @state_of(object) is not none {
-      @line_of(object) == (old self).line_of(object)
+      has_same_waiters(old self, self, object)
     }
   }
 
@@ -313,18 +379,19 @@ internal fn Stripe.lose_all(edit self, stopped: ThreadId) -> List<Waiter> {
   prove every object: Object { was_lost_with(old self, self, object, stopped) }
   spec swept = self
   var waiters = List<Waiter>()
-  wanted = @lines.keys()
+  wanted = @lines.keys() + @sleepers.objects()
   for at, object in wanted {
-    invariant identical(self, Stripe { ..swept, lines: @lines })
+    invariant identical(self, Stripe { ..swept, lines: @lines, sleepers: @sleepers })
     invariant every other: Object {
       if swept.state_of(other) is some(:lost) and wanted[..at].has(other) {
-        @line_of(other).is_empty() and every waiter in swept.line_of(other) { waiters.has(waiter) }
+        @waiters_of(other).is_empty()
+          and every waiter in swept.waiters_of(other) { waiters.has(waiter) }
       } else if swept.state_of(other) is not none {
-        @line_of(other) == swept.line_of(other)
+        has_same_waiters(swept, self, other)
       }
     }
 
-    if @state(object) is :lost { waiters.append(@end_line(object)) }
+    if @state(object) is :lost { waiters.append(@end_waits(object)) }
   }
 
   waiters
@@ -352,14 +419,16 @@ fn lose_in<T: Copy + Owned>(edit page: Page<State<T>>, stopped: ThreadId) {
   }
 }
 
-// Takes a stopped thread out of the line that it was in, if any. Returns those who were with it,
-// since its turn may have passed to one of them.
+// Takes a stopped thread out of the line or the sleepers that it was in, if any. Returns those who
+// were in line with it, since its turn may have passed to one of them.
 internal fn Stripe.forget_waiter(edit self, stopped: ThreadId) -> List<Waiter> {
-  claim identical(self, Stripe { ..old self, lines: @lines })
+  claim identical(self, Stripe { ..old self, lines: @lines, sleepers: @sleepers })
   claim every object: Object {
     was_forgotten((old self).line_of(object), @line_of(object), stopped, result)
+      and @sleepers_of(object) == without((old self).sleepers_of(object), stopped)
   }
 
+  @sleepers.forget(stopped)
   var others = List<Waiter>()
   for _, edit line in @lines {
     invariant every object, before in old @lines {
@@ -388,8 +457,9 @@ internal fn Stripe.next_up(self, object: Object) -> Waiter? {
 // There's seldom any line, so these two seldom have to hash.
 fn Stripe.has_line(self, object: Object) -> Bool { not @lines.is_empty() and @lines.has(object) }
 
-fn Stripe.end_line(edit self, object: Object) -> List<Waiter> {
-  if @lines.is_empty() { [] } else { @lines.swap_remove(object) else [] }
+fn Stripe.end_waits(edit self, object: Object) -> List<Waiter> {
+  line: List<Waiter> = if @lines.is_empty() { [] } else { @lines.swap_remove(object) else [] }
+  line + @sleepers.take_all(object)
 }
 
 internal fn Stripe.refusal(self, object: Object) -> CantEnter? {
@@ -474,6 +544,24 @@ internal spec fn Stripe.holder_of(self, object: Object) -> ThreadId? {
 }
 
 internal spec fn Stripe.line_of(self, object: Object) -> [Waiter] { @lines.get(object) else [] }
+
+internal spec fn Stripe.sleepers_of(self, object: Object) -> [Waiter] { @sleepers.on(object) }
+
+internal spec fn Stripe.is_asleep(self, object: Object, thread: ThreadId) -> Bool {
+  @sleepers_of(object).any(sleeper => sleeper.thread == thread)
+}
+
+internal spec fn Stripe.waiters_of(self, object: Object) -> [Waiter] {
+  @line_of(object) + @sleepers_of(object)
+}
+
+spec fn without(waiters: [Waiter], thread: ThreadId) -> [Waiter] {
+  waiters.filter(waiter => waiter.thread != thread)
+}
+
+spec fn all_picked(sleepers: [Waiter], pick: Pick) -> [Waiter] {
+  sleepers.map(sleeper => Waiter { ..sleeper, pick })
+}
 
 // The grant has the value that rested in the header, which now names the thread. Nobody is left in
 // line behind a bias, since its owner wouldn't know of them.
@@ -564,7 +652,7 @@ spec fn was_forgotten(
     }
 }
 
-// Every other object has the state, the class and the line that it had.
+// Every other object has the state, the class, the line and the sleepers that it had.
 spec fn only_changed<T: Copy + Owned>(before: Stripe<T>, after: Stripe<T>, object: Object) -> Bool {
   every other: Object { other == object or is_same(before, after, other) }
 }
@@ -572,5 +660,20 @@ spec fn only_changed<T: Copy + Owned>(before: Stripe<T>, after: Stripe<T>, objec
 spec fn is_same<T: Copy + Owned>(before: Stripe<T>, after: Stripe<T>, object: Object) -> Bool {
   identical(after.state_of(object), before.state_of(object))
     and after.class_of(object) == before.class_of(object)
-    and after.line_of(object) == before.line_of(object)
+    and has_same_waiters(before, after, object)
+}
+
+spec fn has_same_waiters<T: Copy + Owned>(
+  before: Stripe<T>,
+  after: Stripe<T>,
+  object: Object,
+) -> Bool {
+  after.line_of(object) == before.line_of(object)
+    and after.sleepers_of(object) == before.sleepers_of(object)
+}
+
+// Nothing has changed but one object's line and sleepers.
+spec fn only_moved<T: Copy + Owned>(before: Stripe<T>, after: Stripe<T>, object: Object) -> Bool {
+  identical(after, Stripe { ..before, lines: after.lines, sleepers: after.sleepers })
+    and only_changed(before, after, object)
 }

@@ -138,3 +138,49 @@ test "a removed object's count doesn't reach its heir, even if it comes late" {
   stripe.raise_count(removed, own_lock)
   expect heir.offset() == removed.offset() and stripe.count(heir) == 0
 }
+
+// Has each of the threads enter the object, add 1 to it and wait on it.
+fn put_to_sleep(edit stripe: Stripe<Int>, object: Object, threads: [ThreadId]) {
+  for thread in threads {
+    :granted(grant) = stripe.acquire(object, waiter(thread), [:biased]) else panic("it's free")
+    stripe.begin_wait(object, waiter(thread), grant.value + 1)
+  }
+}
+
+test "sleepers hold up nobody until they're picked, and then join the back of the line" {
+  var stripe = Stripe<Int>.new(0)
+  object = stripe.add(point, 0)
+  put_to_sleep(edit stripe, object, [0, 1, 2])
+  expect stripe.acquire(object, waiter(3), [:biased])
+    == :granted(Grant { value: 3, class: point, is_biased: false })
+
+  _ = stripe.acquire(object, waiter(4), [:biased])
+  expect stripe.notify(object) and stripe.notify_all(object) == 2
+  expect not stripe.notify(object) and stripe.notify_all(object) == 0
+  expect stripe.lines[object].map(waiter => waiter.thread) == [4, 0, 1, 2]
+}
+
+test "a sleeper that gives up or is stopped can't be picked" {
+  var stripe = Stripe<Int>.new(0)
+  object = stripe.add(point, 0)
+  put_to_sleep(edit stripe, object, [0, 1])
+  expect stripe.leave_line(object, 0, :biased) fails :interrupted
+  _ = stripe.forget_waiter(1)
+  expect stripe.notify_all(object) == 0 and stripe.lines.is_empty()
+}
+
+test "an object's sleepers are woken when it's removed or lost, and its heir has none" {
+  var stripe = Stripe<Int>.new(0)
+  object = stripe.add(point, 0)
+  put_to_sleep(edit stripe, object, [0, 1])
+  _ = stripe.acquire(object, waiter(2), [:biased])
+  woken = match each("remove", "lose", "lose_all") {
+    "remove" => stripe.remove(object)
+    "lose" => stripe.lose(object)
+    else => stripe.lose_all(2)
+  }
+
+  expect woken.map(waiter => waiter.thread) == [0, 1] and stripe.is_ready(object, 0)
+  heir = stripe.add(point, 0)
+  expect stripe.sleepers.objects().is_empty() and stripe.count(heir) == 0
+}

@@ -57,7 +57,10 @@ internal fn Object.offset(self) -> Offset { @stamp() % page_size }
 // A number is never given to a second thread, so late mail can't reach the wrong one.
 internal type ThreadId = Int
 
-// A thread in line for an object, and the key that wakes it.
-internal data Waiter { thread: ThreadId, wake: tasks.Notify }
+// A thread that's in line for an object or asleep on it, and the key that wakes it.
+internal data Waiter { thread: ThreadId, wake: tasks.Notify, pick: Pick = :unpicked }
+
+// Says whether a waiter was put in line by `notify`, by `notify_all` or by neither.
+internal type Pick = alone | with_all | unpicked
 
 internal fn Waiter.wake_up(self) { @wake.wake_all() }

@@ -74,7 +74,7 @@ pub LockedStripe<T> is Headers<T> {
   }
 
   fn remove(edit self, _page: Int, object: Object) {
-    claim every waiter in (old @stripe).line_of(object) { Waiter.wake_up(waiter) called }
+    claim every waiter in (old @stripe).waiters_of(object) { Waiter.wake_up(waiter) called }
 
     wake(@stripe.remove(object))
   }
