@@ -4,7 +4,8 @@
 // thread gets in line at the object's header (headers.stet), and asks through the owner's mailbox
 // (mailbox.stet). The owner gives the value back at a checkpoint, or the requester takes it if the
 // owner is blocked. Each such revocation counts against the object and its class (classes.stet). An
-// ordinary lock is the same move of the value, made at every outermost entry and exit.
+// ordinary lock is the same move of the value, made at every outermost entry and exit. A `wait`
+// gives the value back too, and its thread sleeps at the header until it's moved to the line.
 
 pub module
 
@@ -36,7 +37,8 @@ pub type Thresholds = classes.Thresholds
 // The number of entries from one automatic checkpoint to the next.
 pub type Interval = Int where it >= 1
 
-// The thread tried to leave an object, remove it or reach its value without being inside it.
+// The thread wasn't inside an object that it tried to leave, remove, wait on or notify, or whose
+// value it tried to reach.
 pub data NotInside {}
 
 // Provide this with `new`, around the call that starts the threads.
@@ -96,6 +98,8 @@ pub unique type Thread<T: Copy + Owned> {
     acquire,
     visit,
     visit_slowly,
+    wait,
+    come_back,
     value,
     publish_counts,
     detach,
@@ -294,6 +298,46 @@ fn Thread.visit_slowly<T: Copy + Owned, R: Owned, E>(
   result
 }
 
+// Leaves an object wholly, and blocks until another thread notifies this one. It returns once the
+// thread is inside again, at the depth that it had. If it fails as entering does, that depth is 0.
+// The object has an ordinary lock from then on.
+pub fn Thread.wait(edit self, object: Object) fails NotInside | CantEnter
+    uses Headers, Mailboxes, tasks {
+  depth = @depth(object)
+  if depth == 0 { fail NotInside {} }
+
+  // This takes the call's first lock, so a stop at any later one doesn't find the value here.
+  Headers<T>.begin_wait(object.page(), object, @me, @holdings.remove(object))
+  @block_until_ready(object)
+  @come_back(object, depth)
+}
+
+// Takes an object back at the end of a wait, if the thread's turn has come.
+fn Thread.come_back(edit self, object: Object, depth: Size) {
+  proved require depth > 0
+
+  @prepare_entry()
+  @tally.count_attempt()
+  grant = Headers<T>.leave_line(object.page(), object, @me.thread, :ordinary)
+  @holdings.restore(object, grant.class, depth, take grant.value)
+  @tally.count_locked(grant.class)
+}
+
+// Picks the thread that has slept longest in a `wait` on an object, and returns whether there was
+// one. It joins the back of the object's line, and this thread stays inside.
+pub fn Thread.notify(self, object: Object) -> Bool fails NotInside uses Headers {
+  if @depth(object) == 0 { fail NotInside {} }
+
+  // An object that has been waited on is never biased.
+  not @has_bias(object) and Headers<T>.notify(object.page(), object)
+}
+
+// Picks all of an object's sleepers, in the order that they began to wait, and returns how many.
+pub fn Thread.notify_all(self, object: Object) -> Int fails NotInside uses Headers {
+  if @depth(object) == 0 { fail NotInside {} }
+  if @has_bias(object) { 0 } else { Headers<T>.notify_all(object.page(), object) }
+}
+
 // Says whether the thread can enter an object without a lock, because it has its bias.
 pub fn Thread.has_bias(self, object: Object) -> Bool { @holdings.has_bias(object) }
 
@@ -483,6 +527,15 @@ fn Thread.obtain(edit self, object: Object) -> Grant<T> {
 }
 
 fn Thread.wait_in_line(edit self, object: Object, class: Class) -> Grant<T> {
+  @block_until_ready(object)
+
+  // However the wait ends, it's `leave_line` that says whether the turn came.
+  policy = @known_policy(class)
+  Headers<T>.leave_line(object.page(), object, @me.thread, policy)
+}
+
+// Returns when the thread's turn has come, the object is gone or the task is canceled.
+fn Thread.block_until_ready(edit self, object: Object) {
   me = @me
 
   if Headers<T>.is_ready(object.page(), object, me.thread) {
@@ -495,10 +548,6 @@ fn Thread.wait_in_line(edit self, object: Object, class: Class) -> Grant<T> {
       () => me.wake.wait_until(() => Headers<T>.is_ready(object.page(), object, me.thread))
     )
   }
-
-  // However the wait ends, it's `leave_line` that says whether the turn came.
-  policy = @known_policy(class)
-  Headers<T>.leave_line(object.page(), object, me.thread, policy)
 }
 
 fn ask<T: Copy + Owned>(owner: Owner, object: Object, class: Class) {

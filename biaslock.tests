@@ -55,3 +55,27 @@ test "a value that's dropped on its way from a parked owner is reported lost" {
     expect owner.enter(object) fails :lost
   })
 }
+
+type NoNotifying {}
+
+NoNotifying is Headers<Int> {
+  forward add, acquire, is_ready, is_revoked, leave_line, release, release_all, remove, begin_wait
+
+  fn notify(self, _page: Int, _object: Object) -> Bool { panic("it took the header's lock") }
+
+  fn notify_all(self, _page: Int, _object: Object) -> Int { panic("it took the header's lock") }
+}
+
+test "an owner that notifies its own object takes no lock, even if a checkpoint is due" {
+  class = define_class("Point")
+  Thread<Int>.attach(checkpoint_every: 1, (edit thread) => {
+    object = thread.create(class, 0)
+    thread.enter(object)
+    checkpoints = thread.checkpoints
+    with Headers = NoNotifying {} {
+      expect not thread.notify(object) and thread.notify_all(object) == 0
+    }
+
+    expect thread.has_bias(object) and thread.checkpoints == checkpoints
+  })
+}

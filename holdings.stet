@@ -98,6 +98,18 @@ internal fn Holdings.add(edit self, object: Object, class: Class, is_biased: Boo
   @set_standing(object, Standing { class, depth: 1, is_biased })
 }
 
+// Adds an object that the thread has got back after a wait, at the depth that it had.
+internal fn Holdings.restore(edit self, object: Object, class: Class, depth: Size, take value: T) {
+  proved require depth > 0
+  claim not (old self).has(object)
+  claim @depth(object) == depth and not @has_bias(object)
+  claim identical(@value_of(object), some(old value)) and @class_of(object) == class
+  claim only_changed(old self, self, object)
+
+  @add(object, class, false, value)
+  @set_standing(object, Standing { class, depth, is_biased: false })
+}
+
 internal inline fn Holdings.enter(edit self, object: Object) -> Entry {
   spec is_held = old @get(object) is not none
 

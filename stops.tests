@@ -58,6 +58,21 @@ Tripwire is Headers<Int> {
     @step()
     Headers<Int>.remove(page, object)
   }
+
+  fn begin_wait(self, page: Int, object: Object, sleeper: Waiter, take value: Int) {
+    @step()
+    Headers<Int>.begin_wait(page, object, sleeper, value)
+  }
+
+  fn notify(self, page: Int, object: Object) -> Bool {
+    @step()
+    Headers<Int>.notify(page, object)
+  }
+
+  fn notify_all(self, page: Int, object: Object) -> Int {
+    @step()
+    Headers<Int>.notify_all(page, object)
+  }
 }
 
 Tripwire is HeaderCleanup {

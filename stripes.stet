@@ -28,6 +28,9 @@ internal port Headers<T: Copy + Owned> {
   release(page: Int, object: Object, take value: T)
   release_all(page: Int, take shelf: Shelf<T>)
   remove(page: Int, object: Object)
+  begin_wait(page: Int, object: Object, sleeper: Waiter, take value: T)
+  notify(page: Int, object: Object) -> Bool
+  notify_all(page: Int, object: Object) -> Int
 }
 
 internal locked type LockedStripe<T: Copy + Owned> {
@@ -78,6 +81,18 @@ pub LockedStripe<T> is Headers<T> {
 
     wake(@stripe.remove(object))
   }
+
+  fn begin_wait(edit self, _page: Int, object: Object, sleeper: Waiter, take value: T) {
+    claim if @stripe.line_of(object).first() is some(first) { Waiter.wake_up(first) called }
+
+    @stripe.begin_wait(object, sleeper, value)
+    if @stripe.next_up(object) is some(waiter) { waiter.wake_up() }
+  }
+
+  // These wake nobody, since the notifier is inside. A release wakes each in its turn.
+  fn notify(edit self, _page: Int, object: Object) -> Bool { @stripe.notify(object) }
+
+  fn notify_all(edit self, _page: Int, object: Object) -> Int { @stripe.notify_all(object) }
 }
 
 fn release_and_wake<T: Copy + Owned>(edit stripe: Stripe<T>, object: Object, take value: T) {

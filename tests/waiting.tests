@@ -1,0 +1,149 @@
+// Threads wait on an object and notify it. Each has a task of its own, and times are exact.
+
+import biaslock { Entries, Locks, NotInside, Object, Thread, Thresholds }
+import sim
+import tasks
+
+shared port Journal = Lines { add, all }
+
+type Lines { lines: List<Text> = [] }
+
+fn Lines.add(edit self, line: Str) { @lines.push(line) }
+
+fn Lines.all(self) -> List<Text> { @lines }
+
+with Locks = biaslock.new<Int>(), Journal = Lines {}
+
+fn new_objects(count: Size, thresholds: Thresholds = Thresholds {}) -> List<Object> {
+  sim.set_max_delay(0ms)
+  class = biaslock.define_class("Monitor", thresholds)
+  Thread<Int>.attach((edit thread) => List.filled_by(count, _ => thread.create(class, 0)))
+}
+
+// Attaches a thread after a delay.
+fn after<E>(delay: Duration, work: fn(edit Thread<Int>) fails E) {
+  _ = tasks.sleep(delay)
+  Thread<Int>.attach(work)
+}
+
+fn pause(edit thread: Thread<Int>, time: Duration) { _ = thread.blocking(() => tasks.sleep(time)) }
+
+fn revocations() -> Int { biaslock.report().classes[0].revocations }
+
+fn crash() { panic("a bug in the user's code") }
+
+test "a wait leaves the object wholly, and comes back to what the notifier wrote" {
+  x = new_objects(1)[0]
+  _ = tasks.all(
+    () => after(0ms, (edit a) => {
+      for _ in 0..3 { a.enter(x) }
+      a.value(x) = 1
+      a.wait(x)
+      expect a.value(x) == 2 and a.depth(x) == 3
+
+      a.publish_counts()
+      expect revocations() == 0
+      expect biaslock.report().total() == Entries { biased: 0, locked: 3, nested: 2 }
+      for _ in 0..3 { a.leave(x) }
+      a.visit(x, (edit _) => {})
+      expect not a.has_bias(x)
+      pause(edit a, 1s)
+    }),
+    () => after(10ms, (edit b) => {
+      b.enter(x)
+      expect replace(edit b.value(x), 2) == 1
+      expect b.notify(x) and not b.notify(x) and b.depth(x) == 1
+      b.leave(x)
+      b.publish_counts()
+      pause(edit b, 10ms)
+      b.visit(x, (edit _) => {})
+      expect not b.has_bias(x)
+    }),
+  )
+
+  expect revocations() == 0
+}
+
+test "those who are picked join the back of the line, in the order that they began to wait" {
+  x = new_objects(1)[0]
+  tasks.each_index(6, n => after(n * 10ms, (edit thread) => {
+    name = ["A", "B", "C", "D", "E", "F"][n]
+    thread.enter(x)
+    if name is "A" | "B" | "C" { thread.wait(x) }
+    if name == "D" {
+      pause(edit thread, 15ms)
+      expect thread.notify(x)
+      pause(edit thread, 10ms)
+      expect thread.notify_all(x) == 2
+    } else {
+      Journal.add(name)
+    }
+
+    thread.leave(x)
+  }))
+
+  expect Journal.all() == ["E", "A", "F", "B", "C"]
+}
+
+test "a sleeper keeps what it's inside, and is told when its own object is removed or lost" {
+  is_stopped = each(false, true)
+  [x, y, z] = new_objects(3) else panic("there are three")
+  sim.allow_panics(1)
+  _ = tasks.all(
+    () => after(0ms, (edit a) => {
+      a.visit(y, (edit _) => {})
+      for object in [z, z, x] { a.enter(object) }
+      if is_stopped { expect a.wait(x) fails :lost } else { expect a.wait(x) fails :removed }
+      expect a.depth(x) == 0 and a.depth(z) == 2
+    }),
+    () => tasks.isolated(() => after(10ms, (edit b) => {
+      b.visit(y, (edit _) => {})
+      expect b.has_bias(y)
+      expect tasks.limit_waits(10ms, () => b.enter(z)) fails :interrupted
+      b.enter(x)
+      if is_stopped { crash() }
+      _ = b.remove(x)
+    })) catch tasks.StopReport(_) {
+      expect is_stopped
+    },
+  )
+
+  expect revocations() == 2
+}
+
+test "a wait comes back at any depth" {
+  (x, depth) = (new_objects(1)[0], each(1, 126, 127, 1000))
+  _ = tasks.all(
+    () => after(0ms, (edit a) => {
+      for _ in 0..depth { a.enter(x) }
+      a.wait(x)
+      for _ in 0..depth { a.leave(x) }
+      expect a.leave(x) fails NotInside {}
+      pause(edit a, 1s)
+    }),
+    () => after(10ms, (edit b) => {
+      b.enter(x)
+      expect b.notify_all(x) == 1
+      b.leave(x)
+      tasks.limit_waits(1ms, () => b.enter(x))
+    }),
+  )
+}
+
+test "a sleeper that's interrupted fails, even if the object is free, and isn't counted" {
+  x = new_objects(1)[0]
+  after(0ms, (edit a) => {
+    a.enter(x)
+    a.value(x) = 5
+
+    // These aren't remembered.
+    expect not a.notify(x) and a.notify_all(x) == 0
+    expect tasks.limit_waits(each(0ms, 1h), () => a.wait(x)) fails :interrupted
+    expect a.depth(x) == 0
+
+    a.enter(x)
+    expect a.value(x) == 5 and not a.notify(x)
+  })
+
+  expect biaslock.report().total() == Entries { locked: 2 }
+}
