@@ -41,6 +41,9 @@ pub type Interval = Int where it >= 1
 // value it tried to reach.
 pub data NotInside {}
 
+// Why a `wait` returned. Either way, the thread is inside the object again.
+pub type Wakeup = notified | timed_out
+
 // Provide this with `new`, around the call that starts the threads.
 pub port Locks<T: Copy + Owned> {}
 
@@ -298,22 +301,29 @@ fn Thread.visit_slowly<T: Copy + Owned, R: Owned, E>(
   result
 }
 
-// Leaves an object wholly, and blocks until another thread notifies this one. It returns once the
-// thread is inside again, at the depth that it had. If it fails as entering does, that depth is 0.
-// The object has an ordinary lock from then on.
-pub fn Thread.wait(edit self, object: Object) fails NotInside | CantEnter
-    uses Headers, Mailboxes, tasks {
-  depth = @depth(object)
+// Leaves an object wholly, and blocks until another thread notifies this one or `timeout` runs out.
+// It then waits in line, with no timeout, and returns once it's inside at the depth that it had. If
+// it fails as entering does, that depth is 0. The object has an ordinary lock from then on.
+pub fn Thread.wait(edit self, object: Object, timeout: Duration = forever) -> Wakeup
+    fails NotInside | CantEnter uses Headers, Mailboxes, tasks {
+  (me, depth, has_time) = (@me, @depth(object), timeout > 0s)
   if depth == 0 { fail NotInside {} }
 
   // This takes the call's first lock, so a stop at any later one doesn't find the value here.
-  Headers<T>.begin_wait(object.page(), object, @me, @holdings.remove(object))
-  @block_until_ready(object)
+  Headers<T>.begin_wait(object.page(), object, me, has_time, @holdings.remove(object))
+  if has_time { @blocking(() => sleep<T>(me, object, timeout)) } else { @block_until_ready(object) }
   @come_back(object, depth)
 }
 
+// Returns when a sleeper's turn has come, the object is gone or the task is canceled.
+fn sleep<T: Copy + Owned>(me: Waiter, object: Object, timeout: Duration) {
+  if await_turn<T>(me, object, timeout) or tasks.is_canceled() { return }
+  Headers<T>.time_out(object.page(), object, me.thread)
+  _ = await_turn<T>(me, object)
+}
+
 // Takes an object back at the end of a wait, if the thread's turn has come.
-fn Thread.come_back(edit self, object: Object, depth: Size) {
+fn Thread.come_back(edit self, object: Object, depth: Size) -> Wakeup {
   proved require depth > 0
 
   @prepare_entry()
@@ -321,6 +331,7 @@ fn Thread.come_back(edit self, object: Object, depth: Size) {
   grant = Headers<T>.leave_line(object.page(), object, @me.thread, :ordinary)
   @holdings.restore(object, grant.class, depth, take grant.value)
   @tally.count_locked(grant.class)
+  if grant.was_picked { :notified } else { :timed_out }
 }
 
 // Picks the thread that has slept longest in a `wait` on an object, and returns whether there was
@@ -544,10 +555,13 @@ fn Thread.block_until_ready(edit self, object: Object) {
     @checkpoint()
   } else {
     // A waiter blocks like any other owner, so two that want each other's idle objects get them.
-    _ = @blocking(
-      () => me.wake.wait_until(() => Headers<T>.is_ready(object.page(), object, me.thread))
-    )
+    _ = @blocking(() => await_turn<T>(me, object))
   }
+}
+
+// Returns false if the time ran out or the task was canceled first.
+fn await_turn<T: Copy + Owned>(me: Waiter, object: Object, timeout: Duration = forever) -> Bool {
+  me.wake.wait_until(timeout, () => Headers<T>.is_ready(object.page(), object, me.thread))
 }
 
 fn ask<T: Copy + Owned>(owner: Owner, object: Object, class: Class) {

@@ -59,7 +59,8 @@ test "a value that's dropped on its way from a parked owner is reported lost" {
 type NoNotifying {}
 
 NoNotifying is Headers<Int> {
-  forward add, acquire, is_ready, is_revoked, leave_line, release, release_all, remove, begin_wait
+  forward add, acquire, is_ready, is_revoked, leave_line, release, release_all, remove
+  forward begin_wait, time_out
 
   fn notify(self, _page: Int, _object: Object) -> Bool { panic("it took the header's lock") }
 

@@ -74,7 +74,12 @@ internal type Stripe<T: Copy + Owned> {
     }
   }
 
-internal data Grant<T: Copy + Owned> { value: T, class: Class, is_biased: Bool }
+internal data Grant<T: Copy + Owned> {
+  value: T,
+  class: Class,
+  is_biased: Bool,
+  was_picked: Bool = false,
+}
 
 // An owner whom a new waiter has to ask. The first to ask for a bias is the one that revokes it,
 // and is told what it needs to count that.
@@ -238,6 +243,20 @@ internal fn Stripe.notify_all(edit self, object: Object) -> Int {
   picked.size
 }
 
+// Moves a sleeper whose time has run out to the back of the line, unless it has been picked.
+internal fn Stripe.time_out(edit self, object: Object, thread: ThreadId) {
+  spec asleep = (old self).sleepers_of(object)
+
+  claim only_moved(old self, self, object) and @sleepers_of(object) == without(asleep, thread)
+  claim @line_of(object) == match asleep.first_where(sleeper => sleeper.thread == thread) {
+    some(sleeper) => (old self).line_of(object) + [sleeper]
+    none => (old self).line_of(object)
+  }
+
+  sleeper = @sleepers.take_thread(object, thread) else return
+  @lines.get_or_insert(object, []).push(sleeper)
+}
+
 // Says whether a thread that's in line or asleep can stop waiting.
 internal fn Stripe.is_ready(self, object: Object, thread: ThreadId) -> Bool {
   claim if @has_value(object) { result == (@line_of(object).first()?.thread == thread) }
@@ -271,6 +290,7 @@ internal fn Stripe.leave_line(
       and not was_asleep)
   claim if succeeds {
     was_handed_over(old self, self, object, thread, policy, result)
+      and result.was_picked == ((old self).line_of(object)[0].pick != :unpicked)
   } else {
     identical(@state_of(object), (old self).state_of(object))
   }
@@ -294,10 +314,11 @@ internal fn Stripe.leave_line(
   if @sleepers.take_thread(object, thread) is not none { fail :interrupted }
   has_turn = @is_ready(object, thread)
   edit line = @lines.get(object) else panic("a thread leaves only a line that it's in")
+  pick = line.first_where(waiter => waiter.thread == thread)?.pick else :unpicked
   line.retain(waiter => waiter.thread != thread)
   if line.is_empty() { _ = @lines.swap_remove(object) }
   if not has_turn { fail :interrupted }
-  @grant(object, thread, policy)
+  Grant { ..@grant(object, thread, policy), was_picked: pick != :unpicked }
 }
 
 // Takes back an object's value.

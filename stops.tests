@@ -59,9 +59,14 @@ Tripwire is Headers<Int> {
     Headers<Int>.remove(page, object)
   }
 
-  fn begin_wait(self, page: Int, object: Object, sleeper: Waiter, take value: Int) {
+  fn begin_wait(self, page: Int, object: Object, sleeper: Waiter, has_time: Bool, take value: Int) {
     @step()
-    Headers<Int>.begin_wait(page, object, sleeper, value)
+    Headers<Int>.begin_wait(page, object, sleeper, has_time, value)
+  }
+
+  fn time_out(self, page: Int, object: Object, thread: ThreadId) {
+    @step()
+    Headers<Int>.time_out(page, object, thread)
   }
 
   fn notify(self, page: Int, object: Object) -> Bool {

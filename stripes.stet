@@ -28,7 +28,8 @@ internal port Headers<T: Copy + Owned> {
   release(page: Int, object: Object, take value: T)
   release_all(page: Int, take shelf: Shelf<T>)
   remove(page: Int, object: Object)
-  begin_wait(page: Int, object: Object, sleeper: Waiter, take value: T)
+  begin_wait(page: Int, object: Object, sleeper: Waiter, has_time: Bool, take value: T)
+  time_out(page: Int, object: Object, thread: ThreadId)
   notify(page: Int, object: Object) -> Bool
   notify_all(page: Int, object: Object) -> Int
 }
@@ -82,11 +83,24 @@ pub LockedStripe<T> is Headers<T> {
     wake(@stripe.remove(object))
   }
 
-  fn begin_wait(edit self, _page: Int, object: Object, sleeper: Waiter, take value: T) {
-    claim if @stripe.line_of(object).first() is some(first) { Waiter.wake_up(first) called }
+  fn begin_wait(
+    edit self,
+    _page: Int,
+    object: Object,
+    sleeper: Waiter,
+    has_time: Bool,
+    take value: T,
+  ) {
+    claim if (old @stripe).line_of(object).first() is some(first) { Waiter.wake_up(first) called }
+    claim @stripe.is_asleep(object, sleeper.thread) == has_time
 
     @stripe.begin_wait(object, sleeper, value)
     if @stripe.next_up(object) is some(waiter) { waiter.wake_up() }
+    if not has_time { @stripe.time_out(object, sleeper.thread) }
+  }
+
+  fn time_out(edit self, _page: Int, object: Object, thread: ThreadId) {
+    @stripe.time_out(object, thread)
   }
 
   // These wake nobody, since the notifier is inside. A release wakes each in its turn.

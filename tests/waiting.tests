@@ -38,7 +38,7 @@ test "a wait leaves the object wholly, and comes back to what the notifier wrote
     () => after(0ms, (edit a) => {
       for _ in 0..3 { a.enter(x) }
       a.value(x) = 1
-      a.wait(x)
+      expect a.wait(x) == :notified
       expect a.value(x) == 2 and a.depth(x) == 3
 
       a.publish_counts()
@@ -69,7 +69,7 @@ test "those who are picked join the back of the line, in the order that they beg
   tasks.each_index(6, n => after(n * 10ms, (edit thread) => {
     name = ["A", "B", "C", "D", "E", "F"][n]
     thread.enter(x)
-    if name is "A" | "B" | "C" { thread.wait(x) }
+    if name is "A" | "B" | "C" { expect thread.wait(x) == :notified }
     if name == "D" {
       pause(edit thread, 15ms)
       expect thread.notify(x)
@@ -116,7 +116,7 @@ test "a wait comes back at any depth" {
   _ = tasks.all(
     () => after(0ms, (edit a) => {
       for _ in 0..depth { a.enter(x) }
-      a.wait(x)
+      expect a.wait(x) == :notified
       for _ in 0..depth { a.leave(x) }
       expect a.leave(x) fails NotInside {}
       pause(edit a, 1s)
@@ -146,4 +146,105 @@ test "a sleeper that's interrupted fails, even if the object is free, and isn't 
   })
 
   expect biaslock.report().total() == Entries { locked: 2 }
+}
+
+test "a wait that times out ends the object's bias for life, though notifying doesn't" {
+  sim.set_max_delay(0ms)
+  class = biaslock.define_class("Monitor", Thresholds { object_ordinary_at: none })
+  after(0ms, (edit a) => {
+    x = a.create(class, 0)
+    a.enter(x)
+    expect not a.notify(x) and a.notify_all(x) == 0 and a.has_bias(x)
+
+    start = Clock.monotonic()
+    expect a.wait(x, 10ms) == :timed_out and Clock.monotonic() - start == 10ms
+    expect a.depth(x) == 1 and not a.has_bias(x)
+    a.leave(x)
+    expect a.wait(x) fails NotInside {}
+    expect a.notify(x) fails NotInside {}
+    expect a.notify_all(x) fails NotInside {}
+    a.publish_counts()
+    expect biaslock.report().total() == Entries { locked: 2 }
+
+    a.enter(x)
+    expect not a.has_bias(x)
+    _ = a.remove(x)
+    heirs = List.filled_by(100_000, _ => a.create(class, 0))
+    for heir in heirs {
+      a.visit(heir, (edit _) => {})
+    }
+
+    expect heirs.all(heir => a.has_bias(heir))
+  })
+}
+
+test "a timeout ends the chance of being picked, and doesn't limit the time in line" {
+  (x, start) = (new_objects(1)[0], Clock.monotonic())
+  _ = tasks.all(
+    () => tasks.each_index(2, n => after(n * 1ms, (edit thread) => {
+      thread.enter(x)
+      wakeup = thread.wait(x, 50ms)
+      Journal.add("{["A", "B"][n]} {wakeup.name} at {(Clock.monotonic() - start).ms()}")
+      pause(edit thread, 5ms)
+      thread.leave(x)
+    })),
+    () => after(10ms, (edit c) => {
+      c.enter(x)
+      expect c.notify(x)
+      pause(edit c, 90ms)
+      expect c.notify_all(x) == 0
+      pause(edit c, 100ms)
+      c.leave(x)
+    }),
+  )
+
+  expect Journal.all() == ["A notified at 200", "B timed_out at 205"]
+}
+
+test "a wait with no time goes straight to the back of the line" {
+  (x, timeout) = (new_objects(1)[0], each(0ms, -1h))
+  _ = tasks.all(
+    () => after(0ms, (edit a) => {
+      a.enter(x)
+
+      // Either A has answered B's request by the time that it waits, or it hasn't.
+      if each(true, false) { pause(edit a, 20ms) } else { _ = tasks.sleep(20ms) }
+      expect revocations() == 1
+      expect a.wait(x, timeout) == :timed_out
+      expect a.value(x) == 1 and not a.has_bias(x)
+
+      // With nobody in line, it comes straight back.
+      expect a.wait(x, timeout) == :timed_out and a.depth(x) == 1
+    }),
+    () => after(10ms, (edit b) => {
+      b.enter(x)
+      b.value(x) += 1
+      expect not b.has_bias(x) and not b.notify(x)
+      b.leave(x)
+    }),
+  )
+
+  expect revocations() == 1
+}
+
+test "a thread that has timed out fails in line as one that's entering would" {
+  (x, timeout, removes) = (new_objects(1)[0], each(0ms, 10ms), each(false, true))
+  _ = tasks.all(
+    () => after(0ms, (edit a) => {
+      a.enter(x)
+      pause(edit a, 10ms)
+      tasks.limit_waits(100ms, () => if removes {
+        expect a.wait(x, timeout) fails :removed
+      } else {
+        expect a.wait(x, timeout) fails :interrupted
+      })
+
+      expect a.depth(x) == 0
+    }),
+    () => after(5ms, (edit b) => {
+      b.enter(x)
+      pause(edit b, 50ms)
+      if removes { _ = b.remove(x) } else { pause(edit b, 1s) }
+    }),
+  )
 }
