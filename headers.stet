@@ -282,6 +282,8 @@ internal fn Stripe.leave_line(
   thread: ThreadId,
   policy: Policy,
 ) -> Grant<T> fails CantEnter {
+  spec line = (old self).line_of(object)
+  spec asleep = (old self).sleepers_of(object)
   spec was_asleep = (old self).is_asleep(object, thread)
 
   claim succeeds
@@ -290,20 +292,20 @@ internal fn Stripe.leave_line(
       and not was_asleep)
   claim if succeeds {
     was_handed_over(old self, self, object, thread, policy, result)
-      and result.was_picked == ((old self).line_of(object)[0].pick != :unpicked)
+      and result.was_picked == (line[0].pick != :unpicked)
   } else {
     identical(@state_of(object), (old self).state_of(object))
   }
 
   claim if (old self).is_removed(object) { fails :removed }
   claim if succeeds or fails :interrupted {
-    @line_of(object)
-        == if was_asleep {
-          (old self).line_of(object)
-        } else {
-          without((old self).line_of(object), thread)
-        }
-      and @sleepers_of(object) == without((old self).sleepers_of(object), thread)
+    if was_asleep {
+      @line_of(object) == line and @sleepers_of(object) == without(asleep, thread)
+    } else if succeeds {
+      @line_of(object) == without(line, thread) and @sleepers_of(object) == asleep
+    } else {
+      gave_up(old self, self, object, thread)
+    }
   } else {
     identical(self, old self)
   }
@@ -313,12 +315,14 @@ internal fn Stripe.leave_line(
   if @refusal(object) is some(reason) { fail reason }
   if @sleepers.take_thread(object, thread) is not none { fail :interrupted }
   has_turn = @is_ready(object, thread)
-  edit line = @lines.get(object) else panic("a thread leaves only a line that it's in")
-  pick = line.first_where(waiter => waiter.thread == thread)?.pick else :unpicked
-  line.retain(waiter => waiter.thread != thread)
-  if line.is_empty() { _ = @lines.swap_remove(object) }
-  if not has_turn { fail :interrupted }
-  Grant { ..@grant(object, thread, policy), was_picked: pick != :unpicked }
+  pick = @drop_from_line(object, thread)
+  if has_turn {
+    return Grant { ..@grant(object, thread, policy), was_picked: pick != :unpicked }
+  }
+
+  // Nobody needs waking for this, since the object is held or it's another waiter's turn.
+  if pick == :alone { _ = @notify(object) }
+  fail :interrupted
 }
 
 // Takes back an object's value.
@@ -440,34 +444,34 @@ fn lose_in<T: Copy + Owned>(edit page: Page<State<T>>, stopped: ThreadId) {
   }
 }
 
-// Takes a stopped thread out of the line or the sleepers that it was in, if any. Returns those who
-// were in line with it, since its turn may have passed to one of them.
+// Takes a stopped thread out of the line or the sleepers that it was in, if any, and passes on its
+// pick. Returns those who are left in its line, since its turn may have passed to one of them.
 internal fn Stripe.forget_waiter(edit self, stopped: ThreadId) -> List<Waiter> {
   claim identical(self, Stripe { ..old self, lines: @lines, sleepers: @sleepers })
-  claim every object: Object {
-    was_forgotten((old self).line_of(object), @line_of(object), stopped, result)
-      and @sleepers_of(object) == without((old self).sleepers_of(object), stopped)
-  }
+  claim every object: Object { was_forgotten(old self, self, object, stopped, result) }
 
   @sleepers.forget(stopped)
   var others = List<Waiter>()
-  for _, edit line in @lines {
-    invariant every object, before in old @lines {
-      @lines.get(object) is some(after)
-        and if _rest.has(object) {
-          after == before
-        } else {
-          was_forgotten(before, after, stopped, others)
-        }
-    }
-
-    at = line.find_where(waiter => waiter.thread == stopped) else continue
-    _ = line.remove(at)
-    others.extend(line)
+  for object in @lines.keys() {
+    if not @lines[object].any(waiter => waiter.thread == stopped) { continue }
+    if @drop_from_line(object, stopped) == :alone { _ = @notify(object) }
+    others.extend(@lines.get(object) else [])
   }
 
-  @lines.retain((_, line) => not line.is_empty())
   others
+}
+
+// Takes a thread out of an object's line, and returns the pick that it had.
+fn Stripe.drop_from_line(edit self, object: Object, thread: ThreadId) -> Pick {
+  claim result == pick_of((old self).line_of(object), thread)
+  claim @line_of(object) == without((old self).line_of(object), thread)
+  claim only_moved(old self, self, object) and identical(@sleepers, old @sleepers)
+
+  edit line = @lines.get(object) else panic("a thread leaves only a line that it's in")
+  pick = line.first_where(waiter => waiter.thread == thread)?.pick else :unpicked
+  line.retain(waiter => waiter.thread != thread)
+  if line.is_empty() { _ = @lines.swap_remove(object) }
+  pick
 }
 
 // Returns the waiter whose turn it is, if the object is there to be had.
@@ -580,6 +584,10 @@ spec fn without(waiters: [Waiter], thread: ThreadId) -> [Waiter] {
   waiters.filter(waiter => waiter.thread != thread)
 }
 
+spec fn pick_of(line: [Waiter], thread: ThreadId) -> Pick {
+  line.first_where(waiter => waiter.thread == thread)?.pick else :unpicked
+}
+
 spec fn all_picked(sleepers: [Waiter], pick: Pick) -> [Waiter] {
   sleepers.map(sleeper => Waiter { ..sleeper, pick })
 }
@@ -658,18 +666,30 @@ spec fn was_lost_with<T: Copy + Owned>(
     and after.count_of(object) == before.count_of(object)
 }
 
-spec fn was_forgotten(
-  before: [Waiter],
-  after: [Waiter],
+// The thread is neither in line nor asleep, and the others keep their order. If `notify` had picked
+// it, the longest sleeper has been picked in its place.
+spec fn gave_up<T: Copy + Owned>(
+  before: Stripe<T>,
+  after: Stripe<T>,
+  object: Object,
+  thread: ThreadId,
+) -> Bool {
+  (line, asleep) = (before.line_of(object), without(before.sleepers_of(object), thread))
+  passed_on = Int(pick_of(line, thread) == :alone and not asleep.is_empty())
+  after.line_of(object) == without(line, thread) + all_picked(asleep[..passed_on], :alone)
+    and after.sleepers_of(object) == asleep[passed_on..]
+}
+
+spec fn was_forgotten<T: Copy + Owned>(
+  before: Stripe<T>,
+  after: Stripe<T>,
+  object: Object,
   stopped: ThreadId,
   woken: [Waiter],
 ) -> Bool {
-  if every waiter in before { waiter.thread != stopped } { return after == before }
-  (any at, waiter in before {
-    waiter.thread == stopped and after == before[..at] + before[at + 1..]
-  })
-    and every waiter in after {
-      any other in woken { other == waiter }
+  gave_up(before, after, object, stopped)
+    and if before.line_of(object).any(waiter => waiter.thread == stopped) {
+      every waiter in after.line_of(object) { woken.has(waiter) }
     }
 }
 

@@ -248,3 +248,71 @@ test "a thread that has timed out fails in line as one that's entering would" {
     }),
   )
 }
+
+type Ending = deadline | stop
+
+// Waits on an object in a task that's interrupted or stopped after a time.
+fn wait_in_vain(object: Object, ending: Ending, time: Duration) {
+  sim.allow_panics(2)
+  tasks.isolated(() => Thread<Int>.attach((edit thread) => {
+    thread.enter(object)
+    match ending {
+      :deadline => {
+        start = Clock.monotonic()
+        expect tasks.limit_waits(time, () => thread.wait(object)) fails :interrupted
+        expect Clock.monotonic() - start == time and thread.depth(object) == 0
+      }
+      :stop =>
+        _ = tasks.all(() => thread.wait(object), () => if tasks.sleep(time) is :woke { crash() })
+    }
+  })) catch tasks.StopReport(_) {
+    expect ending == :stop
+  }
+}
+
+test "a pick by notify passes on from each thread that's interrupted or stopped" {
+  (x, start) = (new_objects(1)[0], Clock.monotonic())
+  endings = each(
+    [Ending.deadline][..],
+    [Ending.stop][..],
+    [Ending.deadline, :stop][..],
+    [Ending.stop, :deadline][..],
+  )
+  _ = tasks.all(
+    () => tasks.each_index(endings.size, n => {
+      _ = tasks.sleep(n * 1ms)
+      wait_in_vain(x, endings[n], 50ms)
+    }),
+    () => after(5ms, (edit b) => {
+      b.enter(x)
+      expect b.wait(x) == :notified and Clock.monotonic() - start == 100ms and b.value(x) == 9
+    }),
+    () => after(10ms, (edit c) => {
+      c.enter(x)
+      c.value(x) = 9
+      expect c.notify(x)
+      pause(edit c, 90ms)
+      c.leave(x)
+    }),
+  )
+}
+
+test "only a pick by notify passes on, even to a thread that fell asleep after it" {
+  (x, ending, call) = (new_objects(1)[0], each(Ending.all), each("notify", "notify_all", "neither"))
+  _ = tasks.all(
+    () => wait_in_vain(x, ending, 50ms),
+    () => after(10ms, (edit b) => {
+      b.enter(x)
+
+      // C gets in line first, and keeps the object until the first thread has gone.
+      pause(edit b, 10ms)
+      if call == "notify" { expect b.notify(x) }
+      if call == "notify_all" { expect b.notify_all(x) == 1 }
+      expect b.wait(x, 1s) == if call == "notify" { :notified } else { :timed_out }
+    }),
+    () => after(15ms, (edit c) => {
+      c.enter(x)
+      pause(edit c, 100ms)
+    }),
+  )
+}
