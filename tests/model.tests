@@ -1,5 +1,6 @@
 // Compares the package with a plain model of SPEC.md. Three threads take turns, and each is blocked
 // when it isn't its turn, so every result and count is known exactly. races.tests has them overlap.
+// A wait here always times out, and wait_model.tests has those that are notified.
 
 import biaslock { CantEnter, Class, Entries, Locks, NotInside, Object, Policy, Thread, Thresholds }
 import random
@@ -9,7 +10,7 @@ with Locks = biaslock.new<Int>()
 
 type Who = Int where 0 <= it < 3
 type Count = Int where 0 <= it <= 4
-type Action = enter | leave | visit | remove | create
+type Action = enter | leave | visit | remove | create | wait | notify
 
 // `which` picks among the objects that have been made so far, or for `create` among the classes.
 data Step { who: Who, action: Action, which: u16 }
@@ -20,6 +21,7 @@ data ModelObject {
   value: Int = 0,
   favors: Int? = none,
   revocations: Int = 0,
+  was_waited_on: Bool = false,
   is_removed: Bool = false,
 
   // A thread is listed once for each entry that it hasn't left.
@@ -88,7 +90,9 @@ fn Model.enter(edit self, who: Int, which: Int) -> Outcome {
     class.entries.biased += 1
   } else {
     class.entries.locked += 1
-    if class.policy != :ordinary and object.revocations != @object_ordinary_at {
+    if class.policy != :ordinary
+        and object.revocations != @object_ordinary_at
+        and not object.was_waited_on {
       object.favors = who
     }
   }
@@ -112,6 +116,13 @@ fn Model.perform(edit self, step: Step) -> Outcome {
 
   edit object = @objects[which]
   if not object.inside.has(step.who) { return :not_inside }
+  if step.action == :notify { return :done }
+  if step.action == :wait {
+    (object.favors, object.was_waited_on) = (none, true)
+    @classes[object.class].entries.locked += 1
+    return :done
+  }
+
   if step.action == :visit { object.value += 1 }
   _ = object.inside.pop()
   value = object.value
@@ -133,6 +144,14 @@ fn Real.perform(edit self, edit thread: Thread<Int>, step: Step) -> Outcome {
       :create => @objects.push(thread.create(@classes[step.which % 2], 1000 * @objects.size))
       :enter => thread.enter(@object(step))
       :leave => thread.leave(@object(step))
+      :wait => {
+        wakeup = thread.wait(@object(step), Int(step.which % 3) * 1ms)
+        expect wakeup == :timed_out
+      }
+      :notify => {
+        picked = Int(thread.notify(@object(step))) + thread.notify_all(@object(step))
+        expect picked == 0
+      }
       :remove => return Outcome.saw(thread.remove(@object(step)))
       :visit => return thread.visit(@object(step), (edit value) => {
         value += 1
@@ -236,6 +255,7 @@ fn bursts(seed: Int, count: Int) -> List<Step> {
     [:enter, :enter, :leave],
     [:leave],
     [:enter, :remove],
+    [:enter, :notify, :wait, :leave],
   ]
   for _ in 0..count {
     who: Who = rng.below(3)
