@@ -327,3 +327,45 @@ test "however a thread ends, it's no longer an owner of anything" (plan: List<Us
   // No thread's table is still kept.
   for thread in 0..Directory.attach() { expect MailboxCleanup.entered_if_parked(thread) is none }
 }
+
+// Sets an object to 1 and waits on it, and is stopped at the given step of that wait. Returns false
+// if the wait returned before that.
+fn is_stopped_in_wait(at: Int, object: Object, timeout: Duration) -> Bool {
+  sim.allow_panics(1)
+  tasks.isolated(() => Thread<Int>.attach((edit thread) => {
+    thread.enter(object)
+    thread.value(object) = 1
+    with Headers, Mailboxes = Tripwire { at } { _ = thread.wait(object, timeout) }
+  })) catch tasks.StopReport(_) {
+    return true
+  }
+
+  false
+}
+
+// At step 0 it hasn't yet left the object, so that's the only one at which it loses it.
+test "wherever a sleeper is stopped, it keeps neither the object nor its pick from the next one" {
+  (at, timeout) = (each(0..=last_step), each(0ms, 2ms, forever))
+  sim.set_max_delay(0ms)
+  class = biaslock.define_class("Point")
+  object = Thread<Int>.attach((edit thread) => thread.create(class, 0))
+  (was_stopped, wakeup, _) = tasks.all(
+    () => is_stopped_in_wait(at, object, timeout),
+    () => Thread<Int>.attach((edit second) => {
+      _ = tasks.sleep(5ms)
+      second.enter(object) catch :lost { return none }
+      expect second.value(object) == 1
+      some(second.wait(object, 1s))
+    }),
+    () => Thread<Int>.attach((edit notifier) => {
+      _ = tasks.sleep(10ms)
+      notifier.enter(object) catch :lost { return }
+      expect notifier.notify(object)
+    }),
+  )
+
+  if at == 0 or at == last_step { expect was_stopped == (at == 0) }
+  kept_its_pick = timeout == forever and not was_stopped
+  expect wakeup
+    == if at == 0 { none } else if kept_its_pick { some(:timed_out) } else { some(:notified) }
+}
