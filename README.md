@@ -45,18 +45,20 @@ demo/main.stet goes on to a sleeping owner and a bulk rebias. Build it with
 | `thread.visit(object, work)` | Enters, lets `work` change the value, and leaves. It's the fastest way in. |
 | `thread.enter(object)`, `leave(object)` | Enter and leave, to any depth. In between, `value(object)` is the value, to read or change. |
 | `thread.remove(object)` | Ends an object that the thread is inside, and returns its value. |
+| `thread.wait(object, timeout)` | Leaves an object wholly, and sleeps until it's notified or the optional timeout runs out. Returns `:notified` or `:timed_out`, once it's inside again at its former depth. |
+| `thread.notify(object)`, `notify_all(object)` | Pick the longest sleeper and return whether there was one, or pick them all and return how many. |
 | `thread.blocking(wait)` | Surrenders the thread's objects during a wait. It keeps those that it's inside, and those that nobody asks for. |
 | `thread.checkpoint()` | Answers the thread's mail. That also happens every 1,024 entries, or `checkpoint_every`. |
 | `thread.depth(object)`, `has_bias(object)`, `policy(class)` | Say how things stand. |
 | `report()` | Counts each class's revocations, and its biased, locked and nested entries. A running thread adds its own with `publish_counts()`. |
 
 Entering fails with `:interrupted` if the task is canceled or passes its deadline as it waits, and
-with `:removed` or `:lost` if the object is gone. The other calls on an object fail with
-`NotInside`.
+with `:removed` or `:lost` if the object is gone. So does `wait`, and the thread's depth there is then
+0. `wait` and the other calls on an object fail with `NotInside` unless the thread is inside it.
 
 **Owners have to cooperate.** Put each sleep, read or other wait inside `blocking`, and call
 `checkpoint` in a long computation that enters nothing. Otherwise requesters wait until you next do.
-A wait inside `enter` or `visit` surrenders by itself.
+A wait inside `enter`, `visit` or `wait` surrenders by itself.
 
 - As with any locks, two threads that are each inside an object that the other wants will deadlock.
 - Use one heap at a time. A heap may be provided inside another, but only the one provided last can
@@ -71,9 +73,74 @@ A wait inside `enter` or `visit` surrenders by itself.
   told. If it was blocked at the time, it loses only those that it was inside, and gives back the
   rest. A class with ordinary locks from the start loses only what the stopped thread was inside, or
   was taking or giving back.
-- In such a unit of work Stet copies whatever crosses a lock. So each `blocking`, and each entry
-  that has to wait, copies the thread's table, at about 2 ms for a million objects. Attach
+- In such a unit of work Stet copies whatever crosses a lock. So each `blocking` or `wait`, and each
+  entry that has to wait, copies the thread's table, at about 2 ms for a million objects. Attach
   long-lived threads directly under `cores.each` or `cores.with_threads`, where nothing is copied.
+
+## Waiting for a condition
+This is a bounded buffer, with one thread that fills it and one that empties it.
+
+```stet
+import acme/biaslock { Locks, Object, Thread }
+import cores
+
+const capacity = 8
+
+fn put(edit thread: Thread<Deque<Int>>, buffer: Object, item: Int) {
+  thread.enter(buffer)
+
+  // Test again after each wait, since another thread may have got in first.
+  while thread.value(buffer).size == capacity { _ = thread.wait(buffer) }
+  thread.value(buffer).push_back(item)
+  _ = thread.notify_all(buffer)
+  thread.leave(buffer)
+}
+
+fn get(edit thread: Thread<Deque<Int>>, buffer: Object) -> Int {
+  thread.enter(buffer)
+  loop {
+    if thread.value(buffer).pop_front() is some(item) {
+      _ = thread.notify_all(buffer)
+      thread.leave(buffer)
+      return item
+    }
+
+    _ = thread.wait(buffer)
+  }
+}
+
+fn main() {
+  with Locks = biaslock.new<Deque<Int>>() {
+    class = biaslock.define_class("Buffer")
+    buffer = Thread<Deque<Int>>.attach((edit thread) => thread.create(class, Deque()))
+
+    cores.each(2, id => Thread<Deque<Int>>.attach((edit thread) => {
+      if id == 0 {
+        for item in 1..=1000 { put(edit thread, buffer, item) }
+      } else {
+        var sum = 0
+        for _ in 0..1000 { sum += get(edit thread, buffer) }
+        Console.print("{sum}")  // This prints 500500.
+      }
+    }))
+  }
+}
+```
+
+- A sleeper is blocked like any other thread. It stays inside its other objects, and its idle ones
+  can be taken. It holds up nobody who wants the object that it waits on.
+- Those who are picked join the back of the object's line, and the notifier stays inside. With no
+  sleepers, nothing is remembered.
+- A sleeper whose time runs out joins the back of the line too, as soon as its task can run, and
+  can't be picked after that. The timeout doesn't limit its time in line. With a timeout of zero or
+  less, it goes straight there.
+- If `notify` picked a thread that's interrupted or stopped before it has the object again, the pick
+  passes to the longest sleeper. A pick by `notify_all` doesn't pass on.
+- A thread that's stopped during a `wait` doesn't lose that object, unless it was just giving the
+  value up or taking it back.
+- An object's first `wait` gives it an ordinary lock for life, even with `object_ordinary_at: none`.
+  That's no revocation. Notifying never ends a bias, and takes no lock for an owner.
+- The report counts coming back from a `wait` as one locked entry.
 
 ## Speed
 These are from four cores of a shared EPYC, and vary by a tenth from one minute to the next.
