@@ -306,6 +306,31 @@ fn Thread.visit_slowly<T: Copy + Owned, R: Owned, E>(
 // it fails as entering does, that depth is 0. The object has an ordinary lock from then on.
 pub fn Thread.wait(edit self, object: Object, timeout: Duration = forever) -> Wakeup
     fails NotInside | CantEnter uses Headers, Mailboxes, tasks {
+  claim (fails NotInside) == (old @depth(object) == 0)
+  claim if old @depth(object) == 0 {
+    identical(self, old self) and Headers<T>.begin_wait never called
+  }
+
+  // The value goes to the header once, before the thread reads its mail or blocks.
+  claim Headers<T>.begin_wait.calls.size == Int(old @depth(object) > 0)
+  claim before Headers<T>.begin_wait(page, given, sleeper, is_sleeping, value) {
+    given == object
+      and page == object.page()
+      and sleeper == old @me
+      and is_sleeping == (timeout > 0s)
+      and identical(some(value), (old @holdings).value_of(object))
+      and not Mailboxes<T>.take_mail called
+      and not Mailboxes<T>.park called
+  }
+
+  claim if succeeds {
+    @depth(object) == old @depth(object) and came_back(old self, self, object, result)
+  } else {
+    counts_kept(old @tally, @tally)
+  }
+
+  claim counted_down(old self, self, Int(old @depth(object) > 0))
+
   (me, depth, has_time) = (@me, @depth(object), timeout > 0s)
   if depth == 0 { fail NotInside {} }
 
@@ -325,6 +350,13 @@ fn sleep<T: Copy + Owned>(me: Waiter, object: Object, timeout: Duration) {
 // Takes an object back at the end of a wait, if the thread's turn has come.
 fn Thread.come_back(edit self, object: Object, depth: Size) -> Wakeup {
   proved require depth > 0
+  claim if succeeds {
+    @depth(object) == depth and came_back(old self, self, object, result)
+  } else {
+    counts_kept(old @tally, @tally)
+  }
+
+  claim counted_down(old self, self, 1)
 
   @prepare_entry()
   @tally.count_attempt()
@@ -337,6 +369,16 @@ fn Thread.come_back(edit self, object: Object, depth: Size) -> Wakeup {
 // Picks the thread that has slept longest in a `wait` on an object, and returns whether there was
 // one. It joins the back of the object's line, and this thread stays inside.
 pub fn Thread.notify(self, object: Object) -> Bool fails NotInside uses Headers {
+  claim fails == (@depth(object) == 0)
+  claim if fails or @has_bias(object) {
+    Headers<T>.notify never called and (fails or not result)
+  } else {
+    Headers<T>.notify.calls.size == 1
+      and any Headers<T>.notify(page, given) returned picked {
+        given == object and page == object.page() and picked == result
+      }
+  }
+
   if @depth(object) == 0 { fail NotInside {} }
 
   // An object that has been waited on is never biased.
@@ -345,6 +387,16 @@ pub fn Thread.notify(self, object: Object) -> Bool fails NotInside uses Headers 
 
 // Picks all of an object's sleepers, in the order that they began to wait, and returns how many.
 pub fn Thread.notify_all(self, object: Object) -> Int fails NotInside uses Headers {
+  claim fails == (@depth(object) == 0)
+  claim if fails or @has_bias(object) {
+    Headers<T>.notify_all never called and (fails or result == 0)
+  } else {
+    Headers<T>.notify_all.calls.size == 1
+      and any Headers<T>.notify_all(page, given) returned picked {
+        given == object and page == object.page() and picked == result
+      }
+  }
+
   if @depth(object) == 0 { fail NotInside {} }
   if @has_bias(object) { 0 } else { Headers<T>.notify_all(object.page(), object) }
 }
@@ -637,6 +689,22 @@ spec fn was_counted_as_locked<T: Copy + Owned>(before: Thread<T>, after: Thread<
   Headers<T>.acquire called
     and any Thread<T>.obtain returned grant {
       counted_one(before.tally, after.tally, grant.class, :locked)
+    }
+}
+
+// The thread has what the header handed over, without its bias, and has counted one locked entry.
+spec fn came_back<T: Copy + Owned>(
+  before: Thread<T>,
+  after: Thread<T>,
+  object: Object,
+  wakeup: Wakeup,
+) -> Bool {
+  not after.has_bias(object)
+    and any Headers<T>.leave_line(_, given) returned grant {
+      given == object
+        and identical(after.holdings.value_of(object), some(grant.value))
+        and (wakeup == :notified) == grant.was_picked
+        and counted_one(before.tally, after.tally, grant.class, :locked)
     }
 }
 

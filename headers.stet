@@ -452,7 +452,18 @@ internal fn Stripe.forget_waiter(edit self, stopped: ThreadId) -> List<Waiter> {
 
   @sleepers.forget(stopped)
   var others = List<Waiter>()
-  for object in @lines.keys() {
+  spec awake = self
+  wanted = @lines.keys()
+  for at, object in wanted {
+    invariant identical(self, Stripe { ..awake, lines: @lines, sleepers: @sleepers })
+    invariant every other: Object {
+      if wanted[..at].has(other) {
+        was_forgotten(old self, self, other, stopped, others)
+      } else {
+        has_same_waiters(awake, self, other)
+      }
+    }
+
     if not @lines[object].any(waiter => waiter.thread == stopped) { continue }
     if @drop_from_line(object, stopped) == :alone { _ = @notify(object) }
     others.extend(@lines.get(object) else [])
