@@ -591,15 +591,15 @@ internal spec fn Stripe.waiters_of(self, object: Object) -> [Waiter] {
   @line_of(object) + @sleepers_of(object)
 }
 
-spec fn without(waiters: [Waiter], thread: ThreadId) -> [Waiter] {
+internal spec fn without(waiters: [Waiter], thread: ThreadId) -> [Waiter] {
   waiters.filter(waiter => waiter.thread != thread)
 }
 
-spec fn pick_of(line: [Waiter], thread: ThreadId) -> Pick {
+internal spec fn pick_of(line: [Waiter], thread: ThreadId) -> Pick {
   line.first_where(waiter => waiter.thread == thread)?.pick else :unpicked
 }
 
-spec fn all_picked(sleepers: [Waiter], pick: Pick) -> [Waiter] {
+internal spec fn all_picked(sleepers: [Waiter], pick: Pick) -> [Waiter] {
   sleepers.map(sleeper => Waiter { ..sleeper, pick })
 }
 
@@ -679,7 +679,7 @@ spec fn was_lost_with<T: Copy + Owned>(
 
 // The thread is neither in line nor asleep, and the others keep their order. If `notify` had picked
 // it, the longest sleeper has been picked in its place.
-spec fn gave_up<T: Copy + Owned>(
+internal spec fn gave_up<T: Copy + Owned>(
   before: Stripe<T>,
   after: Stripe<T>,
   object: Object,

@@ -7,15 +7,18 @@
 
 import tasks
 import ./classes { ClassRecord, ObjectCount, Policy, Thresholds, own_lock }
-import ./headers { Bias, Stripe }
+import ./headers { Bias, Stripe, all_picked, gave_up, pick_of, without }
 import ./holdings { Holdings }
 import ./ids { Class, Object, ThreadId, Waiter }
 import ./mailbox { Mail, Mailbox }
 
 const wake = tasks.Notify.new()
 
-// How far a thread has got with asking for the object.
-type Phase = idle | to_ask(ThreadId) | waiting
+// How far a thread has got with asking for the object. One that's `in_wait` is asleep or in line,
+// and remembers the depth that it had.
+type Phase = idle | to_ask(ThreadId) | waiting | in_wait(Depth)
+
+type Depth = Size where it > 0
 
 type Actor {
   table: Holdings<Int> = Holdings.new(),
@@ -47,6 +50,7 @@ internal type World {
   class: ClassRecord,
   added: Int = 0,
   revoker: Revoker? = none,
+  was_waited_on: Bool = false,
 }
   // Only one table has the object.
   claim every who, actor in @actors { actor.holdings().has(@object) == (@place == :table(who)) }
@@ -63,13 +67,38 @@ internal type World {
     :removed => @stripe.is_removed(@object)
   }
 
-  // The line has the threads that are asking, once each, and never stands behind an unrevoked bias.
-  claim @place == :removed or @is_lost() or every who, actor in @actors {
-    @stripe.line_of(@object).count(waiter => waiter.thread == who) == Int(actor.phase != :idle)
-  }
+  // Each thread that's asking is in line or asleep, once, and no line stands behind an unrevoked
+  // bias.
+  claim @place == :removed
+    or @is_lost()
+    or every who, actor in @actors { places(@stripe, @object, who) == Int(actor.phase != :idle) }
 
   claim every waiter in @stripe.line_of(@object) { 0 <= waiter.thread < @actors.size }
   claim @stripe.state_of(@object) is not some(:biased(_, _)) or @stripe.line_of(@object).is_empty()
+
+  // Only a thread that's in a wait is asleep or picked, and none is asleep once the object has
+  // gone.
+  claim every sleeper in @sleepers() { sleeper.pick == :unpicked and @is_in_wait(sleeper.thread) }
+
+  claim not @is_gone() or (@sleepers().is_empty() and @stripe.line_of(@object).is_empty())
+
+  claim every waiter in @stripe.line_of(@object) {
+    waiter.pick == :unpicked or @is_in_wait(waiter.thread)
+  }
+
+  // A thread that's in a wait has left the object wholly.
+  claim every who, actor in @actors {
+    actor.phase is not :in_wait(_) or @stripe.holder_of(@object) != who
+  }
+
+  // An object that has been waited on has an ordinary lock.
+  claim if @was_waited_on {
+    (@is_gone() or @stripe.count_of(@object) == own_lock)
+      and @stripe.state_of(@object) is not some(:biased(_, _))
+      and every actor in @actors { not actor.holdings().has_bias(@object) }
+  } else {
+    every actor in @actors { actor.phase is not :in_wait(_) }
+  }
 
   // An owner has been asked by each waiter, or is about to be.
   claim if not @is_lost()
@@ -81,6 +110,7 @@ internal type World {
             :idle => true
             :to_ask(asked) => asked == owner
             :waiting => holder.has_request(@object)
+            :in_wait(_) => false
           }
         }
       }
@@ -101,20 +131,22 @@ internal type World {
       and (@is_gone() or @stripe.line_of(@object).first()?.thread == revoker.who)
   }
 
-  // The header has the count that the class has, apart from a revocation that's between the two.
+  // The header has the count that the class has, apart from a revocation that's between the two,
+  // until the object is waited on.
   claim if @threshold() is some(threshold) {
     if @revoker is some(revoker) {
       revoker.bias.count < threshold
         and @added == revoker.bias.count + Int(revoker.has_told_class)
-        and (@is_gone() or @stripe.count_of(@object) == revoker.bias.count)
+        and (@is_gone() or @was_waited_on or @stripe.count_of(@object) == revoker.bias.count)
     } else {
       0 <= @added <= threshold
         and (@is_gone()
+          or @was_waited_on
           or (@stripe.count_of(@object) is some(count)
             and Int(count) == if @added == threshold { Int(own_lock) } else { @added }))
     }
   } else {
-    @is_gone() or @stripe.count_of(@object) == 0
+    @is_gone() or @was_waited_on or @stripe.count_of(@object) == 0
   }
 
   claim @stripe.state_of(@object) is not some(:biased(_, _)) or @added != @threshold()
@@ -126,6 +158,27 @@ internal type World {
         @added == old @added
           and every who: ThreadId { not @has_bias(who) or (old self).has_bias(who) }
       }
+  }
+
+  // A wait's lock is for life, and only a revocation that had begun before it can still count.
+  claim every method {
+    if old @was_waited_on {
+      @was_waited_on and if old @revoker is none { @revoker is none and @added == old @added }
+    }
+  }
+
+  // Only these steps put a thread to sleep, pick one or take one away. Each says how.
+  claim every method except [
+    wait,
+    notify,
+    notify_all,
+    time_out,
+    come_back,
+    stop,
+    remove,
+    drop_errand,
+  ] {
+    @sleepers() == (old self).sleepers() and @picked() == (old self).picked()
   }
 
   // Only a stop loses the object.
@@ -143,9 +196,11 @@ pub proof fn keeps_the_value(world: World, who: ThreadId) {
   }
 }
 
-// A thread that waits is never held up by one that has ended, or that sleeps outside the object.
+// A thread in line is never held up by one that has ended, or that sleeps outside the object.
 pub proof fn strands_nobody(world: World, who: ThreadId) {
-  claim if world.actors.get(who) is some(actor) and actor.phase == :waiting {
+  claim if world.actors.get(who) is some(actor)
+      and actor.phase is :waiting | :in_wait(_)
+      and not world.stripe.is_asleep(world.object, who) {
     if world.is_lost() {
       world.stripe.is_ready(world.object, who)
     } else {
@@ -163,6 +218,13 @@ pub proof fn strands_nobody(world: World, who: ThreadId) {
   }
 }
 
+// Nobody is asleep on an object that's removed or lost, and whoever was can stop waiting.
+pub proof fn leaves_nobody_asleep(world: World, who: ThreadId) {
+  claim if world.is_gone() {
+    world.sleepers().is_empty() and world.stripe.is_ready(world.object, who)
+  }
+}
+
 // Once the object is removed, no thread has it and the header refuses its name.
 pub proof fn keeps_a_removed_object_out(world: World) {
   claim if world.place == :removed {
@@ -172,11 +234,11 @@ pub proof fn keeps_a_removed_object_out(world: World) {
 }
 
 // No object adds more than its threshold to its class's count, and none has a lock of its own
-// sooner.
+// sooner, unless it has been waited on.
 pub proof fn keeps_to_the_threshold(world: World) {
   claim if world.threshold() is some(threshold) { world.added <= threshold }
   claim if world.stripe.count_of(world.object) == own_lock and not world.is_gone() {
-    world.added == world.threshold()
+    world.added == world.threshold() or world.was_waited_on
   }
 }
 
@@ -247,10 +309,114 @@ internal fn World.ask(edit self, who: ThreadId) {
 // A waiter may do this before its turn, as when it's canceled.
 internal fn World.leave_line(edit self, who: ThreadId, policy: Policy) {
   if not @actors[who].is_free() or @actors[who].phase != :waiting { return }
+  proof takes_its_own_pick(@stripe.line_of(@object), who)
+  proof changes_nothing_if_absent(@sleepers(), who)
+  prove not @stripe.is_asleep(@object, who)
   @actors[who].phase = :idle
-  grant = @stripe.leave_line(@object, who, policy) catch _ { return }
+  grant = @stripe.leave_line(@object, who, policy) catch _ {
+    prove if not (old self).is_gone() { gave_up(old @stripe, @stripe, @object, who) }
+    proof moves_the_others(old @stripe, @stripe, @object, who)
+    return
+  }
+
   @actors[who].table.add(@object, grant.class, grant.is_biased, grant.value)
   @place = :table(who)
+}
+
+// With a timeout of zero or less, `time_out` follows under the same lock.
+internal fn World.wait(edit self, who: ThreadId) {
+  claim @picked() == (old self).picked() and @class == old @class
+  claim if (old self).can_act_inside(who) {
+    @sleepers() == (old self).sleepers() + [Waiter { thread: who, wake }]
+      and @actors[who].phase is :in_wait(depth)
+      and depth == (old @actors)[who].table.depth(@object)
+      and not @is_inside(who)
+  } else {
+    identical(self, old self)
+  }
+
+  if not @can_act_inside(who) { return }
+  edit actor = @actors[who]
+  actor.phase = :in_wait(actor.table.depth(@object))
+  @stripe.begin_wait(@object, Waiter { thread: who, wake }, actor.table.remove(@object))
+  (@place, @was_waited_on) = (:header, true)
+}
+
+// Even an owner, which doesn't look at the header, misses no sleeper.
+internal fn World.notify(edit self, who: ThreadId) -> Bool {
+  spec asleep = (old self).sleepers()
+
+  claim result == ((old self).can_act_inside(who) and not asleep.is_empty())
+  claim @sleepers() == asleep[Int(result)..]
+  claim @picked() == (old self).picked() + all_picked(asleep[..Int(result)], :alone)
+
+  @can_act_inside(who) and not @actors[who].table.has_bias(@object) and @stripe.notify(@object)
+}
+
+internal fn World.notify_all(edit self, who: ThreadId) -> Int {
+  spec asleep = (old self).sleepers()
+
+  claim result == if (old self).can_act_inside(who) { asleep.size } else { 0 }
+  claim @sleepers() == asleep[result..]
+  claim @picked() == (old self).picked() + all_picked(asleep[..result], :with_all)
+
+  if not @can_act_inside(who) or @actors[who].table.has_bias(@object) { return 0 }
+  @stripe.notify_all(@object)
+}
+
+// A thread that has been picked keeps its pick.
+internal fn World.time_out(edit self, who: ThreadId) {
+  claim @sleepers() == without((old self).sleepers(), who) and @picked() == (old self).picked()
+
+  @stripe.time_out(@object, who)
+}
+
+// Ends a wait, and returns whether the thread was notified, or none if it failed. As with
+// `leave_line`, it may do this at any time.
+internal fn World.come_back(edit self, who: ThreadId) -> Bool? {
+  spec before = (old @actors)[who]
+
+  // It's notified exactly if it was picked, and it uses up no other thread's pick.
+  claim if result is some(is_notified) {
+    is_notified == (old self).picked().any(waiter => waiter.thread == who)
+      and @sleepers() == (old self).sleepers()
+      and @picked() == without((old self).picked(), who)
+  }
+
+  claim if result is not none {
+    before.phase is :in_wait(depth) and @actors[who].table.depth(@object) == depth
+  }
+
+  claim if result is not none {
+    @actors[who].table.value_of(@object) == old @last_written
+      and every other: ThreadId { other == who or not @is_inside(other) }
+  }
+
+  claim if result is none {
+    if before.is_free() and (old self).is_in_wait(who) and not (old self).is_gone() {
+      gave_up(old @stripe, @stripe, @object, who) and not @is_inside(who)
+    } else {
+      identical(@stripe, old @stripe)
+    }
+  }
+
+  if not @actors[who].is_free() { return none }
+  :in_wait(depth) = @actors[who].phase else return none
+  proof takes_its_own_pick(@stripe.line_of(@object), who)
+  proof changes_nothing_if_absent(@stripe.line_of(@object), who)
+  proof changes_nothing_if_absent(@sleepers(), who)
+  proof has_one_pick(@stripe.line_of(@object), who)
+  prove @is_gone() or places(@stripe, @object, who) == 1
+  @actors[who].phase = :idle
+  grant = @stripe.leave_line(@object, who, :ordinary) catch _ {
+    prove if not (old self).is_gone() { gave_up(old @stripe, @stripe, @object, who) }
+    proof moves_the_others(old @stripe, @stripe, @object, who)
+    return none
+  }
+
+  @actors[who].table.restore(@object, grant.class, depth, grant.value)
+  @place = :table(who)
+  grant.was_picked
 }
 
 // Writes as `Thread.value` does.
@@ -342,16 +508,27 @@ internal fn World.stop(edit self, who: ThreadId) {
       and ((old @actors)[who].mailbox.parked is none or (old self).is_inside(who))
   }
 
+  // A thread that's in a wait loses nothing, and passes on its pick.
+  claim if (old self).is_in_wait(who) and not (old self).is_gone() {
+    not @is_gone() and gave_up(old @stripe, @stripe, @object, who)
+  } else {
+    @is_gone() or (@sleepers() == (old self).sleepers() and @picked() == (old self).picked())
+  }
+
   if @revoker is some(revoker) and revoker.who == who {
     // The cleanup of its Charge comes first, and is the step `count_for_object`.
     if revoker.has_told_class { return }
     @revoker = none
   }
 
+  proof takes_its_own_pick(@stripe.line_of(@object), who)
+  proof changes_nothing_if_absent(@sleepers(), who)
   edit actor = @actors[who]
   if actor.has_ended { return }
   (actor.has_ended, actor.phase, actor.unread) = (true, :idle, [])
   _ = @stripe.forget_waiter(who)
+  prove gave_up(old @stripe, @stripe, @object, who)
+  proof moves_the_others(old @stripe, @stripe, @object, who)
   if actor.mailbox.entered_if_parked() is some(entered) {
     if entered.has(@object) { _ = @stripe.lose(@object) }
   } else {
@@ -389,10 +566,21 @@ internal type HeaderStep =
   | leave_line(ThreadId, Policy)
   | raise_count(ObjectCount)
   | release(Int)
+  | begin_wait(ThreadId, Int)
+  | notify
+  | notify_all
+  | time_out(ThreadId)
   | remove
   | lose
 
-internal type TableStep = add(Class, Bool, Int) | enter | write(Int) | leave | revoke | remove
+internal type TableStep =
+  | add(Class, Bool, Int)
+  | restore(Class, Depth, Int)
+  | enter
+  | write(Int)
+  | leave
+  | revoke
+  | remove
 
 internal fn World.create_other(edit self, class: Class, value: Int) -> Object {
   claim result != @object
@@ -413,6 +601,10 @@ internal fn World.change_other_header(edit self, other: Object, step: HeaderStep
     :leave_line(who, policy) => _ = @stripe.leave_line(other, who, policy) catch _ { return }
     :raise_count(count) => @stripe.raise_count(other, count)
     :release(value) => @stripe.release(other, value)
+    :begin_wait(who, value) => @stripe.begin_wait(other, Waiter { thread: who, wake }, value)
+    :notify => _ = @stripe.notify(other)
+    :notify_all => _ = @stripe.notify_all(other)
+    :time_out(who) => @stripe.time_out(other, who)
     :remove => _ = @stripe.remove(other)
     :lose => _ = @stripe.lose(other)
   }
@@ -423,6 +615,7 @@ internal fn World.change_other_slot(edit self, who: ThreadId, other: Object, ste
   edit table = @actors[who].table
   match step {
     :add(class, is_biased, value) => table.add(other, class, is_biased, value)
+    :restore(class, depth, value) => table.restore(other, class, depth, value)
     :enter => _ = table.enter(other)
     :write(value) => if edit table.get(other) is some(slot) { slot.value() = value }
     :leave => _ = table.leave(other)
@@ -448,6 +641,11 @@ fn Actor.is_free(self) -> Bool {
   not @has_ended and @mailbox.parked is none and @unread.is_empty()
 }
 
+fn World.can_act_inside(self, who: ThreadId) -> Bool {
+  actor = @actors[who]
+  actor.is_free() and actor.phase == :idle and actor.table.depth(@object) > 0
+}
+
 // A thread's table, wherever it is.
 spec fn Actor.holdings(self) -> Holdings<Int> { @mailbox.parked else @table }
 
@@ -466,12 +664,67 @@ spec fn World.is_lost(self) -> Bool { @stripe.state_of(@object) is some(:lost) }
 
 spec fn World.is_gone(self) -> Bool { @is_lost() or @place == :removed }
 
+spec fn World.sleepers(self) -> [Waiter] { @stripe.sleepers_of(@object) }
+
+// Those in line who have been picked.
+spec fn World.picked(self) -> [Waiter] { picked_in(@stripe.line_of(@object)) }
+
+spec fn picked_in(line: [Waiter]) -> [Waiter] { line.filter(waiter => waiter.pick != :unpicked) }
+
 spec fn World.threshold(self) -> Int? { @class.thresholds.object_ordinary_at }
 
 spec fn World.has_bias(self, who: ThreadId) -> Bool {
   @actors.get(who) is some(actor) and actor.holdings().has_bias(@object)
 }
 
+spec fn World.is_in_wait(self, who: ThreadId) -> Bool {
+  @actors.get(who) is some(actor) and actor.phase is :in_wait(_)
+}
+
 spec fn World.is_inside(self, who: ThreadId) -> Bool {
   @actors.get(who) is some(actor) and actor.holdings().depth(@object) > 0
+}
+
+// A thread that leaves a line takes its own pick with it, and no other.
+proof fn takes_its_own_pick(line: [Waiter], who: ThreadId) {
+  claim picked_in(without(line, who)) == without(picked_in(line), who)
+  claim if every waiter in line { waiter.thread != who or waiter.pick == :unpicked } {
+    picked_in(without(line, who)) == picked_in(line) and pick_of(line, who) == :unpicked
+  }
+}
+
+proof fn has_one_pick(line: [Waiter], who: ThreadId) {
+  claim if line.count(waiter => waiter.thread == who) == 1
+      and line.first() is some(first)
+      and first.thread == who {
+    (first.pick != :unpicked) == picked_in(line).any(waiter => waiter.thread == who)
+  }
+}
+
+proof fn changes_nothing_if_absent(waiters: [Waiter], who: ThreadId) {
+  claim if not waiters.any(waiter => waiter.thread == who) {
+    without(waiters, who) == waiters and pick_of(waiters, who) == :unpicked
+  }
+}
+
+// Each other thread is in line or asleep as often as it was.
+proof fn moves_the_others(before: Stripe<Int>, after: Stripe<Int>, object: Object, who: ThreadId) {
+  claim if gave_up(before, after, object, who) {
+    every other: ThreadId {
+      places(after, object, other) == if other == who { 0 } else { places(before, object, other) }
+    }
+  }
+
+  claim if gave_up(before, after, object, who) {
+    every waiter in after.line_of(object) {
+      waiter.thread != who
+        and (before.line_of(object).has(waiter) or before.is_asleep(object, waiter.thread))
+    }
+  }
+}
+
+// Counts a thread's places among an object's line and its sleepers.
+spec fn places(stripe: Stripe<Int>, object: Object, who: ThreadId) -> Int {
+  stripe.line_of(object).count(waiter => waiter.thread == who)
+    + stripe.sleepers_of(object).count(sleeper => sleeper.thread == who)
 }

@@ -80,8 +80,27 @@ test "an object that keeps moving gets a lock of its own" {
   }
 }
 
+test "a wait ends in a pick, one that's passed on, or a timeout" {
+  var world = new_world(3)
+  for who in 0..3 {
+    for _ in 0..=who { world.enter(who, [:biased]) }
+    if who < 2 { world.wait(who) }
+  }
+
+  world.write(2, 8)
+  ending = each("picked", "interrupted", "stopped", "timed out")
+  if ending == "picked" { expect world.notify_all(2) == 2 } else { expect world.notify(2) }
+  if ending == "timed out" { world.time_out(1) }
+  if ending == "stopped" { world.stop(0) } else { expect world.come_back(0) is none }
+  for _ in 0..3 { world.leave(2) }
+  world.release()
+  expect world.come_back(1) == (ending != "timed out")
+  expect world.found_by(1) == 8 and world.actors[1].table.depth(world.object) == 2
+}
+
 test "no order of steps panics" (seed: Int) {
   var world = new_world(3, Thresholds { object_ordinary_at: each(none, 2) }), rng = random.new(seed)
+  can_wait = each(false, true)
   for n in 0..400 {
     who = rng.below(world.actors.size)
     policy = Policy.all[rng.below(3)]
@@ -105,6 +124,17 @@ test "no order of steps panics" (seed: Int) {
       else => {
         if rng.chance(0.5) { world.exit(who) } else { world.stop(who) }
         world.attach()
+      }
+    }
+
+    if can_wait and n >= 100 {
+      match rng.below(12) {
+        0 => world.wait(who)
+        1 => _ = world.notify(who)
+        2 => _ = world.notify_all(who)
+        3 => world.time_out(who)
+        4 => _ = world.come_back(who)
+        else => {}
       }
     }
 
