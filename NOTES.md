@@ -48,13 +48,13 @@
 - A requester whose turn comes just as it's canceled enters the object. So does a thread that's in
   line to come back from a `wait`, and it keeps its pick. One that's canceled in its sleep fails,
   even if the object is free.
-- An object's first `wait` gives it an ordinary lock for life, and isn't a revocation. A request that
-  came before the `wait` still counts.
+- An object's first `wait` gives it an ordinary lock for life, and isn't a revocation. A request
+  that came before the `wait` still counts.
 - `notify` picks the longest sleeper, and `notify_all` picks all in order. They join the back of the
   line at once, as does a sleeper whose time runs out. With no sleepers, nothing is remembered.
-- If `notify` picked a thread that's then interrupted or stopped in line, the longest sleeper at that
-  time is picked in its place. That one joins the back of the line, and its pick can pass on too. A
-  pick by `notify_all` doesn't pass on.
+- If `notify` picked a thread that's then interrupted or stopped in line, the longest sleeper at
+  that time is picked in its place. That one joins the back of the line, and its pick can pass on
+  too. A pick by `notify_all` doesn't pass on.
 - A `wait` with a timeout of zero or less is never picked. If nobody is in line it returns at once,
   even in a canceled task, and lets no other task run.
 - A `wait` that fails leaves the thread at depth 0 in that object. A stop during a `wait` loses the

@@ -53,8 +53,8 @@ demo/main.stet goes on to a sleeping owner and a bulk rebias. Build it with
 | `report()` | Counts each class's revocations, and its biased, locked and nested entries. A running thread adds its own with `publish_counts()`. |
 
 Entering fails with `:interrupted` if the task is canceled or passes its deadline as it waits, and
-with `:removed` or `:lost` if the object is gone. So does `wait`, and the thread's depth there is then
-0. `wait` and the other calls on an object fail with `NotInside` unless the thread is inside it.
+with `:removed` or `:lost` if the object is gone. So does `wait`, and the thread's depth there is
+then 0. `wait` and the other calls on an object fail with `NotInside` unless the thread is inside.
 
 **Owners have to cooperate.** Put each sleep, read or other wait inside `blocking`, and call
 `checkpoint` in a long computation that enters nothing. Otherwise requesters wait until you next do.
@@ -153,8 +153,8 @@ at random.
 An `Object` is 8 bytes. Each object has a header, which is its value's size and about 3 bytes, and
 its owner has a slot for it, of that size and 8 bytes. Slots are packed where a thread's objects
 were made together, or are evenly spaced among those that were. A thread with a random share of the
-heap can have a slot for every object in it. Once a revocation has counted for an object, each of the
-1,024 headers in its page takes one more byte.
+heap can have a slot for every object in it. Once a revocation has counted for an object, or a
+thread has waited on it, each of the 1,024 headers in its page takes one more byte.
 
 The steps below are from bench/main.stet, with four threads and a million objects each. Build either
 program as in `stet build bench/main.stet -o tmp/bench`.
@@ -173,6 +173,9 @@ program as in `stet build bench/main.stet -o tmp/bench`.
 | Four threads at one ordinary lock | 750 to 1,000 |
 | A thread that attaches, enters ten objects of a heap of nine million, and exits | 41,000 |
 
+In test/one_slot.stet, four threads pass numbers through a one-slot buffer with `wait` and
+`notify_all`, at about 2 microseconds each. A sleeper uses no processor time.
+
 Two rare steps take time in proportion to the heap. At each change of policy, every thread that has
 used the class reads its whole table, at about 1 ms for a million objects. And the cleanup after a
 thread that's stopped while it runs reads every header, at about 2 ms for a million.
@@ -186,30 +189,44 @@ about calls that return or fail, and don't rule out a panic.
 
 ### Proved for any number of threads, in any order
 proved.stet follows one object through the real headers, tables and mailboxes. Threads enter, ask,
-count, write, block, remove, exit and are stopped, while anything at all happens to other objects.
+count, write, block, wait, notify, time out, remove, exit and are stopped, while anything at all
+happens to other objects.
 - Two threads are never inside one object together, even during a transfer.
 - A thread that's inside finds the last value that any thread wrote.
-- A thread that waits isn't held up by an owner that has ended, or that sleeps outside the object.
+- A thread in line isn't held up by an owner that has ended, or that sleeps outside the object.
   Either the value is on its way, or the first in line can take it, or its holder gives it back at
   the last exit, or is awake and has been asked. If it's removed or lost, the waiter can stop.
 - Once an object is removed, no thread has it. Only a stop loses one.
 - Once a stopped thread has been cleaned up, it has no objects.
 - No object adds more than `object_ordinary_at` revocations to its class's count. Once it has added
-  that many, nobody gets its bias again. It has no ordinary lock of its own before that.
+  that many, nobody gets its bias again. It has no ordinary lock of its own before that, unless it
+  has been waited on.
+- A thread that waits leaves the object wholly and becomes its last sleeper, in one step. It's then
+  asleep until it's picked, times out, gives up or is stopped, or the object is gone.
+- `notify` picks the longest sleeper, if there is one, and `notify_all` picks them all in order.
+  That holds even for an owner, which doesn't look. A timeout never takes a pick away.
+- A thread that comes back from a wait is told that it was notified exactly if it was picked. It's
+  alone in the object, at its former depth, and finds the last value that was written.
+- If `notify` picked a thread that gives up or is stopped, the longest sleeper is picked in its
+  place. Nothing else picks a thread. A stop while it's asleep or in line doesn't lose the object.
+- Nobody is asleep on an object that's removed or lost.
+- Once an object has been waited on, nobody has its bias. It adds no more revocations to its class's
+  count, apart from one that had already begun.
 
 **Where that stops.** proved.stet strings the steps together itself, one for each time that
 biaslock.stet takes a lock. That biaslock.stet strings them together in the same way is only tested,
 apart from the pieces below. The proof has no wake-ups or clock, so that a waiter does get in, in
-the end, is only tested. So is that a stopped requester's cleanup finishes counting before it leaves
-the line. It trusts Stet's locks.
+the end, is only tested. So are when a timeout comes, that a sleeper is woken if its object is lost,
+and that a stopped requester's cleanup finishes counting before it leaves the line. It trusts Stet's
+locks.
 
 ### Proved of the code itself
 Each of these stops at a lock. That stripes.stet passes a call on to the right header or mailbox is
 only tested.
 - **Nested counts.** `enter` adds one to the depth, `leave` takes one off, and a `visit` that
   succeeds leaves it as it was. `leave`, `remove` and `value` are refused exactly at depth 0. No
-  checkpoint, revocation or bulk change alters any depth. That `blocking`, or an entry that waits or
-  fails, leaves the thread's other depths as they were is only tested.
+  checkpoint, revocation or bulk change alters any depth. That `blocking`, `wait`, or an entry that
+  waits or fails, leaves the thread's other depths as they were is only tested.
 - **Values.** A table or a header stores the value that it's given, and gives back the one that it
   has. A step on one object leaves the others alone, even when a table grows. `value` and an owner's
   `visit` reach the object's own value. After a grant, the header names the thread that has it.
@@ -219,22 +236,28 @@ only tested.
   the last exit and no sooner. Lines keep their order. That a checkpoint ends no other bias, that it
   or an exit returns each value to the right header, and that its waiters are then woken, is only
   tested.
+- **Waiting.** `wait`, `notify` and `notify_all` fail with `NotInside` exactly at depth 0, and then
+  change nothing. `wait` gives the header its value before it reads mail or blocks, and returns with
+  the value and the answer that the header gave, at its former depth. A sleeper that's picked or
+  times out joins the back of the line. An owner doesn't go to the header to notify. That a `wait`
+  which fails leaves a depth of 0 is only tested.
 - **Bulk changes and exits.** A bulk change ends all of a thread's biases in that class, and no
   others. It hands back each idle value in the class once, as an exit does every value.
 - **Removal.** A removed object stays removed, its header refuses its name, and no new object gets
-  that name.
+  that name. Its sleepers are woken, and a new object in its place has none.
 - **Stops.** The cleanup reaches every stripe. It loses the objects whose headers name the thread.
   If that was blocked, it loses those that it was inside, and asks for all the rest before it closes
   the mailbox. That it loses no others is only tested.
 - **Policies.** A class's policy changes exactly when its count of revocations reaches a threshold,
   and never goes back. Which requests count, and that each thread then follows, is only tested.
 - **An object's count.** A new object starts at 0, even in a removed one's place. A requester raises
-  the count only after its revocation has counted for the class, and no other step on a header
-  changes it. That an object with an ordinary lock has its entries reported as locked is only
-  tested.
+  the count only after its revocation has counted for the class, and a `wait` gives the object
+  its own lock. No other step on a header changes it. That an object with an ordinary lock has its
+  entries reported as locked is only tested.
 - **The report.** A successful `enter` or `visit` is counted once, in its class and kind, and is
-  never called biased if it went to the header. A failed `enter` isn't counted. Adding up the log
-  and publishing keep the counts. How a `visit` is counted when its `work` fails is only tested.
+  never called biased if it went to the header. A `wait` that returns is one locked entry. A failed
+  `enter` or `wait` isn't counted. Adding up the log and publishing keep the counts. How a `visit`
+  is counted when its `work` fails is only tested.
 - **Checkpoints.** No more than `checkpoint_every` entries begin between two checkpoints. An owner's
   `enter` goes to no header or mailbox unless one is due. For `visit`, that last part is only
   tested.
@@ -251,12 +274,16 @@ only tested.
   checks that a thread leaves nothing behind, however it ends.
 - proved.tests checks that the steps in proved.stet do move an object, and don't panic.
 - tests/own_locks.tests follows objects to their own ordinary locks.
+- tests/waiting.tests follows waits to each of their endings. tests/wait_model.tests compares four
+  threads with a plain monitor, to the millisecond, and tests/wait_races.tests races picks against
+  timeouts, deadlines, stops and removals.
 - test/stress.stet runs two million objects on real threads, and test/busy_object.stet checks there
-  that one shared object leaves the rest of its class biased.
+  that one shared object leaves the rest of its class biased. test/one_slot.stet does the same for
+  one that's waited on.
 
 ### Checked at run time
 `attach` checks on every call that its heap is the one provided last.
 
-A header panics if it's changed under a removed name, given a value when it has one, or looked for
-in the wrong stripe. A table panics if it's given two objects with one place. Indexes and counters
-that aren't proved to be in range are checked too.
+A header panics if it's changed under a removed name, given a value when it has one, waited on once
+it's lost, or looked for in the wrong stripe. A table panics if it's given two objects with one
+place. Indexes and counters that aren't proved to be in range are checked too.
