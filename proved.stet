@@ -167,18 +167,9 @@ internal type World {
     }
   }
 
-  // Only these steps put a thread to sleep, pick one or take one away. Each says how.
-  claim every method except [
-    wait,
-    notify,
-    notify_all,
-    time_out,
-    come_back,
-    stop,
-    remove,
-    drop_errand,
-  ] {
-    @sleepers() == (old self).sleepers() and @picked() == (old self).picked()
+  // While the object lasts, only these steps change who is asleep or picked. Each says how.
+  claim every method except [wait, notify, notify_all, time_out, come_back, stop] {
+    @is_gone() or (@sleepers() == (old self).sleepers() and @picked() == (old self).picked())
   }
 
   // Only a stop loses the object.
