@@ -1,9 +1,9 @@
 # Notes
 
 ## Open questions
-- Is it enough that a sleeper's time runs out when its own task next runs? While other work keeps
-  its core busy, it can still be picked after its timeout, and then gets `:notified`. To stop that,
-  `notify` would have to read the clock, and every program would have to grant the package `Clock`.
+- May an object be biased again once it has left a class with ordinary locks? For now it may, like
+  any other object of its new class. Rule 12 is taken to be about a lock of the object's own, from
+  its count or a `wait`, and that stays with it in every class.
 
 ## Rules that must always hold
 1. Two threads are never inside one object together, even during a transfer.
@@ -17,29 +17,39 @@
 8. Once an object is removed, its name never works again.
 9. A thread begins no more than `checkpoint_every` entries between two checkpoints.
 10. A thread that has ended, in whatever way, owns nothing.
-11. No object adds more than `object_ordinary_at` revocations to its class's count, however many
-    threads race for it.
-12. Once an object has an ordinary lock, nobody gets its bias again.
+11. No object adds more than a class's `object_ordinary_at` revocations to that class's count,
+    however many threads race for it, and however often it leaves the class and comes back.
+12. Once an object has an ordinary lock of its own, nobody gets its bias again.
 13. A refused `attach` harms no object and no other thread.
 14. No notification is lost or invented. A thread that waited before I entered can be picked unless
     it's no longer asleep, and `wait` returns `:notified` only to a thread that was picked.
 15. When `wait` returns, I'm alone in the object at my former depth, and find what was last written
     there.
 16. Nobody is left asleep on an object that's been removed or lost.
+17. Changing an object's class never changes its value, or anyone's depth.
+18. Each entry is reported in the class that its object had when the thread got in.
+19. `set_class` never changes a class's policy or its count of revocations.
 
 ## Other rules that a user would notice
 - A revocation is counted when a thread first asks for another's bias, even if the owner is blocked,
   and even if the requester then gives up. That bias ends either way, and no later one does.
 - Taking an object whose owner has exited or been stopped isn't a revocation. Nor is taking one
   whose bias dates from before its class's last change of policy.
-- Each revocation that counts for a class also counts for its object, and nothing else does. A new
-  object starts at 0, even in a removed one's place.
-- A revocation moves the bias to the thread that asked, unless it brings the object to
-  `object_ordinary_at`. That one still counts for the class, and may change its policy. A running
-  owner's entries are still biased until it has answered, as with any revocation.
+- Each revocation that counts for a class also counts for its object, unless that class's
+  `object_ordinary_at` is `none`, and nothing else does. A new object starts at 0, even in a removed
+  one's place. An object keeps its count when its class changes.
+- A revocation moves the bias to the thread that asked, unless it brings the object to its class's
+  `object_ordinary_at` or beyond. That one still counts for the class, and may change its policy. A
+  running owner's entries are still biased until it has answered, as with any revocation.
+- A change of class ends the thread's bias. That's no revocation, and neither is asking for the
+  object before the thread's last exit. Setting the class that it already has changes nothing.
+- A revocation that began before a change of class counts for the old class, and it's the old
+  class's `object_ordinary_at` that says what it does to the object.
+- A thread that's in line or asleep during a change of class gets the object by the new class's
+  policy.
 - A rebias ends every bias in the class, and each object then favors its next user, unless it has an
   ordinary lock of its own. It resets no object's count.
-- Counts don't fade, a class is rebiased once, and ordinary locks are permanent.
+- Counts don't fade, a class is rebiased once, and a class's ordinary locks are permanent.
 - A thread follows a change of policy from its next checkpoint, even if the thread that caused the
   change was then stopped. It stays inside whatever it has entered, and gives that back at the last
   exit.
@@ -52,6 +62,8 @@
   that came before the `wait` still counts.
 - `notify` picks the longest sleeper, and `notify_all` picks all in order. They join the back of the
   line at once, as does a sleeper whose time runs out. With no sleepers, nothing is remembered.
+- A sleeper's time runs out when its own task next runs. While other work keeps its core busy, it
+  can still be picked after its timeout, and then gets `:notified`.
 - If `notify` picked a thread that's then interrupted or stopped in line, the longest sleeper at
   that time is picked in its place. That one joins the back of the line, and its pick can pass on
   too. A pick by `notify_all` doesn't pass on.
