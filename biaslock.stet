@@ -360,7 +360,8 @@ fn Thread.come_back(edit self, object: Object, depth: Size) -> Wakeup {
 
   @prepare_entry()
   @tally.count_attempt()
-  grant = Headers<T>.leave_line(object.page(), object, @me.thread, :ordinary)
+  :granted(grant) = Headers<T>.leave_line(object.page(), object, @me.thread, [])
+    else panic("an object that has been waited on needs no policy")
   @holdings.restore(object, grant.class, depth, take grant.value)
   @tally.count_locked(grant.class)
   if grant.was_picked { :notified } else { :timed_out }
@@ -571,7 +572,7 @@ fn Thread.obtain(edit self, object: Object) -> Grant<T> {
   claim Headers<T>.acquire called
 
   // A thread never waits before it has asked any owner that the header named.
-  claim before Thread.wait_in_line(_, wanted, _) {
+  claim before Thread.wait_in_line(_, wanted) {
     wanted == object
       and last Headers<T>.acquire returned :queued(_, named)
       and (if named is some(owner) { Mailboxes<T>.ask(owner.thread, object) called })
@@ -583,18 +584,22 @@ fn Thread.obtain(edit self, object: Object) -> Grant<T> {
       :unknown_class(class) => _ = @known_policy(class)
       :queued(class, owner) => {
         if owner is some(known) { ask<T>(known, object, class) }
-        return @wait_in_line(object, class)
+        return @wait_in_line(object)
       }
     }
   }
 }
 
-fn Thread.wait_in_line(edit self, object: Object, class: Class) -> Grant<T> {
+fn Thread.wait_in_line(edit self, object: Object) -> Grant<T> {
   @block_until_ready(object)
 
-  // However the wait ends, it's `leave_line` that says whether the turn came.
-  policy = @known_policy(class)
-  Headers<T>.leave_line(object.page(), object, @me.thread, policy)
+  // However the wait ends, it's `leave_line` that says whether the turn came, and in which class.
+  loop {
+    match Headers<T>.leave_line(object.page(), object, @me.thread, @policies) {
+      :granted(grant) => return grant
+      :unknown_class(class) => _ = @known_policy(class)
+    }
+  }
 }
 
 // Returns when the thread's turn has come, the object is gone or the task is canceled.
@@ -700,7 +705,7 @@ spec fn came_back<T: Copy + Owned>(
   wakeup: Wakeup,
 ) -> Bool {
   not after.has_bias(object)
-    and any Headers<T>.leave_line(_, given) returned grant {
+    and any Headers<T>.leave_line(_, given) returned :granted(grant) {
       given == object
         and identical(after.holdings.value_of(object), some(grant.value))
         and (wakeup == :notified) == grant.was_picked

@@ -94,6 +94,9 @@ internal type Acquired<T: Copy + Owned> =
   | queued(Class, Owner?)
   | unknown_class(Class)
 
+// As with `Acquired`, nothing has changed after `unknown_class`, and the thread keeps its turn.
+internal type Turn<T: Copy + Owned> = granted(Grant<T>) | unknown_class(Class)
+
 internal fn Stripe.new(number: StripeNumber) -> Stripe<T> { Stripe { number } }
 
 internal fn Stripe.add(edit self, class: Class, take value: T) -> Object {
@@ -275,30 +278,35 @@ internal fn Stripe.is_revoked(self, object: Object) -> Bool {
 
 // Takes a thread out of the line or the sleepers, and hands over the object if its turn has come.
 // The two are one step, so a thread that gives up just as it's woken can't use up the next one's
-// turn.
+// turn. The grant follows the class that the object has now, and not the one that the thread saw.
 internal fn Stripe.leave_line(
   edit self,
   object: Object,
   thread: ThreadId,
-  policy: Policy,
-) -> Grant<T> fails CantEnter {
+  policies: [Policy?],
+) -> Turn<T> fails CantEnter {
   spec line = (old self).line_of(object)
   spec asleep = (old self).sleepers_of(object)
   spec was_asleep = (old self).is_asleep(object, thread)
+  spec needed = (old self).policy_for(object, policies)
 
   claim succeeds
     == ((old self).has_value(object)
       and (old self).next_up(object)?.thread == thread
       and not was_asleep)
   claim if succeeds {
-    was_handed_over(old self, self, object, thread, policy, result)
-      and result.was_picked == (line[0].pick != :unpicked)
+    match result {
+      :granted(grant) => needed is some(under)
+        and was_handed_over(old self, self, object, thread, under, grant)
+        and grant.was_picked == (line[0].pick != :unpicked)
+      :unknown_class(class) => @class_of(object) == class and needed is none
+    }
   } else {
     identical(@state_of(object), (old self).state_of(object))
   }
 
   claim if (old self).is_removed(object) { fails :removed }
-  claim if succeeds or fails :interrupted {
+  claim if (succeeds and result is :granted(_)) or fails :interrupted {
     if was_asleep {
       @line_of(object) == line and @sleepers_of(object) == without(asleep, thread)
     } else if succeeds {
@@ -314,14 +322,22 @@ internal fn Stripe.leave_line(
 
   if @refusal(object) is some(reason) { fail reason }
   if @sleepers.take_thread(object, thread) is not none { fail :interrupted }
-  has_turn = @is_ready(object, thread)
-  pick = @drop_from_line(object, thread)
-  if has_turn {
-    return Grant { ..@grant(object, thread, policy), was_picked: pick != :unpicked }
+  if @is_ready(object, thread) {
+    // A lock of the object's own outranks any policy, so a sleeper needn't know one.
+    class = @label(object).class
+    known: Policy? = if @count(object) == own_lock {
+      :ordinary
+    } else {
+      policies.get(class.index) else none
+    }
+
+    policy = known else return :unknown_class(class)
+    was_picked = @drop_from_line(object, thread) != :unpicked
+    return :granted(Grant { ..@grant(object, thread, policy), was_picked })
   }
 
   // Nobody needs waking for this, since the object is held or it's another waiter's turn.
-  if pick == :alone { _ = @notify(object) }
+  if @drop_from_line(object, thread) == :alone { _ = @notify(object) }
   fail :interrupted
 }
 
@@ -565,6 +581,12 @@ internal spec fn Stripe.class_of(self, object: Object) -> Class? {
 internal spec fn Stripe.count_of(self, object: Object) -> ObjectCount? {
   if @state_of(object) is none { return none }
   (try @pages.get(object.page() / stripe_count)).count_at(object.offset())
+}
+
+// The policy that a waiter would get the object under, if it knows enough to say.
+spec fn Stripe.policy_for(self, object: Object, policies: [Policy?]) -> Policy? {
+  if @count_of(object) == own_lock { return :ordinary }
+  try policies.get((try @class_of(object)).index)
 }
 
 internal spec fn Stripe.has_value(self, object: Object) -> Bool {

@@ -25,7 +25,7 @@ test "waiters are served in order, and a newcomer can't jump the line" {
   stripe.release(object, "second")
   expect stripe.acquire(object, waiter(2), [:ordinary]) == :queued(point, none)
   expect stripe.is_ready(object, 1) and not stripe.is_ready(object, 2)
-  expect stripe.leave_line(object, 1, :ordinary).value == "second"
+  expect stripe.leave_line(object, 1, [:ordinary]) is :granted(Grant { value: "second", .. })
   expect not stripe.is_ready(object, 2)
 }
 
@@ -33,10 +33,10 @@ test "a waiter that gives up doesn't hold up those behind it" {
   var stripe = Stripe<Int>.new(0)
   object = stripe.add(point, 7)
   for thread in 0..3 { _ = stripe.acquire(object, waiter(thread), [:ordinary]) }
-  expect stripe.leave_line(object, 1, :ordinary) fails :interrupted
+  expect stripe.leave_line(object, 1, [:ordinary]) fails :interrupted
 
   stripe.release(object, 8)
-  expect stripe.leave_line(object, 2, :ordinary).value == 8
+  expect stripe.leave_line(object, 2, [:ordinary]) is :granted(Grant { value: 8, .. })
   expect stripe.lines.is_empty()
 }
 
@@ -56,9 +56,22 @@ test "only the last thread in a line gets a bias" {
   object = stripe.add(point, 7)
   for thread in 0..3 { _ = stripe.acquire(object, waiter(thread), [:biased]) }
   stripe.release(object, 8)
-  expect stripe.leave_line(object, 1, :biased) == Grant { value: 8, class: point, is_biased: false }
+  expect stripe.leave_line(object, 1, [:biased])
+    == :granted(Grant { value: 8, class: point, is_biased: false })
   stripe.release(object, 9)
-  expect stripe.leave_line(object, 2, :biased) == Grant { value: 9, class: point, is_biased: true }
+  expect stripe.leave_line(object, 2, [:biased])
+    == :granted(Grant { value: 9, class: point, is_biased: true })
+}
+
+test "a waiter keeps its turn while it looks up the class's policy" {
+  var stripe = Stripe<Int>.new(0)
+  object = stripe.add(point, 7)
+  for thread in 0..3 { _ = stripe.acquire(object, waiter(thread), [:ordinary]) }
+  stripe.release(object, 8)
+  expect stripe.leave_line(object, 1, []) == :unknown_class(point)
+  expect stripe.leave_line(object, 2, []) fails :interrupted
+  expect stripe.leave_line(object, 1, [:biased])
+    == :granted(Grant { value: 8, class: point, is_biased: true })
 }
 
 test "a steady turnover of objects needs no more memory" {
@@ -105,7 +118,7 @@ test "an object stays lost once its waiters have been told, even if its value tu
 
   stripe.release(object, 7)
   expect stripe.is_ready(object, 1)
-  expect stripe.leave_line(object, 1, :biased) fails :lost
+  expect stripe.leave_line(object, 1, [:biased]) fails :lost
 }
 
 test "a count is told to the next revoker, and only an object's own lock keeps its bias back" {
@@ -119,7 +132,7 @@ test "a count is told to the next revoker, and only an object's own lock keeps i
   stripe.raise_count(object, own_lock)
   stripe.raise_count(object, 1)
   stripe.release(object, 8)
-  expect not stripe.leave_line(object, 1, :biased).is_biased
+  expect stripe.leave_line(object, 1, [:biased]) is :granted(Grant { is_biased: false, .. })
   stripe.release(object, 9)
   expect stripe.acquire(object, waiter(0), [:rebiased])
     == :granted(Grant { value: 9, class: point, is_biased: false })
@@ -164,7 +177,7 @@ test "a sleeper that gives up or is stopped can't be picked" {
   var stripe = Stripe<Int>.new(0)
   object = stripe.add(point, 0)
   put_to_sleep(edit stripe, object, [0, 1])
-  expect stripe.leave_line(object, 0, :biased) fails :interrupted
+  expect stripe.leave_line(object, 0, [:biased]) fails :interrupted
   _ = stripe.forget_waiter(1)
   expect stripe.notify_all(object) == 0 and stripe.lines.is_empty()
 }

@@ -298,18 +298,20 @@ internal fn World.ask(edit self, who: ThreadId) {
 }
 
 // A waiter may do this before its turn, as when it's canceled.
-internal fn World.leave_line(edit self, who: ThreadId, policy: Policy) {
+internal fn World.leave_line(edit self, who: ThreadId, policies: [Policy?]) {
   if not @actors[who].is_free() or @actors[who].phase != :waiting { return }
   proof takes_its_own_pick(@stripe.line_of(@object), who)
   proof changes_nothing_if_absent(@sleepers(), who)
   prove not @stripe.is_asleep(@object, who)
-  @actors[who].phase = :idle
-  grant = @stripe.leave_line(@object, who, policy) catch _ {
+  turn = @stripe.leave_line(@object, who, policies) catch _ {
+    @actors[who].phase = :idle
     prove if not (old self).is_gone() { gave_up(old @stripe, @stripe, @object, who) }
     proof moves_the_others(old @stripe, @stripe, @object, who)
     return
   }
 
+  :granted(grant) = turn else return
+  @actors[who].phase = :idle
   @actors[who].table.add(@object, grant.class, grant.is_biased, grant.value)
   @place = :table(who)
 }
@@ -399,12 +401,13 @@ internal fn World.come_back(edit self, who: ThreadId) -> Bool? {
   proof has_one_pick(@stripe.line_of(@object), who)
   prove @is_gone() or places(@stripe, @object, who) == 1
   @actors[who].phase = :idle
-  grant = @stripe.leave_line(@object, who, :ordinary) catch _ {
+  turn = @stripe.leave_line(@object, who, []) catch _ {
     prove if not (old self).is_gone() { gave_up(old @stripe, @stripe, @object, who) }
     proof moves_the_others(old @stripe, @stripe, @object, who)
     return none
   }
 
+  :granted(grant) = turn else return none
   @actors[who].table.restore(@object, grant.class, depth, grant.value)
   @place = :table(who)
   grant.was_picked
@@ -554,7 +557,7 @@ internal fn World.drop_errand(edit self) {
 // and may use the object's own place once it has been removed.
 internal type HeaderStep =
   | acquire(ThreadId, List<Policy?>)
-  | leave_line(ThreadId, Policy)
+  | leave_line(ThreadId, List<Policy?>)
   | raise_count(ObjectCount)
   | release(Int)
   | begin_wait(ThreadId, Int)
@@ -589,7 +592,7 @@ internal fn World.change_other_header(edit self, other: Object, step: HeaderStep
     ) catch _ {
       return
     }
-    :leave_line(who, policy) => _ = @stripe.leave_line(other, who, policy) catch _ { return }
+    :leave_line(who, policies) => _ = @stripe.leave_line(other, who, policies) catch _ { return }
     :raise_count(count) => @stripe.raise_count(other, count)
     :release(value) => @stripe.release(other, value)
     :begin_wait(who, value) => @stripe.begin_wait(other, Waiter { thread: who, wake }, value)

@@ -43,7 +43,7 @@ test "an object passes from an owner that answers, blocks or exits" {
   }
 
   world.release()
-  world.leave_line(1, :biased)
+  world.leave_line(1, [:biased])
   expect world.found_by(1) == 8 and world.found_by(0) is none
 }
 
@@ -58,7 +58,7 @@ test "a stopped owner's waiter is turned away, unless the owner slept outside th
   if each(true, false) { world.salvage(0) }
   world.count_and_ask(1)
   world.release()
-  world.leave_line(1, :biased)
+  world.leave_line(1, [:biased])
   expect world.actors[1].phase == :idle
   expect world.found_by(1) == if sleeps and has_left { some(7) } else { none }
 }
@@ -71,7 +71,7 @@ test "an object that keeps moving gets a lock of its own" {
     world.enter(who, [:biased])
     world.count_and_ask(who)
     world.release()
-    world.leave_line(who, :biased)
+    world.leave_line(who, [:biased])
     expect world.found_by(who) == 7 and world.added == min(n, 2)
     expect world.actors[who].table.has_bias(world.object) == (n < 2)
     world.leave(who)
@@ -108,7 +108,7 @@ test "no order of steps panics" (seed: Int) {
     match rng.below(if n < 300 { 12 } else { 17 }) {
       0 => world.enter(who, [policy])
       1 => world.ask(who)
-      2 => world.leave_line(who, policy)
+      2 => world.leave_line(who, [policy])
       3 => world.write(who, n)
       4 => _ = world.visit(who, n)
       5 => world.leave(who)

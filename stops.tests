@@ -6,7 +6,7 @@ import tasks
 import ./biaslock { CantEnter, Locks, Thread, Thresholds }
 import ./classes { ObjectCount, Policy }
 import ./directory { Directory }
-import ./headers { Acquired, Grant }
+import ./headers { Acquired, Turn }
 import ./holdings { Holdings }
 import ./ids { Waiter }
 import ./mailbox { Mail }
@@ -38,10 +38,10 @@ Tripwire is Headers<Int> {
     Headers<Int>.acquire(page, object, waiter, policies)
   }
 
-  fn leave_line(self, page: Int, object: Object, thread: ThreadId, policy: Policy) -> Grant<Int>
+  fn leave_line(self, page: Int, object: Object, thread: ThreadId, policies: [Policy?]) -> Turn<Int>
       fails CantEnter {
     @step()
-    Headers<Int>.leave_line(page, object, thread, policy)
+    Headers<Int>.leave_line(page, object, thread, policies)
   }
 
   fn release(self, page: Int, object: Object, take value: Int) {

@@ -3,7 +3,7 @@
 
 import tasks
 import ./classes { ObjectCount, Policy }
-import ./headers { Acquired, CantEnter, Grant, Stripe, stripe_count }
+import ./headers { Acquired, CantEnter, Stripe, Turn, stripe_count }
 import ./holdings { Holdings }
 import ./ids { Class, Object, ThreadId, Waiter }
 import ./mailbox { Mail, Mailbox }
@@ -22,7 +22,7 @@ internal port Headers<T: Copy + Owned> {
   is_ready(page: Int, object: Object, thread: ThreadId) readonly -> Bool
   is_revoked(page: Int, object: Object) readonly -> Bool
 
-  leave_line(page: Int, object: Object, thread: ThreadId, policy: Policy) -> Grant<T>
+  leave_line(page: Int, object: Object, thread: ThreadId, policies: [Policy?]) -> Turn<T>
     fails CantEnter
 
   release(page: Int, object: Object, take value: T)
@@ -64,9 +64,14 @@ pub LockedStripe<T> is Headers<T> {
 
   fn is_revoked(self, _page: Int, object: Object) -> Bool { @stripe.is_revoked(object) }
 
-  fn leave_line(edit self, _page: Int, object: Object, thread: ThreadId, policy: Policy) -> Grant<T>
-      fails CantEnter {
-    @stripe.leave_line(object, thread, policy)
+  fn leave_line(
+    edit self,
+    _page: Int,
+    object: Object,
+    thread: ThreadId,
+    policies: [Policy?],
+  ) -> Turn<T> fails CantEnter {
+    @stripe.leave_line(object, thread, policies)
   }
 
   fn release(edit self, _page: Int, object: Object, take value: T) {
