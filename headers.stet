@@ -200,6 +200,22 @@ internal fn Stripe.raise_count(edit self, object: Object, count: ObjectCount) {
   }
 }
 
+// Moves an object that a thread has to another class, and ends any bias. The thread has to give the
+// value back unasked, so those who join the line from now on revoke nothing.
+internal fn Stripe.set_class(edit self, object: Object, class: Class) {
+  claim (old self).holder_of(object) is some(thread)
+    and identical(@state_of(object), some(:locked(thread)))
+  claim @class_of(object) == class and only_changed(old self, self, object)
+  claim identical(@lines, old @lines) and identical(@sleepers, old @sleepers)
+
+  @check_living(object)
+  edit page = @page(object)
+  (:locked(thread) | :biased(thread, _) | :revoked(thread)) =
+    page.state(object.offset()) else panic("only an object that a thread has changes class")
+  page.state(object.offset()) = :locked(thread)
+  page.set_label(object.offset(), Label { generation: object.generation(), class })
+}
+
 // Takes back an object's value from a thread, and makes that thread one of its sleepers. The two
 // are one step, so whoever has the object next can pick it.
 internal fn Stripe.begin_wait(edit self, object: Object, sleeper: Waiter, take value: T) {

@@ -197,3 +197,34 @@ test "an object's sleepers are woken when it's removed or lost, and its heir has
   heir = stripe.add(point, 0)
   expect stripe.sleepers.objects().is_empty() and stripe.count(heir) == 0
 }
+
+test "after a change of class, nobody is asked for the object, and its line follows the new class" {
+  var stripe = Stripe<Int>.new(0)
+  (neighbor, object) = (stripe.add(point, 6), stripe.add(point, 7))
+  class = Class { index: each(1, 65_535, 65_536) }
+  for thread in 0..2 { _ = stripe.acquire(object, waiter(thread), [:biased]) }
+  stripe.raise_count(object, 1)
+  stripe.set_class(object, class)
+  expect not stripe.is_revoked(object) and stripe.count(object) == 1
+
+  var policies = List<Policy?>.filled(Int(class.index) + 1, :biased)
+  policies[class.index] = :ordinary
+  expect stripe.acquire(object, waiter(2), policies) == :queued(class, none)
+  stripe.release(object, 8)
+  expect stripe.leave_line(object, 2, policies) fails :interrupted
+  expect stripe.leave_line(object, 1, [:biased]) == :unknown_class(class)
+  expect stripe.leave_line(object, 1, policies)
+    == :granted(Grant { value: 8, class, is_biased: false })
+  expect stripe.acquire(neighbor, waiter(0), policies)
+    == :granted(Grant { value: 6, class: point, is_biased: true })
+}
+
+test "a change of class doesn't revive the name that an object's place had before" {
+  var stripe = Stripe<Int>.new(0)
+  removed = stripe.add(point, 1)
+  _ = stripe.remove(removed)
+  heir = stripe.add(point, 2)
+  _ = stripe.acquire(heir, waiter(0), [:biased])
+  stripe.set_class(heir, Class { index: 1 })
+  expect stripe.refusal(removed) == :removed and stripe.refusal(heir) is none
+}

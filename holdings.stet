@@ -85,6 +85,8 @@ internal fn Holdings.has_bias(self, object: Object) -> Bool {
   @standing(object)?.is_biased else false
 }
 
+internal fn Holdings.class_of(self, object: Object) -> Class? { @standing(object)?.class }
+
 // Adds an object that the thread has just been granted, and so has entered once.
 internal fn Holdings.add(edit self, object: Object, class: Class, is_biased: Bool, take value: T) {
   claim not (old self).has(object)
@@ -193,6 +195,18 @@ internal fn Holdings.revoke(edit self, object: Object) -> T? {
   if before.depth == 0 { return @remove(object) }
   @set_standing(object, Standing { ..before, is_biased: false })
   none
+}
+
+// Moves an object that the thread is inside to a class, and ends any bias, so that the last `leave`
+// gives it back.
+internal fn Holdings.set_class(edit self, object: Object, class: Class) {
+  proved require @depth(object) > 0
+  claim @class_of(object) == class and not @has_bias(object)
+  claim @depth(object) == old @depth(object)
+  claim identical(@value_of(object), (old self).value_of(object))
+  claim only_changed(old self, self, object)
+
+  @set_standing(object, Standing { class, depth: @depth(object), is_biased: false })
 }
 
 // Revokes every bias in a class. This reads the whole table, but a class changes at most twice.
@@ -358,8 +372,6 @@ internal spec fn Holdings.is_empty(self) -> Bool {
 }
 
 internal spec fn Holdings.value_of(self, object: Object) -> T? { (try @get(object)).value() }
-
-internal spec fn Holdings.class_of(self, object: Object) -> Class? { @standing(object)?.class }
 
 // The kind of entry that the thread would make now.
 internal spec fn Holdings.next_entry(self, object: Object) -> Entry {

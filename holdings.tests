@@ -110,3 +110,19 @@ test "the entry that's noted apart counts like any other" {
   expect holdings.leave(first) == :give_back(7)
   expect holdings.entered() == [second]
 }
+
+test "a change of class keeps the depth and the value, and the last exit gives the object back" {
+  (before, after) = (Class { index: each(0, 65_536) }, Class { index: each(1, 65_537) })
+  (object, depth) = (numbered(3), each(1, 2, 126, 127, 128, 300))
+  var holdings = Holdings<Int>.new()
+  holdings.add(object, before, is_biased: true, value: 7)
+
+  // Entering it again has the first of its entries noted apart.
+  _ = holdings.leave(object)
+  for _ in 0..depth { _ = holdings.enter(object) }
+  holdings.set_class(object, after)
+  expect holdings.depth(object) == depth and not holdings.has_bias(object)
+  expect holdings.enter(object) == :nested(after)
+  for _ in 0..depth { expect holdings.leave(object) == :kept }
+  expect holdings.leave(object) == :give_back(7) and holdings.spilled.is_empty()
+}
