@@ -38,7 +38,7 @@ pub type Thresholds = classes.Thresholds
 pub type Interval = Int where it >= 1
 
 // The thread wasn't inside an object that it tried to leave, remove, wait on or notify, or whose
-// value it tried to reach.
+// value or class it tried to reach.
 pub data NotInside {}
 
 // Why a `wait` returned. Either way, the thread is inside the object again.
@@ -187,6 +187,34 @@ pub fn Thread.remove(edit self, object: Object) -> T fails NotInside uses Header
   if @depth(object) == 0 { fail NotInside {} }
   Headers<T>.remove(object.page(), object)
   @holdings.remove(object)
+}
+
+// Moves an object that the thread is inside to another class. It keeps its name, its value, its
+// line and its own count of revocations. Any bias ends, which is no revocation, so the object is
+// given back at the last exit. If it already has that class, nothing changes.
+pub fn Thread.set_class(edit self, object: Object, class: Class) fails NotInside uses Headers {
+  claim fails == (old @depth(object) == 0)
+  claim if fails or (old @holdings).class_of(object) == class {
+    identical(self, old self) and Headers<T>.set_class never called
+  } else {
+    @holdings.class_of(object) == class
+      and not @has_bias(object)
+      and Headers<T>.set_class(object.page(), object, class) called
+  }
+
+  claim before Headers<T>.set_class(_, moved, given) { moved == object and given == class }
+  claim every any_object: Object {
+    @depth(any_object) == (old self).depth(any_object)
+      and identical(@holdings.value_of(any_object), (old @holdings).value_of(any_object))
+  }
+
+  claim holdings.only_changed(old @holdings, @holdings, object)
+
+  if @depth(object) == 0 { fail NotInside {} }
+  if @holdings.class_of(object) == class { return }
+  Headers<T>.set_class(object.page(), object, class)
+  @holdings.set_class(object, class)
+  @tally.add_class(class)
 }
 
 // Enters an object, and waits if another thread has it. A thread may enter an object that it's
@@ -363,6 +391,9 @@ fn Thread.come_back(edit self, object: Object, depth: Size) -> Wakeup {
   :granted(grant) = Headers<T>.leave_line(object.page(), object, @me.thread, [])
     else panic("an object that has been waited on needs no policy")
   @holdings.restore(object, grant.class, depth, take grant.value)
+
+  // While the thread slept, the object may have moved to a class that's new to it.
+  @tally.add_class(grant.class)
   @tally.count_locked(grant.class)
   if grant.was_picked { :notified } else { :timed_out }
 }

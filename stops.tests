@@ -59,6 +59,11 @@ Tripwire is Headers<Int> {
     Headers<Int>.remove(page, object)
   }
 
+  fn set_class(self, page: Int, object: Object, class: Class) {
+    @step()
+    Headers<Int>.set_class(page, object, class)
+  }
+
   fn begin_wait(self, page: Int, object: Object, sleeper: Waiter, has_time: Bool, take value: Int) {
     @step()
     Headers<Int>.begin_wait(page, object, sleeper, has_time, value)

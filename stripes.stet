@@ -28,6 +28,7 @@ internal port Headers<T: Copy + Owned> {
   release(page: Int, object: Object, take value: T)
   release_all(page: Int, take shelf: Shelf<T>)
   remove(page: Int, object: Object)
+  set_class(page: Int, object: Object, class: Class)
   begin_wait(page: Int, object: Object, sleeper: Waiter, has_time: Bool, take value: T)
   time_out(page: Int, object: Object, thread: ThreadId)
   notify(page: Int, object: Object) -> Bool
@@ -86,6 +87,10 @@ pub LockedStripe<T> is Headers<T> {
     claim every waiter in (old @stripe).waiters_of(object) { Waiter.wake_up(waiter) called }
 
     wake(@stripe.remove(object))
+  }
+
+  fn set_class(edit self, _page: Int, object: Object, class: Class) {
+    @stripe.set_class(object, class)
   }
 
   fn begin_wait(
