@@ -10,7 +10,7 @@ with Locks = biaslock.new<Int>()
 
 type Who = Int where 0 <= it < 3
 type Count = Int where 0 <= it <= 4
-type Action = enter | leave | visit | remove | create | wait | notify
+type Action = enter | leave | visit | remove | create | wait | notify | move_to_a | move_to_b
 
 // `which` picks among the objects that have been made so far, or for `create` among the classes.
 data Step { who: Who, action: Action, which: u16 }
@@ -21,7 +21,7 @@ data ModelObject {
   value: Int = 0,
   favors: Int? = none,
   revocations: Int = 0,
-  was_waited_on: Bool = false,
+  has_own_lock: Bool = false,
   is_removed: Bool = false,
 
   // A thread is listed once for each entry that it hasn't left.
@@ -30,30 +30,23 @@ data ModelObject {
 
 data ModelClass { policy: Policy, revocations: Int = 0, entries: Entries = Entries {} }
 
-data Model {
-  rebias_at: Int,
-  ordinary_at: Int,
-  object_ordinary_at: Int?,
-  objects: List<ModelObject>,
-  classes: List<ModelClass>,
-}
+// `thresholds` is in the same order as `classes`.
+data Model { thresholds: List<Thresholds>, objects: List<ModelObject>, classes: List<ModelClass> }
 
-fn Model.new(rebias_at: Int, ordinary_at: Int, object_ordinary_at: Int?) -> Model {
-  policy: Policy = if ordinary_at == 0 {
-    :ordinary
-  } else if rebias_at == 0 {
-    :rebiased
-  } else {
-    :biased
-  }
+fn Model.new(thresholds: [Thresholds]) -> Model {
+  classes = thresholds.map(limits => {
+    policy: Policy = if limits.ordinary_at == 0 {
+      :ordinary
+    } else if limits.rebias_at == 0 {
+      :rebiased
+    } else {
+      :biased
+    }
 
-  Model {
-    rebias_at,
-    ordinary_at,
-    object_ordinary_at,
-    objects: [],
-    classes: List.filled(2, ModelClass { policy }),
-  }
+    ModelClass { policy }
+  })
+
+  Model { thresholds, objects: [], classes }
 }
 
 fn Model.end_threads(edit self) {
@@ -64,14 +57,19 @@ fn Model.end_threads(edit self) {
 }
 
 fn Model.revoke(edit self, which: Int) {
-  @objects[which].favors = none
-  @objects[which].revocations += 1
   number = @objects[which].class
+  limits = @thresholds[number]
+  @objects[which].favors = none
+  if limits.object_ordinary_at is some(threshold) {
+    @objects[which].revocations += 1
+    if @objects[which].revocations >= threshold { @objects[which].has_own_lock = true }
+  }
+
   edit class = @classes[number]
   class.revocations += 1
-  if class.revocations != @rebias_at and class.revocations != @ordinary_at { return }
+  if class.revocations != limits.rebias_at and class.revocations != limits.ordinary_at { return }
 
-  class.policy = if class.revocations == @ordinary_at { :ordinary } else { :rebiased }
+  class.policy = if class.revocations == limits.ordinary_at { :ordinary } else { :rebiased }
   for edit object in @objects {
     if object.class == number { object.favors = none }
   }
@@ -90,11 +88,7 @@ fn Model.enter(edit self, who: Int, which: Int) -> Outcome {
     class.entries.biased += 1
   } else {
     class.entries.locked += 1
-    if class.policy != :ordinary
-        and object.revocations != @object_ordinary_at
-        and not object.was_waited_on {
-      object.favors = who
-    }
+    if class.policy != :ordinary and not object.has_own_lock { object.favors = who }
   }
 
   object.inside.push(who)
@@ -117,8 +111,14 @@ fn Model.perform(edit self, step: Step) -> Outcome {
   edit object = @objects[which]
   if not object.inside.has(step.who) { return :not_inside }
   if step.action == :notify { return :done }
+  if step.action is :move_to_a | :move_to_b {
+    class = Int(step.action == :move_to_b)
+    if class != object.class { (object.class, object.favors) = (class, none) }
+    return :done
+  }
+
   if step.action == :wait {
-    (object.favors, object.was_waited_on) = (none, true)
+    (object.favors, object.has_own_lock) = (none, true)
     @classes[object.class].entries.locked += 1
     return :done
   }
@@ -152,6 +152,8 @@ fn Real.perform(edit self, edit thread: Thread<Int>, step: Step) -> Outcome {
         picked = Int(thread.notify(@object(step))) + thread.notify_all(@object(step))
         expect picked == 0
       }
+      :move_to_a => thread.set_class(@object(step), @classes[0])
+      :move_to_b => thread.set_class(@object(step), @classes[1])
       :remove => return Outcome.saw(thread.remove(@object(step)))
       :visit => return thread.visit(@object(step), (edit value) => {
         value += 1
@@ -208,9 +210,11 @@ fn run_threads(edit real: Real, edit model: Model, steps: [Step], check_every: I
 }
 
 // Runs the steps on four objects and any that they make, and then has new threads visit them all.
-fn compare(thresholds: Thresholds, steps: [Step], check_every: Int = 1) {
-  var model = Model.new(thresholds.rebias_at, thresholds.ordinary_at, thresholds.object_ordinary_at)
-  var real = Real { classes: ["A", "B"].map(name => biaslock.define_class(name, thresholds)) }
+// Class B has A's thresholds, unless `for_b` gives it others.
+fn compare(thresholds: Thresholds, steps: [Step], check_every: Int = 1, for_b: Thresholds? = none) {
+  both = [thresholds, for_b else thresholds]
+  var model = Model.new(both)
+  var real = Real { classes: both.map(limits => biaslock.define_class("", limits)) }
   first = [u16(0), 0, 0, 1].map(which => Step { who: 0, action: :create, which })
   run_threads(edit real, edit model, first + steps, check_every)
 
@@ -244,6 +248,34 @@ test "long runs agree with the model when objects get locks of their own" {
   compare(thresholds, long_run(each(0..20)))
 }
 
+// Each object is mostly visited, and now and then moved, so it takes its count back and forth.
+fn migrations(seed: Int) -> List<Step> {
+  var rng = random.new(seed), steps = List<Step>()
+  plans: [List<Action>] = [
+    [:visit],
+    [:visit],
+    [:visit, :visit],
+    [:enter, :move_to_a, :visit, :leave],
+    [:enter, :move_to_b, :visit, :leave],
+    [:enter, :move_to_b, :move_to_a, :leave],
+    [:enter, :move_to_b],
+    [:leave, :leave],
+  ]
+  for _ in 0..80 {
+    (who, which) = (rng.below(3), u16(rng.below(4)))
+    for action in plans[rng.below(plans.size)] { steps.push(Step { who, action, which }) }
+  }
+
+  steps
+}
+
+test "objects that move between classes with different thresholds agree with the model" {
+  set_time_limit(120s)
+  for_a = Thresholds { rebias_at: 3, ordinary_at: each(6, 40), object_ordinary_at: each(none, 4) }
+  for_b = Thresholds { rebias_at: 2, ordinary_at: each(0, 9), object_ordinary_at: each(none, 1, 2) }
+  compare(for_a, migrations(each(0..8)), for_b: for_b)
+}
+
 // Returns steps that come in bursts, in which a thread does one thing to many objects. So pages
 // fill, are shared out, empty and are used again, and a thread gets inside many objects at once.
 fn bursts(seed: Int, count: Int) -> List<Step> {
@@ -256,6 +288,8 @@ fn bursts(seed: Int, count: Int) -> List<Step> {
     [:leave],
     [:enter, :remove],
     [:enter, :notify, :wait, :leave],
+    [:enter, :move_to_a, :leave],
+    [:enter, :move_to_b, :leave],
   ]
   for _ in 0..count {
     who: Who = rng.below(3)
