@@ -391,9 +391,6 @@ fn Thread.come_back(edit self, object: Object, depth: Size) -> Wakeup {
   :granted(grant) = Headers<T>.leave_line(object.page(), object, @me.thread, [])
     else panic("an object that has been waited on needs no policy")
   @holdings.restore(object, grant.class, depth, take grant.value)
-
-  // While the thread slept, the object may have moved to a class that's new to it.
-  @tally.add_class(grant.class)
   @tally.count_locked(grant.class)
   if grant.was_picked { :notified } else { :timed_out }
 }
@@ -519,7 +516,6 @@ fn Thread.adopt(edit self, class: Class, policy: Policy) {
 
 fn Thread.known_policy(edit self, class: Class) -> Policy {
   @policies.grow_to(Int(class.index) + 1, none)
-  @tally.add_class(class)
   policy = @policies[class.index] else Directory.policy(class)
   @policies[class.index] = policy
   policy

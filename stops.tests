@@ -374,3 +374,39 @@ test "wherever a sleeper is stopped, it keeps neither the object nor its pick fr
   expect wakeup
     == if at == 0 { none } else if kept_its_pick { some(:timed_out) } else { some(:notified) }
 }
+
+// Sets an object to 1 and moves it to a class, and is stopped at the given step of doing so and
+// leaving. Returns false if it had left before that.
+fn is_stopped_in_move(at: Int, object: Object, class: Class) -> Bool {
+  sim.allow_panics(1)
+  tasks.isolated(() => Thread<Int>.attach((edit thread) => {
+    thread.enter(object)
+    thread.value(object) = 1
+    _ = thread.blocking(() => tasks.sleep(10ms))
+    with Headers = Tripwire { at } {
+      thread.set_class(object, class)
+      thread.leave(object)
+    }
+  })) catch tasks.StopReport(_) {
+    return true
+  }
+
+  false
+}
+
+test "wherever a change of class is stopped, a thread that's in line gets an answer" {
+  at = each(0..=2)
+  sim.set_max_delay(0ms)
+  (before, after) = (biaslock.define_class("Private"), biaslock.define_class("Shared"))
+  object = Thread<Int>.attach((edit thread) => thread.create(before, 0))
+  (was_stopped, found) = tasks.all(
+    () => is_stopped_in_move(at, object, after),
+    () => Thread<Int>.attach((edit waiter) => {
+      _ = tasks.sleep(5ms)
+      waiter.visit(object, (edit value) => some(value)) catch :lost { none }
+    }),
+  )
+
+  expect was_stopped == (at < 2) and found == if was_stopped { none } else { some(1) }
+  expect biaslock.report().classes.map(class => class.revocations) == [1, 0]
+}

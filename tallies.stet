@@ -31,7 +31,7 @@ internal fn Tally.new(allowed: Int) -> Tally {
   Tally { spare: allowed }
 }
 
-// Makes room for the counts of a class. The others here only take one that has been added.
+// Makes room for the counts of a class. A biased or nested entry needs one that has been added.
 internal fn Tally.add_class(edit self, class: Class) {
   claim counts_kept(old self, self) and @left() == old @left()
 
@@ -102,10 +102,12 @@ internal inline fn Tally.count_attempt(edit self) {
   @log_limit -= 1
 }
 
-// Counts an attempt that has succeeded, by way of a lock.
+// Counts an attempt that has succeeded, by way of a lock. The class may be new to the thread, since
+// an object can change class while the thread waits for it.
 internal fn Tally.count_locked(edit self, class: Class) {
   claim counted_one(old self, self, class, :locked) and @left() == old @left()
 
+  @add_class(class)
   @counts[class.index].locked += 1
 }
 

@@ -209,6 +209,23 @@ test "a sleeper comes back in the new class, though it has never used that" {
   expect revocations() == [0, 0]
 }
 
+// B's request gives the object a lock of its own, so B never has to look up Q's policy.
+test "a waiter's entry is counted in the new class, though it has never used that" {
+  (p, q) = two_classes(Thresholds { object_ordinary_at: 1 })
+  x = new_object(p)
+  _ = tasks.all(
+    () => after(0ms, (edit a) => {
+      a.enter(x)
+      pause(edit a, 20ms)
+      a.set_class(x, q)
+      a.leave(x)
+    }),
+    () => after(10ms, (edit b) => expect not visit(edit b, x)),
+  )
+
+  expect revocations() == [1, 0] and entries() == [Entries { locked: 1 }, Entries { locked: 1 }]
+}
+
 test "an object leaves its class's ordinary locks behind, but never a lock of its own" {
   is_own = each(true, false)
   (p, q) = two_classes(
