@@ -8,19 +8,19 @@
 =Thread_depth#2d75d4a2 4f99c18e 4194304 2a3280
 =Thread_detach#26269d8a cad7507a 512 a11280
 =Thread_finish#a886b0cb 62aef67a 512 30fd80
-=Thread_known_policy#2cf6a262 fe462ba1 4096 ec0d80725d7d011480000175585b803f5280
+=Thread_known_policy#2cf6a262 45062fcb 4096 ec0d80725d7dcad980000101585b803f5280
 =Thread_make_room#4da6c142 642dd006 262144 121680585b7e000080
 =Thread_obtain#b85ba0b9 021dc9d6 8388608 00018050c980000480000080585b6b10dd61585b5eabc361000061000001000001000001
 =Thread_park#d9309f8b 438fd066 1024 000180825180585b70000080
 =Thread_publish_counts#6dd4b6d5 62aef67a 512 30fd80
-=Thread_remove#27321e35 e8ca6c10 4194304 abc38000000150c980000180c549801b748093eb801b7480abc38000018000010110dd8010dd80585b01a44180
+=Thread_remove#27321e35 e8ca6c10 4194304 abc38000000150c980000181c549801b748093eb801b7480abc38000018000010110dd8010dd80585b01a44180
 =Thread_unpark#5c494a0e 62aef67a 1024 30fd80
 =Thread_visit_slowly#02547db1 c23ce2d6 4194304 c549801b748093eb801b7480abc380cad90110dd01000101cb1001585b0146ba01a3b80100010100010100018000048090410170f601388001000001abc38000018000018000010110dd80c549801b748093eb801b7480abc38010dd80abc380000101c549801b748093eb801b7480abc380cb1080cb1080f08080585b01000480585b01000180000101000080000001000001000001000001000001
 =Thread_visit_slowly#84ad20ef c23ce2d6 8192 c549801b748093eb7f1b747fabc37bcad90110dd01000101cb1001585b0146ba01a3b80100010100010100018000048090410170f601388001000001abc38000018000018000010110dd80c549801b748093eb801b7480abc38010dd80abc380000101c549801b748093eb801b7480abc380cb1080cb1080f08080585b01000480585b01000180000101000080000001000001000001000001000001
 =Thread_visit_slowly#89fe1e7e e29b0848 16384 c549801b748093eb801b7480abc380cad90110dd01000101cb1001585b0146ba01a3b80100010100010100018000048090410170f601388001000001abc38000018000018000010110dd80c549801b748093eb801b7480abc38010dd8010dd80000101c549801b748093eb801b7480abc380cb1080cb1080f08080585b6b000480585b6b000180000101000080000001000001000001000001000001
 =Thread_visit_slowly#8f576e32 e29b0848 131072 c549801b748093eb801b7480abc380cad90110dd01000101cb1001585b0146ba01a3b80100010100010100018000048090410170f601388001000001abc38000018000018000010110dd80c549801b748093eb801b7480abc38010dd8010dd80000101c549801b748093eb801b7480abc380cb1080cb1080f08071585b80000480585b80000180000101000080000001000001000001000001000001
 =Thread_visit_slowly#c1605430 c23ce2d6 131072 c549801b748093eb801b7480abc380cad90110dd01000101cb1001585b0146ba01a3b80100010100010100018000048090410170f601388001000001abc38000018000018000010110dd80c549801b748093eb801b7480abc38010dd80abc380000101c549801b748093eb801b7480abc380cb1080cb1080f08068585b80000480585b80000180000101000080000001000001000001000001000001
-=Thread_visit_slowly#e0054d96 c23ce2d6 1048576 c549801b748093eb801b7480abc380cad90110dd01000101cb1001585b0146ba01a3b80100010100010100018000048090410170f601388001000001abc38000018000018000010110dd80c549801b748093eb801b7480abc38010dd80abc380000101c549801b748093eb801b7480abc380cb1080cb1080f08069585b80000480585b80000180000101000080000001000001000001000001000001
+=Thread_visit_slowly#e0054d96 c23ce2d6 1048576 c549801b748093eb801b7480abc380cad90110dd01000101cb1001585b0146ba01a3b80100010100010100018000048090410170f601388001000001abc38000018000018000010110dd80c549801b748093eb801b7480abc38010dd80abc380000101c549801b748093eb801b7480abc380cb1080cb1080f08068585b80000480585b80000180000101000080000001000001000001000001000001
 =Thread_visit_slowly#fddd3a6e c23ce2d6 262144 c549801b748093eb801b7480abc380cad90110dd01000101cb1001585b0146ba01a3b80100010100010100018000048090410170f601388001000001abc38000018000018000010110dd80c549801b748093eb801b7480abc38010dd80abc380000101c549801b748093eb801b7480abc380cb1080cb1080f08080585b01000480585b01000180000101000080000001000001000001000001000001
 =release#3911cb26 291b42ba 1048576 a44180
 @./directory
@@ -45,17 +45,18 @@
 =Records_next_stripe#216db8b4 e2d1516c 8192 098680
 =Records_policy#95ad5f66 08bacf86 4096 909d801b7480000080000001
 @./headers
-=Stripe_acquire#d36677a0 6422b10c 8388608 abc380000001e37080000001d273801b7480abc380585b79000180909d801b748000018000016810dd80e37080000001d273801b7480a64a803e80802a32802a326000000100006b000001
-=Stripe_add#adcd5929 188a642f 8388608 1b7480f0808000017910dd80e37080000001d273801b7480865a8010dd01909d01cb100100010100010110dd01c93b0100010110dd0100010144e7011b7401c64101988c80d15a8010dd8000018010dd01000101345001725d010001010001710000800000011b747977b47910dd79585b65505179254779000001
-=Stripe_drop_from_line#3df69613 2b78c83c 128 abc3800001801b748010dd80000180bb340100010110dd800001800001010001801b7480a3b880bb340110dd80000101bb34801b74804eae7400018010dd80585b80000080000001
-=Stripe_end_waits#f65605cd 2c473574 4194304 10dd80000180abc35300010100015300015330fd80
-=Stripe_grant#2fffaa9c 92002f07 8388608 a3b8803e807fe3707f000001d2737f1b747fd15a7f1b747f0001754e747f00000100028000017f00017be37080000001d273801b7480a64a80e37080000001d273801b7480abc380585b79988c80000080000001000001000001
-=Stripe_has_line#377830d2 d3df087b 16777216 10dd800000801a7064
+=Stripe_acquire#d36677a0 6422b10c 8388608 abc380000001e37080000001d273801b7480abc380585b7900017f909d801b748000018000016810dd80e37080000001d273801b7480a64a803e80802a32802a326000000100006b000001
+=Stripe_add#adcd5929 188a642f 8388608 1b7480f0808000017910dd80e37080000001d273801b7480865a8010dd01909d01cb100100010100010110dd01c93b0100010110dd0100010144e7011b7401c64101988c80d15a8010dd8000018010dd01000101345001725d010001010001740000800000011b747977b47910dd79585b65505179254779000001
+=Stripe_drop_from_line#3df69613 2b78c83c 128 abc3800001801b748010dd80000180bb340100010110dd800001800001010001801b7480a3b880bb340110dd80000101bb34801b74804eae7100018010dd80585b80000080000001
+=Stripe_end_waits#f65605cd 2c473574 4194304 10dd80000180abc35700010100015700015730fd80
+=Stripe_grant#2fffaa9c 92002f07 8388608 a3b8803e807fe3707f000001d2737f1b747fd15a7f1b747f0001764e747f00000100028000017f00017be37080000001d273801b7480a64a80e37080000001d273801b7480abc380585b79988c80000080000001000001000001
+=Stripe_has_line#377830d2 d3df087b 16777216 10dd800000801a7065
 =Stripe_is_ready#a60cadea 57852fdb 512 abc380abc38000017e00017e10dd80253e7e000180000080
-=Stripe_join_line#7974a383 ea910950 128 82ed80000001d273801b74809e1c8000007ee3707e000001d2737e1b747e82ed7e000001d2737e1b747ed15a7e1b747e00017b00007e000001000001000001000074000001000001
+=Stripe_join_line#7974a383 ea910950 128 82ed80000001d273801b74809e1c8000007ee3707e000001d2737e1b747e82ed7e000001d2737e1b747ed15a7e1b747e00017b00007e000001000001000001000071000001000001
+=Stripe_leave_line#a0b752fc 40e78b12 128 abc380000001abc3800000013e8080e37080000001d273801b7480abc380585b7f00017ce37080000001d273801b7480d15a801b748000018010dd8000017f909d7d1b747d00017d00010100017d10dd800bdb80000001000001000001abc301585b01000001
 =Stripe_next_up#0ab5e0b1 697fa103 2097152 3e8080e37069000001d273691b7469a64a69abc368000168cacd68000001000080
-=Stripe_raise_count#72d0145f 0c301ec5 64 abc380e37080000001d273801b7480d15a801b748000017d1b7480e37080000001d273801b7480d15a8010dd7f00010110dd7f00017734507f725d7f00017f000180000180000001000001000080
-=Stripe_refusal#5232d62c 944d6f51 8388608 e37080000001d273801b7480abc380a31179988c80cd4980000051e37080000001d273801b7480a64a80000001000080000001000001
+=Stripe_raise_count#72d0145f 0c301ec5 64 abc380e37080000001d273801b7480d15a801b748000017d1b7480e37080000001d273801b7480d15a8010dd7f00010110dd7f00017834507f725d7f00017f000180000180000001000001000080
+=Stripe_refusal#5232d62c 944d6f51 8388608 e37080000001d273801b7480abc380a31179988c80cd4980000053e37080000001d273801b7480a64a80000001000080000001000001
 =Stripe_release#a17ac25d cac3cb7d 2097152 e37080000001d273801b7480abc380a3117d988c7fcd4980e37080000001d273801b7480a64a80000001e37080000001d273801b7480abc380000001e37080000001d273801b7480abc380000001e37080000001d273801b74802a3280000001000001000001000001000001
 =Stripe_remove#c6e6568d f4831c50 4194304 e37080000001d273801b7480abc380a3115e988c80cd4980e37080000001d273801b7480a64a80000001972180000001d273801b74804bf18010dd5e909d01cb100100010100010110dd01c93b0100010110dd0100010144e75e1b7469c641690001801b7480ba8a80000080000001000001000001
 @./holdings
@@ -93,7 +94,7 @@
 =Shelf_grow#37d086d3 2645f0f9 16384 0001801b748510dd85000183bb348543af801b748bbb348bdbd3801b74842273830001801b7485f5788524a983bb3485000080
 =Shelf_has_slots#fbc0c6f0 f0e05795 262144 22f780
 =Shelf_new#17c5fe3b 00000000 2048 000080
-=Shelf_objects#5413a5fc 6a5b7cc5 8192 0001801b748d10dd8dcad988253e87000288585b79bb348d000080
+=Shelf_objects#5413a5fc 6a5b7cc5 8192 0001801b748d10dd8dcad988253e88000288585b79bb348d000080
 =Shelf_remove#fd22dd89 732762e9 8388608 93eb801b7480abc38010dd80000080000001000001
 =larger_layout#56fc22f1 2dd7e8f6 16384 0001801b7484a30584442b80cb1081e00a8199447d0002813e80810000801b747dbb347d000001
 @./sleepers
@@ -143,9 +144,9 @@
 =release_and_wake#739f3abe 4d51b767 2097152 825180585b64000080
 =wake#16650040 b4a98213 4194304 0001801b7480c64101000080
 @./tallies
-=Tally_add_class#77597561 2eae751b 4096 ec0d80725d7d000080
+=Tally_add_class#77597561 2eae751b 8388608 ec0d80725d68000080
 =Tally_allow#54956352 452f55a4 524288 9a5580102580000001
-=Tally_count_locked#d2f77af3 3e61deb7 8388608 5c8980
+=Tally_count_locked#d2f77af3 91fb8980 8388608 51fa80
 =Tally_make_room#004f7f1b 55e8ece7 262144 f6d380
 =Tally_new#590b0d2b afdcce09 512 b78280
 =Tally_restart#847ea083 62aef67a 131072 30fd80
