@@ -605,6 +605,11 @@ fn Thread.obtain(edit self, object: Object) -> Grant<T> {
       and (if named is some(owner) { Mailboxes<T>.ask(owner.thread, object) called })
   }
 
+  // A revocation counts for the class that the object had as it began.
+  claim before Directory.count_revocation(counted, _) {
+    last Headers<T>.acquire returned :queued(class, _) and counted == class
+  }
+
   loop {
     match Headers<T>.acquire(object.page(), object, @me, @policies) {
       :granted(grant) => return grant

@@ -6,7 +6,7 @@
 // threads, in any order. That biaslock.stet takes only these steps is tested, and not proved.
 
 import tasks
-import ./classes { ClassRecord, ObjectCount, Policy, Thresholds, own_lock }
+import ./classes { ClassRecord, ObjectCount, ObjectThreshold, Policy, Thresholds, own_lock }
 import ./headers { Bias, Stripe, all_picked, gave_up, pick_of, without }
 import ./holdings { Holdings }
 import ./ids { Class, Object, ThreadId, Waiter }
@@ -35,7 +35,11 @@ type Actor {
 type Place = header | table(ThreadId) | carried(Int) | dropped | removed
 
 // A requester that has revoked a bias, and has yet to count that for the class, or for the object.
-data Revoker { who: ThreadId, bias: Bias, has_told_class: Bool = false }
+// It has a `threshold` once the class has counted it.
+data Revoker { who: ThreadId, bias: Bias, class: Class, threshold: ObjectThreshold? = none }
+
+// A class, and how many of its revocations were of the object.
+data Account { record: ClassRecord, added: Int = 0 }
 
 internal type World {
   stripe: Stripe<Int>,
@@ -46,9 +50,14 @@ internal type World {
   place: Place = :header,
   last_written: Int,
 
-  // The object's class, and how many of its revocations were of this object.
-  class: ClassRecord,
-  added: Int = 0,
+  // A class's index is its position here, and `class` is the last that the object was given.
+  accounts: List<Account>,
+  class: Class,
+
+  // The object's revocations in classes that have a threshold for it. It's worn out by the first
+  // that brings this to its class's threshold, or beyond.
+  count: Int = 0,
+  is_worn_out: Bool = false,
   revoker: Revoker? = none,
   was_waited_on: Bool = false,
 }
@@ -65,6 +74,12 @@ internal type World {
       value == @last_written and (@stripe.holder_of(@object) is not none or @is_lost())
     :dropped => @is_lost()
     :removed => @stripe.is_removed(@object)
+  }
+
+  // The header, and any table that has the object, have the last class that it was given.
+  claim @place == :removed or @stripe.class_of(@object) == @class
+  claim every actor in @actors {
+    not actor.holdings().has(@object) or actor.holdings().class_of(@object) == @class
   }
 
   // Each thread that's asking is in line or asleep, once, and no line stands behind an unrevoked
@@ -131,39 +146,68 @@ internal type World {
       and (@is_gone() or @stripe.line_of(@object).first()?.thread == revoker.who)
   }
 
-  // The header has the count that the class has, apart from a revocation that's between the two,
-  // until the object is waited on.
-  claim if @threshold() is some(threshold) {
-    if @revoker is some(revoker) {
-      revoker.bias.count < threshold
-        and @added == revoker.bias.count + Int(revoker.has_told_class)
-        and (@is_gone() or @was_waited_on or @stripe.count_of(@object) == revoker.bias.count)
-    } else {
-      0 <= @added <= threshold
-        and (@is_gone()
-          or @was_waited_on
-          or (@stripe.count_of(@object) is some(count)
-            and Int(count) == if @added == threshold { Int(own_lock) } else { @added }))
-    }
+  // The header has the object's count, apart from a revocation that's between the class and the
+  // header, until the object is waited on.
+  claim @count >= 0 and (@is_worn_out or @count < 100)
+  claim if @revoker is some(revoker) {
+    (@is_gone() or @was_waited_on or @stripe.count_of(@object) == revoker.bias.count)
+      and if revoker.threshold is some(threshold) {
+        @count == revoker.bias.count + 1 and @is_worn_out == (@count >= threshold)
+      } else {
+        @count == revoker.bias.count and not @is_worn_out
+      }
   } else {
-    @is_gone() or @was_waited_on or @stripe.count_of(@object) == 0
+    @is_gone()
+      or @was_waited_on
+      or (@stripe.count_of(@object) is some(count)
+        and Int(count) == if @is_worn_out { Int(own_lock) } else { @count })
   }
 
-  claim @stripe.state_of(@object) is not some(:biased(_, _)) or @added != @threshold()
+  claim @stripe.state_of(@object) is not some(:biased(_, _)) or not @is_worn_out
+
+  // What the object adds to one class wears it out, if nothing has sooner.
+  claim every account in @accounts {
+    if account.threshold() is some(threshold) {
+      0 <= account.added <= min(threshold, @count) and (account.added < threshold or @is_worn_out)
+    }
+  }
+
+  claim every method {
+    @accounts.size == old @accounts.size and every index, account in @accounts {
+      account.threshold() == (old @accounts)[index].threshold()
+    }
+  }
+
+  // Only a revocation changes a class, or the object's count. Only `set_class` changes its class.
+  claim every method except [count_for_class, count_other] { @accounts == old @accounts }
+  claim every method except [count_for_class] {
+    @count == old @count and @is_worn_out == old @is_worn_out
+  }
+
+  claim every method except [set_class] { @class == old @class }
 
   // Once the object has had its last revocation, it has no more, and nobody gets its bias.
   claim every method {
-    @threshold() == (old self).threshold()
-      and if old @added == @threshold() {
-        @added == old @added
-          and every who: ThreadId { not @has_bias(who) or (old self).has_bias(who) }
-      }
+    if old @is_worn_out {
+      @is_worn_out
+        and added_nothing(old self, self)
+        and every who: ThreadId { not @has_bias(who) or (old self).has_bias(who) }
+    }
   }
 
   // A wait's lock is for life, and only a revocation that had begun before it can still count.
   claim every method {
     if old @was_waited_on {
-      @was_waited_on and if old @revoker is none { @revoker is none and @added == old @added }
+      @was_waited_on
+        and if old @revoker is none { @revoker is none and added_nothing(old self, self) }
+    }
+  }
+
+  // While a thread has the object under a lock, as after a change of class, no revocation begins.
+  claim every method {
+    if (old @stripe).state_of(@object) is some(:locked(_)) {
+      @stripe.state_of(@object) is not some(:biased(_, _) | :revoked(_))
+        and (old @revoker is not none or @revoker is none)
     }
   }
 
@@ -224,24 +268,35 @@ pub proof fn keeps_a_removed_object_out(world: World) {
   }
 }
 
-// No object adds more than its threshold to its class's count, and none has a lock of its own
-// sooner, unless it has been waited on.
+// No object adds more than a class's threshold to that class's count, and none has a lock of its
+// own before it's worn out, unless it has been waited on.
 pub proof fn keeps_to_the_threshold(world: World) {
-  claim if world.threshold() is some(threshold) { world.added <= threshold }
+  claim every account in world.accounts {
+    if account.threshold() is some(threshold) { account.added <= threshold }
+  }
+
   claim if world.stripe.count_of(world.object) == own_lock and not world.is_gone() {
-    world.added == world.threshold() or world.was_waited_on
+    world.is_worn_out or world.was_waited_on
   }
 }
 
-// The stripe may already have any other objects.
+// Whoever is inside has the object in the last class that any thread gave it.
+pub proof fn keeps_the_class(world: World, who: ThreadId) {
+  claim if world.is_inside(who) {
+    world.actors[who].holdings().class_of(world.object) == world.class
+  }
+}
+
+// The stripe may already have any other objects. There's a class for each of the thresholds.
 internal fn World.new(
   take stripe: Stripe<Int>,
   class: Class,
-  thresholds: Thresholds,
+  thresholds: [Thresholds],
   value: Int,
 ) -> World {
   object = stripe.add(class, value)
-  World { stripe, object, last_written: value, class: ClassRecord.new("", thresholds) }
+  accounts = thresholds.map(limits => Account { record: ClassRecord.new("", limits) })
+  World { stripe, object, last_written: value, accounts, class }
 }
 
 internal fn World.attach(edit self) { @actors.push(Actor {}) }
@@ -249,6 +304,9 @@ internal fn World.attach(edit self) { @actors.push(Actor {}) }
 internal fn World.enter(edit self, who: ThreadId, policies: [Policy?]) {
   // There's never a second revoker to follow.
   claim old @revoker is none or @revoker == old @revoker
+
+  // A revocation belongs to the class that the object has as it begins.
+  claim if old @revoker is none and @revoker is some(revoker) { revoker.class == @class }
 
   if not @actors[who].is_free() or @actors[who].phase != :idle { return }
   if @actors[who].table.enter(@object) != :not_held { return }
@@ -258,9 +316,9 @@ internal fn World.enter(edit self, who: ThreadId, policies: [Policy?]) {
       @actors[who].table.add(@object, grant.class, grant.is_biased, grant.value)
       @place = :table(who)
     }
-    :queued(_, some(owner)) => {
+    :queued(class, some(owner)) => {
       @actors[who].phase = :to_ask(owner.thread)
-      if owner.revoked is some(bias) { @revoker = Revoker { who, bias } }
+      if owner.revoked is some(bias) { @revoker = Revoker { who, bias, class } }
     }
     :queued(_, none) => @actors[who].phase = :waiting
     :unknown_class(_) => {}
@@ -268,25 +326,31 @@ internal fn World.enter(edit self, who: ThreadId, policies: [Policy?]) {
 }
 
 internal fn World.count_for_class(edit self) {
-  revoker = @revoker else return
-  if revoker.has_told_class { return }
-  before = @class.revocations
-  _ = @class.count_revocation(revoker.bias.granted_under)
-  @added += @class.revocations - before
-  @revoker = if @class.revocations == before {
-    none
-  } else {
-    Revoker { ..revoker, has_told_class: true }
+  // It counts for the class that it began in, and no other.
+  claim every index, account in @accounts {
+    (old @revoker is some(revoker) and revoker.class.index == index)
+      or (old @accounts).get(index) == account
   }
+
+  revoker = @revoker else return
+  if revoker.threshold is not none { return }
+  @revoker = none
+  edit account = @accounts[revoker.class.index]
+  before = account.record.revocations
+  _ = account.record.count_revocation(revoker.bias.granted_under)
+  if account.record.revocations == before { return }
+
+  account.added += account.record.revocations - before
+  threshold = account.record.thresholds.object_ordinary_at else return
+  @count += 1
+  @is_worn_out = @count >= threshold
+  @revoker = Revoker { ..revoker, threshold }
 }
 
 internal fn World.count_for_object(edit self) {
   revoker = @revoker else return
-  if not revoker.has_told_class { return }
-  if @class.thresholds.object_ordinary_at is some(threshold) {
-    @stripe.raise_count(@object, classes.count_after(revoker.bias.count, threshold))
-  }
-
+  threshold = revoker.threshold else return
+  @stripe.raise_count(@object, classes.count_after(revoker.bias.count, threshold))
   @revoker = none
 }
 
@@ -318,7 +382,7 @@ internal fn World.leave_line(edit self, who: ThreadId, policies: [Policy?]) {
 
 // With a timeout of zero or less, `time_out` follows under the same lock.
 internal fn World.wait(edit self, who: ThreadId) {
-  claim @picked() == (old self).picked() and @class == old @class
+  claim @picked() == (old self).picked()
   claim if (old self).can_act_inside(who) {
     @sleepers() == (old self).sleepers() + [Waiter { thread: who, wake }]
       and @actors[who].phase is :in_wait(depth)
@@ -413,6 +477,27 @@ internal fn World.come_back(edit self, who: ThreadId) -> Bool? {
   grant.was_picked
 }
 
+internal fn World.set_class(edit self, who: ThreadId, class: Class) {
+  claim if (old self).can_act_inside(who) and class != old @class {
+    @class == class and not @has_bias(who) and @stripe.state_of(@object) == :locked(who)
+  } else {
+    identical(self, old self)
+  }
+
+  // The value, the line, everyone's depth and any revocation that has begun are as they were.
+  claim @last_written == old @last_written and @place == old @place and @revoker == old @revoker
+  claim @stripe.line_of(@object) == (old @stripe).line_of(@object)
+  claim @actors.size == old @actors.size
+  claim every other, actor in @actors {
+    actor.holdings().depth(@object) == (old @actors)[other].holdings().depth(@object)
+  }
+
+  if not @can_act_inside(who) or @actors[who].table.class_of(@object) == class { return }
+  @stripe.set_class(@object, class)
+  @actors[who].table.set_class(@object, class)
+  @class = class
+}
+
 // Writes as `Thread.value` does.
 internal fn World.write(edit self, who: ThreadId, value: Int) {
   if not @actors[who].is_free() { return }
@@ -459,6 +544,11 @@ internal fn World.take_mail(edit self, who: ThreadId) {
 
 // Answers one piece of mail. Any news of a policy is taken to be fresh.
 internal fn World.answer(edit self, who: ThreadId) {
+  // News of any class but the object's present one doesn't touch it.
+  claim if (old @actors)[who].unread.first() is some(:new_policy(class, _)) and class != @class {
+    @has_bias(who) == (old self).has_bias(who) and @place == old @place
+  }
+
   edit actor = @actors[who]
   if actor.unread.is_empty() { return }
   before = actor.table.get(@object)?.value()
@@ -511,7 +601,7 @@ internal fn World.stop(edit self, who: ThreadId) {
 
   if @revoker is some(revoker) and revoker.who == who {
     // The cleanup of its Charge comes first, and is the step `count_for_object`.
-    if revoker.has_told_class { return }
+    if revoker.threshold is not none { return }
     @revoker = none
   }
 
@@ -560,6 +650,7 @@ internal type HeaderStep =
   | leave_line(ThreadId, List<Policy?>)
   | raise_count(ObjectCount)
   | release(Int)
+  | set_class(Class)
   | begin_wait(ThreadId, Int)
   | notify
   | notify_all
@@ -572,6 +663,7 @@ internal type TableStep =
   | restore(Class, Depth, Int)
   | enter
   | write(Int)
+  | set_class(Class)
   | leave
   | revoke
   | remove
@@ -595,6 +687,7 @@ internal fn World.change_other_header(edit self, other: Object, step: HeaderStep
     :leave_line(who, policies) => _ = @stripe.leave_line(other, who, policies) catch _ { return }
     :raise_count(count) => @stripe.raise_count(other, count)
     :release(value) => @stripe.release(other, value)
+    :set_class(class) => @stripe.set_class(other, class)
     :begin_wait(who, value) => @stripe.begin_wait(other, Waiter { thread: who, wake }, value)
     :notify => _ = @stripe.notify(other)
     :notify_all => _ = @stripe.notify_all(other)
@@ -612,6 +705,7 @@ internal fn World.change_other_slot(edit self, who: ThreadId, other: Object, ste
     :restore(class, depth, value) => table.restore(other, class, depth, value)
     :enter => _ = table.enter(other)
     :write(value) => if edit table.get(other) is some(slot) { slot.value() = value }
+    :set_class(class) => if table.depth(other) > 0 { table.set_class(other, class) }
     :leave => _ = table.leave(other)
     :revoke => _ = table.revoke(other)
     :remove => _ = table.remove(other)
@@ -622,8 +716,8 @@ internal fn World.ask_for_other(edit self, owner: ThreadId, other: Object) {
   if other != @object { _ = @actors[owner].mailbox.ask(other) }
 }
 
-internal fn World.count_other(edit self, granted_under: Policy) {
-  _ = @class.count_revocation(granted_under)
+internal fn World.count_other(edit self, class: Class, granted_under: Policy) {
+  _ = @accounts[class.index].record.count_revocation(granted_under)
 }
 
 internal fn World.announce(edit self, who: ThreadId, class: Class, policy: Policy) {
@@ -665,7 +759,12 @@ spec fn World.picked(self) -> [Waiter] { picked_in(@stripe.line_of(@object)) }
 
 spec fn picked_in(line: [Waiter]) -> [Waiter] { line.filter(waiter => waiter.pick != :unpicked) }
 
-spec fn World.threshold(self) -> Int? { @class.thresholds.object_ordinary_at }
+spec fn Account.threshold(self) -> Int? { @record.thresholds.object_ordinary_at }
+
+spec fn added_nothing(before: World, after: World) -> Bool {
+  after.accounts.size == before.accounts.size
+    and every index, account in after.accounts { account.added == before.accounts[index].added }
+}
 
 spec fn World.has_bias(self, who: ThreadId) -> Bool {
   @actors.get(who) is some(actor) and actor.holdings().has_bias(@object)

@@ -3,9 +3,10 @@
 import random
 
 const point = Class { index: 0 }
+const line = Class { index: 1 }
 
 fn new_world(threads: Int, thresholds: Thresholds = Thresholds {}) -> World {
-  var world = World.new(Stripe.new(0), point, thresholds, 7)
+  var world = World.new(Stripe.new(0), point, [thresholds, Thresholds {}], 7)
   for _ in 0..threads { world.attach() }
   world
 }
@@ -72,12 +73,30 @@ test "an object that keeps moving gets a lock of its own" {
     world.count_and_ask(who)
     world.release()
     world.leave_line(who, [:biased])
-    expect world.found_by(who) == 7 and world.added == min(n, 2)
+    expect world.found_by(who) == 7 and world.accounts[0].added == min(n, 2)
     expect world.actors[who].table.has_bias(world.object) == (n < 2)
     world.leave(who)
     world.release()
     world.park(who)
   }
+}
+
+test "a revocation that has begun stays with the old class, and the object's count goes along" {
+  var world = new_world(2)
+  policies: List<Policy?> = [:biased, :biased]
+  for who in 0..2 { world.enter(who, policies) }
+  world.set_class(0, line)
+  world.leave(0)
+  world.release()
+  world.count_and_ask(1)
+  world.leave_line(1, [:biased])
+  expect world.found_by(1) is none
+  world.leave_line(1, policies)
+  expect world.found_by(1) == 7 and world.accounts.map(account => account.added) == [1, 0]
+
+  world.enter(0, policies)
+  world.count_and_ask(0)
+  expect world.is_worn_out and world.accounts.map(account => account.added) == [1, 1]
 }
 
 test "a wait ends in a pick, one that's passed on, or a timeout" {
@@ -106,9 +125,9 @@ test "no order of steps panics" (seed: Int) {
     policy = Policy.all[rng.below(3)]
     if rng.chance(0.5) { world.count_for_object() } else { world.count_for_class() }
     match rng.below(if n < 300 { 12 } else { 17 }) {
-      0 => world.enter(who, [policy])
+      0 => world.enter(who, [policy, policy])
       1 => world.ask(who)
-      2 => world.leave_line(who, [policy])
+      2 => world.leave_line(who, List<Policy?>.filled(1 + n % 2, policy))
       3 => world.write(who, n)
       4 => _ = world.visit(who, n)
       5 => world.leave(who)
@@ -127,6 +146,7 @@ test "no order of steps panics" (seed: Int) {
       }
     }
 
+    if rng.chance(0.1) { world.set_class(who, [point, line][rng.below(2)]) }
     if can_wait and n >= 100 {
       match rng.below(12) {
         0 => world.wait(who)
