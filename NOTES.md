@@ -41,12 +41,6 @@
 - A revocation moves the bias to the thread that asked, unless it brings the object to its class's
   `object_ordinary_at` or beyond. That one still counts for the class, and may change its policy. A
   running owner's entries are still biased until it has answered, as with any revocation.
-- A change of class ends the thread's bias. That's no revocation, and neither is asking for the
-  object before the thread's last exit. Setting the class that it already has changes nothing.
-- A revocation that began before a change of class counts for the old class, and it's the old
-  class's `object_ordinary_at` that says what it does to the object.
-- A thread that's in line or asleep during a change of class gets the object by the new class's
-  policy.
 - A rebias ends every bias in the class, and each object then favors its next user, unless it has an
   ordinary lock of its own. It resets no object's count.
 - Counts don't fade, a class is rebiased once, and a class's ordinary locks are permanent.

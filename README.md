@@ -45,6 +45,7 @@ demo/main.stet goes on to a sleeping owner and a bulk rebias. Build it with
 | `thread.visit(object, work)` | Enters, lets `work` change the value, and leaves. It's the fastest way in. |
 | `thread.enter(object)`, `leave(object)` | Enter and leave, to any depth. In between, `value(object)` is the value, to read or change. |
 | `thread.remove(object)` | Ends an object that the thread is inside, and returns its value. |
+| `thread.set_class(object, class)` | Moves an object that the thread is inside to another class. It keeps its name and its value. |
 | `thread.wait(object, timeout)` | Leaves an object wholly, and sleeps until it's notified or the optional timeout runs out. Returns `:notified` or `:timed_out`, once it's inside again at its former depth. |
 | `thread.notify(object)`, `notify_all(object)` | Pick the longest sleeper and return whether there was one, or pick them all and return how many. |
 | `thread.blocking(wait)` | Surrenders the thread's objects during a wait. It keeps those that it's inside, and those that nobody asks for. |
@@ -76,6 +77,28 @@ A wait inside `enter`, `visit` or `wait` surrenders by itself.
 - In such a unit of work Stet copies whatever crosses a lock. So each `blocking` or `wait`, and each
   entry that has to wait, copies the thread's table, at about 2 ms for a million objects. Attach
   long-lived threads directly under `cores.each` or `cores.with_threads`, where nothing is copied.
+
+## Changing an object's class
+An object's kind may change as it lives, as when it's published to other threads.
+
+```stet
+thread.enter(object)
+thread.set_class(object, published)
+thread.leave(object)
+```
+
+- The object keeps its name, its value, its line and its sleepers, and the thread keeps its depth.
+  The call isn't an entry. Setting the class that the object already has changes nothing.
+- The thread's bias ends, so the object is given back at the last exit. That's no revocation, and
+  neither is asking for the object before that exit.
+- From then on it follows the new class's policy, even for threads that were already waiting. So it
+  can be biased again after it has left a class with ordinary locks.
+- Each entry is reported in the class that the object had when the thread got in. What has been
+  counted stays with the old class. So does a revocation that had begun, which goes by the old
+  class's thresholds.
+- The object keeps its own count of revocations, and gets a lock of its own at the first that brings
+  this to the new class's `object_ordinary_at`, or beyond. Revocations in a class where that's
+  `none` don't add to it. If it already has a lock of its own, it keeps that.
 
 ## Waiting for a condition
 This is a bounded buffer, with one thread that fills it and one that empties it.
@@ -168,6 +191,7 @@ program as in `stet build bench/main.stet -o tmp/bench`.
 | `create` | 27 |
 | A first use, or a `visit` under an ordinary lock | 50 to 60 |
 | `blocking`, however many objects the thread has | 75 |
+| Entering an object, changing its class and leaving | 85 |
 | Making an object, entering it three times and removing it | 85 |
 | Taking an object from a blocked owner, which is more if the revocation counts | 110 to 125 |
 | Four threads at one ordinary lock | 750 to 1,000 |
@@ -189,8 +213,8 @@ about calls that return or fail, and don't rule out a panic.
 
 ### Proved for any number of threads, in any order
 proved.stet follows one object through the real headers, tables and mailboxes. Threads enter, ask,
-count, write, block, wait, notify, time out, remove, exit and are stopped, while anything at all
-happens to other objects.
+count, write, change its class, block, wait, notify, time out, remove, exit and are stopped, while
+anything at all happens to other objects.
 - Two threads are never inside one object together, even during a transfer.
 - A thread that's inside finds the last value that any thread wrote.
 - A thread in line isn't held up by an owner that has ended, or that sleeps outside the object.
@@ -198,9 +222,16 @@ happens to other objects.
   the last exit, or is awake and has been asked. If it's removed or lost, the waiter can stop.
 - Once an object is removed, no thread has it. Only a stop loses one.
 - Once a stopped thread has been cleaned up, it has no objects.
-- No object adds more than `object_ordinary_at` revocations to its class's count. Once it has added
-  that many, nobody gets its bias again. It has no ordinary lock of its own before that, unless it
-  has been waited on.
+- No object adds more than a class's `object_ordinary_at` revocations to that class's count, even if
+  it leaves and comes back. Once a revocation brings its own count to that class's threshold or
+  beyond, nobody gets its bias again. It has no ordinary lock of its own before that, unless it has
+  been waited on.
+- A change of class leaves the object's value, line and count as they were, and everyone's depth,
+  and each class's policy and count. It ends the bias, and no revocation begins until the object has
+  been given back.
+- A thread that's inside has the object in the last class that any thread gave it, and news of
+  another class's policy doesn't touch it. A revocation counts for no class but the one that it
+  began in.
 - A thread that waits leaves the object wholly and becomes its last sleeper, in one step. It's then
   asleep until it's picked, times out, gives up or is stopped, or the object is gone.
 - `notify` picks the longest sleeper, if there is one, and `notify_all` picks them all in order.
@@ -210,7 +241,7 @@ happens to other objects.
 - If `notify` picked a thread that gives up or is stopped, the longest sleeper is picked in its
   place. Nothing else picks a thread. A stop while it's asleep or in line doesn't lose the object.
 - Nobody is asleep on an object that's removed or lost.
-- Once an object has been waited on, nobody has its bias. It adds no more revocations to its class's
+- Once an object has been waited on, nobody has its bias. It adds no more revocations to any class's
   count, apart from one that had already begun.
 
 **Where that stops.** proved.stet strings the steps together itself, one for each time that
@@ -241,6 +272,11 @@ only tested.
   the value and the answer that the header gave, at its former depth. A sleeper that's picked or
   times out joins the back of the line. An owner doesn't go to the header to notify. That a `wait`
   which fails leaves a depth of 0 is only tested.
+- **Changing class.** `set_class` fails with `NotInside` exactly at depth 0. If it does, or the
+  object already has that class, it changes nothing. Otherwise it gives the header and the table the
+  same class, and ends the bias. It changes no depth or value, and counts no entry. The header
+  grants a waiter the object by the policy that it's told for the present class. That the waiter
+  tells it the right one is only tested.
 - **Bulk changes and exits.** A bulk change ends all of a thread's biases in that class, and no
   others. It hands back each idle value in the class once, as an exit does every value.
 - **Removal.** A removed object stays removed, its header refuses its name, and no new object gets
@@ -274,16 +310,20 @@ only tested.
   checks that a thread leaves nothing behind, however it ends.
 - proved.tests checks that the steps in proved.stet do move an object, and don't panic.
 - tests/own_locks.tests follows objects to their own ordinary locks.
+- tests/changing_class.tests follows objects from one class to another. tests/class_races.tests
+  races that against requests and waits, and checks which class each entry is reported in.
 - tests/waiting.tests follows waits to each of their endings. tests/wait_model.tests compares four
   threads with a plain monitor, to the millisecond, and tests/wait_races.tests races picks against
   timeouts, deadlines, stops and removals.
 - test/stress.stet runs two million objects on real threads, and test/busy_object.stet checks there
   that one shared object leaves the rest of its class biased. test/one_slot.stet does the same for
-  one that's waited on.
+  one that's waited on. test/changing_class.stet moves shared objects between two classes at every
+  entry.
 
 ### Checked at run time
 `attach` checks on every call that its heap is the one provided last.
 
 A header panics if it's changed under a removed name, given a value when it has one, waited on once
-it's lost, or looked for in the wrong stripe. A table panics if it's given two objects with one
-place. Indexes and counters that aren't proved to be in range are checked too.
+it's lost, given a class while no thread has it, or looked for in the wrong stripe. A table panics
+if it's given two objects with one place. Indexes and counters that aren't proved to be in range are
+checked too.

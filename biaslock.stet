@@ -37,8 +37,8 @@ pub type Thresholds = classes.Thresholds
 // The number of entries from one automatic checkpoint to the next.
 pub type Interval = Int where it >= 1
 
-// The thread wasn't inside an object that it tried to leave, remove, wait on or notify, or whose
-// value or class it tried to reach.
+// The thread wasn't inside an object that it tried to leave, remove, wait on, notify or move to
+// another class, or whose value it tried to reach.
 pub data NotInside {}
 
 // Why a `wait` returned. Either way, the thread is inside the object again.

@@ -9,8 +9,10 @@ pub type Policy = biased | rebiased | ordinary
 // The numbers of revocations at which a class changes policy. If `rebias_at` isn't the smaller, the
 // class is never rebiased, and with an `ordinary_at` of 0 it has ordinary locks from the start.
 //
-// An object that has had `object_ordinary_at` of those revocations gets an ordinary lock for life,
-// and so causes no more. With `none`, its bias goes on moving until the whole class has them.
+// An object gets an ordinary lock for life, and so causes no more, at the first of those
+// revocations that brings its own count to `object_ordinary_at` or beyond. It keeps that count when
+// it changes class. With `none`, they don't add to it, and its bias goes on moving until the whole
+// class has ordinary locks.
 pub data Thresholds {
   rebias_at: Size = 20,
   ordinary_at: Size = 40,

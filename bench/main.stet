@@ -55,6 +55,14 @@ fn turn_over(edit thread: Thread<Int>, class: Class, count: Int) {
   }
 }
 
+fn move_all(edit thread: Thread<Int>, objects: [Object], class: Class) {
+  for object in objects {
+    thread.enter(object)
+    thread.set_class(object, class)
+    thread.leave(object)
+  }
+}
+
 fn time_plain_locks() {
   with Plain =
       List.filled_by(threads, _ => Counters { counts: List.filled(objects_per_thread, 0) }) {
@@ -111,9 +119,16 @@ fn time_owners() {
 
 fn time_ordinary_locks() {
   class = biaslock.define_class("Ordinary", Thresholds { ordinary_at: 0 })
+  other = biaslock.define_class("Moved")
   cores.each(threads, id => Thread<Int>.attach((edit thread) => {
     objects = create_all(edit thread, class)
     timed(id == 0, "ordinary visit", 5 * objects.size, () => visit_all(edit thread, objects, 5))
+    timed(
+      id == 0,
+      "enter, set_class and leave",
+      objects.size,
+      () => move_all(edit thread, objects, other),
+    )
   }))
 
   hot = Thread<Int>.attach((edit thread) => thread.create(class, 0))
