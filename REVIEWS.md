@@ -1,0 +1,92 @@
+# Reviews
+
+## 2027-01-09, of c0183ed
+Three bugs were found. None lost a value, let two threads into one object or stranded a waiter.
+
+All of this was tried through callers built with `stet build`, on real threads:
+- Eight threads on four cores used six objects for 90 s, with changes of class, waits,
+  notifications, removals and deadlines, while a witness checked every value. That was 11 million
+  entries, and 100,000 stops by a panic or a CPU limit.
+- Memory and CPU limits stopped requesters as they took values of up to 70 MB, and stopped running
+  and blocked owners of four million objects.
+- The edges: a depth of 100,000, thresholds of 0, a negative timeout, the largest
+  `checkpoint_every`, odd class names, a million classes and 100,000 sleepers.
+- README.md's two programs build and run in a new project.
+
+### Bugs, worst first
+**1. Taking a stopped thread's objects counts as revocations, and can end a class's biases for
+good.**
+- Input: make `gate`, in a class of its own, and then 10,000 objects of a class with the default
+  thresholds. Run this, where `objects` are the 10,000:
+  ```stet
+  cores.each(2, id => if id == 0 {
+    tasks.isolated(() => Thread<Int>.attach((edit thread) => {
+      for object in objects { thread.visit(object, (edit _) => {}) }
+      thread.enter(gate)
+      thread.blocking(() => if tasks.sleep(400ms) is :woke { panic("a bug") })
+    })) catch tasks.StopReport(_) {}
+  } else {
+    _ = tasks.sleep(200ms)
+    Thread<Int>.attach((edit thread) => {
+      thread.enter(gate) catch :lost {
+        for object in objects[9_900..] { thread.visit(object, (edit _) => {}) }
+      }
+    })
+  })
+  ```
+- Right answer: the class is `biased`, with 0 revocations. The second thread touches none of its
+  objects until `:lost` has told it that the owner was stopped. NOTES.md says "Taking an object
+  whose owner has exited or been stopped isn't a revocation", and its rule 10 that such a thread
+  owns nothing.
+- What happened: the class is `rebiased`, with 20 revocations. After a second round, with a new gate
+  and new objects, it's `ordinary`, with 40. That was so in 5 runs of 5. With 1,000 objects, one
+  round rebiased the class in 3 runs of 5.
+
+**2. Once a thread's objects are in a class past the 65,536th, changes of policy take minutes.**
+- Input: define 65,536 classes, as a runtime with a class for each shape might, and then `Private`.
+  A thread makes and visits a million objects of `Private`. Then 2,000 new classes are each taken
+  through both changes of policy: twice for each, the thread makes and visits 20 objects, and blocks
+  while another thread visits them.
+- Right answer: about 4 s, since README.md gives a change "about 1 ms for a million objects".
+  Without the 65,536 unused classes, it takes 3.8 s.
+- What happened: it took 188 s, or 47 ms for each change. An owner's `visit` also took 70 ns, where
+  README.md gives 3 for it and 20 for a plain lock, and the program took 93 MB instead of 37.
+  README.md and NOTES.md give no limit on classes.
+
+**3. A thread can see a new policy, run a checkpoint, and still have its old bias.** This is minor,
+since it only delays the change until a later checkpoint.
+- Input: a class has `ordinary_at: 1`, and A has the biases of x and y. On one core, A loops until
+  `policy(class) == :ordinary`, and then calls `checkpoint()` and `has_bias(y)`. On another, B
+  visits x.
+- Right answer: false. NOTES.md says "A thread follows a change of policy from its next checkpoint",
+  and so does the comment on `policy`.
+- What happened: it was true in 245, 278 and 550 rounds of 1,000.
+
+### For the owner to decide
+README.md or NOTES.md names the first four, so they aren't counted as bugs.
+- **One panic loses every object that a running thread has the bias of,** even those that it left
+  long before. One stop lost four million. A lost object can't be entered, so it can't be removed
+  either, and its header is never used again.
+- **A request with a small limit on memory can destroy another thread's object.** With a limit of 1
+  MB, one `visit` that changed nothing left a blocked owner's idle 7 MB value `:lost`. The same
+  happens under ordinary locks.
+- **In a unit of work, `blocking` copies the thread's table.** With a million objects, 1,000 empty
+  calls took 2.2 s there, and under 1 ms outside one.
+- **An `Object` from another heap silently reaches the wrong object.** That includes one value from
+  `biaslock.new` that's provided by two `with` blocks in turn, which looks like one heap. An object
+  made with 7 in the first read as 99 in the second, and was `==` to the one made there.
+- **A long line takes quadratic time to clear.** After one `notify_all`, 30,000 tasks took 0.4 s to
+  get through, and 100,000 took 4.3 s.
+- **A heap can't be nested inside a unit of work whose thread uses the outer one.** README.md says
+  that a heap may be provided inside another, but there the compiler refuses it, as
+  `provider-conflict`.
+
+### What's called proved
+Four slips were planted together in a copy, and `stet prove biaslock.stet` still passed:
+- An owner's `enter` takes a header's lock every time.
+- An entry through the header also enters another object.
+- A checkpoint ignores news of a policy.
+- The cleanup after a stop is for the wrong thread.
+
+So README.md has to name those as only tested. It also has to say that proved.stet takes a stopped
+thread's cleanup as two steps, and not as one for each lock.
