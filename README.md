@@ -211,6 +211,10 @@ again with `stet build bench/runtime.stet -o tmp/runtime --profile --for-package
 The proofs are for objects that hold an Int, and for the closures that this project passes. They're
 about calls that return or fail, and don't rule out a panic.
 
+An object's *header* is its shared record, which says who has it and holds its line of waiters. A
+thread's *table* is its private store of the values that it has. A *stop* is a panic or a limit that
+ends a thread but not the process.
+
 ### Proved for any number of threads, in any order
 proved.stet follows one object through the real headers, tables and mailboxes. Threads enter, ask,
 count, write, change its class, block, wait, notify, time out, remove, exit and are stopped, while
@@ -218,8 +222,9 @@ anything at all happens to other objects.
 - Two threads are never inside one object together, even during a transfer.
 - A thread that's inside finds the last value that any thread wrote.
 - A thread in line isn't held up by an owner that has ended, or that sleeps outside the object.
-  Either the value is on its way, or the first in line can take it, or its holder gives it back at
-  the last exit, or is awake and has been asked. If it's removed or lost, the waiter can stop.
+  Whoever has the object is either inside it and gives it back at the last exit, or is awake and has
+  been asked for it. Once it's back, the first in line can take it. If it's removed or lost, nobody
+  has to go on waiting.
 - Once an object is removed, no thread has it. Only a stop loses one.
 - Once a stopped thread has been cleaned up, it has no objects.
 - No object adds more than a class's `object_ordinary_at` revocations to that class's count, even if
@@ -244,20 +249,21 @@ anything at all happens to other objects.
 - Once an object has been waited on, nobody has its bias. It adds no more revocations to any class's
   count, apart from one that had already begun.
 
-**Where that stops.** proved.stet strings the steps together itself, one for each time that
-biaslock.stet takes a lock. That biaslock.stet strings them together in the same way is only tested,
-apart from the pieces below. The proof has no wake-ups or clock, so that a waiter does get in, in
-the end, is only tested. So are when a timeout comes, that a sleeper is woken if its object is lost,
-and that a stopped requester's cleanup finishes counting before it leaves the line. It trusts Stet's
-locks.
+**What that leaves out.** The proof trusts Stet's locks, and these are only tested:
+- That biaslock.stet takes the same steps as proved.stet, apart from the pieces in the next section.
+- That a waiter does get in, in the end, that a timeout comes on time, and that a sleeper is woken
+  if its object is lost. The proof has no wake-ups or clock.
+- What other threads find partway through the cleanup after a stop. The real one takes many locks,
+  but the proof has just two steps: one loses objects, and one gives back the rest. It also assumes
+  that a stopped requester finishes counting its revocation before it leaves the line.
 
 ### Proved of the code itself
-Each of these stops at a lock. That stripes.stet passes a call on to the right header or mailbox is
-only tested.
+These are proved separately for a thread's own code, and for the headers and mailboxes that it
+calls. That each call reaches the right header or mailbox is only tested.
 - **Nested counts.** `enter` adds one to the depth, `leave` takes one off, and a `visit` that
   succeeds leaves it as it was. `leave`, `remove` and `value` are refused exactly at depth 0. No
-  checkpoint, revocation or bulk change alters any depth. That `blocking`, `wait`, or an entry that
-  waits or fails, leaves the thread's other depths as they were is only tested.
+  checkpoint, revocation or bulk change alters any depth. That `visit`, `blocking`, `wait` and an
+  outermost `enter` leave the thread's depths in other objects alone is only tested.
 - **Values.** A table or a header stores the value that it's given, and gives back the one that it
   has. A step on one object leaves the others alone, even when a table grows. `value` and an owner's
   `visit` reach the object's own value. After a grant, the header names the thread that has it.
@@ -270,22 +276,25 @@ only tested.
 - **Waiting.** `wait`, `notify` and `notify_all` fail with `NotInside` exactly at depth 0, and then
   change nothing. `wait` gives the header its value before it reads mail or blocks, and returns with
   the value and the answer that the header gave, at its former depth. A sleeper that's picked or
-  times out joins the back of the line. An owner doesn't go to the header to notify. That a `wait`
-  which fails leaves a depth of 0 is only tested.
+  times out joins the back of the line. That a `wait` which fails leaves a depth of 0 is only
+  tested.
 - **Changing class.** `set_class` fails with `NotInside` exactly at depth 0. If it does, or the
   object already has that class, it changes nothing. Otherwise it gives the header and the table the
   same class, and ends the bias. It changes no depth or value, and counts no entry. The header
   grants a waiter the object by the policy that it's told for the present class. That the waiter
   tells it the right one is only tested.
-- **Bulk changes and exits.** A bulk change ends all of a thread's biases in that class, and no
-  others. It hands back each idle value in the class once, as an exit does every value.
+- **Bulk changes and exits.** When a thread acts on a class's new policy, it gives up all of its
+  biases in that class, and no others. It hands back each idle value in the class once, and an exit
+  hands back every value once.
 - **Removal.** A removed object stays removed, its header refuses its name, and no new object gets
   that name. Its sleepers are woken, and a new object in its place has none.
-- **Stops.** The cleanup reaches every stripe. It loses the objects whose headers name the thread.
-  If that was blocked, it loses those that it was inside, and asks for all the rest before it closes
-  the mailbox. That it loses no others is only tested.
+- **Stops.** The cleanup takes the thread out of every line. If the thread was running, every object
+  that it had is marked as lost. If it was blocked, those that it was inside are, and the cleanup
+  asks for all the rest back. That a stop runs this cleanup for the right thread, and that a blocked
+  thread loses no other objects, is only tested.
 - **Policies.** A class's policy changes exactly when its count of revocations reaches a threshold,
-  and never goes back. Which requests count, and that each thread then follows, is only tested.
+  and never goes back. Which requests count, and that a thread acts on the change at its next
+  checkpoint, is only tested. REVIEWS.md has a case in which each of those goes wrong.
 - **An object's count.** A new object starts at 0, even in a removed one's place. A requester raises
   the count only after its revocation has counted for the class, and a `wait` gives the object
   its own lock. No other step on a header changes it. That an object with an ordinary lock has its
@@ -294,9 +303,10 @@ only tested.
   never called biased if it went to the header. A `wait` that returns is one locked entry. A failed
   `enter` or `wait` isn't counted. Adding up the log and publishing keep the counts. How a `visit`
   is counted when its `work` fails is only tested.
-- **Checkpoints.** No more than `checkpoint_every` entries begin between two checkpoints. An owner's
-  `enter` goes to no header or mailbox unless one is due. For `visit`, that last part is only
-  tested.
+- **Checkpoints.** No more than `checkpoint_every` entries begin between two checkpoints.
+- **Owners skip locks.** Unless a checkpoint is due, an owner's `enter` succeeds without asking the
+  header for the object or reading mail. Its `notify` and `notify_all` don't look for sleepers. That
+  these take no lock at all, and that an owner's `visit` takes none, is only tested.
 
 ### Tested
 - tests/model.tests compares the package with a plain model, on up to hundreds of objects.
