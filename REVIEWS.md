@@ -90,3 +90,90 @@ Four slips were planted together in a copy, and `stet prove biaslock.stet` still
 
 So README.md has to name those as only tested. It also has to say that proved.stet takes a stopped
 thread's cleanup as two steps, and not as one for each lock.
+
+## 2027-01-09, of 7d26a64
+The code is the same as above, so this looked elsewhere. Four more bugs were found. One strands a
+requester for good, and one loses a value. None let two threads into one object.
+
+These went right, through callers built with `stet build`:
+- Values other than Ints: optionals, texts, maps, a `Frozen`, arrays of 16 KB and a list that's
+  nested 10,000 deep, through transfers, waits and removals, in and out of units of work.
+- `wait` under a deadline, in `as_cleanup` and in `tasks.uncanceled`. None of 2,000 short timeouts
+  came early.
+- An HTTP server on four cores, with 16 callers. 4,320 requests counted exactly, while 480 panicked.
+- 40 million objects made by two threads of `cores.with_threads` and removed by two others, in 13
+  MB.
+- A stop under a `with` of the caller's own, inside the unit of work.
+
+### Bugs, worst first
+**1. In a large heap, a thread that's stopped under a CPU limit strands its requesters for good.**
+- Input: make 60 million objects of one class, and let `x` be the one at index `63 * 1024`. Then:
+  ```stet
+  tasks.isolated(limits: tasks.Limits { cpu: :total(100ms) }, () => {
+    Thread<Int>.attach((edit thread) => {
+      thread.visit(x, (edit _) => {})
+      panic("a bug")
+    })
+  }) catch tasks.StopReport(_) {}
+  tasks.limit_waits(60s, () => Thread<Int>.attach((edit thread) => thread.enter(x)))
+  ```
+- Right answer: `enter` fails with `:lost` at once, as it does with no limit or with 20 million
+  objects. README.md says that a stopped thread's "objects are `:lost`, and their waiters are told".
+  SPEC.md says that an owner that exits never strands a requester for an object that it has left,
+  and so do rules 3 and 10 in NOTES.md.
+- What happened: `enter` waited the whole 60 s, and failed with `:interrupted`. With a wait of 1 s
+  it did the same in 5 runs of 5. So it did with only 15 million objects, of `number(Int) |
+  fields([Int; 7])`, and in 3 runs of 5 with 10 million. Asking for such objects also counts as
+  revocations, and rebiased the class. The runtime logs that the cleanup of an `Attachment` "didn't
+  finish", but the requester is told nothing.
+
+**2. A blocked thread that's stopped under a CPU limit can lose an object that it had left.**
+- Input: make two million `objects` of one class, with the default thresholds. Run this, sleep for
+  500 ms, and then visit them all from a new thread:
+  ```stet
+  tasks.isolated(limits: tasks.Limits { cpu: :per_slice(100ms) }, () => {
+    Thread<Int>.attach((edit thread) => {
+      for i, object in objects {
+        thread.visit(object, (edit _) => {})
+        if i % 10_000 == 0 { _ = tasks.yield_now() }
+      }
+      thread.blocking(() => if tasks.sleep(1ms) is :woke { panic("a bug") })
+    })
+  }) catch tasks.StopReport(_) {}
+  ```
+- Right answer: every visit succeeds, and the class has no revocations, as in 20 runs of 20 with no
+  limit. The thread was inside nothing, and README.md says that if it was blocked, "it loses only
+  those that it was inside, and gives back the rest". No requester was stopped.
+- What happened: one object was `:lost` in 5 runs of 40. In all 40 the class was `rebiased`, with 20
+  revocations. That's like the first review's bug 1, but needs no race, since the visits came long
+  after `isolated` had returned.
+
+**3. Changes of policy take a minute and gigabytes, because of sleepers that never used the class.**
+- Input: 100,000 tasks each attach, and `wait` on an object of their own, all of one class. Another
+  thread takes 2,000 new classes through both changes of policy. Twice for each, it makes and visits
+  20 objects, and blocks while another thread visits them.
+- Right answer: about the 0.06 s that the changes take with no sleepers, in about the 620 MB that
+  the sleepers take with no changes. README.md gives a change a cost only for "every thread that has
+  used the class".
+- What happened: the changes took 56 s, and the program 4.3 GB. With 10,000 sleepers it was 2.7 s,
+  and 440 MB instead of 52.
+
+**4. One panic in a unit of work with many sleepers takes quadratic time to clean up.**
+- Input: inside one `tasks.isolated`, 100,000 tasks each attach, and `wait` on an object of their
+  own. So no line is long. Another task of that unit then panics.
+- Right answer: `isolated` fails within about a second. Canceling the same tasks takes 0.3 s, and
+  README.md gives a long cleanup only to "a thread that's stopped while it runs".
+- What happened: it took 44 s. With 20,000 sleepers it took 1.2 s, and with 10,000 it took 0.3 s.
+
+### For the owner to decide
+Each of these is a worse case of a gap that README.md names, so they aren't counted as bugs.
+- **A request with a small limit on memory can destroy even an Int, if the program is large.** With
+  a limit of 1 MB, a new thread's one `visit` ran out of memory and left its object `:lost`, in 4
+  runs of 4. It's enough that the object's class is the 50,000th, or that it was made after 40
+  million others. In the 20,000th class it was fine. In the 50,000th, a thread that uses one object
+  also takes 220 microseconds instead of 1. README.md gives no cost for the number of classes.
+- **In a unit of work, one `blocking` can take seconds to begin its wait.** README.md gives it one
+  copy of the table, at about 2 ms for a million objects. An owner of two million blocked while 300
+  tasks on three other cores were taking half of them, in a class whose thresholds were out of
+  reach. In 10 runs its wait began after 24 ms to 17 s, and in four of them after about a second or
+  more. Outside a unit, it began within 4 ms.
