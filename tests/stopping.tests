@@ -164,3 +164,40 @@ test "wherever Threads are moved, a stop leaves no object with one of them" (swa
 
   expect read_value(objects[objects.size - 1]) fails :lost
 }
+
+// Returns whether a thread gets an object's bias, or none if the object is lost.
+fn gets_bias(edit thread: Thread<Int>, object: Object) -> Bool? {
+  thread.visit(object, (edit _) => {}) catch :lost { return none }
+  thread.has_bias(object)
+}
+
+// Two threads are stopped together, and either is inside the gate. The simulation lets the third
+// act at any point of their cleanups. A revocation would give its object an ordinary lock.
+test "once a thread has been told of a stop, nothing that it takes is a revocation" {
+  (blocks, outer_has_gate) = (each(true, false), each(true, false))
+  sim.set_max_delay(0ms)
+  gate = new_objects(1)[0]
+  objects = List.filled_by(4, _ => new_objects(1, Thresholds { object_ordinary_at: 1 })[0])
+  simulate(only: [], () => cores.each(2, who => if who == 0 {
+    doomed((edit outer) => Thread<Int>.attach((edit inner) => {
+      add_ten(edit outer, objects[..2])
+      add_ten(edit inner, objects[2..])
+      if outer_has_gate { outer.enter(gate) } else { inner.enter(gate) }
+      if blocks { outer.blocking(() => inner.blocking(crash_later)) } else { crash_later() }
+    }))
+  } else {
+    _ = tasks.sleep(1m)
+    Thread<Int>.attach((edit thread) => {
+      expect thread.enter(gate) fails :lost
+      for object in reverse objects {
+        expect gets_bias(edit thread, object) == if blocks { some(true) } else { none }
+      }
+    })
+  }))
+
+  expect biaslock.report().classes.map(class => class.revocations) == [1, 0, 0, 0, 0]
+}
+
+fn crash_later() {
+  if tasks.sleep(1h) is :woke { crash() }
+}
