@@ -33,8 +33,12 @@
 ## Other rules that a user would notice
 - A revocation is counted when a thread first asks for another's bias, even if the owner is blocked,
   and even if the requester then gives up. That bias ends either way, and no later one does.
-- Taking an object whose owner has exited or been stopped isn't a revocation. Nor is taking one
-  whose bias dates from before its class's last change of policy.
+- Taking an object whose owner has exited or been stopped isn't a revocation, for the class or the
+  object. That holds for every thread of a stopped unit of work, by the time that anyone can learn
+  of the stop. A request from before the stop still counts, and one that races with a stop or an
+  exit may count or not.
+- Nor is it a revocation to take an object whose bias dates from before its class's last change of
+  policy.
 - Each revocation that counts for a class also counts for its object, unless that class's
   `object_ordinary_at` is `none`, and nothing else does. A new object starts at 0, even in a removed
   one's place. An object keeps its count when its class changes.

@@ -16,7 +16,7 @@ import ./classes
 import ./directory { Directory, Records }
 import ./headers { Bias, Grant, Owner }
 import ./holdings { Holdings, only_revoked }
-import ./ids { Waiter, page_size }
+import ./ids { ThreadId, Waiter, page_size }
 import ./mailbox { Mail }
 import ./reports { Kind }
 import ./shelves
@@ -606,7 +606,7 @@ fn Thread.obtain(edit self, object: Object) -> Grant<T> {
   }
 
   // A revocation counts for the class that the object had as it began.
-  claim before Directory.count_revocation(counted, _) {
+  claim before Directory.count_revocation(counted, _, _) {
     last Headers<T>.acquire returned :queued(class, _) and counted == class
   }
 
@@ -658,19 +658,19 @@ fn ask<T: Copy + Owned>(owner: Owner, object: Object, class: Class) {
   claim after Mailboxes<T>.ask returned some(_) { Headers<T>.release(object.page(), object) called }
   claim Directory.count_revocation.calls.size == Int(owner.revoked is not none)
 
-  if owner.revoked is some(bias) { count_revocation(bias, object, class) }
+  if owner.revoked is some(bias) { count_revocation(owner.thread, bias, object, class) }
   stops.fetch<T>(owner.thread, object)
 }
 
 // Only the class can say whether a revocation counts, so the object hears second. The requester is
 // first in line meanwhile, so nobody can be granted the object on its old count.
-fn count_revocation(bias: Bias, object: Object, class: Class) {
+fn count_revocation(owner: ThreadId, bias: Bias, object: Object, class: Class) {
   claim after Directory.count_revocation returned some(counted) {
     counted.change is none or announce(class) called
   }
 
   // The object's count goes up by one if the class's did, and not otherwise.
-  claim Directory.count_revocation(class, bias.granted_under) called
+  claim Directory.count_revocation(class, owner, bias.granted_under) called
   claim after Directory.count_revocation returned some(counted) {
     counted.object_ordinary_at is none or stops.count_for_object(object) called
   }
@@ -682,7 +682,7 @@ fn count_revocation(bias: Bias, object: Object, class: Class) {
   }
 
   announcement = Announcement.new(class)
-  if Directory.count_revocation(class, bias.granted_under) is some(counted) {
+  if Directory.count_revocation(class, owner, bias.granted_under) is some(counted) {
     if counted.object_ordinary_at is some(threshold) {
       stops.count_for_object(object, classes.count_after(bias.count, threshold))
     }

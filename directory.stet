@@ -1,5 +1,6 @@
 // The list of classes and threads. It has one lock, so nothing here is on a busy path.
 
+import tasks
 import ./classes { ClassRecord, ObjectThreshold, Policy, Thresholds }
 import ./headers { stripe_count }
 import ./ids { Class, ThreadId }
@@ -23,12 +24,14 @@ internal type Records {
   // What the threads have published so far. `entries` is in the same order as `classes`.
   entries: List<Entries> = [],
   checkpoints: Int = 0,
-  threads: Set<ThreadId> = Set(),
+
+  // The attached threads, each with the unit of work that it runs in.
+  threads: Map<ThreadId, tasks.UnitId> = Map(),
   next_thread: ThreadId = 0,
   stripe: Int = 0,
 }
   claim @entries.size == @classes.size
-  claim every thread in @threads { thread < @next_thread }
+  claim every thread, _ in @threads { thread < @next_thread }
 
   // Nothing but a revocation changes a class's record, and so its policy.
   claim every method except [count_revocation, record] { (old @classes).is_prefix_of(@classes) }
@@ -53,25 +56,33 @@ internal fn Records.define_class(edit self, name: Str, thresholds: Thresholds) -
 
 internal fn Records.policy(self, class: Class) -> Policy { @record(class).policy }
 
-internal fn Records.count_revocation(edit self, class: Class, granted_under: Policy) -> Counted? {
+// Counts the revocation of an owner's bias, unless a change of policy or the owner's end had
+// already ended that.
+internal fn Records.count_revocation(
+  edit self,
+  class: Class,
+  owner: ThreadId,
+  granted_under: Policy,
+) -> Counted? {
   claim @classes.size == old @classes.size
   claim every index, record in @classes { index == class.index or record == old @classes[index] }
   claim @record(class).thresholds == old @record(class).thresholds
-  claim @record(class).revocations
-    == old @record(class).revocations + Int(granted_under == old @policy(class))
+  claim @record(class).revocations == old @record(class).revocations + Int(result is not none)
 
-  claim (result is not none) == (granted_under == old @policy(class))
+  claim (result is not none)
+    == (granted_under == old @policy(class) and Records.has_ended(thread: owner) returned false)
   claim if result is some(counted) {
     counted.object_ordinary_at == @record(class).thresholds.object_ordinary_at
   }
 
   // Every thread is to be told of a change.
   claim if result is some(counted) and counted.change is some(change) {
-    change.policy == @policy(class) and every thread in @threads { change.threads.has(thread) }
+    change.policy == @policy(class) and every thread, _ in @threads { change.threads.has(thread) }
   } else {
     @policy(class) == old @policy(class)
   }
 
+  if @has_ended(owner) { return none }
   edit record = @record(class)
   before = record.revocations
   new_policy = record.count_revocation(granted_under)
@@ -80,6 +91,12 @@ internal fn Records.count_revocation(edit self, class: Class, granted_under: Pol
     object_ordinary_at: record.thresholds.object_ordinary_at,
     change: if new_policy is none { none } else { @latest_change(class) },
   }
+}
+
+// A stop ends a unit of work before any of its cleanups runs, and so before anyone can learn of it.
+fn Records.has_ended(self, thread: ThreadId) -> Bool {
+  unit = @threads.get(thread) else return true
+  unit.has_ended()
 }
 
 internal fn Records.latest_change(self, class: Class) -> Change {
@@ -96,7 +113,7 @@ internal fn Records.attach(edit self) -> ThreadId {
 
   thread = @next_thread
   @next_thread += 1
-  @threads.add(thread)
+  @threads[thread] = tasks.current_unit()
   thread
 }
 

@@ -36,7 +36,13 @@ type Place = header | table(ThreadId) | carried(Int) | dropped | removed
 
 // A requester that has revoked a bias, and has yet to count that for the class, or for the object.
 // It has a `threshold` once the class has counted it.
-data Revoker { who: ThreadId, bias: Bias, class: Class, threshold: ObjectThreshold? = none }
+data Revoker {
+  who: ThreadId,
+  owner: ThreadId,
+  bias: Bias,
+  class: Class,
+  threshold: ObjectThreshold? = none,
+}
 
 // A class, and how many of its revocations were of the object.
 data Account { record: ClassRecord, added: Int = 0 }
@@ -318,7 +324,9 @@ internal fn World.enter(edit self, who: ThreadId, policies: [Policy?]) {
     }
     :queued(class, some(owner)) => {
       @actors[who].phase = :to_ask(owner.thread)
-      if owner.revoked is some(bias) { @revoker = Revoker { who, bias, class } }
+      if owner.revoked is some(bias) {
+        @revoker = Revoker { who, owner: owner.thread, bias, class }
+      }
     }
     :queued(_, none) => @actors[who].phase = :waiting
     :unknown_class(_) => {}
@@ -332,9 +340,15 @@ internal fn World.count_for_class(edit self) {
       or (old @accounts).get(index) == account
   }
 
+  // Once the owner has ended, it counts for neither the class nor the object.
+  claim if old @revoker is some(revoker) and (old self).has_ended(revoker.owner) {
+    @accounts == old @accounts and @count == old @count
+  }
+
   revoker = @revoker else return
   if revoker.threshold is not none { return }
   @revoker = none
+  if @actors[revoker.owner].has_ended { return }
   edit account = @accounts[revoker.class.index]
   before = account.record.revocations
   _ = account.record.count_revocation(revoker.bias.granted_under)
@@ -768,6 +782,10 @@ spec fn added_nothing(before: World, after: World) -> Bool {
 
 spec fn World.has_bias(self, who: ThreadId) -> Bool {
   @actors.get(who) is some(actor) and actor.holdings().has_bias(@object)
+}
+
+spec fn World.has_ended(self, who: ThreadId) -> Bool {
+  @actors.get(who) is some(actor) and actor.has_ended
 }
 
 spec fn World.is_in_wait(self, who: ThreadId) -> Bool {
