@@ -410,3 +410,94 @@ test "wherever a change of class is stopped, a thread that's in line gets an ans
   expect was_stopped == (at < 2) and found == if was_stopped { none } else { some(1) }
   expect biaslock.report().classes.map(class => class.revocations) == [1, 0]
 }
+
+// Stands for a limit that runs out during a cleanup, in one of the calls whose time grows with the
+// heap or with the thread's table. It stops that call and all such calls after it.
+type TooLarge { at: Int }
+
+fn TooLarge.step(self) {
+  if Steps.next() >= @at { panic("out of time") }
+}
+
+TooLarge is HeaderCleanup {
+  forward raise_count, lose, forget_waiter
+
+  fn lose_all(self, stripe: Int, stopped: ThreadId) {
+    @step()
+    HeaderCleanup.lose_all(stripe, stopped)
+  }
+}
+
+TooLarge is MailboxCleanup {
+  forward has_key, announce, close
+
+  fn entered_if_parked(self, thread: ThreadId) -> List<Object>? {
+    @step()
+    MailboxCleanup.entered_if_parked(thread)
+  }
+
+  fn parked_objects(self, thread: ThreadId) -> List<Object> {
+    @step()
+    MailboxCleanup.parked_objects(thread)
+  }
+}
+
+// When another thread comes to want an object of the one that's stopped.
+type Rival = sleeps_on_it | asks_before | asks_at_the_stop | asks_after
+
+// Returns what the rival finds in the object, or none if it's told that it's lost.
+fn found_by(rival: Rival, object: Object) -> Int? {
+  _ = tasks.sleep(match rival {
+    :sleeps_on_it => 0s
+    :asks_before => 2s
+    :asks_at_the_stop => 3s
+    :asks_after => 4s
+  })
+
+  tasks.limit_waits(1h, () => Thread<Int>.attach((edit thread) => {
+    thread.enter(object)
+    if rival == :sleeps_on_it { _ = thread.wait(object, 1m) }
+    some(thread.value(object))
+  })) catch failure {
+    expect failure is CantEnter(:lost)
+    none
+  }
+}
+
+// The owner sets the object to 1 after a second, and is stopped two seconds later.
+fn own_until_stopped(at: Int, object: Object, use: Use, blocks: Bool) {
+  sim.allow_panics(2)
+  crash_at = Clock.monotonic() + 3s
+  _ = tasks.sleep(1s)
+  with HeaderCleanup, MailboxCleanup = TooLarge { at }, Salvage = Salvager<Int>.new() {
+    tasks.isolated(() => Thread<Int>.attach((edit thread) => {
+      thread.visit(object, (edit value) => { value = 1 })
+      if use == :inside { thread.enter(object) }
+      if blocks { thread.blocking(() => crash_when(crash_at)) } else { crash_when(crash_at) }
+    })) catch tasks.StopReport(_) {}
+  }
+}
+
+fn crash_when(time: MonotonicTime) {
+  if tasks.sleep(time - Clock.monotonic()) is :woke { crash() }
+}
+
+test "however little time a cleanup has, everyone who wants the thread's object gets an answer" {
+  set_time_limit(120s)
+  sim.set_max_delay(0ms)
+  (at, use, blocks) = (each(0, 1, 2, 1000), each(Use.left, :inside), each(false, true))
+  (first, ordinary_at) = (each(Rival.all), each(0, 9))
+  class = biaslock.define_class("Point", Thresholds { ordinary_at })
+
+  // Each new thread makes its objects in the next stripe.
+  objects = List.filled_by(3, _ => Thread<Int>.attach((edit thread) => thread.create(class, 0)))
+  object = objects[2]
+  rivals: [Rival] = [first, :asks_at_the_stop, :asks_after]
+  is_biased = ordinary_at > 0 and first != :sleeps_on_it
+  is_lost = use == :inside or (is_biased and not blocks)
+  simulate(only: [], () => cores.each(4, who => if who == 3 {
+    own_until_stopped(at, object, use, blocks)
+  } else {
+    expect found_by(rivals[who], object) == if is_lost { none } else { some(1) }
+  }))
+}
