@@ -598,11 +598,19 @@ fn Thread.acquire(edit self, object: Object) {
 fn Thread.obtain(edit self, object: Object) -> Grant<T> {
   claim Headers<T>.acquire called
 
-  // A thread never waits before it has asked any owner that the header named.
+  // A thread never waits before it has asked any owner that the header named, or has looked
+  // whether the holder of a lock was stopped.
   claim before Thread.wait_in_line(_, wanted) {
     wanted == object
       and last Headers<T>.acquire returned :queued(_, named)
-      and (if named is some(owner) { Mailboxes<T>.ask(owner.thread, object) called })
+      and if named is some(owner) {
+        if owner.is_locked {
+          stops.lose_if_stopped(owner.thread, object) called
+        } else {
+          stops.fetch<T>(owner.thread, object) called
+            and Mailboxes<T>.ask(owner.thread, object) called
+        }
+      }
   }
 
   // A revocation counts for the class that the object had as it began.
@@ -615,7 +623,12 @@ fn Thread.obtain(edit self, object: Object) -> Grant<T> {
       :granted(grant) => return grant
       :unknown_class(class) => _ = @known_policy(class)
       :queued(class, owner) => {
-        if owner is some(known) { ask<T>(known, object, class) }
+        match owner {
+          some(known) if known.is_locked => stops.lose_if_stopped(known.thread, object)
+          some(known) => ask<T>(known, object, class)
+          none => {}
+        }
+
         return @wait_in_line(object)
       }
     }

@@ -49,7 +49,7 @@ test "a value that's dropped on its way from a parked owner is reported lost" {
     // These are a requester's steps, up to where a limit could stop it.
     owner.blocking(() => {
       expect Mailboxes<Int>.ask(id, object) == 0
-      _ = Errand.new(object)
+      _ = Errand.new(id, object)
     })
 
     expect owner.enter(object) fails :lost

@@ -81,9 +81,10 @@ internal data Grant<T: Copy + Owned> {
   was_picked: Bool = false,
 }
 
-// An owner whom a new waiter has to ask. The first to ask for a bias is the one that revokes it,
-// and is told what it needs to count that.
-internal data Owner { thread: ThreadId, revoked: Bias? }
+// The thread that a new waiter is behind, which has to be asked unless it has the object under a
+// lock. The first to ask for a bias is the one that revokes it, and is told what it needs to count
+// that.
+internal data Owner { thread: ThreadId, revoked: Bias?, is_locked: Bool = false }
 
 // The policy that a bias was granted under, and its object's count before it was revoked.
 internal data Bias { granted_under: Policy, count: ObjectCount }
@@ -170,7 +171,8 @@ fn Stripe.join_line(edit self, object: Object, waiter: Waiter) -> Owner? {
 
   @lines.get_or_insert(object, []).push(waiter)
   match @state(object) {
-    :resting(_) | :locked(_) => none
+    :resting(_) => none
+    :locked(thread) => Owner { thread, revoked: none, is_locked: true }
     :biased(thread, granted_under) => {
       @state(object) = :revoked(thread)
       Owner { thread, revoked: Bias { granted_under, count: @count(object) } }
@@ -397,15 +399,33 @@ internal fn Stripe.remove(edit self, object: Object) -> List<Waiter> {
   waiters
 }
 
-// Records that an object's value is gone for good. Returns its waiters, who have to be woken.
-internal fn Stripe.lose(edit self, object: Object) -> List<Waiter> {
-  claim (old self).state_of(object) is not none and @state_of(object) is some(:lost)
-  claim result == (old self).waiters_of(object) and @waiters_of(object).is_empty()
+// Records that an object's value is gone for good, if the header still names that holder. Returns
+// its waiters, who have to be woken.
+internal fn Stripe.lose(edit self, object: Object, holder: ThreadId) -> List<Waiter> {
+  claim if (old self).holder_of(object) == holder {
+    @state_of(object) is some(:lost)
+      and result == (old self).waiters_of(object)
+      and @waiters_of(object).is_empty()
+  } else {
+    identical(self, old self) and result.is_empty()
+  }
+
   claim only_changed(old self, self, object)
 
-  @check_living(object)
+  if @holder(object) != holder { return [] }
   @state(object) = :lost
   @end_waits(object)
+}
+
+// Lists the objects that a thread has, and that others are in line for or asleep on.
+internal fn Stripe.wanted_from(self, holder: ThreadId) -> List<Object> {
+  claim every object: Object {
+    result.has(object) == (@holder_of(object) == holder and not @waiters_of(object).is_empty())
+  }
+
+  var wanted = @lines.keys() + @sleepers.objects()
+  wanted.retain(object => @holder(object) == holder)
+  wanted
 }
 
 // Loses every object that a stopped thread had. Returns their waiters, who have to be woken.
@@ -535,6 +555,13 @@ internal fn Stripe.refusal(self, object: Object) -> CantEnter? {
   if @state(object) is :lost { :lost } else { none }
 }
 
+internal inline fn Stripe.holder(self, object: Object) -> ThreadId? {
+  claim result == @holder_of(object)
+
+  (:locked(thread) | :biased(thread, _) | :revoked(thread)) = @state(object) else return none
+  if @label(object).generation == object.generation() { thread } else { none }
+}
+
 // A write under a removed object's name would reach whichever object has taken its place.
 inline fn Stripe.check_living(self, object: Object) {
   if @label(object).generation != object.generation() or @state(object) is :vacant {
@@ -662,7 +689,7 @@ spec fn was_handed_over<T: Copy + Owned>(
     and after.class_of(object) == grant.class
 }
 
-// The waiter is last in line, and is told of any owner that has to be asked. Only the first to ask
+// The waiter is last in line, and is told of any thread that has the object. Only the first to ask
 // for a bias revokes it.
 spec fn was_queued<T: Copy + Owned>(
   before: Stripe<T>,
@@ -678,7 +705,9 @@ spec fn was_queued<T: Copy + Owned>(
       and identical(after.state_of(object), some(:revoked(thread)))
     :revoked(thread) =>
       owner == Owner { thread, revoked: none } and identical(after.state_of(object), some(state))
-    :resting(_) | :locked(_) => owner is none and identical(after.state_of(object), some(state))
+    :locked(thread) => owner == Owner { thread, revoked: none, is_locked: true }
+      and identical(after.state_of(object), some(state))
+    :resting(_) => owner is none and identical(after.state_of(object), some(state))
     :vacant | :lost => false
   }
 }

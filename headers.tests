@@ -19,7 +19,8 @@ test "waiters are served in order, and a newcomer can't jump the line" {
   object = stripe.add(point, "first")
   expect stripe.acquire(object, waiter(0), [:ordinary])
     == :granted(Grant { value: "first", class: point, is_biased: false })
-  expect stripe.acquire(object, waiter(1), [:ordinary]) == :queued(point, none)
+  expect stripe.acquire(object, waiter(1), [:ordinary])
+    == :queued(point, Owner { thread: 0, revoked: none, is_locked: true })
   expect not stripe.is_ready(object, 1)
 
   stripe.release(object, "second")
@@ -189,7 +190,7 @@ test "an object's sleepers are woken when it's removed or lost, and its heir has
   _ = stripe.acquire(object, waiter(2), [:biased])
   woken = match each("remove", "lose", "lose_all") {
     "remove" => stripe.remove(object)
-    "lose" => stripe.lose(object)
+    "lose" => stripe.lose(object, 2)
     else => stripe.lose_all(2)
   }
 
@@ -209,7 +210,8 @@ test "after a change of class, nobody is asked for the object, and its line foll
 
   var policies = List<Policy?>.filled(Int(class.index) + 1, :biased)
   policies[class.index] = :ordinary
-  expect stripe.acquire(object, waiter(2), policies) == :queued(class, none)
+  expect stripe.acquire(object, waiter(2), policies)
+    == :queued(class, Owner { thread: 0, revoked: none, is_locked: true })
   stripe.release(object, 8)
   expect stripe.leave_line(object, 2, policies) fails :interrupted
   expect stripe.leave_line(object, 1, [:biased]) == :unknown_class(class)

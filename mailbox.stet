@@ -69,6 +69,13 @@ internal fn Mailbox.unpark(edit self) -> Holdings<T> {
   @parked.take() else panic("a thread unparks only after it has parked")
 }
 
+// Says whether an object that the owner has would be lost if the owner were stopped now. What it's
+// inside may be half changed, but what it has left is safe while its table is here.
+internal fn Mailbox.would_lose(self, object: Object) -> Bool {
+  table = @parked else return true
+  table.depth(object) > 0
+}
+
 // Lists the objects that a parked owner is inside, or returns none if it isn't parked.
 internal fn Mailbox.entered_if_parked(self) -> List<Object>? { (try @parked).entered() }
 

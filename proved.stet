@@ -14,9 +14,10 @@ import ./mailbox { Mail, Mailbox }
 
 const wake = tasks.Notify.new()
 
-// How far a thread has got with asking for the object. One that's `in_wait` is asleep or in line,
-// and remembers the depth that it had.
-type Phase = idle | to_ask(ThreadId) | waiting | in_wait(Depth)
+// How far a thread has got with asking for the object. One that has `to_check` has yet to look
+// whether the holder was stopped. One that's `in_wait` is asleep or in line, and remembers the
+// depth that it had.
+type Phase = idle | to_ask(ThreadId) | to_check(ThreadId) | waiting | in_wait(Depth)
 
 type Depth = Size where it > 0
 
@@ -28,7 +29,11 @@ type Actor {
   unread: List<Mail> = [],
   phase: Phase = :idle,
   has_ended: Bool = false,
+
+  // It has been stopped, and its mailbox is still open. That may be so for good.
+  is_untidy: Bool = false,
 }
+  claim @has_ended or not @is_untidy
   claim @unread.is_empty() or (@mailbox.parked is none and not @has_ended)
 
 // Where the steps last put the value. It's `carried` between a table and the header.
@@ -78,7 +83,7 @@ internal type World {
       and (@stripe.holder_of(@object) == who or (@is_lost() and actor.has_ended))
     :carried(value) =>
       value == @last_written and (@stripe.holder_of(@object) is not none or @is_lost())
-    :dropped => @is_lost()
+    :dropped => @is_lost() or @is_doomed()
     :removed => @stripe.is_removed(@object)
   }
 
@@ -130,7 +135,7 @@ internal type World {
           match actor.phase {
             :idle => true
             :to_ask(asked) => asked == owner
-            :waiting => holder.has_request(@object)
+            :to_check(_) | :waiting => holder.has_request(@object)
             :in_wait(_) => false
           }
         }
@@ -141,7 +146,14 @@ internal type World {
     if actor.has_ended {
       actor.phase == :idle
         and (actor.mailbox.parked is not none or not actor.table.has(@object))
-        and (actor.holdings().depth(@object) == 0 or @is_lost())
+        and (actor.mailbox.parked is none or actor.is_untidy)
+    }
+  }
+
+  // Whoever wants an object that a stopped thread has lost is about to find that out.
+  claim if @is_doomed() and @stripe.holder_of(@object) is some(holder) {
+    every actor in @actors {
+      actor.phase == :idle or actor.phase == :to_ask(holder) or actor.phase == :to_check(holder)
     }
   }
 
@@ -223,7 +235,7 @@ internal type World {
   }
 
   // Only a stop loses the object.
-  claim every method except [stop, drop_errand] { (old self).is_lost() or not @is_lost() }
+  claim every method except [stop, drop_errand] { (old self).is_forfeit() or not @is_forfeit() }
 
 // Two threads are never inside one object together.
 pub proof fn keeps_threads_apart(world: World, one: ThreadId, other: ThreadId) {
@@ -237,8 +249,13 @@ pub proof fn keeps_the_value(world: World, who: ThreadId) {
   }
 }
 
-// A thread in line is never held up by one that has ended, or that sleeps outside the object.
+// A thread in line is never held up by one that has ended, or that sleeps outside the object. That
+// holds even if nothing is ever tidied up after a stop.
 pub proof fn strands_nobody(world: World, who: ThreadId) {
+  claim if world.actors.get(who) is some(actor) and actor.phase is :waiting | :in_wait(_) {
+    not world.is_doomed()
+  }
+
   claim if world.actors.get(who) is some(actor)
       and actor.phase is :waiting | :in_wait(_)
       and not world.stripe.is_asleep(world.object, who) {
@@ -323,7 +340,12 @@ internal fn World.enter(edit self, who: ThreadId, policies: [Policy?]) {
       @place = :table(who)
     }
     :queued(class, some(owner)) => {
-      @actors[who].phase = :to_ask(owner.thread)
+      @actors[who].phase = if owner.is_locked {
+        :to_check(owner.thread)
+      } else {
+        :to_ask(owner.thread)
+      }
+
       if owner.revoked is some(bias) {
         @revoker = Revoker { who, owner: owner.thread, bias, class }
       }
@@ -371,8 +393,16 @@ internal fn World.count_for_object(edit self) {
 internal fn World.ask(edit self, who: ThreadId) {
   if @revoker?.who == who { return }
   :to_ask(owner) = @actors[who].phase else return
+  @actors[who].phase = :to_check(owner)
+  value = @actors[owner].mailbox.ask(@object) else return
   @actors[who].phase = :waiting
-  if @actors[owner].mailbox.ask(@object) is some(value) { @place = :carried(value) }
+  @place = :carried(value)
+}
+
+internal fn World.check(edit self, who: ThreadId) {
+  :to_check(holder) = @actors[who].phase else return
+  @actors[who].phase = :waiting
+  if @actors[holder].has_lost(@object) { _ = @stripe.lose(@object, holder) }
 }
 
 // A waiter may do this before its turn, as when it's canceled.
@@ -598,10 +628,10 @@ internal fn World.exit(edit self, who: ThreadId) {
   actor.has_ended = true
 }
 
-// A panic or a limit stops a thread, and `stops.abandon` cleans up after it.
+// A panic or a limit stops a thread, and `stops.tell_waiters` runs.
 internal fn World.stop(edit self, who: ThreadId) {
   // It loses only an object whose header names it, and if it sleeps, only one that it's inside.
-  claim if @is_lost() and not (old self).is_lost() {
+  claim if @is_forfeit() and not (old self).is_forfeit() {
     (old @stripe).holder_of(@object) == who
       and ((old @actors)[who].mailbox.parked is none or (old self).is_inside(who))
   }
@@ -623,37 +653,42 @@ internal fn World.stop(edit self, who: ThreadId) {
   proof changes_nothing_if_absent(@sleepers(), who)
   edit actor = @actors[who]
   if actor.has_ended { return }
-  (actor.has_ended, actor.phase, actor.unread) = (true, :idle, [])
+  (actor.has_ended, actor.is_untidy, actor.phase, actor.unread) = (true, true, :idle, [])
   _ = @stripe.forget_waiter(who)
   prove gave_up(old @stripe, @stripe, @object, who)
   proof moves_the_others(old @stripe, @stripe, @object, who)
-  if actor.mailbox.entered_if_parked() is some(entered) {
-    if entered.has(@object) { _ = @stripe.lose(@object) }
-  } else {
-    _ = @stripe.lose_all(who)
+  if @stripe.wanted_from(who).has(@object) and actor.has_lost(@object) {
+    _ = @stripe.lose(@object, who)
+  }
+
+  if actor.mailbox.parked is none {
     actor.table = Holdings.new()
     if @place == :table(who) { @place = :dropped }
   }
 }
 
-// The cleanup goes on to empty a sleeper's mailbox, and close it. Others may act before it does.
-internal fn World.salvage(edit self, who: ThreadId) {
+// `stops.tidy_up` may come at any time after that, or never.
+internal fn World.tidy_up(edit self, who: ThreadId) {
   claim if @actors[who].has_ended { not @actors[who].holdings().has(@object) }
 
   edit actor = @actors[who]
-  if not actor.has_ended or actor.mailbox.parked is none { return }
-  if actor.mailbox.parked_objects().has(@object) {
-    @place = if actor.mailbox.ask(@object) is some(value) { :carried(value) } else { :dropped }
+  if not actor.is_untidy { return }
+  if actor.mailbox.entered_if_parked() is some(entered) {
+    if entered.has(@object) { _ = @stripe.lose(@object, who) }
+    if actor.mailbox.parked_objects().has(@object) {
+      @place = if actor.mailbox.ask(@object) is some(value) { :carried(value) } else { :dropped }
+    }
+  } else {
+    _ = @stripe.lose_all(who)
   }
 
-  actor.mailbox = Mailbox.new()
-  actor.table = Holdings.new()
+  actor = Actor { has_ended: true }
 }
 
 // A requester is stopped while it carries the value.
 internal fn World.drop_errand(edit self) {
   if @place is not :carried(_) { return }
-  _ = @stripe.lose(@object)
+  if @stripe.holder(@object) is some(owner) { _ = @stripe.lose(@object, owner) }
   @place = :dropped
 }
 
@@ -670,7 +705,7 @@ internal type HeaderStep =
   | notify_all
   | time_out(ThreadId)
   | remove
-  | lose
+  | lose(ThreadId)
 
 internal type TableStep =
   | add(Class, Bool, Int)
@@ -707,7 +742,7 @@ internal fn World.change_other_header(edit self, other: Object, step: HeaderStep
     :notify_all => _ = @stripe.notify_all(other)
     :time_out(who) => @stripe.time_out(other, who)
     :remove => _ = @stripe.remove(other)
-    :lose => _ = @stripe.lose(other)
+    :lose(who) => _ = @stripe.lose(other, who)
   }
 }
 
@@ -743,6 +778,9 @@ fn Actor.is_free(self) -> Bool {
   not @has_ended and @mailbox.parked is none and @unread.is_empty()
 }
 
+// This is what `MailboxCleanup.has_lost` answers.
+fn Actor.has_lost(self, object: Object) -> Bool { @is_untidy and @mailbox.would_lose(object) }
+
 fn World.can_act_inside(self, who: ThreadId) -> Bool {
   actor = @actors[who]
   actor.is_free() and actor.phase == :idle and actor.table.depth(@object) > 0
@@ -763,6 +801,15 @@ spec fn Actor.will_give_back(self, object: Object) -> Bool {
 }
 
 spec fn World.is_lost(self) -> Bool { @stripe.state_of(@object) is some(:lost) }
+
+// A stopped thread has lost the object, and its header doesn't say so yet.
+spec fn World.is_doomed(self) -> Bool {
+  @stripe.holder_of(@object) is some(holder)
+    and @actors.get(holder) is some(actor)
+    and actor.has_lost(@object)
+}
+
+spec fn World.is_forfeit(self) -> Bool { @is_lost() or @is_doomed() }
 
 spec fn World.is_gone(self) -> Bool { @is_lost() or @place == :removed }
 

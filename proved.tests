@@ -15,6 +15,7 @@ fn World.count_and_ask(edit self, who: ThreadId) {
   @count_for_class()
   @count_for_object()
   @ask(who)
+  @check(who)
 }
 
 fn World.found_by(self, who: ThreadId) -> Int? { @actors[who].table.entered_value(@object) }
@@ -54,9 +55,11 @@ test "a stopped owner's waiter is turned away, unless the owner slept outside th
   world.enter(0, [:biased])
   if has_left { world.leave(0) }
   if sleeps { world.park(0) }
-  world.enter(1, [:biased])
+  asks_first = each(true, false)
+  if asks_first { world.enter(1, [:biased]) }
   world.stop(0)
-  if each(true, false) { world.salvage(0) }
+  if not asks_first { world.enter(1, [:biased]) }
+  if each(true, false) { world.tidy_up(0) }
   world.count_and_ask(1)
   world.release()
   world.leave_line(1, [:biased])
@@ -126,7 +129,7 @@ test "no order of steps panics" (seed: Int) {
     if rng.chance(0.5) { world.count_for_object() } else { world.count_for_class() }
     match rng.below(if n < 300 { 12 } else { 17 }) {
       0 => world.enter(who, [policy, policy])
-      1 => world.ask(who)
+      1 => if n % 2 == 0 { world.ask(who) } else { world.check(who) }
       2 => world.leave_line(who, List<Policy?>.filled(1 + n % 2, policy))
       3 => world.write(who, n)
       4 => _ = world.visit(who, n)
@@ -139,7 +142,7 @@ test "no order of steps panics" (seed: Int) {
       11 => if n % 8 == 0 { world.announce(who, point, policy) } else { world.leave(who) }
       12 => world.remove(who)
       13 => world.drop_errand()
-      14 => world.salvage(who)
+      14 => world.tidy_up(who)
       else => {
         if rng.chance(0.5) { world.exit(who) } else { world.stop(who) }
         world.attach()

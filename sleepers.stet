@@ -64,7 +64,13 @@ internal fn Sleepers.forget(edit self, thread: ThreadId) {
     @on(object) == (old self).on(object).filter(sleeper => sleeper.thread != thread)
   }
 
-  objects = @objects()
+  objects = @by_object.filter_map(
+    (object, asleep) => if asleep.any(sleeper => sleeper.thread == thread) {
+      some(object)
+    } else {
+      none
+    }
+  )
   for at, object in objects {
     invariant every other: Object {
       before = (old self).on(other)

@@ -1,6 +1,10 @@
 // What happens when a panic or a limit stops a thread but not the process, as in `tasks.isolated`
 // or a server's request. Only cleanups run then, and the thread's private memory is gone. So the
 // values that were in it are lost, and whoever wants one is told so, and isn't left waiting.
+//
+// A cleanup runs under the stopped unit's limits, so one that reads the heap or the thread's table
+// may never finish, and nobody may have to wait for it. Those who were waiting are told first. A
+// later requester finds out for itself, from the mailbox, which stays open until all is tidy.
 
 import ./classes { ObjectCount }
 import ./directory { Change, Directory }
@@ -9,17 +13,30 @@ import ./ids { Class, Object, ThreadId }
 import ./stripes { HeaderCleanup, Headers, MailboxCleanup, Mailboxes }
 
 // Stands for a thread until it has detached in the usual way.
-internal unique type Attachment { thread: ThreadId } cleanup abandon(thread)
+internal unique type Attachment { notice: Notice, remains: Remains }
 
-internal fn Attachment.new(thread: ThreadId) -> Attachment { Attachment { thread } }
+// These are two types because Stet gives each type's cleanups their own share of CPU time. So
+// tidying up after one thread can't use up the time for telling of another.
+unique type Notice { thread: ThreadId } cleanup tell_waiters(thread)
+unique type Remains { thread: ThreadId } cleanup tidy_up(thread)
 
-internal fn Attachment.finish(take self) { @cancel_cleanup() }
+internal fn Attachment.new(thread: ThreadId) -> Attachment {
+  // After a stop, the newer is cleaned up first.
+  remains = Remains { thread }
+  Attachment { notice: Notice { thread }, remains }
+}
+
+internal fn Attachment.finish(take self) {
+  Attachment { notice, remains } = take self
+  notice.cancel_cleanup()
+  remains.cancel_cleanup()
+}
 
 // Stands for a value that's being carried from a parked owner to the object's header. The header
 // names the owner, so the carrier's Attachment doesn't cover it.
-internal unique type Errand { object: Object } cleanup lose(object)
+internal unique type Errand { owner: ThreadId, object: Object } cleanup lose(owner, object)
 
-internal fn Errand.new(object: Object) -> Errand { Errand { object } }
+internal fn Errand.new(owner: ThreadId, object: Object) -> Errand { Errand { owner, object } }
 
 internal fn Errand.finish(take self) { @cancel_cleanup() }
 
@@ -62,11 +79,22 @@ fn raise_count(object: Object, count: ObjectCount) {
 internal fn fetch<T: Copy + Owned>(owner: ThreadId, object: Object) {
   claim Mailboxes<T>.ask(owner, object) called
   claim after Mailboxes<T>.ask returned some(_) { Headers<T>.release(object.page(), object) called }
+  claim after Mailboxes<T>.ask returned none { lose_if_stopped(owner, object) called }
 
-  value = Mailboxes<T>.ask(owner, object) else return
-  errand = Errand.new(object)
+  value = Mailboxes<T>.ask(owner, object) else return lose_if_stopped(owner, object)
+  errand = Errand.new(owner, object)
   Headers<T>.release(object.page(), object, value)
   errand.finish()
+}
+
+// A requester calls this once it's in line. So if the holder is stopped any later, `tell_waiters`
+// finds the requester there.
+internal fn lose_if_stopped(holder: ThreadId, object: Object) {
+  claim MailboxCleanup.has_lost(holder, object) called
+  claim HeaderCleanup.lose(object.page(), object, holder) called
+    == MailboxCleanup.has_lost(holder, object) returned true
+
+  if MailboxCleanup.has_lost(holder, object) { lose(holder, object) }
 }
 
 // Lets a cleanup call `fetch`, though it can't name the type of the values.
@@ -82,10 +110,29 @@ pub Salvager<T> is Salvage {
   fn fetch(self, owner: ThreadId, object: Object) { fetch<T>(owner, object) }
 }
 
-fn abandon(thread: ThreadId) {
-  claim every stripe in 0..stripe_count { HeaderCleanup.forget_waiter(stripe, thread) called }
+// This takes no longer for a larger heap, or for a thread that had more objects.
+fn tell_waiters(thread: ThreadId) {
+  claim Directory.detach(thread) called
+  claim every stripe in 0..stripe_count {
+    HeaderCleanup.forget_waiter(stripe, thread) called
+      and HeaderCleanup.wanted_from(stripe, thread) called
+  }
+
+  claim after HeaderCleanup.wanted_from returned wanted {
+    every object in wanted { lose_if_stopped(thread, object) called }
+  }
+
+  Directory.detach(thread)
+  for stripe in 0..stripe_count {
+    HeaderCleanup.forget_waiter(stripe, thread)
+    for object in HeaderCleanup.wanted_from(stripe, thread) { lose_if_stopped(thread, object) }
+  }
+}
+
+// Takes a stopped thread's name out of every header, so that its mailbox is no longer needed.
+fn tidy_up(thread: ThreadId) {
   claim after MailboxCleanup.entered_if_parked returned some(entered) {
-    every object in entered { HeaderCleanup.lose(object.page(), object) called }
+    every object in entered { HeaderCleanup.lose(object.page(), object, thread) called }
   }
 
   claim after MailboxCleanup.entered_if_parked returned none {
@@ -100,16 +147,13 @@ fn abandon(thread: ThreadId) {
   }
 
   // As after an exit, nothing is kept for the thread, and no value goes with its mailbox.
-  claim MailboxCleanup.close(thread) called and Directory.detach(thread) called
+  claim MailboxCleanup.close(thread) called
   claim before MailboxCleanup.close(_) {
     salvage(thread) called or last MailboxCleanup.entered_if_parked returned none
   }
 
-  Directory.detach(thread)
-  for stripe in 0..stripe_count { HeaderCleanup.forget_waiter(stripe, thread) }
   if MailboxCleanup.entered_if_parked(thread) is some(entered) {
-    // What it was inside may be half changed, but what it had left is safe in its mailbox.
-    for object in entered { lose(object) }
+    for object in entered { lose(thread, object) }
     salvage(thread)
   } else {
     for stripe in 0..stripe_count { HeaderCleanup.lose_all(stripe, thread) }
@@ -128,4 +172,4 @@ fn salvage(thread: ThreadId) {
   for object in MailboxCleanup.parked_objects(thread) { Salvage.fetch(thread, object) }
 }
 
-fn lose(object: Object) { HeaderCleanup.lose(object.page(), object) }
+fn lose(holder: ThreadId, object: Object) { HeaderCleanup.lose(object.page(), object, holder) }

@@ -86,7 +86,7 @@ Tripwire is Headers<Int> {
 }
 
 Tripwire is HeaderCleanup {
-  forward lose, lose_all, forget_waiter
+  forward lose, lose_all, forget_waiter, wanted_from
 
   fn raise_count(self, page: Int, object: Object, count: ObjectCount) {
     @step()
@@ -124,7 +124,7 @@ Tripwire is Mailboxes<Int> {
 }
 
 Tripwire is MailboxCleanup {
-  forward has_key, entered_if_parked, parked_objects
+  forward has_key, has_lost, entered_if_parked, parked_objects
 
   fn announce(self, thread: ThreadId, class: Class, policy: Policy) {
     @step()
@@ -420,7 +420,7 @@ fn TooLarge.step(self) {
 }
 
 TooLarge is HeaderCleanup {
-  forward raise_count, lose, forget_waiter
+  forward raise_count, lose, forget_waiter, wanted_from
 
   fn lose_all(self, stripe: Int, stopped: ThreadId) {
     @step()
@@ -429,7 +429,7 @@ TooLarge is HeaderCleanup {
 }
 
 TooLarge is MailboxCleanup {
-  forward has_key, announce, close
+  forward has_key, has_lost, announce, close
 
   fn entered_if_parked(self, thread: ThreadId) -> List<Object>? {
     @step()

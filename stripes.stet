@@ -133,9 +133,10 @@ fn release_and_wake<T: Copy + Owned>(edit stripe: Stripe<T>, object: Object, tak
 // one.
 internal port HeaderCleanup {
   raise_count(page: Int, object: Object, count: ObjectCount)
-  lose(page: Int, object: Object)
+  lose(page: Int, object: Object, holder: ThreadId)
   lose_all(stripe: Int, stopped: ThreadId)
   forget_waiter(stripe: Int, stopped: ThreadId)
+  wanted_from(stripe: Int, holder: ThreadId) readonly -> List<Object>
 }
 
 pub LockedStripe<T> is HeaderCleanup {
@@ -143,12 +144,18 @@ pub LockedStripe<T> is HeaderCleanup {
     @stripe.raise_count(object, count)
   }
 
-  fn lose(edit self, _page: Int, object: Object) { wake(@stripe.lose(object)) }
+  fn lose(edit self, _page: Int, object: Object, holder: ThreadId) {
+    wake(@stripe.lose(object, holder))
+  }
 
   fn lose_all(edit self, _stripe: Int, stopped: ThreadId) { wake(@stripe.lose_all(stopped)) }
 
   fn forget_waiter(edit self, _stripe: Int, stopped: ThreadId) {
     wake(@stripe.forget_waiter(stopped))
+  }
+
+  fn wanted_from(self, _stripe: Int, holder: ThreadId) -> List<Object> {
+    @stripe.wanted_from(holder)
   }
 }
 
@@ -175,6 +182,9 @@ internal port Mailboxes<T: Copy + Owned> {
 
 internal locked type LockedMailboxes<T: Copy + Owned> {
   mailboxes: Map<ThreadId, Mailbox<T>> = Map(),
+
+  // The unit of work that each mailbox's owner runs in.
+  units: Map<ThreadId, tasks.UnitId> = Map(),
   heap_key: tasks.Notify? = none,
   padding: Padding = [0; 128],
 }
@@ -190,7 +200,10 @@ pub LockedMailboxes<T> is Mailboxes<T> {
     key
   }
 
-  fn open(edit self, thread: ThreadId) { @mailboxes[thread] = Mailbox.new() }
+  fn open(edit self, thread: ThreadId) {
+    @mailboxes[thread] = Mailbox.new()
+    @units[thread] = tasks.current_unit()
+  }
 
   // An owner that has closed its mailbox has already given everything back.
   fn ask(edit self, owner: ThreadId, object: Object) -> T? {
@@ -209,6 +222,10 @@ pub LockedMailboxes<T> is Mailboxes<T> {
 
 internal port MailboxCleanup {
   has_key(stripe: Int, key: tasks.Notify) readonly -> Bool
+
+  // Says whether the holder of an object has been stopped, and has lost it.
+  has_lost(holder: ThreadId, object: Object) readonly -> Bool
+
   entered_if_parked(thread: ThreadId) readonly -> List<Object>?
   parked_objects(thread: ThreadId) readonly -> List<Object>
   announce(thread: ThreadId, class: Class, policy: Policy)
@@ -217,6 +234,11 @@ internal port MailboxCleanup {
 
 pub LockedMailboxes<T> is MailboxCleanup {
   fn has_key(self, _stripe: Int, key: tasks.Notify) -> Bool { @heap_key == key }
+
+  fn has_lost(self, holder: ThreadId, object: Object) -> Bool {
+    unit = @units.get(holder) else return false
+    unit.has_ended() and @mailboxes[holder].would_lose(object)
+  }
 
   fn entered_if_parked(self, thread: ThreadId) -> List<Object>? {
     (try @mailboxes.get(thread)).entered_if_parked()
@@ -228,7 +250,10 @@ pub LockedMailboxes<T> is MailboxCleanup {
     if edit @mailboxes.get(thread) is some(mailbox) { mailbox.announce(class, policy) }
   }
 
-  fn close(edit self, thread: ThreadId) { _ = @mailboxes.swap_remove(thread) }
+  fn close(edit self, thread: ThreadId) {
+    _ = @mailboxes.swap_remove(thread)
+    _ = @units.swap_remove(thread)
+  }
 }
 
 // Says whether the nearest heap of T is the nearest of any type. If it isn't, the ports that name T
