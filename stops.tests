@@ -16,11 +16,13 @@ import ./stripes { Headers, Mailboxes }
 // By this step, a thread that has no rivals has finished.
 const last_step = 30
 
-locked port Steps = Counter { next }
+locked port Steps = Counter { next, skip_to }
 
 type Counter { taken: Int = 0 }
 
 fn Counter.next(edit self) -> Int { replace(edit @taken, @taken + 1) }
+
+fn Counter.skip_to(edit self, step: Int) { @taken = step }
 
 // Passes each call on, apart from one, at which it panics.
 type Tripwire { at: Int }
@@ -500,4 +502,62 @@ test "however little time a cleanup has, everyone who wants the thread's object 
   } else {
     expect found_by(rivals[who], object) == if is_lost { none } else { some(1) }
   }))
+}
+
+// Adds 1 to each object, stays inside the first, and is stopped while it's blocked. Its cleanup is
+// then stopped too, at the given step.
+fn stop_twice(at: Int, objects: [Object]) {
+  sim.allow_panics(2)
+  with Headers, HeaderCleanup, Mailboxes, MailboxCleanup = Tripwire { at: 1000 + at },
+      Salvage = Salvager<Int>.new() {
+    tasks.isolated(() => Thread<Int>.attach((edit thread) => {
+      for object in objects {
+        thread.visit(object, (edit value) => { value += 1 })
+      }
+
+      thread.enter(objects[0])
+      thread.blocking(() => {
+        _ = tasks.sleep(1s)
+        Steps.skip_to(1000)
+        crash()
+      })
+    })) catch tasks.StopReport(_) {}
+  }
+}
+
+// A rival changes one object and removes another meanwhile, and nothing may undo that.
+test "wherever its cleanup is cut short, a blocked thread loses only what it's inside" {
+  set_time_limit(120s)
+  sim.set_max_delay(0ms)
+  (at, has_rival) = (each(0..=12), each(false, true))
+  class = biaslock.define_class("Point")
+
+  // These are on two pages.
+  objects = [0, 3].flat_map(
+    first => Thread<Int>.attach(
+      (edit thread) => List.filled_by(3, n => thread.create(class, 10 * (first + n)))
+    )
+  )
+  simulate(only: [], () => cores.each(2, who => if who == 0 {
+    stop_twice(at, objects)
+  } else if has_rival {
+    _ = tasks.sleep(1s)
+    Thread<Int>.attach((edit rival) => {
+      rival.visit(objects[1], (edit value) => { value += 1 })
+      rival.enter(objects[3])
+      expect rival.remove(objects[3]) == 31
+    })
+  }))
+
+  Thread<Int>.attach((edit thread) => {
+    expect thread.enter(objects[0]) fails :lost
+    for n in 1..objects.size {
+      if has_rival and n == 3 {
+        expect thread.enter(objects[n]) fails :removed
+      } else {
+        expect thread.visit(objects[n], (edit value) => value)
+          == 10 * n + 1 + Int(has_rival and n == 1)
+      }
+    }
+  })
 }
