@@ -668,7 +668,10 @@ fn await_turn<T: Copy + Owned>(me: Waiter, object: Object, timeout: Duration = f
 
 fn ask<T: Copy + Owned>(owner: Owner, object: Object, class: Class) {
   claim Mailboxes<T>.ask(owner.thread, object) called
-  claim after Mailboxes<T>.ask returned some(_) { Headers<T>.release(object.page(), object) called }
+  claim after Mailboxes<T>.ask returned some(_) {
+    Headers<T>.recover(object.page(), object, owner.thread) called
+  }
+
   claim Directory.count_revocation.calls.size == Int(owner.revoked is not none)
 
   if owner.revoked is some(bias) { count_revocation(owner.thread, bias, object, class) }

@@ -60,7 +60,7 @@ type NoNotifying {}
 
 NoNotifying is Headers<Int> {
   forward add, acquire, is_ready, is_revoked, leave_line, release, release_all, remove
-  forward set_class, begin_wait, time_out
+  forward recover, recover_all, set_class, begin_wait, time_out
 
   fn notify(self, _page: Int, _object: Object) -> Bool { panic("it took the header's lock") }
 

@@ -359,25 +359,34 @@ internal fn Stripe.leave_line(
   fail :interrupted
 }
 
-// Takes back an object's value.
+// Takes back an object's value from the thread that has it.
 internal fn Stripe.release(edit self, object: Object, take value: T) {
-  claim if (old self).state_of(object) is some(:lost) {
-    identical(self, old self)
+  claim (old self).holder_of(object) is not none
+  claim identical(@state_of(object), some(:resting(old value)))
+  claim identical(@lines, old @lines) and @class_of(object) == (old self).class_of(object)
+  claim only_changed(old self, self, object) and identical(@sleepers, old @sleepers)
+
+  @check_living(object)
+  if @state(object) is :resting(_) | :lost { panic("only a value that a thread has is given back") }
+  @state(object) = :resting(value)
+}
+
+// Takes back a value from a parked owner's table, if the header still names that owner. Once the
+// owner has been stopped, more than one copy may be brought, and only the first is up to date.
+internal fn Stripe.recover(edit self, object: Object, owner: ThreadId, take value: T) -> Bool {
+  claim result == ((old self).holder_of(object) == owner)
+  claim if result {
+    identical(@state_of(object), some(:resting(old value)))
   } else {
-    (old self).holder_of(object) is not none
-      and identical(@state_of(object), some(:resting(old value)))
+    identical(self, old self)
   }
 
   claim identical(@lines, old @lines) and @class_of(object) == (old self).class_of(object)
   claim only_changed(old self, self, object) and identical(@sleepers, old @sleepers)
 
-  @check_living(object)
-  if @state(object) is :resting(_) { panic("only a value that a thread has is given back") }
-
-  // An owner can be stopped while a requester is bringing its value here. The line has then been
-  // sent away, and those in it expect to find the object lost.
-  if @state(object) is :lost { return }
+  if @holder(object) != owner { return false }
   @state(object) = :resting(value)
+  true
 }
 
 // Ends an object whose value the caller has. Returns its waiters, who have to be woken.

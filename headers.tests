@@ -117,9 +117,22 @@ test "an object stays lost once its waiters have been told, even if its value tu
   for thread in 0..2 { _ = stripe.acquire(object, waiter(thread), [:biased]) }
   expect stripe.lose_all(0).size == 1
 
-  stripe.release(object, 7)
+  expect not stripe.recover(object, 0, 7)
   expect stripe.is_ready(object, 1)
   expect stripe.leave_line(object, 1, [:biased]) fails :lost
+}
+
+test "a stopped owner's value is taken back once, and a later copy or loss changes nothing" {
+  var stripe = Stripe<Int>.new(0)
+  object = stripe.add(point, 7)
+  _ = stripe.acquire(object, waiter(0), [:biased])
+  expect stripe.recover(object, 0, 8)
+  if each(false, true) { _ = stripe.acquire(object, waiter(1), [:biased]) }
+  if each(false, true) { _ = stripe.remove(object) }
+
+  before = copy stripe.state(object)
+  expect not stripe.recover(object, 0, 9) and stripe.lose(object, 0).is_empty()
+  expect stripe.state(object) == before
 }
 
 test "a count is told to the next revoker, and only an object's own lock keeps its bias back" {

@@ -266,19 +266,28 @@ internal fn Holdings.revoke_class(edit self, class: Class, give_back: fn(Object,
   }
 }
 
-internal fn Holdings.objects(self) -> List<Object> {
-  claim every object: Object { result.has(object) == @has(object) }
+// Lists the pages that the thread may have objects from.
+internal fn Holdings.pages(self) -> List<PageNumber> {
+  claim every object: Object { not @has(object) or result.has(object.page()) }
 
-  var objects = List<Object>()
+  var pages = List<PageNumber>()
   for page, shelf in @shelves {
     invariant every object: Object {
-      objects.has(object) == (object.page() < page and @has(object))
+      object.page() >= page or not @has(object) or pages.has(object.page())
     }
 
-    objects.append(shelf.objects(u32(page), _ => true))
+    if shelf.has_slots() { pages.push(u32(page)) }
   }
 
-  objects
+  pages
+}
+
+internal fn Holdings.copy_shelf(self, page: PageNumber) -> Shelf<T> {
+  claim every object: Object {
+    object.page() != page or identical(result.get(object), @get(object))
+  }
+
+  @shelves[page]
 }
 
 // Lists the objects that the thread is inside.

@@ -79,7 +79,6 @@ internal fn Mailbox.would_lose(self, object: Object) -> Bool {
 // Lists the objects that a parked owner is inside, or returns none if it isn't parked.
 internal fn Mailbox.entered_if_parked(self) -> List<Object>? { (try @parked).entered() }
 
-// Lists all that a parked owner still has.
-internal fn Mailbox.parked_objects(self) -> List<Object> {
-  (@parked else panic("only a parked owner's objects are listed")).objects()
+internal fn Mailbox.parked_table(self) -> read Holdings<T> {
+  @parked else panic("only a parked owner's table is salvaged")
 }

@@ -234,6 +234,13 @@ internal type World {
     @is_gone() or (@sleepers() == (old self).sleepers() and @picked() == (old self).picked())
   }
 
+  // Once the header has stopped naming a thread that has ended, it never names it again.
+  claim every method {
+    if @stripe.holder_of(@object) is some(holder) and (old self).has_ended(holder) {
+      (old @stripe).holder_of(@object) == holder
+    }
+  }
+
   // Only a stop loses the object.
   claim every method except [stop, drop_errand] { (old self).is_forfeit() or not @is_forfeit() }
 
@@ -571,8 +578,25 @@ internal fn World.leave(edit self, who: ThreadId) {
 // Others may take any number of steps while a value is on its way to the header.
 internal fn World.release(edit self) {
   :carried(value) = @place else return
-  @stripe.release(@object, value)
+  if @stripe.refusal(@object) is none { @stripe.release(@object, value) }
   @place = if @stripe.refusal(@object) is not none { :dropped } else { :header }
+}
+
+// A requester does the same for a parked owner.
+internal fn World.recover(edit self) {
+  :carried(value) = @place else return
+  owner = @stripe.holder(@object) else return
+  if @stripe.recover(@object, owner, value) { @place = :header }
+}
+
+// A stopped thread's mailbox keeps copies of values that have already been given back. One may be
+// brought again at any time, or be dropped on the way.
+internal fn World.bring_stale_copy(edit self, owner: ThreadId, value: Int) {
+  claim identical(self, old self)
+
+  if @stripe.holder(@object) == owner { return }
+  _ = @stripe.recover(@object, owner, value)
+  _ = @stripe.lose(@object, owner)
 }
 
 internal fn World.remove(edit self, who: ThreadId) {
@@ -675,8 +699,10 @@ internal fn World.tidy_up(edit self, who: ThreadId) {
   if not actor.is_untidy { return }
   if actor.mailbox.entered_if_parked() is some(entered) {
     if entered.has(@object) { _ = @stripe.lose(@object, who) }
-    if actor.mailbox.parked_objects().has(@object) {
-      @place = if actor.mailbox.ask(@object) is some(value) { :carried(value) } else { :dropped }
+    table = actor.mailbox.parked_table()
+    if table.pages().has(@object.page())
+        and table.copy_shelf(@object.page()).get(@object) is some(slot) {
+      @place = if @stripe.recover(@object, who, slot.value()) { :header } else { :dropped }
     }
   } else {
     _ = @stripe.lose_all(who)
@@ -699,6 +725,7 @@ internal type HeaderStep =
   | leave_line(ThreadId, List<Policy?>)
   | raise_count(ObjectCount)
   | release(Int)
+  | recover(ThreadId, Int)
   | set_class(Class)
   | begin_wait(ThreadId, Int)
   | notify
@@ -736,6 +763,7 @@ internal fn World.change_other_header(edit self, other: Object, step: HeaderStep
     :leave_line(who, policies) => _ = @stripe.leave_line(other, who, policies) catch _ { return }
     :raise_count(count) => @stripe.raise_count(other, count)
     :release(value) => @stripe.release(other, value)
+    :recover(who, value) => _ = @stripe.recover(other, who, value)
     :set_class(class) => @stripe.set_class(other, class)
     :begin_wait(who, value) => @stripe.begin_wait(other, Waiter { thread: who, wake }, value)
     :notify => _ = @stripe.notify(other)

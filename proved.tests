@@ -134,7 +134,7 @@ test "no order of steps panics" (seed: Int) {
       3 => world.write(who, n)
       4 => _ = world.visit(who, n)
       5 => world.leave(who)
-      6 => world.release()
+      6 => if n % 2 == 0 { world.release() } else { world.recover() }
       7 => world.take_mail(who)
       8 => world.answer(who)
       9 => world.park(who)
@@ -149,6 +149,7 @@ test "no order of steps panics" (seed: Int) {
       }
     }
 
+    world.bring_stale_copy(who, -1)
     if rng.chance(0.1) { world.set_class(who, [point, line][rng.below(2)]) }
     if can_wait and n >= 100 {
       match rng.below(12) {

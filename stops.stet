@@ -9,7 +9,7 @@
 import ./classes { ObjectCount }
 import ./directory { Change, Directory }
 import ./headers { stripe_count }
-import ./ids { Class, Object, ThreadId }
+import ./ids { Class, Object, PageNumber, ThreadId }
 import ./stripes { HeaderCleanup, Headers, MailboxCleanup, Mailboxes }
 
 // Stands for a thread until it has detached in the usual way.
@@ -78,12 +78,15 @@ fn raise_count(object: Object, count: ObjectCount) {
 // Asks an owner for an object. If the owner is parked, this gives it back on the owner's behalf.
 internal fn fetch<T: Copy + Owned>(owner: ThreadId, object: Object) {
   claim Mailboxes<T>.ask(owner, object) called
-  claim after Mailboxes<T>.ask returned some(_) { Headers<T>.release(object.page(), object) called }
+  claim after Mailboxes<T>.ask returned some(_) {
+    Headers<T>.recover(object.page(), object, owner) called
+  }
+
   claim after Mailboxes<T>.ask returned none { lose_if_stopped(owner, object) called }
 
   value = Mailboxes<T>.ask(owner, object) else return lose_if_stopped(owner, object)
   errand = Errand.new(owner, object)
-  Headers<T>.release(object.page(), object, value)
+  Headers<T>.recover(object.page(), object, owner, value)
   errand.finish()
 }
 
@@ -97,9 +100,9 @@ internal fn lose_if_stopped(holder: ThreadId, object: Object) {
   if MailboxCleanup.has_lost(holder, object) { lose(holder, object) }
 }
 
-// Lets a cleanup call `fetch`, though it can't name the type of the values.
+// Lets a cleanup give values back, though it can't name their type.
 internal port Salvage {
-  fetch(owner: ThreadId, object: Object)
+  recover_page(owner: ThreadId, page: PageNumber)
 }
 
 internal type Salvager<T: Copy + Owned> {}
@@ -107,7 +110,9 @@ internal type Salvager<T: Copy + Owned> {}
 internal fn Salvager.new() -> Salvager<T> { Salvager {} }
 
 pub Salvager<T> is Salvage {
-  fn fetch(self, owner: ThreadId, object: Object) { fetch<T>(owner, object) }
+  fn recover_page(self, owner: ThreadId, page: PageNumber) {
+    Headers<T>.recover_all(page, owner, Mailboxes<T>.copy_shelf(owner, page))
+  }
 }
 
 // This takes no longer for a larger heap, or for a thread that had more objects.
@@ -139,19 +144,27 @@ fn tidy_up(thread: ThreadId) {
     every stripe in 0..stripe_count { HeaderCleanup.lose_all(stripe, thread) called }
   }
 
-  claim MailboxCleanup.entered_if_parked(thread) called
+  // One that's repeated after it has closed the mailbox does nothing.
+  claim MailboxCleanup.is_open(thread) returned false
+    or (MailboxCleanup.entered_if_parked(thread) called and MailboxCleanup.close(thread) called)
 
   // It sweeps away only the stopped thread's objects, and never a sleeper's.
   claim before HeaderCleanup.lose_all(_, stopped) {
     stopped == thread and last MailboxCleanup.entered_if_parked returned none
   }
 
-  // As after an exit, nothing is kept for the thread, and no value goes with its mailbox.
-  claim MailboxCleanup.close(thread) called
+  // A value that may be half changed is lost before any is given back.
+  claim before salvage(_) {
+    last MailboxCleanup.entered_if_parked returned some(entered)
+      and every object in entered { HeaderCleanup.lose(object.page(), object, thread) called }
+  }
+
+  // No value goes with the mailbox.
   claim before MailboxCleanup.close(_) {
     salvage(thread) called or last MailboxCleanup.entered_if_parked returned none
   }
 
+  if not MailboxCleanup.is_open(thread) { return }
   if MailboxCleanup.entered_if_parked(thread) is some(entered) {
     for object in entered { lose(thread, object) }
     salvage(thread)
@@ -162,14 +175,15 @@ fn tidy_up(thread: ThreadId) {
   MailboxCleanup.close(thread)
 }
 
-// The values go home one at a time, so if this is cut short, requesters can still take the rest.
+// The values are copied and not moved, so wherever this is cut short, none is only here. Requesters
+// can still take the rest.
 fn salvage(thread: ThreadId) {
-  claim MailboxCleanup.parked_objects(thread) called
-  claim after MailboxCleanup.parked_objects returned objects {
-    every object in objects { Salvage.fetch(thread, object) called }
+  claim MailboxCleanup.parked_pages(thread) called
+  claim after MailboxCleanup.parked_pages returned pages {
+    every page in pages { Salvage.recover_page(thread, page) called }
   }
 
-  for object in MailboxCleanup.parked_objects(thread) { Salvage.fetch(thread, object) }
+  for page in MailboxCleanup.parked_pages(thread) { Salvage.recover_page(thread, page) }
 }
 
 fn lose(holder: ThreadId, object: Object) { HeaderCleanup.lose(object.page(), object, holder) }

@@ -8,7 +8,7 @@ import ./classes { ObjectCount, Policy }
 import ./directory { Directory }
 import ./headers { Acquired, Turn }
 import ./holdings { Holdings }
-import ./ids { Waiter }
+import ./ids { PageNumber, Waiter }
 import ./mailbox { Mail }
 import ./shelves { Shelf }
 import ./stripes { Headers, Mailboxes }
@@ -56,6 +56,16 @@ Tripwire is Headers<Int> {
     Headers<Int>.release_all(page, shelf)
   }
 
+  fn recover(self, page: Int, object: Object, owner: ThreadId, take value: Int) {
+    @step()
+    Headers<Int>.recover(page, object, owner, value)
+  }
+
+  fn recover_all(self, page: Int, owner: ThreadId, take shelf: Shelf<Int>) {
+    @step()
+    Headers<Int>.recover_all(page, owner, shelf)
+  }
+
   fn remove(self, page: Int, object: Object) {
     @step()
     Headers<Int>.remove(page, object)
@@ -97,7 +107,7 @@ Tripwire is HeaderCleanup {
 }
 
 Tripwire is Mailboxes<Int> {
-  forward key
+  forward key, copy_shelf
 
   fn open(self, thread: ThreadId) {
     @step()
@@ -126,7 +136,7 @@ Tripwire is Mailboxes<Int> {
 }
 
 Tripwire is MailboxCleanup {
-  forward has_key, has_lost, entered_if_parked, parked_objects
+  forward has_key, has_lost, is_open, entered_if_parked, parked_pages
 
   fn announce(self, thread: ThreadId, class: Class, policy: Policy) {
     @step()
@@ -332,7 +342,7 @@ test "however a thread ends, it's no longer an owner of anything" (plan: List<Us
   expect biaslock.report().classes[0].revocations == 0
 
   // No thread's table is still kept.
-  for thread in 0..Directory.attach() { expect MailboxCleanup.entered_if_parked(thread) is none }
+  for thread in 0..Directory.attach() { expect not MailboxCleanup.is_open(thread) }
 }
 
 // Sets an object to 1 and waits on it, and is stopped at the given step of that wait. Returns false
@@ -431,16 +441,16 @@ TooLarge is HeaderCleanup {
 }
 
 TooLarge is MailboxCleanup {
-  forward has_key, has_lost, announce, close
+  forward has_key, has_lost, is_open, announce, close
 
   fn entered_if_parked(self, thread: ThreadId) -> List<Object>? {
     @step()
     MailboxCleanup.entered_if_parked(thread)
   }
 
-  fn parked_objects(self, thread: ThreadId) -> List<Object> {
+  fn parked_pages(self, thread: ThreadId) -> List<PageNumber> {
     @step()
-    MailboxCleanup.parked_objects(thread)
+    MailboxCleanup.parked_pages(thread)
   }
 }
 

@@ -5,7 +5,7 @@ import tasks
 import ./classes { ObjectCount, Policy }
 import ./headers { Acquired, CantEnter, Stripe, Turn, stripe_count }
 import ./holdings { Holdings }
-import ./ids { Class, Object, ThreadId, Waiter }
+import ./ids { Class, Object, PageNumber, ThreadId, Waiter }
 import ./mailbox { Mail, Mailbox }
 import ./shelves { Shelf }
 
@@ -27,6 +27,8 @@ internal port Headers<T: Copy + Owned> {
 
   release(page: Int, object: Object, take value: T)
   release_all(page: Int, take shelf: Shelf<T>)
+  recover(page: Int, object: Object, owner: ThreadId, take value: T)
+  recover_all(page: Int, owner: ThreadId, take shelf: Shelf<T>)
   remove(page: Int, object: Object)
   set_class(page: Int, object: Object, class: Class)
   begin_wait(page: Int, object: Object, sleeper: Waiter, has_time: Bool, take value: T)
@@ -83,6 +85,17 @@ pub LockedStripe<T> is Headers<T> {
     shelf.drain(u32(page), (object, take value) => release_and_wake(edit @stripe, object, value))
   }
 
+  fn recover(edit self, _page: Int, object: Object, owner: ThreadId, take value: T) {
+    recover_and_wake(edit @stripe, object, owner, value)
+  }
+
+  fn recover_all(edit self, page: Int, owner: ThreadId, take shelf: Shelf<T>) {
+    shelf.drain(
+      u32(page),
+      (object, take value) => recover_and_wake(edit @stripe, object, owner, value),
+    )
+  }
+
   fn remove(edit self, _page: Int, object: Object) {
     claim every waiter in (old @stripe).waiters_of(object) { Waiter.wake_up(waiter) called }
 
@@ -127,6 +140,22 @@ fn release_and_wake<T: Copy + Owned>(edit stripe: Stripe<T>, object: Object, tak
 
   stripe.release(object, value)
   if stripe.next_up(object) is some(waiter) { waiter.wake_up() }
+}
+
+fn recover_and_wake<T: Copy + Owned>(
+  edit stripe: Stripe<T>,
+  object: Object,
+  owner: ThreadId,
+  take value: T,
+) {
+  claim if (old stripe).holder_of(object) == owner
+      and stripe.line_of(object).first() is some(first) {
+    Waiter.wake_up(first) called
+  }
+
+  if stripe.recover(object, owner, value) and stripe.next_up(object) is some(waiter) {
+    waiter.wake_up()
+  }
 }
 
 // A cleanup can't name a type parameter, so the operations that cleanups call have ports without
@@ -178,6 +207,7 @@ internal port Mailboxes<T: Copy + Owned> {
     claim result is none or identical(result, some(old holdings))
 
   unpark(thread: ThreadId) -> Holdings<T>
+  copy_shelf(owner: ThreadId, page: PageNumber) readonly -> Shelf<T>
 }
 
 internal locked type LockedMailboxes<T: Copy + Owned> {
@@ -218,6 +248,10 @@ pub LockedMailboxes<T> is Mailboxes<T> {
   }
 
   fn unpark(edit self, thread: ThreadId) -> Holdings<T> { @mailboxes[thread].unpark() }
+
+  fn copy_shelf(self, owner: ThreadId, page: PageNumber) -> Shelf<T> {
+    @mailboxes[owner].parked_table().copy_shelf(page)
+  }
 }
 
 internal port MailboxCleanup {
@@ -226,8 +260,9 @@ internal port MailboxCleanup {
   // Says whether the holder of an object has been stopped, and has lost it.
   has_lost(holder: ThreadId, object: Object) readonly -> Bool
 
+  is_open(thread: ThreadId) readonly -> Bool
   entered_if_parked(thread: ThreadId) readonly -> List<Object>?
-  parked_objects(thread: ThreadId) readonly -> List<Object>
+  parked_pages(thread: ThreadId) readonly -> List<PageNumber>
   announce(thread: ThreadId, class: Class, policy: Policy)
   close(thread: ThreadId)
 }
@@ -240,11 +275,15 @@ pub LockedMailboxes<T> is MailboxCleanup {
     unit.has_ended() and @mailboxes[holder].would_lose(object)
   }
 
+  fn is_open(self, thread: ThreadId) -> Bool { @mailboxes.has(thread) }
+
   fn entered_if_parked(self, thread: ThreadId) -> List<Object>? {
-    (try @mailboxes.get(thread)).entered_if_parked()
+    @mailboxes[thread].entered_if_parked()
   }
 
-  fn parked_objects(self, thread: ThreadId) -> List<Object> { @mailboxes[thread].parked_objects() }
+  fn parked_pages(self, thread: ThreadId) -> List<PageNumber> {
+    @mailboxes[thread].parked_table().pages()
+  }
 
   fn announce(edit self, thread: ThreadId, class: Class, policy: Policy) {
     if edit @mailboxes.get(thread) is some(mailbox) { mailbox.announce(class, policy) }
