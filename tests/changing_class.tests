@@ -226,23 +226,56 @@ test "a waiter's entry is counted in the new class, though it has never used tha
   expect revocations() == [1, 0] and entries() == [Entries { locked: 1 }, Entries { locked: 1 }]
 }
 
-test "an object leaves its class's ordinary locks behind, but never a lock of its own" {
-  is_own = each(true, false)
+test "an object keeps an ordinary lock, whether that's its own or its class's" {
   (p, q) = two_classes(
-    if is_own { Thresholds { object_ordinary_at: 1 } } else { Thresholds { ordinary_at: 1 } },
+    each(Thresholds { object_ordinary_at: 1 }, Thresholds { ordinary_at: 1 }),
     Thresholds { object_ordinary_at: each(none, 100) },
   )
   x = new_object(p)
   two_threads((edit a, edit b) => {
     expect visits(edit a, edit b, x, [:a, :b]) == [true, false]
     move_to(edit b, x, q)
-    expect visits(edit a, edit b, x, [:a, :b]) == [not is_own, not is_own]
+    expect visits(edit a, edit b, x, [:a, :b]) == [false, false]
   })
 }
 
-// B's request gives P ordinary locks.
-test "a waiter gets the bias in the new class, whatever its request did to the old one" {
+test "an object that brings an ordinary lock has locked entries, and leaves its new class biased" {
+  (p, q) = two_classes(Thresholds { ordinary_at: 0 })
+  x = new_object(p)
+  two_threads((edit a, edit b) => {
+    move_to(edit a, x, q)
+    expect not a.has_bias(x) and visits(edit a, edit b, x, [:a, :a, :b, :a]) == [false; 4]
+    expect not a.has_bias(x) and not b.has_bias(x)
+
+    a.publish_counts()
+    b.publish_counts()
+    expect entries() == [Entries { locked: 1 }, Entries { locked: 4 }] and revocations() == [0, 0]
+    expect visit(edit a, a.create(q, 0))
+  })
+}
+
+test "only an object that leaves after its class gets ordinary locks keeps one" {
   (p, q) = two_classes(Thresholds { ordinary_at: 1 })
+  (x, y, z) = (new_object(p), new_object(p), new_object(p))
+  two_threads((edit a, edit b) => {
+    for object in [x, y, z] { _ = visit(edit a, object) }
+    move_to(edit a, y, q)
+    a.enter(x)
+    _ = visits(edit a, edit b, z, [:b])
+    a.set_class(x, q)
+    a.leave(x)
+    for object in [x, x, y, y] { _ = visit(edit a, object) }
+    expect a.has_bias(y) and not a.has_bias(x)
+  })
+
+  expect entries() == [Entries { biased: 2, locked: 4 }, Entries { biased: 1, locked: 3 }]
+  expect revocations() == [1, 0]
+}
+
+// B's request gives P its new policy.
+test "a waiter gets the bias in the new class, unless the old one had ordinary locks by then" {
+  is_ordinary = each(true, false)
+  (p, q) = two_classes(Thresholds { rebias_at: 1, ordinary_at: if is_ordinary { 1 } else { 9 } })
   x = new_object(p)
   _ = tasks.all(
     () => after(0ms, (edit a) => {
@@ -251,10 +284,12 @@ test "a waiter gets the bias in the new class, whatever its request did to the o
       a.set_class(x, q)
       a.leave(x)
       pause(edit a, 20ms)
-      _ = visit(edit a, x)
+      expect visit(edit a, x) == not is_ordinary
     }),
-    () => after(10ms, (edit b) => expect visit(edit b, x)),
+    () => after(10ms, (edit b) => expect visit(edit b, x) == not is_ordinary),
   )
 
-  expect policies() == [:ordinary, :biased] and revocations() == [1, 1]
+  expect policies() == [if is_ordinary { :ordinary } else { :rebiased }, :biased]
+  expect revocations() == [1, Int(not is_ordinary)]
+  expect entries() == [Entries { locked: 1 }, Entries { locked: 2 }]
 }
