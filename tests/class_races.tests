@@ -9,7 +9,7 @@ type Which = Int where 0 <= it < 3
 type Action = update | move_to(Which) | give_up_soon | wait | sleep
 type Script = List<Action> where it.size <= 5
 
-// The object starts in the first of these, and is never biased in the last.
+// The object starts in the first of these, and is never biased once it has been in the last.
 const all_thresholds: [Thresholds; 3] = [
   Thresholds { rebias_at: 1, object_ordinary_at: 3 },
   Thresholds { object_ordinary_at: 1 },
@@ -17,9 +17,14 @@ const all_thresholds: [Thresholds; 3] = [
 ]
 
 // Keeps its own account of who is inside, of the object's class, and of the entries in each.
-locked port Witness = Observed { arrive, depart, move_to, class, entries }
+locked port Witness = Observed { arrive, depart, move_to, has_ordinary_lock, entries }
 
-type Observed { is_occupied: Bool = false, which: Which = 0, counts: [Int; 3] = [0; 3] }
+type Observed {
+  is_occupied: Bool = false,
+  which: Which = 0,
+  was_ever_ordinary: Bool = false,
+  counts: [Int; 3] = [0; 3],
+}
 
 // Returns false if another thread is inside, or the value isn't the last one that was written.
 fn Observed.arrive(edit self, value: Int) -> Bool {
@@ -29,9 +34,12 @@ fn Observed.arrive(edit self, value: Int) -> Bool {
 
 fn Observed.depart(edit self) { @is_occupied = false }
 
-fn Observed.move_to(edit self, which: Which) { @which = which }
+fn Observed.move_to(edit self, which: Which) {
+  @which = which
+  if which == 2 { @was_ever_ordinary = true }
+}
 
-fn Observed.class(self) -> Which { @which }
+fn Observed.has_ordinary_lock(self) -> Bool { @was_ever_ordinary }
 
 fn Observed.entries(self, which: Int) -> Int { @counts[which] }
 
@@ -39,7 +47,7 @@ with Locks = biaslock.new<Int>(), Witness = Observed {}
 
 fn arrive(edit thread: Thread<Int>, object: Object) {
   expect Witness.arrive(thread.value(object)) and thread.depth(object) == 1
-  expect Witness.class() != 2 or not thread.has_bias(object)
+  expect not (Witness.has_ordinary_lock() and thread.has_bias(object))
   thread.value(object) += 1
 }
 
@@ -115,4 +123,33 @@ test "a revocation that has begun counts for the old class, and by the old class
 
     expect biaslock.report().classes.map(class => class.revocations) == [Int(not got_bias), 0]
   })
+}
+
+// The mover may see the new policy before the thread that caused it has told anyone.
+test "a thread that has seen ordinary locks and run a checkpoint never moves an object out of them" {
+  (p, q) = (biaslock.define_class("P", Thresholds { ordinary_at: 1 }), biaslock.define_class("Q"))
+  Thread<Int>.attach((edit owner) => Thread<Int>.attach((edit mover) => {
+    (object, other) = (mover.create(p, 0), owner.create(p, 0))
+    mover.enter(object)
+    owner.visit(other, (edit _) => {})
+    (was_ordinary, _) = owner.blocking(
+      () => simulate(
+        only: [],
+        () => tasks.all(
+          () => {
+            _ = tasks.yield_now()
+            is_ordinary = biaslock.policy(p) == :ordinary
+            mover.checkpoint()
+            mover.set_class(object, q)
+            mover.leave(object)
+            is_ordinary
+          },
+          () => Thread<Int>.attach((edit requester) => requester.visit(other, (edit _) => {})),
+        ),
+      )
+    )
+
+    mover.enter(object)
+    expect not (was_ordinary and mover.has_bias(object))
+  }))
 }

@@ -113,7 +113,9 @@ fn Model.perform(edit self, step: Step) -> Outcome {
   if step.action == :notify { return :done }
   if step.action is :move_to_a | :move_to_b {
     class = Int(step.action == :move_to_b)
-    if class != object.class { (object.class, object.favors) = (class, none) }
+    if class == object.class { return :done }
+    if @classes[object.class].policy == :ordinary { object.has_own_lock = true }
+    (object.class, object.favors) = (class, none)
     return :done
   }
 
