@@ -1,9 +1,7 @@
 # Notes
 
 ## Open questions
-- May an object be biased again once it has left a class with ordinary locks? For now it may, like
-  any other object of its new class. Rule 12 is taken to be about a lock of the object's own, from
-  its count or a `wait`, and that stays with it in every class.
+None.
 
 ## Rules that must always hold
 1. Two threads are never inside one object together, even during a transfer.
@@ -19,7 +17,7 @@
 10. A thread that has ended, in whatever way, owns nothing.
 11. No object adds more than a class's `object_ordinary_at` revocations to that class's count,
     however many threads race for it, and however often it leaves the class and comes back.
-12. Once an object has an ordinary lock of its own, nobody gets its bias again.
+12. Once an object has an ordinary lock, nobody gets its bias again, in any class.
 13. A refused `attach` harms no object and no other thread.
 14. No notification is lost or invented. A thread that waited before I entered can be picked unless
     it's no longer asleep, and `wait` returns `:notified` only to a thread that was picked.
@@ -29,6 +27,8 @@
 17. Changing an object's class never changes its value, or anyone's depth.
 18. Each entry is reported in the class that its object had when the thread got in.
 19. `set_class` never changes a class's policy or its count of revocations.
+20. However a thread is stopped, nobody is left waiting for an object that it had.
+21. A blocked thread's stop loses only the objects that it's inside.
 
 ## Other rules that a user would notice
 - A revocation is counted when a thread first asks for another's bias, even if the owner is blocked,
@@ -49,8 +49,11 @@
   ordinary lock of its own. It resets no object's count.
 - Counts don't fade, a class is rebiased once, and a class's ordinary locks are permanent.
 - A thread follows a change of policy from its next checkpoint, even if the thread that caused the
-  change was then stopped. It stays inside whatever it has entered, and gives that back at the last
-  exit.
+  change was then stopped. Until then it can still get a bias in a class that has gone to ordinary
+  locks. It stays inside whatever it has entered, and gives that back at the last exit.
+- `set_class` goes by the old class's policy at the time of the call, even before the thread's next
+  checkpoint. Passing through a class with ordinary locks, without leaving the object, is enough to
+  give it one for life.
 - Threads that wait for an object get it in the order that they came. One that has others behind it
   gets no bias.
 - A requester whose turn comes just as it's canceled enters the object. So does a thread that's in

@@ -91,8 +91,10 @@ thread.leave(object)
   The call isn't an entry. Setting the class that the object already has changes nothing.
 - The thread's bias ends, so the object is given back at the last exit. That's no revocation, and
   neither is asking for the object before that exit.
-- From then on it follows the new class's policy, even for threads that were already waiting. So it
-  can be biased again after it has left a class with ordinary locks.
+- From then on it follows the new class's policy, even for threads that were already waiting.
+- But an object that leaves a class with ordinary locks keeps an ordinary lock for life, in every
+  class, and its outermost entries are reported as locked. One that left before the class got them
+  can still be biased.
 - Each entry is reported in the class that the object had when the thread got in. What has been
   counted stays with the old class. So does a revocation that had begun, which goes by the old
   class's thresholds.

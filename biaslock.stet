@@ -190,9 +190,11 @@ pub fn Thread.remove(edit self, object: Object) -> T fails NotInside uses Header
 }
 
 // Moves an object that the thread is inside to another class. It keeps its name, its value, its
-// line and its own count of revocations. Any bias ends, which is no revocation, so the object is
-// given back at the last exit. If it already has that class, nothing changes.
-pub fn Thread.set_class(edit self, object: Object, class: Class) fails NotInside uses Headers {
+// line and its own count of revocations, and an ordinary lock even if that was its class's. Any
+// bias ends, which is no revocation, so the object is given back at the last exit. If it already
+// has that class, nothing changes.
+pub fn Thread.set_class(edit self, object: Object, class: Class) fails NotInside
+    uses Directory, Headers {
   claim fails == (old @depth(object) == 0)
   claim if fails or (old @holdings).class_of(object) == class {
     identical(self, old self) and Headers<T>.set_class never called
@@ -202,7 +204,14 @@ pub fn Thread.set_class(edit self, object: Object, class: Class) fails NotInside
       and Headers<T>.set_class(object.page(), object, class) called
   }
 
-  claim before Headers<T>.set_class(_, moved, given) { moved == object and given == class }
+  claim before Headers<T>.set_class(_, moved, given, old_policy) {
+    moved == object
+      and given == class
+      and any Directory.policy(asked) returned found {
+        (old @holdings).class_of(object) == asked and found == old_policy
+      }
+  }
+
   claim every any_object: Object {
     @depth(any_object) == (old self).depth(any_object)
       and identical(@holdings.value_of(any_object), (old @holdings).value_of(any_object))
@@ -211,8 +220,11 @@ pub fn Thread.set_class(edit self, object: Object, class: Class) fails NotInside
   claim holdings.only_changed(old @holdings, @holdings, object)
 
   if @depth(object) == 0 { fail NotInside {} }
-  if @holdings.class_of(object) == class { return }
-  Headers<T>.set_class(object.page(), object, class)
+  old_class = @holdings.class_of(object) else panic("an object that's entered is held")
+  if old_class == class { return }
+
+  // The thread's own record of the policy won't do, since it can lag behind what others have seen.
+  Headers<T>.set_class(object.page(), object, class, Directory.policy(old_class))
   @holdings.set_class(object, class)
   @tally.add_class(class)
 }

@@ -66,7 +66,7 @@ internal type Stripe<T: Copy + Owned> {
   }
 
   // Nothing else changes a living object's count, and so nothing ends its ordinary lock.
-  claim every method except [page, state, raise_count, begin_wait] {
+  claim every method except [page, state, raise_count, set_class, begin_wait] {
     every object: Object {
       if (old self).count_of(object) is some(count) and @state_of(object) is not none {
         @count_of(object) == count
@@ -203,12 +203,21 @@ internal fn Stripe.raise_count(edit self, object: Object, count: ObjectCount) {
 }
 
 // Moves an object that a thread has to another class, and ends any bias. The thread has to give the
-// value back unasked, so those who join the line from now on revoke nothing.
-internal fn Stripe.set_class(edit self, object: Object, class: Class) {
+// value back unasked, so those who join the line from now on revoke nothing. If the class that it
+// leaves has ordinary locks, it keeps one for life.
+internal fn Stripe.set_class(edit self, object: Object, class: Class, old_policy: Policy) {
   claim (old self).holder_of(object) is some(thread)
     and identical(@state_of(object), some(:locked(thread)))
   claim @class_of(object) == class and only_changed(old self, self, object)
   claim identical(@lines, old @lines) and identical(@sleepers, old @sleepers)
+  claim every any_object: Object {
+    @count_of(any_object)
+      == if any_object == object and old_policy == :ordinary {
+        some(own_lock)
+      } else {
+        (old self).count_of(any_object)
+      }
+  }
 
   @check_living(object)
   edit page = @page(object)
@@ -216,6 +225,7 @@ internal fn Stripe.set_class(edit self, object: Object, class: Class) {
     page.state(object.offset()) else panic("only an object that a thread has changes class")
   page.state(object.offset()) = :locked(thread)
   page.set_label(object.offset(), Label { generation: object.generation(), class })
+  if old_policy == :ordinary { page.set_count(object.offset(), own_lock) }
 }
 
 // Takes back an object's value from a thread, and makes that thread one of its sleepers. The two

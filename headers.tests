@@ -218,7 +218,7 @@ test "after a change of class, nobody is asked for the object, and its line foll
   class = Class { index: each(1, 65_535, 65_536) }
   for thread in 0..2 { _ = stripe.acquire(object, waiter(thread), [:biased]) }
   stripe.raise_count(object, 1)
-  stripe.set_class(object, class)
+  stripe.set_class(object, class, :rebiased)
   expect not stripe.is_revoked(object) and stripe.count(object) == 1
 
   var policies = List<Policy?>.filled(Int(class.index) + 1, :biased)
@@ -240,6 +240,6 @@ test "a change of class doesn't revive the name that an object's place had befor
   _ = stripe.remove(removed)
   heir = stripe.add(point, 2)
   _ = stripe.acquire(heir, waiter(0), [:biased])
-  stripe.set_class(heir, Class { index: 1 })
+  stripe.set_class(heir, Class { index: 1 }, :biased)
   expect stripe.refusal(removed) == :removed and stripe.refusal(heir) is none
 }

@@ -70,7 +70,9 @@ internal type World {
   count: Int = 0,
   is_worn_out: Bool = false,
   revoker: Revoker? = none,
-  was_waited_on: Bool = false,
+
+  // It has been waited on, or has left a class with ordinary locks.
+  was_given_a_lock: Bool = false,
 }
   // Only one table has the object.
   claim every who, actor in @actors { actor.holdings().has(@object) == (@place == :table(who)) }
@@ -117,8 +119,8 @@ internal type World {
     actor.phase is not :in_wait(_) or @stripe.holder_of(@object) != who
   }
 
-  // An object that has been waited on has an ordinary lock.
-  claim if @was_waited_on {
+  // Such an object has an ordinary lock.
+  claim if @was_given_a_lock {
     (@is_gone() or @stripe.count_of(@object) == own_lock)
       and @stripe.state_of(@object) is not some(:biased(_, _))
       and every actor in @actors { not actor.holdings().has_bias(@object) }
@@ -165,10 +167,10 @@ internal type World {
   }
 
   // The header has the object's count, apart from a revocation that's between the class and the
-  // header, until the object is waited on.
+  // header, until the object is given a lock in another way.
   claim @count >= 0 and (@is_worn_out or @count < 100)
   claim if @revoker is some(revoker) {
-    (@is_gone() or @was_waited_on or @stripe.count_of(@object) == revoker.bias.count)
+    (@is_gone() or @was_given_a_lock or @stripe.count_of(@object) == revoker.bias.count)
       and if revoker.threshold is some(threshold) {
         @count == revoker.bias.count + 1 and @is_worn_out == (@count >= threshold)
       } else {
@@ -176,7 +178,7 @@ internal type World {
       }
   } else {
     @is_gone()
-      or @was_waited_on
+      or @was_given_a_lock
       or (@stripe.count_of(@object) is some(count)
         and Int(count) == if @is_worn_out { Int(own_lock) } else { @count })
   }
@@ -203,6 +205,7 @@ internal type World {
   }
 
   claim every method except [set_class] { @class == old @class }
+  claim every method except [set_class, wait] { @was_given_a_lock == old @was_given_a_lock }
 
   // Once the object has had its last revocation, it has no more, and nobody gets its bias.
   claim every method {
@@ -213,10 +216,11 @@ internal type World {
     }
   }
 
-  // A wait's lock is for life, and only a revocation that had begun before it can still count.
+  // A lock from a wait or a move is for life, and only a revocation that had begun before it can
+  // still count.
   claim every method {
-    if old @was_waited_on {
-      @was_waited_on
+    if old @was_given_a_lock {
+      @was_given_a_lock
         and if old @revoker is none { @revoker is none and added_nothing(old self, self) }
     }
   }
@@ -299,14 +303,14 @@ pub proof fn keeps_a_removed_object_out(world: World) {
 }
 
 // No object adds more than a class's threshold to that class's count, and none has a lock of its
-// own before it's worn out, unless it has been waited on.
+// own before it's worn out, unless it has been waited on or has left a class with ordinary locks.
 pub proof fn keeps_to_the_threshold(world: World) {
   claim every account in world.accounts {
     if account.threshold() is some(threshold) { account.added <= threshold }
   }
 
   claim if world.stripe.count_of(world.object) == own_lock and not world.is_gone() {
-    world.is_worn_out or world.was_waited_on
+    world.is_worn_out or world.was_given_a_lock
   }
 }
 
@@ -447,7 +451,7 @@ internal fn World.wait(edit self, who: ThreadId) {
   edit actor = @actors[who]
   actor.phase = :in_wait(actor.table.depth(@object))
   @stripe.begin_wait(@object, Waiter { thread: who, wake }, actor.table.remove(@object))
-  (@place, @was_waited_on) = (:header, true)
+  (@place, @was_given_a_lock) = (:header, true)
 }
 
 // Even an owner, which doesn't look at the header, misses no sleeper.
@@ -528,9 +532,13 @@ internal fn World.come_back(edit self, who: ThreadId) -> Bool? {
   grant.was_picked
 }
 
-internal fn World.set_class(edit self, who: ThreadId, class: Class) {
+// `old_policy` is what the thread has just looked up for the object's present class.
+internal fn World.set_class(edit self, who: ThreadId, class: Class, old_policy: Policy) {
   claim if (old self).can_act_inside(who) and class != old @class {
-    @class == class and not @has_bias(who) and @stripe.state_of(@object) == :locked(who)
+    @class == class
+      and not @has_bias(who)
+      and @stripe.state_of(@object) == :locked(who)
+      and @was_given_a_lock == (old @was_given_a_lock or old_policy == :ordinary)
   } else {
     identical(self, old self)
   }
@@ -544,9 +552,10 @@ internal fn World.set_class(edit self, who: ThreadId, class: Class) {
   }
 
   if not @can_act_inside(who) or @actors[who].table.class_of(@object) == class { return }
-  @stripe.set_class(@object, class)
+  @stripe.set_class(@object, class, old_policy)
   @actors[who].table.set_class(@object, class)
   @class = class
+  if old_policy == :ordinary { @was_given_a_lock = true }
 }
 
 // Writes as `Thread.value` does.
@@ -726,7 +735,7 @@ internal type HeaderStep =
   | raise_count(ObjectCount)
   | release(Int)
   | recover(ThreadId, Int)
-  | set_class(Class)
+  | set_class(Class, Policy)
   | begin_wait(ThreadId, Int)
   | notify
   | notify_all
@@ -764,7 +773,7 @@ internal fn World.change_other_header(edit self, other: Object, step: HeaderStep
     :raise_count(count) => @stripe.raise_count(other, count)
     :release(value) => @stripe.release(other, value)
     :recover(who, value) => _ = @stripe.recover(other, who, value)
-    :set_class(class) => @stripe.set_class(other, class)
+    :set_class(class, old_policy) => @stripe.set_class(other, class, old_policy)
     :begin_wait(who, value) => @stripe.begin_wait(other, Waiter { thread: who, wake }, value)
     :notify => _ = @stripe.notify(other)
     :notify_all => _ = @stripe.notify_all(other)

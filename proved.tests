@@ -88,7 +88,7 @@ test "a revocation that has begun stays with the old class, and the object's cou
   var world = new_world(2)
   policies: List<Policy?> = [:biased, :biased]
   for who in 0..2 { world.enter(who, policies) }
-  world.set_class(0, line)
+  world.set_class(0, line, :biased)
   world.leave(0)
   world.release()
   world.count_and_ask(1)
@@ -150,7 +150,10 @@ test "no order of steps panics" (seed: Int) {
     }
 
     world.bring_stale_copy(who, -1)
-    if rng.chance(0.1) { world.set_class(who, [point, line][rng.below(2)]) }
+    if rng.chance(0.1) {
+      world.set_class(who, [point, line][rng.below(2)], if n < 200 { :biased } else { policy })
+    }
+
     if can_wait and n >= 100 {
       match rng.below(12) {
         0 => world.wait(who)

@@ -71,9 +71,9 @@ Tripwire is Headers<Int> {
     Headers<Int>.remove(page, object)
   }
 
-  fn set_class(self, page: Int, object: Object, class: Class) {
+  fn set_class(self, page: Int, object: Object, class: Class, old_policy: Policy) {
     @step()
-    Headers<Int>.set_class(page, object, class)
+    Headers<Int>.set_class(page, object, class, old_policy)
   }
 
   fn begin_wait(self, page: Int, object: Object, sleeper: Waiter, has_time: Bool, take value: Int) {

@@ -30,7 +30,7 @@ internal port Headers<T: Copy + Owned> {
   recover(page: Int, object: Object, owner: ThreadId, take value: T)
   recover_all(page: Int, owner: ThreadId, take shelf: Shelf<T>)
   remove(page: Int, object: Object)
-  set_class(page: Int, object: Object, class: Class)
+  set_class(page: Int, object: Object, class: Class, old_policy: Policy)
   begin_wait(page: Int, object: Object, sleeper: Waiter, has_time: Bool, take value: T)
   time_out(page: Int, object: Object, thread: ThreadId)
   notify(page: Int, object: Object) -> Bool
@@ -102,8 +102,8 @@ pub LockedStripe<T> is Headers<T> {
     wake(@stripe.remove(object))
   }
 
-  fn set_class(edit self, _page: Int, object: Object, class: Class) {
-    @stripe.set_class(object, class)
+  fn set_class(edit self, _page: Int, object: Object, class: Class, old_policy: Policy) {
+    @stripe.set_class(object, class, old_policy)
   }
 
   fn begin_wait(

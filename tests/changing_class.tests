@@ -284,7 +284,9 @@ test "a waiter gets the bias in the new class, unless the old one had ordinary l
       a.set_class(x, q)
       a.leave(x)
       pause(edit a, 20ms)
-      expect visit(edit a, x) == not is_ordinary
+
+      // If B got the bias, this is the object's second revocation.
+      expect not visit(edit a, x)
     }),
     () => after(10ms, (edit b) => expect visit(edit b, x) == not is_ordinary),
   )

@@ -128,28 +128,23 @@ test "a revocation that has begun counts for the old class, and by the old class
 // The mover may see the new policy before the thread that caused it has told anyone.
 test "a thread that has seen ordinary locks and run a checkpoint never moves an object out of them" {
   (p, q) = (biaslock.define_class("P", Thresholds { ordinary_at: 1 }), biaslock.define_class("Q"))
-  Thread<Int>.attach((edit owner) => Thread<Int>.attach((edit mover) => {
-    (object, other) = (mover.create(p, 0), owner.create(p, 0))
-    mover.enter(object)
+  Thread<Int>.attach((edit owner) => {
+    (object, other) = (owner.create(p, 0), owner.create(p, 0))
     owner.visit(other, (edit _) => {})
-    (was_ordinary, _) = owner.blocking(
-      () => simulate(
-        only: [],
-        () => tasks.all(
-          () => {
-            _ = tasks.yield_now()
-            is_ordinary = biaslock.policy(p) == :ordinary
-            mover.checkpoint()
-            mover.set_class(object, q)
-            mover.leave(object)
-            is_ordinary
-          },
-          () => Thread<Int>.attach((edit requester) => requester.visit(other, (edit _) => {})),
-        ),
-      )
-    )
+    owner.blocking(() => simulate(only: [], () => cores.each(2, who => {
+      Thread<Int>.attach((edit thread) => {
+        if who == 0 {
+          return thread.visit(other, (edit _) => {})
+        }
 
-    mover.enter(object)
-    expect not (was_ordinary and mover.has_bias(object))
-  }))
+        thread.enter(object)
+        was_ordinary = biaslock.policy(p) == :ordinary
+        thread.checkpoint()
+        thread.set_class(object, q)
+        thread.leave(object)
+        thread.enter(object)
+        expect not (was_ordinary and thread.has_bias(object))
+      })
+    })))
+  })
 }
