@@ -1,4 +1,5 @@
 import biaslock { Entries, Locks, Thread, Thresholds }
+import sim
 
 with Locks = biaslock.new<Int>()
 
@@ -34,4 +35,42 @@ test "classes on both sides of the 65,536th are counted and rebiased apart" {
     expect report.classes[index].entries == Entries { biased: 4, locked: 3, nested: 2 }
     expect report.classes[index].policy == :rebiased
   }
+}
+
+// Returns the bytes that it takes to put objects through every kind of step. That many unused
+// classes are defined before each of the three that are used.
+fn cost_with(unused: [Int; 3]) -> Int {
+  with Locks = biaslock.new<Int>() {
+    classes = unused.map(count => {
+      for _ in 0..count { _ = biaslock.define_class("Unused") }
+      biaslock.define_class("Used", Thresholds { rebias_at: 1, ordinary_at: 2 })
+    })
+
+    sim.bytes_allocated(() => Thread<Int>.attach((edit ann) => {
+      objects = List.filled_by(300, n => ann.create(classes[n % 2], 0))
+      for object in objects {
+        for _ in 0..2 {
+          ann.visit(object, (edit _) => {})
+        }
+      }
+
+      for object in objects[..4] {
+        ann.blocking(() => Thread<Int>.attach((edit bo) => {
+          bo.enter(object)
+          bo.set_class(object, classes[2])
+          _ = bo.wait(object, 0s)
+        }))
+      }
+
+      ann.publish_counts()
+    }))
+  }
+}
+
+// Whatever is kept for each class, or for each object of a late one, shows up as memory.
+test "classes that have never had an object cost the others nothing" {
+  set_time_limit(120s)
+  var unused = [0; 3]
+  unused[each(0..3)] = each(300, 65_536)
+  expect cost_with(unused) == cost_with([0; 3])
 }
