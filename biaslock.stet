@@ -16,7 +16,7 @@ import ./classes
 import ./directory { Directory, Records }
 import ./headers { Bias, Grant, Owner }
 import ./holdings { Holdings, only_revoked }
-import ./ids { ThreadId, Waiter, page_size }
+import ./ids { ClassNumber, ThreadId, Waiter, page_size }
 import ./mailbox { Mail }
 import ./reports { Kind }
 import ./shelves
@@ -25,7 +25,7 @@ import ./stripes { HeaderCleanup, Headers, MailboxCleanup, Mailboxes }
 import ./tallies { Tally, counted_one, counts_kept }
 
 pub type CantEnter = headers.CantEnter
-pub type Class = ids.Class
+pub type Class = ids.ClassNumber
 pub type ClassReport = reports.ClassReport
 pub type Entries = reports.Entries
 pub type Object = ids.Object
@@ -499,7 +499,7 @@ fn Thread.answer(edit self, object: Object) {
 }
 
 // Gives up the thread's biases in a class whose policy has changed.
-fn Thread.adopt(edit self, class: Class, policy: Policy) {
+fn Thread.adopt(edit self, class: ClassNumber, policy: Policy) {
   spec is_news = old @policies.get(class.index) is some(some(heard)) and Int(policy) > Int(heard)
 
   claim only_revoked(old @holdings, @holdings)
@@ -526,7 +526,7 @@ fn Thread.adopt(edit self, class: Class, policy: Policy) {
   @holdings.revoke_class(class, (object, take value) => release(object, value))
 }
 
-fn Thread.known_policy(edit self, class: Class) -> Policy {
+fn Thread.known_policy(edit self, class: ClassNumber) -> Policy {
   @policies.grow_to(Int(class.index) + 1, none)
   policy = @policies[class.index] else Directory.policy(class)
   @policies[class.index] = policy
@@ -678,7 +678,7 @@ fn await_turn<T: Copy + Owned>(me: Waiter, object: Object, timeout: Duration = f
   me.wake.wait_until(timeout, () => Headers<T>.is_ready(object.page(), object, me.thread))
 }
 
-fn ask<T: Copy + Owned>(owner: Owner, object: Object, class: Class) {
+fn ask<T: Copy + Owned>(owner: Owner, object: Object, class: ClassNumber) {
   claim Mailboxes<T>.ask(owner.thread, object) called
   claim after Mailboxes<T>.ask returned some(_) {
     Headers<T>.recover(object.page(), object, owner.thread) called
@@ -692,7 +692,7 @@ fn ask<T: Copy + Owned>(owner: Owner, object: Object, class: Class) {
 
 // Only the class can say whether a revocation counts, so the object hears second. The requester is
 // first in line meanwhile, so nobody can be granted the object on its old count.
-fn count_revocation(owner: ThreadId, bias: Bias, object: Object, class: Class) {
+fn count_revocation(owner: ThreadId, bias: Bias, object: Object, class: ClassNumber) {
   claim after Directory.count_revocation returned some(counted) {
     counted.change is none or announce(class) called
   }

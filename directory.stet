@@ -3,7 +3,7 @@
 import tasks
 import ./classes { ClassRecord, ObjectThreshold, Policy, Thresholds }
 import ./headers { stripe_count }
-import ./ids { Class, ThreadId }
+import ./ids { ClassNumber, ThreadId }
 import ./reports { ClassReport, Entries, Kind, Report }
 
 internal locked port Directory = Records {
@@ -44,23 +44,23 @@ internal data Counted { object_ordinary_at: ObjectThreshold?, change: Change? }
 
 internal fn Records.new() -> Records { Records {} }
 
-internal fn Records.define_class(edit self, name: Str, thresholds: Thresholds) -> Class {
+internal fn Records.define_class(edit self, name: Str, thresholds: Thresholds) -> ClassNumber {
   claim result.index == old @classes.size
   claim @record(result).thresholds == thresholds and @record(result).revocations == 0
 
-  class = Class { index: u32(@classes.size) }
+  class = ClassNumber { index: u32(@classes.size) }
   @classes.push(ClassRecord.new(name, thresholds))
   @entries.push(Entries {})
   class
 }
 
-internal fn Records.policy(self, class: Class) -> Policy { @record(class).policy }
+internal fn Records.policy(self, class: ClassNumber) -> Policy { @record(class).policy }
 
 // Counts the revocation of an owner's bias, unless a change of policy or the owner's end had
 // already ended that.
 internal fn Records.count_revocation(
   edit self,
-  class: Class,
+  class: ClassNumber,
   owner: ThreadId,
   granted_under: Policy,
 ) -> Counted? {
@@ -99,7 +99,7 @@ fn Records.has_ended(self, thread: ThreadId) -> Bool {
   unit.has_ended()
 }
 
-internal fn Records.latest_change(self, class: Class) -> Change {
+internal fn Records.latest_change(self, class: ClassNumber) -> Change {
   Change { policy: @policy(class), threads: @threads.keys() }
 }
 
@@ -157,6 +157,6 @@ internal fn Records.report(self) -> Report {
   Report { classes, checkpoints: @checkpoints }
 }
 
-fn Records.record(self, class: Class) -> edit ClassRecord {
+fn Records.record(self, class: ClassNumber) -> edit ClassRecord {
   @classes.get(class.index) else panic("a Class is used only with the heap that defined it")
 }

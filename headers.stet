@@ -5,7 +5,7 @@
 // what keeps two threads apart.
 
 import ./classes { ObjectCount, Policy, own_lock }
-import ./ids { Class, Object, Pick, ThreadId, Waiter, last_generation, page_size }
+import ./ids { ClassNumber, Object, Pick, ThreadId, Waiter, last_generation, page_size }
 import ./pages { Label, Page, least_room }
 import ./sleepers { Sleepers }
 
@@ -76,7 +76,7 @@ internal type Stripe<T: Copy + Owned> {
 
 internal data Grant<T: Copy + Owned> {
   value: T,
-  class: Class,
+  class: ClassNumber,
   is_biased: Bool,
   was_picked: Bool = false,
 }
@@ -92,15 +92,15 @@ internal data Bias { granted_under: Policy, count: ObjectCount }
 // After `unknown_class`, nothing has changed, and the thread has to look up that class's policy.
 internal type Acquired<T: Copy + Owned> =
   | granted(Grant<T>)
-  | queued(Class, Owner?)
-  | unknown_class(Class)
+  | queued(ClassNumber, Owner?)
+  | unknown_class(ClassNumber)
 
 // As with `Acquired`, nothing has changed after `unknown_class`, and the thread keeps its turn.
-internal type Turn<T: Copy + Owned> = granted(Grant<T>) | unknown_class(Class)
+internal type Turn<T: Copy + Owned> = granted(Grant<T>) | unknown_class(ClassNumber)
 
 internal fn Stripe.new(number: StripeNumber) -> Stripe<T> { Stripe { number } }
 
-internal fn Stripe.add(edit self, class: Class, take value: T) -> Object {
+internal fn Stripe.add(edit self, class: ClassNumber, take value: T) -> Object {
   // The name is a new one, even if its place isn't.
   claim (old self).state_of(result) is none and not (old self).is_removed(result)
   claim identical(@state_of(result), some(:resting(old value))) and @class_of(result) == class
@@ -205,7 +205,7 @@ internal fn Stripe.raise_count(edit self, object: Object, count: ObjectCount) {
 // Moves an object that a thread has to another class, and ends any bias. The thread has to give the
 // value back unasked, so those who join the line from now on revoke nothing. If the class that it
 // leaves has ordinary locks, it keeps one for life.
-internal fn Stripe.set_class(edit self, object: Object, class: Class, old_policy: Policy) {
+internal fn Stripe.set_class(edit self, object: Object, class: ClassNumber, old_policy: Policy) {
   claim (old self).holder_of(object) is some(thread)
     and identical(@state_of(object), some(:locked(thread)))
   claim @class_of(object) == class and only_changed(old self, self, object)
@@ -410,7 +410,7 @@ internal fn Stripe.remove(edit self, object: Object) -> List<Waiter> {
   generation = object.generation() + 1
   edit page = @page(object)
   page.state(object.offset()) = :vacant
-  page.set_label(object.offset(), Label { generation, class: Class { index: 0 } })
+  page.set_label(object.offset(), Label { generation, class: ClassNumber { index: 0 } })
   if generation < last_generation {
     @vacant.push(Object.at(object.page(), object.offset(), generation))
   }
@@ -636,7 +636,7 @@ internal spec fn Stripe.state_of(self, object: Object) -> State<T>? {
   if state is :vacant { none } else { state }
 }
 
-internal spec fn Stripe.class_of(self, object: Object) -> Class? {
+internal spec fn Stripe.class_of(self, object: Object) -> ClassNumber? {
   if @state_of(object) is none { none } else { @label_of(object)?.class }
 }
 

@@ -1,6 +1,6 @@
 import tasks
 
-const point = Class { index: 0 }
+const point = ClassNumber { index: 0 }
 
 fn waiter(thread: ThreadId) -> Waiter { Waiter { thread, wake: tasks.Notify.new() } }
 
@@ -100,7 +100,7 @@ test "an index is retired before its generation can wrap around" {
 
 test "a place that's used again takes its new object's class" {
   var stripe = Stripe<Int>.new(0)
-  (removed, line) = (stripe.add(point, 1), Class { index: 1 })
+  (removed, line) = (stripe.add(point, 1), ClassNumber { index: 1 })
   _ = stripe.acquire(removed, waiter(0), [:biased])
   _ = stripe.remove(removed)
 
@@ -215,7 +215,7 @@ test "an object's sleepers are woken when it's removed or lost, and its heir has
 test "after a change of class, nobody is asked for the object, and its line follows the new class" {
   var stripe = Stripe<Int>.new(0)
   (neighbor, object) = (stripe.add(point, 6), stripe.add(point, 7))
-  class = Class { index: each(1, 65_535, 65_536) }
+  class = ClassNumber { index: each(1, 65_535, 65_536) }
   for thread in 0..2 { _ = stripe.acquire(object, waiter(thread), [:biased]) }
   stripe.raise_count(object, 1)
   stripe.set_class(object, class, :rebiased)
@@ -240,6 +240,6 @@ test "a change of class doesn't revive the name that an object's place had befor
   _ = stripe.remove(removed)
   heir = stripe.add(point, 2)
   _ = stripe.acquire(heir, waiter(0), [:biased])
-  stripe.set_class(heir, Class { index: 1 }, :biased)
+  stripe.set_class(heir, ClassNumber { index: 1 }, :biased)
   expect stripe.refusal(removed) == :removed and stripe.refusal(heir) is none
 }

@@ -1,12 +1,12 @@
 // A thread's private bookkeeping: the objects whose values it has, and how deep it is inside each.
 // Nothing here takes a lock.
 
-import ./ids { Class, Object, PageNumber, no_stamp }
+import ./ids { ClassNumber, Object, PageNumber, no_stamp }
 import ./shelves { Shelf, Slot, hand_over }
 
 // How a thread has an object. `depth` counts the entries that haven't been left yet, and
 // `is_biased` says whether the thread keeps the object once it has left.
-data Standing { class: Class, depth: Size, is_biased: Bool }
+data Standing { class: ClassNumber, depth: Size, is_biased: Bool }
 
 // A standing is kept in its object's slot if it fits. The slot's marks are then the depth, plus
 // `unbiased` if the object is so. That makes them 0 for an owner's idle object, the usual case.
@@ -45,7 +45,7 @@ internal type Holdings<T: Copy + Owned> {
     }
   }
 
-internal type Entry = outermost(Class) | nested(Class) | not_held
+internal type Entry = outermost(ClassNumber) | nested(ClassNumber) | not_held
 
 internal type Exit<T: Copy + Owned> = kept | give_back(T) | not_inside
 
@@ -64,7 +64,7 @@ internal inline fn Holdings.is_noted(self, object: Object) -> Bool { @noted == o
 // Returns the entry that a visit to a slot's object would be. A spilled slot doesn't say, so it
 // gets `not_held`, which sends the caller the slow way.
 internal inline fn entry_for<T: Copy + Owned>(slot: Slot<T>, is_noted: Bool) -> Entry {
-  class = Class { index: slot.short_class }
+  class = ClassNumber { index: slot.short_class }
   if slot.marks == 0 and not is_noted { return :outermost(class) }
   if slot.marks != spilled { :nested(class) } else { :not_held }
 }
@@ -85,10 +85,16 @@ internal fn Holdings.has_bias(self, object: Object) -> Bool {
   @standing(object)?.is_biased else false
 }
 
-internal fn Holdings.class_of(self, object: Object) -> Class? { @standing(object)?.class }
+internal fn Holdings.class_of(self, object: Object) -> ClassNumber? { @standing(object)?.class }
 
 // Adds an object that the thread has just been granted, and so has entered once.
-internal fn Holdings.add(edit self, object: Object, class: Class, is_biased: Bool, take value: T) {
+internal fn Holdings.add(
+  edit self,
+  object: Object,
+  class: ClassNumber,
+  is_biased: Bool,
+  take value: T,
+) {
   claim not (old self).has(object)
   claim @depth(object) == 1 and @has_bias(object) == is_biased
   claim identical(@value_of(object), some(old value)) and @class_of(object) == class
@@ -101,7 +107,13 @@ internal fn Holdings.add(edit self, object: Object, class: Class, is_biased: Boo
 }
 
 // Adds an object that the thread has got back after a wait, at the depth that it had.
-internal fn Holdings.restore(edit self, object: Object, class: Class, depth: Size, take value: T) {
+internal fn Holdings.restore(
+  edit self,
+  object: Object,
+  class: ClassNumber,
+  depth: Size,
+  take value: T,
+) {
   proved require depth > 0
   claim not (old self).has(object)
   claim @depth(object) == depth and not @has_bias(object)
@@ -124,7 +136,7 @@ internal inline fn Holdings.enter(edit self, object: Object) -> Entry {
 
   noted = @noted
   edit slot = @get(object) else return :not_held
-  (marks, class) = (slot.marks, Class { index: slot.short_class })
+  (marks, class) = (slot.marks, ClassNumber { index: slot.short_class })
   if marks == 0 and noted == nothing_noted {
     @noted = object.bits
     return :outermost(class)
@@ -199,7 +211,7 @@ internal fn Holdings.revoke(edit self, object: Object) -> T? {
 
 // Moves an object that the thread is inside to a class, and ends any bias, so that the last `leave`
 // gives it back.
-internal fn Holdings.set_class(edit self, object: Object, class: Class) {
+internal fn Holdings.set_class(edit self, object: Object, class: ClassNumber) {
   proved require @depth(object) > 0
   claim @class_of(object) == class and not @has_bias(object)
   claim @depth(object) == old @depth(object)
@@ -210,7 +222,7 @@ internal fn Holdings.set_class(edit self, object: Object, class: Class) {
 }
 
 // Revokes every bias in a class. This reads the whole table, but a class changes at most twice.
-internal fn Holdings.revoke_class(edit self, class: Class, give_back: fn(Object, take T)) {
+internal fn Holdings.revoke_class(edit self, class: ClassNumber, give_back: fn(Object, take T)) {
   claim only_revoked(old self, self)
   claim every object: Object {
     if (old self).class_of(object) == class {
@@ -352,7 +364,7 @@ inline fn Holdings.standing(self, object: Object) -> Standing? {
   slot = try @get(object)
   if slot.marks == spilled { return @spilled[object] }
   Standing {
-    class: Class { index: slot.short_class },
+    class: ClassNumber { index: slot.short_class },
     depth: Int(slot.marks % unbiased) + Int(@is_noted(object)),
     is_biased: slot.marks < unbiased,
   }
@@ -451,7 +463,7 @@ internal spec fn only_revoked<T: Copy + Owned>(before: Holdings<T>, after: Holdi
 spec fn is_partly_revoked<T: Copy + Owned>(
   before: Holdings<T>,
   after: Holdings<T>,
-  class: Class,
+  class: ClassNumber,
 ) -> Bool {
   only_revoked(before, after) and every object: Object {
     before.class_of(object) == class or is_same(before, after, object)

@@ -1,6 +1,6 @@
-import ./ids { Class, page_size }
+import ./ids { ClassNumber, page_size }
 
-const point = Class { index: 0 }
+const point = ClassNumber { index: 0 }
 
 fn numbered(index: Size) -> Object { Object.at(u32(index / page_size), index % page_size) }
 
@@ -54,17 +54,17 @@ test "a bulk revocation takes a class's idle objects, and leaves the other class
   other = numbered(2)
   holdings.add(numbered(0), point, is_biased: true, value: "entered")
   holdings.add(numbered(900), point, is_biased: true, value: "idle")
-  holdings.add(other, Class { index: 1 }, is_biased: true, value: "other")
+  holdings.add(other, ClassNumber { index: 1 }, is_biased: true, value: "other")
   for object in [numbered(900), other] { _ = holdings.leave(object) }
 
   holdings.revoke_class(point, (_, take value) => given.push(value))
   expect given == ["idle"]
   expect holdings.leave(numbered(0)) == :give_back("entered")
-  expect holdings.enter(other) == :outermost(Class { index: 1 })
+  expect holdings.enter(other) == :outermost(ClassNumber { index: 1 })
 }
 
 test "a depth or a class that's too large for its slot is kept exactly" {
-  class = Class { index: each(0, 65_535, 65_536) }
+  class = ClassNumber { index: each(0, 65_535, 65_536) }
   revoked_at = each(1, 126, 127, 128, 300, 301)
   var holdings = Holdings<Int>.new()
   holdings.add(numbered(3), class, is_biased: true, value: 7)
@@ -112,7 +112,7 @@ test "the entry that's noted apart counts like any other" {
 }
 
 test "a change of class keeps the depth and the value, and the last exit gives the object back" {
-  (before, after) = (Class { index: each(0, 65_536) }, Class { index: each(1, 65_537) })
+  (before, after) = (ClassNumber { index: each(0, 65_536) }, ClassNumber { index: each(1, 65_537) })
   (object, depth) = (numbered(3), each(1, 2, 126, 127, 128, 300))
   var holdings = Holdings<Int>.new()
   holdings.add(object, before, is_biased: true, value: 7)

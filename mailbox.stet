@@ -5,9 +5,9 @@
 
 import ./classes { Policy }
 import ./holdings { Holdings, only_revoked }
-import ./ids { Class, Object }
+import ./ids { ClassNumber, Object }
 
-internal type Mail = request(Object) | new_policy(Class, Policy)
+internal type Mail = request(Object) | new_policy(ClassNumber, Policy)
 
 internal type Mailbox<T: Copy + Owned> {
   pub readonly mail: List<Mail> = [],
@@ -36,7 +36,7 @@ internal fn Mailbox.ask(edit self, object: Object) -> T? {
 }
 
 // A parked owner hears of the change later, since nobody has to wait for it to act.
-internal fn Mailbox.announce(edit self, class: Class, policy: Policy) {
+internal fn Mailbox.announce(edit self, class: ClassNumber, policy: Policy) {
   claim @mail == old @mail + [:new_policy(class, policy)] and identical(@parked, old @parked)
 
   @mail.push(:new_policy(class, policy))

@@ -1,6 +1,6 @@
-import ./ids { Class }
+import ./ids { ClassNumber }
 
-const point = Class { index: 0 }
+const point = ClassNumber { index: 0 }
 const idle = Object.at(0, 1)
 const entered = Object.at(0, 2)
 

@@ -5,9 +5,9 @@
 // It likewise has no room for counts of revocations until one of its objects is revoked.
 
 import ./classes { ObjectCount }
-import ./ids { Class, Generation, Offset, page_size }
+import ./ids { ClassNumber, Generation, Offset, page_size }
 
-internal data Label { generation: Generation, class: Class }
+internal data Label { generation: Generation, class: ClassNumber }
 
 type Header<State> { state: State, short_label: u16 }
 
@@ -37,7 +37,7 @@ internal fn Page.new() -> Page<State> {
 internal fn Page.size(self) -> Size { @headers.size }
 
 // Adds a header of generation 0.
-internal fn Page.push(edit self, class: Class, take state: State) {
+internal fn Page.push(edit self, class: ClassNumber, take state: State) {
   spec last = old @size()
 
   claim @size() == last + 1 and identical(@headers[last].state, old state)
@@ -96,13 +96,13 @@ internal inline fn Page.set_count(edit self, offset: Offset, count: ObjectCount)
 }
 
 fn whole_label(short_label: u16) -> Label {
-  Label { generation: 0, class: Class { index: short_label } }
+  Label { generation: 0, class: ClassNumber { index: short_label } }
 }
 
 // A header's label, in whichever form the page keeps it.
 internal spec fn Page.label_at(self, at: Int) -> Label? {
   header = try @headers.get(at)
-  @labels.get(at) else Label { generation: 0, class: Class { index: header.short_label } }
+  @labels.get(at) else Label { generation: 0, class: ClassNumber { index: header.short_label } }
 }
 
 internal spec fn Page.state_at(self, at: Int) -> State? { @headers.get(at)?.state }

@@ -3,12 +3,12 @@ import sim
 test "a page keeps every label when one needs more than two bytes" {
   var page = Page<Int>.new(), plain = List<Label>()
   odd = each(
-    Label { generation: 0, class: Class { index: 65_535 } },
-    Label { generation: 0, class: Class { index: 65_536 } },
-    Label { generation: 1, class: Class { index: 3 } },
+    Label { generation: 0, class: ClassNumber { index: 65_535 } },
+    Label { generation: 0, class: ClassNumber { index: 65_536 } },
+    Label { generation: 1, class: ClassNumber { index: 3 } },
   )
   for n in 0..10 {
-    class = Class { index: if n == 8 { 70_000 } else { u32(n) } }
+    class = ClassNumber { index: if n == 8 { 70_000 } else { u32(n) } }
     page.push(class, n)
     plain.push(Label { generation: 0, class })
     if n == 5 {
@@ -24,7 +24,7 @@ test "a page keeps every label when one needs more than two bytes" {
 
 test "counts take no memory until one is set, and then a byte for each header" {
   var page = Page<Int>.new()
-  for n in 0..page_size { page.push(Class { index: 0 }, n) }
+  for n in 0..page_size { page.push(ClassNumber { index: 0 }, n) }
   expect sim.bytes_allocated(() => page.set_count(5, 0)) == 0
   expect sim.bytes_allocated(() => {
     for offset in 0..page_size by 3 { page.set_count(offset, 7) }

@@ -9,7 +9,7 @@ import tasks
 import ./classes { ClassRecord, ObjectCount, ObjectThreshold, Policy, Thresholds, own_lock }
 import ./headers { Bias, Stripe, all_picked, gave_up, pick_of, without }
 import ./holdings { Holdings }
-import ./ids { Class, Object, ThreadId, Waiter }
+import ./ids { ClassNumber, Object, ThreadId, Waiter }
 import ./mailbox { Mail, Mailbox }
 
 const wake = tasks.Notify.new()
@@ -45,7 +45,7 @@ data Revoker {
   who: ThreadId,
   owner: ThreadId,
   bias: Bias,
-  class: Class,
+  class: ClassNumber,
   threshold: ObjectThreshold? = none,
 }
 
@@ -63,7 +63,7 @@ internal type World {
 
   // A class's index is its position here, and `class` is the last that the object was given.
   accounts: List<Account>,
-  class: Class,
+  class: ClassNumber,
 
   // The object's revocations in classes that have a threshold for it. It's worn out by the first
   // that brings this to its class's threshold, or beyond.
@@ -324,7 +324,7 @@ pub proof fn keeps_the_class(world: World, who: ThreadId) {
 // The stripe may already have any other objects. There's a class for each of the thresholds.
 internal fn World.new(
   take stripe: Stripe<Int>,
-  class: Class,
+  class: ClassNumber,
   thresholds: [Thresholds],
   value: Int,
 ) -> World {
@@ -533,7 +533,7 @@ internal fn World.come_back(edit self, who: ThreadId) -> Bool? {
 }
 
 // `old_policy` is what the thread has just looked up for the object's present class.
-internal fn World.set_class(edit self, who: ThreadId, class: Class, old_policy: Policy) {
+internal fn World.set_class(edit self, who: ThreadId, class: ClassNumber, old_policy: Policy) {
   claim if (old self).can_act_inside(who) and class != old @class {
     @class == class
       and not @has_bias(who)
@@ -735,7 +735,7 @@ internal type HeaderStep =
   | raise_count(ObjectCount)
   | release(Int)
   | recover(ThreadId, Int)
-  | set_class(Class, Policy)
+  | set_class(ClassNumber, Policy)
   | begin_wait(ThreadId, Int)
   | notify
   | notify_all
@@ -744,16 +744,16 @@ internal type HeaderStep =
   | lose(ThreadId)
 
 internal type TableStep =
-  | add(Class, Bool, Int)
-  | restore(Class, Depth, Int)
+  | add(ClassNumber, Bool, Int)
+  | restore(ClassNumber, Depth, Int)
   | enter
   | write(Int)
-  | set_class(Class)
+  | set_class(ClassNumber)
   | leave
   | revoke
   | remove
 
-internal fn World.create_other(edit self, class: Class, value: Int) -> Object {
+internal fn World.create_other(edit self, class: ClassNumber, value: Int) -> Object {
   claim result != @object
 
   @stripe.add(class, value)
@@ -802,11 +802,11 @@ internal fn World.ask_for_other(edit self, owner: ThreadId, other: Object) {
   if other != @object { _ = @actors[owner].mailbox.ask(other) }
 }
 
-internal fn World.count_other(edit self, class: Class, granted_under: Policy) {
+internal fn World.count_other(edit self, class: ClassNumber, granted_under: Policy) {
   _ = @accounts[class.index].record.count_revocation(granted_under)
 }
 
-internal fn World.announce(edit self, who: ThreadId, class: Class, policy: Policy) {
+internal fn World.announce(edit self, who: ThreadId, class: ClassNumber, policy: Policy) {
   @actors[who].mailbox.announce(class, policy)
 }
 

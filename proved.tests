@@ -2,8 +2,8 @@
 
 import random
 
-const point = Class { index: 0 }
-const line = Class { index: 1 }
+const point = ClassNumber { index: 0 }
+const line = ClassNumber { index: 1 }
 
 fn new_world(threads: Int, thresholds: Thresholds = Thresholds {}) -> World {
   var world = World.new(Stripe.new(0), point, [thresholds, Thresholds {}], 7)

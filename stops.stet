@@ -9,7 +9,7 @@
 import ./classes { ObjectCount }
 import ./directory { Change, Directory }
 import ./headers { stripe_count }
-import ./ids { Class, Object, PageNumber, ThreadId }
+import ./ids { ClassNumber, Object, PageNumber, ThreadId }
 import ./stripes { HeaderCleanup, Headers, MailboxCleanup, Mailboxes }
 
 // Stands for a thread until it has detached in the usual way.
@@ -42,13 +42,13 @@ internal fn Errand.finish(take self) { @cancel_cleanup() }
 
 // Stands for a revocation that may change a class's policy, until every thread has been told. One
 // that never heard would go on granting itself biases. To hear twice does no harm.
-internal unique type Announcement { class: Class } cleanup announce_again(class)
+internal unique type Announcement { class: ClassNumber } cleanup announce_again(class)
 
-internal fn Announcement.new(class: Class) -> Announcement { Announcement { class } }
+internal fn Announcement.new(class: ClassNumber) -> Announcement { Announcement { class } }
 
 internal fn Announcement.finish(take self) { @cancel_cleanup() }
 
-internal fn announce(class: Class, change: Change) {
+internal fn announce(class: ClassNumber, change: Change) {
   claim every thread in change.threads {
     MailboxCleanup.announce(thread, class, change.policy) called
   }
@@ -56,7 +56,7 @@ internal fn announce(class: Class, change: Change) {
   for thread in change.threads { MailboxCleanup.announce(thread, class, change.policy) }
 }
 
-fn announce_again(class: Class) { announce(class, Directory.latest_change(class)) }
+fn announce_again(class: ClassNumber) { announce(class, Directory.latest_change(class)) }
 
 // Stands for a revocation that has counted for a class, until it has for its object too. It's newer
 // than the requester's Attachment, so it's cleaned up while the requester is still first in line.

@@ -3,12 +3,12 @@
 import cores
 import sim
 import tasks
-import ./biaslock { CantEnter, Locks, Thread, Thresholds }
+import ./biaslock { CantEnter, Class, Locks, Thread, Thresholds }
 import ./classes { ObjectCount, Policy }
 import ./directory { Directory }
 import ./headers { Acquired, Turn }
 import ./holdings { Holdings }
-import ./ids { PageNumber, Waiter }
+import ./ids { ClassNumber, PageNumber, Waiter }
 import ./mailbox { Mail }
 import ./shelves { Shelf }
 import ./stripes { Headers, Mailboxes }
@@ -71,7 +71,7 @@ Tripwire is Headers<Int> {
     Headers<Int>.remove(page, object)
   }
 
-  fn set_class(self, page: Int, object: Object, class: Class, old_policy: Policy) {
+  fn set_class(self, page: Int, object: Object, class: ClassNumber, old_policy: Policy) {
     @step()
     Headers<Int>.set_class(page, object, class, old_policy)
   }
@@ -138,7 +138,7 @@ Tripwire is Mailboxes<Int> {
 Tripwire is MailboxCleanup {
   forward has_key, has_lost, is_open, entered_if_parked, parked_pages
 
-  fn announce(self, thread: ThreadId, class: Class, policy: Policy) {
+  fn announce(self, thread: ThreadId, class: ClassNumber, policy: Policy) {
     @step()
     MailboxCleanup.announce(thread, class, policy)
   }

@@ -5,7 +5,7 @@ import tasks
 import ./classes { ObjectCount, Policy }
 import ./headers { Acquired, CantEnter, Stripe, Turn, stripe_count }
 import ./holdings { Holdings }
-import ./ids { Class, Object, PageNumber, ThreadId, Waiter }
+import ./ids { ClassNumber, Object, PageNumber, ThreadId, Waiter }
 import ./mailbox { Mail, Mailbox }
 import ./shelves { Shelf }
 
@@ -14,7 +14,7 @@ import ./shelves { Shelf }
 type Padding = [u8; 128]
 
 internal port Headers<T: Copy + Owned> {
-  add(stripe: Int, class: Class, take value: T) -> Object
+  add(stripe: Int, class: ClassNumber, take value: T) -> Object
 
   acquire(page: Int, object: Object, waiter: Waiter, policies: [Policy?]) -> Acquired<T>
     fails CantEnter
@@ -30,7 +30,7 @@ internal port Headers<T: Copy + Owned> {
   recover(page: Int, object: Object, owner: ThreadId, take value: T)
   recover_all(page: Int, owner: ThreadId, take shelf: Shelf<T>)
   remove(page: Int, object: Object)
-  set_class(page: Int, object: Object, class: Class, old_policy: Policy)
+  set_class(page: Int, object: Object, class: ClassNumber, old_policy: Policy)
   begin_wait(page: Int, object: Object, sleeper: Waiter, has_time: Bool, take value: T)
   time_out(page: Int, object: Object, thread: ThreadId)
   notify(page: Int, object: Object) -> Bool
@@ -47,7 +47,7 @@ internal fn new_headers<T: Copy + Owned>() -> List<LockedStripe<T>> {
 }
 
 pub LockedStripe<T> is Headers<T> {
-  fn add(edit self, _stripe: Int, class: Class, take value: T) -> Object {
+  fn add(edit self, _stripe: Int, class: ClassNumber, take value: T) -> Object {
     @stripe.add(class, value)
   }
 
@@ -102,7 +102,7 @@ pub LockedStripe<T> is Headers<T> {
     wake(@stripe.remove(object))
   }
 
-  fn set_class(edit self, _page: Int, object: Object, class: Class, old_policy: Policy) {
+  fn set_class(edit self, _page: Int, object: Object, class: ClassNumber, old_policy: Policy) {
     @stripe.set_class(object, class, old_policy)
   }
 
@@ -263,7 +263,7 @@ internal port MailboxCleanup {
   is_open(thread: ThreadId) readonly -> Bool
   entered_if_parked(thread: ThreadId) readonly -> List<Object>?
   parked_pages(thread: ThreadId) readonly -> List<PageNumber>
-  announce(thread: ThreadId, class: Class, policy: Policy)
+  announce(thread: ThreadId, class: ClassNumber, policy: Policy)
   close(thread: ThreadId)
 }
 
@@ -285,7 +285,7 @@ pub LockedMailboxes<T> is MailboxCleanup {
     @mailboxes[thread].parked_table().pages()
   }
 
-  fn announce(edit self, thread: ThreadId, class: Class, policy: Policy) {
+  fn announce(edit self, thread: ThreadId, class: ClassNumber, policy: Policy) {
     if edit @mailboxes.get(thread) is some(mailbox) { mailbox.announce(class, policy) }
   }
 

@@ -4,7 +4,7 @@
 // value, and so is often on its way from memory. Counting it at once would hold up the entries that
 // follow, since the processor couldn't tell whether they use the same count.
 
-import ./ids { Class }
+import ./ids { ClassNumber }
 import ./reports { Entries, Kind }
 
 const log_size = 512
@@ -21,7 +21,7 @@ internal type Tally {
 
   // The counts that haven't been published, by the class's index, apart from those in the log.
   counts: List<Entries> = [],
-  log: [Class; log_size] = [Class { index: 0 }; log_size],
+  log: [ClassNumber; log_size] = [ClassNumber { index: 0 }; log_size],
 }
   claim @logged <= @log_limit
 
@@ -32,7 +32,7 @@ internal fn Tally.new(allowed: Int) -> Tally {
 }
 
 // Makes room for the counts of a class. A biased or nested entry needs one that has been added.
-internal fn Tally.add_class(edit self, class: Class) {
+internal fn Tally.add_class(edit self, class: ClassNumber) {
   claim counts_kept(old self, self) and @left() == old @left()
 
   @counts.grow_to(Int(class.index) + 1, Entries {})
@@ -65,7 +65,7 @@ fn Tally.allow(edit self, allowed: Int) {
   @spare = allowed - @log_limit
 }
 
-fn add_up(log: [Class], edit counts: [Entries]) {
+fn add_up(log: [ClassNumber], edit counts: [Entries]) {
   claim is_added_up(log, old counts, counts)
 
   // Adding one at a time to a single count would make each addition wait for the last.
@@ -77,7 +77,7 @@ fn add_up(log: [Class], edit counts: [Entries]) {
   for class in log { counts[class.index].biased += 1 }
 }
 
-internal inline fn Tally.count_biased(edit self, class: Class) {
+internal inline fn Tally.count_biased(edit self, class: ClassNumber) {
   proved require @has_room()
   claim counted_one(old self, self, class, :biased) and @left() == old @left() - 1
 
@@ -86,7 +86,7 @@ internal inline fn Tally.count_biased(edit self, class: Class) {
   @logged = at + 1
 }
 
-internal inline fn Tally.count_nested(edit self, class: Class) {
+internal inline fn Tally.count_nested(edit self, class: ClassNumber) {
   proved require @has_room()
   claim counted_one(old self, self, class, :nested) and @left() == old @left() - 1
 
@@ -104,7 +104,7 @@ internal inline fn Tally.count_attempt(edit self) {
 
 // Counts an attempt that has succeeded, by way of a lock. The class may be new to the thread, since
 // an object can change class while the thread waits for it.
-internal fn Tally.count_locked(edit self, class: Class) {
+internal fn Tally.count_locked(edit self, class: ClassNumber) {
   claim counted_one(old self, self, class, :locked) and @left() == old @left()
 
   @add_class(class)
@@ -123,7 +123,7 @@ internal fn Tally.take_counts(edit self) -> List<Entries> {
 internal spec fn Tally.left(self) -> Int { @spare + @log_limit - @logged }
 
 // The entries of one class and kind that haven't been published, in the log or out of it.
-spec fn Tally.count(self, class: Class, kind: Kind) -> Int {
+spec fn Tally.count(self, class: ClassNumber, kind: Kind) -> Int {
   in_log = if kind == :biased {
     @log[..@logged].count(entry => entry.index == class.index)
   } else {
@@ -133,31 +133,31 @@ spec fn Tally.count(self, class: Class, kind: Kind) -> Int {
   count_in(@counts, class, kind) + in_log
 }
 
-spec fn count_in(counts: [Entries], class: Class, kind: Kind) -> Int {
+spec fn count_in(counts: [Entries], class: ClassNumber, kind: Kind) -> Int {
   if counts.get(class.index) is some(entries) { entries.of_kind(kind) } else { 0 }
 }
 
 internal spec fn Tally.equals(self, counts: [Entries]) -> Bool {
-  every class: Class {
+  every class: ClassNumber {
     every kind: Kind { @count(class, kind) == count_in(counts, class, kind) }
   }
 }
 
 internal spec fn Tally.is_zero(self) -> Bool {
-  every class: Class {
+  every class: ClassNumber {
     every kind: Kind { @count(class, kind) == 0 }
   }
 }
 
 internal spec fn counts_kept(before: Tally, after: Tally) -> Bool {
-  every class: Class {
+  every class: ClassNumber {
     every kind: Kind { after.count(class, kind) == before.count(class, kind) }
   }
 }
 
 // One count has gone up by one, and no other has changed.
-internal spec fn counted_one(before: Tally, after: Tally, class: Class, kind: Kind) -> Bool {
-  every any_class: Class {
+internal spec fn counted_one(before: Tally, after: Tally, class: ClassNumber, kind: Kind) -> Bool {
+  every any_class: ClassNumber {
     every any_kind: Kind {
       after.count(any_class, any_kind)
         == before.count(any_class, any_kind) + Int(any_class == class and any_kind == kind)
@@ -165,7 +165,7 @@ internal spec fn counted_one(before: Tally, after: Tally, class: Class, kind: Ki
   }
 }
 
-spec fn is_added_up(log: [Class], before: [Entries], after: [Entries]) -> Bool {
+spec fn is_added_up(log: [ClassNumber], before: [Entries], after: [Entries]) -> Bool {
   after.size == before.size
     and (every entry in log { entry.index < after.size })
     and every index, entries in after {

@@ -4,7 +4,7 @@ test "a tally's counts and countdown agree with plain ones" {
   interval = each(1, 2, log_size - 1, log_size, log_size + 1, 2500)
   var rng = random.new(interval), tally = Tally.new(interval)
   var plain = List.filled(3, Entries {}), left = interval
-  tally.add_class(Class { index: 2 })
+  tally.add_class(ClassNumber { index: 2 })
   for _ in 0..6000 {
     if not tally.has_room() { tally.make_room() }
     expect tally.has_room() == (left > 0)
@@ -14,7 +14,7 @@ test "a tally's counts and countdown agree with plain ones" {
     }
 
     left -= 1
-    class = Class { index: u32(rng.below(3)) }
+    class = ClassNumber { index: u32(rng.below(3)) }
     edit entries = plain[class.index]
     match rng.below(20) {
       0 => tally.count_attempt()
