@@ -25,7 +25,7 @@ import ./stripes { HeaderCleanup, Headers, MailboxCleanup, Mailboxes }
 import ./tallies { Tally, counted_one, counts_kept }
 
 pub type CantEnter = headers.CantEnter
-pub type Class = ids.ClassNumber
+pub type Class = ids.Class
 pub type ClassReport = reports.ClassReport
 pub type Entries = reports.Entries
 pub type Object = ids.Object
@@ -76,7 +76,10 @@ pub unique type Thread<T: Copy + Owned> {
   me: Waiter,
   holdings: Holdings<T> = Holdings.new(),
 
-  // What the thread last heard of each class's policy, by the class's index.
+  // The numbers of the classes that the thread has given objects to.
+  numbers: Map<Class, ClassNumber> = Map(),
+
+  // What the thread last heard of each class's policy, by the class's number.
   policies: List<Policy?> = [],
 
   // The stripe where the thread makes objects, and how many more it may make before it moves on.
@@ -163,11 +166,21 @@ pub fn Thread.create(edit self, class: Class, take value: T) -> Object uses Dire
     (@stripe, @creations_left) = (Directory.next_stripe(), page_size)
   }
 
-  object = Headers<T>.add(@stripe, class, value)
+  number = @number_of(class)
+  object = Headers<T>.add(@stripe, number, value)
 
   // A thread moves on at the end of a page, so that a page's objects are made one after another.
   @creations_left = if object.offset() == page_size - 1 { 0 } else { @creations_left - 1 }
   object
+}
+
+fn Thread.number_of(edit self, class: Class) -> ClassNumber {
+  claim identical(self, Thread { ..old self, numbers: @numbers })
+  claim (old @numbers).get(class) == result
+    or any Directory.number(asked) returned given { asked == class and given == result }
+  claim @numbers.get(class) == result
+
+  @numbers.get_or_insert_by(class, () => Directory.number(class))
 }
 
 // Ends an object that the thread is inside, along with its entries, and returns its value. Its
@@ -196,18 +209,20 @@ pub fn Thread.remove(edit self, object: Object) -> T fails NotInside uses Header
 pub fn Thread.set_class(edit self, object: Object, class: Class) fails NotInside
     uses Directory, Headers {
   claim fails == (old @depth(object) == 0)
-  claim if fails or (old @holdings).class_of(object) == class {
-    identical(self, old self) and Headers<T>.set_class never called
+  claim if succeeds {
+    @numbers.get(class) is some(number) and @holdings.class_of(object) == number
+  }
+
+  claim if fails or @holdings.class_of(object) == (old @holdings).class_of(object) {
+    identical(self, Thread { ..old self, numbers: @numbers }) and Headers<T>.set_class never called
   } else {
-    @holdings.class_of(object) == class
-      and not @has_bias(object)
-      and Headers<T>.set_class(object.page(), object, class) called
+    not @has_bias(object) and Headers<T>.set_class(object.page(), object) called
   }
 
   claim before Headers<T>.set_class(_, moved, given, old_policy) {
     moved == object
-      and given == class
-      and any Directory.policy(asked) returned found {
+      and any Thread<T>.number_of(_, named) returned number { named == class and given == number }
+      and any Directory.numbered_policy(asked) returned found {
         (old @holdings).class_of(object) == asked and found == old_policy
       }
   }
@@ -221,12 +236,13 @@ pub fn Thread.set_class(edit self, object: Object, class: Class) fails NotInside
 
   if @depth(object) == 0 { fail NotInside {} }
   old_class = @holdings.class_of(object) else panic("an object that's entered is held")
-  if old_class == class { return }
+  new_class = @number_of(class)
+  if old_class == new_class { return }
 
   // The thread's own record of the policy won't do, since it can lag behind what others have seen.
-  Headers<T>.set_class(object.page(), object, class, Directory.policy(old_class))
-  @holdings.set_class(object, class)
-  @tally.add_class(class)
+  Headers<T>.set_class(object.page(), object, new_class, Directory.numbered_policy(old_class))
+  @holdings.set_class(object, new_class)
+  @tally.add_class(new_class)
 }
 
 // Enters an object, and waits if another thread has it. A thread may enter an object that it's
@@ -528,7 +544,7 @@ fn Thread.adopt(edit self, class: ClassNumber, policy: Policy) {
 
 fn Thread.known_policy(edit self, class: ClassNumber) -> Policy {
   @policies.grow_to(Int(class.index) + 1, none)
-  policy = @policies[class.index] else Directory.policy(class)
+  policy = @policies[class.index] else Directory.numbered_policy(class)
   @policies[class.index] = policy
   policy
 }

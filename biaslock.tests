@@ -3,7 +3,7 @@ import ./stops { Errand }
 with Locks = new<Int>()
 
 test "news of a rebias that arrives after the switch to ordinary locks is ignored" {
-  class = define_class("Queue")
+  class = Directory.number(define_class("Queue"))
   Thread<Int>.attach((edit thread) => {
     expect thread.known_policy(class) == :biased
     MailboxCleanup.announce(thread.me.thread, class, :ordinary)

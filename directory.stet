@@ -3,12 +3,14 @@
 import tasks
 import ./classes { ClassRecord, ObjectThreshold, Policy, Thresholds }
 import ./headers { stripe_count }
-import ./ids { ClassNumber, ThreadId }
+import ./ids { Class, ClassNumber, ThreadId }
 import ./reports { ClassReport, Entries, Kind, Report }
 
 internal locked port Directory = Records {
   define_class,
+  number,
   policy,
+  numbered_policy,
   count_revocation,
   latest_change,
   next_stripe,
@@ -21,7 +23,11 @@ internal locked port Directory = Records {
 internal type Records {
   classes: List<ClassRecord> = [],
 
-  // What the threads have published so far. `entries` is in the same order as `classes`.
+  // The classes that have had an object, by their numbers, and the other way around.
+  numbered: List<Class> = [],
+  numbers: Map<Class, ClassNumber> = Map(),
+
+  // What the threads have published so far. `entries` is in the same order as `numbered`.
   entries: List<Entries> = [],
   checkpoints: Int = 0,
 
@@ -30,7 +36,13 @@ internal type Records {
   next_thread: ThreadId = 0,
   stripe: Int = 0,
 }
-  claim @entries.size == @classes.size
+  claim @entries.size == @numbered.size
+
+  // No two classes share a number, and none has two.
+  claim every class, number in @numbers { @numbered.get(number.index) == class }
+  claim every index, class in @numbered { @numbers.get(class)?.index == index }
+  claim every method except [record] { (old @numbered).is_prefix_of(@numbered) }
+
   claim every thread, _ in @threads { thread < @next_thread }
 
   // Nothing but a revocation changes a class's record, and so its policy.
@@ -44,26 +56,44 @@ internal data Counted { object_ordinary_at: ObjectThreshold?, change: Change? }
 
 internal fn Records.new() -> Records { Records {} }
 
-internal fn Records.define_class(edit self, name: Str, thresholds: Thresholds) -> ClassNumber {
+internal fn Records.define_class(edit self, name: Str, thresholds: Thresholds) -> Class {
   claim result.index == old @classes.size
   claim @record(result).thresholds == thresholds and @record(result).revocations == 0
 
-  class = ClassNumber { index: u32(@classes.size) }
+  class = Class { index: u32(@classes.size) }
   @classes.push(ClassRecord.new(name, thresholds))
-  @entries.push(Entries {})
   class
 }
 
-internal fn Records.policy(self, class: ClassNumber) -> Policy { @record(class).policy }
+// Returns a class's number, and gives it one if it has none.
+internal fn Records.number(edit self, class: Class) -> ClassNumber {
+  claim @numbers.get(class) == result
+  claim @entries == old @entries + if (old @numbers).has(class) { [] } else { [Entries {}] }
+
+  if @numbers.get(class) is some(number) { return number }
+  number = ClassNumber { index: u32(@numbered.size) }
+  @numbered.push(class)
+  @numbers[class] = number
+  @entries.push(Entries {})
+  number
+}
+
+internal fn Records.policy(self, class: Class) -> Policy { @record(class).policy }
+
+internal fn Records.numbered_policy(self, number: ClassNumber) -> Policy {
+  @policy(@numbered[number.index])
+}
 
 // Counts the revocation of an owner's bias, unless a change of policy or the owner's end had
 // already ended that.
 internal fn Records.count_revocation(
   edit self,
-  class: ClassNumber,
+  number: ClassNumber,
   owner: ThreadId,
   granted_under: Policy,
 ) -> Counted? {
+  spec class = old @numbered[number.index]
+
   claim @classes.size == old @classes.size
   claim every index, record in @classes { index == class.index or record == old @classes[index] }
   claim @record(class).thresholds == old @record(class).thresholds
@@ -83,13 +113,13 @@ internal fn Records.count_revocation(
   }
 
   if @has_ended(owner) { return none }
-  edit record = @record(class)
+  edit record = @record(@numbered[number.index])
   before = record.revocations
   new_policy = record.count_revocation(granted_under)
   if record.revocations == before { return none }
   Counted {
     object_ordinary_at: record.thresholds.object_ordinary_at,
-    change: if new_policy is none { none } else { @latest_change(class) },
+    change: if new_policy is none { none } else { @latest_change(number) },
   }
 }
 
@@ -99,8 +129,8 @@ fn Records.has_ended(self, thread: ThreadId) -> Bool {
   unit.has_ended()
 }
 
-internal fn Records.latest_change(self, class: ClassNumber) -> Change {
-  Change { policy: @policy(class), threads: @threads.keys() }
+internal fn Records.latest_change(self, number: ClassNumber) -> Change {
+  Change { policy: @numbered_policy(number), threads: @threads.keys() }
 }
 
 // Deals out the stripes in turn, so that they fill evenly, and busy threads are in different ones.
@@ -139,24 +169,30 @@ internal fn Records.add_counts(edit self, by_class: [Entries], checkpoints: Int)
 }
 
 internal fn Records.report(self) -> Report {
-  claim result.classes.map(class => class.entries) == @entries
+  claim result.classes.size == @classes.size
   claim every index, class in result.classes {
-    class.policy == @classes[index].policy and class.revocations == @classes[index].revocations
+    class.policy == @classes[index].policy
+      and class.revocations == @classes[index].revocations
+      and class.entries == match @numbers.get(Class { index: u32(index) }) {
+        some(number) => @entries[number.index]
+        none => Entries {}
+      }
   }
 
   classes = List.filled_by(@classes.size, index => {
     class = @classes[index]
+    number = @numbers.get(Class { index: u32(index) })
     ClassReport {
       name: class.name,
       policy: class.policy,
       revocations: class.revocations,
-      entries: @entries[index],
+      entries: if number is some(used) { @entries[used.index] } else { Entries {} },
     }
   })
 
   Report { classes, checkpoints: @checkpoints }
 }
 
-fn Records.record(self, class: ClassNumber) -> edit ClassRecord {
+fn Records.record(self, class: Class) -> edit ClassRecord {
   @classes.get(class.index) else panic("a Class is used only with the heap that defined it")
 }

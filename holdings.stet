@@ -13,7 +13,7 @@ data Standing { class: ClassNumber, depth: Size, is_biased: Bool }
 const max_marked_depth: u8 = 126
 const unbiased: u8 = 128
 
-// The marks of a slot whose standing doesn't fit, as its depth or its class's index is too large.
+// The marks of a slot whose standing doesn't fit, as its depth or its class's number is too large.
 const spilled: u8 = 255
 
 const nothing_noted: u64 = no_stamp

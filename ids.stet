@@ -19,13 +19,17 @@ internal type Offset = Int where 0 <= it < page_size
 internal type Generation = u32 where it <= last_generation
 
 // A kind of object. Its members share one count of revocations, and one policy.
-pub type ClassNumber { internal index: u32 }
+pub type Class { internal index: u32 }
+
+// Stands for a class in headers, tables and counts, which all favor small numbers. A class is given
+// the next one along with its first object, so those that are never used take none.
+internal data ClassNumber { index: u32 }
 
 // Names one object. It's a plain value, which any thread may copy or store inside another object.
 // From the top, its bits are its page's number, its generation, and its offset in the page.
 pub type Object { internal readonly bits: u64 } where bits % (1 << 32) != no_stamp
 
-ClassNumber is Equal
+Class is Equal
 Object is Equal
 
 // No object has this stamp, since it's of the last generation.

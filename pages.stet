@@ -1,6 +1,6 @@
 // A page of headers. Each has a state, and a label that says which object it's for.
 //
-// Most pages hold objects that have never been removed, from a program's first 65,536 classes.
+// Most pages hold objects that have never been removed, from the first 65,536 classes to be used.
 // Their labels fit in two bytes each, and a page only makes room for whole ones once it needs to.
 // It likewise has no room for counts of revocations until one of its objects is revoked.
 

@@ -19,7 +19,7 @@ internal type Tally {
   // The entries that are allowed before the next checkpoint, after those that the log has room for.
   spare: Int where it >= 0,
 
-  // The counts that haven't been published, by the class's index, apart from those in the log.
+  // The counts that haven't been published, by the class's number, apart from those in the log.
   counts: List<Entries> = [],
   log: [ClassNumber; log_size] = [ClassNumber { index: 0 }; log_size],
 }

@@ -3,13 +3,14 @@ import sim
 
 with Locks = biaslock.new<Int>()
 
-// Slots and headers keep a class's index in 16 bits if they can, and elsewhere if they can't.
+// Slots and headers keep a class's number in 16 bits if they can, and elsewhere if they can't.
 test "classes on both sides of the 65,536th are counted and rebiased apart" {
   set_time_limit(120s)
   thresholds = Thresholds { rebias_at: 1, ordinary_at: 9 }
   classes = List.filled_by(65_538, _ => biaslock.define_class("", thresholds))
   indexes = [0, 1, 65_534, 65_535, 65_536, 65_537]
   Thread<Int>.attach((edit ann) => Thread<Int>.attach((edit bo) => {
+    for class in classes { _ = ann.create(class, 0) }
     pairs = indexes.map(index => List.filled_by(2, _ => ann.create(classes[index], index)))
     for n, pair in pairs {
       for object in pair {
