@@ -112,11 +112,9 @@ internal fn Records.count_revocation(
     @policy(class) == old @policy(class)
   }
 
-  if @has_ended(owner) { return none }
+  if granted_under != @numbered_policy(number) or @has_ended(owner) { return none }
   edit record = @record(@numbered[number.index])
-  before = record.revocations
   new_policy = record.count_revocation(granted_under)
-  if record.revocations == before { return none }
   Counted {
     object_ordinary_at: record.thresholds.object_ordinary_at,
     change: if new_policy is none { none } else { @latest_change(number) },

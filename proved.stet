@@ -796,6 +796,8 @@ internal fn World.change_other_slot(edit self, who: ThreadId, other: Object, ste
     :revoke => _ = table.revoke(other)
     :remove => _ = table.remove(other)
   }
+
+  prove holdings.is_same((old @actors)[who].table, table, @object)
 }
 
 internal fn World.ask_for_other(edit self, owner: ThreadId, other: Object) {

@@ -118,20 +118,21 @@ pub Salvager<T> is Salvage {
 // This takes no longer for a larger heap, or for a thread that had more objects.
 fn tell_waiters(thread: ThreadId) {
   claim Directory.detach(thread) called
-  claim every stripe in 0..stripe_count {
-    HeaderCleanup.forget_waiter(stripe, thread) called
-      and HeaderCleanup.wanted_from(stripe, thread) called
-  }
+  claim every stripe in 0..stripe_count { tell_stripe(stripe, thread) called }
 
+  Directory.detach(thread)
+  for stripe in 0..stripe_count { tell_stripe(stripe, thread) }
+}
+
+fn tell_stripe(stripe: Int, thread: ThreadId) {
+  claim HeaderCleanup.forget_waiter(stripe, thread) called
+  claim HeaderCleanup.wanted_from(stripe, thread) called
   claim after HeaderCleanup.wanted_from returned wanted {
     every object in wanted { lose_if_stopped(thread, object) called }
   }
 
-  Directory.detach(thread)
-  for stripe in 0..stripe_count {
-    HeaderCleanup.forget_waiter(stripe, thread)
-    for object in HeaderCleanup.wanted_from(stripe, thread) { lose_if_stopped(thread, object) }
-  }
+  HeaderCleanup.forget_waiter(stripe, thread)
+  for object in HeaderCleanup.wanted_from(stripe, thread) { lose_if_stopped(thread, object) }
 }
 
 // Takes a stopped thread's name out of every header, so that its mailbox is no longer needed.
