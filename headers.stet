@@ -442,9 +442,9 @@ internal fn Stripe.wanted_from(self, holder: ThreadId) -> List<Object> {
     result.has(object) == (@holder_of(object) == holder and not @waiters_of(object).is_empty())
   }
 
-  var wanted = @lines.keys() + @sleepers.objects()
-  wanted.retain(object => @holder(object) == holder)
-  wanted
+  // A list of all that are wanted could be too large for the stopped thread's limit on memory.
+  @lines.filter_map((object, _) => if @holder(object) == holder { some(object) } else { none })
+    + @sleepers.objects_where(object => @holder(object) == holder)
 }
 
 // Loses every object that a stopped thread had. Returns their waiters, who have to be woken.

@@ -1,3 +1,4 @@
+import sim
 import tasks
 
 const point = ClassNumber { index: 0 }
@@ -194,6 +195,19 @@ test "a sleeper that gives up or is stopped can't be picked" {
   expect stripe.leave_line(object, 0, [:biased]) fails :interrupted
   _ = stripe.forget_waiter(1)
   expect stripe.notify_all(object) == 0 and stripe.lines.is_empty()
+}
+
+test "listing what's wanted from a thread takes no memory for what's wanted from others" {
+  var stripe = Stripe<Int>.new(0)
+  objects = List.filled_by(1000, _ => stripe.add(point, 0))
+  for n, object in objects {
+    if n % 2 == 0 { put_to_sleep(edit stripe, object, [2]) }
+    _ = stripe.acquire(object, waiter(Int(n < 2)), [:ordinary])
+    if n % 2 == 1 { _ = stripe.acquire(object, waiter(3), [:ordinary]) }
+  }
+
+  expect Set.of(stripe.wanted_from(1)) == Set.of(objects[..2])
+  expect sim.bytes_allocated(() => _ = stripe.wanted_from(1)) < 500
 }
 
 test "an object's sleepers are woken when it's removed or lost, and its heir has none" {

@@ -93,6 +93,14 @@ internal fn Sleepers.objects(self) -> List<Object> {
   @by_object.keys()
 }
 
+internal fn Sleepers.objects_where(self, test: pure fn(Object) -> Bool) -> List<Object> {
+  claim every object: Object {
+    result.has(object) == (not @on(object).is_empty() and test(object))
+  }
+
+  @by_object.filter_map((object, _) => if test(object) { some(object) } else { none })
+}
+
 internal spec fn Sleepers.on(self, object: Object) -> [Waiter] { @by_object.get(object) else [] }
 
 spec fn only_changed(before: Sleepers, after: Sleepers, object: Object) -> Bool {
