@@ -1,7 +1,9 @@
 # Notes
 
 ## Open questions
-None.
+- Does rule 12 bind a thread that hasn't yet heard of its class's ordinary locks? For now it
+  doesn't, since a thread follows a change of policy from its next checkpoint. So until then it can
+  get the bias of an object that another thread has already entered under the class's lock.
 
 ## Rules that must always hold
 1. Two threads are never inside one object together, even during a transfer.
@@ -46,11 +48,11 @@ None.
   `object_ordinary_at` or beyond. That one still counts for the class, and may change its policy. A
   running owner's entries are still biased until it has answered, as with any revocation.
 - A rebias ends every bias in the class, and each object then favors its next user, unless it has an
-  ordinary lock of its own. It resets no object's count.
+  ordinary lock for life. It resets no object's count.
 - Counts don't fade, a class is rebiased once, and a class's ordinary locks are permanent.
 - A thread follows a change of policy from its next checkpoint, even if the thread that caused the
-  change was then stopped. Until then it can still get a bias in a class that has gone to ordinary
-  locks. It stays inside whatever it has entered, and gives that back at the last exit.
+  change was then stopped. It stays inside whatever it has entered, and gives that back at the last
+  exit.
 - `set_class` goes by the old class's policy at the time of the call, even before the thread's next
   checkpoint. Passing through a class with ordinary locks, without leaving the object, is enough to
   give it one for life.

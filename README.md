@@ -73,7 +73,7 @@ A wait inside `enter`, `visit` or `wait` surrenders by itself.
   inside `tasks.isolated` or a server's request, its objects are `:lost`, and their waiters are
   told. If it was blocked at the time, it loses only those that it was inside, and gives back the
   rest. A class with ordinary locks from the start loses only what the stopped thread was inside, or
-  was taking or giving back.
+  was taking or giving back. "Limits" has more on stops.
 - In such a unit of work Stet copies whatever crosses a lock. So each `blocking` or `wait`, and each
   entry that has to wait, copies the thread's table, at about 2 ms for a million objects. Attach
   long-lived threads directly under `cores.each` or `cores.with_threads`, where nothing is copied.
@@ -167,6 +167,30 @@ fn main() {
   That's no revocation. Notifying never ends a bias, and takes no lock for an owner.
 - The report counts coming back from a `wait` as one locked entry.
 
+## Limits
+**Stops.** Stet runs a stopped thread's cleanup under its unit's limits. Telling those who want its
+objects takes no longer in a larger heap, or for a thread with more objects, and no CPU limit is too
+small for it. Threads that were already in line or asleep may go untold in two cases:
+- The unit's limit on memory is under 16 KB.
+- The unit has a CPU limit, and tens of thousands of threads. Each takes about 2 ns for every
+  thread that's waiting anywhere in the heap, and Stet allows about a second for them all. That's
+  enough for 25,000 that are all asleep.
+
+A later requester finds out for itself even then, unless it's in line behind a stopped thread. The
+threads of one unit are cleaned up in turn, so in a large heap the last one's waiters may hear a
+second or so late.
+
+The cleanup then frees what was kept for the thread. A limit may cut that short, which Stet logs as
+a failed cleanup of `Remains`. Only memory is lost: a few hundred bytes for a running thread, and
+its whole table for a blocked one. Under a CPU limit of 100 ms or less, it happens at about 50
+million objects in the heap, or 20 million in that table, and sooner if several threads are stopped.
+
+**Classes.** One that has never had an object costs the others nothing. Of those that have, the
+first 65,536 are the fast ones. Later ones follow the same rules, but an owner's visit takes 35 to
+70 ns, each biased object about 60 bytes more, and each of its owner's changes of policy up to 50 ns
+for each such object. A thread also keeps 25 bytes for each used class, up to the latest that it has
+met.
+
 ## Speed
 These are from four cores of a shared EPYC, and vary by a tenth from one minute to the next.
 
@@ -179,7 +203,8 @@ An `Object` is 8 bytes. Each object has a header, which is its value's size and 
 its owner has a slot for it, of that size and 8 bytes. Slots are packed where a thread's objects
 were made together, or are evenly spaced among those that were. A thread with a random share of the
 heap can have a slot for every object in it. Once a revocation has counted for an object, or a
-thread has waited on it, each of the 1,024 headers in its page takes one more byte.
+wait or a move has given it a lock for life, each of the 1,024 headers in its page takes one more
+byte.
 
 The steps below are from bench/main.stet, with four threads and a million objects each. Build either
 program as in `stet build bench/main.stet -o tmp/bench`.
@@ -193,7 +218,7 @@ program as in `stet build bench/main.stet -o tmp/bench`.
 | `create` | 27 |
 | A first use, or a `visit` under an ordinary lock | 50 to 60 |
 | `blocking`, however many objects the thread has | 75 |
-| Entering an object, changing its class and leaving | 85 |
+| Entering an object, changing its class and leaving | 95 |
 | Making an object, entering it three times and removing it | 85 |
 | Taking an object from a blocked owner, which is more if the revocation counts | 110 to 125 |
 | Four threads at one ordinary lock | 750 to 1,000 |
@@ -204,7 +229,8 @@ In test/one_slot.stet, four threads pass numbers through a one-slot buffer with 
 
 Two rare steps take time in proportion to the heap. At each change of policy, every thread that has
 used the class reads its whole table, at about 1 ms for a million objects. And the cleanup after a
-thread that's stopped while it runs reads every header, at about 2 ms for a million.
+thread that's stopped while it runs reads every header, at about 2 ms for a million, once it has
+told that thread's waiters.
 
 package.counts tells the compiler which branches are usual. After a change to the busy code, take it
 again with `stet build bench/runtime.stet -o tmp/runtime --profile --for-package -- tmp/runtime 5`.
@@ -227,15 +253,20 @@ anything at all happens to other objects.
   Whoever has the object is either inside it and gives it back at the last exit, or is awake and has
   been asked for it. Once it's back, the first in line can take it. If it's removed or lost, nobody
   has to go on waiting.
-- Once an object is removed, no thread has it. Only a stop loses one.
-- Once a stopped thread has been cleaned up, it has no objects.
+- Once a stopped thread's waiters have been told, nobody waits or sleeps for an object that it has
+  lost, even if the rest of its cleanup never runs. A later requester finds out before it waits.
+- Once an object is removed, no thread has it. Only a stop loses one, and a blocked thread's stop
+  loses only one that it's inside.
+- Once a stopped thread has been cleaned up, it has no objects. A leftover copy of one of its values
+  never replaces a later value.
+- A revocation doesn't count, for the class or the object, if its owner has ended by then.
 - No object adds more than a class's `object_ordinary_at` revocations to that class's count, even if
   it leaves and comes back. Once a revocation brings its own count to that class's threshold or
   beyond, nobody gets its bias again. It has no ordinary lock of its own before that, unless it has
-  been waited on.
-- A change of class leaves the object's value, line and count as they were, and everyone's depth,
-  and each class's policy and count. It ends the bias, and no revocation begins until the object has
-  been given back.
+  been waited on or has left a class with ordinary locks.
+- A change of class leaves the object's value and line as they were, and everyone's depth, and each
+  class's policy and count. It adds no revocation to the object's count. It ends the bias, and no
+  revocation begins until the object has been given back.
 - A thread that's inside has the object in the last class that any thread gave it, and news of
   another class's policy doesn't touch it. A revocation counts for no class but the one that it
   began in.
@@ -248,16 +279,19 @@ anything at all happens to other objects.
 - If `notify` picked a thread that gives up or is stopped, the longest sleeper is picked in its
   place. Nothing else picks a thread. A stop while it's asleep or in line doesn't lose the object.
 - Nobody is asleep on an object that's removed or lost.
-- Once an object has been waited on, nobody has its bias. It adds no more revocations to any class's
-  count, apart from one that had already begun.
+- Once an object has been waited on, or has left a class with ordinary locks, nobody has its bias.
+  It adds no more revocations to any class's count, apart from one that had already begun.
 
 **What that leaves out.** The proof trusts Stet's locks, and these are only tested:
 - That biaslock.stet takes the same steps as proved.stet, apart from the pieces in the next section.
 - That a waiter does get in, in the end, that a timeout comes on time, and that a sleeper is woken
   if its object is lost. The proof has no wake-ups or clock.
 - What other threads find partway through the cleanup after a stop. The real one takes many locks,
-  but the proof has just two steps: one loses objects, and one gives back the rest. It also assumes
-  that a stopped requester finishes counting its revocation before it leaves the line.
+  but the proof has just two steps: one stops the thread and tells its waiters, and one tidies up.
+  So it's only tested that the first fits within a limit, and that a cut partway through the second
+  loses nothing. The proof also assumes that a stopped requester finishes counting its revocation
+  before it leaves the line.
+- That Stet shows a unit of work as ended before anyone can learn of its stop.
 
 ### Proved of the code itself
 These are proved separately for a thread's own code, and for the headers and mailboxes that it
@@ -281,26 +315,31 @@ calls. That each call reaches the right header or mailbox is only tested.
   times out joins the back of the line. That a `wait` which fails leaves a depth of 0 is only
   tested.
 - **Changing class.** `set_class` fails with `NotInside` exactly at depth 0. If it does, or the
-  object already has that class, it changes nothing. Otherwise it gives the header and the table the
-  same class, and ends the bias. It changes no depth or value, and counts no entry. The header
-  grants a waiter the object by the policy that it's told for the present class. That the waiter
-  tells it the right one is only tested.
+  object already has that class, it changes no object. Otherwise it gives the header and the table
+  the same class, and ends the bias. It looks up the old class's policy, and the header gives the
+  object a lock for life exactly if that's `ordinary`. It changes no depth or value, and counts no
+  entry. The header grants a waiter the object by the policy that it's told for the present class.
+  That the waiter tells it the right one is only tested.
 - **Bulk changes and exits.** When a thread acts on a class's new policy, it gives up all of its
   biases in that class, and no others. It hands back each idle value in the class once, and an exit
   hands back every value once.
 - **Removal.** A removed object stays removed, its header refuses its name, and no new object gets
   that name. Its sleepers are woken, and a new object in its place has none.
-- **Stops.** The cleanup takes the thread out of every line. If the thread was running, every object
-  that it had is marked as lost. If it was blocked, those that it was inside are, and the cleanup
-  asks for all the rest back. That a stop runs this cleanup for the right thread, and that a blocked
-  thread loses no other objects, is only tested.
+- **Stops.** The cleanup takes the thread out of every line. Each of its objects that has waiters is
+  marked as lost if its mailbox says so, and a requester checks the same before it waits. If the
+  cleanup then runs to its end, every object that a running thread had is marked as lost. For a
+  blocked thread, those that it was inside are, and then each of its pages is given back. That a
+  stop runs this cleanup for the right thread, and that the mailbox knows whether its owner was
+  stopped, is only tested.
 - **Policies.** A class's policy changes exactly when its count of revocations reaches a threshold,
   and never goes back. Which requests count, and that a thread acts on the change at its next
-  checkpoint, is only tested. REVIEWS.md has a case in which each of those goes wrong.
+  checkpoint, is only tested. REVIEWS.md has a case in which it acts a checkpoint late.
+- **Class numbers.** No two classes share a number, none has two, and the report gives each class
+  the entries under its own. That a thread remembers the right number is only tested.
 - **An object's count.** A new object starts at 0, even in a removed one's place. A requester raises
-  the count only after its revocation has counted for the class, and a `wait` gives the object
-  its own lock. No other step on a header changes it. That an object with an ordinary lock has its
-  entries reported as locked is only tested.
+  the count only after its revocation has counted for the class, and a `wait` or a move out of
+  ordinary locks gives the object its own lock. No other step on a header changes it. That an object
+  with an ordinary lock has its entries reported as locked is only tested.
 - **The report.** A successful `enter` or `visit` is counted once, in its class and kind, and is
   never called biased if it went to the header. A `wait` that returns is one locked entry. A failed
   `enter` or `wait` isn't counted. Adding up the log and publishing keep the counts. How a `visit`
@@ -319,7 +358,10 @@ calls. That each call reaches the right header or mailbox is only tested.
 - tests/races.tests and tests/removing.tests race three threads under simulation. The first also
   checks that each object's count stays in step with its class's, as stops.tests does after a stop.
 - stops.tests stops a thread before each of its changes to a header or a mailbox in turn, and
-  checks that a thread leaves nothing behind, however it ends.
+  checks that a thread leaves nothing behind, however it ends. It also cuts the cleanup short at
+  each step that a limit could. tests/stopping.tests races requesters against the cleanup.
+- tests/many_classes.tests checks that unused classes cost the others no memory, and
+  test/unused_classes.stet that they cost no time.
 - proved.tests checks that the steps in proved.stet do move an object, and don't panic.
 - tests/own_locks.tests follows objects to their own ordinary locks.
 - tests/changing_class.tests follows objects from one class to another. tests/class_races.tests
@@ -331,11 +373,13 @@ calls. That each call reaches the right header or mailbox is only tested.
   that one shared object leaves the rest of its class biased. test/one_slot.stet does the same for
   one that's waited on. test/changing_class.stet moves shared objects between two classes at every
   entry.
+- test/stop_in_large_heap.stet and test/blocked_stop.stet stop threads under real CPU limits, among
+  millions of objects. test/told_of_a_stop.stet counts the revocations after a stop.
 
 ### Checked at run time
 `attach` checks on every call that its heap is the one provided last.
 
-A header panics if it's changed under a removed name, given a value when it has one, waited on once
-it's lost, given a class while no thread has it, or looked for in the wrong stripe. A table panics
-if it's given two objects with one place. Indexes and counters that aren't proved to be in range are
-checked too.
+A header panics if it's changed under a removed name, given a value when it has one, given one by
+its holder or waited on once it's lost, given a class while no thread has it, or looked for in the
+wrong stripe. A table panics if it's given two objects with one place. Indexes and counters that
+aren't proved to be in range are checked too.

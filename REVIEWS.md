@@ -1,7 +1,8 @@
 # Reviews
 
 ## 2027-01-09, of c0183ed
-Three bugs were found. None lost a value, let two threads into one object or stranded a waiter.
+Three bugs were found. None lost a value, let two threads into one object or stranded a waiter. Bugs 1
+and 2 have since been fixed, though 2 remains once 65,536 classes have all had objects.
 
 All of this was tried through callers built with `stet build`, on real threads:
 - Eight threads on four cores used six objects for 90 s, with changes of class, waits,
@@ -93,7 +94,8 @@ thread's cleanup as two steps, and not as one for each lock.
 
 ## 2027-01-09, of 7d26a64
 The code is the same as above, so this looked elsewhere. Four more bugs were found. One strands a
-requester for good, and one loses a value. None let two threads into one object.
+requester for good, and one loses a value. None let two threads into one object. Bugs 1 and 2 have
+since been fixed.
 
 These went right, through callers built with `stet build`:
 - Values other than Ints: optionals, texts, maps, a `Frozen`, arrays of 16 KB and a list that's

@@ -13,7 +13,7 @@ fn Entered.add(edit self) { @gates += 1 }
 fn Entered.count(self) -> Int { @gates }
 
 fn poll(is_done: fn() -> Bool) {
-  while not is_done() { _ = tasks.sleep(1ms) }
+  while not is_done() and tasks.sleep(1ms) is :woke {}
 }
 
 fn revocations() -> List<Int> { biaslock.report().classes.map(class => class.revocations) }
