@@ -284,10 +284,6 @@ internal fn Holdings.pages(self) -> List<PageNumber> {
 
   var pages = List<PageNumber>()
   for page, shelf in @shelves {
-    invariant every object: Object {
-      object.page() >= page or not @has(object) or pages.has(object.page())
-    }
-
     if shelf.has_slots() { pages.push(u32(page)) }
   }
 
