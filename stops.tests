@@ -12,6 +12,7 @@ import ./ids { ClassNumber, PageNumber, Waiter }
 import ./mailbox { Mail }
 import ./shelves { Shelf }
 import ./stripes { Headers, Mailboxes }
+import ./tests/helpers { crash, wear_out }
 
 // By this step, a thread that has no rivals has finished.
 const last_step = 30
@@ -219,19 +220,6 @@ fn use_twice(object: Object) {
   }))
 }
 
-// Passes an object between two threads until it has an ordinary lock. Returns false if it's lost.
-fn wear_out(object: Object) -> Bool {
-  Thread<Int>.attach((edit a) => Thread<Int>.attach((edit b) => {
-    for _ in 0..3 {
-      a.blocking(() => b.visit(object, (edit _) => {})) catch :lost { return false }
-      b.blocking(() => a.visit(object, (edit _) => {}))
-    }
-
-    expect not a.has_bias(object)
-    true
-  }))
-}
-
 // If the object's count were behind or ahead of its class's, the two would end up different.
 test "wherever a requester is stopped, its revocation counts for both class and object, or neither" {
   (at, threshold, rivals) = (each(0..=last_step), each(1, 2), each(0, 1))
@@ -248,7 +236,7 @@ test "wherever a requester is stopped, its revocation counts for both class and 
         ),
       )
 
-      is_there = wear_out(objects[0])
+      is_there = wear_out(objects[0], rounds: 3)
       revocations = biaslock.report().classes[0].revocations
       expect if is_there { revocations == threshold } else { revocations <= threshold }
     })
@@ -288,8 +276,6 @@ type Ending = returns | gives_up | panics | panics_while_blocked | panics_in_lin
 type Use = untouched | left | inside
 
 data GaveUp {}
-
-fn crash() { panic("stopped") }
 
 // `busy` is an object that another thread is inside.
 fn end_by(edit thread: Thread<Int>, ending: Ending, busy: Object) {

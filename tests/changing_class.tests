@@ -3,47 +3,29 @@
 import biaslock { Class, Entries, Locks, NotInside, Object, Policy, Thread, Thresholds }
 import sim
 import tasks
+import ./helpers { attach_after, gets_bias, new_object, pause, revocations, two_threads }
 
 with Locks = biaslock.new<Int>()
 
 type Who = a | b
 
 fn two_classes(p: Thresholds = Thresholds {}, q: Thresholds = Thresholds {}) -> (Class, Class) {
-  sim.set_max_delay(0ms)
   (biaslock.define_class("P", p), biaslock.define_class("Q", q))
 }
 
-fn new_object(class: Class) -> Object {
-  Thread<Int>.attach((edit thread) => thread.create(class, 0))
-}
-
-// Attaches two threads that take turns in one task.
-fn two_threads<E>(work: fn(edit Thread<Int>, edit Thread<Int>) fails E) {
-  Thread<Int>.attach((edit a) => Thread<Int>.attach((edit b) => work(edit a, edit b)))
-}
-
 // Attaches a thread after a delay, and keeps it blocked for a while after its work.
-fn after<E>(delay: Duration, work: fn(edit Thread<Int>) fails E) {
-  _ = tasks.sleep(delay)
-  Thread<Int>.attach((edit thread) => {
+fn attach_and_linger<E>(delay: Duration, work: fn(edit Thread<Int>) fails E) {
+  attach_after(delay, (edit thread) => {
     work(edit thread)
     pause(edit thread, 1s)
   })
 }
 
-fn pause(edit thread: Thread<Int>, time: Duration) { _ = thread.blocking(() => tasks.sleep(time)) }
-
-// Visits an object, and returns whether the thread then has its bias.
-fn visit(edit thread: Thread<Int>, object: Object) -> Bool {
-  thread.visit(object, (edit _) => {})
-  thread.has_bias(object)
-}
-
 // Has the two visit an object in the order given, and returns which of the visits got its bias.
 fn visits(edit a: Thread<Int>, edit b: Thread<Int>, object: Object, order: [Who]) -> List<Bool> {
   order.map(who => match who {
-    :a => b.blocking(() => visit(edit a, object))
-    :b => a.blocking(() => visit(edit b, object))
+    :a => b.blocking(() => gets_bias(edit a, object))
+    :b => a.blocking(() => gets_bias(edit b, object))
   })
 }
 
@@ -53,10 +35,8 @@ fn move_to(edit thread: Thread<Int>, object: Object, class: Class) {
   thread.leave(object)
 }
 
-// These are for P and then Q.
+// These are for P and then Q, as `revocations` is.
 fn entries() -> List<Entries> { biaslock.report().classes.map(class => class.entries) }
-
-fn revocations() -> List<Int> { biaslock.report().classes.map(class => class.revocations) }
 
 fn policies() -> List<Policy> { biaslock.report().classes.map(class => class.policy) }
 
@@ -64,7 +44,7 @@ test "an object keeps its value and its depth, and its later entries go to the n
   (p, q) = two_classes()
   x = new_object(p)
   Thread<Int>.attach((edit a) => {
-    for _ in 0..2 { _ = visit(edit a, x) }
+    for _ in 0..2 { _ = gets_bias(edit a, x) }
     for _ in 0..2 { a.enter(x) }
     a.value(x) = 7
     a.set_class(x, q)
@@ -72,7 +52,7 @@ test "an object keeps its value and its depth, and its later entries go to the n
 
     a.enter(x)
     for _ in 0..3 { a.leave(x) }
-    for _ in 0..2 { expect visit(edit a, x) }
+    for _ in 0..2 { expect gets_bias(edit a, x) }
   })
 
   expect entries()
@@ -84,7 +64,7 @@ test "only a thread that's inside can set a class, and the same class changes no
   (p, q) = two_classes()
   x = new_object(p)
   two_threads((edit a, edit b) => {
-    _ = visit(edit a, x)
+    _ = gets_bias(edit a, x)
     expect a.set_class(x, q) fails NotInside {}
     a.enter(x)
     a.set_class(x, p)
@@ -101,7 +81,7 @@ test "objects that are published to a class with ordinary locks cost no revocati
   (p, q) = two_classes(q: Thresholds { ordinary_at: 0 })
   two_threads((edit a, edit b) => {
     objects = List.filled_by(100, _ => a.create(p, 0))
-    for object in objects { _ = visit(edit a, object) }
+    for object in objects { _ = gets_bias(edit a, object) }
     for object in objects { move_to(edit a, object, q) }
     for object in objects {
       expect visits(edit a, edit b, object, [:b, :b]) == [false, false] and not a.has_bias(object)
@@ -113,18 +93,19 @@ test "objects that are published to a class with ordinary locks cost no revocati
 }
 
 test "asking for an object between its change and the last exit is no revocation" {
+  sim.set_max_delay(0ms)
   (p, q) = two_classes()
   x = new_object(p)
   _ = tasks.all(
-    () => after(0ms, (edit a) => {
+    () => attach_and_linger(0ms, (edit a) => {
       a.enter(x)
       a.set_class(x, q)
       pause(edit a, 20ms)
       a.leave(x)
       pause(edit a, 20ms)
-      expect visit(edit a, x)
+      expect gets_bias(edit a, x)
     }),
-    () => after(10ms, (edit b) => {
+    () => attach_and_linger(10ms, (edit b) => {
       b.enter(x)
       expect b.has_bias(x) and revocations() == [0, 0]
       b.leave(x)
@@ -135,10 +116,11 @@ test "asking for an object between its change and the last exit is no revocation
 }
 
 test "those who are in line get the object by its new class, and their revocation stays behind" {
+  sim.set_max_delay(0ms)
   (p, q) = two_classes(q: Thresholds { ordinary_at: 0 })
   x = new_object(p)
   start = Clock.monotonic()
-  tasks.each_index(3, n => after(n * 10ms, (edit thread) => {
+  tasks.each_index(3, n => attach_and_linger(n * 10ms, (edit thread) => {
     thread.enter(x)
     if n == 0 {
       pause(edit thread, 30ms)
@@ -175,9 +157,9 @@ test "the old class's change of policy doesn't touch an object that has left it"
   (p, q) = two_classes(Thresholds { ordinary_at: 1 })
   two_threads((edit a, edit b) => {
     (x, y, z) = (a.create(p, 0), a.create(p, 0), a.create(p, 0))
-    for object in [x, y, z] { _ = visit(edit a, object) }
+    for object in [x, y, z] { _ = gets_bias(edit a, object) }
     move_to(edit a, x, q)
-    _ = visit(edit a, x)
+    _ = gets_bias(edit a, x)
     _ = visits(edit a, edit b, y, [:b])
     a.checkpoint()
     expect a.has_bias(x) and not a.has_bias(z)
@@ -187,17 +169,18 @@ test "the old class's change of policy doesn't touch an object that has left it"
 }
 
 test "a sleeper comes back in the new class, though it has never used that" {
+  sim.set_max_delay(0ms)
   (p, q) = two_classes()
   (x, is_picked) = (new_object(p), each(true, false))
   _ = tasks.all(
-    () => after(0ms, (edit a) => {
+    () => attach_and_linger(0ms, (edit a) => {
       for _ in 0..2 { a.enter(x) }
       expect a.wait(x, 20ms) == if is_picked { :notified } else { :timed_out }
-      expect a.depth(x) == 2 and not visit(edit a, x)
+      expect a.depth(x) == 2 and not gets_bias(edit a, x)
       for _ in 0..2 { a.leave(x) }
-      expect not visit(edit a, x)
+      expect not gets_bias(edit a, x)
     }),
-    () => after(10ms, (edit b) => {
+    () => attach_and_linger(10ms, (edit b) => {
       b.enter(x)
       b.set_class(x, q)
       if is_picked { expect b.notify(x) }
@@ -211,16 +194,17 @@ test "a sleeper comes back in the new class, though it has never used that" {
 
 // B's request gives the object a lock of its own, so B never has to look up Q's policy.
 test "a waiter's entry is counted in the new class, though it has never used that" {
+  sim.set_max_delay(0ms)
   (p, q) = two_classes(Thresholds { object_ordinary_at: 1 })
   x = new_object(p)
   _ = tasks.all(
-    () => after(0ms, (edit a) => {
+    () => attach_and_linger(0ms, (edit a) => {
       a.enter(x)
       pause(edit a, 20ms)
       a.set_class(x, q)
       a.leave(x)
     }),
-    () => after(10ms, (edit b) => expect not visit(edit b, x)),
+    () => attach_and_linger(10ms, (edit b) => expect not gets_bias(edit b, x)),
   )
 
   expect revocations() == [1, 0] and entries() == [Entries { locked: 1 }, Entries { locked: 1 }]
@@ -250,7 +234,7 @@ test "an object that brings an ordinary lock has locked entries, and leaves its 
     a.publish_counts()
     b.publish_counts()
     expect entries() == [Entries { locked: 1 }, Entries { locked: 4 }] and revocations() == [0, 0]
-    expect visit(edit a, a.create(q, 0))
+    expect gets_bias(edit a, a.create(q, 0))
   })
 }
 
@@ -258,13 +242,13 @@ test "only an object that leaves after its class gets ordinary locks keeps one" 
   (p, q) = two_classes(Thresholds { ordinary_at: 1 })
   (x, y, z) = (new_object(p), new_object(p), new_object(p))
   two_threads((edit a, edit b) => {
-    for object in [x, y, z] { _ = visit(edit a, object) }
+    for object in [x, y, z] { _ = gets_bias(edit a, object) }
     move_to(edit a, y, q)
     a.enter(x)
     _ = visits(edit a, edit b, z, [:b])
     a.set_class(x, q)
     a.leave(x)
-    for object in [x, x, y, y] { _ = visit(edit a, object) }
+    for object in [x, x, y, y] { _ = gets_bias(edit a, object) }
     expect a.has_bias(y) and not a.has_bias(x)
   })
 
@@ -274,11 +258,12 @@ test "only an object that leaves after its class gets ordinary locks keeps one" 
 
 // B's request gives P its new policy.
 test "a waiter gets the bias in the new class, unless the old one had ordinary locks by then" {
+  sim.set_max_delay(0ms)
   is_ordinary = each(true, false)
   (p, q) = two_classes(Thresholds { rebias_at: 1, ordinary_at: if is_ordinary { 1 } else { 9 } })
   x = new_object(p)
   _ = tasks.all(
-    () => after(0ms, (edit a) => {
+    () => attach_and_linger(0ms, (edit a) => {
       a.enter(x)
       pause(edit a, 20ms)
       a.set_class(x, q)
@@ -286,9 +271,9 @@ test "a waiter gets the bias in the new class, unless the old one had ordinary l
       pause(edit a, 20ms)
 
       // If B got the bias, this is the object's second revocation.
-      expect not visit(edit a, x)
+      expect not gets_bias(edit a, x)
     }),
-    () => after(10ms, (edit b) => expect visit(edit b, x) == not is_ordinary),
+    () => attach_and_linger(10ms, (edit b) => expect gets_bias(edit b, x) == not is_ordinary),
   )
 
   expect policies() == [if is_ordinary { :ordinary } else { :rebiased }, :biased]

@@ -4,23 +4,18 @@
 import biaslock { Class, Locks, Object, Thread, Thresholds }
 import sim
 import tasks
+import ./helpers { visit_all }
 
 with Locks = biaslock.new<Int>()
-
-fn use_all(edit thread: Thread<Int>, objects: [Object]) {
-  for object in objects {
-    thread.visit(object, (edit _) => {})
-  }
-}
 
 // Returns the bytes that a unit of work allocates, to take this many objects from a blocked owner.
 fn cost_of_taking(count: Size) -> Int {
   class = biaslock.define_class("Message")
   Thread<Int>.attach((edit owner) => {
     objects = List.filled_by(count, _ => owner.create(class, 0))
-    use_all(edit owner, objects)
+    visit_all(edit owner, objects)
     owner.blocking(() => tasks.isolated(() => Thread<Int>.attach((edit thread) => {
-      sim.bytes_allocated(() => use_all(edit thread, objects))
+      sim.bytes_allocated(() => visit_all(edit thread, objects))
     })))
   })
 }
@@ -35,7 +30,7 @@ type Call = visit | enter_and_leave | remove | create | checkpoint | publish_cou
 
 fn perform(edit thread: Thread<Int>, call: Call, class: Class, object: Object) {
   match call {
-    :visit => use_all(edit thread, [object])
+    :visit => visit_all(edit thread, [object])
     :enter_and_leave => {
       for _ in 0..2 { thread.enter(object) }
       for _ in 0..2 { thread.leave(object) }
@@ -61,15 +56,15 @@ fn cost_of(call: Call, source: Source, held: Size) -> Int {
     Thread<Int>.attach((edit owner) => {
       object = owner.create(class, 0)
       match source {
-        :exited_owner => Thread<Int>.attach((edit brief) => use_all(edit brief, [object]))
-        :blocked_owner => use_all(edit owner, [object])
+        :exited_owner => Thread<Int>.attach((edit brief) => visit_all(edit brief, [object]))
+        :blocked_owner => visit_all(edit owner, [object])
         :removed => perform(edit owner, :remove, class, object)
         :unused | :own | :ordinary => {}
       }
 
       owner.blocking(() => tasks.isolated(() => Thread<Int>.attach((edit thread) => {
-        use_all(edit thread, List.filled_by(held, _ => thread.create(private, 0)))
-        if source == :own { use_all(edit thread, [object]) }
+        visit_all(edit thread, List.filled_by(held, _ => thread.create(private, 0)))
+        if source == :own { visit_all(edit thread, [object]) }
         sim.bytes_allocated(() => perform(edit thread, call, class, object) catch :removed {})
       })))
     })

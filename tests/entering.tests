@@ -1,21 +1,9 @@
 import biaslock { Entries, Locks, NotInside, Object, Thread, Thresholds }
 import cores
 import tasks
+import ./helpers { new_object, read_value }
 
 with Locks = biaslock.new<Int>()
-
-fn new_object(thresholds: Thresholds = Thresholds {}) -> Object {
-  Thread<Int>.attach(
-    (edit thread) => thread.create(biaslock.define_class("Counter", thresholds), 0)
-  )
-}
-
-fn read_value(object: Object) -> Int {
-  Thread<Int>.attach((edit thread) => {
-    thread.enter(object)
-    thread.value(object)
-  })
-}
 
 test "a thread is inside until it has left as often as it entered" {
   object = new_object()
@@ -35,7 +23,7 @@ test "a thread is inside until it has left as often as it entered" {
     expect thread.value(object) fails NotInside {}
   })
 
-  expect read_value(object) == 3000
+  expect read_value<Int>(object) == 3000
 }
 
 data Oops {}
@@ -48,11 +36,12 @@ test "a thread that fails inside an object gives it back" {
     if thread.depth(object) == 1 { fail Oops {} }
   }) fails Oops {}
 
-  expect read_value(object) == 5
+  expect read_value<Int>(object) == 5
 }
 
 test "no update is lost when threads meet at one object" {
-  object = new_object(Thresholds { object_ordinary_at: each(none, 2) })
+  object =
+    new_object(biaslock.define_class("Counter", Thresholds { object_ordinary_at: each(none, 2) }))
   simulate(only: [], () => cores.each(3, _ => Thread<Int>.attach((edit thread) => {
     for _ in 0..2 {
       thread.enter(object)
@@ -63,7 +52,7 @@ test "no update is lost when threads meet at one object" {
     }
   })))
 
-  expect read_value(object) == 6
+  expect read_value<Int>(object) == 6
 }
 
 test "a visit leaves the depth as it was, even if it fails" {

@@ -4,6 +4,7 @@ import biaslock { Entries, Locks, Object, Thread }
 import runtime
 import sim
 import tasks
+import ./helpers { read_value }
 
 data WorkRan {}
 
@@ -17,10 +18,6 @@ fn is_refused<T: Copy + Owned>() -> Bool {
   }
 
   false
-}
-
-fn read_value<T: Copy + Owned>(object: Object) -> T {
-  Thread<T>.attach((edit thread) => thread.visit(object, (edit value) => copy value))
 }
 
 fn use_text_heap() {

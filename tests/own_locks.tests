@@ -2,18 +2,14 @@
 
 import biaslock { Class, Entries, Locks, Object, Policy, Thread, Thresholds }
 import tasks
+import ./helpers { two_threads }
 
 with Locks = biaslock.new<Int>()
 
 type Who = a | b
 
-// Attaches two threads that take turns in one task. Each acts while the other is blocked.
-fn two_threads<E>(work: fn(edit Thread<Int>, edit Thread<Int>) fails E) {
-  Thread<Int>.attach((edit a) => Thread<Int>.attach((edit b) => work(edit a, edit b)))
-}
-
 // Has one of the two visit an object, and returns whoever then has its bias.
-fn visit(edit a: Thread<Int>, edit b: Thread<Int>, who: Who, object: Object) -> Who? {
+fn take_turn(edit a: Thread<Int>, edit b: Thread<Int>, who: Who, object: Object) -> Who? {
   match who {
     :a => b.blocking(() => a.visit(object, (edit _) => {}))
     :b => a.blocking(() => b.visit(object, (edit _) => {}))
@@ -37,12 +33,12 @@ test "an object gets an ordinary lock at its second revocation, and its neighbor
   class = biaslock.define_class("Point")
   two_threads((edit a, edit b) => {
     (x, y) = (a.create(class, 0), a.create(class, 0))
-    expect visit(edit a, edit b, :a, y) == :a
+    expect take_turn(edit a, edit b, :a, y) == :a
     for n in 1..=10 {
-      expect visit(edit a, edit b, turn(n), x) == if n <= 2 { some(turn(n)) } else { none }
+      expect take_turn(edit a, edit b, turn(n), x) == if n <= 2 { some(turn(n)) } else { none }
     }
 
-    expect visit(edit a, edit b, :a, y) == :a
+    expect take_turn(edit a, edit b, :a, y) == :a
   })
 
   expect standing() == (:biased, 2)
@@ -54,7 +50,7 @@ test "with no threshold of its own, one object takes its class through both chan
   two_threads((edit a, edit b) => {
     x = a.create(class, 0)
     for n in 1..=41 {
-      _ = visit(edit a, edit b, turn(n), x)
+      _ = take_turn(edit a, edit b, turn(n), x)
       expect standing()
         == (if n < 21 { :biased } else if n < 41 { :rebiased } else { :ordinary }, n - 1)
     }
@@ -68,7 +64,8 @@ test "an object's bias moves until exactly its threshold" {
   two_threads((edit a, edit b) => {
     x = a.create(class, 0)
     for n in 1..=300 {
-      expect visit(edit a, edit b, turn(n), x) == if n <= threshold { some(turn(n)) } else { none }
+      expect take_turn(edit a, edit b, turn(n), x)
+        == if n <= threshold { some(turn(n)) } else { none }
       expect standing().1 == min(n - 1, threshold)
     }
   })
@@ -79,7 +76,7 @@ test "many objects that move still change their class's policy" {
   two_threads((edit a, edit b) => {
     for n in 1..=20 {
       object = a.create(class, 0)
-      for who in [Who.a, :b, :a] { _ = visit(edit a, edit b, who, object) }
+      for who in [Who.a, :b, :a] { _ = take_turn(edit a, edit b, who, object) }
       expect standing()
         == (if n < 10 { :biased } else if n < 20 { :rebiased } else { :ordinary }, 2 * n)
     }
@@ -91,13 +88,13 @@ test "a rebias doesn't reset an object's count" {
   two_threads((edit a, edit b) => {
     (x, y) = (a.create(class, 0), a.create(class, 0))
     for who in Who.all {
-      for object in [x, y] { _ = visit(edit a, edit b, who, object) }
+      for object in [x, y] { _ = take_turn(edit a, edit b, who, object) }
     }
 
     expect standing() == (:rebiased, 2)
-    expect visit(edit a, edit b, :a, x) == :a and standing() == (:rebiased, 2)
-    expect visit(edit a, edit b, :b, x) is none and standing() == (:rebiased, 3)
-    expect visit(edit a, edit b, :a, x) is none and standing() == (:rebiased, 3)
+    expect take_turn(edit a, edit b, :a, x) == :a and standing() == (:rebiased, 2)
+    expect take_turn(edit a, edit b, :b, x) is none and standing() == (:rebiased, 3)
+    expect take_turn(edit a, edit b, :a, x) is none and standing() == (:rebiased, 3)
   })
 }
 
@@ -106,7 +103,7 @@ test "a revocation that doesn't count for the class doesn't count for the object
   class = biaslock.define_class("Point", Thresholds { rebias_at: 1, object_ordinary_at: 1 })
   two_threads((edit a, edit b) => {
     (x, y) = (a.create(class, 0), a.create(class, 0))
-    for object in [x, y] { expect visit(edit a, edit b, :b, object) == :b }
+    for object in [x, y] { expect take_turn(edit a, edit b, :b, object) == :b }
     b.blocking(() => {
       for object in [x, y] {
         a.visit(object, (edit _) => {})
@@ -126,7 +123,7 @@ test "a requester that gives up still counts, and the object's heir starts again
     expect a.blocking(() => tasks.limit_waits(1s, () => b.enter(x))) fails :interrupted
     expect a.depth(x) == 3
     for _ in 0..3 { a.leave(x) }
-    for who in Who.all { expect visit(edit a, edit b, who, x) is none }
+    for who in Who.all { expect take_turn(edit a, edit b, who, x) is none }
 
     a.publish_counts()
     b.publish_counts()

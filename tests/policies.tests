@@ -1,32 +1,21 @@
 import biaslock { Class, Locks, Object, Thread, Thresholds }
+import ./helpers { enter_all, two_threads }
 
 with Locks = biaslock.new<Int>()
 
-// Attaches two threads that take turns in one task. Each acts while the other is blocked.
-fn two_threads<E>(work: fn(edit Thread<Int>, edit Thread<Int>) fails E) {
-  Thread<Int>.attach((edit ann) => Thread<Int>.attach((edit bo) => work(edit ann, edit bo)))
-}
-
-fn use_all(edit thread: Thread<Int>, objects: [Object]) {
-  for object in objects {
-    thread.enter(object)
-    thread.leave(object)
-  }
-}
-
 fn biased_objects(edit owner: Thread<Int>, class: Class, count: Size) -> List<Object> {
   objects = List.filled_by(count, _ => owner.create(class, 0))
-  use_all(edit owner, objects)
+  enter_all(edit owner, objects)
   objects
 }
 
 test "an object favors its first user and not its maker, and then whoever asked for it" {
   two_threads((edit ann, edit bo) => {
     object = ann.create(biaslock.define_class("Point"), 0)
-    use_all(edit bo, [object])
+    enter_all(edit bo, [object])
     expect bo.has_bias(object) and not ann.has_bias(object)
 
-    bo.blocking(() => use_all(edit ann, [object]))
+    bo.blocking(() => enter_all(edit ann, [object]))
     expect ann.has_bias(object) and not bo.has_bias(object)
   })
 }
@@ -38,16 +27,16 @@ test "a class is rebiased at its threshold, and the rest of it then moves withou
     messages = biased_objects(edit ann, moving, 200)
     points = biased_objects(edit ann, settled, 5)
     ann.blocking(() => {
-      use_all(edit bo, messages[..2])
+      enter_all(edit bo, messages[..2])
       expect biaslock.policy(moving) == :biased
-      use_all(edit bo, messages[2..3])
+      enter_all(edit bo, messages[2..3])
       expect biaslock.policy(moving) == :rebiased
-      use_all(edit bo, messages[..100])
+      enter_all(edit bo, messages[..100])
     })
 
     // Ann has now heard, and has given up those that Bo didn't take while she was blocked.
     expect not messages.any(message => ann.has_bias(message))
-    use_all(edit bo, messages[100..])
+    enter_all(edit bo, messages[100..])
     expect messages.all(message => bo.has_bias(message))
     expect biaslock.policy(moving) == :rebiased
 
@@ -67,9 +56,9 @@ test "an object with no threshold takes its class to ordinary locks, even for la
     ann.enter(objects[1])
     for expected in [:biased, :rebiased, :rebiased, biaslock.Policy.ordinary] {
       if ann.has_bias(objects[0]) {
-        ann.blocking(() => use_all(edit bo, objects[..1]))
+        ann.blocking(() => enter_all(edit bo, objects[..1]))
       } else {
-        bo.blocking(() => use_all(edit ann, objects[..1]))
+        bo.blocking(() => enter_all(edit ann, objects[..1]))
       }
 
       expect biaslock.policy(class) == expected
@@ -79,7 +68,7 @@ test "an object with no threshold takes its class to ordinary locks, even for la
     expect ann.depth(objects[1]) == 1
     ann.leave(objects[1])
     Thread<Int>.attach((edit cy) => {
-      use_all(edit cy, objects)
+      enter_all(edit cy, objects)
       expect not objects.any(
         object => ann.has_bias(object) or bo.has_bias(object) or cy.has_bias(object)
       )

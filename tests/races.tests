@@ -4,6 +4,7 @@
 import biaslock { Locks, Object, Policy, Thread, Thresholds }
 import cores
 import tasks
+import ./helpers { revocations, wear_out }
 
 const threads = 3
 const finished = tasks.Notify.new()
@@ -114,24 +115,10 @@ fn race(scripts: [Script; threads], thresholds: Thresholds) {
     }
   })
 
-  if thresholds.object_ordinary_at is some(threshold) { expect_exact_counts(objects, threshold) }
-}
-
-// Passes each object back and forth until it has an ordinary lock. Whatever the race did, each has
-// then added exactly its threshold to the class's count.
-fn expect_exact_counts(objects: [Object], threshold: Int) {
-  Thread<Int>.attach((edit a) => Thread<Int>.attach((edit b) => {
-    for object in objects {
-      for _ in 0..=threshold {
-        a.blocking(() => b.visit(object, (edit _) => {}))
-        b.blocking(() => a.visit(object, (edit _) => {}))
-      }
-
-      expect not a.has_bias(object)
-    }
-  }))
-
-  expect biaslock.report().classes[0].revocations == objects.size * threshold
+  // Whatever the race did, each object has added exactly its threshold once it's worn out.
+  threshold = thresholds.object_ordinary_at else return
+  for object in objects { expect wear_out(object, rounds: threshold + 1) }
+  expect revocations() == [objects.size * threshold]
 }
 
 test "threads that fight over two objects are kept apart, through both changes of policy" {

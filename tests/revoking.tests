@@ -1,19 +1,9 @@
 import biaslock { Locks, Object, Thread }
 import sim
 import tasks
+import ./helpers { enter_all, new_object, new_objects }
 
 with Locks = biaslock.new<Int>()
-
-fn new_objects(count: Size) -> List<Object> {
-  class = biaslock.define_class("Counter")
-  Thread<Int>.attach((edit thread) => List.filled_by(count, _ => thread.create(class, 0)))
-}
-
-fn bump(edit thread: Thread<Int>, object: Object) {
-  thread.enter(object)
-  thread.value(object) += 1
-  thread.leave(object)
-}
 
 // Runs `own` as a thread, and has a second thread ask for the object a second later. Returns the
 // whole seconds from the start until that one got in, and the value that it found.
@@ -34,11 +24,11 @@ fn request<E>(object: Object, own: fn(edit Thread<Int>) fails E) -> (Int, Int) {
 fn compute(time: Duration) { _ = tasks.sleep(time) }
 
 test "a running owner answers at its next checkpoint" {
-  object = new_objects(1)[0]
+  object = new_object()
   expect request(object, (edit owner) => {
-    bump(edit owner, object)
+    enter_all(edit owner, [object])
     compute(5s)
-    bump(edit owner, object)
+    enter_all(edit owner, [object])
     owner.checkpoint()
     compute(1h)
   }) == (5, 2)
@@ -47,34 +37,34 @@ test "a running owner answers at its next checkpoint" {
 test "an owner that keeps entering objects reaches a checkpoint by itself" {
   objects = new_objects(2)
   expect request(objects[0], (edit owner) => {
-    bump(edit owner, objects[0])
+    enter_all(edit owner, [objects[0]])
     for _ in 0..100 {
       compute(10s)
-      bump(edit owner, objects[1])
+      enter_all(edit owner, [objects[1]])
     }
   }) == (40, 1)
 }
 
 test "a sleeping owner doesn't keep a requester waiting" {
-  object = new_objects(1)[0]
+  object = new_object()
   expect request(object, (edit owner) => {
-    bump(edit owner, object)
+    enter_all(edit owner, [object])
     _ = owner.blocking(() => tasks.sleep(1h))
   }) == (1, 1)
 }
 
 test "an owner answers before it blocks or exits" {
-  object = new_objects(1)[0]
+  object = new_object()
   blocks = each(true, false)
   expect request(object, (edit owner) => {
-    bump(edit owner, object)
+    enter_all(edit owner, [object])
     compute(5s)
     if blocks { _ = owner.blocking(() => tasks.sleep(1h)) }
   }) == (5, 1)
 }
 
 test "an owner that's inside keeps the object through checkpoints and sleeps, until its last exit" {
-  object = new_objects(1)[0]
+  object = new_object()
   blocks = each(true, false)
   expect request(object, (edit owner) => {
     for _ in 0..3 { owner.enter(object) }
@@ -93,7 +83,7 @@ test "an owner that's inside keeps the object through checkpoints and sleeps, un
 data Oops {}
 
 test "a wait that fails leaves the thread as it was" {
-  object = new_objects(1)[0]
+  object = new_object()
   Thread<Int>.attach((edit thread) => {
     thread.enter(object)
     expect thread.blocking(() => if tasks.sleep(1s) is :woke { fail Oops {} }) fails Oops {}
@@ -102,7 +92,7 @@ test "a wait that fails leaves the thread as it was" {
 }
 
 test "a requester that runs out of time isn't inside, and can try again" {
-  object = new_objects(1)[0]
+  object = new_object()
   Thread<Int>.attach((edit owner) => {
     owner.enter(object)
     Thread<Int>.attach((edit other) => {
@@ -112,13 +102,13 @@ test "a requester that runs out of time isn't inside, and can try again" {
       expect other.depth(object) == 0
 
       owner.leave(object)
-      bump(edit other, object)
+      enter_all(edit other, [object])
     })
   })
 }
 
 test "a request for an earlier bias doesn't end a new one" {
-  object = new_objects(1)[0]
+  object = new_object()
   Thread<Int>.attach((edit owner) => Thread<Int>.attach((edit other) => {
     owner.enter(object)
     expect tasks.limit_waits(1s, () => other.enter(object)) fails :interrupted
@@ -126,7 +116,7 @@ test "a request for an earlier bias doesn't end a new one" {
     expect tasks.limit_waits(1s, () => other.enter(object)) fails :interrupted
     owner.leave(object)
 
-    bump(edit owner, object)
+    enter_all(edit owner, [object])
     expect owner.has_bias(object)
     owner.checkpoint()
     expect owner.has_bias(object)
@@ -136,9 +126,9 @@ test "a request for an earlier bias doesn't end a new one" {
 test "two owners that want each other's idle objects both get them" {
   objects = new_objects(2)
   simulate(only: [], () => tasks.each_index(2, i => Thread<Int>.attach((edit thread) => {
-    bump(edit thread, objects[i])
+    enter_all(edit thread, [objects[i]])
     compute(1s)
-    bump(edit thread, objects[1 - i])
+    enter_all(edit thread, [objects[1 - i]])
   })))
 
   expect request(objects[0], (edit _) => {}).1 == 2

@@ -2,114 +2,99 @@ import biaslock { Locks, Object, Thread, Thresholds }
 import cores
 import sim
 import tasks
+import ./helpers { crash, gets_bias, new_object, new_objects, read_value, revocations, visit_all }
 
 with Locks = biaslock.new<Int>()
 
-fn new_objects(count: Size, thresholds: Thresholds = Thresholds {}) -> List<Object> {
-  class = biaslock.define_class("Counter", thresholds)
-  Thread<Int>.attach((edit thread) => List.filled_by(count, n => thread.create(class, n)))
-}
-
 // Runs a thread that panics, in a unit of work of its own.
-fn doomed<E: Copy>(work: concurrent fn(edit Thread<Int>) fails E) {
+fn run_until_stopped<E: Copy>(work: concurrent fn(edit Thread<Int>) fails E) {
   sim.allow_panics(1)
   tasks.isolated(() => Thread<Int>.attach(work)) catch tasks.StopReport(_) { return }
   panic("the thread wasn't stopped")
 }
 
-fn read_value(object: Object) -> Int {
-  Thread<Int>.attach((edit thread) => thread.visit(object, (edit value) => value))
-}
-
-fn crash() { panic("a bug in the user's code") }
-
 test "a requester is told when its object is lost to a panic, and other objects are unharmed" {
   objects = new_objects(2)
   _ = tasks.all(
-    () => doomed((edit thread) => {
+    () => run_until_stopped((edit thread) => {
       thread.visit(objects[0], (edit _) => {})
       _ = tasks.sleep(5s)
       crash()
     }),
     () => {
       _ = tasks.sleep(1s)
-      expect read_value(objects[0]) fails :lost
+      expect read_value<Int>(objects[0]) fails :lost
     },
   )
 
-  expect read_value(objects[0]) fails :lost
-  expect read_value(objects[1]) == 1
+  expect read_value<Int>(objects[0]) fails :lost
+  expect read_value<Int>(objects[1]) == 1
 }
 
 test "an owner that's stopped while it blocks loses only what it was inside" {
   objects = new_objects(2)
-  doomed((edit thread) => {
+  run_until_stopped((edit thread) => {
     thread.visit(objects[0], (edit value) => { value = 7 })
     thread.enter(objects[1])
     thread.blocking(crash)
   })
 
-  expect read_value(objects[0]) == 7
-  expect read_value(objects[1]) fails :lost
+  expect read_value<Int>(objects[0]) == 7
+  expect read_value<Int>(objects[1]) fails :lost
 }
 
 test "taking an object that a stopped thread had left isn't a revocation" {
-  object = new_objects(1)[0]
-  doomed((edit thread) => {
+  object = new_object()
+  run_until_stopped((edit thread) => {
     thread.visit(object, (edit value) => { value = 7 })
     thread.blocking(crash)
   })
 
-  expect read_value(object) == 7
+  expect read_value<Int>(object) == 7
   expect biaslock.report().classes[0].revocations == 0
 }
 
 test "requesters and a stopped thread's cleanup give each of its objects back just once" {
-  objects = new_objects(2, Thresholds { object_ordinary_at: each(none, 2) })
+  class = biaslock.define_class("Counter", Thresholds { object_ordinary_at: each(none, 2) })
+  objects = new_objects(2, class)
   simulate(only: [], () => cores.each(3, who => {
     if who == 0 {
-      doomed((edit thread) => {
-        add_ten(edit thread, objects)
+      run_until_stopped((edit thread) => {
+        visit_all(edit thread, objects, adding: 10)
         thread.blocking(() => if tasks.sleep(1s) is :woke { crash() })
       })
     } else {
       _ = tasks.sleep(1s)
-      Thread<Int>.attach((edit thread) => add_ten(edit thread, objects))
+      Thread<Int>.attach((edit thread) => visit_all(edit thread, objects, adding: 10))
     }
   }))
 
-  expect objects.map(read_value) == [30, 31]
-}
-
-fn add_ten(edit thread: Thread<Int>, objects: [Object]) {
-  for object in objects {
-    thread.visit(object, (edit value) => { value += 10 })
-  }
+  expect objects.map(object => read_value<Int>(object)) == [30, 31]
 }
 
 test "a thread that was swapped with another is still cleaned up when it's stopped" {
-  object = new_objects(1)[0]
-  doomed((edit outer) => {
+  object = new_object()
+  run_until_stopped((edit outer) => {
     Thread<Int>.attach((edit inner) => swap(edit outer, edit inner))
     outer.enter(object)
     crash()
   })
 
-  expect tasks.limit_waits(1h, () => read_value(object)) fails :lost
+  expect tasks.limit_waits(1h, () => read_value<Int>(object)) fails :lost
 }
 
 // Each new thread makes its objects in the next stripe of headers.
-fn one_in_each_stripe() -> List<Object> { List.filled_by(64, _ => new_objects(1)[0]) }
+fn one_in_each_stripe() -> List<Object> { List.filled_by(64, _ => new_object()) }
 
 test "a stopped thread loses all that it was inside, wherever the headers are" {
   objects = one_in_each_stripe()
   blocks = each(true, false)
-  doomed((edit thread) => {
+  run_until_stopped((edit thread) => {
     for object in objects { thread.enter(object) }
     if blocks { thread.blocking(crash) } else { crash() }
   })
 
-  for object in objects { expect read_value(object) fails :lost }
+  for object in objects { expect read_value<Int>(object) fails :lost }
 }
 
 test "a waiter that's stopped doesn't hold up those behind it" {
@@ -123,16 +108,16 @@ test "a waiter that's stopped doesn't hold up those behind it" {
       },
       () => {
         _ = tasks.sleep(2s)
-        expect read_value(object) == 0
+        expect read_value<Int>(object) == 0
       },
-      () => doomed_waiter(object),
+      () => stop_in_line(object),
     )
   })
 }
 
 // Gets in line, and is stopped there after 5 s, when another task of its unit panics.
-fn doomed_waiter(object: Object) {
-  doomed((edit thread) => {
+fn stop_in_line(object: Object) {
+  run_until_stopped((edit thread) => {
     _ = tasks.all(() => thread.enter(object), () => if tasks.sleep(5s) is :woke { crash() })
   })
 }
@@ -157,18 +142,12 @@ fn nest(edit outer: Thread<Int>, objects: [Object], swaps: [Bool], crash_at: Int
 test "wherever Threads are moved, a stop leaves no object with one of them" (swaps: [Bool; 4]) {
   crash_at = each(0..=swaps.size)
   objects = new_objects(swaps.size + 2)
-  doomed((edit thread) => nest(edit thread, objects, swaps, crash_at))
+  run_until_stopped((edit thread) => nest(edit thread, objects, swaps, crash_at))
   for n, object in objects {
-    expect (tasks.limit_waits(1h, () => read_value(object)) catch :lost { n }) == n
+    expect (tasks.limit_waits(1h, () => read_value<Int>(object)) catch :lost { n }) == n
   }
 
-  expect read_value(objects[objects.size - 1]) fails :lost
-}
-
-// Returns whether a thread gets an object's bias, or none if the object is lost.
-fn gets_bias(edit thread: Thread<Int>, object: Object) -> Bool? {
-  thread.visit(object, (edit _) => {}) catch :lost { return none }
-  thread.has_bias(object)
+  expect read_value<Int>(objects[objects.size - 1]) fails :lost
 }
 
 // Two threads are stopped together, and either is inside the gate. The simulation lets the third
@@ -176,12 +155,15 @@ fn gets_bias(edit thread: Thread<Int>, object: Object) -> Bool? {
 test "once a thread has been told of a stop, nothing that it takes is a revocation" {
   (blocks, outer_has_gate) = (each(true, false), each(true, false))
   sim.set_max_delay(0ms)
-  gate = new_objects(1)[0]
-  objects = List.filled_by(4, _ => new_objects(1, Thresholds { object_ordinary_at: 1 })[0])
+  gate = new_object()
+  objects = List.filled_by(4, _ => new_object(biaslock.define_class("Counter", Thresholds {
+    object_ordinary_at: 1,
+  })))
+
   simulate(only: [], () => cores.each(2, who => if who == 0 {
-    doomed((edit outer) => Thread<Int>.attach((edit inner) => {
-      add_ten(edit outer, objects[..2])
-      add_ten(edit inner, objects[2..])
+    run_until_stopped((edit outer) => Thread<Int>.attach((edit inner) => {
+      visit_all(edit outer, objects[..2], adding: 10)
+      visit_all(edit inner, objects[2..], adding: 10)
       if outer_has_gate { outer.enter(gate) } else { inner.enter(gate) }
       if blocks { outer.blocking(() => inner.blocking(crash_later)) } else { crash_later() }
     }))
@@ -190,12 +172,16 @@ test "once a thread has been told of a stop, nothing that it takes is a revocati
     Thread<Int>.attach((edit thread) => {
       expect thread.enter(gate) fails :lost
       for object in reverse objects {
-        expect gets_bias(edit thread, object) == if blocks { some(true) } else { none }
+        if blocks {
+          expect gets_bias(edit thread, object)
+        } else {
+          expect gets_bias(edit thread, object) fails :lost
+        }
       }
     })
   }))
 
-  expect biaslock.report().classes.map(class => class.revocations) == [1, 0, 0, 0, 0]
+  expect revocations() == [1, 0, 0, 0, 0]
 }
 
 fn crash_later() {

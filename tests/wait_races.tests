@@ -5,6 +5,7 @@ import biaslock { CantEnter, Locks, Object, Thread, Thresholds }
 import cores
 import sim
 import tasks
+import ./helpers { new_object }
 
 type Milliseconds = Int where 0 <= it <= 2
 type Action = wait(Milliseconds) | give_up_soon | notify | notify_all | visit
@@ -34,11 +35,6 @@ fn Observed.count(edit self, more: Totals) {
 fn Observed.totals(self) -> Totals { @counts }
 
 with Locks = biaslock.new<Int>(), Witness = Observed {}
-
-fn new_object(thresholds: Thresholds = Thresholds {}) -> Object {
-  class = biaslock.define_class("Monitor", thresholds)
-  Thread<Int>.attach((edit thread) => thread.create(class, 0))
-}
 
 fn arrive(edit thread: Thread<Int>, object: Object) {
   expect Witness.arrive(thread.value(object))
@@ -79,7 +75,8 @@ fn perform(edit thread: Thread<Int>, object: Object, action: Action) {
 }
 
 fn race(scripts: [Script; 3]) {
-  object = new_object(Thresholds { object_ordinary_at: each(none, 2) })
+  object =
+    new_object(biaslock.define_class("Monitor", Thresholds { object_ordinary_at: each(none, 2) }))
   simulate(only: [], () => cores.each(3, who => Thread<Int>.attach((edit thread) => {
     for action in scripts[who] { perform(edit thread, object, action) }
   })))

@@ -3,6 +3,7 @@
 import biaslock { Entries, Locks, NotInside, Object, Thread, Thresholds }
 import sim
 import tasks
+import ./helpers { attach_after, crash, new_object, new_objects, pause, revocations }
 
 shared port Journal = Lines { add, all }
 
@@ -14,42 +15,25 @@ fn Lines.all(self) -> List<Text> { @lines }
 
 with Locks = biaslock.new<Int>(), Journal = Lines {}
 
-fn new_objects(count: Size, thresholds: Thresholds = Thresholds {}) -> List<Object> {
-  sim.set_max_delay(0ms)
-  class = biaslock.define_class("Monitor", thresholds)
-  Thread<Int>.attach((edit thread) => List.filled_by(count, _ => thread.create(class, 0)))
-}
-
-// Attaches a thread after a delay.
-fn after<E>(delay: Duration, work: fn(edit Thread<Int>) fails E) {
-  _ = tasks.sleep(delay)
-  Thread<Int>.attach(work)
-}
-
-fn pause(edit thread: Thread<Int>, time: Duration) { _ = thread.blocking(() => tasks.sleep(time)) }
-
-fn revocations() -> Int { biaslock.report().classes[0].revocations }
-
-fn crash() { panic("a bug in the user's code") }
-
 test "a wait leaves the object wholly, and comes back to what the notifier wrote" {
-  x = new_objects(1)[0]
+  sim.set_max_delay(0ms)
+  x = new_object()
   _ = tasks.all(
-    () => after(0ms, (edit a) => {
+    () => attach_after(0ms, (edit a) => {
       for _ in 0..3 { a.enter(x) }
       a.value(x) = 1
       expect a.wait(x) == :notified
       expect a.value(x) == 2 and a.depth(x) == 3
 
       a.publish_counts()
-      expect revocations() == 0
+      expect revocations() == [0]
       expect biaslock.report().total() == Entries { biased: 0, locked: 3, nested: 2 }
       for _ in 0..3 { a.leave(x) }
       a.visit(x, (edit _) => {})
       expect not a.has_bias(x)
       pause(edit a, 1s)
     }),
-    () => after(10ms, (edit b) => {
+    () => attach_after(10ms, (edit b) => {
       b.enter(x)
       expect replace(edit b.value(x), 2) == 1
       expect b.notify(x) and not b.notify(x) and b.depth(x) == 1
@@ -61,12 +45,13 @@ test "a wait leaves the object wholly, and comes back to what the notifier wrote
     }),
   )
 
-  expect revocations() == 0
+  expect revocations() == [0]
 }
 
 test "those who are picked join the back of the line, in the order that they began to wait" {
-  x = new_objects(1)[0]
-  tasks.each_index(6, n => after(n * 10ms, (edit thread) => {
+  sim.set_max_delay(0ms)
+  x = new_object()
+  tasks.each_index(6, n => attach_after(n * 10ms, (edit thread) => {
     name = ["A", "B", "C", "D", "E", "F"][n]
     thread.enter(x)
     if name is "A" | "B" | "C" { expect thread.wait(x) == :notified }
@@ -86,17 +71,18 @@ test "those who are picked join the back of the line, in the order that they beg
 }
 
 test "a sleeper keeps what it's inside, and is told when its own object is removed or lost" {
+  sim.set_max_delay(0ms)
   is_stopped = each(false, true)
   [x, y, z] = new_objects(3) else panic("there are three")
   sim.allow_panics(1)
   _ = tasks.all(
-    () => after(0ms, (edit a) => {
+    () => attach_after(0ms, (edit a) => {
       a.visit(y, (edit _) => {})
       for object in [z, z, x] { a.enter(object) }
       if is_stopped { expect a.wait(x) fails :lost } else { expect a.wait(x) fails :removed }
       expect a.depth(x) == 0 and a.depth(z) == 2
     }),
-    () => tasks.isolated(() => after(10ms, (edit b) => {
+    () => tasks.isolated(() => attach_after(10ms, (edit b) => {
       b.visit(y, (edit _) => {})
       expect b.has_bias(y)
       expect tasks.limit_waits(10ms, () => b.enter(z)) fails :interrupted
@@ -108,20 +94,21 @@ test "a sleeper keeps what it's inside, and is told when its own object is remov
     },
   )
 
-  expect revocations() == 2
+  expect revocations() == [2]
 }
 
 test "a wait comes back at any depth" {
-  (x, depth) = (new_objects(1)[0], each(1, 126, 127, 1000))
+  sim.set_max_delay(0ms)
+  (x, depth) = (new_object(), each(1, 126, 127, 1000))
   _ = tasks.all(
-    () => after(0ms, (edit a) => {
+    () => attach_after(0ms, (edit a) => {
       for _ in 0..depth { a.enter(x) }
       expect a.wait(x) == :notified
       for _ in 0..depth { a.leave(x) }
       expect a.leave(x) fails NotInside {}
       pause(edit a, 1s)
     }),
-    () => after(10ms, (edit b) => {
+    () => attach_after(10ms, (edit b) => {
       b.enter(x)
       expect b.notify_all(x) == 1
       b.leave(x)
@@ -131,8 +118,9 @@ test "a wait comes back at any depth" {
 }
 
 test "a sleeper that's interrupted fails, even if the object is free, and isn't counted" {
-  x = new_objects(1)[0]
-  after(0ms, (edit a) => {
+  sim.set_max_delay(0ms)
+  x = new_object()
+  attach_after(0ms, (edit a) => {
     a.enter(x)
     a.value(x) = 5
 
@@ -151,7 +139,7 @@ test "a sleeper that's interrupted fails, even if the object is free, and isn't 
 test "a wait that times out ends the object's bias for life, though notifying doesn't" {
   sim.set_max_delay(0ms)
   class = biaslock.define_class("Monitor", Thresholds { object_ordinary_at: none })
-  after(0ms, (edit a) => {
+  attach_after(0ms, (edit a) => {
     x = a.create(class, 0)
     a.enter(x)
     expect not a.notify(x) and a.notify_all(x) == 0 and a.has_bias(x)
@@ -179,16 +167,17 @@ test "a wait that times out ends the object's bias for life, though notifying do
 }
 
 test "a timeout ends the chance of being picked, and doesn't limit the time in line" {
-  (x, start) = (new_objects(1)[0], Clock.monotonic())
+  sim.set_max_delay(0ms)
+  (x, start) = (new_object(), Clock.monotonic())
   _ = tasks.all(
-    () => tasks.each_index(2, n => after(n * 1ms, (edit thread) => {
+    () => tasks.each_index(2, n => attach_after(n * 1ms, (edit thread) => {
       thread.enter(x)
       wakeup = thread.wait(x, 50ms)
       Journal.add("{["A", "B"][n]} {wakeup.name} at {(Clock.monotonic() - start).ms()}")
       pause(edit thread, 5ms)
       thread.leave(x)
     })),
-    () => after(10ms, (edit c) => {
+    () => attach_after(10ms, (edit c) => {
       c.enter(x)
       expect c.notify(x)
       pause(edit c, 90ms)
@@ -202,21 +191,22 @@ test "a timeout ends the chance of being picked, and doesn't limit the time in l
 }
 
 test "a wait with no time goes straight to the back of the line" {
-  (x, timeout) = (new_objects(1)[0], each(0ms, -1h))
+  sim.set_max_delay(0ms)
+  (x, timeout) = (new_object(), each(0ms, -1h))
   _ = tasks.all(
-    () => after(0ms, (edit a) => {
+    () => attach_after(0ms, (edit a) => {
       a.enter(x)
 
       // Either A has answered B's request by the time that it waits, or it hasn't.
       if each(true, false) { pause(edit a, 20ms) } else { _ = tasks.sleep(20ms) }
-      expect revocations() == 1
+      expect revocations() == [1]
       expect a.wait(x, timeout) == :timed_out
       expect a.value(x) == 1 and not a.has_bias(x)
 
       // With nobody in line, it comes straight back.
       expect a.wait(x, timeout) == :timed_out and a.depth(x) == 1
     }),
-    () => after(10ms, (edit b) => {
+    () => attach_after(10ms, (edit b) => {
       b.enter(x)
       b.value(x) += 1
       expect not b.has_bias(x) and not b.notify(x)
@@ -224,13 +214,14 @@ test "a wait with no time goes straight to the back of the line" {
     }),
   )
 
-  expect revocations() == 1
+  expect revocations() == [1]
 }
 
 test "a thread that has timed out fails in line as one that's entering would" {
-  (x, timeout, removes) = (new_objects(1)[0], each(0ms, 10ms), each(false, true))
+  sim.set_max_delay(0ms)
+  (x, timeout, removes) = (new_object(), each(0ms, 10ms), each(false, true))
   _ = tasks.all(
-    () => after(0ms, (edit a) => {
+    () => attach_after(0ms, (edit a) => {
       a.enter(x)
       pause(edit a, 10ms)
       tasks.limit_waits(100ms, () => if removes {
@@ -241,7 +232,7 @@ test "a thread that has timed out fails in line as one that's entering would" {
 
       expect a.depth(x) == 0
     }),
-    () => after(5ms, (edit b) => {
+    () => attach_after(5ms, (edit b) => {
       b.enter(x)
       pause(edit b, 50ms)
       if removes { _ = b.remove(x) } else { pause(edit b, 1s) }
@@ -271,7 +262,8 @@ fn wait_in_vain(object: Object, ending: Ending, time: Duration) {
 }
 
 test "a pick by notify passes on from each thread that's interrupted or stopped" {
-  (x, start) = (new_objects(1)[0], Clock.monotonic())
+  sim.set_max_delay(0ms)
+  (x, start) = (new_object(), Clock.monotonic())
   endings = each(
     [Ending.deadline][..],
     [Ending.stop][..],
@@ -283,11 +275,11 @@ test "a pick by notify passes on from each thread that's interrupted or stopped"
       _ = tasks.sleep(n * 1ms)
       wait_in_vain(x, endings[n], 50ms)
     }),
-    () => after(5ms, (edit b) => {
+    () => attach_after(5ms, (edit b) => {
       b.enter(x)
       expect b.wait(x) == :notified and Clock.monotonic() - start == 100ms and b.value(x) == 9
     }),
-    () => after(10ms, (edit c) => {
+    () => attach_after(10ms, (edit c) => {
       c.enter(x)
       c.value(x) = 9
       expect c.notify(x)
@@ -298,10 +290,11 @@ test "a pick by notify passes on from each thread that's interrupted or stopped"
 }
 
 test "only a pick by notify passes on, even to a thread that fell asleep after it" {
-  (x, ending, call) = (new_objects(1)[0], each(Ending.all), each("notify", "notify_all", "neither"))
+  sim.set_max_delay(0ms)
+  (x, ending, call) = (new_object(), each(Ending.all), each("notify", "notify_all", "neither"))
   _ = tasks.all(
     () => wait_in_vain(x, ending, 50ms),
-    () => after(10ms, (edit b) => {
+    () => attach_after(10ms, (edit b) => {
       b.enter(x)
 
       // C gets in line first, and keeps the object until the first thread has gone.
@@ -310,7 +303,7 @@ test "only a pick by notify passes on, even to a thread that fell asleep after i
       if call == "notify_all" { expect b.notify_all(x) == 1 }
       expect b.wait(x, 1s) == if call == "notify" { :notified } else { :timed_out }
     }),
-    () => after(15ms, (edit c) => {
+    () => attach_after(15ms, (edit c) => {
       c.enter(x)
       pause(edit c, 100ms)
     }),
