@@ -3,28 +3,17 @@
 import biaslock { CantEnter, Locks, Object, Thread }
 import cores
 import tasks
+import ./arrivals { Arrivals, wait_for }
+import ../tests/helpers { crash, visit_all }
 
 const heap_size = 60_000_000
 
-// How many threads have got to where the others expect them.
-locked port Arrivals = Count { add, count }
-
-type Count { threads: Int = 0 }
-
-fn Count.add(edit self) { @threads += 1 }
-
-fn Count.count(self) -> Int { @threads }
-
-fn wait_for(threads: Int) {
-  while Arrivals.count() < threads and tasks.sleep(1ms) is :woke {}
-}
-
-// Runs `work`, and then panics, in a unit of work.
-fn doomed<E: Copy>(limit: Duration, work: concurrent fn(edit Thread<Int>) fails E) {
+// Runs `work` as a thread, and then panics, in a unit of work with a CPU limit.
+fn panic_after<E: Copy>(limit: Duration, work: concurrent fn(edit Thread<Int>) fails E) {
   tasks.isolated(limits: tasks.Limits { cpu: :total(limit) }, () => {
     Thread<Int>.attach((edit thread) => {
       work(edit thread)
-      panic("this panic is part of the test")
+      crash()
     })
   }) catch tasks.StopReport(_) {}
 }
@@ -38,11 +27,7 @@ fn expect_lost<E>(deadline: Duration, work: fn() fails CantEnter | E) {
 }
 
 fn later_requesters_are_told(x: Object, y: Object, limit: Duration) {
-  doomed(limit, (edit a) => {
-    for object in [x, y] {
-      a.visit(object, (edit _) => {})
-    }
-  })
+  panic_after(limit, (edit a) => visit_all(edit a, [x, y]))
 
   Thread<Int>.attach((edit b) => {
     for object in [x, y] { expect_lost(1s, () => b.enter(object)) }
@@ -50,7 +35,7 @@ fn later_requesters_are_told(x: Object, y: Object, limit: Duration) {
 }
 
 fn waiters_are_told(x: Object) {
-  with Arrivals = Count {} {
+  with Arrivals = arrivals.Counter.new() {
     cores.each(3, who => {
       wait_for(who)
       match who {
@@ -59,7 +44,7 @@ fn waiters_are_told(x: Object) {
           Arrivals.add()
           expect_lost(3s, () => _ = c.wait(x))
         })
-        1 => doomed(100ms, (edit a) => {
+        1 => panic_after(100ms, (edit a) => {
           a.enter(x)
           Arrivals.add()
           wait_for(3)
@@ -76,9 +61,9 @@ fn waiters_are_told(x: Object) {
 
 // Stet also limits the time that all of one unit's cleanups take together.
 fn all_threads_of_a_unit_are_lost(objects: [Object]) {
-  with Arrivals = Count {} {
+  with Arrivals = arrivals.Counter.new() {
     _ = tasks.all(
-      () => doomed(
+      () => panic_after(
         100ms,
         (edit _) => _ = tasks.all(
           () => tasks.map(objects, object => Thread<Int>.attach((edit a) => {
@@ -88,7 +73,7 @@ fn all_threads_of_a_unit_are_lost(objects: [Object]) {
           })),
           () => {
             wait_for(2 * objects.size)
-            panic("this panic is part of the test")
+            crash()
           },
         ),
       ),

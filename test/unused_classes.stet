@@ -1,6 +1,7 @@
 // Times a class's objects with and without 65,536 unused classes before it.
 
-import biaslock { Class, Entries, Locks, Object, Thread }
+import biaslock { Class, Entries, Locks, Thread }
+import ../tests/helpers { visit_all }
 
 data Times { visits: Duration = forever, changes: Duration = forever }
 
@@ -10,13 +11,8 @@ fn timed<E>(work: fn() fails E) -> Duration {
   Clock.monotonic() - start
 }
 
-fn visit_all(edit thread: Thread<Int>, objects: [Object]) {
-  for object in objects {
-    thread.visit(object, (edit count) => { count += 1 })
-  }
-}
-
-fn wear_out(edit a: Thread<Int>, class: Class) {
+// Takes a class through both changes of policy.
+fn switch_to_ordinary(edit a: Thread<Int>, class: Class) {
   for _ in 0..2 {
     objects = List.filled_by(20, _ => a.create(class, 0))
     visit_all(edit a, objects)
@@ -33,7 +29,9 @@ fn run(unused: Int, best: Times) -> Times {
       objects = List.filled_by(1_000_000, _ => a.create(private, 0))
       (
         timed(() => for _ in 0..21 { visit_all(edit a, objects) }),
-        timed(() => for _ in 0..200 { wear_out(edit a, biaslock.define_class("Shared")) }),
+        timed(
+          () => for _ in 0..200 { switch_to_ordinary(edit a, biaslock.define_class("Shared")) }
+        ),
       )
     })
 
