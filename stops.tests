@@ -12,7 +12,7 @@ import ./ids { ClassNumber, PageNumber, Waiter }
 import ./mailbox { Mail }
 import ./shelves { Shelf }
 import ./stripes { Headers, Mailboxes }
-import ./tests/helpers { crash, wear_out }
+import ./tests/helpers { attach_after, crash, new_object, wear_out }
 
 // By this step, a thread that has no rivals has finished.
 const last_step = 30
@@ -497,6 +497,20 @@ test "however little time a cleanup has, everyone who wants the thread's object 
     own_until_stopped(at, object, use, blocks)
   } else {
     expect found_by(rivals[who], object) == if is_lost { none } else { some(1) }
+  }))
+}
+
+// In the test above, a later requester would wake these two even if the cleanup didn't.
+test "those who are already waiting are told of a stop, though nobody asks after it" {
+  sim.set_max_delay(0ms)
+  x = new_object()
+  simulate(only: [], () => cores.each(3, who => match who {
+    0 => Thread<Int>.attach((edit c) => {
+      c.enter(x)
+      expect c.wait(x) fails :lost
+    })
+    1 => own_until_stopped(0, x, :inside, blocks: false)
+    else => attach_after(2s, (edit b) => expect b.enter(x) fails :lost)
   }))
 }
 

@@ -280,3 +280,17 @@ test "a waiter gets the bias in the new class, unless the old one had ordinary l
   expect revocations() == [1, Int(not is_ordinary)]
   expect entries() == [Entries { locked: 1 }, Entries { locked: 2 }]
 }
+
+test "passing through a class with ordinary locks gives an object a lock for life" {
+  (p, q) = two_classes(q: Thresholds { ordinary_at: 0 })
+  x = new_object(p)
+  Thread<Int>.attach((edit a) => {
+    a.enter(x)
+    for class in [q, p] { a.set_class(x, class) }
+    a.leave(x)
+    for _ in 0..2 { expect not gets_bias(edit a, x) }
+  })
+
+  expect policies() == [:biased, :ordinary] and revocations() == [0, 0]
+  expect entries() == [Entries { locked: 3 }, Entries {}]
+}

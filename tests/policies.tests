@@ -1,5 +1,5 @@
-import biaslock { Class, Locks, Object, Thread, Thresholds }
-import ./helpers { enter_all, two_threads }
+import biaslock { Class, Entries, Locks, Object, Thread, Thresholds }
+import ./helpers { enter_all, new_object, revocations, two_threads, visit_all }
 
 with Locks = biaslock.new<Int>()
 
@@ -74,4 +74,26 @@ test "an object with no threshold takes its class to ordinary locks, even for la
       )
     })
   })
+}
+
+test "a class's ordinary locks bind a thread from the checkpoint at which it hears of them" {
+  p = biaslock.define_class("P", Thresholds { ordinary_at: 1 })
+  (x, y, z) = (new_object(p), new_object(p), new_object(p))
+  Thread<Int>.attach((edit a) => {
+    visit_all(edit a, [x])
+    two_threads((edit b, edit c) => {
+      visit_all(edit b, [y])
+      b.blocking(() => visit_all(edit c, [y, z]))
+      expect not c.has_bias(y) and not c.has_bias(z)
+    })
+
+    visit_all(edit a, [z])
+    expect a.has_bias(x) and a.has_bias(z)
+    a.checkpoint()
+    visit_all(edit a, [z])
+    expect not a.has_bias(x) and not a.has_bias(z)
+  })
+
+  expect biaslock.policy(p) == :ordinary and revocations() == [1]
+  expect biaslock.report().total() == Entries { locked: 6 }
 }

@@ -1,4 +1,4 @@
-import biaslock { Locks, Object, Thread, Thresholds }
+import biaslock { Entries, Locks, Object, Thread, Thresholds }
 import cores
 import sim
 import tasks
@@ -186,4 +186,21 @@ test "once a thread has been told of a stop, nothing that it takes is a revocati
 
 fn crash_later() {
   if tasks.sleep(1h) is :woke { crash() }
+}
+
+test "a blocked thread's stop keeps its writes, and only the counts that it had published" {
+  x = new_object()
+  run_until_stopped((edit a) => {
+    visit_all(edit a, [x, x, x])
+    a.publish_counts()
+    visit_all(edit a, [x, x, x, x])
+    a.blocking(crash)
+  })
+
+  Thread<Int>.attach((edit b) => {
+    b.enter(x)
+    expect b.value(x) == 7
+  })
+
+  expect revocations() == [0] and biaslock.report().total() == Entries { biased: 2, locked: 2 }
 }

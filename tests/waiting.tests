@@ -309,3 +309,18 @@ test "only a pick by notify passes on, even to a thread that fell asleep after i
     }),
   )
 }
+
+test "past its deadline, a thread comes back from a wait only if it had no time to sleep" {
+  x = new_object()
+  Thread<Int>.attach((edit a) => {
+    for _ in 0..2 { a.enter(x) }
+    tasks.limit_waits(1ms, () => {
+      _ = tasks.sleep(1s)
+      expect a.wait(x, 0s) == :timed_out and a.depth(x) == 2
+      expect a.wait(x, 1s) fails :interrupted
+      expect a.depth(x) == 0
+    })
+  })
+
+  expect biaslock.report().total() == Entries { locked: 2, nested: 1 }
+}
