@@ -6,10 +6,12 @@
 // owner is blocked. Each such revocation counts against the object and its class (classes.stet). An
 // ordinary lock is the same move of the value, made at every outermost entry and exit. A `wait`
 // gives the value back too, and its thread sleeps at the header until it's moved to the line.
+//
+// This file has only the public calls. The steps behind them are in its parts.
 
 pub module
 
-part proofs/values
+part entering, requests, owners, known_classes, proofs/terms, proofs/values
 
 import tasks
 import ./classes
@@ -140,26 +142,6 @@ pub fn Thread.attach<T: Copy + Owned, R, E>(
   result
 }
 
-fn Thread.finish(take self) {
-  @detach()
-  @attachment.finish()
-}
-
-fn Thread.detach(edit self) {
-  // Requests are dropped with the mailbox, so every value has to go back unasked.
-  claim @holdings.is_empty()
-  claim Holdings.drain called and Thread.publish_counts called
-  claim Headers<T>.release_all.calls.size == holdings.hand_over_shelf.calls.size
-  claim if succeeds {
-    MailboxCleanup.close(@me.thread) called and Directory.detach(@me.thread) called
-  }
-
-  @holdings.drain((page, take shelf) => Headers<T>.release_all(page, shelf))
-  MailboxCleanup.close(@me.thread)
-  @publish_counts()
-  Directory.detach(@me.thread)
-}
-
 // Makes an object that favors nobody yet.
 pub fn Thread.create(edit self, class: Class, take value: T) -> Object uses Directory, Headers {
   if @creations_left == 0 {
@@ -172,15 +154,6 @@ pub fn Thread.create(edit self, class: Class, take value: T) -> Object uses Dire
   // A thread moves on at the end of a page, so that a page's objects are made one after another.
   @creations_left = if object.offset() == page_size - 1 { 0 } else { @creations_left - 1 }
   object
-}
-
-fn Thread.number_of(edit self, class: Class) -> ClassNumber {
-  claim identical(self, Thread { ..old self, numbers: @numbers })
-  claim (old @numbers).get(class) == result
-    or any Directory.number(asked) returned given { asked == class and given == result }
-  claim @numbers.get(class) == result
-
-  @numbers.get_or_insert_by(class, () => Directory.number(class))
 }
 
 // Ends an object that the thread is inside, along with its entries, and returns its value. Its
@@ -259,21 +232,6 @@ pub inline fn Thread.enter(edit self, object: Object) fails CantEnter
   @enter_now(object)
 }
 
-inline fn Thread.enter_now(edit self, object: Object) {
-  proved require @tally.has_room()
-  claim if succeeds { was_counted(old self, self, object) } else { counts_kept(old @tally, @tally) }
-  claim counted_down(old self, self, 1)
-  claim if succeeds { @depth(object) == old @depth(object) + 1 }
-  claim if old @depth(object) > 0 { succeeds and other_depths_kept(old self, self, object) }
-  claim if (old @holdings).has(object) { succeeds and took_no_lock<T>() }
-
-  match @holdings.enter(object) {
-    :outermost(class) => @tally.count_biased(class)
-    :nested(class) => @tally.count_nested(class)
-    :not_held => @acquire(object)
-  }
-}
-
 // Undoes one `enter`.
 pub inline fn Thread.leave(edit self, object: Object) fails NotInside uses Headers {
   claim fails == (old @depth(object) == 0)
@@ -289,20 +247,6 @@ pub inline fn Thread.leave(edit self, object: Object) fails NotInside uses Heade
   }
 
   if not @try_leave(object) { fail NotInside {} }
-}
-
-inline fn Thread.try_leave(edit self, object: Object) -> Bool {
-  claim result == (old @depth(object) > 0)
-  claim @depth(object) == old @depth(object) - Int(result)
-  claim other_depths_kept(old self, self, object)
-
-  match @holdings.leave(object) {
-    :kept => {}
-    :give_back(value) => release(object, value)
-    :not_inside => return false
-  }
-
-  true
 }
 
 // Returns the value of an object that the thread is inside, to read or to change in place.
@@ -334,27 +278,6 @@ pub inline fn Thread.visit<T: Copy + Owned, R: Owned, E>(
   }
 
   work(edit slot.value())
-}
-
-fn Thread.visit_slowly<T: Copy + Owned, R: Owned, E>(
-  edit self,
-  object: Object,
-  work: nonblocking fn(edit T) -> R fails E,
-) -> R fails CantEnter | E {
-  proved require @tally.has_room()
-  claim if succeeds { was_counted(old self, self, object) }
-  claim counted_down(old self, self, 1)
-  claim if succeeds { @depth(object) == old @depth(object) }
-
-  @enter_now(object)
-  edit slot = @holdings.get(object) else panic("an object that was just entered is held")
-  result = work(edit slot.value()) catch failure {
-    _ = @try_leave(object)
-    fail failure
-  }
-
-  _ = @try_leave(object)
-  result
 }
 
 // Leaves an object wholly, and blocks until another thread notifies this one or `timeout` runs out.
@@ -394,33 +317,6 @@ pub fn Thread.wait(edit self, object: Object, timeout: Duration = forever) -> Wa
   Headers<T>.begin_wait(object.page(), object, me, has_time, @holdings.remove(object))
   if has_time { @blocking(() => sleep<T>(me, object, timeout)) } else { @block_until_ready(object) }
   @come_back(object, depth)
-}
-
-// Returns when a sleeper's turn has come, the object is gone or the task is canceled.
-fn sleep<T: Copy + Owned>(me: Waiter, object: Object, timeout: Duration) {
-  if await_turn<T>(me, object, timeout) or tasks.is_canceled() { return }
-  Headers<T>.time_out(object.page(), object, me.thread)
-  _ = await_turn<T>(me, object)
-}
-
-// Takes an object back at the end of a wait, if the thread's turn has come.
-fn Thread.come_back(edit self, object: Object, depth: Size) -> Wakeup {
-  proved require depth > 0
-  claim if succeeds {
-    @depth(object) == depth and came_back(old self, self, object, result)
-  } else {
-    counts_kept(old @tally, @tally)
-  }
-
-  claim counted_down(old self, self, 1)
-
-  @prepare_entry()
-  @tally.count_attempt()
-  :granted(grant) = Headers<T>.leave_line(object.page(), object, @me.thread, [])
-    else panic("an object that has been waited on needs no policy")
-  @holdings.restore(object, grant.class, depth, take grant.value)
-  @tally.count_locked(grant.class)
-  if grant.was_picked { :notified } else { :timed_out }
 }
 
 // Picks the thread that has slept longest in a `wait` on an object, and returns whether there was
@@ -500,55 +396,6 @@ pub fn Thread.checkpoint(edit self) uses Headers, Mailboxes {
   }
 }
 
-// Gives up a bias that was asked for. A request can outlast its bias, and the thread may by now
-// have a new one, so it's the header that decides.
-fn Thread.answer(edit self, object: Object) {
-  claim only_revoked(old @holdings, @holdings)
-  claim if Headers<T>.is_revoked(object.page(), object) returned false {
-    identical(self, old self)
-  } else {
-    not @has_bias(object) and holdings.only_changed(old @holdings, @holdings, object)
-  }
-
-  if not Headers<T>.is_revoked(object.page(), object) { return }
-  if take @holdings.revoke(object) is some(value) { release(object, value) }
-}
-
-// Gives up the thread's biases in a class whose policy has changed.
-fn Thread.adopt(edit self, class: ClassNumber, policy: Policy) {
-  spec is_news = old @policies.get(class.index) is some(some(heard)) and Int(policy) > Int(heard)
-
-  claim only_revoked(old @holdings, @holdings)
-  claim if is_news {
-    @policies[class.index] == policy and every object: Object {
-      if (old @holdings).class_of(object) == class {
-        not @has_bias(object)
-      } else {
-        holdings.is_same(old @holdings, @holdings, object)
-      }
-    }
-  } else {
-    identical(self, old self)
-  }
-
-  claim Headers<T>.release.calls.size == shelves.hand_over.calls.size
-
-  // A thread that hasn't used the class will look its policy up. Two changes may be announced by
-  // different threads, and so arrive out of order.
-  known = (@policies.get(class.index) else none) else return
-  if Int(policy) <= Int(known) { return }
-
-  @policies[class.index] = policy
-  @holdings.revoke_class(class, (object, take value) => release(object, value))
-}
-
-fn Thread.known_policy(edit self, class: ClassNumber) -> Policy {
-  @policies.grow_to(Int(class.index) + 1, none)
-  policy = @policies[class.index] else Directory.numbered_policy(class)
-  @policies[class.index] = policy
-  policy
-}
-
 // Surrenders the thread's objects while `wait` runs, so that others can take those that it isn't
 // inside. Put every sleep, read or other wait in one of these. It takes the same time however many
 // objects there are, and those that nobody asked for are still biased afterward.
@@ -564,239 +411,4 @@ pub fn Thread.blocking<T: Copy + Owned, R, E>(edit self, wait: fn() -> R fails E
 
   @unpark()
   result
-}
-
-fn Thread.park(edit self) {
-  // It only returns once its own mailbox has taken the table.
-  claim last Mailboxes<T>.park(thread, _) returned none and thread == @me.thread
-  claim before Mailboxes<T>.park(_, table) { only_revoked(old @holdings, table) }
-
-  loop {
-    @holdings = Mailboxes<T>.park(@me.thread, replace(edit @holdings, Holdings.new())) else return
-    @checkpoint()
-  }
-}
-
-fn Thread.unpark(edit self) {
-  claim any Mailboxes<T>.unpark(thread) returned table {
-    thread == @me.thread and only_revoked(table, @holdings)
-  }
-
-  @holdings = Mailboxes<T>.unpark(@me.thread)
-  @checkpoint()
-}
-
-inline fn Thread.prepare_entry(edit self) {
-  claim @tally.has_room() and only_revoked(old @holdings, @holdings)
-  claim if old @tally.left() > 0 { identical(@holdings, old @holdings) and took_no_lock<T>() }
-  claim Headers<T>.acquire never called
-
-  if not @tally.has_room() { @make_room() }
-}
-
-fn Thread.make_room(edit self) {
-  claim @tally.has_room() and only_revoked(old @holdings, @holdings)
-  claim if old @tally.left() > 0 { identical(@holdings, old @holdings) and took_no_lock<T>() }
-
-  @tally.make_room()
-  if not @tally.has_room() { @checkpoint() }
-}
-
-// The slow way in, for an object whose value is somewhere else.
-fn Thread.acquire(edit self, object: Object) {
-  proved require @tally.has_room()
-  claim if succeeds { @depth(object) == 1 }
-  claim if succeeds {
-    was_counted_as_locked(old self, self)
-  } else {
-    counts_kept(old @tally, @tally)
-  }
-
-  claim counted_down(old self, self, 1)
-
-  @tally.count_attempt()
-  grant = @obtain(object)
-
-  // No checkpoint may come between the grant and this line, or it would drop a request for the
-  // object as one that had already been answered.
-  @holdings.add(object, grant.class, grant.is_biased, take grant.value)
-  @tally.count_locked(grant.class)
-}
-
-fn Thread.obtain(edit self, object: Object) -> Grant<T> {
-  claim Headers<T>.acquire called
-
-  // A thread never waits before it has asked any owner that the header named, or has looked
-  // whether the holder of a lock was stopped.
-  claim before Thread.wait_in_line(_, wanted) {
-    wanted == object
-      and last Headers<T>.acquire returned :queued(_, named)
-      and if named is some(owner) {
-        if owner.is_locked {
-          stops.lose_if_stopped(owner.thread, object) called
-        } else {
-          stops.fetch<T>(owner.thread, object) called
-            and Mailboxes<T>.ask(owner.thread, object) called
-        }
-      }
-  }
-
-  // A revocation counts for the class that the object had as it began.
-  claim before Directory.count_revocation(counted, _, _) {
-    last Headers<T>.acquire returned :queued(class, _) and counted == class
-  }
-
-  loop {
-    match Headers<T>.acquire(object.page(), object, @me, @policies) {
-      :granted(grant) => return grant
-      :unknown_class(class) => _ = @known_policy(class)
-      :queued(class, owner) => {
-        match owner {
-          some(known) if known.is_locked => stops.lose_if_stopped(known.thread, object)
-          some(known) => ask<T>(known, object, class)
-          none => {}
-        }
-
-        return @wait_in_line(object)
-      }
-    }
-  }
-}
-
-fn Thread.wait_in_line(edit self, object: Object) -> Grant<T> {
-  @block_until_ready(object)
-
-  // However the wait ends, it's `leave_line` that says whether the turn came, and in which class.
-  loop {
-    match Headers<T>.leave_line(object.page(), object, @me.thread, @policies) {
-      :granted(grant) => return grant
-      :unknown_class(class) => _ = @known_policy(class)
-    }
-  }
-}
-
-// Returns when the thread's turn has come, the object is gone or the task is canceled.
-fn Thread.block_until_ready(edit self, object: Object) {
-  me = @me
-
-  if Headers<T>.is_ready(object.page(), object, me.thread) {
-    // In a unit of work, blocking would copy the whole table. The thread still reads its mail,
-    // since its own request may have changed the class's policy.
-    @checkpoint()
-  } else {
-    // A waiter blocks like any other owner, so two that want each other's idle objects get them.
-    _ = @blocking(() => await_turn<T>(me, object))
-  }
-}
-
-// Returns false if the time ran out or the task was canceled first.
-fn await_turn<T: Copy + Owned>(me: Waiter, object: Object, timeout: Duration = forever) -> Bool {
-  me.wake.wait_until(timeout, () => Headers<T>.is_ready(object.page(), object, me.thread))
-}
-
-fn ask<T: Copy + Owned>(owner: Owner, object: Object, class: ClassNumber) {
-  claim Mailboxes<T>.ask(owner.thread, object) called
-  claim after Mailboxes<T>.ask returned some(_) {
-    Headers<T>.recover(object.page(), object, owner.thread) called
-  }
-
-  claim Directory.count_revocation.calls.size == Int(owner.revoked is not none)
-
-  if owner.revoked is some(bias) { count_revocation(owner.thread, bias, object, class) }
-  stops.fetch<T>(owner.thread, object)
-}
-
-// Only the class can say whether a revocation counts, so the object hears second. The requester is
-// first in line meanwhile, so nobody can be granted the object on its old count.
-fn count_revocation(owner: ThreadId, bias: Bias, object: Object, class: ClassNumber) {
-  claim after Directory.count_revocation returned some(counted) {
-    counted.change is none or announce(class) called
-  }
-
-  // The object's count goes up by one if the class's did, and not otherwise.
-  claim Directory.count_revocation(class, owner, bias.granted_under) called
-  claim after Directory.count_revocation returned some(counted) {
-    counted.object_ordinary_at is none or stops.count_for_object(object) called
-  }
-
-  claim before stops.count_for_object(_, count) {
-    last Directory.count_revocation returned some(counted)
-      and counted.object_ordinary_at is some(threshold)
-      and count == classes.count_after(bias.count, threshold)
-  }
-
-  announcement = Announcement.new(class)
-  if Directory.count_revocation(class, owner, bias.granted_under) is some(counted) {
-    if counted.object_ordinary_at is some(threshold) {
-      stops.count_for_object(object, classes.count_after(bias.count, threshold))
-    }
-
-    if counted.change is some(change) { announce(class, change) }
-  }
-
-  announcement.finish()
-}
-
-fn release<T: Copy + Owned>(object: Object, take value: T) {
-  Headers<T>.release(object.page(), object, value)
-}
-
-spec fn other_depths_kept<T: Copy + Owned>(
-  before: Thread<T>,
-  after: Thread<T>,
-  object: Object,
-) -> Bool {
-  every other: Object { other == object or after.depth(other) == before.depth(other) }
-}
-
-spec fn has_answered<T: Copy + Owned>(table: Holdings<T>, letters: [Mail]) -> Bool {
-  every mail in letters {
-    if mail is :request(object) {
-      not table.has_bias(object) or Headers<T>.is_revoked(object.page(), object) returned false
-    }
-  }
-}
-
-// The entry was counted once, in its object's class. It's called locked if it went to the header.
-spec fn was_counted<T: Copy + Owned>(before: Thread<T>, after: Thread<T>, object: Object) -> Bool {
-  kind: Kind = if before.depth(object) == 0 { :biased } else { :nested }
-  (before.depth(object) == 0 and was_counted_as_locked(before, after))
-    or (not Headers<T>.acquire called
-      and before.holdings.class_of(object) is some(class)
-      and counted_one(before.tally, after.tally, class, kind))
-}
-
-spec fn was_counted_as_locked<T: Copy + Owned>(before: Thread<T>, after: Thread<T>) -> Bool {
-  Headers<T>.acquire called
-    and any Thread<T>.obtain returned grant {
-      counted_one(before.tally, after.tally, grant.class, :locked)
-    }
-}
-
-// The thread has what the header handed over, without its bias, and has counted one locked entry.
-spec fn came_back<T: Copy + Owned>(
-  before: Thread<T>,
-  after: Thread<T>,
-  object: Object,
-  wakeup: Wakeup,
-) -> Bool {
-  not after.has_bias(object)
-    and any Headers<T>.leave_line(_, given) returned :granted(grant) {
-      given == object
-        and identical(after.holdings.value_of(object), some(grant.value))
-        and (wakeup == :notified) == grant.was_picked
-        and counted_one(before.tally, after.tally, grant.class, :locked)
-    }
-}
-
-// The thread has read its mail, or else it's this many entries closer to doing so.
-spec fn counted_down<T: Copy + Owned>(before: Thread<T>, after: Thread<T>, entries: Int) -> Bool {
-  after.checkpoint_every == before.checkpoint_every
-    and (Mailboxes<T>.take_mail called or after.tally.left() == before.tally.left() - entries)
-}
-
-spec fn took_no_lock<T: Copy + Owned>() -> Bool {
-  not Headers<T>.acquire called
-    and not Headers<T>.release called
-    and not Mailboxes<T>.take_mail called
 }

@@ -1,0 +1,165 @@
+// How a thread gets an object whose value is somewhere else, to enter it or at the end of a `wait`.
+
+part of biaslock
+
+// The slow way in, for an object whose value is somewhere else.
+fn Thread.acquire(edit self, object: Object) {
+  proved require @tally.has_room()
+  claim if succeeds { @depth(object) == 1 }
+  claim if succeeds {
+    was_counted_as_locked(old self, self)
+  } else {
+    counts_kept(old @tally, @tally)
+  }
+
+  claim counted_down(old self, self, 1)
+
+  @tally.count_attempt()
+  grant = @obtain(object)
+
+  // No checkpoint may come between the grant and this line, or it would drop a request for the
+  // object as one that had already been answered.
+  @holdings.add(object, grant.class, grant.is_biased, take grant.value)
+  @tally.count_locked(grant.class)
+}
+
+fn Thread.obtain(edit self, object: Object) -> Grant<T> {
+  claim Headers<T>.acquire called
+
+  // A thread never waits before it has asked any owner that the header named, or has looked
+  // whether the holder of a lock was stopped.
+  claim before Thread.wait_in_line(_, wanted) {
+    wanted == object
+      and last Headers<T>.acquire returned :queued(_, named)
+      and if named is some(owner) {
+        if owner.is_locked {
+          stops.lose_if_stopped(owner.thread, object) called
+        } else {
+          stops.fetch<T>(owner.thread, object) called
+            and Mailboxes<T>.ask(owner.thread, object) called
+        }
+      }
+  }
+
+  // A revocation counts for the class that the object had as it began.
+  claim before Directory.count_revocation(counted, _, _) {
+    last Headers<T>.acquire returned :queued(class, _) and counted == class
+  }
+
+  loop {
+    match Headers<T>.acquire(object.page(), object, @me, @policies) {
+      :granted(grant) => return grant
+      :unknown_class(class) => _ = @known_policy(class)
+      :queued(class, owner) => {
+        match owner {
+          some(known) if known.is_locked => stops.lose_if_stopped(known.thread, object)
+          some(known) => ask<T>(known, object, class)
+          none => {}
+        }
+
+        return @wait_in_line(object)
+      }
+    }
+  }
+}
+
+fn ask<T: Copy + Owned>(owner: Owner, object: Object, class: ClassNumber) {
+  claim Mailboxes<T>.ask(owner.thread, object) called
+  claim after Mailboxes<T>.ask returned some(_) {
+    Headers<T>.recover(object.page(), object, owner.thread) called
+  }
+
+  claim Directory.count_revocation.calls.size == Int(owner.revoked is not none)
+
+  if owner.revoked is some(bias) { count_revocation(owner.thread, bias, object, class) }
+  stops.fetch<T>(owner.thread, object)
+}
+
+// Only the class can say whether a revocation counts, so the object hears second. The requester is
+// first in line meanwhile, so nobody can be granted the object on its old count.
+fn count_revocation(owner: ThreadId, bias: Bias, object: Object, class: ClassNumber) {
+  claim after Directory.count_revocation returned some(counted) {
+    counted.change is none or announce(class) called
+  }
+
+  // The object's count goes up by one if the class's did, and not otherwise.
+  claim Directory.count_revocation(class, owner, bias.granted_under) called
+  claim after Directory.count_revocation returned some(counted) {
+    counted.object_ordinary_at is none or stops.count_for_object(object) called
+  }
+
+  claim before stops.count_for_object(_, count) {
+    last Directory.count_revocation returned some(counted)
+      and counted.object_ordinary_at is some(threshold)
+      and count == classes.count_after(bias.count, threshold)
+  }
+
+  announcement = Announcement.new(class)
+  if Directory.count_revocation(class, owner, bias.granted_under) is some(counted) {
+    if counted.object_ordinary_at is some(threshold) {
+      stops.count_for_object(object, classes.count_after(bias.count, threshold))
+    }
+
+    if counted.change is some(change) { announce(class, change) }
+  }
+
+  announcement.finish()
+}
+
+fn Thread.wait_in_line(edit self, object: Object) -> Grant<T> {
+  @block_until_ready(object)
+
+  // However the wait ends, it's `leave_line` that says whether the turn came, and in which class.
+  loop {
+    match Headers<T>.leave_line(object.page(), object, @me.thread, @policies) {
+      :granted(grant) => return grant
+      :unknown_class(class) => _ = @known_policy(class)
+    }
+  }
+}
+
+// Returns when the thread's turn has come, the object is gone or the task is canceled.
+fn Thread.block_until_ready(edit self, object: Object) {
+  me = @me
+
+  if Headers<T>.is_ready(object.page(), object, me.thread) {
+    // In a unit of work, blocking would copy the whole table. The thread still reads its mail,
+    // since its own request may have changed the class's policy.
+    @checkpoint()
+  } else {
+    // A waiter blocks like any other owner, so two that want each other's idle objects get them.
+    _ = @blocking(() => await_turn<T>(me, object))
+  }
+}
+
+// Returns false if the time ran out or the task was canceled first.
+fn await_turn<T: Copy + Owned>(me: Waiter, object: Object, timeout: Duration = forever) -> Bool {
+  me.wake.wait_until(timeout, () => Headers<T>.is_ready(object.page(), object, me.thread))
+}
+
+// Returns when a sleeper's turn has come, the object is gone or the task is canceled.
+fn sleep<T: Copy + Owned>(me: Waiter, object: Object, timeout: Duration) {
+  if await_turn<T>(me, object, timeout) or tasks.is_canceled() { return }
+  Headers<T>.time_out(object.page(), object, me.thread)
+  _ = await_turn<T>(me, object)
+}
+
+// Takes an object back at the end of a wait, if the thread's turn has come.
+fn Thread.come_back(edit self, object: Object, depth: Size) -> Wakeup {
+  proved require depth > 0
+  claim if succeeds {
+    @depth(object) == depth and came_back(old self, self, object, result)
+  } else {
+    counts_kept(old @tally, @tally)
+  }
+
+  claim counted_down(old self, self, 1)
+
+  @prepare_entry()
+  @tally.count_attempt()
+  :granted(grant) = Headers<T>.leave_line(object.page(), object, @me.thread, [])
+    else panic("an object that has been waited on needs no policy")
+  @holdings.restore(object, grant.class, depth, take grant.value)
+  @tally.count_locked(grant.class)
+  if grant.was_picked { :notified } else { :timed_out }
+}
