@@ -16,13 +16,14 @@ part entering, requests, owners, known_classes, proofs/terms, proofs/values
 import tasks
 import ./classes
 import ./directory { Directory, Records }
-import ./headers { Bias, Grant, Owner }
+import ./headers { Grant }
 import ./holdings { Holdings, only_revoked }
 import ./ids { ClassNumber, ThreadId, Waiter, page_size }
 import ./mailbox { Mail }
 import ./reports { Kind }
+import ./revocations
 import ./shelves
-import ./stops { Announcement, Attachment, Salvage, Salvager, announce }
+import ./stops { Attachment, Salvage, Salvager }
 import ./stripes { HeaderCleanup, Headers, MailboxCleanup, Mailboxes }
 import ./tallies { Tally, counted_one, counts_kept }
 

@@ -1,5 +1,3 @@
-import ./stops { Errand }
-
 with Locks = new<Int>()
 
 test "news of a rebias that arrives after the switch to ordinary locks is ignored" {
@@ -49,7 +47,7 @@ test "a value that's dropped on its way from a parked owner is reported lost" {
     // These are a requester's steps, up to where a limit could stop it.
     owner.blocking(() => {
       expect Mailboxes<Int>.ask(id, object) == 0
-      _ = Errand.new(id, object)
+      _ = Errand { owner: id, object }
     })
 
     expect owner.enter(object) fails :lost

@@ -1,4 +1,7 @@
 // How a thread gets an object whose value is somewhere else, to enter it or at the end of a `wait`.
+//
+// `obtain` has the steps of a request. The thread gets in line at the object's header, counts the
+// revocation if it's the first to want that bias, asks the owner, and waits for its turn.
 
 part of biaslock
 
@@ -35,11 +38,18 @@ fn Thread.obtain(edit self, object: Object) -> Grant<T> {
         if owner.is_locked {
           stops.lose_if_stopped(owner.thread, object) called
         } else {
-          stops.fetch<T>(owner.thread, object) called
+          ask_owner<T>(owner.thread, object) called
             and Mailboxes<T>.ask(owner.thread, object) called
         }
       }
   }
+
+  // Only the first to ask for a bias counts its revocation, and it does so once.
+  claim Directory.count_revocation.calls.size == Int(
+    last Headers<T>.acquire returned :queued(_, some(owner))
+      and not owner.is_locked
+      and owner.revoked is not none
+  )
 
   // A revocation counts for the class that the object had as it began.
   claim before Directory.count_revocation(counted, _, _) {
@@ -53,7 +63,13 @@ fn Thread.obtain(edit self, object: Object) -> Grant<T> {
       :queued(class, owner) => {
         match owner {
           some(known) if known.is_locked => stops.lose_if_stopped(known.thread, object)
-          some(known) => ask<T>(known, object, class)
+          some(known) => {
+            if known.revoked is some(bias) {
+              revocations.count_and_announce(known.thread, bias, object, class)
+            }
+
+            ask_owner<T>(known.thread, object)
+          }
           none => {}
         }
 
@@ -63,48 +79,25 @@ fn Thread.obtain(edit self, object: Object) -> Grant<T> {
   }
 }
 
-fn ask<T: Copy + Owned>(owner: Owner, object: Object, class: ClassNumber) {
-  claim Mailboxes<T>.ask(owner.thread, object) called
+// Leaves a request in an owner's mailbox. If the owner is parked and isn't inside the object, this
+// gives it back on the owner's behalf instead.
+fn ask_owner<T: Copy + Owned>(owner: ThreadId, object: Object) {
+  claim Mailboxes<T>.ask(owner, object) called
   claim after Mailboxes<T>.ask returned some(_) {
-    Headers<T>.recover(object.page(), object, owner.thread) called
+    Headers<T>.recover(object.page(), object, owner) called
   }
 
-  claim Directory.count_revocation.calls.size == Int(owner.revoked is not none)
+  claim after Mailboxes<T>.ask returned none { stops.lose_if_stopped(owner, object) called }
 
-  if owner.revoked is some(bias) { count_revocation(owner.thread, bias, object, class) }
-  stops.fetch<T>(owner.thread, object)
+  value = Mailboxes<T>.ask(owner, object) else return stops.lose_if_stopped(owner, object)
+  errand = Errand { owner, object }
+  Headers<T>.recover(object.page(), object, owner, value)
+  errand.cancel_cleanup()
 }
 
-// Only the class can say whether a revocation counts, so the object hears second. The requester is
-// first in line meanwhile, so nobody can be granted the object on its old count.
-fn count_revocation(owner: ThreadId, bias: Bias, object: Object, class: ClassNumber) {
-  claim after Directory.count_revocation returned some(counted) {
-    counted.change is none or announce(class) called
-  }
-
-  // The object's count goes up by one if the class's did, and not otherwise.
-  claim Directory.count_revocation(class, owner, bias.granted_under) called
-  claim after Directory.count_revocation returned some(counted) {
-    counted.object_ordinary_at is none or stops.count_for_object(object) called
-  }
-
-  claim before stops.count_for_object(_, count) {
-    last Directory.count_revocation returned some(counted)
-      and counted.object_ordinary_at is some(threshold)
-      and count == classes.count_after(bias.count, threshold)
-  }
-
-  announcement = Announcement.new(class)
-  if Directory.count_revocation(class, owner, bias.granted_under) is some(counted) {
-    if counted.object_ordinary_at is some(threshold) {
-      stops.count_for_object(object, classes.count_after(bias.count, threshold))
-    }
-
-    if counted.change is some(change) { announce(class, change) }
-  }
-
-  announcement.finish()
-}
+// Stands for a value that's being carried from a parked owner to the object's header. The header
+// names the owner, so the carrier's Attachment doesn't cover it.
+unique type Errand { owner: ThreadId, object: Object } cleanup stops.lose(owner, object)
 
 fn Thread.wait_in_line(edit self, object: Object) -> Grant<T> {
   @block_until_ready(object)

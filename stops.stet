@@ -6,10 +6,9 @@
 // may never finish, and nobody may have to wait for it. Those who were waiting are told first. A
 // later requester finds out for itself, from the mailbox, which stays open until all is tidy.
 
-import ./classes { ObjectCount }
-import ./directory { Change, Directory }
+import ./directory { Directory }
 import ./headers { stripe_count }
-import ./ids { ClassNumber, Object, PageNumber, ThreadId }
+import ./ids { Object, PageNumber, ThreadId }
 import ./stripes { HeaderCleanup, Headers, MailboxCleanup, Mailboxes }
 
 // Stands for a thread until it has detached in the usual way.
@@ -30,64 +29,6 @@ internal fn Attachment.finish(take self) {
   Attachment { notice, remains } = take self
   notice.cancel_cleanup()
   remains.cancel_cleanup()
-}
-
-// Stands for a value that's being carried from a parked owner to the object's header. The header
-// names the owner, so the carrier's Attachment doesn't cover it.
-internal unique type Errand { owner: ThreadId, object: Object } cleanup lose(owner, object)
-
-internal fn Errand.new(owner: ThreadId, object: Object) -> Errand { Errand { owner, object } }
-
-internal fn Errand.finish(take self) { @cancel_cleanup() }
-
-// Stands for a revocation that may change a class's policy, until every thread has been told. One
-// that never heard would go on granting itself biases. To hear twice does no harm.
-internal unique type Announcement { class: ClassNumber } cleanup announce_again(class)
-
-internal fn Announcement.new(class: ClassNumber) -> Announcement { Announcement { class } }
-
-internal fn Announcement.finish(take self) { @cancel_cleanup() }
-
-internal fn announce(class: ClassNumber, change: Change) {
-  claim every thread in change.threads {
-    MailboxCleanup.announce(thread, class, change.policy) called
-  }
-
-  for thread in change.threads { MailboxCleanup.announce(thread, class, change.policy) }
-}
-
-fn announce_again(class: ClassNumber) { announce(class, Directory.latest_change(class)) }
-
-// Stands for a revocation that has counted for a class, until it has for its object too. It's newer
-// than the requester's Attachment, so it's cleaned up while the requester is still first in line.
-unique type Charge { object: Object, count: ObjectCount } cleanup raise_count(object, count)
-
-// This has to come straight after the class's count, so that no stop can fall between the two.
-internal fn count_for_object(object: Object, count: ObjectCount) {
-  claim HeaderCleanup.raise_count(object.page(), object, count) called
-
-  charge = Charge { object, count }
-  raise_count(object, count)
-  charge.cancel_cleanup()
-}
-
-fn raise_count(object: Object, count: ObjectCount) {
-  HeaderCleanup.raise_count(object.page(), object, count)
-}
-
-// Asks an owner for an object. If the owner is parked, this gives it back on the owner's behalf.
-internal fn fetch<T: Copy + Owned>(owner: ThreadId, object: Object) {
-  claim Mailboxes<T>.ask(owner, object) called
-  claim after Mailboxes<T>.ask returned some(_) {
-    Headers<T>.recover(object.page(), object, owner) called
-  }
-
-  claim after Mailboxes<T>.ask returned none { lose_if_stopped(owner, object) called }
-
-  value = Mailboxes<T>.ask(owner, object) else return lose_if_stopped(owner, object)
-  errand = Errand.new(owner, object)
-  Headers<T>.recover(object.page(), object, owner, value)
-  errand.finish()
 }
 
 // A requester calls this once it's in line. So if the holder is stopped any later, `tell_waiters`
@@ -187,4 +128,6 @@ fn salvage(thread: ThreadId) {
   for page in MailboxCleanup.parked_pages(thread) { Salvage.recover_page(thread, page) }
 }
 
-fn lose(holder: ThreadId, object: Object) { HeaderCleanup.lose(object.page(), object, holder) }
+internal fn lose(holder: ThreadId, object: Object) {
+  HeaderCleanup.lose(object.page(), object, holder)
+}
