@@ -81,10 +81,12 @@ internal data Grant<T: Copy + Owned> {
   was_picked: Bool = false,
 }
 
-// The thread that a new waiter is behind, which has to be asked unless it has the object under a
-// lock. The first to ask for a bias is the one that revokes it, and is told what it needs to count
-// that.
-internal data Owner { thread: ThreadId, revoked: Bias?, is_locked: Bool = false }
+// What a thread that has just joined an object's line has to do before it waits.
+// - `wait`: nothing, since no thread has the object.
+// - `check`: look whether the lock's holder was stopped. If not, it gives the object back unasked.
+// - `revoke`: count the revocation, as the first to want this bias, and then ask its owner.
+// - `ask`: ask the owner of a bias that's already revoked.
+internal type NextStep = wait | check(ThreadId) | revoke(ThreadId, Bias) | ask(ThreadId)
 
 // The policy that a bias was granted under, and its object's count before it was revoked.
 internal data Bias { granted_under: Policy, count: ObjectCount }
@@ -92,7 +94,7 @@ internal data Bias { granted_under: Policy, count: ObjectCount }
 // After `unknown_class`, nothing has changed, and the thread has to look up that class's policy.
 internal type Acquired<T: Copy + Owned> =
   | granted(Grant<T>)
-  | queued(ClassNumber, Owner?)
+  | queued(ClassNumber, NextStep)
   | unknown_class(ClassNumber)
 
 // As with `Acquired`, nothing has changed after `unknown_class`, and the thread keeps its turn.
@@ -150,8 +152,8 @@ internal fn Stripe.acquire(
       :granted(grant) => policies.get(grant.class.index) is some(some(policy))
         and was_handed_over(old self, self, object, waiter.thread, policy, grant)
         and @line_of(object).is_empty()
-      :queued(class, owner) =>
-        @class_of(object) == class and was_queued(old self, self, object, waiter, owner)
+      :queued(class, next) =>
+        @class_of(object) == class and was_queued(old self, self, object, waiter, next)
       :unknown_class(class) => @label_of(object)?.class == class and identical(self, old self)
     }
   }
@@ -166,22 +168,22 @@ internal fn Stripe.acquire(
   :queued(class, @join_line(object, waiter))
 }
 
-fn Stripe.join_line(edit self, object: Object, waiter: Waiter) -> Owner? {
+fn Stripe.join_line(edit self, object: Object, waiter: Waiter) -> NextStep {
   proved require state_in(@pages, @number, object) is not none
 
   @lines.get_or_insert(object, []).push(waiter)
   match @state(object) {
-    :resting(_) => none
-    :locked(thread) => Owner { thread, revoked: none, is_locked: true }
+    :resting(_) => :wait
+    :locked(thread) => :check(thread)
     :biased(thread, granted_under) => {
       @state(object) = :revoked(thread)
-      Owner { thread, revoked: Bias { granted_under, count: @count(object) } }
+      :revoke(thread, Bias { granted_under, count: @count(object) })
     }
 
     :vacant | :lost => panic("a removed or lost object is refused")
 
     // The first waiter may have been stopped before it could ask, so each one asks for itself.
-    :revoked(thread) => Owner { thread, revoked: none }
+    :revoked(thread) => :ask(thread)
   }
 }
 
@@ -715,18 +717,16 @@ spec fn was_queued<T: Copy + Owned>(
   after: Stripe<T>,
   object: Object,
   waiter: Waiter,
-  owner: Owner?,
+  next: NextStep,
 ) -> Bool {
   state = before.state_of(object) else return false
   after.line_of(object) == before.line_of(object) + [waiter] and match state {
     :biased(thread, granted_under) => before.count_of(object) is some(count)
-      and owner == Owner { thread, revoked: Bias { granted_under, count } }
+      and next == :revoke(thread, Bias { granted_under, count })
       and identical(after.state_of(object), some(:revoked(thread)))
-    :revoked(thread) =>
-      owner == Owner { thread, revoked: none } and identical(after.state_of(object), some(state))
-    :locked(thread) => owner == Owner { thread, revoked: none, is_locked: true }
-      and identical(after.state_of(object), some(state))
-    :resting(_) => owner is none and identical(after.state_of(object), some(state))
+    :revoked(thread) => next == :ask(thread) and identical(after.state_of(object), some(state))
+    :locked(thread) => next == :check(thread) and identical(after.state_of(object), some(state))
+    :resting(_) => next == :wait and identical(after.state_of(object), some(state))
     :vacant | :lost => false
   }
 }

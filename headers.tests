@@ -20,12 +20,11 @@ test "waiters are served in order, and a newcomer can't jump the line" {
   object = stripe.add(point, "first")
   expect stripe.acquire(object, waiter(0), [:ordinary])
     == :granted(Grant { value: "first", class: point, is_biased: false })
-  expect stripe.acquire(object, waiter(1), [:ordinary])
-    == :queued(point, Owner { thread: 0, revoked: none, is_locked: true })
+  expect stripe.acquire(object, waiter(1), [:ordinary]) == :queued(point, :check(0))
   expect not stripe.is_ready(object, 1)
 
   stripe.release(object, "second")
-  expect stripe.acquire(object, waiter(2), [:ordinary]) == :queued(point, none)
+  expect stripe.acquire(object, waiter(2), [:ordinary]) == :queued(point, :wait)
   expect stripe.is_ready(object, 1) and not stripe.is_ready(object, 2)
   expect stripe.leave_line(object, 1, [:ordinary]) is :granted(Grant { value: "second", .. })
   expect not stripe.is_ready(object, 2)
@@ -48,9 +47,8 @@ test "every waiter asks the owner, but only the first revokes the bias" {
   expect stripe.acquire(object, waiter(0), [:biased])
     == :granted(Grant { value: 7, class: point, is_biased: true })
   expect stripe.acquire(object, waiter(1), [:biased])
-    == :queued(point, Owner { thread: 0, revoked: Bias { granted_under: :biased, count: 0 } })
-  expect stripe.acquire(object, waiter(2), [:biased])
-    == :queued(point, Owner { thread: 0, revoked: none })
+    == :queued(point, :revoke(0, Bias { granted_under: :biased, count: 0 }))
+  expect stripe.acquire(object, waiter(2), [:biased]) == :queued(point, :ask(0))
 }
 
 test "only the last thread in a line gets a bias" {
@@ -142,7 +140,7 @@ test "a count is told to the next revoker, and only an object's own lock keeps i
   for _ in 0..2 { stripe.raise_count(object, 99) }
   _ = stripe.acquire(object, waiter(0), [:biased])
   expect stripe.acquire(object, waiter(1), [:biased])
-    == :queued(point, Owner { thread: 0, revoked: Bias { granted_under: :biased, count: 99 } })
+    == :queued(point, :revoke(0, Bias { granted_under: :biased, count: 99 }))
 
   stripe.raise_count(object, own_lock)
   stripe.raise_count(object, 1)
@@ -237,8 +235,7 @@ test "after a change of class, nobody is asked for the object, and its line foll
 
   var policies = List<Policy?>.filled(Int(class.index) + 1, :biased)
   policies[class.index] = :ordinary
-  expect stripe.acquire(object, waiter(2), policies)
-    == :queued(class, Owner { thread: 0, revoked: none, is_locked: true })
+  expect stripe.acquire(object, waiter(2), policies) == :queued(class, :check(0))
   stripe.release(object, 8)
   expect stripe.leave_line(object, 2, policies) fails :interrupted
   expect stripe.leave_line(object, 1, [:biased]) == :unknown_class(class)

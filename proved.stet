@@ -350,18 +350,13 @@ internal fn World.enter(edit self, who: ThreadId, policies: [Policy?]) {
       @actors[who].table.add(@object, grant.class, grant.is_biased, grant.value)
       @place = :table(who)
     }
-    :queued(class, some(owner)) => {
-      @actors[who].phase = if owner.is_locked {
-        :to_check(owner.thread)
-      } else {
-        :to_ask(owner.thread)
-      }
-
-      if owner.revoked is some(bias) {
-        @revoker = Revoker { who, owner: owner.thread, bias, class }
-      }
+    :queued(_, :wait) => @actors[who].phase = :waiting
+    :queued(_, :check(holder)) => @actors[who].phase = :to_check(holder)
+    :queued(_, :ask(owner)) => @actors[who].phase = :to_ask(owner)
+    :queued(class, :revoke(owner, bias)) => {
+      @actors[who].phase = :to_ask(owner)
+      @revoker = Revoker { who, owner, bias, class }
     }
-    :queued(_, none) => @actors[who].phase = :waiting
     :unknown_class(_) => {}
   }
 }

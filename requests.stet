@@ -32,24 +32,17 @@ fn Thread.obtain(edit self, object: Object) -> Grant<T> {
   // A thread never waits before it has asked any owner that the header named, or has looked
   // whether the holder of a lock was stopped.
   claim before Thread.wait_in_line(_, wanted) {
-    wanted == object
-      and last Headers<T>.acquire returned :queued(_, named)
-      and if named is some(owner) {
-        if owner.is_locked {
-          stops.lose_if_stopped(owner.thread, object) called
-        } else {
-          ask_owner<T>(owner.thread, object) called
-            and Mailboxes<T>.ask(owner.thread, object) called
-        }
-      }
+    wanted == object and last Headers<T>.acquire returned :queued(_, next) and match next {
+      :wait => true
+      :check(holder) => stops.lose_if_stopped(holder, object) called
+      :revoke(owner, _) | :ask(owner) =>
+        ask_owner<T>(owner, object) called and Mailboxes<T>.ask(owner, object) called
+    }
   }
 
   // Only the first to ask for a bias counts its revocation, and it does so once.
-  claim Directory.count_revocation.calls.size == Int(
-    last Headers<T>.acquire returned :queued(_, some(owner))
-      and not owner.is_locked
-      and owner.revoked is not none
-  )
+  claim Directory.count_revocation.calls.size
+    == Int(last Headers<T>.acquire returned :queued(_, :revoke(_, _)))
 
   // A revocation counts for the class that the object had as it began.
   claim before Directory.count_revocation(counted, _, _) {
@@ -60,17 +53,15 @@ fn Thread.obtain(edit self, object: Object) -> Grant<T> {
     match Headers<T>.acquire(object.page(), object, @me, @policies) {
       :granted(grant) => return grant
       :unknown_class(class) => _ = @known_policy(class)
-      :queued(class, owner) => {
-        match owner {
-          some(known) if known.is_locked => stops.lose_if_stopped(known.thread, object)
-          some(known) => {
-            if known.revoked is some(bias) {
-              revocations.count_and_announce(known.thread, bias, object, class)
-            }
-
-            ask_owner<T>(known.thread, object)
+      :queued(class, next) => {
+        match next {
+          :wait => {}
+          :check(holder) => stops.lose_if_stopped(holder, object)
+          :ask(owner) => ask_owner<T>(owner, object)
+          :revoke(owner, bias) => {
+            revocations.count_and_announce(owner, bias, object, class)
+            ask_owner<T>(owner, object)
           }
-          none => {}
         }
 
         return @wait_in_line(object)

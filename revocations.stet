@@ -19,6 +19,7 @@ unique type Charge { object: Object, count: ObjectCount } cleanup raise_count(ob
 // Only the class can say whether a revocation counts, so the object hears second. The requester is
 // first in line meanwhile, so nobody can be granted the object on its old count.
 internal fn count_and_announce(owner: ThreadId, bias: Bias, object: Object, class: ClassNumber) {
+  claim Directory.count_revocation.calls.size == 1
   claim after Directory.count_revocation returned some(counted) {
     counted.change is none or announce(class) called
   }
