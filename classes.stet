@@ -47,12 +47,13 @@ internal fn ClassRecord.new(name: Str, thresholds: Thresholds) -> ClassRecord {
   ClassRecord { name, thresholds, revocations: 0, policy: policy_after(0, thresholds) }
 }
 
-// Counts the revocation of a bias that was granted under `granted_under`, and returns the class's
-// new policy if that changed it. A bias from an earlier policy isn't counted, since the change of
-// policy had already ended it, and its owner just hadn't heard yet.
-internal fn ClassRecord.count_revocation(edit self, granted_under: Policy) -> Policy? {
-  claim @revocations == old @revocations + Int(granted_under == old @policy)
-  claim @thresholds == old @thresholds
+// Says whether a bias that was granted under this policy still stands. One from an earlier policy
+// was ended by the change, and its owner just hasn't heard yet. So taking it is no revocation.
+internal fn ClassRecord.is_current(self, granted_under: Policy) -> Bool { granted_under == @policy }
+
+// Returns the class's new policy, if one more revocation changes it.
+internal fn ClassRecord.add_revocation(edit self) -> Policy? {
+  claim @revocations == old @revocations + 1 and @thresholds == old @thresholds
   claim result == if @policy == old @policy { none } else { some(@policy) }
 
   // A change comes exactly at a threshold, and is never undone.
@@ -60,10 +61,10 @@ internal fn ClassRecord.count_revocation(edit self, granted_under: Policy) -> Po
   claim if result == :ordinary { @revocations == @thresholds.ordinary_at }
   claim Int(@policy) >= Int(old @policy)
 
-  if granted_under != @policy { return none }
+  before = @policy
   @revocations += 1
   @policy = policy_after(@revocations, @thresholds)
-  if @policy == granted_under { none } else { @policy }
+  if @policy == before { none } else { @policy }
 }
 
 fn policy_after(revocations: Int, thresholds: Thresholds) -> Policy {

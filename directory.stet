@@ -112,9 +112,10 @@ internal fn Records.count_revocation(
     @policy(class) == old @policy(class)
   }
 
-  if granted_under != @numbered_policy(number) or @has_ended(owner) { return none }
-  edit record = @record(@numbered[number.index])
-  new_policy = record.count_revocation(granted_under)
+  revoked = @numbered[number.index]
+  if not @record(revoked).is_current(granted_under) or @has_ended(owner) { return none }
+  edit record = @record(revoked)
+  new_policy = record.add_revocation()
   Counted {
     object_ordinary_at: record.thresholds.object_ordinary_at,
     change: if new_policy is none { none } else { @latest_change(number) },

@@ -378,10 +378,10 @@ internal fn World.count_for_class(edit self) {
   @revoker = none
   if @actors[revoker.owner].has_ended { return }
   edit account = @accounts[revoker.class.index]
-  before = account.record.revocations
-  _ = account.record.count_revocation(revoker.bias.granted_under)
-  if account.record.revocations == before { return }
+  if not account.record.is_current(revoker.bias.granted_under) { return }
 
+  before = account.record.revocations
+  _ = account.record.add_revocation()
   account.added += account.record.revocations - before
   threshold = account.record.thresholds.object_ordinary_at else return
   @count += 1
@@ -799,8 +799,8 @@ internal fn World.ask_for_other(edit self, owner: ThreadId, other: Object) {
   if other != @object { _ = @actors[owner].mailbox.ask(other) }
 }
 
-internal fn World.count_other(edit self, class: ClassNumber, granted_under: Policy) {
-  _ = @accounts[class.index].record.count_revocation(granted_under)
+internal fn World.count_other(edit self, class: ClassNumber) {
+  _ = @accounts[class.index].record.add_revocation()
 }
 
 internal fn World.announce(edit self, who: ThreadId, class: ClassNumber, policy: Policy) {
