@@ -23,25 +23,23 @@ internal locked port Directory = Records {
 internal type Records {
   classes: List<ClassRecord> = [],
 
-  // The classes that have had an object, by their numbers, and the other way around.
-  numbered: List<Class> = [],
-  numbers: Map<Class, ClassNumber> = Map(),
-
-  // What the threads have published so far. `entries` is in the same order as `numbered`.
-  entries: List<Entries> = [],
+  // What the threads have published so far. A class is listed once it has had an object, and its
+  // position here is its number.
+  entries: Map<Class, Entries> = Map(),
   checkpoints: Int = 0,
 
-  // The attached threads, each with the unit of work that it runs in.
+  // The attached threads, each with the unit of work that it runs in. Its mailbox has that too, so
+  // that neither counting a revocation nor asking for an object needs the other's lock.
   threads: Map<ThreadId, tasks.UnitId> = Map(),
   next_thread: ThreadId = 0,
   stripe: Int = 0,
 }
-  claim @entries.size == @numbered.size
-
-  // No two classes share a number, and none has two.
-  claim every class, number in @numbers { @numbered.get(number.index) == class }
-  claim every index, class in @numbered { @numbers.get(class)?.index == index }
-  claim every method except [record] { (old @numbered).is_prefix_of(@numbered) }
+  // No two classes share a number, none has two, and each keeps its own.
+  claim every class, _ in @entries {
+    @entries.position(class) is some(index) and @entries.key_at(index) == class
+  }
+  claim every index in 0..@entries.size { @entries.position(@entries.key_at(index)) == index }
+  claim every method except [record] { (old @entries).keys().is_prefix_of(@entries.keys()) }
 
   claim every thread, _ in @threads { thread < @next_thread }
 
@@ -67,21 +65,19 @@ internal fn Records.define_class(edit self, name: Str, thresholds: Thresholds) -
 
 // Returns a class's number, and gives it one if it has none.
 internal fn Records.number(edit self, class: Class) -> ClassNumber {
-  claim @numbers.get(class) == result
-  claim @entries == old @entries + if (old @numbers).has(class) { [] } else { [Entries {}] }
+  claim @entries.position(class) == Int(result.index)
+  claim @entries.values()
+    == (old @entries).values() + if (old @entries).has(class) { [] } else { [Entries {}] }
 
-  if @numbers.get(class) is some(number) { return number }
-  number = ClassNumber { index: u32(@numbered.size) }
-  @numbered.push(class)
-  @numbers[class] = number
-  @entries.push(Entries {})
-  number
+  ClassNumber { index: u32(@entries.position_or_insert(class, Entries {})) }
 }
 
+// A caller names a class by its Class, since one that has had no object has no number.
 internal fn Records.policy(self, class: Class) -> Policy { @record(class).policy }
 
+// A thread only learns an object's class from its header or its table, which have just the number.
 internal fn Records.numbered_policy(self, number: ClassNumber) -> Policy {
-  @policy(@numbered[number.index])
+  @policy(@entries.key_at(number.index))
 }
 
 // Counts the revocation of an owner's bias, unless a change of policy or the owner's end had
@@ -92,7 +88,7 @@ internal fn Records.count_revocation(
   owner: ThreadId,
   granted_under: Policy,
 ) -> Counted? {
-  spec class = old @numbered[number.index]
+  spec class = (old @entries).key_at(number.index)
 
   claim @classes.size == old @classes.size
   claim every index, record in @classes { index == class.index or record == old @classes[index] }
@@ -112,7 +108,7 @@ internal fn Records.count_revocation(
     @policy(class) == old @policy(class)
   }
 
-  revoked = @numbered[number.index]
+  revoked = @entries.key_at(number.index)
   if not @record(revoked).is_current(granted_under) or @has_ended(owner) { return none }
   edit record = @record(revoked)
   new_policy = record.add_revocation()
@@ -156,14 +152,15 @@ internal fn Records.detach(edit self, thread: ThreadId) {
 
 internal fn Records.add_counts(edit self, by_class: [Entries], checkpoints: Int) {
   claim @checkpoints == old @checkpoints + checkpoints
-  claim every index, entries in @entries {
+  claim every index, entries in @entries.values() {
     every kind: Kind {
       entries.of_kind(kind)
-        == (old @entries[index]).of_kind(kind) + (by_class.get(index) else Entries {}).of_kind(kind)
+        == (old @entries).value_at(index).of_kind(kind)
+          + (by_class.get(index) else Entries {}).of_kind(kind)
     }
   }
 
-  for index, entries in by_class { @entries[index].add(entries) }
+  for index, entries in by_class { @entries.value_at(index).add(entries) }
   @checkpoints += checkpoints
 }
 
@@ -172,20 +169,19 @@ internal fn Records.report(self) -> Report {
   claim every index, class in result.classes {
     class.policy == @classes[index].policy
       and class.revocations == @classes[index].revocations
-      and class.entries == match @numbers.get(Class { index: u32(index) }) {
-        some(number) => @entries[number.index]
+      and class.entries == match @entries.position(Class { index: u32(index) }) {
+        some(number) => @entries.value_at(number)
         none => Entries {}
       }
   }
 
   classes = List.filled_by(@classes.size, index => {
     class = @classes[index]
-    number = @numbers.get(Class { index: u32(index) })
     ClassReport {
       name: class.name,
       policy: class.policy,
       revocations: class.revocations,
-      entries: if number is some(used) { @entries[used.index] } else { Entries {} },
+      entries: @entries.get(Class { index: u32(index) }) else Entries {},
     }
   })
 

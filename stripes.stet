@@ -210,11 +210,12 @@ internal port Mailboxes<T: Copy + Owned> {
   copy_shelf(owner: ThreadId, page: PageNumber) readonly -> Shelf<T>
 }
 
-internal locked type LockedMailboxes<T: Copy + Owned> {
-  mailboxes: Map<ThreadId, Mailbox<T>> = Map(),
+// A mailbox, and the unit of work that its owner runs in. The directory has that too, but it drops
+// a stopped thread at once, while requesters have to learn of the stop until its mailbox closes.
+type Address<T: Copy + Owned> { mailbox: Mailbox<T>, unit: tasks.UnitId }
 
-  // The unit of work that each mailbox's owner runs in.
-  units: Map<ThreadId, tasks.UnitId> = Map(),
+internal locked type LockedMailboxes<T: Copy + Owned> {
+  addresses: Map<ThreadId, Address<T>> = Map(),
   heap_key: tasks.Notify? = none,
   padding: Padding = [0; 128],
 }
@@ -231,26 +232,25 @@ pub LockedMailboxes<T> is Mailboxes<T> {
   }
 
   fn open(edit self, thread: ThreadId) {
-    @mailboxes[thread] = Mailbox.new()
-    @units[thread] = tasks.current_unit()
+    @addresses[thread] = Address { mailbox: Mailbox.new(), unit: tasks.current_unit() }
   }
 
   // An owner that has closed its mailbox has already given everything back.
   fn ask(edit self, owner: ThreadId, object: Object) -> T? {
-    edit mailbox = try @mailboxes.get(owner)
-    mailbox.ask(object)
+    edit address = try @addresses.get(owner)
+    address.mailbox.ask(object)
   }
 
-  fn take_mail(edit self, thread: ThreadId) -> List<Mail> { @mailboxes[thread].take_mail() }
+  fn take_mail(edit self, thread: ThreadId) -> List<Mail> { @addresses[thread].mailbox.take_mail() }
 
   fn park(edit self, thread: ThreadId, take holdings: Holdings<T>) -> Holdings<T>? {
-    @mailboxes[thread].park(holdings)
+    @addresses[thread].mailbox.park(holdings)
   }
 
-  fn unpark(edit self, thread: ThreadId) -> Holdings<T> { @mailboxes[thread].unpark() }
+  fn unpark(edit self, thread: ThreadId) -> Holdings<T> { @addresses[thread].mailbox.unpark() }
 
   fn copy_shelf(self, owner: ThreadId, page: PageNumber) -> Shelf<T> {
-    @mailboxes[owner].parked_table().copy_shelf(page)
+    @addresses[owner].mailbox.parked_table().copy_shelf(page)
   }
 }
 
@@ -271,28 +271,25 @@ pub LockedMailboxes<T> is MailboxCleanup {
   fn has_key(self, _stripe: Int, key: tasks.Notify) -> Bool { @heap_key == key }
 
   fn has_lost(self, holder: ThreadId, object: Object) -> Bool {
-    unit = @units.get(holder) else return false
-    unit.has_ended() and @mailboxes[holder].would_lose(object)
+    address = @addresses.get(holder) else return false
+    address.unit.has_ended() and address.mailbox.would_lose(object)
   }
 
-  fn is_open(self, thread: ThreadId) -> Bool { @mailboxes.has(thread) }
+  fn is_open(self, thread: ThreadId) -> Bool { @addresses.has(thread) }
 
   fn entered_if_parked(self, thread: ThreadId) -> List<Object>? {
-    @mailboxes[thread].entered_if_parked()
+    @addresses[thread].mailbox.entered_if_parked()
   }
 
   fn parked_pages(self, thread: ThreadId) -> List<PageNumber> {
-    @mailboxes[thread].parked_table().pages()
+    @addresses[thread].mailbox.parked_table().pages()
   }
 
   fn announce(edit self, thread: ThreadId, class: ClassNumber, policy: Policy) {
-    if edit @mailboxes.get(thread) is some(mailbox) { mailbox.announce(class, policy) }
+    if edit @addresses.get(thread) is some(address) { address.mailbox.announce(class, policy) }
   }
 
-  fn close(edit self, thread: ThreadId) {
-    _ = @mailboxes.swap_remove(thread)
-    _ = @units.swap_remove(thread)
-  }
+  fn close(edit self, thread: ThreadId) { _ = @addresses.swap_remove(thread) }
 }
 
 // Says whether the nearest heap of T is the nearest of any type. If it isn't, the ports that name T
