@@ -149,8 +149,8 @@ pub fn Thread.create(edit self, class: Class, take value: T) -> Object uses Dire
     (@stripe, @creations_left) = (Directory.next_stripe(), page_size)
   }
 
-  number = @number_of(class)
-  object = Headers<T>.add(@stripe, number, value)
+  class_number = @number_of(class)
+  object = Headers<T>.add(@stripe, class_number, value)
 
   // A thread moves on at the end of a page, so that a page's objects are made one after another.
   @creations_left = if object.offset() == page_size - 1 { 0 } else { @creations_left - 1 }
@@ -184,10 +184,10 @@ pub fn Thread.set_class(edit self, object: Object, class: Class) fails NotInside
     uses Directory, Headers {
   claim fails == (old @depth(object) == 0)
   claim if succeeds {
-    @numbers.get(class) is some(number) and @holdings.class_of(object) == number
+    @numbers.get(class) is some(number) and @holdings.class_number_of(object) == number
   }
 
-  claim if fails or @holdings.class_of(object) == (old @holdings).class_of(object) {
+  claim if fails or @holdings.class_number_of(object) == (old @holdings).class_number_of(object) {
     identical(self, Thread { ..old self, numbers: @numbers }) and Headers<T>.set_class never called
   } else {
     not @has_bias(object) and Headers<T>.set_class(object.page(), object) called
@@ -197,7 +197,7 @@ pub fn Thread.set_class(edit self, object: Object, class: Class) fails NotInside
     moved == object
       and any Thread<T>.number_of(_, named) returned number { named == class and given == number }
       and any Directory.numbered_policy(asked) returned found {
-        (old @holdings).class_of(object) == asked and found == old_policy
+        (old @holdings).class_number_of(object) == asked and found == old_policy
       }
   }
 
@@ -209,14 +209,14 @@ pub fn Thread.set_class(edit self, object: Object, class: Class) fails NotInside
   claim holdings.only_changed(old @holdings, @holdings, object)
 
   if @depth(object) == 0 { fail NotInside {} }
-  old_class = @holdings.class_of(object) else panic("an object that's entered is held")
-  new_class = @number_of(class)
-  if old_class == new_class { return }
+  old_number = @holdings.class_number_of(object) else panic("an object that's entered is held")
+  new_number = @number_of(class)
+  if old_number == new_number { return }
 
   // The thread's own record of the policy won't do, since it can lag behind what others have seen.
-  Headers<T>.set_class(object.page(), object, new_class, Directory.numbered_policy(old_class))
-  @holdings.set_class(object, new_class)
-  @tally.add_class(new_class)
+  Headers<T>.set_class(object.page(), object, new_number, Directory.numbered_policy(old_number))
+  @holdings.set_class(object, new_number)
+  @tally.add_class(new_number)
 }
 
 // Enters an object, and waits if another thread has it. A thread may enter an object that it's
@@ -273,8 +273,8 @@ pub inline fn Thread.visit<T: Copy + Owned, R: Owned, E>(
   is_noted = @holdings.is_noted(object)
   edit slot = @holdings.get(object) else return @visit_slowly(object, work)
   match holdings.entry_for(slot, is_noted) {
-    :outermost(class) => @tally.count_biased(class)
-    :nested(class) => @tally.count_nested(class)
+    :outermost(class_number) => @tally.count_biased(class_number)
+    :nested(class_number) => @tally.count_nested(class_number)
     :not_held => return @visit_slowly(object, work)
   }
 
@@ -392,7 +392,7 @@ pub fn Thread.checkpoint(edit self) uses Headers, Mailboxes {
 
     match mail {
       :request(object) => @answer(object)
-      :new_policy(class, policy) => @adopt(class, policy)
+      :new_policy(class_number, policy) => @adopt(class_number, policy)
     }
   }
 }

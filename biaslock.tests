@@ -1,13 +1,13 @@
 with Locks = new<Int>()
 
 test "news of a rebias that arrives after the switch to ordinary locks is ignored" {
-  class = Directory.number(define_class("Queue"))
+  class_number = Directory.number(define_class("Queue"))
   Thread<Int>.attach((edit thread) => {
-    expect thread.known_policy(class) == :biased
-    MailboxCleanup.announce(thread.me.thread, class, :ordinary)
-    MailboxCleanup.announce(thread.me.thread, class, :rebiased)
+    expect thread.known_policy(class_number) == :biased
+    MailboxCleanup.announce(thread.me.thread, class_number, :ordinary)
+    MailboxCleanup.announce(thread.me.thread, class_number, :rebiased)
     thread.checkpoint()
-    expect thread.known_policy(class) == :ordinary
+    expect thread.known_policy(class_number) == :ordinary
   })
 }
 

@@ -38,6 +38,7 @@ internal type Records {
   claim every class, _ in @entries {
     @entries.position(class) is some(index) and @entries.key_at(index) == class
   }
+
   claim every index in 0..@entries.size { @entries.position(@entries.key_at(index)) == index }
   claim every method except [record] { (old @entries).keys().is_prefix_of(@entries.keys()) }
 
@@ -55,10 +56,10 @@ internal data Counted { object_ordinary_at: ObjectThreshold?, change: Change? }
 internal fn Records.new() -> Records { Records {} }
 
 internal fn Records.define_class(edit self, name: Str, thresholds: Thresholds) -> Class {
-  claim result.index == old @classes.size
+  claim result.id == old @classes.size
   claim @record(result).thresholds == thresholds and @record(result).revocations == 0
 
-  class = Class { index: u32(@classes.size) }
+  class = Class { id: u32(@classes.size) }
   @classes.push(ClassRecord.new(name, thresholds))
   class
 }
@@ -76,22 +77,22 @@ internal fn Records.number(edit self, class: Class) -> ClassNumber {
 internal fn Records.policy(self, class: Class) -> Policy { @record(class).policy }
 
 // A thread only learns an object's class from its header or its table, which have just the number.
-internal fn Records.numbered_policy(self, number: ClassNumber) -> Policy {
-  @policy(@entries.key_at(number.index))
+internal fn Records.numbered_policy(self, class_number: ClassNumber) -> Policy {
+  @policy(@entries.key_at(class_number.index))
 }
 
 // Counts the revocation of an owner's bias, unless a change of policy or the owner's end had
 // already ended that.
 internal fn Records.count_revocation(
   edit self,
-  number: ClassNumber,
+  class_number: ClassNumber,
   owner: ThreadId,
   granted_under: Policy,
 ) -> Counted? {
-  spec class = (old @entries).key_at(number.index)
+  spec class = (old @entries).key_at(class_number.index)
 
   claim @classes.size == old @classes.size
-  claim every index, record in @classes { index == class.index or record == old @classes[index] }
+  claim every id, record in @classes { id == class.id or record == old @classes[id] }
   claim @record(class).thresholds == old @record(class).thresholds
   claim @record(class).revocations == old @record(class).revocations + Int(result is not none)
 
@@ -108,13 +109,13 @@ internal fn Records.count_revocation(
     @policy(class) == old @policy(class)
   }
 
-  revoked = @entries.key_at(number.index)
+  revoked = @entries.key_at(class_number.index)
   if not @record(revoked).is_current(granted_under) or @has_ended(owner) { return none }
   edit record = @record(revoked)
   new_policy = record.add_revocation()
   Counted {
     object_ordinary_at: record.thresholds.object_ordinary_at,
-    change: if new_policy is none { none } else { @latest_change(number) },
+    change: if new_policy is none { none } else { @latest_change(class_number) },
   }
 }
 
@@ -124,8 +125,8 @@ fn Records.has_ended(self, thread: ThreadId) -> Bool {
   unit.has_ended()
 }
 
-internal fn Records.latest_change(self, number: ClassNumber) -> Change {
-  Change { policy: @numbered_policy(number), threads: @threads.keys() }
+internal fn Records.latest_change(self, class_number: ClassNumber) -> Change {
+  Change { policy: @numbered_policy(class_number), threads: @threads.keys() }
 }
 
 // Deals out the stripes in turn, so that they fill evenly, and busy threads are in different ones.
@@ -166,22 +167,22 @@ internal fn Records.add_counts(edit self, by_class: [Entries], checkpoints: Int)
 
 internal fn Records.report(self) -> Report {
   claim result.classes.size == @classes.size
-  claim every index, class in result.classes {
-    class.policy == @classes[index].policy
-      and class.revocations == @classes[index].revocations
-      and class.entries == match @entries.position(Class { index: u32(index) }) {
-        some(number) => @entries.value_at(number)
+  claim every id, row in result.classes {
+    row.policy == @classes[id].policy
+      and row.revocations == @classes[id].revocations
+      and row.entries == match @entries.position(Class { id: u32(id) }) {
+        some(index) => @entries.value_at(index)
         none => Entries {}
       }
   }
 
-  classes = List.filled_by(@classes.size, index => {
-    class = @classes[index]
+  classes = List.filled_by(@classes.size, id => {
+    record = @classes[id]
     ClassReport {
-      name: class.name,
-      policy: class.policy,
-      revocations: class.revocations,
-      entries: @entries.get(Class { index: u32(index) }) else Entries {},
+      name: record.name,
+      policy: record.policy,
+      revocations: record.revocations,
+      entries: @entries.get(Class { id: u32(id) }) else Entries {},
     }
   })
 
@@ -189,5 +190,5 @@ internal fn Records.report(self) -> Report {
 }
 
 fn Records.record(self, class: Class) -> edit ClassRecord {
-  @classes.get(class.index) else panic("a Class is used only with the heap that defined it")
+  @classes.get(class.id) else panic("a Class is used only with the heap that defined it")
 }

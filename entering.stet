@@ -28,8 +28,8 @@ inline fn Thread.enter_now(edit self, object: Object) {
   claim if (old @holdings).has(object) { succeeds and took_no_lock<T>() }
 
   match @holdings.enter(object) {
-    :outermost(class) => @tally.count_biased(class)
-    :nested(class) => @tally.count_nested(class)
+    :outermost(class_number) => @tally.count_biased(class_number)
+    :nested(class_number) => @tally.count_nested(class_number)
     :not_held => @acquire(object)
   }
 }

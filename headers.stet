@@ -76,7 +76,7 @@ internal type Stripe<T: Copy + Owned> {
 
 internal data Grant<T: Copy + Owned> {
   value: T,
-  class: ClassNumber,
+  class_number: ClassNumber,
   is_biased: Bool,
   was_picked: Bool = false,
 }
@@ -102,17 +102,18 @@ internal type Turn<T: Copy + Owned> = granted(Grant<T>) | unknown_class(ClassNum
 
 internal fn Stripe.new(number: StripeNumber) -> Stripe<T> { Stripe { number } }
 
-internal fn Stripe.add(edit self, class: ClassNumber, take value: T) -> Object {
+internal fn Stripe.add(edit self, class_number: ClassNumber, take value: T) -> Object {
   // The name is a new one, even if its place isn't.
   claim (old self).state_of(result) is none and not (old self).is_removed(result)
-  claim identical(@state_of(result), some(:resting(old value))) and @class_of(result) == class
+  claim identical(@state_of(result), some(:resting(old value)))
+    and @class_number_of(result) == class_number
   claim only_changed(old self, self, result) and @waiters_of(result).is_empty()
   claim @count_of(result) == 0
 
   if @vacant.pop() is some(object) {
     edit page = @page(object)
     page.state(object.offset()) = :resting(value)
-    page.set_label(object.offset(), Label { generation: object.generation(), class })
+    page.set_label(object.offset(), Label { generation: object.generation(), class_number })
     page.set_count(object.offset(), 0)
     return object
   }
@@ -123,7 +124,7 @@ internal fn Stripe.add(edit self, class: ClassNumber, take value: T) -> Object {
   }
 
   position = @pages.size - 1
-  @pages[position].push(class, :resting(value))
+  @pages[position].push(class_number, :resting(value))
   Object.at(u32(position * stripe_count + @number), @pages[position].size() - 1)
 }
 
@@ -139,7 +140,7 @@ internal fn Stripe.acquire(
   claim (succeeds and result is :granted(_))
     == ((old self).has_value(object)
       and not (old @lines).has(object)
-      and policies.get((old self).label(object).class.index) is some(some(_)))
+      and policies.get((old self).label(object).class_number.index) is some(some(_)))
   claim only_changed(old self, self, object) and identical(@sleepers, old @sleepers)
   claim if fails { identical(self, old self) }
   claim if (old self).is_removed(object) { fails :removed }
@@ -149,23 +150,24 @@ internal fn Stripe.acquire(
 
   claim if succeeds {
     match result {
-      :granted(grant) => policies.get(grant.class.index) is some(some(policy))
+      :granted(grant) => policies.get(grant.class_number.index) is some(some(policy))
         and was_handed_over(old self, self, object, waiter.thread, policy, grant)
         and @line_of(object).is_empty()
-      :queued(class, next) =>
-        @class_of(object) == class and was_queued(old self, self, object, waiter, next)
-      :unknown_class(class) => @label_of(object)?.class == class and identical(self, old self)
+      :queued(class_number, next) => @class_number_of(object) == class_number
+        and was_queued(old self, self, object, waiter, next)
+      :unknown_class(class_number) =>
+        @label_of(object)?.class_number == class_number and identical(self, old self)
     }
   }
 
   if @refusal(object) is some(reason) { fail reason }
-  class = @label(object).class
-  policy = (policies.get(class.index) else none) else return :unknown_class(class)
+  class_number = @label(object).class_number
+  policy = (policies.get(class_number.index) else none) else return :unknown_class(class_number)
   if @state(object) is :resting(_) and not @has_line(object) {
     return :granted(@grant(object, waiter.thread, policy))
   }
 
-  :queued(class, @join_line(object, waiter))
+  :queued(class_number, @join_line(object, waiter))
 }
 
 fn Stripe.join_line(edit self, object: Object, waiter: Waiter) -> NextStep {
@@ -207,10 +209,15 @@ internal fn Stripe.raise_count(edit self, object: Object, count: ObjectCount) {
 // Moves an object that a thread has to another class, and ends any bias. The thread has to give the
 // value back unasked, so those who join the line from now on revoke nothing. If the class that it
 // leaves has ordinary locks, it keeps one for life.
-internal fn Stripe.set_class(edit self, object: Object, class: ClassNumber, old_policy: Policy) {
+internal fn Stripe.set_class(
+  edit self,
+  object: Object,
+  class_number: ClassNumber,
+  old_policy: Policy,
+) {
   claim (old self).holder_of(object) is some(thread)
     and identical(@state_of(object), some(:locked(thread)))
-  claim @class_of(object) == class and only_changed(old self, self, object)
+  claim @class_number_of(object) == class_number and only_changed(old self, self, object)
   claim identical(@lines, old @lines) and identical(@sleepers, old @sleepers)
   claim every any_object: Object {
     @count_of(any_object)
@@ -226,7 +233,7 @@ internal fn Stripe.set_class(edit self, object: Object, class: ClassNumber, old_
   (:locked(thread) | :biased(thread, _) | :revoked(thread)) =
     page.state(object.offset()) else panic("only an object that a thread has changes class")
   page.state(object.offset()) = :locked(thread)
-  page.set_label(object.offset(), Label { generation: object.generation(), class })
+  page.set_label(object.offset(), Label { generation: object.generation(), class_number })
   if old_policy == :ordinary { page.set_count(object.offset(), own_lock) }
 }
 
@@ -236,7 +243,8 @@ internal fn Stripe.begin_wait(edit self, object: Object, sleeper: Waiter, take v
   claim (old self).holder_of(object) is not none
   claim identical(@state_of(object), some(:resting(old value))) and @count_of(object) == own_lock
   claim @sleepers_of(object) == (old self).sleepers_of(object) + [sleeper]
-  claim identical(@lines, old @lines) and @class_of(object) == (old self).class_of(object)
+  claim identical(@lines, old @lines)
+    and @class_number_of(object) == (old self).class_number_of(object)
   claim only_changed(old self, self, object)
   claim every other: Object {
     other == object or @count_of(other) == (old self).count_of(other)
@@ -329,7 +337,7 @@ internal fn Stripe.leave_line(
       :granted(grant) => needed is some(under)
         and was_handed_over(old self, self, object, thread, under, grant)
         and grant.was_picked == (line[0].pick != :unpicked)
-      :unknown_class(class) => @class_of(object) == class and needed is none
+      :unknown_class(class_number) => @class_number_of(object) == class_number and needed is none
     }
   } else {
     identical(@state_of(object), (old self).state_of(object))
@@ -354,14 +362,14 @@ internal fn Stripe.leave_line(
   if @sleepers.take_thread(object, thread) is not none { fail :interrupted }
   if @is_ready(object, thread) {
     // A lock of the object's own outranks any policy, so a sleeper needn't know one.
-    class = @label(object).class
+    class_number = @label(object).class_number
     known: Policy? = if @count(object) == own_lock {
       :ordinary
     } else {
-      policies.get(class.index) else none
+      policies.get(class_number.index) else none
     }
 
-    policy = known else return :unknown_class(class)
+    policy = known else return :unknown_class(class_number)
     was_picked = @drop_from_line(object, thread) != :unpicked
     return :granted(Grant { ..@grant(object, thread, policy), was_picked })
   }
@@ -375,7 +383,8 @@ internal fn Stripe.leave_line(
 internal fn Stripe.release(edit self, object: Object, take value: T) {
   claim (old self).holder_of(object) is not none
   claim identical(@state_of(object), some(:resting(old value)))
-  claim identical(@lines, old @lines) and @class_of(object) == (old self).class_of(object)
+  claim identical(@lines, old @lines)
+    and @class_number_of(object) == (old self).class_number_of(object)
   claim only_changed(old self, self, object) and identical(@sleepers, old @sleepers)
 
   @check_living(object)
@@ -393,7 +402,8 @@ internal fn Stripe.recover(edit self, object: Object, owner: ThreadId, take valu
     identical(self, old self)
   }
 
-  claim identical(@lines, old @lines) and @class_of(object) == (old self).class_of(object)
+  claim identical(@lines, old @lines)
+    and @class_number_of(object) == (old self).class_number_of(object)
   claim only_changed(old self, self, object) and identical(@sleepers, old @sleepers)
 
   if @holder(object) != owner { return false }
@@ -412,7 +422,7 @@ internal fn Stripe.remove(edit self, object: Object) -> List<Waiter> {
   generation = object.generation() + 1
   edit page = @page(object)
   page.state(object.offset()) = :vacant
-  page.set_label(object.offset(), Label { generation, class: ClassNumber { index: 0 } })
+  page.set_label(object.offset(), Label { generation, class_number: ClassNumber { index: 0 } })
   if generation < last_generation {
     @vacant.push(Object.at(object.page(), object.offset(), generation))
   }
@@ -595,7 +605,7 @@ fn Stripe.grant(edit self, object: Object, thread: ThreadId, policy: Policy) -> 
   is_biased = policy != :ordinary and not @has_line(object) and @count(object) != own_lock
   holder: State<T> = if is_biased { :biased(thread, policy) } else { :locked(thread) }
   :resting(value) = replace(edit @state(object), holder) else panic("a granted object is resting")
-  Grant { value, class: @label(object).class, is_biased }
+  Grant { value, class_number: @label(object).class_number, is_biased }
 }
 
 fn Stripe.page(self, object: Object) -> edit Page<State<T>> {
@@ -638,8 +648,8 @@ internal spec fn Stripe.state_of(self, object: Object) -> State<T>? {
   if state is :vacant { none } else { state }
 }
 
-internal spec fn Stripe.class_of(self, object: Object) -> ClassNumber? {
-  if @state_of(object) is none { none } else { @label_of(object)?.class }
+internal spec fn Stripe.class_number_of(self, object: Object) -> ClassNumber? {
+  if @state_of(object) is none { none } else { @label_of(object)?.class_number }
 }
 
 internal spec fn Stripe.count_of(self, object: Object) -> ObjectCount? {
@@ -650,7 +660,7 @@ internal spec fn Stripe.count_of(self, object: Object) -> ObjectCount? {
 // The policy that a waiter would get the object under, if it knows enough to say.
 spec fn Stripe.policy_for(self, object: Object, policies: [Policy?]) -> Policy? {
   if @count_of(object) == own_lock { return :ordinary }
-  try policies.get((try @class_of(object)).index)
+  try policies.get((try @class_number_of(object)).index)
 }
 
 internal spec fn Stripe.has_value(self, object: Object) -> Bool {
@@ -706,8 +716,8 @@ spec fn was_handed_over<T: Copy + Owned>(
       == (policy != :ordinary
         and after.line_of(object).is_empty()
         and before.count_of(object) != own_lock)
-    and before.class_of(object) == grant.class
-    and after.class_of(object) == grant.class
+    and before.class_number_of(object) == grant.class_number
+    and after.class_number_of(object) == grant.class_number
 }
 
 // The waiter is last in line, and is told of any thread that has the object. Only the first to ask
@@ -797,7 +807,7 @@ spec fn only_changed<T: Copy + Owned>(before: Stripe<T>, after: Stripe<T>, objec
 
 spec fn is_same<T: Copy + Owned>(before: Stripe<T>, after: Stripe<T>, object: Object) -> Bool {
   identical(after.state_of(object), before.state_of(object))
-    and after.class_of(object) == before.class_of(object)
+    and after.class_number_of(object) == before.class_number_of(object)
     and has_same_waiters(before, after, object)
 }
 

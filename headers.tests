@@ -11,7 +11,7 @@ test "a stripe numbers its objects within its own pages, and finds each again" {
   for n, object in objects {
     expect object.page() % stripe_count == 5
     expect stripe.acquire(object, waiter(0), [:ordinary])
-      == :granted(Grant { value: n, class: point, is_biased: false })
+      == :granted(Grant { value: n, class_number: point, is_biased: false })
   }
 }
 
@@ -19,7 +19,7 @@ test "waiters are served in order, and a newcomer can't jump the line" {
   var stripe = Stripe<Text>.new(0)
   object = stripe.add(point, "first")
   expect stripe.acquire(object, waiter(0), [:ordinary])
-    == :granted(Grant { value: "first", class: point, is_biased: false })
+    == :granted(Grant { value: "first", class_number: point, is_biased: false })
   expect stripe.acquire(object, waiter(1), [:ordinary]) == :queued(point, :check(0))
   expect not stripe.is_ready(object, 1)
 
@@ -45,7 +45,7 @@ test "every waiter asks the owner, but only the first revokes the bias" {
   var stripe = Stripe<Int>.new(0)
   object = stripe.add(point, 7)
   expect stripe.acquire(object, waiter(0), [:biased])
-    == :granted(Grant { value: 7, class: point, is_biased: true })
+    == :granted(Grant { value: 7, class_number: point, is_biased: true })
   expect stripe.acquire(object, waiter(1), [:biased])
     == :queued(point, :revoke(0, Bias { granted_under: :biased, count: 0 }))
   expect stripe.acquire(object, waiter(2), [:biased]) == :queued(point, :ask(0))
@@ -57,10 +57,10 @@ test "only the last thread in a line gets a bias" {
   for thread in 0..3 { _ = stripe.acquire(object, waiter(thread), [:biased]) }
   stripe.release(object, 8)
   expect stripe.leave_line(object, 1, [:biased])
-    == :granted(Grant { value: 8, class: point, is_biased: false })
+    == :granted(Grant { value: 8, class_number: point, is_biased: false })
   stripe.release(object, 9)
   expect stripe.leave_line(object, 2, [:biased])
-    == :granted(Grant { value: 9, class: point, is_biased: true })
+    == :granted(Grant { value: 9, class_number: point, is_biased: true })
 }
 
 test "a waiter keeps its turn while it looks up the class's policy" {
@@ -71,7 +71,7 @@ test "a waiter keeps its turn while it looks up the class's policy" {
   expect stripe.leave_line(object, 1, []) == :unknown_class(point)
   expect stripe.leave_line(object, 2, []) fails :interrupted
   expect stripe.leave_line(object, 1, [:biased])
-    == :granted(Grant { value: 8, class: point, is_biased: true })
+    == :granted(Grant { value: 8, class_number: point, is_biased: true })
 }
 
 test "a steady turnover of objects needs no more memory" {
@@ -88,7 +88,7 @@ test "a steady turnover of objects needs no more memory" {
 test "an index is retired before its generation can wrap around" {
   var stripe = Stripe<Int>.new(0)
   _ = stripe.remove(stripe.add(point, 0))
-  stripe.pages[0].set_label(0, Label { generation: last_generation - 1, class: point })
+  stripe.pages[0].set_label(0, Label { generation: last_generation - 1, class_number: point })
   stripe.vacant = [Object.at(0, 0, generation: last_generation - 1)]
 
   object = stripe.add(point, 1)
@@ -106,7 +106,7 @@ test "a place that's used again takes its new object's class" {
   heir = stripe.add(line, 2)
   expect stripe.acquire(heir, waiter(0), [:biased]) == :unknown_class(line)
   expect stripe.acquire(heir, waiter(0), [:biased, :ordinary])
-    == :granted(Grant { value: 2, class: line, is_biased: false })
+    == :granted(Grant { value: 2, class_number: line, is_biased: false })
 }
 
 // A requester took the value from a parked owner, which then woke and was stopped.
@@ -148,9 +148,9 @@ test "a count is told to the next revoker, and only an object's own lock keeps i
   expect stripe.leave_line(object, 1, [:biased]) is :granted(Grant { is_biased: false, .. })
   stripe.release(object, 9)
   expect stripe.acquire(object, waiter(0), [:rebiased])
-    == :granted(Grant { value: 9, class: point, is_biased: false })
+    == :granted(Grant { value: 9, class_number: point, is_biased: false })
   expect stripe.acquire(neighbor, waiter(0), [:biased])
-    == :granted(Grant { value: 6, class: point, is_biased: true })
+    == :granted(Grant { value: 6, class_number: point, is_biased: true })
 }
 
 test "a removed object's count doesn't reach its heir, even if it comes late" {
@@ -178,7 +178,7 @@ test "sleepers hold up nobody until they're picked, and then join the back of th
   object = stripe.add(point, 0)
   put_to_sleep(edit stripe, object, [0, 1, 2])
   expect stripe.acquire(object, waiter(3), [:biased])
-    == :granted(Grant { value: 3, class: point, is_biased: false })
+    == :granted(Grant { value: 3, class_number: point, is_biased: false })
 
   _ = stripe.acquire(object, waiter(4), [:biased])
   expect stripe.notify(object) and stripe.notify_all(object) == 2
@@ -227,22 +227,22 @@ test "an object's sleepers are woken when it's removed or lost, and its heir has
 test "after a change of class, nobody is asked for the object, and its line follows the new class" {
   var stripe = Stripe<Int>.new(0)
   (neighbor, object) = (stripe.add(point, 6), stripe.add(point, 7))
-  class = ClassNumber { index: each(1, 65_535, 65_536) }
+  class_number = ClassNumber { index: each(1, 65_535, 65_536) }
   for thread in 0..2 { _ = stripe.acquire(object, waiter(thread), [:biased]) }
   stripe.raise_count(object, 1)
-  stripe.set_class(object, class, :rebiased)
+  stripe.set_class(object, class_number, :rebiased)
   expect not stripe.is_revoked(object) and stripe.count(object) == 1
 
-  var policies = List<Policy?>.filled(Int(class.index) + 1, :biased)
-  policies[class.index] = :ordinary
-  expect stripe.acquire(object, waiter(2), policies) == :queued(class, :check(0))
+  var policies = List<Policy?>.filled(Int(class_number.index) + 1, :biased)
+  policies[class_number.index] = :ordinary
+  expect stripe.acquire(object, waiter(2), policies) == :queued(class_number, :check(0))
   stripe.release(object, 8)
   expect stripe.leave_line(object, 2, policies) fails :interrupted
-  expect stripe.leave_line(object, 1, [:biased]) == :unknown_class(class)
+  expect stripe.leave_line(object, 1, [:biased]) == :unknown_class(class_number)
   expect stripe.leave_line(object, 1, policies)
-    == :granted(Grant { value: 8, class, is_biased: false })
+    == :granted(Grant { value: 8, class_number, is_biased: false })
   expect stripe.acquire(neighbor, waiter(0), policies)
-    == :granted(Grant { value: 6, class: point, is_biased: true })
+    == :granted(Grant { value: 6, class_number: point, is_biased: true })
 }
 
 test "a change of class doesn't revive the name that an object's place had before" {

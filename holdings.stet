@@ -6,7 +6,7 @@ import ./shelves { Shelf, Slot, hand_over }
 
 // How a thread has an object. `depth` counts the entries that haven't been left yet, and
 // `is_biased` says whether the thread keeps the object once it has left.
-data Standing { class: ClassNumber, depth: Size, is_biased: Bool }
+data Standing { class_number: ClassNumber, depth: Size, is_biased: Bool }
 
 // A standing is kept in its object's slot if it fits. The slot's marks are then the depth, plus
 // `unbiased` if the object is so. That makes them 0 for an owner's idle object, the usual case.
@@ -64,9 +64,9 @@ internal inline fn Holdings.is_noted(self, object: Object) -> Bool { @noted == o
 // Returns the entry that a visit to a slot's object would be. A spilled slot doesn't say, so it
 // gets `not_held`, which sends the caller the slow way.
 internal inline fn entry_for<T: Copy + Owned>(slot: Slot<T>, is_noted: Bool) -> Entry {
-  class = ClassNumber { index: slot.short_class }
-  if slot.marks == 0 and not is_noted { return :outermost(class) }
-  if slot.marks != spilled { :nested(class) } else { :not_held }
+  class_number = ClassNumber { index: slot.short_class }
+  if slot.marks == 0 and not is_noted { return :outermost(class_number) }
+  if slot.marks != spilled { :nested(class_number) } else { :not_held }
 }
 
 // Finds the value of an object that the thread is inside.
@@ -85,43 +85,45 @@ internal fn Holdings.has_bias(self, object: Object) -> Bool {
   @standing(object)?.is_biased else false
 }
 
-internal fn Holdings.class_of(self, object: Object) -> ClassNumber? { @standing(object)?.class }
+internal fn Holdings.class_number_of(self, object: Object) -> ClassNumber? {
+  @standing(object)?.class_number
+}
 
 // Adds an object that the thread has just been granted, and so has entered once.
 internal fn Holdings.add(
   edit self,
   object: Object,
-  class: ClassNumber,
+  class_number: ClassNumber,
   is_biased: Bool,
   take value: T,
 ) {
   claim not (old self).has(object)
   claim @depth(object) == 1 and @has_bias(object) == is_biased
-  claim identical(@value_of(object), some(old value)) and @class_of(object) == class
+  claim identical(@value_of(object), some(old value)) and @class_number_of(object) == class_number
   claim only_changed(old self, self, object)
 
   if @shelves.size <= object.page() { @shelves.grow_to(Int(object.page()) + 1, Shelf.new()) }
   @shelves[object.page()].add(object, value)
 
-  @set_standing(object, Standing { class, depth: 1, is_biased })
+  @set_standing(object, Standing { class_number, depth: 1, is_biased })
 }
 
 // Adds an object that the thread has got back after a wait, at the depth that it had.
 internal fn Holdings.restore(
   edit self,
   object: Object,
-  class: ClassNumber,
+  class_number: ClassNumber,
   depth: Size,
   take value: T,
 ) {
   proved require depth > 0
   claim not (old self).has(object)
   claim @depth(object) == depth and not @has_bias(object)
-  claim identical(@value_of(object), some(old value)) and @class_of(object) == class
+  claim identical(@value_of(object), some(old value)) and @class_number_of(object) == class_number
   claim only_changed(old self, self, object)
 
-  @add(object, class, false, value)
-  @set_standing(object, Standing { class, depth, is_biased: false })
+  @add(object, class_number, false, value)
+  @set_standing(object, Standing { class_number, depth, is_biased: false })
 }
 
 internal inline fn Holdings.enter(edit self, object: Object) -> Entry {
@@ -136,21 +138,21 @@ internal inline fn Holdings.enter(edit self, object: Object) -> Entry {
 
   noted = @noted
   edit slot = @get(object) else return :not_held
-  (marks, class) = (slot.marks, ClassNumber { index: slot.short_class })
+  (marks, class_number) = (slot.marks, ClassNumber { index: slot.short_class })
   if marks == 0 and noted == nothing_noted {
     @noted = object.bits
-    return :outermost(class)
+    return :outermost(class_number)
   }
 
   if marks >= max_marked_depth { return @enter_slowly(object) }
   slot.marks = marks + 1
-  if marks == 0 and noted != object.bits { :outermost(class) } else { :nested(class) }
+  if marks == 0 and noted != object.bits { :outermost(class_number) } else { :nested(class_number) }
 }
 
 fn Holdings.enter_slowly(edit self, object: Object) -> Entry {
   before = @standing(object) else return :not_held
   @set_standing(object, Standing { ..before, depth: before.depth + 1 })
-  if before.depth == 0 { :outermost(before.class) } else { :nested(before.class) }
+  if before.depth == 0 { :outermost(before.class_number) } else { :nested(before.class_number) }
 }
 
 internal inline fn Holdings.leave(edit self, object: Object) -> Exit<T> {
@@ -211,21 +213,25 @@ internal fn Holdings.revoke(edit self, object: Object) -> T? {
 
 // Moves an object that the thread is inside to a class, and ends any bias, so that the last `leave`
 // gives it back.
-internal fn Holdings.set_class(edit self, object: Object, class: ClassNumber) {
+internal fn Holdings.set_class(edit self, object: Object, class_number: ClassNumber) {
   proved require @depth(object) > 0
-  claim @class_of(object) == class and not @has_bias(object)
+  claim @class_number_of(object) == class_number and not @has_bias(object)
   claim @depth(object) == old @depth(object)
   claim identical(@value_of(object), (old self).value_of(object))
   claim only_changed(old self, self, object)
 
-  @set_standing(object, Standing { class, depth: @depth(object), is_biased: false })
+  @set_standing(object, Standing { class_number, depth: @depth(object), is_biased: false })
 }
 
 // Revokes every bias in a class. This reads the whole table, but a class changes at most twice.
-internal fn Holdings.revoke_class(edit self, class: ClassNumber, give_back: fn(Object, take T)) {
+internal fn Holdings.revoke_class(
+  edit self,
+  class_number: ClassNumber,
+  give_back: fn(Object, take T),
+) {
   claim only_revoked(old self, self)
   claim every object: Object {
-    if (old self).class_of(object) == class {
+    if (old self).class_number_of(object) == class_number {
       not @has_bias(object)
     } else {
       is_same(old self, self, object)
@@ -238,7 +244,7 @@ internal fn Holdings.revoke_class(edit self, class: ClassNumber, give_back: fn(O
   }
 
   claim before hand_over<T>(object, value) {
-    (old self).class_of(object) == class
+    (old self).class_number_of(object) == class_number
       and (old self).depth(object) == 0
       and identical(some(value), (old self).value_of(object))
       and not hand_over(object) called
@@ -246,33 +252,33 @@ internal fn Holdings.revoke_class(edit self, class: ClassNumber, give_back: fn(O
 
   for page in 0..@shelves.size {
     invariant @shelves.size == old @shelves.size
-    invariant is_partly_revoked(old self, self, class)
+    invariant is_partly_revoked(old self, self, class_number)
     invariant every object: Object {
       ((old self).has(object) != @has(object)) == hand_over(object) called
     }
 
     invariant every object: Object {
-      if object.page() < page and @class_of(object) == class { not @has_bias(object) }
+      if object.page() < page and @class_number_of(object) == class_number { not @has_bias(object) }
     }
 
     candidates = @shelves[page].objects(
       u32(page),
-      slot => slot.short_class == class.index or slot.marks == spilled,
+      slot => slot.short_class == class_number.index or slot.marks == spilled,
     )
     for at, object in candidates {
       invariant @shelves.size == old @shelves.size
-      invariant is_partly_revoked(old self, self, class)
+      invariant is_partly_revoked(old self, self, class_number)
       invariant every other: Object {
         ((old self).has(other) != @has(other)) == hand_over(other) called
       }
 
       invariant every other: Object {
-        if other.page() <= page and @class_of(other) == class and @has_bias(other) {
+        if other.page() <= page and @class_number_of(other) == class_number and @has_bias(other) {
           candidates[at..].has(other)
         }
       }
 
-      if @standing(object)?.class != class { continue }
+      if @standing(object)?.class_number != class_number { continue }
       if take @revoke(object) is some(value) { hand_over(object, value, give_back) }
     }
   }
@@ -360,7 +366,7 @@ inline fn Holdings.standing(self, object: Object) -> Standing? {
   slot = try @get(object)
   if slot.marks == spilled { return @spilled[object] }
   Standing {
-    class: ClassNumber { index: slot.short_class },
+    class_number: ClassNumber { index: slot.short_class },
     depth: Int(slot.marks % unbiased) + Int(@is_noted(object)),
     is_biased: slot.marks < unbiased,
   }
@@ -372,7 +378,8 @@ inline fn Holdings.set_standing(edit self, object: Object, standing: Standing) {
   if @is_noted(object) { @noted = nothing_noted }
   edit slot = @get(object) else panic("only a held object has a standing")
   was_spilled = slot.marks == spilled
-  if standing.depth <= max_marked_depth and u16.of(standing.class.index) is some(short_class) {
+  if standing.depth <= max_marked_depth
+      and u16.of(standing.class_number.index) is some(short_class) {
     slot.short_class = short_class
     slot.marks = u8(standing.depth) + if standing.is_biased { 0 } else { unbiased }
     if was_spilled { _ = @spilled.swap_remove(object) }
@@ -392,8 +399,8 @@ internal spec fn Holdings.value_of(self, object: Object) -> T? { (try @get(objec
 
 // The kind of entry that the thread would make now.
 internal spec fn Holdings.next_entry(self, object: Object) -> Entry {
-  class = @class_of(object) else return :not_held
-  if @depth(object) == 0 { :outermost(class) } else { :nested(class) }
+  class_number = @class_number_of(object) else return :not_held
+  if @depth(object) == 0 { :outermost(class_number) } else { :nested(class_number) }
 }
 
 // The object is held if it was, with the same value and class.
@@ -403,7 +410,7 @@ internal spec fn keeps_value<T: Copy + Owned>(
   object: Object,
 ) -> Bool {
   identical(after.value_of(object), before.value_of(object))
-    and after.class_of(object) == before.class_of(object)
+    and after.class_number_of(object) == before.class_number_of(object)
 }
 
 // `visit` reads the table by a path of its own. It finds the entry that `enter` would make, or else
@@ -459,9 +466,9 @@ internal spec fn only_revoked<T: Copy + Owned>(before: Holdings<T>, after: Holdi
 spec fn is_partly_revoked<T: Copy + Owned>(
   before: Holdings<T>,
   after: Holdings<T>,
-  class: ClassNumber,
+  class_number: ClassNumber,
 ) -> Bool {
   only_revoked(before, after) and every object: Object {
-    before.class_of(object) == class or is_same(before, after, object)
+    before.class_number_of(object) == class_number or is_same(before, after, object)
   }
 }

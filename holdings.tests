@@ -64,12 +64,12 @@ test "a bulk revocation takes a class's idle objects, and leaves the other class
 }
 
 test "a depth or a class that's too large for its slot is kept exactly" {
-  class = ClassNumber { index: each(0, 65_535, 65_536) }
+  class_number = ClassNumber { index: each(0, 65_535, 65_536) }
   revoked_at = each(1, 126, 127, 128, 300, 301)
   var holdings = Holdings<Int>.new()
-  holdings.add(numbered(3), class, is_biased: true, value: 7)
+  holdings.add(numbered(3), class_number, is_biased: true, value: 7)
   for depth in 1..=300 {
-    if depth > 1 { expect holdings.enter(numbered(3)) == :nested(class) }
+    if depth > 1 { expect holdings.enter(numbered(3)) == :nested(class_number) }
     if depth == revoked_at { expect holdings.revoke(numbered(3)) is none }
     expect holdings.depth(numbered(3)) == depth and holdings.entered() == [numbered(3)]
     expect holdings.has_bias(numbered(3)) == (depth < revoked_at)

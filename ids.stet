@@ -19,7 +19,10 @@ internal type Offset = Int where 0 <= it < page_size
 internal type Generation = u32 where it <= last_generation
 
 // A kind of object. Its members share one count of revocations, and one policy.
-pub type Class { internal index: u32 }
+pub type Class {
+  // Counts the classes that were defined before this one.
+  internal id: u32,
+}
 
 // Stands for a class in headers, tables and counts, which all favor small numbers. A class is given
 // the next one along with its first object, so those that are never used take none.

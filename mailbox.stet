@@ -36,10 +36,10 @@ internal fn Mailbox.ask(edit self, object: Object) -> T? {
 }
 
 // A parked owner hears of the change later, since nobody has to wait for it to act.
-internal fn Mailbox.announce(edit self, class: ClassNumber, policy: Policy) {
-  claim @mail == old @mail + [:new_policy(class, policy)] and identical(@parked, old @parked)
+internal fn Mailbox.announce(edit self, class_number: ClassNumber, policy: Policy) {
+  claim @mail == old @mail + [:new_policy(class_number, policy)] and identical(@parked, old @parked)
 
-  @mail.push(:new_policy(class, policy))
+  @mail.push(:new_policy(class_number, policy))
 }
 
 internal fn Mailbox.take_mail(edit self) -> List<Mail> {

@@ -7,7 +7,7 @@
 import ./classes { ObjectCount }
 import ./ids { ClassNumber, Generation, Offset, page_size }
 
-internal data Label { generation: Generation, class: ClassNumber }
+internal data Label { generation: Generation, class_number: ClassNumber }
 
 type Header<State> { state: State, short_label: u16 }
 
@@ -37,14 +37,14 @@ internal fn Page.new() -> Page<State> {
 internal fn Page.size(self) -> Size { @headers.size }
 
 // Adds a header of generation 0.
-internal fn Page.push(edit self, class: ClassNumber, take state: State) {
+internal fn Page.push(edit self, class_number: ClassNumber, take state: State) {
   spec last = old @size()
 
   claim @size() == last + 1 and identical(@headers[last].state, old state)
-  claim @label_at(last) == Label { generation: 0, class } and @count_at(last) == 0
+  claim @label_at(last) == Label { generation: 0, class_number } and @count_at(last) == 0
   claim every at in 0..last { is_same(old self, self, at) }
 
-  label = Label { generation: 0, class }
+  label = Label { generation: 0, class_number }
   @headers.push(Header { short_label: 0, state })
   if not @labels.is_empty() { @labels.push(label) }
   @set_label(@headers.size - 1, label)
@@ -65,7 +65,7 @@ internal inline fn Page.set_label(edit self, offset: Offset, label: Label) {
   claim every at in 0..@size() { at == offset or is_same(old self, self, at) }
 
   if @labels.is_empty() {
-    if label.generation == 0 and u16.of(label.class.index) is some(short_label) {
+    if label.generation == 0 and u16.of(label.class_number.index) is some(short_label) {
       @headers[offset].short_label = short_label
       return
     }
@@ -96,13 +96,14 @@ internal inline fn Page.set_count(edit self, offset: Offset, count: ObjectCount)
 }
 
 fn whole_label(short_label: u16) -> Label {
-  Label { generation: 0, class: ClassNumber { index: short_label } }
+  Label { generation: 0, class_number: ClassNumber { index: short_label } }
 }
 
 // A header's label, in whichever form the page keeps it.
 internal spec fn Page.label_at(self, at: Int) -> Label? {
   header = try @headers.get(at)
-  @labels.get(at) else Label { generation: 0, class: ClassNumber { index: header.short_label } }
+  @labels.get(at)
+    else Label { generation: 0, class_number: ClassNumber { index: header.short_label } }
 }
 
 internal spec fn Page.state_at(self, at: Int) -> State? { @headers.get(at)?.state }

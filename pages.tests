@@ -3,14 +3,14 @@ import sim
 test "a page keeps every label when one needs more than two bytes" {
   var page = Page<Int>.new(), plain = List<Label>()
   odd = each(
-    Label { generation: 0, class: ClassNumber { index: 65_535 } },
-    Label { generation: 0, class: ClassNumber { index: 65_536 } },
-    Label { generation: 1, class: ClassNumber { index: 3 } },
+    Label { generation: 0, class_number: ClassNumber { index: 65_535 } },
+    Label { generation: 0, class_number: ClassNumber { index: 65_536 } },
+    Label { generation: 1, class_number: ClassNumber { index: 3 } },
   )
   for n in 0..10 {
-    class = ClassNumber { index: if n == 8 { 70_000 } else { u32(n) } }
-    page.push(class, n)
-    plain.push(Label { generation: 0, class })
+    class_number = ClassNumber { index: if n == 8 { 70_000 } else { u32(n) } }
+    page.push(class_number, n)
+    plain.push(Label { generation: 0, class_number })
     if n == 5 {
       expect page.labels.is_empty()
       page.set_label(2, odd)

@@ -45,7 +45,7 @@ data Revoker {
   who: ThreadId,
   owner: ThreadId,
   bias: Bias,
-  class: ClassNumber,
+  class_number: ClassNumber,
   threshold: ObjectThreshold? = none,
 }
 
@@ -61,9 +61,10 @@ internal type World {
   place: Place = :header,
   last_written: Int,
 
-  // A class's index is its position here, and `class` is the last that the object was given.
+  // A class's number is its position here, and `class_number` is the last that the object was
+  // given.
   accounts: List<Account>,
-  class: ClassNumber,
+  class_number: ClassNumber,
 
   // The object's revocations in classes that have a threshold for it. It's worn out by the first
   // that brings this to its class's threshold, or beyond.
@@ -90,9 +91,9 @@ internal type World {
   }
 
   // The header, and any table that has the object, have the last class that it was given.
-  claim @place == :removed or @stripe.class_of(@object) == @class
+  claim @place == :removed or @stripe.class_number_of(@object) == @class_number
   claim every actor in @actors {
-    not actor.holdings().has(@object) or actor.holdings().class_of(@object) == @class
+    not actor.holdings().has(@object) or actor.holdings().class_number_of(@object) == @class_number
   }
 
   // Each thread that's asking is in line or asleep, once, and no line stands behind an unrevoked
@@ -204,7 +205,7 @@ internal type World {
     @count == old @count and @is_worn_out == old @is_worn_out
   }
 
-  claim every method except [set_class] { @class == old @class }
+  claim every method except [set_class] { @class_number == old @class_number }
   claim every method except [set_class, wait] { @was_given_a_lock == old @was_given_a_lock }
 
   // Once the object has had its last revocation, it has no more, and nobody gets its bias.
@@ -317,20 +318,20 @@ pub proof fn keeps_to_the_threshold(world: World) {
 // Whoever is inside has the object in the last class that any thread gave it.
 pub proof fn keeps_the_class(world: World, who: ThreadId) {
   claim if world.is_inside(who) {
-    world.actors[who].holdings().class_of(world.object) == world.class
+    world.actors[who].holdings().class_number_of(world.object) == world.class_number
   }
 }
 
 // The stripe may already have any other objects. There's a class for each of the thresholds.
 internal fn World.new(
   take stripe: Stripe<Int>,
-  class: ClassNumber,
+  class_number: ClassNumber,
   thresholds: [Thresholds],
   value: Int,
 ) -> World {
-  object = stripe.add(class, value)
+  object = stripe.add(class_number, value)
   accounts = thresholds.map(limits => Account { record: ClassRecord.new("", limits) })
-  World { stripe, object, last_written: value, accounts, class }
+  World { stripe, object, last_written: value, accounts, class_number }
 }
 
 internal fn World.attach(edit self) { @actors.push(Actor {}) }
@@ -340,22 +341,24 @@ internal fn World.enter(edit self, who: ThreadId, policies: [Policy?]) {
   claim old @revoker is none or @revoker == old @revoker
 
   // A revocation belongs to the class that the object has as it begins.
-  claim if old @revoker is none and @revoker is some(revoker) { revoker.class == @class }
+  claim if old @revoker is none and @revoker is some(revoker) {
+    revoker.class_number == @class_number
+  }
 
   if not @actors[who].is_free() or @actors[who].phase != :idle { return }
   if @actors[who].table.enter(@object) != :not_held { return }
 
   match @stripe.acquire(@object, Waiter { thread: who, wake }, policies) catch _ { return } {
     :granted(grant) => {
-      @actors[who].table.add(@object, grant.class, grant.is_biased, grant.value)
+      @actors[who].table.add(@object, grant.class_number, grant.is_biased, grant.value)
       @place = :table(who)
     }
     :queued(_, :wait) => @actors[who].phase = :waiting
     :queued(_, :check(holder)) => @actors[who].phase = :to_check(holder)
     :queued(_, :ask(owner)) => @actors[who].phase = :to_ask(owner)
-    :queued(class, :revoke(owner, bias)) => {
+    :queued(class_number, :revoke(owner, bias)) => {
       @actors[who].phase = :to_ask(owner)
-      @revoker = Revoker { who, owner, bias, class }
+      @revoker = Revoker { who, owner, bias, class_number }
     }
     :unknown_class(_) => {}
   }
@@ -364,7 +367,7 @@ internal fn World.enter(edit self, who: ThreadId, policies: [Policy?]) {
 internal fn World.count_for_class(edit self) {
   // It counts for the class that it began in, and no other.
   claim every index, account in @accounts {
-    (old @revoker is some(revoker) and revoker.class.index == index)
+    (old @revoker is some(revoker) and revoker.class_number.index == index)
       or (old @accounts).get(index) == account
   }
 
@@ -377,7 +380,7 @@ internal fn World.count_for_class(edit self) {
   if revoker.threshold is not none { return }
   @revoker = none
   if @actors[revoker.owner].has_ended { return }
-  edit account = @accounts[revoker.class.index]
+  edit account = @accounts[revoker.class_number.index]
   if not account.record.is_current(revoker.bias.granted_under) { return }
 
   before = account.record.revocations
@@ -426,7 +429,7 @@ internal fn World.leave_line(edit self, who: ThreadId, policies: [Policy?]) {
 
   :granted(grant) = turn else return
   @actors[who].phase = :idle
-  @actors[who].table.add(@object, grant.class, grant.is_biased, grant.value)
+  @actors[who].table.add(@object, grant.class_number, grant.is_biased, grant.value)
   @place = :table(who)
 }
 
@@ -522,15 +525,20 @@ internal fn World.come_back(edit self, who: ThreadId) -> Bool? {
   }
 
   :granted(grant) = turn else return none
-  @actors[who].table.restore(@object, grant.class, depth, grant.value)
+  @actors[who].table.restore(@object, grant.class_number, depth, grant.value)
   @place = :table(who)
   grant.was_picked
 }
 
 // `old_policy` is what the thread has just looked up for the object's present class.
-internal fn World.set_class(edit self, who: ThreadId, class: ClassNumber, old_policy: Policy) {
-  claim if (old self).can_act_inside(who) and class != old @class {
-    @class == class
+internal fn World.set_class(
+  edit self,
+  who: ThreadId,
+  class_number: ClassNumber,
+  old_policy: Policy,
+) {
+  claim if (old self).can_act_inside(who) and class_number != old @class_number {
+    @class_number == class_number
       and not @has_bias(who)
       and @stripe.state_of(@object) == :locked(who)
       and @was_given_a_lock == (old @was_given_a_lock or old_policy == :ordinary)
@@ -546,10 +554,13 @@ internal fn World.set_class(edit self, who: ThreadId, class: ClassNumber, old_po
     actor.holdings().depth(@object) == (old @actors)[other].holdings().depth(@object)
   }
 
-  if not @can_act_inside(who) or @actors[who].table.class_of(@object) == class { return }
-  @stripe.set_class(@object, class, old_policy)
-  @actors[who].table.set_class(@object, class)
-  @class = class
+  if not @can_act_inside(who) or @actors[who].table.class_number_of(@object) == class_number {
+    return
+  }
+
+  @stripe.set_class(@object, class_number, old_policy)
+  @actors[who].table.set_class(@object, class_number)
+  @class_number = class_number
   if old_policy == :ordinary { @was_given_a_lock = true }
 }
 
@@ -617,7 +628,8 @@ internal fn World.take_mail(edit self, who: ThreadId) {
 // Answers one piece of mail. Any news of a policy is taken to be fresh.
 internal fn World.answer(edit self, who: ThreadId) {
   // News of any class but the object's present one doesn't touch it.
-  claim if (old @actors)[who].unread.first() is some(:new_policy(class, _)) and class != @class {
+  claim if (old @actors)[who].unread.first() is some(:new_policy(class_number, _))
+      and class_number != @class_number {
     @has_bias(who) == (old self).has_bias(who) and @place == old @place
   }
 
@@ -628,7 +640,7 @@ internal fn World.answer(edit self, who: ThreadId) {
     :request(object) => if object != @object or @stripe.is_revoked(object) {
       _ = actor.table.revoke(object)
     }
-    :new_policy(class, _) => actor.table.revoke_class(class, (_, take _) => {})
+    :new_policy(class_number, _) => actor.table.revoke_class(class_number, (_, take _) => {})
   }
 
   // The table's own claims say that it hands back the value that it had.
@@ -748,10 +760,10 @@ internal type TableStep =
   | revoke
   | remove
 
-internal fn World.create_other(edit self, class: ClassNumber, value: Int) -> Object {
+internal fn World.create_other(edit self, class_number: ClassNumber, value: Int) -> Object {
   claim result != @object
 
-  @stripe.add(class, value)
+  @stripe.add(class_number, value)
 }
 
 internal fn World.change_other_header(edit self, other: Object, step: HeaderStep) {
@@ -768,7 +780,7 @@ internal fn World.change_other_header(edit self, other: Object, step: HeaderStep
     :raise_count(count) => @stripe.raise_count(other, count)
     :release(value) => @stripe.release(other, value)
     :recover(who, value) => _ = @stripe.recover(other, who, value)
-    :set_class(class, old_policy) => @stripe.set_class(other, class, old_policy)
+    :set_class(class_number, old_policy) => @stripe.set_class(other, class_number, old_policy)
     :begin_wait(who, value) => @stripe.begin_wait(other, Waiter { thread: who, wake }, value)
     :notify => _ = @stripe.notify(other)
     :notify_all => _ = @stripe.notify_all(other)
@@ -782,11 +794,11 @@ internal fn World.change_other_slot(edit self, who: ThreadId, other: Object, ste
   if other == @object or not @actors[who].is_free() { return }
   edit table = @actors[who].table
   match step {
-    :add(class, is_biased, value) => table.add(other, class, is_biased, value)
-    :restore(class, depth, value) => table.restore(other, class, depth, value)
+    :add(class_number, is_biased, value) => table.add(other, class_number, is_biased, value)
+    :restore(class_number, depth, value) => table.restore(other, class_number, depth, value)
     :enter => _ = table.enter(other)
     :write(value) => if edit table.get(other) is some(slot) { slot.value() = value }
-    :set_class(class) => if table.depth(other) > 0 { table.set_class(other, class) }
+    :set_class(class_number) => if table.depth(other) > 0 { table.set_class(other, class_number) }
     :leave => _ = table.leave(other)
     :revoke => _ = table.revoke(other)
     :remove => _ = table.remove(other)
@@ -799,12 +811,12 @@ internal fn World.ask_for_other(edit self, owner: ThreadId, other: Object) {
   if other != @object { _ = @actors[owner].mailbox.ask(other) }
 }
 
-internal fn World.count_other(edit self, class: ClassNumber) {
-  _ = @accounts[class.index].record.add_revocation()
+internal fn World.count_other(edit self, class_number: ClassNumber) {
+  _ = @accounts[class_number.index].record.add_revocation()
 }
 
-internal fn World.announce(edit self, who: ThreadId, class: ClassNumber, policy: Policy) {
-  @actors[who].mailbox.announce(class, policy)
+internal fn World.announce(edit self, who: ThreadId, class_number: ClassNumber, policy: Policy) {
+  @actors[who].mailbox.announce(class_number, policy)
 }
 
 // Says whether a thread is running, and isn't in the middle of a checkpoint.

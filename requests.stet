@@ -22,8 +22,8 @@ fn Thread.acquire(edit self, object: Object) {
 
   // No checkpoint may come between the grant and this line, or it would drop a request for the
   // object as one that had already been answered.
-  @holdings.add(object, grant.class, grant.is_biased, take grant.value)
-  @tally.count_locked(grant.class)
+  @holdings.add(object, grant.class_number, grant.is_biased, take grant.value)
+  @tally.count_locked(grant.class_number)
 }
 
 fn Thread.obtain(edit self, object: Object) -> Grant<T> {
@@ -46,20 +46,20 @@ fn Thread.obtain(edit self, object: Object) -> Grant<T> {
 
   // A revocation counts for the class that the object had as it began.
   claim before Directory.count_revocation(counted, _, _) {
-    last Headers<T>.acquire returned :queued(class, _) and counted == class
+    last Headers<T>.acquire returned :queued(class_number, _) and counted == class_number
   }
 
   loop {
     match Headers<T>.acquire(object.page(), object, @me, @policies) {
       :granted(grant) => return grant
-      :unknown_class(class) => _ = @known_policy(class)
-      :queued(class, next) => {
+      :unknown_class(class_number) => _ = @known_policy(class_number)
+      :queued(class_number, next) => {
         match next {
           :wait => {}
           :check(holder) => stops.lose_if_stopped(holder, object)
           :ask(owner) => ask_owner<T>(owner, object)
           :revoke(owner, bias) => {
-            revocations.count_and_announce(owner, bias, object, class)
+            revocations.count_and_announce(owner, bias, object, class_number)
             ask_owner<T>(owner, object)
           }
         }
@@ -97,7 +97,7 @@ fn Thread.wait_in_line(edit self, object: Object) -> Grant<T> {
   loop {
     match Headers<T>.leave_line(object.page(), object, @me.thread, @policies) {
       :granted(grant) => return grant
-      :unknown_class(class) => _ = @known_policy(class)
+      :unknown_class(class_number) => _ = @known_policy(class_number)
     }
   }
 }
@@ -143,7 +143,7 @@ fn Thread.come_back(edit self, object: Object, depth: Size) -> Wakeup {
   @tally.count_attempt()
   :granted(grant) = Headers<T>.leave_line(object.page(), object, @me.thread, [])
     else panic("an object that has been waited on needs no policy")
-  @holdings.restore(object, grant.class, depth, take grant.value)
-  @tally.count_locked(grant.class)
+  @holdings.restore(object, grant.class_number, depth, take grant.value)
+  @tally.count_locked(grant.class_number)
   if grant.was_picked { :notified } else { :timed_out }
 }

@@ -10,7 +10,7 @@ import ./stripes { HeaderCleanup, MailboxCleanup }
 
 // Stands for a revocation that may change a class's policy, until every thread has been told. One
 // that never heard would go on granting itself biases. To hear twice does no harm.
-unique type Announcement { class: ClassNumber } cleanup announce_again(class)
+unique type Announcement { class_number: ClassNumber } cleanup announce_again(class_number)
 
 // Stands for a revocation that has counted for a class, until it has for its object too. It's newer
 // than the requester's Attachment, so it's cleaned up while the requester is still first in line.
@@ -18,14 +18,19 @@ unique type Charge { object: Object, count: ObjectCount } cleanup raise_count(ob
 
 // Only the class can say whether a revocation counts, so the object hears second. The requester is
 // first in line meanwhile, so nobody can be granted the object on its old count.
-internal fn count_and_announce(owner: ThreadId, bias: Bias, object: Object, class: ClassNumber) {
+internal fn count_and_announce(
+  owner: ThreadId,
+  bias: Bias,
+  object: Object,
+  class_number: ClassNumber,
+) {
   claim Directory.count_revocation.calls.size == 1
   claim after Directory.count_revocation returned some(counted) {
-    counted.change is none or announce(class) called
+    counted.change is none or announce(class_number) called
   }
 
   // The object's count goes up by one if the class's did, and not otherwise.
-  claim Directory.count_revocation(class, owner, bias.granted_under) called
+  claim Directory.count_revocation(class_number, owner, bias.granted_under) called
   claim after Directory.count_revocation returned some(counted) {
     counted.object_ordinary_at is none or count_for_object(object) called
   }
@@ -36,13 +41,13 @@ internal fn count_and_announce(owner: ThreadId, bias: Bias, object: Object, clas
       and count == classes.count_after(bias.count, threshold)
   }
 
-  announcement = Announcement { class }
-  if Directory.count_revocation(class, owner, bias.granted_under) is some(counted) {
+  announcement = Announcement { class_number }
+  if Directory.count_revocation(class_number, owner, bias.granted_under) is some(counted) {
     if counted.object_ordinary_at is some(threshold) {
       count_for_object(object, classes.count_after(bias.count, threshold))
     }
 
-    if counted.change is some(change) { announce(class, change) }
+    if counted.change is some(change) { announce(class_number, change) }
   }
 
   announcement.cancel_cleanup()
@@ -61,12 +66,14 @@ fn raise_count(object: Object, count: ObjectCount) {
   HeaderCleanup.raise_count(object.page(), object, count)
 }
 
-fn announce(class: ClassNumber, change: Change) {
+fn announce(class_number: ClassNumber, change: Change) {
   claim every thread in change.threads {
-    MailboxCleanup.announce(thread, class, change.policy) called
+    MailboxCleanup.announce(thread, class_number, change.policy) called
   }
 
-  for thread in change.threads { MailboxCleanup.announce(thread, class, change.policy) }
+  for thread in change.threads { MailboxCleanup.announce(thread, class_number, change.policy) }
 }
 
-fn announce_again(class: ClassNumber) { announce(class, Directory.latest_change(class)) }
+fn announce_again(class_number: ClassNumber) {
+  announce(class_number, Directory.latest_change(class_number))
+}

@@ -72,9 +72,9 @@ Tripwire is Headers<Int> {
     Headers<Int>.remove(page, object)
   }
 
-  fn set_class(self, page: Int, object: Object, class: ClassNumber, old_policy: Policy) {
+  fn set_class(self, page: Int, object: Object, class_number: ClassNumber, old_policy: Policy) {
     @step()
-    Headers<Int>.set_class(page, object, class, old_policy)
+    Headers<Int>.set_class(page, object, class_number, old_policy)
   }
 
   fn begin_wait(self, page: Int, object: Object, sleeper: Waiter, has_time: Bool, take value: Int) {
@@ -139,9 +139,9 @@ Tripwire is Mailboxes<Int> {
 Tripwire is MailboxCleanup {
   forward has_key, has_lost, is_open, entered_if_parked, parked_pages
 
-  fn announce(self, thread: ThreadId, class: ClassNumber, policy: Policy) {
+  fn announce(self, thread: ThreadId, class_number: ClassNumber, policy: Policy) {
     @step()
-    MailboxCleanup.announce(thread, class, policy)
+    MailboxCleanup.announce(thread, class_number, policy)
   }
 
   fn close(self, thread: ThreadId) {

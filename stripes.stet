@@ -14,7 +14,7 @@ import ./shelves { Shelf }
 type Padding = [u8; 128]
 
 internal port Headers<T: Copy + Owned> {
-  add(stripe: Int, class: ClassNumber, take value: T) -> Object
+  add(stripe: Int, class_number: ClassNumber, take value: T) -> Object
 
   acquire(page: Int, object: Object, waiter: Waiter, policies: [Policy?]) -> Acquired<T>
     fails CantEnter
@@ -30,7 +30,7 @@ internal port Headers<T: Copy + Owned> {
   recover(page: Int, object: Object, owner: ThreadId, take value: T)
   recover_all(page: Int, owner: ThreadId, take shelf: Shelf<T>)
   remove(page: Int, object: Object)
-  set_class(page: Int, object: Object, class: ClassNumber, old_policy: Policy)
+  set_class(page: Int, object: Object, class_number: ClassNumber, old_policy: Policy)
   begin_wait(page: Int, object: Object, sleeper: Waiter, has_time: Bool, take value: T)
   time_out(page: Int, object: Object, thread: ThreadId)
   notify(page: Int, object: Object) -> Bool
@@ -47,8 +47,8 @@ internal fn new_headers<T: Copy + Owned>() -> List<LockedStripe<T>> {
 }
 
 pub LockedStripe<T> is Headers<T> {
-  fn add(edit self, _stripe: Int, class: ClassNumber, take value: T) -> Object {
-    @stripe.add(class, value)
+  fn add(edit self, _stripe: Int, class_number: ClassNumber, take value: T) -> Object {
+    @stripe.add(class_number, value)
   }
 
   fn acquire(
@@ -102,8 +102,14 @@ pub LockedStripe<T> is Headers<T> {
     wake(@stripe.remove(object))
   }
 
-  fn set_class(edit self, _page: Int, object: Object, class: ClassNumber, old_policy: Policy) {
-    @stripe.set_class(object, class, old_policy)
+  fn set_class(
+    edit self,
+    _page: Int,
+    object: Object,
+    class_number: ClassNumber,
+    old_policy: Policy,
+  ) {
+    @stripe.set_class(object, class_number, old_policy)
   }
 
   fn begin_wait(
@@ -263,7 +269,7 @@ internal port MailboxCleanup {
   is_open(thread: ThreadId) readonly -> Bool
   entered_if_parked(thread: ThreadId) readonly -> List<Object>?
   parked_pages(thread: ThreadId) readonly -> List<PageNumber>
-  announce(thread: ThreadId, class: ClassNumber, policy: Policy)
+  announce(thread: ThreadId, class_number: ClassNumber, policy: Policy)
   close(thread: ThreadId)
 }
 
@@ -285,8 +291,10 @@ pub LockedMailboxes<T> is MailboxCleanup {
     @addresses[thread].mailbox.parked_table().pages()
   }
 
-  fn announce(edit self, thread: ThreadId, class: ClassNumber, policy: Policy) {
-    if edit @addresses.get(thread) is some(address) { address.mailbox.announce(class, policy) }
+  fn announce(edit self, thread: ThreadId, class_number: ClassNumber, policy: Policy) {
+    if edit @addresses.get(thread) is some(address) {
+      address.mailbox.announce(class_number, policy)
+    }
   }
 
   fn close(edit self, thread: ThreadId) { _ = @addresses.swap_remove(thread) }

@@ -32,10 +32,10 @@ internal fn Tally.new(allowed: Int) -> Tally {
 }
 
 // Makes room for the counts of a class. A biased or nested entry needs one that has been added.
-internal fn Tally.add_class(edit self, class: ClassNumber) {
+internal fn Tally.add_class(edit self, class_number: ClassNumber) {
   claim counts_kept(old self, self) and @left() == old @left()
 
-  @counts.grow_to(Int(class.index) + 1, Entries {})
+  @counts.grow_to(Int(class_number.index) + 1, Entries {})
 }
 
 // Says whether an entry can be counted now. Each one needs this, whether or not it succeeds.
@@ -69,29 +69,29 @@ fn add_up(log: [ClassNumber], edit counts: [Entries]) {
   claim is_added_up(log, old counts, counts)
 
   // Adding one at a time to a single count would make each addition wait for the last.
-  if log.first() is some(first) and log.all(class => class == first) {
+  if log.first() is some(first) and log.all(class_number => class_number == first) {
     counts[first.index].biased += log.size
     return
   }
 
-  for class in log { counts[class.index].biased += 1 }
+  for class_number in log { counts[class_number.index].biased += 1 }
 }
 
-internal inline fn Tally.count_biased(edit self, class: ClassNumber) {
+internal inline fn Tally.count_biased(edit self, class_number: ClassNumber) {
   proved require @has_room()
-  claim counted_one(old self, self, class, :biased) and @left() == old @left() - 1
+  claim counted_one(old self, self, class_number, :biased) and @left() == old @left() - 1
 
   at = @logged
-  @log[at] = class
+  @log[at] = class_number
   @logged = at + 1
 }
 
-internal inline fn Tally.count_nested(edit self, class: ClassNumber) {
+internal inline fn Tally.count_nested(edit self, class_number: ClassNumber) {
   proved require @has_room()
-  claim counted_one(old self, self, class, :nested) and @left() == old @left() - 1
+  claim counted_one(old self, self, class_number, :nested) and @left() == old @left() - 1
 
   @count_attempt()
-  @counts[class.index].nested += 1
+  @counts[class_number.index].nested += 1
 }
 
 // Counts down for an entry that isn't logged.
@@ -104,11 +104,11 @@ internal inline fn Tally.count_attempt(edit self) {
 
 // Counts an attempt that has succeeded, by way of a lock. The class may be new to the thread, since
 // an object can change class while the thread waits for it.
-internal fn Tally.count_locked(edit self, class: ClassNumber) {
-  claim counted_one(old self, self, class, :locked) and @left() == old @left()
+internal fn Tally.count_locked(edit self, class_number: ClassNumber) {
+  claim counted_one(old self, self, class_number, :locked) and @left() == old @left()
 
-  @add_class(class)
-  @counts[class.index].locked += 1
+  @add_class(class_number)
+  @counts[class_number.index].locked += 1
 }
 
 // Returns the counts so far, and starts them again at 0.
@@ -123,44 +123,53 @@ internal fn Tally.take_counts(edit self) -> List<Entries> {
 internal spec fn Tally.left(self) -> Int { @spare + @log_limit - @logged }
 
 // The entries of one class and kind that haven't been published, in the log or out of it.
-spec fn Tally.count(self, class: ClassNumber, kind: Kind) -> Int {
+spec fn Tally.count(self, class_number: ClassNumber, kind: Kind) -> Int {
   in_log = if kind == :biased {
-    @log[..@logged].count(entry => entry.index == class.index)
+    @log[..@logged].count(entry => entry.index == class_number.index)
   } else {
     0
   }
 
-  count_in(@counts, class, kind) + in_log
+  count_in(@counts, class_number, kind) + in_log
 }
 
-spec fn count_in(counts: [Entries], class: ClassNumber, kind: Kind) -> Int {
-  if counts.get(class.index) is some(entries) { entries.of_kind(kind) } else { 0 }
+spec fn count_in(counts: [Entries], class_number: ClassNumber, kind: Kind) -> Int {
+  if counts.get(class_number.index) is some(entries) { entries.of_kind(kind) } else { 0 }
 }
 
 internal spec fn Tally.equals(self, counts: [Entries]) -> Bool {
-  every class: ClassNumber {
-    every kind: Kind { @count(class, kind) == count_in(counts, class, kind) }
+  every class_number: ClassNumber {
+    every kind: Kind {
+      @count(class_number, kind) == count_in(counts, class_number, kind)
+    }
   }
 }
 
 internal spec fn Tally.is_zero(self) -> Bool {
-  every class: ClassNumber {
-    every kind: Kind { @count(class, kind) == 0 }
+  every class_number: ClassNumber {
+    every kind: Kind { @count(class_number, kind) == 0 }
   }
 }
 
 internal spec fn counts_kept(before: Tally, after: Tally) -> Bool {
-  every class: ClassNumber {
-    every kind: Kind { after.count(class, kind) == before.count(class, kind) }
+  every class_number: ClassNumber {
+    every kind: Kind {
+      after.count(class_number, kind) == before.count(class_number, kind)
+    }
   }
 }
 
 // One count has gone up by one, and no other has changed.
-internal spec fn counted_one(before: Tally, after: Tally, class: ClassNumber, kind: Kind) -> Bool {
-  every any_class: ClassNumber {
+internal spec fn counted_one(
+  before: Tally,
+  after: Tally,
+  class_number: ClassNumber,
+  kind: Kind,
+) -> Bool {
+  every any_number: ClassNumber {
     every any_kind: Kind {
-      after.count(any_class, any_kind)
-        == before.count(any_class, any_kind) + Int(any_class == class and any_kind == kind)
+      after.count(any_number, any_kind)
+        == before.count(any_number, any_kind) + Int(any_number == class_number and any_kind == kind)
     }
   }
 }

@@ -14,21 +14,21 @@ test "a tally's counts and countdown agree with plain ones" {
     }
 
     left -= 1
-    class = ClassNumber { index: u32(rng.below(3)) }
-    edit entries = plain[class.index]
+    class_number = ClassNumber { index: u32(rng.below(3)) }
+    edit entries = plain[class_number.index]
     match rng.below(20) {
       0 => tally.count_attempt()
       1 => {
         tally.count_attempt()
-        tally.count_locked(class)
+        tally.count_locked(class_number)
         entries.locked += 1
       }
       2 => {
-        tally.count_nested(class)
+        tally.count_nested(class_number)
         entries.nested += 1
       }
       else => {
-        tally.count_biased(class)
+        tally.count_biased(class_number)
         entries.biased += 1
       }
     }

@@ -23,14 +23,14 @@ spec fn was_counted<T: Copy + Owned>(before: Thread<T>, after: Thread<T>, object
   kind: Kind = if before.depth(object) == 0 { :biased } else { :nested }
   (before.depth(object) == 0 and was_counted_as_locked(before, after))
     or (not Headers<T>.acquire called
-      and before.holdings.class_of(object) is some(class)
-      and counted_one(before.tally, after.tally, class, kind))
+      and before.holdings.class_number_of(object) is some(class_number)
+      and counted_one(before.tally, after.tally, class_number, kind))
 }
 
 spec fn was_counted_as_locked<T: Copy + Owned>(before: Thread<T>, after: Thread<T>) -> Bool {
   Headers<T>.acquire called
     and any Thread<T>.obtain returned grant {
-      counted_one(before.tally, after.tally, grant.class, :locked)
+      counted_one(before.tally, after.tally, grant.class_number, :locked)
     }
 }
 
@@ -46,7 +46,7 @@ spec fn came_back<T: Copy + Owned>(
       given == object
         and identical(after.holdings.value_of(object), some(grant.value))
         and (wakeup == :notified) == grant.was_picked
-        and counted_one(before.tally, after.tally, grant.class, :locked)
+        and counted_one(before.tally, after.tally, grant.class_number, :locked)
     }
 }
 
