@@ -31,6 +31,14 @@ internal type State<T: Copy + Owned> =
   | vacant
   | lost
 
+// Returns the thread that has the value, if one does.
+inline fn State.holder(self) -> ThreadId? {
+  match self {
+    :locked(thread) | :biased(thread, _) | :revoked(thread) => thread
+    :resting(_) | :vacant | :lost => none
+  }
+}
+
 internal type Stripe<T: Copy + Owned> {
   number: StripeNumber,
   pages: List<Page<State<T>>> = [],
@@ -230,11 +238,11 @@ internal fn Stripe.set_class(
 
   @check_living(object)
   edit page = @page(object)
-  (:locked(thread) | :biased(thread, _) | :revoked(thread)) =
-    page.state(object.offset()) else panic("only an object that a thread has changes class")
+  thread = page.state(object.offset()).holder()
+    else panic("only an object that a thread has changes class")
   page.state(object.offset()) = :locked(thread)
   page.set_label(object.offset(), Label { generation: object.generation(), class_number })
-  if old_policy == :ordinary { page.set_count(object.offset(), own_lock) }
+  if old_policy == :ordinary { page.lock_for_life(object.offset()) }
 }
 
 // Takes back an object's value from a thread, and makes that thread one of its sleepers. The two
@@ -254,7 +262,7 @@ internal fn Stripe.begin_wait(edit self, object: Object, sleeper: Waiter, take v
   @release(object, value)
 
   // A biased object then never has sleepers, so its owner needn't come here to notify it.
-  @raise_count(object, own_lock)
+  @page(object).lock_for_life(object.offset())
   @sleepers.add(object, sleeper)
 }
 
@@ -522,8 +530,7 @@ fn lose_in<T: Copy + Owned>(edit page: Page<State<T>>, stopped: ThreadId) {
         )
     }
 
-    (:locked(holder) | :biased(holder, _) | :revoked(holder)) = page.state(offset) else continue
-    if holder == stopped { page.state(offset) = :lost }
+    if page.state(offset).holder() == stopped { page.state(offset) = :lost }
   }
 }
 
@@ -589,7 +596,7 @@ internal fn Stripe.refusal(self, object: Object) -> CantEnter? {
 internal inline fn Stripe.holder(self, object: Object) -> ThreadId? {
   claim result == @holder_of(object)
 
-  (:locked(thread) | :biased(thread, _) | :revoked(thread)) = @state(object) else return none
+  thread = try @state(object).holder()
   if @label(object).generation == object.generation() { thread } else { none }
 }
 

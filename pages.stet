@@ -4,7 +4,7 @@
 // Their labels fit in two bytes each, and a page only makes room for whole ones once it needs to.
 // It likewise has no room for counts of revocations until one of its objects is revoked.
 
-import ./classes { ObjectCount }
+import ./classes { ObjectCount, own_lock }
 import ./ids { ClassNumber, Generation, Offset, page_size }
 
 internal data Label { generation: Generation, class_number: ClassNumber }
@@ -94,6 +94,8 @@ internal inline fn Page.set_count(edit self, offset: Offset, count: ObjectCount)
 
   @counts[offset] = count
 }
+
+internal inline fn Page.lock_for_life(edit self, offset: Offset) { @set_count(offset, own_lock) }
 
 fn whole_label(short_label: u16) -> Label {
   Label { generation: 0, class_number: ClassNumber { index: short_label } }
