@@ -78,22 +78,30 @@ pub LockedStripe<T> is Headers<T> {
   }
 
   fn release(edit self, _page: Int, object: Object, take value: T) {
-    release_and_wake(edit @stripe, object, value)
+    // Whoever is first in line is woken.
+    claim if @stripe.has_value(object) and @stripe.line_of(object).first() is some(first) {
+      Waiter.wake_up(first) called
+    }
+
+    @stripe.release(object, value)
+    wake_next(@stripe, object)
   }
 
   fn release_all(edit self, page: Int, take shelf: Shelf<T>) {
-    shelf.drain(u32(page), (object, take value) => release_and_wake(edit @stripe, object, value))
+    shelf.drain(u32(page), (object, take value) => @release(page, object, value))
   }
 
   fn recover(edit self, _page: Int, object: Object, owner: ThreadId, take value: T) {
-    recover_and_wake(edit @stripe, object, owner, value)
+    claim if (old @stripe).holder_of(object) == owner
+        and @stripe.line_of(object).first() is some(first) {
+      Waiter.wake_up(first) called
+    }
+
+    if @stripe.recover(object, owner, value) { wake_next(@stripe, object) }
   }
 
   fn recover_all(edit self, page: Int, owner: ThreadId, take shelf: Shelf<T>) {
-    shelf.drain(
-      u32(page),
-      (object, take value) => recover_and_wake(edit @stripe, object, owner, value),
-    )
+    shelf.drain(u32(page), (object, take value) => @recover(page, object, owner, value))
   }
 
   fn remove(edit self, _page: Int, object: Object) {
@@ -124,7 +132,7 @@ pub LockedStripe<T> is Headers<T> {
     claim @stripe.is_asleep(object, sleeper.thread) == has_time
 
     @stripe.begin_wait(object, sleeper, value)
-    if @stripe.next_up(object) is some(waiter) { waiter.wake_up() }
+    wake_next(@stripe, object)
     if not has_time { @stripe.time_out(object, sleeper.thread) }
   }
 
@@ -138,30 +146,15 @@ pub LockedStripe<T> is Headers<T> {
   fn notify_all(edit self, _page: Int, object: Object) -> Int { @stripe.notify_all(object) }
 }
 
-fn release_and_wake<T: Copy + Owned>(edit stripe: Stripe<T>, object: Object, take value: T) {
-  // Whoever is first in line is woken.
-  claim if stripe.has_value(object) and stripe.line_of(object).first() is some(first) {
-    Waiter.wake_up(first) called
-  }
-
-  stripe.release(object, value)
+// Wakes the first in an object's line, now that the value is back in its header.
+fn wake_next<T: Copy + Owned>(stripe: Stripe<T>, object: Object) {
   if stripe.next_up(object) is some(waiter) { waiter.wake_up() }
 }
 
-fn recover_and_wake<T: Copy + Owned>(
-  edit stripe: Stripe<T>,
-  object: Object,
-  owner: ThreadId,
-  take value: T,
-) {
-  claim if (old stripe).holder_of(object) == owner
-      and stripe.line_of(object).first() is some(first) {
-    Waiter.wake_up(first) called
-  }
+fn wake(waiters: [Waiter]) {
+  claim every waiter in waiters { Waiter.wake_up(waiter) called }
 
-  if stripe.recover(object, owner, value) and stripe.next_up(object) is some(waiter) {
-    waiter.wake_up()
-  }
+  for waiter in waiters { waiter.wake_up() }
 }
 
 // A cleanup can't name a type parameter, so the operations that cleanups call have ports without
@@ -192,12 +185,6 @@ pub LockedStripe<T> is HeaderCleanup {
   fn wanted_from(self, _stripe: Int, holder: ThreadId) -> List<Object> {
     @stripe.wanted_from(holder)
   }
-}
-
-fn wake(waiters: [Waiter]) {
-  claim every waiter in waiters { Waiter.wake_up(waiter) called }
-
-  for waiter in waiters { waiter.wake_up() }
 }
 
 internal port Mailboxes<T: Copy + Owned> {
