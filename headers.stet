@@ -464,7 +464,7 @@ internal fn Stripe.wanted_from(self, holder: ThreadId) -> List<Object> {
 
   // A list of all that are wanted could be too large for the stopped thread's limit on memory.
   @lines.filter_map((object, _) => if @holder(object) == holder { some(object) } else { none })
-    + @sleepers.objects_where(object => @holder(object) == holder)
+    + @sleepers.objects_where((object, _) => @holder(object) == holder)
 }
 
 // Loses every object that a stopped thread had. Returns their waiters, who have to be woken.
@@ -495,7 +495,7 @@ internal fn Stripe.lose_all(edit self, stopped: ThreadId) -> List<Waiter> {
   prove every object: Object { was_lost_with(old self, self, object, stopped) }
   spec swept = self
   var waiters = List<Waiter>()
-  wanted = @lines.keys() + @sleepers.objects()
+  wanted = @lines.keys() + @sleepers.objects_where((object, _) => @state(object) is :lost)
   for at, object in wanted {
     invariant identical(self, Stripe { ..swept, lines: @lines, sleepers: @sleepers })
     invariant every other: Object {

@@ -221,7 +221,7 @@ test "an object's sleepers are woken when it's removed or lost, and its heir has
 
   expect woken.map(waiter => waiter.thread) == [0, 1] and stripe.is_ready(object, 0)
   heir = stripe.add(point, 0)
-  expect stripe.sleepers.objects().is_empty() and stripe.count(heir) == 0
+  expect stripe.sleepers.objects_where((_, _) => true).is_empty() and stripe.count(heir) == 0
 }
 
 test "after a change of class, nobody is asked for the object, and its line follows the new class" {

@@ -64,13 +64,7 @@ internal fn Sleepers.forget(edit self, thread: ThreadId) {
     @on(object) == (old self).on(object).filter(sleeper => sleeper.thread != thread)
   }
 
-  objects = @by_object.filter_map(
-    (object, asleep) => if asleep.any(sleeper => sleeper.thread == thread) {
-      some(object)
-    } else {
-      none
-    }
-  )
+  objects = @objects_where((_, asleep) => asleep.any(sleeper => sleeper.thread == thread))
   for at, object in objects {
     invariant every other: Object {
       before = (old self).on(other)
@@ -86,19 +80,13 @@ internal fn Sleepers.forget(edit self, thread: ThreadId) {
   }
 }
 
-// Lists the objects that have sleepers.
-internal fn Sleepers.objects(self) -> List<Object> {
-  claim every object: Object { result.has(object) == not @on(object).is_empty() }
-
-  @by_object.keys()
-}
-
-internal fn Sleepers.objects_where(self, test: pure fn(Object) -> Bool) -> List<Object> {
+// Lists the objects that have sleepers and pass a test, which is given those sleepers too.
+internal fn Sleepers.objects_where(self, test: pure fn(Object, [Waiter]) -> Bool) -> List<Object> {
   claim every object: Object {
-    result.has(object) == (not @on(object).is_empty() and test(object))
+    result.has(object) == (not @on(object).is_empty() and test(object, @on(object)))
   }
 
-  @by_object.filter_map((object, _) => if test(object) { some(object) } else { none })
+  @by_object.filter_map((object, asleep) => if test(object, asleep) { some(object) } else { none })
 }
 
 internal spec fn Sleepers.on(self, object: Object) -> [Waiter] { @by_object.get(object) else [] }

@@ -19,7 +19,7 @@ test "an object's sleepers come out in the order that they went in" {
   expect sleepers.take_thread(x, 2)?.thread == 2
   expect sleepers.take_thread(x, 4) is none
   expect sleepers.take_all(x).map(sleeper => sleeper.thread) == [1, 3]
-  expect sleepers.take_first(x) is none and sleepers.objects() == [y]
+  expect sleepers.take_first(x) is none and sleepers.objects_where((_, _) => true) == [y]
 }
 
 test "nothing is kept for an object once its last sleeper has gone" {
@@ -31,5 +31,5 @@ test "nothing is kept for an object once its last sleeper has gone" {
     else => sleepers.forget(4)
   }
 
-  expect sleepers.objects() == [x] and sleepers.take_all(x).size == 4
+  expect sleepers.objects_where((_, _) => true) == [x] and sleepers.take_all(x).size == 4
 }
