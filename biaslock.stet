@@ -3,8 +3,8 @@
 // A bias is the object's value itself, kept in its owner's private table (holdings.stet). Another
 // thread gets in line at the object's header (headers.stet), and asks through the owner's mailbox
 // (mailbox.stet). The owner gives the value back at a checkpoint, or the requester takes it if the
-// owner is blocked. Each such revocation counts against the object and its class (classes.stet). An
-// ordinary lock is the same move of the value, made at every outermost entry and exit. A `wait`
+// owner is blocked. Such a revocation counts against the object and its class (revocations.stet).
+// An ordinary lock is the same move of the value, made at every outermost entry and exit. A `wait`
 // gives the value back too, and its thread sleeps at the header until it's moved to the line.
 //
 // This file has only the public calls. The steps behind them are in its parts.
@@ -67,7 +67,8 @@ pub fn define_class(name: Str, thresholds: Thresholds = Thresholds {}) -> Class 
   Directory.define_class(name, thresholds)
 }
 
-// Returns a class's policy. After a change, each thread follows it from its next checkpoint.
+// Returns a class's policy. After a change, each thread follows it from the checkpoint at which it
+// hears of it. That's its next one, unless that races with the change.
 pub fn policy(class: Class) -> Policy uses Directory { Directory.policy(class) }
 
 // Policies and revocations are current. Entries and checkpoints are those of the threads that have
@@ -374,7 +375,7 @@ pub fn Thread.publish_counts(edit self) uses Directory {
   Directory.add_counts(@tally.take_counts(), replace(edit @checkpoints, 0))
 }
 
-// Answers the thread's mail. `enter` does this at regular intervals, so call it yourself only in a
+// Answers the thread's mail. Entries do this at regular intervals, so call it yourself only in a
 // long computation that enters nothing, as at the back edge of an interpreter's loop.
 pub fn Thread.checkpoint(edit self) uses Headers, Mailboxes {
   claim only_revoked(old @holdings, @holdings)

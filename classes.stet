@@ -21,8 +21,9 @@ pub data Thresholds {
 
 pub type ObjectThreshold = Int where 1 <= it <= 100
 
-// The revocations that have counted for one object, or `own_lock` once they've given it an ordinary
-// lock. So its header can tell that without knowing its class's thresholds.
+// The revocations that have counted for one object, or `own_lock` once it has an ordinary lock for
+// life. It gets that from enough revocations, from a `wait`, or by leaving a class with ordinary
+// locks. So its header can tell without knowing its class's thresholds.
 internal type ObjectCount = u8
 internal const own_lock: ObjectCount = 255
 

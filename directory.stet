@@ -1,4 +1,8 @@
-// The list of classes and threads. It has one lock, so nothing here is on a busy path.
+// The list of classes and threads. It has one lock for the whole heap, which an owner's entries
+// never take. Every revocation and every change of an object's class does, so keep those steps
+// short.
+//
+// A caller's `uses` list may name the port and its operations, so those keep their names.
 
 import tasks
 import ./classes { ClassRecord, ObjectThreshold, Policy, Thresholds }

@@ -197,7 +197,8 @@ fn Stripe.join_line(edit self, object: Object, waiter: Waiter) -> NextStep {
   }
 }
 
-// Raises an object's count to `count`, unless the object has gone. It's safe to repeat.
+// Raises an object's count to `count` after a revocation, unless the object has gone. It's safe to
+// repeat.
 internal fn Stripe.raise_count(edit self, object: Object, count: ObjectCount) {
   claim if (old self).count_of(object) is some(before) and @state_of(object) is not some(:lost) {
     @count_of(object) == max(before, count)
@@ -325,7 +326,7 @@ internal fn Stripe.is_revoked(self, object: Object) -> Bool {
 // Takes a thread out of the line or the sleepers, and hands over the object if its turn has come.
 // The two are one step, so a thread that gives up just as it's woken can't use up the next one's
 // turn. The grant follows the class that the object has now, and not the one that the thread saw.
-internal fn Stripe.leave_line(
+internal fn Stripe.finish_waiting(
   edit self,
   object: Object,
   thread: ThreadId,
@@ -426,7 +427,7 @@ internal fn Stripe.remove(edit self, object: Object) -> List<Waiter> {
   claim only_changed(old self, self, object)
 
   @check_living(object)
-  waiters = @end_waits(object)
+  waiters = @take_waiters(object)
   generation = object.generation() + 1
   edit page = @page(object)
   page.state(object.offset()) = :vacant
@@ -453,7 +454,7 @@ internal fn Stripe.lose(edit self, object: Object, holder: ThreadId) -> List<Wai
 
   if @holder(object) != holder { return [] }
   @state(object) = :lost
-  @end_waits(object)
+  @take_waiters(object)
 }
 
 // Lists the objects that a thread has, and that others are in line for or asleep on.
@@ -507,7 +508,7 @@ internal fn Stripe.lose_all(edit self, stopped: ThreadId) -> List<Waiter> {
       }
     }
 
-    if @state(object) is :lost { waiters.append(@end_waits(object)) }
+    if @state(object) is :lost { waiters.append(@take_waiters(object)) }
   }
 
   waiters
@@ -580,10 +581,11 @@ internal fn Stripe.next_up(self, object: Object) -> Waiter? {
   if @has_line(object) and @state(object) is :resting(_) { @lines[object][0] } else { none }
 }
 
-// There's seldom any line, so these two seldom have to hash.
+// There's seldom any line, so this and `take_waiters` seldom have to hash.
 fn Stripe.has_line(self, object: Object) -> Bool { not @lines.is_empty() and @lines.has(object) }
 
-fn Stripe.end_waits(edit self, object: Object) -> List<Waiter> {
+// Takes out everyone who is in line for an object or asleep on it.
+fn Stripe.take_waiters(edit self, object: Object) -> List<Waiter> {
   line: List<Waiter> = if @lines.is_empty() { [] } else { @lines.swap_remove(object) else [] }
   line + @sleepers.take_all(object)
 }
@@ -727,8 +729,8 @@ spec fn was_handed_over<T: Copy + Owned>(
     and after.class_number_of(object) == grant.class_number
 }
 
-// The waiter is last in line, and is told of any thread that has the object. Only the first to ask
-// for a bias revokes it.
+// The waiter is last in line, and its next step names any thread that has the object. Only the
+// first to ask for a bias revokes it.
 spec fn was_queued<T: Copy + Owned>(
   before: Stripe<T>,
   after: Stripe<T>,

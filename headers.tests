@@ -26,7 +26,7 @@ test "waiters are served in order, and a newcomer can't jump the line" {
   stripe.release(object, "second")
   expect stripe.acquire(object, waiter(2), [:ordinary]) == :queued(point, :wait)
   expect stripe.is_ready(object, 1) and not stripe.is_ready(object, 2)
-  expect stripe.leave_line(object, 1, [:ordinary]) is :granted(Grant { value: "second", .. })
+  expect stripe.finish_waiting(object, 1, [:ordinary]) is :granted(Grant { value: "second", .. })
   expect not stripe.is_ready(object, 2)
 }
 
@@ -34,10 +34,10 @@ test "a waiter that gives up doesn't hold up those behind it" {
   var stripe = Stripe<Int>.new(0)
   object = stripe.add(point, 7)
   for thread in 0..3 { _ = stripe.acquire(object, waiter(thread), [:ordinary]) }
-  expect stripe.leave_line(object, 1, [:ordinary]) fails :interrupted
+  expect stripe.finish_waiting(object, 1, [:ordinary]) fails :interrupted
 
   stripe.release(object, 8)
-  expect stripe.leave_line(object, 2, [:ordinary]) is :granted(Grant { value: 8, .. })
+  expect stripe.finish_waiting(object, 2, [:ordinary]) is :granted(Grant { value: 8, .. })
   expect stripe.lines.is_empty()
 }
 
@@ -56,10 +56,10 @@ test "only the last thread in a line gets a bias" {
   object = stripe.add(point, 7)
   for thread in 0..3 { _ = stripe.acquire(object, waiter(thread), [:biased]) }
   stripe.release(object, 8)
-  expect stripe.leave_line(object, 1, [:biased])
+  expect stripe.finish_waiting(object, 1, [:biased])
     == :granted(Grant { value: 8, class_number: point, is_biased: false })
   stripe.release(object, 9)
-  expect stripe.leave_line(object, 2, [:biased])
+  expect stripe.finish_waiting(object, 2, [:biased])
     == :granted(Grant { value: 9, class_number: point, is_biased: true })
 }
 
@@ -68,9 +68,9 @@ test "a waiter keeps its turn while it looks up the class's policy" {
   object = stripe.add(point, 7)
   for thread in 0..3 { _ = stripe.acquire(object, waiter(thread), [:ordinary]) }
   stripe.release(object, 8)
-  expect stripe.leave_line(object, 1, []) == :unknown_class(point)
-  expect stripe.leave_line(object, 2, []) fails :interrupted
-  expect stripe.leave_line(object, 1, [:biased])
+  expect stripe.finish_waiting(object, 1, []) == :unknown_class(point)
+  expect stripe.finish_waiting(object, 2, []) fails :interrupted
+  expect stripe.finish_waiting(object, 1, [:biased])
     == :granted(Grant { value: 8, class_number: point, is_biased: true })
 }
 
@@ -118,7 +118,7 @@ test "an object stays lost once its waiters have been told, even if its value tu
 
   expect not stripe.recover(object, 0, 7)
   expect stripe.is_ready(object, 1)
-  expect stripe.leave_line(object, 1, [:biased]) fails :lost
+  expect stripe.finish_waiting(object, 1, [:biased]) fails :lost
 }
 
 test "a stopped owner's value is taken back once, and a later copy or loss changes nothing" {
@@ -145,7 +145,7 @@ test "a count is told to the next revoker, and only an object's own lock keeps i
   stripe.raise_count(object, own_lock)
   stripe.raise_count(object, 1)
   stripe.release(object, 8)
-  expect stripe.leave_line(object, 1, [:biased]) is :granted(Grant { is_biased: false, .. })
+  expect stripe.finish_waiting(object, 1, [:biased]) is :granted(Grant { is_biased: false, .. })
   stripe.release(object, 9)
   expect stripe.acquire(object, waiter(0), [:rebiased])
     == :granted(Grant { value: 9, class_number: point, is_biased: false })
@@ -190,7 +190,7 @@ test "a sleeper that gives up or is stopped can't be picked" {
   var stripe = Stripe<Int>.new(0)
   object = stripe.add(point, 0)
   put_to_sleep(edit stripe, object, [0, 1])
-  expect stripe.leave_line(object, 0, [:biased]) fails :interrupted
+  expect stripe.finish_waiting(object, 0, [:biased]) fails :interrupted
   _ = stripe.forget_waiter(1)
   expect stripe.notify_all(object) == 0 and stripe.lines.is_empty()
 }
@@ -237,9 +237,9 @@ test "after a change of class, nobody is asked for the object, and its line foll
   policies[class_number.index] = :ordinary
   expect stripe.acquire(object, waiter(2), policies) == :queued(class_number, :check(0))
   stripe.release(object, 8)
-  expect stripe.leave_line(object, 2, policies) fails :interrupted
-  expect stripe.leave_line(object, 1, [:biased]) == :unknown_class(class_number)
-  expect stripe.leave_line(object, 1, policies)
+  expect stripe.finish_waiting(object, 2, policies) fails :interrupted
+  expect stripe.finish_waiting(object, 1, [:biased]) == :unknown_class(class_number)
+  expect stripe.finish_waiting(object, 1, policies)
     == :granted(Grant { value: 8, class_number, is_biased: false })
   expect stripe.acquire(neighbor, waiter(0), policies)
     == :granted(Grant { value: 6, class_number: point, is_biased: true })

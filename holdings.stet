@@ -21,7 +21,9 @@ const nothing_noted: u64 = no_stamp
 internal type Holdings<T: Copy + Owned> {
   // These are indexed by the page's number.
   shelves: List<Shelf<T>> = [],
-  spilled: Map<Object, Standing> = Map(),
+
+  // The standings of the objects whose slots are marked as `spilled`.
+  large_standings: Map<Object, Standing> = Map(),
 
   // One entry of a biased object may be noted here, by the object's bits, and not in its slot's
   // marks. A thread that's in one object at a time then leaves each without looking for it.
@@ -38,7 +40,8 @@ internal type Holdings<T: Copy + Owned> {
   claim every object: Object {
     if slot_in(@shelves, object) is some(slot) {
       if slot.marks == spilled {
-        @spilled.get(object) is some(standing) and (standing.is_biased or standing.depth > 0)
+        @large_standings.get(object) is some(standing)
+          and (standing.is_biased or standing.depth > 0)
       } else {
         slot.marks <= max_marked_depth or slot.marks > unbiased
       }
@@ -334,7 +337,7 @@ internal fn Holdings.drain(edit self, give_back: fn(PageNumber, take Shelf<T>)) 
     identical((old @shelves).get(page), some(shelf)) and not hand_over_shelf(page) called
   }
 
-  @spilled.clear()
+  @large_standings.clear()
   @noted = nothing_noted
   for page, shelf in take @shelves.take() {
     invariant every later: PageNumber { later < page or not hand_over_shelf(later) called }
@@ -358,13 +361,13 @@ internal inline fn Holdings.remove(edit self, object: Object) -> T {
   claim only_changed(old self, self, object)
 
   if @is_noted(object) { @noted = nothing_noted }
-  if @get(object)?.marks == spilled { _ = @spilled.swap_remove(object) }
+  if @get(object)?.marks == spilled { _ = @large_standings.swap_remove(object) }
   @shelves[object.page()].remove(object)
 }
 
 inline fn Holdings.standing(self, object: Object) -> Standing? {
   slot = try @get(object)
-  if slot.marks == spilled { return @spilled[object] }
+  if slot.marks == spilled { return @large_standings[object] }
   Standing {
     class_number: ClassNumber { index: slot.short_class },
     depth: Int(slot.marks % unbiased) + Int(@is_noted(object)),
@@ -382,10 +385,10 @@ inline fn Holdings.set_standing(edit self, object: Object, standing: Standing) {
       and u16.of(standing.class_number.index) is some(short_class) {
     slot.short_class = short_class
     slot.marks = u8(standing.depth) + if standing.is_biased { 0 } else { unbiased }
-    if was_spilled { _ = @spilled.swap_remove(object) }
+    if was_spilled { _ = @large_standings.swap_remove(object) }
   } else {
     slot.marks = spilled
-    @spilled[object] = standing
+    @large_standings[object] = standing
   }
 }
 
@@ -450,7 +453,7 @@ internal spec fn is_same<T: Copy + Owned>(
   object: Object,
 ) -> Bool {
   identical(after.get(object), before.get(object))
-    and after.spilled.get(object) == before.spilled.get(object)
+    and after.large_standings.get(object) == before.large_standings.get(object)
     and after.is_noted(object) == before.is_noted(object)
 }
 

@@ -88,7 +88,7 @@ test "a depth or a class that's too large for its slot is kept exactly" {
     expect holdings.revoke(numbered(3)) == 7
   }
 
-  expect holdings.spilled.is_empty()
+  expect holdings.large_standings.is_empty()
 }
 
 test "the entry that's noted apart counts like any other" {
@@ -124,5 +124,5 @@ test "a change of class keeps the depth and the value, and the last exit gives t
   expect holdings.depth(object) == depth and not holdings.has_bias(object)
   expect holdings.enter(object) == :nested(after)
   for _ in 0..depth { expect holdings.leave(object) == :kept }
-  expect holdings.leave(object) == :give_back(7) and holdings.spilled.is_empty()
+  expect holdings.leave(object) == :give_back(7) and holdings.large_standings.is_empty()
 }

@@ -18,7 +18,7 @@ internal type Offset = Int where 0 <= it < page_size
 // Counts the objects that have been removed from a place.
 internal type Generation = u32 where it <= last_generation
 
-// A kind of object. Its members share one count of revocations, and one policy.
+// A kind of object. Its members share one policy, and the count of revocations that decides it.
 pub type Class {
   // Counts the classes that were defined before this one.
   internal id: u32,

@@ -1,7 +1,7 @@
 // How other threads reach an owner. A running owner reads its mail at checkpoints. One that's about
 // to block parks its holdings here, and a requester then helps itself.
 //
-// A mailbox never has both a request and parked holdings, so no request waits on a sleeper.
+// A mailbox never has both a request and parked holdings, so no request waits on a blocked owner.
 
 import ./classes { Policy }
 import ./holdings { Holdings, only_revoked }

@@ -2,7 +2,8 @@
 //
 // Most pages hold objects that have never been removed, from the first 65,536 classes to be used.
 // Their labels fit in two bytes each, and a page only makes room for whole ones once it needs to.
-// It likewise has no room for counts of revocations until one of its objects is revoked.
+// It likewise has no room for counts of revocations until one of its objects has one, or gets a
+// lock for life.
 
 import ./classes { ObjectCount, own_lock }
 import ./ids { ClassNumber, Generation, Offset, page_size }

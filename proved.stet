@@ -1,9 +1,9 @@
 // Proves the rules that are about several threads. Nothing imports this file.
 //
 // A World follows one object, which stands for any. It has the real stripe, tables and mailboxes,
-// and each of its methods is one of the steps that biaslock.stet takes under a lock, along with the
+// and each of its methods is one of the steps that a Thread takes under a lock, along with the
 // private work beside it. The claims on World hold after every step, so they hold for any number of
-// threads, in any order. That biaslock.stet takes only these steps is tested, and not proved.
+// threads, in any order. That a Thread takes only these steps is tested, and not proved.
 
 import tasks
 import ./classes { ClassRecord, ObjectCount, ObjectThreshold, Policy, Thresholds, own_lock }
@@ -144,7 +144,7 @@ internal type World {
         }
       }
 
-  // A thread that has ended keeps the object only if it was stopped while it slept.
+  // A thread that has ended keeps the object only if it was stopped while it was blocked.
   claim every actor in @actors {
     if actor.has_ended {
       actor.phase == :idle
@@ -261,7 +261,7 @@ pub proof fn keeps_the_value(world: World, who: ThreadId) {
   }
 }
 
-// A thread in line is never held up by one that has ended, or that sleeps outside the object. That
+// A thread in line is never held up by one that has ended, or is blocked outside the object. That
 // holds even if nothing is ever tidied up after a stop.
 pub proof fn strands_nobody(world: World, who: ThreadId) {
   claim if world.actors.get(who) is some(actor) and actor.phase is :waiting | :in_wait(_) {
@@ -420,7 +420,7 @@ internal fn World.leave_line(edit self, who: ThreadId, policies: [Policy?]) {
   proof takes_its_own_pick(@stripe.line_of(@object), who)
   proof changes_nothing_if_absent(@sleepers(), who)
   prove not @stripe.is_asleep(@object, who)
-  turn = @stripe.leave_line(@object, who, policies) catch _ {
+  turn = @stripe.finish_waiting(@object, who, policies) catch _ {
     @actors[who].phase = :idle
     prove if not (old self).is_gone() { gave_up(old @stripe, @stripe, @object, who) }
     proof moves_the_others(old @stripe, @stripe, @object, who)
@@ -518,7 +518,7 @@ internal fn World.come_back(edit self, who: ThreadId) -> Bool? {
   proof has_one_pick(@stripe.line_of(@object), who)
   prove @is_gone() or places(@stripe, @object, who) == 1
   @actors[who].phase = :idle
-  turn = @stripe.leave_line(@object, who, []) catch _ {
+  turn = @stripe.finish_waiting(@object, who, []) catch _ {
     prove if not (old self).is_gone() { gave_up(old @stripe, @stripe, @object, who) }
     proof moves_the_others(old @stripe, @stripe, @object, who)
     return none
@@ -670,7 +670,7 @@ internal fn World.exit(edit self, who: ThreadId) {
 
 // A panic or a limit stops a thread, and `stops.tell_waiters` runs.
 internal fn World.stop(edit self, who: ThreadId) {
-  // It loses only an object whose header names it, and if it sleeps, only one that it's inside.
+  // It loses only an object whose header names it, and if it's blocked, only one that it's inside.
   claim if @is_forfeit() and not (old self).is_forfeit() {
     (old @stripe).holder_of(@object) == who
       and ((old @actors)[who].mailbox.parked is none or (old self).is_inside(who))
@@ -738,7 +738,7 @@ internal fn World.drop_errand(edit self) {
 // and may use the object's own place once it has been removed.
 internal type HeaderStep =
   | acquire(ThreadId, List<Policy?>)
-  | leave_line(ThreadId, List<Policy?>)
+  | finish_waiting(ThreadId, List<Policy?>)
   | raise_count(ObjectCount)
   | release(Int)
   | recover(ThreadId, Int)
@@ -776,7 +776,9 @@ internal fn World.change_other_header(edit self, other: Object, step: HeaderStep
     ) catch _ {
       return
     }
-    :leave_line(who, policies) => _ = @stripe.leave_line(other, who, policies) catch _ { return }
+    :finish_waiting(who, policies) => _ = @stripe.finish_waiting(other, who, policies) catch _ {
+      return
+    }
     :raise_count(count) => @stripe.raise_count(other, count)
     :release(value) => @stripe.release(other, value)
     :recover(who, value) => _ = @stripe.recover(other, who, value)

@@ -8,7 +8,7 @@ pub data Entries {
   // By the object's owner, with no lock. These are the ones that the bias saved.
   biased: Int = 0,
 
-  // Through a lock: first uses, transfers and ordinary locks.
+  // Through a lock: first uses, transfers, ordinary locks and returns from a `wait`.
   locked: Int = 0,
 
   // By a thread that was already inside. These take no lock under any policy.

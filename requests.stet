@@ -93,7 +93,7 @@ unique type Errand { owner: ThreadId, object: Object } cleanup stops.lose(owner,
 fn Thread.wait_in_line(edit self, object: Object) -> Grant<T> {
   @block_until_ready(object)
 
-  // However the wait ends, it's `leave_line` that says whether the turn came, and in which class.
+  // However the wait ends, it's the header that says whether the turn came, and in which class.
   loop {
     match Headers<T>.leave_line(object.page(), object, @me.thread, @policies) {
       :granted(grant) => return grant

@@ -90,7 +90,7 @@ fn tidy_up(thread: ThreadId) {
   claim MailboxCleanup.is_open(thread) returned false
     or (MailboxCleanup.entered_if_parked(thread) called and MailboxCleanup.close(thread) called)
 
-  // It sweeps away only the stopped thread's objects, and never a sleeper's.
+  // It sweeps away only the stopped thread's objects, and never if that thread was blocked.
   claim before HeaderCleanup.lose_all(_, stopped) {
     stopped == thread and last MailboxCleanup.entered_if_parked returned none
   }

@@ -1,5 +1,7 @@
 // Puts the shared state behind its locks. Each port here is provided by a list of stripes, and an
 // operation's first argument picks the stripe. No step holds two locks.
+//
+// A caller's `uses` list may name these ports and their operations, so those keep their names.
 
 import tasks
 import ./classes { ObjectCount, Policy }
@@ -22,6 +24,7 @@ internal port Headers<T: Copy + Owned> {
   is_ready(page: Int, object: Object, thread: ThreadId) readonly -> Bool
   is_revoked(page: Int, object: Object) readonly -> Bool
 
+  // This is `Stripe.finish_waiting`, which also ends a sleep. It can't be renamed (see above).
   leave_line(page: Int, object: Object, thread: ThreadId, policies: [Policy?]) -> Turn<T>
     fails CantEnter
 
@@ -74,7 +77,7 @@ pub LockedStripe<T> is Headers<T> {
     thread: ThreadId,
     policies: [Policy?],
   ) -> Turn<T> fails CantEnter {
-    @stripe.leave_line(object, thread, policies)
+    @stripe.finish_waiting(object, thread, policies)
   }
 
   fn release(edit self, _page: Int, object: Object, take value: T) {
@@ -157,8 +160,9 @@ fn wake(waiters: [Waiter]) {
   for waiter in waiters { waiter.wake_up() }
 }
 
-// A cleanup can't name a type parameter, so the operations that cleanups call have ports without
-// one.
+// A cleanup can't name a type parameter, so this port and MailboxCleanup have none. They aren't
+// only for cleanups: a revocation raises its object's count through this one, and a requester may
+// find that it has to `lose` an object.
 internal port HeaderCleanup {
   raise_count(page: Int, object: Object, count: ObjectCount)
   lose(page: Int, object: Object, holder: ThreadId)
@@ -247,6 +251,8 @@ pub LockedMailboxes<T> is Mailboxes<T> {
   }
 }
 
+// As with HeaderCleanup, ordinary steps use this too. `attach` calls `has_key`, a requester
+// `has_lost`, a revocation `announce`, and every exit `close`.
 internal port MailboxCleanup {
   has_key(stripe: Int, key: tasks.Notify) readonly -> Bool
 
