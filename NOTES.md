@@ -60,8 +60,6 @@
 - A thread that ends inside an object gives it back as it stands.
 - An entry that fails isn't counted in the report. Nested entries are counted, but not as avoided
   locks, since they'd take no lock under any policy.
-- A requester that a limit stops as it takes an object from a blocked owner can lose that object,
-  as when the value is larger than its limit on memory.
 - If a panic or a limit stops a thread, the entries that it hadn't published are missing from the
   report. So is a revocation that it had begun and not yet counted, which doesn't count for the
   object either. If it had counted one and not yet asked, the owner keeps that bias until the next

@@ -61,23 +61,6 @@ then 0. `wait` and the other calls on an object fail with `NotInside` unless the
 `checkpoint` in a long computation that enters nothing. Otherwise requesters wait until you next do.
 A wait inside `enter`, `visit` or `wait` surrenders by itself.
 
-- As with any locks, two threads that are each inside an object that the other wants will deadlock.
-- Use one heap at a time. A heap may be provided inside another, but only the one provided last can
-  be attached to, even among those of one `with`. `attach` panics for any other, before its work
-  runs, and leaves both heaps as they were.
-- Use an `Object`, a `Class` or an attached `Thread` only under its own heap. Nothing checks that.
-  Under another it may reach the wrong object or class, or end the process.
-- A function that lists its ports has to name this package's internal ones, since `uses Locks`
-  doesn't cover them. `stet check --fix` adds them.
-- A biased object's value is in its owner's private memory. If a panic or a limit stops a thread
-  inside `tasks.isolated` or a server's request, its objects are `:lost`, and their waiters are
-  told. If it was blocked at the time, it loses only those that it was inside, and gives back the
-  rest. A class with ordinary locks from the start loses only what the stopped thread was inside, or
-  was taking or giving back. "Limits" has more on stops.
-- In such a unit of work Stet copies whatever crosses a lock. So each `blocking` or `wait`, and each
-  entry that has to wait, copies the thread's table, at about 2 ms for a million objects. Attach
-  long-lived threads directly under `cores.each` or `cores.with_threads`, where nothing is copied.
-
 ## Changing an object's class
 An object's kind may change as it lives, as when it's published to other threads.
 
@@ -168,9 +151,37 @@ fn main() {
 - The report counts coming back from a `wait` as one locked entry.
 
 ## Limits
-**Stops.** Stet runs a stopped thread's cleanup under its unit's limits. Telling those who want its
-objects takes no longer in a larger heap, or for a thread with more objects, and no CPU limit is too
-small for it. Threads that were already in line or asleep may go untold in two cases:
+As with any locks, two threads that are each inside an object that the other wants will deadlock.
+
+### Heaps
+- Use one heap at a time. A heap may be provided inside another, but only the one provided last can
+  be attached to, even among those of one `with`. `attach` panics for any other, before its work
+  runs, and leaves both heaps as they were.
+- A heap can't be nested inside a unit of work whose thread uses the outer one. The compiler refuses
+  that, as `provider-conflict`.
+- One value from `new`, provided by two `with` blocks, makes two heaps.
+- Use an `Object`, a `Class` or an attached `Thread` only under its own heap. Nothing checks that.
+  Under another it may silently reach the wrong object or class, or end the process.
+- A function that lists its ports has to name this package's internal ones, since `uses Locks`
+  doesn't cover them. `stet check` says which. Import the module of each, as in
+  `import acme/biaslock/stripes`, and write `uses stripes.Headers`.
+
+### Stops
+A biased object's value is in its owner's private memory, so a stop can lose it. Whoever wants it
+then fails with `:lost`.
+- A running thread's stop loses every object that it has the bias of, even those that it left long
+  before.
+- A blocked thread's stop loses only the objects that it's inside, and it gives back the rest.
+- In a class with ordinary locks from the start, a stop loses only what the thread was inside, or
+  was taking or giving back.
+- A requester that's stopped as it takes an object can lose it, even if it's another thread's idle
+  one. Under a memory limit of 1 MB, one `visit` lost a value of 7 MB.
+- A lost object can't be entered, so it can't be removed either, and its header is never used again.
+
+Stet runs a stopped thread's cleanup under its unit's limits. The cleanup first tells those who want
+the thread's objects. That takes no longer in a larger heap, or for a thread with more objects, and
+no CPU limit is too small for it. Threads that were already in line or asleep may go untold in two
+cases:
 - The unit's limit on memory is under 16 KB.
 - The unit has a CPU limit, and tens of thousands of threads. Each takes about 2 ns for every
   thread that's waiting anywhere in the heap, and Stet allows about a second for them all. That's
@@ -178,18 +189,41 @@ small for it. Threads that were already in line or asleep may go untold in two c
 
 A later requester finds out for itself even then, unless it's in line behind a stopped thread. The
 threads of one unit are cleaned up in turn, so in a large heap the last one's waiters may hear a
-second or so late.
+second or so late. A stop in a unit with many sleepers takes quadratic time, which was 12 s for
+100,000.
 
-The cleanup then frees what was kept for the thread. A limit may cut that short, which Stet logs as
-a failed cleanup of `Remains`. Only memory is lost: a few hundred bytes for a running thread, and
-its whole table for a blocked one. Under a CPU limit of 100 ms or less, it happens at about 50
-million objects in the heap, or 20 million in that table, and sooner if several threads are stopped.
+The cleanup then frees what was kept for the thread. If the thread was running, that reads every
+header, at about 2 ms for a million. A limit may cut it short, which Stet logs as a failed cleanup
+of `Remains`. Only memory is lost: a few hundred bytes for a running thread, and its whole table for
+a blocked one. Under a CPU limit of 100 ms or less, it happens at about 50 million objects in the
+heap, or 20 million in that table, and sooner if several threads are stopped.
 
-**Classes.** One that has never had an object costs the others nothing. Of those that have, the
-first 65,536 are the fast ones. Later ones follow the same rules, but an owner's visit takes 35 to
-70 ns, each biased object about 60 bytes more, and each of its owner's changes of policy up to 50 ns
-for each such object. A thread also keeps 25 bytes for each used class, up to the latest that it has
-met.
+### Units of work
+In a unit of work, Stet copies whatever crosses a lock. So attach long-lived threads directly under
+`cores.each` or `cores.with_threads`, where nothing is copied.
+- Each `blocking` or `wait`, and each entry that has to wait, copies the thread's table, at about 2
+  ms for a million objects.
+- Heavy requests for a thread's objects can delay the start of its `blocking` by seconds.
+
+### Changes of policy
+- Every thread that has used the class reads its whole table, at about 1 ms for a million objects.
+- A change also costs every attached thread, even one that never used the class. With 100,000
+  sleepers, 4,000 changes took 25 s and 4.4 GB.
+- A checkpoint that races with a change can miss it, even after `policy` has shown it. The thread
+  then keeps its biases until a later checkpoint.
+
+### Large heaps, many classes and long lines
+- A thread's table grows with the heap, and not only with its own objects. Under a memory limit of 1
+  MB, one visit to an object made after 40 million others lost it.
+- A thread with a random share of the heap can have a slot for every object in it.
+- A class that has never had an object costs the others nothing. Of those that have, the first
+  65,536 are the fast ones. Later ones follow the same rules, but an owner's visit takes 35 to 70
+  ns, each biased object about 60 bytes more, and each of its owner's changes of policy up to 50 ns
+  for each such object.
+- A thread keeps 25 bytes for each class that has had an object, up to the latest that it has met.
+  So a thread that uses one object of the 50,000th takes about 200 microseconds instead of 1, and
+  under a memory limit of 1 MB it loses that object.
+- Clearing a long line takes quadratic time, which was 4.7 s for 100,000 threads.
 
 ## Speed
 These are from four cores of a shared EPYC, and vary by a tenth from one minute to the next.
@@ -201,10 +235,9 @@ at random.
 
 An `Object` is 8 bytes. Each object has a header, which is its value's size and about 3 bytes, and
 its owner has a slot for it, of that size and 8 bytes. Slots are packed where a thread's objects
-were made together, or are evenly spaced among those that were. A thread with a random share of the
-heap can have a slot for every object in it. Once a revocation has counted for an object, or a
-wait or a move has given it a lock for life, each of the 1,024 headers in its page takes one more
-byte.
+were made together, or are evenly spaced among those that were. Once a revocation has counted for an
+object, or a wait or a change of class has given it a lock for life, each of the 1,024 headers in
+its page takes one more byte.
 
 The steps below are from bench/main.stet, with four threads and a million objects each. Build either
 program as in `stet build bench/main.stet -o tmp/bench`.
@@ -226,11 +259,6 @@ program as in `stet build bench/main.stet -o tmp/bench`.
 
 In test/one_slot.stet, four threads pass numbers through a one-slot buffer with `wait` and
 `notify_all`, at about 2 microseconds each. A sleeper uses no processor time.
-
-Two rare steps take time in proportion to the heap. At each change of policy, every thread that has
-used the class reads its whole table, at about 1 ms for a million objects. And the cleanup after a
-thread that's stopped while it runs reads every header, at about 2 ms for a million, once it has
-told that thread's waiters.
 
 package.counts tells the compiler which branches are usual. After a change to the busy code, take it
 again with `stet build bench/runtime.stet -o tmp/runtime --profile --for-package -- tmp/runtime 5`.
@@ -333,7 +361,7 @@ calls. That each call reaches the right header or mailbox is only tested.
   stopped, is only tested.
 - **Policies.** A class's policy changes exactly when its count of revocations reaches a threshold,
   and never goes back. Which requests count, and that a thread acts on the change at its next
-  checkpoint, is only tested. REVIEWS.md has a case in which it acts a checkpoint late.
+  checkpoint, is only tested. "Limits" has a case in which it acts a checkpoint late.
 - **Class numbers.** No two classes share a number, none has two, and the report gives each class
   the entries under its own. That a thread remembers the right number is only tested.
 - **An object's count.** A new object starts at 0, even in a removed one's place. A requester raises
