@@ -1,40 +1,68 @@
 # biaslock
-Biased object locks, for runtimes whose objects mostly never leave one thread. An object favors its
-first user, which then enters it through a private table, with no lock. Another thread has to ask
-through the owner's mailbox. An object that keeps moving gets an ordinary lock of its own. A class
-whose objects keep moving is rebiased in bulk, and then switched to ordinary locks.
+This Stet package gives each of a program's objects a lock that costs almost nothing while only one
+thread uses it. It's for authors of language runtimes, who have to guard millions of objects that
+mostly never leave one thread.
+
+Each object favors the first thread that uses it. That thread is the object's *owner*, and has its
+*bias*, which lets it enter without taking any lock. Another thread that wants the object has to ask
+the owner for it, which is a *revocation*. The owner answers at its next *checkpoint*, and if it's
+blocked, the requester helps itself.
+
+Revocations are slow, so the package counts them. An object that keeps moving between threads gets
+an ordinary lock for life. Each object also belongs to a *class*. A class whose objects keep moving
+is first *rebiased*, so that each favors its next user, and is then switched to ordinary locks.
 
 ## Using it
 Add the package with `stet add DIR acme/biaslock`, and write `may use tasks` below its entry in
-package.stet.
+package.stet. Then provide a heap of objects, define a class, and attach each thread to the heap. A
+thread can only reach an object's value while it's inside that object.
+
+In this program, four threads each count in an object of their own, and then add to a shared total.
 
 ```stet
 import acme/biaslock { Locks, Thread }
 import cores
 
 fn main() {
-  with Locks = biaslock.new<Int>() {  // Each object holds an Int. A runtime would use its own variant.
+  with Locks = biaslock.new<Int>() {  // Each object holds an Int. A runtime would use its own type.
     class = biaslock.define_class("Counter")
     total = Thread<Int>.attach((edit thread) => thread.create(class, 0))
 
     cores.each(4, _ => Thread<Int>.attach((edit thread) => {
+      // Only the first of these visits takes a lock.
       mine = thread.create(class, 0)
-      for _ in 0..1_000_000 { thread.visit(mine, (edit n) => { n += 1 }) }  // This locks once.
+      for _ in 0..100_000 {
+        thread.visit(mine, (edit count) => { count += 1 })
+      }
 
+      counted = thread.visit(mine, (edit count) => count)
+
+      // All four threads share `total`, and only one is inside it at a time.
       thread.enter(total)
-      thread.enter(mine)
-      count = thread.remove(mine)
-      thread.value(total) += count
+      thread.value(total) += counted
       thread.leave(total)
     }))
 
-    sum = Thread<Int>.attach((edit thread) => thread.visit(total, (edit n) => n))
-    Console.print("{sum}\n{biaslock.report()}")
+    sum = Thread<Int>.attach((edit thread) => thread.visit(total, (edit count) => count))
+    entries = biaslock.report().total()
+    Console.print("The total is {sum}.")
+    Console.print("{entries.biased} entries took no lock, and {entries.locked} took one.")
   }
 }
 ```
 
-demo/main.stet goes on to a sleeping owner and a bulk rebias. Build it with
+It prints this:
+
+```text
+The total is 400000.
+400000 entries took no lock, and 9 took one.
+```
+
+**Owners have to cooperate.** Put each sleep, read or other wait inside `blocking`, and call
+`checkpoint` in a long computation that enters nothing. Otherwise requesters wait until you next do.
+A wait inside `enter`, `visit` or `wait` gives up the thread's idle objects by itself.
+
+demo/main.stet goes on to a sleeping owner and a rebias. Build it with
 `stet build demo/main.stet -o tmp/demo`.
 
 | Call | What it does |
@@ -48,18 +76,22 @@ demo/main.stet goes on to a sleeping owner and a bulk rebias. Build it with
 | `thread.set_class(object, class)` | Moves an object that the thread is inside to another class. It keeps its name and its value. |
 | `thread.wait(object, timeout)` | Leaves an object wholly, and sleeps until it's notified or the optional timeout runs out. Returns `:notified` or `:timed_out`, once it's inside again at its former depth. |
 | `thread.notify(object)`, `notify_all(object)` | Pick the longest sleeper and return whether there was one, or pick them all and return how many. |
-| `thread.blocking(wait)` | Surrenders the thread's objects during a wait. It keeps those that it's inside, and those that nobody asks for. |
-| `thread.checkpoint()` | Answers the thread's mail. That also happens every 1,024 entries, or `checkpoint_every`. |
-| `thread.depth(object)`, `has_bias(object)`, `policy(class)` | Say how things stand. |
+| `thread.blocking(wait)` | Lets others take the thread's objects during a wait. It keeps those that it's inside, and those that nobody asks for. |
+| `thread.checkpoint()` | Answers other threads' requests. That also happens every 1,024 entries, or `checkpoint_every`. |
+| `thread.depth(object)`, `has_bias(object)`, `policy(class)` | Say how deep the thread is inside an object, whether it has the bias, and whether a class is `biased`, `rebiased` or `ordinary`. |
 | `report()` | Counts each class's revocations, and its biased, locked and nested entries. A running thread adds its own with `publish_counts()`. |
 
 Entering fails with `:interrupted` if the task is canceled or passes its deadline as it waits, and
 with `:removed` or `:lost` if the object is gone. So does `wait`, and the thread's depth there is
 then 0. `wait` and the other calls on an object fail with `NotInside` unless the thread is inside.
 
-**Owners have to cooperate.** Put each sleep, read or other wait inside `blocking`, and call
-`checkpoint` in a long computation that enters nothing. Otherwise requesters wait until you next do.
-A wait inside `enter`, `visit` or `wait` surrenders by itself.
+The rest of this page uses a few more words:
+- A thread's *table* is its private store of the values that it has, and its *mailbox* is where
+  others leave their requests.
+- An object's *header* is its shared record. It says who has the object, and holds the *line* of
+  threads that are waiting to enter.
+- A *unit of work* is a call of `tasks.isolated`, or a server's request. A *stop* is a panic or a
+  limit that ends such a unit and its threads, but not the process. Only a stop loses an object.
 
 ## Changing an object's class
 An object's kind may change as it lives, as when it's published to other threads.
@@ -264,150 +296,177 @@ package.counts tells the compiler which branches are usual. After a change to th
 again with `stet build bench/runtime.stet -o tmp/runtime --profile --for-package -- tmp/runtime 5`.
 
 ## What's proved, and what's tested
-The proofs are for objects that hold an Int, and for the closures that this project passes. They're
-about calls that return or fail, and don't rule out a panic.
+Here is the short answer for each promise in SPEC.md.
 
-An object's *header* is its shared record, which says who has it and holds its line of waiters. A
-thread's *table* is its private store of the values that it has. A *stop* is a panic or a limit that
-ends a thread but not the process.
+| The promise | What's proved | What's only tested |
+|-|-|-|
+| Two threads are never inside one object together, even during a transfer. | It holds for any number of threads, in a model that's built from the real headers, tables and mailboxes. | That a real thread takes the same steps as the model. |
+| An owner that sleeps or exits never strands a requester for an object that it has left. | In that model, whoever has the object is inside it, or is awake and has been asked for it. | That the requester is then woken, and does get in. "Limits" has two cases in which a stop leaves waiters untold. |
+| A class changes policy only at its stated threshold. | The policy changes exactly when the count of revocations reaches a threshold, and never goes back. | Which requests count, and that each thread then follows the change. |
+| Nested entry counts stay exact. | `enter` adds one and `leave` takes one off, and no checkpoint or revocation alters a depth. | That an outermost `enter`, a `visit`, a `wait` or `blocking` leaves the depths in other objects alone. |
+| An owner skips locking. | Unless a checkpoint is due, its `enter` neither asks the header for the object nor reads mail. | That it takes no lock at all, and that its `visit` takes none. |
+| A report shows the locking avoided. | Each successful entry is counted once, and is never called biased if it went to the header. | The report's text, and how a `visit` is counted when its `work` fails. |
 
-### Proved for any number of threads, in any order
-proved.stet follows one object through the real headers, tables and mailboxes. Threads enter, ask,
+The proofs are for objects that hold an Int, and for the closures that this project passes. They
+trust Stet's locks. They're about calls that return or fail, and don't rule out a panic.
+
+### Proved in the model
+proved.stet follows one object, with any number of threads that act in any order. They enter, ask,
 count, write, change its class, block, wait, notify, time out, remove, exit and are stopped, while
 anything at all happens to other objects.
+
+**Entering**
 - Two threads are never inside one object together, even during a transfer.
 - A thread that's inside finds the last value that any thread wrote.
 - A thread in line isn't held up by an owner that has ended, or that sleeps outside the object.
   Whoever has the object is either inside it and gives it back at the last exit, or is awake and has
-  been asked for it. Once it's back, the first in line can take it. If it's removed or lost, nobody
-  has to go on waiting.
-- Once a stopped thread's waiters have been told, nobody waits or sleeps for an object that it has
-  lost, even if the rest of its cleanup never runs. A later requester finds out before it waits.
-- Once an object is removed, no thread has it. Only a stop loses one, and a blocked thread's stop
-  loses only one that it's inside.
-- Once a stopped thread has been cleaned up, it has no objects. A leftover copy of one of its values
-  never replaces a later value.
-- A revocation doesn't count, for the class or the object, if its owner has ended by then.
+  been asked for it. Once it's back, the first in line can take it.
+- Once an object is removed, no thread has it. If it's removed or lost, nobody has to go on waiting,
+  and nobody is asleep on it.
+
+**Revocations**
+- A revocation doesn't count, for the class or the object, if its owner has ended by then. It counts
+  for no class but the one that it began in.
 - No object adds more than a class's `object_ordinary_at` revocations to that class's count, even if
-  it leaves and comes back. Once a revocation brings its own count to that class's threshold or
-  beyond, nobody gets its bias again. It has no ordinary lock of its own before that, unless it has
-  been waited on or has left a class with ordinary locks.
-- A change of class leaves the object's value and line as they were, and everyone's depth, and each
-  class's policy and count. It adds no revocation to the object's count. It ends the bias, and no
-  revocation begins until the object has been given back.
-- A thread that's inside has the object in the last class that any thread gave it, and news of
-  another class's policy doesn't touch it. A revocation counts for no class but the one that it
-  began in.
+  it leaves and comes back.
+- Once a revocation brings an object's own count to that threshold or beyond, nobody gets its bias
+  again.
+- Once an object has been waited on, or has left a class with ordinary locks, nobody has its bias.
+  It adds no more revocations to any class's count, apart from one that had already begun.
+- An object gets a lock for life in no other way.
+
+**Changing class**
+- The object's value, its line and everyone's depth stay as they were, and so do each class's policy
+  and count, and the object's own count of revocations.
+- The bias ends, and no revocation begins until the object has been given back.
+- A thread that's inside has the object in the last class that any thread gave it. News of another
+  class's policy doesn't touch it.
+
+**Waiting**
 - A thread that waits leaves the object wholly and becomes its last sleeper, in one step. It's then
   asleep until it's picked, times out, gives up or is stopped, or the object is gone.
 - `notify` picks the longest sleeper, if there is one, and `notify_all` picks them all in order.
   That holds even for an owner, which doesn't look. A timeout never takes a pick away.
-- A thread that comes back from a wait is told that it was notified exactly if it was picked. It's
-  alone in the object, at its former depth, and finds the last value that was written.
+- A thread that comes back is told that it was notified exactly if it was picked. It's alone in the
+  object, at its former depth, and finds the last value that was written.
 - If `notify` picked a thread that gives up or is stopped, the longest sleeper is picked in its
-  place. Nothing else picks a thread. A stop while it's asleep or in line doesn't lose the object.
-- Nobody is asleep on an object that's removed or lost.
-- Once an object has been waited on, or has left a class with ordinary locks, nobody has its bias.
-  It adds no more revocations to any class's count, apart from one that had already begun.
+  place. Nothing else picks a thread.
 
-**What that leaves out.** The proof trusts Stet's locks, and these are only tested:
-- That biaslock.stet takes the same steps as proved.stet, apart from the pieces in the next section.
-- That a waiter does get in, in the end, that a timeout comes on time, and that a sleeper is woken
-  if its object is lost. The proof has no wake-ups or clock.
-- What other threads find partway through the cleanup after a stop. The real one takes many locks,
-  but the proof has just two steps: one stops the thread and tells its waiters, and one tidies up.
-  So it's only tested that the first fits within a limit, and that a cut partway through the second
-  loses nothing. The proof also assumes that a stopped requester finishes counting its revocation
-  before it leaves the line.
-- That Stet shows a unit of work as ended before anyone can learn of its stop.
+**Stops**
+- Only a stop loses an object. A blocked thread's stop loses only one that it's inside, and a stop
+  while it's asleep or in line after a `wait` doesn't lose that object.
+- Once a stopped thread's waiters have been told, nobody waits or sleeps for an object that it has
+  lost, even if the rest of its cleanup never runs. A later requester finds out before it waits.
+- Once a stopped thread has been cleaned up, it has no objects. A leftover copy of one of its values
+  never replaces a later value.
+
+**What the model leaves out.** These are only tested:
+- A real thread takes the same steps as the model's. The next section proves pieces of that.
+- A waiter does get in, in the end, a timeout comes on time, and a sleeper is woken if its object is
+  lost. The model has no wake-ups and no clock.
+- Other threads find nothing amiss partway through the cleanup after a stop. The real one takes many
+  locks, but the model has just two steps: one stops the thread and tells its waiters, and one
+  tidies up. So it's only tested that the first fits within a limit, and that a cut partway through
+  the second loses nothing.
+- A stopped requester finishes counting its revocation before it leaves the line.
+- Stet shows a unit of work as ended before anyone can learn of its stop.
 
 ### Proved of the code itself
 These are proved separately for a thread's own code, and for the headers and mailboxes that it
 calls. That each call reaches the right header or mailbox is only tested.
-- **Nested counts.** `enter` adds one to the depth, `leave` takes one off, and a `visit` that
-  succeeds leaves it as it was. `leave`, `remove` and `value` are refused exactly at depth 0. No
-  checkpoint, revocation or bulk change alters any depth. That `visit`, `blocking`, `wait` and an
-  outermost `enter` leave the thread's depths in other objects alone is only tested.
-- **Values.** A table or a header stores the value that it's given, and gives back the one that it
-  has. A step on one object leaves the others alone, even when a table grows. `value` and an owner's
-  `visit` reach the object's own value. After a grant, the header names the thread that has it.
-- **Requests.** A thread asks the owner before it waits, and can't block with a request in its
-  mailbox. A checkpoint ends each bias that was asked for, if the header confirms the request. A
-  revocation never takes an object from a thread that's inside it, and `leave` then gives it back at
-  the last exit and no sooner. Lines keep their order. That a checkpoint ends no other bias, that it
-  or an exit returns each value to the right header, and that its waiters are then woken, is only
-  tested.
-- **Waiting.** `wait`, `notify` and `notify_all` fail with `NotInside` exactly at depth 0, and then
-  change nothing. `wait` gives the header its value before it reads mail or blocks, and returns with
-  the value and the answer that the header gave, at its former depth. A sleeper that's picked or
-  times out joins the back of the line. That a `wait` which fails leaves a depth of 0 is only
-  tested.
-- **Changing class.** `set_class` fails with `NotInside` exactly at depth 0. If it does, or the
-  object already has that class, it changes no object. Otherwise it gives the header and the table
-  the same class, and ends the bias. It looks up the old class's policy, and the header gives the
-  object a lock for life exactly if that's `ordinary`. It changes no depth or value, and counts no
-  entry. The header grants a waiter the object by the policy that it's told for the present class.
-  That the waiter tells it the right one is only tested.
-- **Bulk changes and exits.** When a thread acts on a class's new policy, it gives up all of its
-  biases in that class, and no others. It hands back each idle value in the class once, and an exit
-  hands back every value once.
-- **Removal.** A removed object stays removed, its header refuses its name, and no new object gets
-  that name. Its sleepers are woken, and a new object in its place has none.
-- **Stops.** The cleanup takes the thread out of every line. Each of its objects that has waiters is
-  marked as lost if its mailbox says so, and a requester checks the same before it waits. If the
-  cleanup then runs to its end, every object that a running thread had is marked as lost. For a
-  blocked thread, those that it was inside are, and then each of its pages is given back. That a
-  stop runs this cleanup for the right thread, and that the mailbox knows whether its owner was
-  stopped, is only tested.
-- **Policies.** A class's policy changes exactly when its count of revocations reaches a threshold,
-  and never goes back. Which requests count, and that a thread acts on the change at its next
-  checkpoint, is only tested. "Limits" has a case in which it acts a checkpoint late.
-- **Class numbers.** No two classes share a number, none has two, and the report gives each class
-  the entries under its own. That a thread remembers the right number is only tested.
-- **An object's count.** A new object starts at 0, even in a removed one's place. A requester raises
-  the count only after its revocation has counted for the class, and a `wait` or a move out of
-  ordinary locks gives the object its own lock. No other step on a header changes it. That an object
-  with an ordinary lock has its entries reported as locked is only tested.
-- **The report.** A successful `enter` or `visit` is counted once, in its class and kind, and is
-  never called biased if it went to the header. A `wait` that returns is one locked entry. A failed
-  `enter` or `wait` isn't counted. Adding up the log and publishing keep the counts. How a `visit`
-  is counted when its `work` fails is only tested.
-- **Checkpoints.** No more than `checkpoint_every` entries begin between two checkpoints.
-- **Owners skip locks.** Unless a checkpoint is due, an owner's `enter` succeeds without asking the
-  header for the object or reading mail. Its `notify` and `notify_all` don't look for sleepers. That
-  these take no lock at all, and that an owner's `visit` takes none, is only tested.
 
-### Tested
-- tests/model.tests compares the package with a plain model, on up to hundreds of objects.
-- tests/unread_mail.tests checks that a bias lasts until it's asked for, while requests pile up.
-- tests/heaps.tests nests heaps of three types, and checks that only the latest is attached to, and
-  that a refusal harms nothing.
-- tests/copying.tests checks that a call which needn't wait doesn't copy the thread's table.
-- tests/races.tests and tests/removing.tests race three threads under simulation. The first also
-  checks that each object's count stays in step with its class's, as stops.tests does after a stop.
-- stops.tests stops a thread before each of its changes to a header or a mailbox in turn, and
-  checks that a thread leaves nothing behind, however it ends. It also cuts the cleanup short at
-  each step that a limit could. tests/stopping.tests races requesters against the cleanup.
-- tests/many_classes.tests checks that unused classes cost the others no memory, and
-  test/unused_classes.stet that they cost no time.
-- proved.tests checks that the steps in proved.stet do move an object, and don't panic.
-- tests/own_locks.tests follows objects to their own ordinary locks.
-- tests/changing_class.tests follows objects from one class to another. tests/class_races.tests
-  races that against requests and waits, and checks which class each entry is reported in.
-- tests/waiting.tests follows waits to each of their endings. tests/wait_model.tests compares four
-  threads with a plain monitor, to the millisecond, and tests/wait_races.tests races picks against
-  timeouts, deadlines, stops and removals.
-- test/stress.stet runs two million objects on real threads, and test/busy_object.stet checks there
-  that one shared object leaves the rest of its class biased. test/one_slot.stet does the same for
-  one that's waited on. test/changing_class.stet moves shared objects between two classes at every
-  entry.
-- test/stop_in_large_heap.stet and test/blocked_stop.stet stop threads under real CPU limits, among
-  millions of objects. test/told_of_a_stop.stet counts the revocations after a stop.
+**Nested counts.** `enter` adds one to the depth, `leave` takes one off, and a `visit` that succeeds
+leaves it as it was. `leave`, `remove` and `value` are refused exactly at depth 0. No checkpoint,
+revocation or change of policy alters any depth.
+- It's only tested that `visit`, `blocking`, `wait` and an outermost `enter` leave the thread's
+  depths in other objects alone.
+
+**Owners skip locks.** Unless a checkpoint is due, an owner's `enter` succeeds without asking the
+header for the object or reading mail. Its `notify` and `notify_all` don't look for sleepers.
+- It's only tested that these take no lock at all, and that an owner's `visit` takes none.
+
+**Values.** A table or a header stores the value that it's given, and gives back the one that it
+has. A step on one object leaves the others alone, even when a table grows. `value` and an owner's
+`visit` reach the object's own value. After a grant, the header names the thread that has it.
+
+**Requests.** A thread asks the owner before it waits, and can't block with a request in its
+mailbox. No more than `checkpoint_every` entries begin between two checkpoints. A checkpoint ends
+each bias that was asked for, if the header confirms the request. A revocation never takes an object
+from a thread that's inside it, and `leave` then gives it back at the last exit and no sooner. Lines
+keep their order.
+- It's only tested that a checkpoint ends no other bias, that it or an exit returns each value to
+  the right header, and that the value's waiters are then woken.
+
+**Policies.** A class's policy changes exactly when its count of revocations reaches a threshold,
+and never goes back. When a thread acts on a new policy, it gives up all of its biases in that
+class, and no others, and hands back each idle value in the class once.
+- It's only tested which requests count, and that a thread acts on a change at its next checkpoint.
+  "Limits" has a case in which it acts a checkpoint late.
+
+**An object's count.** A new object starts at 0, even in a removed one's place. A requester raises
+the count only after its revocation has counted for the class. A `wait`, or a move out of a class
+with ordinary locks, gives the object a lock for life. No other step on a header changes the count.
+- It's only tested that an object with an ordinary lock has its entries reported as locked.
+
+**Changing class.** `set_class` fails with `NotInside` exactly at depth 0. If it does, or the object
+already has that class, it changes no object. Otherwise it gives the header and the table the same
+class, and ends the bias. It looks up the old class's policy, and the header gives the object a lock
+for life exactly if that's `ordinary`. It changes no depth or value, and counts no entry. The header
+grants a waiter the object by the policy that it's told for the present class.
+- It's only tested that the waiter tells it the right policy.
+
+**Waiting.** `wait`, `notify` and `notify_all` fail with `NotInside` exactly at depth 0, and then
+change nothing. `wait` gives the header its value before it reads mail or blocks. It returns at its
+former depth, with the value and the answer that the header gave. A sleeper that's picked or times
+out joins the back of the line.
+- It's only tested that a `wait` which fails leaves a depth of 0.
+
+**Removals and exits.** A removed object stays removed, its header refuses its name, and no new
+object gets that name. Its sleepers are woken, and a new object in its place has none. A thread that
+exits hands back every value once.
+
+**Stops.** The cleanup takes the thread out of every line. Each of its objects that has waiters is
+marked as lost if its mailbox says so, and a requester checks the same before it waits. If the
+cleanup then runs to its end, every object that a running thread had is marked as lost. For a
+blocked thread, those that it was inside are, and then each page of its table is given back.
+- It's only tested that a stop runs this cleanup for the right thread, and that the mailbox knows
+  whether its owner was stopped.
+
+**The report.** A successful `enter` or `visit` is counted once, in its class and kind, and is never
+called biased if it went to the header. A `wait` that returns is one locked entry, and a failed
+`enter` or `wait` isn't counted. Adding up and publishing keep the counts. They're kept by each
+class's internal number: no two classes share one, none has two, and the report gives each class the
+entries under its own.
+- It's only tested how a `visit` is counted when its `work` fails, and that a thread remembers the
+  right number.
 
 ### Checked at run time
 `attach` checks on every call that its heap is the one provided last.
 
 A header panics if it's changed under a removed name, given a value when it has one, given one by
 its holder or waited on once it's lost, given a class while no thread has it, or looked for in the
-wrong stripe. A table panics if it's given two objects with one place. Indexes and counters that
-aren't proved to be in range are checked too.
+wrong stripe, which is the group of headers under one lock. A table panics if it's given two objects
+with one place. Indexes and counters that aren't proved to be in range are checked too.
+
+### The tests
+Most tests are in tests/, and share the helpers in tests/helpers.stet. The scripts in test/ use real
+threads. `stet test --scripts` runs them all.
+
+| Where | What they check |
+|-|-|
+| tests/model.tests | The package agrees with a plain model, on up to hundreds of objects. |
+| tests/races.tests, removing.tests | Three threads that race under simulation are kept apart, and each object's count stays in step with its class's. |
+| tests/unread_mail.tests | A bias lasts until it's asked for, while requests pile up. |
+| tests/own_locks.tests | Objects get locks for life at their thresholds. |
+| tests/changing_class.tests, class_races.tests | Objects move between classes, even as others ask and wait, and each entry is reported in the right one. |
+| tests/waiting.tests, wait_model.tests, wait_races.tests | Waits come to each of their endings, and four threads agree with a plain monitor to the millisecond. Picks race against timeouts, deadlines, stops and removals. |
+| stops.tests, tests/stopping.tests | A thread is stopped before each of its changes to a header or a mailbox, and leaves nothing behind. Its cleanup is cut short at each step that a limit could, and raced by requesters. |
+| tests/heaps.tests | Of nested heaps, only the latest is attached to, and a refusal harms nothing. |
+| tests/copying.tests | A call that needn't wait doesn't copy the thread's table. |
+| tests/listing_ports.tests | A caller that lists its ports still compiles. |
+| tests/many_classes.tests, test/unused_classes.stet | Unused classes cost the others no memory and no time. |
+| proved.tests | The steps of the proof's model do move an object, and don't panic. |
+| test/stress.stet | Two million objects keep their values and counts. |
+| test/busy_object.stet, one_slot.stet | One object that's shared, or waited on, leaves the rest of its class biased. |
+| test/changing_class.stet | Shared objects move between two classes at every entry. |
+| test/stop_in_large_heap.stet, blocked_stop.stet, told_of_a_stop.stet | Threads are stopped under real CPU limits, among millions of objects, and taking their objects is no revocation. |
